@@ -1,0 +1,12 @@
+# Notes
+
+## Open questions
+- **The spec gives no clock.** Here time is the total size that has been released, so the sender may run at any speed. Releasing an item lets the ideal do that much work at once, and an item that's enqueued while another is being sent counts as arriving when that send ends.
+
+## Rules that always hold
+1. Every item that I enqueue comes out once, and after the items that I put in the same flow before it.
+2. The sender is never left idle while an item is waiting.
+3. The item that comes out is, of those that the ideal has started, the one that it finishes first.
+4. With fixed weights, my flow is never ahead of or behind the ideal by more than the largest item's size.
+5. My flow earns no credit while it's empty.
+6. The lead that I'm shown is exactly what was released for my flow, less what the ideal has served it.

@@ -1,0 +1,3 @@
+// A weighted fair queue for items of unequal size.
+
+pub module
