@@ -1,0 +1,76 @@
+// Exact fractions of any size.
+
+import big { Integer }
+
+// A fraction is kept in its lowest terms, so `==` compares values.
+pub type Fraction { pub readonly numerator: Integer, pub readonly denominator: Integer }
+
+pub Fraction is Equal
+
+pub Fraction is Shown {
+  fn text(self) -> Text {
+    if @denominator.to_int() == 1 { "{@numerator}" } else { "{@numerator}/{@denominator}" }
+  }
+}
+
+pub fn Fraction.from_int(n: i128) -> Fraction {
+  Fraction { numerator: Integer.from_i128(n), denominator: Integer.from_int(1) }
+}
+
+// Returns -1, 0 or 1 for a fraction that's negative, zero or positive.
+pub fn Fraction.sign(self) -> Int { @numerator.sign() }
+
+// Returns -1, 0 or 1 as this fraction is less than, equal to or greater than the other.
+pub fn Fraction.compare(self, other: Fraction) -> Int {
+  if @denominator == other.denominator { return @numerator.compare(other.numerator) }
+  @numerator.mul(other.denominator).compare(other.numerator.mul(@denominator))
+}
+
+// Returns the nearest float, or none if the fraction is too large for one.
+pub fn Fraction.to_float(self) -> F64? { @numerator.divide_to_float(@denominator) }
+
+// Adding a whole number can't create a common factor, so there's nothing to cancel.
+pub fn Fraction.add_int(self, n: i128) -> Fraction {
+  numerator = @numerator.add(@denominator.mul(Integer.from_i128(n)))
+  Fraction { numerator, denominator: @denominator }
+}
+
+// Only a factor that the two denominators share can cancel (Knuth, TAOCP 4.5.1).
+pub fn Fraction.add(self, other: Fraction) -> Fraction {
+  shared = gcd(@denominator, other.denominator)
+  own_part = quotient(@denominator, shared)
+  other_part = quotient(other.denominator, shared)
+  sum = @numerator.mul(other_part).add(other.numerator.mul(own_part))
+  common = gcd(sum, shared)
+  Fraction {
+    numerator: quotient(sum, common),
+    denominator: own_part.mul(quotient(other.denominator, common)),
+  }
+}
+
+pub fn Fraction.sub(self, other: Fraction) -> Fraction {
+  @add(Fraction { numerator: other.numerator.neg(), denominator: other.denominator })
+}
+
+// Returns this fraction times `top / bottom`. Each gcd has one short argument, so the time is
+// linear in the fraction's length.
+pub fn Fraction.scale(self, top: i128, bottom: i128) -> Fraction {
+  require top > 0, bottom > 0
+
+  (factor, divisor) = cancel(Integer.from_i128(top), Integer.from_i128(bottom))
+  (numerator, divisor_left) = cancel(@numerator, divisor)
+  (factor_left, denominator) = cancel(factor, @denominator)
+  Fraction { numerator: numerator.mul(factor_left), denominator: denominator.mul(divisor_left) }
+}
+
+fn cancel(top: Integer, bottom: Integer) -> (Integer, Integer) {
+  common = gcd(top, bottom)
+  (quotient(top, common), quotient(bottom, common))
+}
+
+fn gcd(a: Integer, b: Integer) -> Integer { a.magnitude.gcd(b.magnitude).to_integer() }
+
+fn quotient(a: Integer, divisor: Integer) -> Integer {
+  division = a.div_rem_floor(divisor) else panic("a denominator and its factors aren't zero")
+  division.quotient
+}

@@ -1,0 +1,37 @@
+type Top = Int where -1000 <= it <= 1000
+type Bottom = Int where 1 <= it <= 60
+
+fn ratio(top: Int, bottom: Int) -> Fraction { Fraction.from_int(top).scale(1, bottom) }
+
+// Builds the expected answer with plain Ints, and none of the module's arithmetic.
+fn in_lowest_terms(top: Int, bottom: Int) -> Fraction {
+  common = top.abs().gcd(bottom)
+  Fraction {
+    numerator: Integer.from_int(top / common),
+    denominator: Integer.from_int(bottom / common),
+  }
+}
+
+test "arithmetic follows the school rules" (a: Top, b: Bottom, c: Top, d: Bottom, e: Bottom) {
+  x = in_lowest_terms(a, b)
+  y = in_lowest_terms(c, d)
+  expect x.add(y) == in_lowest_terms(a * d + c * b, b * d)
+  expect x.sub(y) == in_lowest_terms(a * d - c * b, b * d)
+  expect x.add_int(c) == in_lowest_terms(a + c * b, b)
+  expect x.scale(d, e) == in_lowest_terms(a * d, b * e)
+  expect x.compare(y) == (a * d - c * b).sign()
+  expect x.sign() == a.sign()
+}
+
+test "nothing is lost when the terms outgrow a machine word" {
+  var sum = Fraction.from_int(0)
+  for n in 1..=200 { sum = sum.add(ratio(1, n)) }
+  expect sum.denominator.magnitude.bit_length() > 128
+  for n in 2..=200 { sum = sum.sub(ratio(1, n)) }
+  expect sum == Fraction.from_int(1)
+}
+
+expect "{ratio(-6, 4)}" == "-3/2"
+expect "{ratio(8, 4)}" == "2"
+expect "{ratio(0, 4)}" == "0"
+expect ratio(-6, 4).to_float() == -1.5
