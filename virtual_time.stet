@@ -1,0 +1,42 @@
+// Virtual time is the work that the fluid server has done for each unit of weight. Every busy flow
+// moves through it at the same rate, so the virtual time at which an item will finish doesn't
+// depend on what arrives later.
+
+import ./fraction { Fraction }
+
+// The time `work / weight`, as it's seen by a flow or a group of flows that has that weight. The
+// two are kept apart so that doing some work only adds a whole number, which needs no gcd.
+pub type VirtualTime { work: Fraction, pub readonly weight: i128 } where weight > 0
+
+pub fn VirtualTime.zero(weight: i128) -> VirtualTime {
+  VirtualTime { work: Fraction.from_int(0), weight }
+}
+
+// Returns the time at which this weight will have been given `amount` more work.
+pub fn VirtualTime.after(self, amount: Size) -> VirtualTime {
+  VirtualTime { work: @work.add_int(amount), weight: @weight }
+}
+
+// Returns the same time, as it's seen by another weight.
+pub fn VirtualTime.at_weight(self, weight: i128) -> VirtualTime {
+  VirtualTime { work: @work.scale(weight, @weight), weight }
+}
+
+// Returns the work that this weight is given between `earlier` and this time.
+pub fn VirtualTime.work_since(self, earlier: VirtualTime) -> Fraction {
+  @work.sub(earlier.at_weight(@weight).work)
+}
+
+// Returns a group's time once one of its flows has left at the time `end`, which isn't later. The
+// others share the work that the flow would have had since. Returns none if it was the only one.
+pub fn VirtualTime.without(self, end: VirtualTime) -> VirtualTime? {
+  require end.weight <= @weight
+
+  if end.weight == @weight { return none }
+  VirtualTime { work: @work.sub(end.work), weight: @weight - end.weight }
+}
+
+// Returns -1, 0 or 1 as this time is before, the same as or after the other.
+pub fn VirtualTime.compare(self, other: VirtualTime) -> Int {
+  @work.scale(other.weight, @weight).compare(other.work)
+}

@@ -1,0 +1,27 @@
+type Weight = Int where 1 <= it <= 12
+
+fn time(work: Size, weight: Int) -> VirtualTime { VirtualTime.zero(weight).after(work) }
+
+test "times are ordered by their work for each unit of weight" (
+  a: u8,
+  v: Weight,
+  b: u8,
+  w: Weight,
+) {
+  expect time(a, v).compare(time(b, w)) == (Int(a) * w - Int(b) * v).sign()
+}
+
+test "a time is the same whichever weight sees it" (work: u8, from: Weight, to: Weight) {
+  expect time(work, from).at_weight(to).compare(time(work, from)) == 0
+}
+
+test "a flow is given work in proportion to its weight" {
+  expect "{time(10, 2).work_since(time(1, 3))}" == "28/3"
+}
+
+test "a flow that leaves early hands its share to the others" {
+  // Weights of 1 and 2 share 12 units, but the first only needs 2, so the second gets 10.
+  rest = time(12, 3).without(time(2, 1)) else panic("one flow is left")
+  expect rest.weight == 2 and rest.compare(time(10, 2)) == 0
+  expect rest.without(time(10, 2)) is none
+}
