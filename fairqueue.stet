@@ -1,3 +1,93 @@
-// A weighted fair queue for items of unequal size.
+// A weighted fair queue for items of unequal size, for tenants that share one sender.
+//
+// It tracks an imaginary fluid server, the ideal, which serves every busy flow at once. Of the
+// items that the ideal has started, the queue releases the one that it would finish first. This is
+// worst-case fair weighted fair queueing, or WF²Q (Bennett and Zhang, 1996).
+//
+//     var queue = FairQueue<Text, Text>.new()
+//     queue.set_weight("ann", 3)
+//     queue.enqueue("ann", "report.pdf", 9000)
+//     queue.enqueue("bo", "hello", 5)
+//     while queue.dequeue() is some(next) { Console.print("{next.flow}: {next.item}") }
 
 pub module
+
+import ./fluid { Fluid }
+import ./fraction
+
+// A busy flow's share of the sender is its weight, divided by the busy flows' total.
+pub type Weight = fluid.Weight
+
+// An exact fraction.
+pub type Fraction = fraction.Fraction
+
+// The weight of a flow that hasn't been given one.
+pub const default_weight: Weight = 1
+
+// An item that has left the queue.
+pub data Released<Flow: Owned, Item: Owned> { flow: Flow, item: Item, size: Size }
+
+// A flow is named by any key, such as a tenant's id, and needn't be declared. An idle flow takes no
+// memory, unless it has a weight other than the default.
+pub type FairQueue<Flow: Key + Copy + Owned, Item: Owned> {
+  weights: Map<Flow, Weight>,
+  lines: Map<Flow, Line<Item>>,
+  ideal: Fluid<Flow>,
+
+  // The number of items that are waiting, in all flows.
+  pub readonly count: Size,
+}
+
+// A flow's waiting items, oldest first.
+type Line<Item: Owned> { entries: Deque<Entry<Item>>, total_size: i128 }
+type Entry<Item: Owned> { item: Item, size: Size }
+
+pub fn FairQueue.new() -> FairQueue<Flow, Item> {
+  FairQueue { weights: Map(), lines: Map(), ideal: Fluid.new(), count: 0 }
+}
+
+pub fn FairQueue.weight(self, flow: Flow) -> Weight { @weights.get(flow) else default_weight }
+
+// Sets the weight that a flow has when it next becomes busy.
+pub fn FairQueue.set_weight(edit self, flow: Flow, weight: Weight) {
+  if weight == default_weight { _ = @weights.swap_remove(flow) } else { @weights[flow] = weight }
+}
+
+// Adds an item to the end of a flow. Its size is what it costs to send, in any unit.
+pub fn FairQueue.enqueue(edit self, flow: Flow, take item: Item, size: Size) {
+  @ideal.add(flow, @weight(flow), size)
+  edit line = @lines.get_or_insert_by(flow, () => Line { entries: Deque(), total_size: 0 })
+  line.entries.push_back(Entry { item, size })
+  line.total_size += size
+  @count += 1
+}
+
+// Removes and returns the next item to send, or none if no item is waiting. Call it when the sender
+// is ready, since the item counts as sent from then on.
+pub fn FairQueue.dequeue(edit self) -> Released<Flow, Item>? {
+  if @is_empty() { return none }
+  flow = copy (@ideal.next_flow() else panic("the ideal has started one of the waiting items"))
+  @ideal.release()
+
+  edit line = @lines.get(flow) else panic("the ideal only chooses a flow that's waiting")
+  Entry { item, size } = line.entries.pop_front() else panic("an empty line is removed")
+  line.total_size -= size
+  if line.entries.is_empty() { _ = @lines.swap_remove(flow) }
+  @count -= 1
+  Released { flow, item, size }
+}
+
+pub fn FairQueue.is_empty(self) -> Bool { @count == 0 }
+
+// Returns the number of items that are waiting in a flow.
+pub fn FairQueue.waiting_count(self, flow: Flow) -> Size { @lines.get(flow)?.entries.size else 0 }
+
+// Returns the total size of the items that are waiting in a flow.
+pub fn FairQueue.waiting_size(self, flow: Flow) -> i128 { @lines.get(flow)?.total_size else 0 }
+
+// Returns how far a flow is ahead of the ideal, in the items' unit of size: what has been released
+// for it, less what the ideal has served it. It's negative if the flow is behind.
+pub fn FairQueue.lead(self, flow: Flow) -> Fraction {
+  // Both were given the same items, so they differ by what each has left to do.
+  @ideal.backlog(flow).add_int(-@waiting_size(flow))
+}

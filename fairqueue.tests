@@ -1,0 +1,89 @@
+type Queue = FairQueue<Char, Int>
+
+fn fill(edit queue: Queue, flow: Char, count: Int, size: Size) {
+  for n in 0..count { queue.enqueue(flow, n, size) }
+}
+
+// Releases up to `count` items, and spells out their flows.
+fn release(edit queue: Queue, count: Int) -> Text {
+  var order = ""
+  for _ in 0..count {
+    if queue.dequeue() is some(next) { order.push_char(next.flow) }
+  }
+
+  order
+}
+
+test "a flow's items keep their order, whatever their sizes" {
+  var queue = FairQueue<Text, Text>.new()
+  queue.enqueue("ann", "large", 900)
+  queue.enqueue("ann", "small", 1)
+  expect queue.count == 2 and queue.waiting_count("ann") == 2 and queue.waiting_size("ann") == 901
+  expect queue.dequeue() == Released<Text, Text> { flow: "ann", item: "large", size: 900 }
+  expect queue.dequeue() == Released<Text, Text> { flow: "ann", item: "small", size: 1 }
+  expect queue.dequeue() is none and queue.is_empty()
+}
+
+// This is the example in Bennett and Zhang's paper. Plain WFQ sends ten of a's items in a row.
+test "a heavy flow doesn't get its share in one burst" {
+  var queue = Queue.new()
+  queue.set_weight('a', 10)
+  fill(edit queue, 'a', 11, 1)
+  for flow in "0123456789".chars { fill(edit queue, flow, 1, 1) }
+  expect release(edit queue, 21) == "a0a1a2a3a4a5a6a7a8a9a"
+}
+
+test "flows share by size, and not by the number of items" {
+  var queue = Queue.new()
+  fill(edit queue, 'a', 2, 300)
+  fill(edit queue, 'b', 6, 100)
+  expect release(edit queue, 8) == "babbbabb"
+}
+
+test "each flow sees exactly how far ahead or behind it is" {
+  var queue = Queue.new()
+  queue.set_weight('a', 2)
+  fill(edit queue, 'a', 2, 10)
+  fill(edit queue, 'b', 1, 10)
+  expect release(edit queue, 1) == "a"
+  expect "{queue.lead('a')} {queue.lead('b')} {queue.lead('z')}" == "10/3 -10/3 0"
+}
+
+test "a flow earns no credit while it's empty" {
+  var queue = Queue.new()
+  fill(edit queue, 'b', 1, 10)
+  fill(edit queue, 'a', 200, 10)
+  _ = release(edit queue, 100)
+  fill(edit queue, 'b', 100, 10)
+  expect queue.lead('b').sign() == 0
+  expect release(edit queue, 8) == "abababab"
+}
+
+test "a flow can't shed its lead by going empty" {
+  var queue = Queue.new()
+  fill(edit queue, 'a', 1, 10)
+  fill(edit queue, 'b', 1, 11)
+  fill(edit queue, 'c', 1, 11)
+  expect release(edit queue, 1) == "a"
+  expect "{queue.lead('a')}" == "20/3"
+  fill(edit queue, 'a', 1, 1)
+  expect release(edit queue, 3) == "bca"
+}
+
+test "an idle flow with the default weight takes no memory" {
+  var queue = Queue.new()
+  queue.set_weight('a', 5)
+  fill(edit queue, 'a', 3, 10)
+  _ = release(edit queue, 3)
+  expect queue.weight('a') == 5
+  queue.set_weight('a', default_weight)
+  expect queue.lines.is_empty() and queue.weights.is_empty()
+}
+
+unique type Voucher { number: Int }
+
+test "an item needn't be copyable" {
+  var queue = FairQueue<Int, Voucher>.new()
+  queue.enqueue(1, Voucher { number: 7 }, 1)
+  expect queue.dequeue() is some(next) and next.item.number == 7
+}
