@@ -1,0 +1,42 @@
+// Times the queue. Each run releases a number of items, and enqueues one for each that it releases.
+
+import fairqueue { FairQueue }
+import random
+
+// With :backlogged, an item goes back to the flow that was just served, so every flow stays busy.
+// With :churning it goes to any flow, so flows keep going idle and waking while others are busy.
+type Load = backlogged | equal_sizes | churning
+
+fn run(load: Load, flows: Int, items: Int) {
+  var rng = random.new(1)
+  var queue = FairQueue<Int, Int>.new()
+  for flow in 0..flows {
+    queue.set_weight(flow, 1 + rng.below(10))
+    for _ in 0..2 { queue.enqueue(flow, 0, size_for(load, edit rng)) }
+  }
+
+  start = Clock.monotonic()
+  for n in 0..items {
+    next = queue.dequeue() else panic("the queue is refilled as it's emptied")
+    flow = if load == :churning { rng.below(flows) } else { next.flow }
+    queue.enqueue(flow, n, size_for(load, edit rng))
+  }
+
+  nanoseconds = (Clock.monotonic() - start).micros() * 1000 / items
+  Console.print("{load.name}, {flows} flows, {items} items: {nanoseconds} ns an item")
+}
+
+fn size_for(load: Load, edit rng: random.Rng) -> Size {
+  if load == :equal_sizes { 1000 } else { 64 + rng.below(1437) }
+}
+
+fn main() {
+  for flows in [10, 10_000] {
+    run(:backlogged, flows, 100_000)
+    run(:equal_sizes, flows, 100_000)
+  }
+
+  for flows in [10, 100] {
+    for items in [1000, 10_000] { run(:churning, flows, items) }
+  }
+}
