@@ -29,6 +29,13 @@ pub fn Fraction.compare(self, other: Fraction) -> Int {
 // Returns the nearest float, or none if the fraction is too large for one.
 pub fn Fraction.to_float(self) -> F64? { @numerator.divide_to_float(@denominator) }
 
+// Returns this fraction times 2^bits, divided by `divisor` and rounded down.
+pub fn Fraction.fixed_point_quotient(self, divisor: i128, bits: Size) -> Integer {
+  require divisor > 0
+
+  quotient(@numerator.shl(bits), @denominator.mul(Integer.from_i128(divisor)))
+}
+
 // Adding a whole number can't create a common factor, so there's nothing to cancel.
 pub fn Fraction.add_int(self, n: i128) -> Fraction {
   numerator = @numerator.add(@denominator.mul(Integer.from_i128(n)))

@@ -20,6 +20,7 @@ test "arithmetic follows the school rules" (a: Top, b: Bottom, c: Top, d: Bottom
   expect x.add_int(c) == in_lowest_terms(a + c * b, b)
   expect x.scale(d, e) == in_lowest_terms(a * d, b * e)
   expect x.compare(y) == (a * d - c * b).sign()
+  expect x.fixed_point_quotient(d, 4).to_int() == (a * 16).floor_div(b * d)
   expect x.sign() == a.sign()
 }
 

@@ -2,24 +2,39 @@
 // moves through it at the same rate, so the virtual time at which an item will finish doesn't
 // depend on what arrives later.
 
+import big { Integer }
 import ./fraction { Fraction }
+
+// A tick is 2^-128 of a unit of virtual time.
+const tick_bits = 128
 
 // The time `work / weight`, as it's seen by a flow or a group of flows that has that weight. The
 // two are kept apart so that doing some work only adds a whole number, which needs no gcd.
-pub type VirtualTime { work: Fraction, pub readonly weight: i128 } where weight > 0
+pub type VirtualTime {
+  work: Fraction,
+  pub readonly weight: i128,
 
-pub fn VirtualTime.zero(weight: i128) -> VirtualTime {
-  VirtualTime { work: Fraction.from_int(0), weight }
+  // The time in whole ticks, which settles most comparisons without any arithmetic.
+  ticks: Integer,
+} where weight > 0
+
+fn VirtualTime.new(take work: Fraction, weight: i128) -> VirtualTime {
+  require weight > 0
+
+  ticks = work.fixed_point_quotient(weight, tick_bits)
+  VirtualTime { work, weight, ticks }
 }
+
+pub fn VirtualTime.zero(weight: i128) -> VirtualTime { VirtualTime(Fraction.from_int(0), weight) }
 
 // Returns the time at which this weight will have been given `amount` more work.
 pub fn VirtualTime.after(self, amount: Size) -> VirtualTime {
-  VirtualTime { work: @work.add_int(amount), weight: @weight }
+  VirtualTime(@work.add_int(amount), @weight)
 }
 
 // Returns the same time, as it's seen by another weight.
 pub fn VirtualTime.at_weight(self, weight: i128) -> VirtualTime {
-  VirtualTime { work: @work.scale(weight, @weight), weight }
+  VirtualTime { work: @work.scale(weight, @weight), weight, ticks: @ticks }
 }
 
 // Returns the work that this weight is given between `earlier` and this time.
@@ -33,10 +48,13 @@ pub fn VirtualTime.without(self, end: VirtualTime) -> VirtualTime? {
   require end.weight <= @weight
 
   if end.weight == @weight { return none }
-  VirtualTime { work: @work.sub(end.work), weight: @weight - end.weight }
+  VirtualTime(@work.sub(end.work), @weight - end.weight)
 }
 
 // Returns -1, 0 or 1 as this time is before, the same as or after the other.
 pub fn VirtualTime.compare(self, other: VirtualTime) -> Int {
+  order = @ticks.compare(other.ticks)
+  if order != 0 { return order }
+  if @weight == other.weight { return @work.compare(other.work) }
   @work.scale(other.weight, @weight).compare(other.work)
 }

@@ -25,3 +25,10 @@ test "a flow that leaves early hands its share to the others" {
   expect rest.weight == 2 and rest.compare(time(10, 2)) == 0
   expect rest.without(time(10, 2)) is none
 }
+
+test "times within one tick of each other are still told apart" {
+  early = VirtualTime(Fraction.from_int(1).scale(1, 1 << 62).scale(1, 1 << 62), 1000)
+  late = VirtualTime(early.work.scale(each(1, 2), 1), 999).at_weight(each(7, 1000))
+  expect early.ticks == late.ticks
+  expect early.compare(late) == -1 and late.compare(early) == 1
+}
