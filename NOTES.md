@@ -1,6 +1,7 @@
 # Notes
 
 ## Open questions
+- **An exact ideal can't have a bounded cost.** While flows keep waking and the queue never empties, its fractions grow without limit, and so does the time for each call. So the caller has to choose: `:exact` is the spec to the letter, and `:bounded` rounds a waking flow's start once a denominator passes 256 bits. Should one of them be the default?
 - **The spec gives no clock.** Here time is the total size that has been released, so the sender may run at any speed. Releasing an item lets the ideal do that much work at once, and an item that's enqueued while another is being sent counts as arriving when that send ends.
 
 ## Rules that always hold
@@ -10,3 +11,5 @@
 4. With fixed weights, my flow is never ahead of or behind the ideal by more than the largest item's size.
 5. My flow earns no credit while it's empty.
 6. The lead that I'm shown is exactly what was released for my flow, less what the ideal has served it.
+
+With `:bounded`, rules 3 to 6 hold to within its rounding.

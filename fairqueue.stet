@@ -4,7 +4,7 @@
 // items that the ideal has started, the queue releases the one that it would finish first. This is
 // worst-case fair weighted fair queueing, or WF²Q (Bennett and Zhang, 1996).
 //
-//     var queue = FairQueue<Text, Text>.new()
+//     var queue = FairQueue<Text, Text>.new(:bounded)
 //     queue.set_weight("ann", 3)
 //     queue.enqueue("ann", "report.pdf", 9000)
 //     queue.enqueue("bo", "hello", 5)
@@ -17,6 +17,13 @@ import ./fraction
 
 // A busy flow's share of the sender is its weight, divided by the busy flows' total.
 pub type Weight = fluid.Weight
+
+// What to do when the ideal's fractions get long. They grow for as long as flows keep waking while
+// others are busy, and start again when the queue is empty.
+// - :exact never rounds, so under lasting overload each call can get slower without limit.
+// - :bounded is the same until a denominator passes 256 bits. The flow that's waking then starts
+//   early, by less than 2^-128 of a unit for each unit of its weight, which keeps calls fast.
+pub type Precision = fluid.Precision
 
 // An exact fraction.
 pub type Fraction = fraction.Fraction
@@ -42,8 +49,9 @@ pub type FairQueue<Flow: Key + Copy + Owned, Item: Owned> {
 type Line<Item: Owned> { entries: Deque<Entry<Item>>, total_size: i128 }
 type Entry<Item: Owned> { item: Item, size: Size }
 
-pub fn FairQueue.new() -> FairQueue<Flow, Item> {
-  FairQueue { weights: Map(), lines: Map(), ideal: Fluid.new(), count: 0 }
+// The precision has no default, since neither rounding nor slowing down should come as a surprise.
+pub fn FairQueue.new(precision: Precision) -> FairQueue<Flow, Item> {
+  FairQueue { weights: Map(), lines: Map(), ideal: Fluid.new(precision), count: 0 }
 }
 
 pub fn FairQueue.weight(self, flow: Flow) -> Weight { @weights.get(flow) else default_weight }

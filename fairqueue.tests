@@ -15,7 +15,7 @@ fn release(edit queue: Queue, count: Int) -> Text {
 }
 
 test "a flow's items keep their order, whatever their sizes" {
-  var queue = FairQueue<Text, Text>.new()
+  var queue = FairQueue<Text, Text>.new(:exact)
   queue.enqueue("ann", "large", 900)
   queue.enqueue("ann", "small", 1)
   expect queue.count == 2 and queue.waiting_count("ann") == 2 and queue.waiting_size("ann") == 901
@@ -26,7 +26,7 @@ test "a flow's items keep their order, whatever their sizes" {
 
 // This is the example in Bennett and Zhang's paper. Plain WFQ sends ten of a's items in a row.
 test "a heavy flow doesn't get its share in one burst" {
-  var queue = Queue.new()
+  var queue = Queue.new(:exact)
   queue.set_weight('a', 10)
   fill(edit queue, 'a', 11, 1)
   for flow in "0123456789".chars { fill(edit queue, flow, 1, 1) }
@@ -34,14 +34,14 @@ test "a heavy flow doesn't get its share in one burst" {
 }
 
 test "flows share by size, and not by the number of items" {
-  var queue = Queue.new()
+  var queue = Queue.new(:exact)
   fill(edit queue, 'a', 2, 300)
   fill(edit queue, 'b', 6, 100)
   expect release(edit queue, 8) == "babbbabb"
 }
 
 test "each flow sees exactly how far ahead or behind it is" {
-  var queue = Queue.new()
+  var queue = Queue.new(:exact)
   queue.set_weight('a', 2)
   fill(edit queue, 'a', 2, 10)
   fill(edit queue, 'b', 1, 10)
@@ -50,7 +50,7 @@ test "each flow sees exactly how far ahead or behind it is" {
 }
 
 test "a flow earns no credit while it's empty" {
-  var queue = Queue.new()
+  var queue = Queue.new(:exact)
   fill(edit queue, 'b', 1, 10)
   fill(edit queue, 'a', 200, 10)
   _ = release(edit queue, 100)
@@ -60,7 +60,7 @@ test "a flow earns no credit while it's empty" {
 }
 
 test "a flow can't shed its lead by going empty" {
-  var queue = Queue.new()
+  var queue = Queue.new(:exact)
   fill(edit queue, 'a', 1, 10)
   fill(edit queue, 'b', 1, 11)
   fill(edit queue, 'c', 1, 11)
@@ -71,7 +71,7 @@ test "a flow can't shed its lead by going empty" {
 }
 
 test "an idle flow with the default weight takes no memory" {
-  var queue = Queue.new()
+  var queue = Queue.new(:exact)
   queue.set_weight('a', 5)
   fill(edit queue, 'a', 3, 10)
   _ = release(edit queue, 3)
@@ -83,7 +83,7 @@ test "an idle flow with the default weight takes no memory" {
 unique type Voucher { number: Int }
 
 test "an item needn't be copyable" {
-  var queue = FairQueue<Int, Voucher>.new()
+  var queue = FairQueue<Int, Voucher>.new(:exact)
   queue.enqueue(1, Voucher { number: 7 }, 1)
   expect queue.dequeue() is some(next) and next.item.number == 7
 }

@@ -9,6 +9,12 @@ import ./virtual_time { VirtualTime }
 
 pub type Weight = Int where it >= 1
 
+// Each flow that wakes while others are busy can multiply the denominators by the total weight.
+// Nothing else makes them grow, so that's the only place where :bounded has to round.
+pub type Precision = exact | bounded
+
+const max_exact_bits = 256
+
 // Tickets count up as jobs arrive, and settle ties.
 type Job { ticket: Int, size: Size }
 
@@ -21,6 +27,8 @@ type BusyFlow { finish: Frozen<VirtualTime>, unstarted: Deque<Job>, unstarted_si
 type Overdue<Flow: Key + Copy + Owned> { flow: Flow, size: Size }
 
 pub type Fluid<Flow: Key + Copy + Owned> {
+  precision: Precision,
+
   // Its weight is the busy flows' total. With none busy, there's no time to keep.
   now: VirtualTime? = none,
   busy: Map<Flow, BusyFlow> = Map(),
@@ -34,7 +42,7 @@ pub type Fluid<Flow: Key + Copy + Owned> {
   next_ticket: Int = 0,
 }
 
-pub fn Fluid.new() -> Fluid<Flow> { Fluid {} }
+pub fn Fluid.new(precision: Precision) -> Fluid<Flow> { Fluid { precision } }
 
 // Gives a flow another job. The weight only matters if the flow isn't busy already.
 pub fn Fluid.add(edit self, flow: Flow, weight: Weight, size: Size) {
@@ -83,14 +91,20 @@ pub fn Fluid.backlog(self, flow: Flow) -> Fraction {
 // Adds a flow's weight to the busy total, and returns the time at which that flow starts. It starts
 // at the present, which is why it earns nothing while it's idle.
 fn Fluid.join(edit self, weight: Weight) -> VirtualTime {
-  now = if @now is some(time) {
-    time.at_weight(time.weight + weight)
-  } else {
-    VirtualTime.zero(weight)
+  now = @now else {
+    @now = VirtualTime.zero(weight)
+    return VirtualTime.zero(weight)
   }
 
   start = now.at_weight(weight)
-  @now = now
+  if @precision == :bounded and start.denominator_bits() > max_exact_bits {
+    // Rounding up would leave the flow's first job unstarted, and cost it a turn.
+    rounded = start.rounded_down()
+    @now = now.joined_by(rounded)
+    return rounded
+  }
+
+  @now = now.at_weight(now.weight + weight)
   start
 }
 

@@ -1,3 +1,5 @@
+import random
+
 fn release_all(edit fluid: Fluid<Char>) -> Text {
   var order = ""
   while fluid.next_flow() is some(flow) {
@@ -9,7 +11,7 @@ fn release_all(edit fluid: Fluid<Char>) -> Text {
 }
 
 test "busy flows are served at once, by weight" {
-  var fluid = Fluid<Char>.new()
+  var fluid = Fluid<Char>.new(:exact)
   fluid.add('a', 1, 10)
   fluid.add('b', 2, 10)
   expect fluid.next_flow() == 'b'
@@ -18,14 +20,14 @@ test "busy flows are served at once, by weight" {
 }
 
 test "a job that the fluid hasn't started waits, even if it would finish first" {
-  var fluid = Fluid<Char>.new()
+  var fluid = Fluid<Char>.new(:exact)
   for _ in 0..3 { fluid.add('a', 3, 1) }
   for flow in "xyz".chars { fluid.add(flow, 1, 1) }
   expect release_all(edit fluid) == "axayaz"
 }
 
 test "jobs that finish during a long send go next, in the order that they finished" {
-  var fluid = Fluid<Char>.new()
+  var fluid = Fluid<Char>.new(:exact)
   fluid.add('a', 1, 1)
   fluid.add('a', 1, 1)
   fluid.add('a', 1, 3)
@@ -36,17 +38,35 @@ test "jobs that finish during a long send go next, in the order that they finish
 }
 
 test "nothing is kept once the work is done" {
-  var fluid = Fluid<Char>.new()
+  var fluid = Fluid<Char>.new(:exact)
   for flow in "abcab".chars { fluid.add(flow, 3, 7) }
   _ = release_all(edit fluid)
   expect fluid.now is none and fluid.busy.is_empty() and fluid.released.is_empty()
 }
 
 test "a job of size 0 takes its turn and costs nothing" {
-  var fluid = Fluid<Char>.new()
+  var fluid = Fluid<Char>.new(:exact)
   fluid.add('a', 1, 0)
   fluid.add('b', 1, 5)
   fluid.add('b', 1, 0)
   fluid.add('c', 1, 6)
   expect release_all(edit fluid) == "abcb"
+}
+
+// Returns the length of the longest fraction in a busy stretch where flows keep coming and going.
+fn longest_fraction(precision: Precision, jobs: Int) -> Int {
+  var rng = random.new(1), fluid = Fluid<Int>.new(precision), longest = 0
+  for n in 0..jobs {
+    flow = rng.below(1000)
+    fluid.add(flow, 1 + flow % 10, 1 + rng.below(100))
+    if n >= 30 { fluid.release() }
+    longest = max(longest, fluid.now?.denominator_bits() else 0)
+  }
+
+  longest
+}
+
+test "a bounded fluid's fractions stay short where an exact one's grow" {
+  expect longest_fraction(:exact, 600) > 2 * max_exact_bits
+  expect longest_fraction(:bounded, 5000) <= 2 * max_exact_bits
 }

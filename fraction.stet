@@ -17,6 +17,12 @@ pub fn Fraction.from_int(n: i128) -> Fraction {
   Fraction { numerator: Integer.from_i128(n), denominator: Integer.from_int(1) }
 }
 
+// Returns `n / 2^bits`.
+pub fn Fraction.from_fixed_point(n: Integer, bits: Size) -> Fraction {
+  (numerator, denominator) = cancel(n, Integer.from_int(1).shl(bits))
+  Fraction { numerator, denominator }
+}
+
 // Returns -1, 0 or 1 for a fraction that's negative, zero or positive.
 pub fn Fraction.sign(self) -> Int { @numerator.sign() }
 

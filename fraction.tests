@@ -21,6 +21,7 @@ test "arithmetic follows the school rules" (a: Top, b: Bottom, c: Top, d: Bottom
   expect x.scale(d, e) == in_lowest_terms(a * d, b * e)
   expect x.compare(y) == (a * d - c * b).sign()
   expect x.fixed_point_quotient(d, 4).to_int() == (a * 16).floor_div(b * d)
+  expect Fraction.from_fixed_point(Integer.from_int(a), 4) == in_lowest_terms(a, 16)
   expect x.sign() == a.sign()
 }
 

@@ -5,7 +5,8 @@
 import big { Integer }
 import ./fraction { Fraction }
 
-// A tick is 2^-128 of a unit of virtual time.
+// A tick is 2^-128 of a unit of virtual time. A total weight fits in an i128, so one unit of work
+// always takes more than a tick.
 const tick_bits = 128
 
 // The time `work / weight`, as it's seen by a flow or a group of flows that has that weight. The
@@ -40,6 +41,21 @@ pub fn VirtualTime.at_weight(self, weight: i128) -> VirtualTime {
 // Returns the work that this weight is given between `earlier` and this time.
 pub fn VirtualTime.work_since(self, earlier: VirtualTime) -> Fraction {
   @work.sub(earlier.at_weight(@weight).work)
+}
+
+// Returns the length of the fraction, which is what makes its arithmetic slow.
+pub fn VirtualTime.denominator_bits(self) -> Int { @work.denominator.magnitude.bit_length() }
+
+// Returns this time, rounded down to a whole tick.
+pub fn VirtualTime.rounded_down(self) -> VirtualTime {
+  work = Fraction.from_fixed_point(@ticks.mul(Integer.from_i128(@weight)), tick_bits)
+  VirtualTime { work, weight: @weight, ticks: @ticks }
+}
+
+// Returns a group's time once a flow has joined it at the time `start`, which isn't later. The work
+// that the flow would have had since is taken from the others, so the total stays the same.
+pub fn VirtualTime.joined_by(self, start: VirtualTime) -> VirtualTime {
+  VirtualTime(@work.add(start.work), @weight + start.weight)
 }
 
 // Returns a group's time once one of its flows has left at the time `end`, which isn't later. The

@@ -32,3 +32,16 @@ test "times within one tick of each other are still told apart" {
   expect early.ticks == late.ticks
   expect early.compare(late) == -1 and late.compare(early) == 1
 }
+
+test "rounding goes down, by less than a tick" (work: u8, weight: Weight) {
+  exact = time(work, weight)
+  rounded = exact.rounded_down()
+  expect rounded.compare(exact) <= 0
+  expect VirtualTime(rounded.work, weight).ticks == exact.ticks
+}
+
+test "a flow that joins in the past takes its share from the others" {
+  // A weight of 2 has had 10 units. With a weight of 1 beside it from time 2, it would have had 8.
+  both = time(10, 2).joined_by(time(2, 1))
+  expect both.weight == 3 and both.compare(time(8, 2)) == 0
+}

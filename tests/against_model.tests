@@ -14,7 +14,7 @@ type SmallSize = Int where 0 <= it <= 12
 type Pair { queue: FairQueue<Int, Int>, model: Model, next_id: Int = 0 }
 
 fn Pair.new(weights: [Int]) -> Pair {
-  var queue = FairQueue<Int, Int>.new()
+  var queue = FairQueue<Int, Int>.new(:exact)
   for flow, weight in weights { queue.set_weight(flow, weight) }
   Pair { queue, model: Model.new(copy weights) }
 }

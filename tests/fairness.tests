@@ -1,16 +1,22 @@
 // What a tenant is promised, checked after every call and without the model.
 
-import fairqueue { FairQueue, Fraction }
+import fairqueue { FairQueue, Fraction, Precision }
 import random
 
 // Each item is its own position in its flow.
 type Tenant { enqueued: Int = 0, released: Int = 0, largest: Size = 0 }
-type Watched { queue: FairQueue<Int, Int>, tenants: List<Tenant> }
 
-fn Watched.new(weights: [Int]) -> Watched {
-  var queue = FairQueue<Int, Int>.new()
+type Watched {
+  queue: FairQueue<Int, Int>,
+  tenants: List<Tenant>,
+  precision: Precision,
+  roundings: Int = 0,
+}
+
+fn Watched.new(weights: [Int], precision: Precision = :exact) -> Watched {
+  var queue = FairQueue<Int, Int>.new(precision)
   for flow, weight in weights { queue.set_weight(flow, weight) }
-  Watched { queue, tenants: weights.map(_ => Tenant {}) }
+  Watched { queue, tenants: weights.map(_ => Tenant {}), precision }
 }
 
 fn Watched.enqueue(edit self, flow: Int, size: Size) {
@@ -19,7 +25,15 @@ fn Watched.enqueue(edit self, flow: Int, size: Size) {
   @queue.enqueue(flow, tenant.enqueued, size)
   tenant.enqueued += 1
   tenant.largest = max(tenant.largest, size)
-  expect @queue.lead(flow) == before  // Coming back brings no credit, and clears no debt.
+
+  // Coming back brings no credit, and clears no debt, apart from what :bounded may round.
+  credit = before.sub(@queue.lead(flow))
+  if credit.sign() != 0 {
+    expect @precision == :bounded and credit.sign() > 0
+    expect credit.fixed_point_quotient(@queue.weight(flow), 128).is_zero()
+    @roundings += 1
+  }
+
   @check_leads()
 }
 
@@ -109,4 +123,27 @@ test "the largest weights and sizes don't overflow" {
   for n in 0..800 { watched.enqueue(n % 4, 1 << 56) }
   expect watched.queue.waiting_size(0) == i128(200) << 56
   watched.drain()
+}
+
+test "a bounded queue is still fair when it rounds, and stays beside an exact one" {
+  set_time_limit(120s)
+  var rng = random.new(each(1..=3))
+  weights = List.filled_by(12, _ => 1_000_000 + rng.below(9_000_000))
+  var bounded = Watched.new(weights, :bounded), exact = Watched.new(weights, :exact)
+  for n in 0..150 {
+    flow = rng.below(12)
+    size = 1 + rng.below(1500)
+    bounded.enqueue(flow, size)
+    exact.enqueue(flow, size)
+    if n < 10 { continue }
+
+    bounded.dequeue()
+    exact.dequeue()
+    expect bounded.tenants == exact.tenants
+    error = bounded.queue.lead(flow).sub(exact.queue.lead(flow)).to_float() else panic("it's small")
+    expect error.abs() < 1e-28
+  }
+
+  expect bounded.roundings > 0
+  bounded.drain()
 }
