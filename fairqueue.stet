@@ -21,8 +21,9 @@ pub type Weight = fluid.Weight
 // What to do when the ideal's fractions get long. They grow for as long as flows keep waking while
 // others are busy, and start again when the queue is empty.
 // - :exact never rounds, so under lasting overload each call can get slower without limit.
-// - :bounded is the same until a denominator passes 256 bits. The flow that's waking then starts
-//   early, by less than 2^-128 of a unit for each unit of its weight, which keeps calls fast.
+// - :bounded is the same until a denominator passes 256 bits. A flow's waking, or its change of
+//   weight, then counts from slightly earlier. That moves its lead by less than 2^-128 of a unit
+//   for each unit of weight, and keeps calls fast.
 pub type Precision = fluid.Precision
 
 // An exact fraction.
@@ -56,9 +57,11 @@ pub fn FairQueue.new(precision: Precision) -> FairQueue<Flow, Item> {
 
 pub fn FairQueue.weight(self, flow: Flow) -> Weight { @weights.get(flow) else default_weight }
 
-// Sets the weight that a flow has when it next becomes busy.
+// Sets a flow's weight from now on, even for items that are already waiting. Its lead is kept. If
+// the flow is busy, this takes time in proportion to the number of busy flows.
 pub fn FairQueue.set_weight(edit self, flow: Flow, weight: Weight) {
   if weight == default_weight { _ = @weights.swap_remove(flow) } else { @weights[flow] = weight }
+  @ideal.set_weight(flow, weight)
 }
 
 // Adds an item to the end of a flow. Its size is what it costs to send, in any unit.

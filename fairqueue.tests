@@ -87,3 +87,13 @@ test "an item needn't be copyable" {
   queue.enqueue(1, Voucher { number: 7 }, 1)
   expect queue.dequeue() is some(next) and next.item.number == 7
 }
+
+test "a new weight applies to the items that are already waiting" {
+  var queue = Queue.new(:exact)
+  fill(edit queue, 'a', 20, 10)
+  fill(edit queue, 'b', 20, 10)
+  expect release(edit queue, 3) == "aba"
+  queue.set_weight('b', 3)
+  expect "{queue.lead('a')}" == "5"
+  expect release(edit queue, 9) == "bbbabbbab"
+}

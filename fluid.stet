@@ -9,8 +9,8 @@ import ./virtual_time { VirtualTime }
 
 pub type Weight = Int where it >= 1
 
-// Each flow that wakes while others are busy can multiply the denominators by the total weight.
-// Nothing else makes them grow, so that's the only place where :bounded has to round.
+// Each time that a flow wakes or changes its weight, the denominators can be multiplied by the
+// total weight. Nothing else makes them grow, so that's the only time that :bounded has to round.
 pub type Precision = exact | bounded
 
 const max_exact_bits = 256
@@ -81,6 +81,22 @@ pub fn Fluid.release(edit self) {
   @serve(size)
 }
 
+// Changes the weight of a flow from now on, if it's busy.
+pub fn Fluid.set_weight(edit self, flow: Flow, weight: Weight) {
+  edit state = @busy.get(flow) else return
+  change = i128(weight) - state.finish.weight
+  if change == 0 { return }
+
+  now = @now else panic("there's a time while any flow is busy")
+  at = change_time(now, @precision)
+  @now = now.reweighted(change, at)
+  finish = Frozen.of(state.finish.reweighted(change, at))
+  state.finish = finish
+  reschedule(edit @unreleased, flow, finish)
+  reschedule(edit @released, flow, finish)
+  @finish_due_jobs()  // Rounding can move `now` a little further on.
+}
+
 // Returns the work that the fluid still has to do for a flow.
 pub fn Fluid.backlog(self, flow: Flow) -> Fraction {
   state = @busy.get(flow) else return Fraction.from_int(0)
@@ -96,16 +112,16 @@ fn Fluid.join(edit self, weight: Weight) -> VirtualTime {
     return VirtualTime.zero(weight)
   }
 
-  start = now.at_weight(weight)
-  if @precision == :bounded and start.denominator_bits() > max_exact_bits {
-    // Rounding up would leave the flow's first job unstarted, and cost it a turn.
-    rounded = start.rounded_down()
-    @now = now.joined_by(rounded)
-    return rounded
-  }
+  start = change_time(now, @precision)
+  @now = now.reweighted(weight, start)
+  start.at_weight(weight)
+}
 
-  @now = now.at_weight(now.weight + weight)
-  start
+// Returns the time from which a change to the total weight counts. Rounding up would leave a waking
+// flow's first job unstarted, and cost it a turn.
+fn change_time(now: VirtualTime, precision: Precision) -> VirtualTime {
+  is_too_long = precision == :bounded and now.denominator_bits() > max_exact_bits
+  if is_too_long { now.rounded_down() } else { now }
 }
 
 fn Fluid.serve(edit self, amount: Size) {
@@ -147,6 +163,17 @@ fn Fluid.pop_finished(edit self) -> Current<Flow>? {
   }
 
   done
+}
+
+// Gives a flow's current job a new finish, if it's in this heap.
+fn reschedule<Flow: Key + Copy + Owned>(
+  edit heap: Heap<Current<Flow>>,
+  flow: Flow,
+  finish: Frozen<VirtualTime>,
+) {
+  job = heap.unordered().first_where(current => current.flow == flow)?.job else return
+  heap.retain(current => current.flow != flow, finishes_before)
+  heap.push(Current { flow, job, finish }, finishes_before)
 }
 
 fn finishes_before<Flow: Key + Copy + Owned>(a: Current<Flow>, b: Current<Flow>) -> Bool {

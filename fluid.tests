@@ -70,3 +70,15 @@ test "a bounded fluid's fractions stay short where an exact one's grow" {
   expect longest_fraction(:exact, 600) > 2 * max_exact_bits
   expect longest_fraction(:bounded, 5000) <= 2 * max_exact_bits
 }
+
+test "a bounded fluid's fractions stay short when weights keep changing" {
+  var rng = random.new(1), fluid = Fluid<Int>.new(:bounded)
+  for n in 0..2000 { fluid.add(n % 5, 1, 1 + rng.below(100)) }
+  for _ in 0..2000 {
+    fluid.set_weight(rng.below(5), 1 + rng.below(1_000_000))
+    expect fluid.now is some(now) and now.denominator_bits() <= 2 * max_exact_bits
+    fluid.release()
+  }
+
+  expect fluid.now is none  // Rounding neither made nor lost any work.
+}

@@ -68,7 +68,7 @@ pub fn Fraction.sub(self, other: Fraction) -> Fraction {
 // Returns this fraction times `top / bottom`. Each gcd has one short argument, so the time is
 // linear in the fraction's length.
 pub fn Fraction.scale(self, top: i128, bottom: i128) -> Fraction {
-  require top > 0, bottom > 0
+  require bottom > 0
 
   (factor, divisor) = cancel(Integer.from_i128(top), Integer.from_i128(bottom))
   (numerator, divisor_left) = cancel(@numerator, divisor)

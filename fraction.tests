@@ -18,7 +18,7 @@ test "arithmetic follows the school rules" (a: Top, b: Bottom, c: Top, d: Bottom
   expect x.add(y) == in_lowest_terms(a * d + c * b, b * d)
   expect x.sub(y) == in_lowest_terms(a * d - c * b, b * d)
   expect x.add_int(c) == in_lowest_terms(a + c * b, b)
-  expect x.scale(d, e) == in_lowest_terms(a * d, b * e)
+  expect x.scale(c, e) == in_lowest_terms(a * c, b * e)
   expect x.compare(y) == (a * d - c * b).sign()
   expect x.fixed_point_quotient(d, 4).to_int() == (a * 16).floor_div(b * d)
   expect Fraction.from_fixed_point(Integer.from_int(a), 4) == in_lowest_terms(a, 16)

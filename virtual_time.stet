@@ -52,10 +52,13 @@ pub fn VirtualTime.rounded_down(self) -> VirtualTime {
   VirtualTime { work, weight: @weight, ticks: @ticks }
 }
 
-// Returns a group's time once a flow has joined it at the time `start`, which isn't later. The work
-// that the flow would have had since is taken from the others, so the total stays the same.
-pub fn VirtualTime.joined_by(self, start: VirtualTime) -> VirtualTime {
-  VirtualTime(@work.add(start.work), @weight + start.weight)
+// Returns when the same work would be done if the weight changed by `change` at the time `at`. A
+// flow that joins a group is such a change to the group's weight.
+pub fn VirtualTime.reweighted(self, change: i128, at: VirtualTime) -> VirtualTime {
+  require change > -@weight
+
+  if @compare(at) == 0 { return @at_weight(@weight + change) }  // This saves a long gcd.
+  VirtualTime(@work.add(at.work.scale(change, at.weight)), @weight + change)
 }
 
 // Returns a group's time once one of its flows has left at the time `end`, which isn't later. The

@@ -42,6 +42,11 @@ test "rounding goes down, by less than a tick" (work: u8, weight: Weight) {
 
 test "a flow that joins in the past takes its share from the others" {
   // A weight of 2 has had 10 units. With a weight of 1 beside it from time 2, it would have had 8.
-  both = time(10, 2).joined_by(time(2, 1))
+  both = time(10, 2).reweighted(1, time(2, 1))
   expect both.weight == 3 and both.compare(time(8, 2)) == 0
+}
+
+test "work takes longer from the time that its weight is lowered" {
+  // At time 1, a weight of 4 has 8 of its 12 units left, and at a weight of 1 they take 8 more.
+  expect time(12, 4).reweighted(-3, time(1, 1)).compare(time(9, 1)) == 0
 }

@@ -31,6 +31,12 @@ fn Pair.dequeue(edit self) {
   @compare_leads()
 }
 
+fn Pair.set_weight(edit self, flow: Int, weight: Weight) {
+  @queue.set_weight(flow, weight)
+  @model.weights[flow] = weight
+  @compare_leads()
+}
+
 fn Pair.drain(edit self) {
   for _ in 0..=@queue.count { @dequeue() }
 }
@@ -42,7 +48,7 @@ fn Pair.compare_leads(self) {
   }
 }
 
-type Step<Amount> = enqueue(Flow, Amount) | dequeue
+type Step<Amount> = enqueue(Flow, Amount) | dequeue | set_weight(Flow, SmallWeight)
 type Steps<Amount> = List<Step<Amount>> where it.size <= 24
 
 test "small numbers, which often tie" (
@@ -54,6 +60,7 @@ test "small numbers, which often tie" (
     match step {
       :enqueue(flow, size) => pair.enqueue(flow, size)
       :dequeue => pair.dequeue()
+      :set_weight(flow, weight) => pair.set_weight(flow, weight)
     }
   }
 
@@ -66,6 +73,7 @@ test "weights and sizes of any magnitude" (weights: [Weight; flow_count], steps:
     match step {
       :enqueue(flow, size) => pair.enqueue(flow, size)
       :dequeue => pair.dequeue()
+      :set_weight(flow, weight) => pair.set_weight(flow, weight)
     }
   }
 
@@ -75,12 +83,14 @@ test "weights and sizes of any magnitude" (weights: [Weight; flow_count], steps:
 // Generated steps tend to let the queue run dry, which resets it. This keeps it busy.
 test "a long busy stretch, in which flows come and go" {
   var rng = random.new(each(1..=4))
+  weights_change = each(false, true)
   var pair = Pair.new([1, 2, 3, 5, 7, 11])
   for _ in 0..120 {
     while pair.queue.count < 5 {
       pair.enqueue(rng.below(6), if rng.below(8) == 0 { 40 } else { rng.below(10) })
     }
 
+    if weights_change and rng.below(3) == 0 { pair.set_weight(rng.below(6), 1 + rng.below(20)) }
     pair.dequeue()
   }
 
