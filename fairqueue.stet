@@ -35,6 +35,9 @@ pub const default_weight: Weight = 1
 // An item that has left the queue.
 pub data Released<Flow: Owned, Item: Owned> { flow: Flow, item: Item, size: Size }
 
+// An item that's still in the queue.
+pub data Waiting<Flow: Owned, Item: Owned> { flow: read Flow, item: read Item, size: Size }
+
 // A flow is named by any key, such as a tenant's id, and needn't be declared. An idle flow takes no
 // memory, unless it has a weight other than the default.
 pub type FairQueue<Flow: Key + Copy + Owned, Item: Owned> {
@@ -86,6 +89,16 @@ pub fn FairQueue.dequeue(edit self) -> Released<Flow, Item>? {
   if line.entries.is_empty() { _ = @lines.swap_remove(flow) }
   @count -= 1
   Released { flow, item, size }
+}
+
+// Returns what `dequeue` would, but leaves it in the queue. A sender with a rate limit can use this
+// to learn how much room it needs. An `enqueue` or a `set_weight` may change the answer.
+pub fn FairQueue.peek(self) -> Waiting<Flow, Item>? {
+  if @is_empty() { return none }
+  flow = @ideal.next_flow() else panic("the ideal has started one of the waiting items")
+  entry =
+    @lines.get(flow)?.entries.first() else panic("the ideal only chooses a flow that's waiting")
+  Waiting { flow, item: entry.item, size: entry.size }
 }
 
 pub fn FairQueue.is_empty(self) -> Bool { @count == 0 }

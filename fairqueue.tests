@@ -97,3 +97,15 @@ test "a new weight applies to the items that are already waiting" {
   expect "{queue.lead('a')}" == "5"
   expect release(edit queue, 9) == "bbbabbbab"
 }
+
+test "peeking shows the next item and leaves it there" {
+  var queue = FairQueue<Text, Text>.new(:exact)
+  expect queue.peek() is none
+  queue.enqueue("ann", "large", 900)
+  queue.enqueue("bo", "small", 1)
+  expect queue.peek() is some(next)
+    and next.flow == "bo"
+    and next.item == "small"
+    and next.size == 1
+  expect queue.count == 2
+}

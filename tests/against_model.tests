@@ -27,7 +27,9 @@ fn Pair.enqueue(edit self, flow: Int, size: Size) {
 }
 
 fn Pair.dequeue(edit self) {
-  expect @queue.dequeue()?.item == @model.dequeue()
+  expected = @model.dequeue()
+  expect @queue.peek()?.item == expected
+  expect @queue.dequeue()?.item == expected
   @compare_leads()
 }
 
