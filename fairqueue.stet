@@ -48,13 +48,23 @@ pub type FairQueue<Flow: Key + Copy + Owned, Item: Owned> {
   // The number of items that are waiting, in all flows.
   pub readonly count: Size,
 }
+  claim every _, line in @lines { line.entries.size > 0 }
 
 // A flow's waiting items, oldest first.
 type Line<Item: Owned> { entries: Deque<Entry<Item>>, total_size: i128 }
-type Entry<Item: Owned> { item: Item, size: Size }
+  claim @total_size == @entries.items().sum(entry => entry.size)
+
+pub data Entry<Item: Owned> { item: Item, size: Size }
+
+// A flow's waiting items, oldest first. The claims below are written in terms of this.
+pub spec fn FairQueue.entries(self, flow: Flow) -> [Entry<Item>] {
+  if @lines.get(flow) is some(line) { line.entries.items() } else { [] }
+}
 
 // The precision has no default, since neither rounding nor slowing down should come as a surprise.
 pub fn FairQueue.new(precision: Precision) -> FairQueue<Flow, Item> {
+  claim every flow: Flow { result.entries(flow).size == 0 }
+
   FairQueue { weights: Map(), lines: Map(), ideal: Fluid.new(precision), count: 0 }
 }
 
@@ -63,12 +73,21 @@ pub fn FairQueue.weight(self, flow: Flow) -> Weight { @weights.get(flow) else de
 // Sets a flow's weight from now on, even for items that are already waiting. Its lead is kept. If
 // the flow is busy, this takes time in proportion to the number of busy flows.
 pub fn FairQueue.set_weight(edit self, flow: Flow, weight: Weight) {
+  claim @weight(flow) == weight
+  claim every other: Flow { other == flow or @weight(other) == (old self).weight(other) }
+  claim every each: Flow { identical(@entries(each), (old self).entries(each)) }
+
   if weight == default_weight { _ = @weights.swap_remove(flow) } else { @weights[flow] = weight }
   @ideal.set_weight(flow, weight)
 }
 
 // Adds an item to the end of a flow. Its size is what it costs to send, in any unit.
 pub fn FairQueue.enqueue(edit self, flow: Flow, take item: Item, size: Size) {
+  claim identical(@entries(flow), (old self).entries(flow) + [Entry { item: old item, size }])
+  claim every other: Flow {
+    other == flow or identical(@entries(other), (old self).entries(other))
+  }
+
   @ideal.add(flow, @weight(flow), size)
   edit line = @lines.get_or_insert_by(flow, () => Line { entries: Deque(), total_size: 0 })
   line.entries.push_back(Entry { item, size })
@@ -79,6 +98,19 @@ pub fn FairQueue.enqueue(edit self, flow: Flow, take item: Item, size: Size) {
 // Removes and returns the next item to send, or none if no item is waiting. Call it when the sender
 // is ready, since the item counts as sent from then on.
 pub fn FairQueue.dequeue(edit self) -> Released<Flow, Item>? {
+  claim (result is none) == (old self).is_empty()
+  claim if result is some(sent) {
+    identical(
+      [Entry { item: sent.item, size: sent.size }] + @entries(sent.flow),
+      (old self).entries(sent.flow),
+    )
+  }
+
+  claim every other: Flow {
+    (result is some(sent) and sent.flow == other)
+      or identical(@entries(other), (old self).entries(other))
+  }
+
   if @is_empty() { return none }
   flow = copy (@ideal.next_flow() else panic("the ideal has started one of the waiting items"))
   @ideal.release()
@@ -101,13 +133,29 @@ pub fn FairQueue.peek(self) -> Waiting<Flow, Item>? {
   Waiting { flow, item: entry.item, size: entry.size }
 }
 
-pub fn FairQueue.is_empty(self) -> Bool { @count == 0 }
+pub fn FairQueue.is_empty(self) -> Bool {
+  claim if result {
+    every flow: Flow { @entries(flow).size == 0 }
+  } else {
+    any flow, _ in @lines { @entries(flow).size > 0 }
+  }
+
+  @lines.is_empty()
+}
 
 // Returns the number of items that are waiting in a flow.
-pub fn FairQueue.waiting_count(self, flow: Flow) -> Size { @lines.get(flow)?.entries.size else 0 }
+pub fn FairQueue.waiting_count(self, flow: Flow) -> Size {
+  claim result == @entries(flow).size
+
+  @lines.get(flow)?.entries.size else 0
+}
 
 // Returns the total size of the items that are waiting in a flow.
-pub fn FairQueue.waiting_size(self, flow: Flow) -> i128 { @lines.get(flow)?.total_size else 0 }
+pub fn FairQueue.waiting_size(self, flow: Flow) -> i128 {
+  claim result == @entries(flow).sum(entry => entry.size)
+
+  @lines.get(flow)?.total_size else 0
+}
 
 // Returns how far a flow is ahead of the ideal, in the items' unit of size: what has been released
 // for it, less what the ideal has served it. It's negative if the flow is behind.
