@@ -2,7 +2,9 @@
 // moves through it at the same rate, so the virtual time at which an item will finish doesn't
 // depend on what arrives later.
 
-import big { Integer }
+part proofs/virtual_time
+
+import big { Integer, power }
 import ./fraction { Fraction }
 
 // A tick is 2^-128 of a unit of virtual time. A total weight fits in an i128, so one unit of work
@@ -18,6 +20,13 @@ pub type VirtualTime {
   // The time in whole ticks, which settles most comparisons without any arithmetic.
   ticks: Integer,
 } where weight > 0
+  claim is_floor(@ticks.value(), @work.top() * power(2, tick_bits), @work.bottom() * @weight)
+
+spec fn is_floor(n: Int, top: Int, bottom: Int) -> Bool { n * bottom <= top < (n + 1) * bottom }
+
+// The time is `top() / bottom()`.
+pub spec fn VirtualTime.top(self) -> Int { @work.top() }
+pub spec fn VirtualTime.bottom(self) -> Int { @work.bottom() * @weight }
 
 fn VirtualTime.new(take work: Fraction, weight: i128) -> VirtualTime {
   require weight > 0
@@ -35,7 +44,11 @@ pub fn VirtualTime.after(self, amount: Size) -> VirtualTime {
 
 // Returns the same time, as it's seen by another weight.
 pub fn VirtualTime.at_weight(self, weight: i128) -> VirtualTime {
-  VirtualTime { work: @work.scale(weight, @weight), weight, ticks: @ticks }
+  require weight > 0
+
+  work = @work.scale(weight, @weight)
+  proof same_ticks(self, work.top(), work.bottom() * weight)
+  VirtualTime { work, weight, ticks: @ticks }
 }
 
 // Returns the work that this weight is given between `earlier` and this time.
@@ -72,8 +85,19 @@ pub fn VirtualTime.without(self, end: VirtualTime) -> VirtualTime? {
 
 // Returns -1, 0 or 1 as this time is before, the same as or after the other.
 pub fn VirtualTime.compare(self, other: VirtualTime) -> Int {
+  claim result == (@top() * other.bottom() - other.top() * @bottom()).sign()
+
+  proof ticks_in_order(self, other)
+  proof ticks_in_order(other, self)
   order = @ticks.compare(other.ticks)
   if order != 0 { return order }
-  if @weight == other.weight { return @work.compare(other.work) }
-  @work.scale(other.weight, @weight).compare(other.work)
+
+  if @weight == other.weight {
+    proof work_in_order(self, other, @work)
+    return @work.compare(other.work)
+  }
+
+  work = @work.scale(other.weight, @weight)
+  proof work_in_order(self, other, work)
+  work.compare(other.work)
 }
