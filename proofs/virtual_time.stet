@@ -6,8 +6,6 @@ part of virtual_time
 proof fn same_ticks(time: VirtualTime, top: Int, bottom: Int) {
   require bottom > 0, time.top() * bottom == top * time.bottom()
   claim is_floor(time.ticks.value(), top * power(2, tick_bits), bottom)
-
-  same_floor(time.ticks.value(), power(2, tick_bits), time.top(), time.bottom(), top, bottom)
 }
 
 // A time with fewer ticks is earlier.
@@ -38,22 +36,9 @@ proof fn work_in_order(a: VirtualTime, b: VirtualTime, work: Fraction) {
 proof fn same_order(a: Int, b: Int, c: Int, d: Int, e: Int, f: Int) {
   require b > 0, d > 0, a * d == c * b
   claim (a * f - e * b).sign() == (c * f - e * d).sign()
-
-  prove (a * f - e * b) * d == (c * f - e * d) * b
-}
-
-proof fn same_floor(n: Int, scale: Int, a: Int, b: Int, c: Int, d: Int) {
-  require b > 0, d > 0, a * d == c * b, is_floor(n, a * scale, b)
-  claim is_floor(n, c * scale, d)
-
-  prove n * b * d <= a * scale * d < (n + 1) * b * d
-  prove a * scale * d == c * scale * b
 }
 
 proof fn floors_in_order(scale: Int, m: Int, a: Int, b: Int, n: Int, c: Int, d: Int) {
   require scale > 0, b > 0, d > 0, is_floor(m, a * scale, b), is_floor(n, c * scale, d)
   claim if m < n { a * d < c * b }
-
-  prove if m < n { a * scale < n * b }
-  prove if m < n { a * scale * d < n * b * d <= c * scale * b }
 }
