@@ -29,7 +29,7 @@ pub fn Fraction.from_int(n: i128) -> Fraction {
 }
 
 // Returns `n / 2^bits`.
-pub fn Fraction.from_fixed_point(n: Integer, bits: Size) -> Fraction {
+internal fn Fraction.from_fixed_point(n: Integer, bits: Size) -> Fraction {
   claim result.equals(n.value(), power(2, bits))
 
   (numerator, denominator) = cancel(n, Integer.from_int(1).shl(bits))
@@ -51,7 +51,7 @@ pub fn Fraction.compare(self, other: Fraction) -> Int {
 pub fn Fraction.to_float(self) -> F64? { @numerator.divide_to_float(@denominator) }
 
 // Returns this fraction times 2^bits, divided by `divisor` and rounded down.
-pub fn Fraction.fixed_point_quotient(self, divisor: i128, bits: Size) -> Integer {
+internal fn Fraction.fixed_point_quotient(self, divisor: i128, bits: Size) -> Integer {
   require divisor > 0
   spec step = @bottom() * divisor
   claim result.value() * step <= @top() * power(2, bits) < (result.value() + 1) * step

@@ -30,7 +30,8 @@ fn Watched.enqueue(edit self, flow: Int, size: Size) {
   credit = before.sub(@queue.lead(flow))
   if credit.sign() != 0 {
     expect @precision == :bounded and credit.sign() > 0
-    expect credit.fixed_point_quotient(@queue.weight(flow), 128).is_zero()
+    ticks = credit.scale(i128(1) << 64, @queue.weight(flow)).scale(i128(1) << 64, 1)
+    expect ticks.add_int(-1).sign() < 0
     @roundings += 1
   }
 
