@@ -148,3 +148,16 @@ test "a bounded queue is still fair when it rounds, and stays beside an exact on
   expect bounded.roundings > 0
   bounded.drain()
 }
+
+test "a bounded queue is still fair when it rounds among ties and items of size 0" {
+  set_time_limit(120s)
+  var rng = random.new(each(1..=3))
+  var watched = Watched.new(List.filled_by(24, flow => 1001 + flow % 5), :bounded)
+  for n in 0..300 {
+    watched.enqueue(rng.below(24), rng.below(4))
+    if n >= 16 { watched.dequeue() }
+  }
+
+  expect watched.roundings > 0
+  watched.drain()
+}
