@@ -14,3 +14,10 @@
 6. The lead that I'm shown is exactly what was released for my flow, less what the ideal has served it.
 
 With `:bounded`, rules 3 to 6 hold to within its rounding.
+
+## Other rules
+- Of two items that the ideal finishes together, the one that was enqueued first is released first.
+- An item counts as started from the instant that the ideal finishes the one before it in its flow.
+- A flow that goes empty while it's ahead stays ahead until the ideal catches up, so pausing doesn't clear its lead.
+- An item of size 0 keeps its place in its flow and costs nothing. If every send has a fixed cost, the caller should add that to each size.
+- An item can't be withdrawn once it's enqueued.

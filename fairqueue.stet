@@ -23,7 +23,7 @@ pub type Weight = fluid.Weight
 // - :exact never rounds, so under lasting overload each call can get slower without limit.
 // - :bounded is the same until a denominator passes 256 bits. A flow's waking, or its change of
 //   weight, then counts from slightly earlier. That moves its lead by less than 2^-128 of a unit
-//   for each unit of weight, and keeps calls fast.
+//   for each unit of weight that came or went, and keeps calls fast.
 pub type Precision = fluid.Precision
 
 // An exact fraction.
@@ -38,8 +38,8 @@ pub data Released<Flow: Owned, Item: Owned> { flow: Flow, item: Item, size: Size
 // An item that's still in the queue.
 pub data Waiting<Flow: Owned, Item: Owned> { flow: read Flow, item: read Item, size: Size }
 
-// A flow is named by any key, such as a tenant's id, and needn't be declared. An idle flow takes no
-// memory, unless it has a weight other than the default.
+// A flow is named by any key, such as a tenant's id, and needn't be declared. Nothing is kept for
+// an idle flow, unless it has a weight other than the default.
 pub type FairQueue<Flow: Key + Copy + Owned, Item: Owned> {
   weights: Map<Flow, Weight>,
   lines: Map<Flow, Line<Item>>,
@@ -56,12 +56,13 @@ type Line<Item: Owned> { entries: Deque<Entry<Item>>, total_size: i128 }
 
 pub data Entry<Item: Owned> { item: Item, size: Size }
 
-// A flow's waiting items, oldest first. The claims below are written in terms of this.
+// Returns a flow's waiting items, oldest first. The claims below are written in terms of this.
 pub spec fn FairQueue.entries(self, flow: Flow) -> [Entry<Item>] {
   if @lines.get(flow) is some(line) { line.entries.items() } else { [] }
 }
 
-// The precision has no default, since neither rounding nor slowing down should come as a surprise.
+// Returns an empty queue. The precision has no default, since neither rounding nor slowing down
+// should come as a surprise.
 pub fn FairQueue.new(precision: Precision) -> FairQueue<Flow, Item> {
   claim every flow: Flow { result.entries(flow).size == 0 }
 

@@ -59,7 +59,8 @@ internal fn Fraction.fixed_point_quotient(self, divisor: i128, bits: Size) -> In
   divide(@numerator.shl(bits), @denominator.mul(Integer.from_i128(divisor))).quotient
 }
 
-// Adding a whole number can't create a common factor, so there's nothing to cancel.
+// Returns the sum. Adding a whole number can't create a common factor, so there's nothing to
+// cancel.
 pub fn Fraction.add_int(self, n: i128) -> Fraction {
   claim result.equals(@top() + n * @bottom(), @bottom())
 
@@ -67,7 +68,7 @@ pub fn Fraction.add_int(self, n: i128) -> Fraction {
   Fraction { numerator, denominator: @denominator }
 }
 
-// Only a factor that the two denominators share can cancel (Knuth, TAOCP 4.5.1).
+// Returns the sum. Only a factor that the two denominators share can cancel (Knuth, TAOCP 4.5.1).
 pub fn Fraction.add(self, other: Fraction) -> Fraction {
   claim result.equals(@top() * other.bottom() + other.top() * @bottom(), @bottom() * other.bottom())
 
