@@ -1,6 +1,6 @@
 // What a tenant is promised, checked after every call and without the model.
 
-import fairqueue { FairQueue, Fraction, Precision }
+import fairqueue { FairQueue, Fraction, Precision, Weight }
 import random
 
 // Each item is its own position in its flow.
@@ -11,6 +11,8 @@ type Watched {
   tenants: List<Tenant>,
   precision: Precision,
   roundings: Int = 0,
+  rounded_weight_changes: Int = 0,
+  has_fixed_weights: Bool = true,
 }
 
 fn Watched.new(weights: [Int], precision: Precision = :exact) -> Watched {
@@ -30,12 +32,32 @@ fn Watched.enqueue(edit self, flow: Int, size: Size) {
   credit = before.sub(@queue.lead(flow))
   if credit.sign() != 0 {
     expect @precision == :bounded and credit.sign() > 0
-    ticks = credit.scale(i128(1) << 64, @queue.weight(flow)).scale(i128(1) << 64, 1)
-    expect ticks.add_int(-1).sign() < 0
+    expect is_within_ticks(credit, @queue.weight(flow))
     @roundings += 1
   }
 
   @check_leads()
+}
+
+// Every flow keeps its lead, apart from what :bounded may round.
+fn Watched.set_weight(edit self, flow: Int, weight: Weight) {
+  change = (weight - @queue.weight(flow)).abs()
+  before = List.filled_by(@tenants.size, each => @queue.lead(each))
+  @queue.set_weight(flow, weight)
+  @has_fixed_weights = false
+
+  moves = List.filled_by(@tenants.size, each => @queue.lead(each).sub(before[each]))
+  if moves.any(moved => moved.sign() != 0) {
+    expect @precision == :bounded and moves.all(moved => is_within_ticks(moved, change))
+    @rounded_weight_changes += 1
+  }
+
+  @check_leads()
+}
+
+// Whether an amount is nearer to 0 than `ticks / 2^128`.
+fn is_within_ticks(amount: Fraction, ticks: Int) -> Bool {
+  amount.scale(i128(amount.sign()) << 64, 1).scale(i128(1) << 64, 1).add_int(-ticks).sign() < 0
 }
 
 fn Watched.dequeue(edit self) {
@@ -58,8 +80,11 @@ fn Watched.check_leads(self) {
   var total = Fraction.from_int(0)
   for flow, tenant in @tenants {
     lead = @queue.lead(flow)
-    expect lead.add_int(-tenant.largest).sign() <= 0
-    expect lead.add_int(largest).sign() >= 0
+    if @has_fixed_weights {
+      expect lead.add_int(-tenant.largest).sign() <= 0
+      expect lead.add_int(largest).sign() >= 0
+    }
+
     expect tenant.released < tenant.enqueued or lead.sign() >= 0
     total = total.add(lead)
   }
@@ -159,5 +184,68 @@ test "a bounded queue is still fair when it rounds among ties and items of size 
   }
 
   expect watched.roundings > 0
+  watched.drain()
+}
+
+test "a bounded queue stays beside an exact one when it rounds at changes of weight" {
+  set_time_limit(120s)
+  var rng = random.new(each(1..=3))
+  weights = List.filled_by(5, _ => 1 + rng.below(1_000_000))
+  var bounded = Watched.new(weights, :bounded), exact = Watched.new(weights, :exact)
+  for n in 0..80 {
+    flow = rng.below(5)
+    size = 1 + rng.below(1500)
+    bounded.enqueue(flow, size)
+    exact.enqueue(flow, size)
+    if n < 10 { continue }
+
+    changed = rng.below(5)
+    weight = 1 + rng.below(1_000_000)
+    bounded.set_weight(changed, weight)
+    exact.set_weight(changed, weight)
+    bounded.dequeue()
+    exact.dequeue()
+    expect bounded.tenants == exact.tenants
+
+    // Each round has a waking and a change, each of which may cost a million ticks.
+    for other in 0..5 {
+      error = bounded.queue.lead(other).sub(exact.queue.lead(other))
+      expect is_within_ticks(error, (n + 1) * 2_000_000)
+    }
+  }
+
+  expect bounded.rounded_weight_changes > 10
+  bounded.drain()
+}
+
+// Leaves flow 0 as the only busy flow, with one item of size 1, in an ideal whose fractions are
+// long enough to be rounded.
+fn with_long_fractions(seed: Int) -> Watched {
+  var rng = random.new(seed), watched = Watched.new([1, 1], :bounded)
+  for _ in 0..20 { watched.enqueue(1, 1) }
+  for _ in 0..60 { watched.enqueue(0, 1) }
+  for _ in 0..12 {
+    watched.set_weight(0, (1 << 50) + rng.below(1 << 48))
+    watched.set_weight(1, (1 << 51) + rng.below(1 << 48))
+    watched.dequeue()
+  }
+
+  while watched.queue.count > 1 { watched.dequeue() }
+  watched
+}
+
+test "rounding at a change of weight can finish an item, and its flow's next one then starts" {
+  var watched = with_long_fractions(each(1..=3))
+  for flow in 0..2 { watched.set_weight(flow, 999) }
+
+  // Flow 1 wakes slightly early, so the ideal ends up just short of finishing flow 0's first item.
+  for flow in [0, 1, 1] { watched.enqueue(flow, 1) }
+  for _ in 0..2 { watched.dequeue() }
+  expect watched.queue.lead(0).sign() > 0
+
+  // Its weight is lowered slightly early too, which hands flow 0 more than it was short of.
+  watched.set_weight(1, 1)
+  expect watched.queue.lead(0).sign() < 0
+  expect watched.queue.peek()?.flow == 0
   watched.drain()
 }
