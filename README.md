@@ -28,11 +28,11 @@ sent a2, and ann's lead is 0
 
 | Call | What it does |
 |-|-|
-| `enqueue(flow, item, size)` | Adds an item to a flow, which needn't be declared. The size is a whole number from 0 up, in any unit. |
+| `enqueue(flow, item, size)` | Adds an item to a flow, which needn't be declared. The size is a whole number from 0 to 2^56, in any unit. |
 | `dequeue()` | Returns the next `flow`, `item` and `size`, or none if nothing is waiting. Call it when the sender is ready. |
 | `peek()` | Shows the same, without removing it. |
 | `lead(flow)` | Says how far a flow is ahead of the ideal, or behind it if that's negative. It's a `Fraction`, with `sign`, `compare` and `to_float`. |
-| `set_weight(flow, weight)`, `weight(flow)` | A weight is a whole number from 1 up, and starts as 1. A change applies at once. |
+| `set_weight(flow, weight)`, `weight(flow)` | A weight is a whole number from 1 to 2^63 - 1, and starts as 1. A change applies at once. |
 | `count`, `is_empty()`, `waiting_count(flow)`, `waiting_size(flow)` | Say what's waiting. The queue has no capacity, so use these to set your own. |
 
 A size or a weight that's out of range panics, so check one from outside with `Size.of(n)` or `Weight.of(n)`. There's no clock: the ideal does as much work as you've dequeued, so the sender can run at any speed. demo/main.stet is a longer example.

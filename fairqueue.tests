@@ -109,3 +109,8 @@ test "peeking shows the next item and leaves it there" {
     and next.size == 1
   expect queue.count == 2
 }
+
+// These are the ranges that README.md gives.
+expect Size.of(0) == 0 and Size.of(1 << 56) == 1 << 56
+expect Size.of(-1) is none and Size.of((1 << 56) + 1) is none
+expect Weight.of(1) == 1 and Weight.of(Int.max_value()) == Int.max_value() and Weight.of(0) is none
