@@ -49,6 +49,9 @@ pub type FairQueue<Flow: Key + Copy + Owned, Item: Owned> {
   pub readonly count: Size,
 }
   claim every _, line in @lines { line.entries.size > 0 }
+  claim @count == @lines.entry_list().sum(line => line.value.entries.size)
+  // Only `set_weight` changes a weight.
+  claim every pub method except [set_weight] { identical(@weights, old @weights) }
 
 // A flow's waiting items, oldest first.
 type Line<Item: Owned> { entries: Deque<Entry<Item>>, total_size: i128 }
@@ -64,7 +67,11 @@ pub spec fn FairQueue.entries(self, flow: Flow) -> [Entry<Item>] {
 // Returns an empty queue. The precision has no default, since neither rounding nor slowing down
 // should come as a surprise.
 pub fn FairQueue.new(precision: Precision) -> FairQueue<Flow, Item> {
-  claim every flow: Flow { result.entries(flow).size == 0 }
+  claim every flow: Flow {
+    result.entries(flow).size == 0 and result.weight(flow) == default_weight
+  }
+
+  claim result.count == 0
 
   FairQueue { weights: Map(), lines: Map(), ideal: Fluid.new(precision), count: 0 }
 }
@@ -77,6 +84,7 @@ pub fn FairQueue.set_weight(edit self, flow: Flow, weight: Weight) {
   claim @weight(flow) == weight
   claim every other: Flow { other == flow or @weight(other) == (old self).weight(other) }
   claim every each: Flow { identical(@entries(each), (old self).entries(each)) }
+  claim @count == old @count
 
   if weight == default_weight { _ = @weights.swap_remove(flow) } else { @weights[flow] = weight }
   @ideal.set_weight(flow, weight)
@@ -88,6 +96,8 @@ pub fn FairQueue.enqueue(edit self, flow: Flow, take item: Item, size: Size) {
   claim every other: Flow {
     other == flow or identical(@entries(other), (old self).entries(other))
   }
+
+  claim @count == old @count + 1
 
   @ideal.add(flow, @weight(flow), size)
   edit line = @lines.get_or_insert_by(flow, () => Line { entries: Deque(), total_size: 0 })
@@ -112,6 +122,16 @@ pub fn FairQueue.dequeue(edit self) -> Released<Flow, Item>? {
       or identical(@entries(other), (old self).entries(other))
   }
 
+  claim @count == old @count - if result is none { 0 } else { 1 }
+
+  // It's the item that `peek` showed.
+  claim if result is some(sent) {
+    (old self).peek() is some(shown)
+      and shown.flow == sent.flow
+      and identical(shown.item, sent.item)
+      and shown.size == sent.size
+  }
+
   if @is_empty() { return none }
   flow = copy (@ideal.next_flow() else panic("the ideal has started one of the waiting items"))
   @ideal.release()
@@ -127,6 +147,13 @@ pub fn FairQueue.dequeue(edit self) -> Released<Flow, Item>? {
 // Returns what `dequeue` would, but leaves it in the queue. A sender with a rate limit can use this
 // to learn how much room it needs. An `enqueue` or a `set_weight` may change the answer.
 pub fn FairQueue.peek(self) -> Waiting<Flow, Item>? {
+  claim (result is none) == @is_empty()
+  claim if result is some(shown) {
+    @entries(shown.flow).first() is some(first)
+      and identical(first.item, shown.item)
+      and first.size == shown.size
+  }
+
   if @is_empty() { return none }
   flow = @ideal.next_flow() else panic("the ideal has started one of the waiting items")
   entry =
@@ -135,6 +162,7 @@ pub fn FairQueue.peek(self) -> Waiting<Flow, Item>? {
 }
 
 pub fn FairQueue.is_empty(self) -> Bool {
+  claim result == (@count == 0)
   claim if result {
     every flow: Flow { @entries(flow).size == 0 }
   } else {
