@@ -5,6 +5,7 @@
 // A job is an item's size and its place in line. The items themselves are kept by the queue.
 
 import ./fraction { Fraction }
+import ./schedule { Current, Job, Schedule }
 import ./virtual_time { VirtualTime }
 
 pub type Weight = Int where it >= 1
@@ -14,12 +15,6 @@ pub type Weight = Int where it >= 1
 pub type Precision = exact | bounded
 
 const max_exact_bits = 256
-
-// Tickets count up as jobs arrive, and settle ties.
-type Job { ticket: Int, size: Size }
-
-// The job that the fluid is working on for a flow. Each busy flow has exactly one.
-type Current<Flow: Key + Copy + Owned> { flow: Flow, job: Job, finish: Frozen<VirtualTime> }
 
 type BusyFlow { finish: Frozen<VirtualTime>, unstarted: Deque<Job>, unstarted_size: i128 }
 
@@ -33,9 +28,9 @@ pub type Fluid<Flow: Key + Copy + Owned> {
   now: VirtualTime? = none,
   busy: Map<Flow, BusyFlow> = Map(),
 
-  // The current jobs are in two heaps, by whether the sender has had them.
-  unreleased: Heap<Current<Flow>> = Heap(),
-  released: Heap<Current<Flow>> = Heap(),
+  // Each busy flow has exactly one current job. They're split by whether the sender has had them.
+  unreleased: Schedule<Flow> = Schedule(),
+  released: Schedule<Flow> = Schedule(),
 
   // These are in the order that they finished.
   overdue: Deque<Overdue<Flow>> = Deque(),
@@ -56,7 +51,7 @@ pub fn Fluid.add(edit self, flow: Flow, weight: Weight, size: Size) {
 
   finish = Frozen.of(@join(weight).after(size))
   @busy[flow] = BusyFlow { finish, unstarted: Deque(), unstarted_size: 0 }
-  @unreleased.push(Current { flow, job, finish }, finishes_before)
+  @unreleased.add(Current { flow, job, finish })
   @finish_due_jobs()  // A job of size 0 is finished as soon as it starts.
 }
 
@@ -65,7 +60,7 @@ pub fn Fluid.add(edit self, flow: Flow, weight: Weight, size: Size) {
 // job is waiting, then one of those that are waiting has been started.
 pub fn Fluid.next_flow(self) -> read Flow? {
   if @overdue.first() is some(late) { return late.flow }
-  (try @unreleased.peek()).flow
+  (try @unreleased.first()).flow
 }
 
 // Gives the sender the job that `next_flow` chose, and does as much work as that job takes.
@@ -75,9 +70,9 @@ pub fn Fluid.release(edit self) {
     return
   }
 
-  current = @unreleased.pop(finishes_before) else panic("a job is only released if one is waiting")
+  current = @unreleased.remove_first() else panic("a job is only released if one is waiting")
   size = current.job.size
-  @released.push(current, finishes_before)
+  @released.add(current)
   @serve(size)
 }
 
@@ -140,7 +135,7 @@ fn Fluid.finish_due_jobs(edit self) {
       finish = Frozen.of(done.finish.after(job.size))
       state.finish = finish
       state.unstarted_size -= job.size
-      @unreleased.push(Current { flow: done.flow, job, finish }, finishes_before)
+      @unreleased.add(Current { flow: done.flow, job, finish })
     } else {
       _ = @busy.swap_remove(done.flow)
       now = @now else panic("there's a time while any flow is busy")
@@ -152,12 +147,12 @@ fn Fluid.finish_due_jobs(edit self) {
 // Removes the current job that finishes first, if its time has come.
 fn Fluid.pop_finished(edit self) -> Current<Flow>? {
   now = try @now
-  is_released = @released.peek() is some(sent)
-    and not (@unreleased.peek() is some(unsent) and finishes_before(unsent, sent))
+  is_released = @released.first() is some(sent)
+    and not (@unreleased.first() is some(unsent) and unsent.finishes_before(sent))
 
-  edit heap = if is_released { @released } else { @unreleased }
-  if (try heap.peek()).finish.compare(now) > 0 { return none }
-  done = try heap.pop(finishes_before)
+  edit schedule = if is_released { @released } else { @unreleased }
+  if (try schedule.first()).finish.compare(now) > 0 { return none }
+  done = try schedule.remove_first()
   if not is_released {
     @overdue.push_back(Overdue { flow: done.flow, size: done.job.size })
   }
@@ -165,18 +160,12 @@ fn Fluid.pop_finished(edit self) -> Current<Flow>? {
   done
 }
 
-// Gives a flow's current job a new finish, if it's in this heap.
+// Gives a flow's current job a new finish, if it's in this schedule.
 fn reschedule<Flow: Key + Copy + Owned>(
-  edit heap: Heap<Current<Flow>>,
+  edit schedule: Schedule<Flow>,
   flow: Flow,
   finish: Frozen<VirtualTime>,
 ) {
-  job = heap.unordered().first_where(current => current.flow == flow)?.job else return
-  heap.retain(current => current.flow != flow, finishes_before)
-  heap.push(Current { flow, job, finish }, finishes_before)
-}
-
-fn finishes_before<Flow: Key + Copy + Owned>(a: Current<Flow>, b: Current<Flow>) -> Bool {
-  order = a.finish.compare(b.finish.value)
-  order < 0 or (order == 0 and a.job.ticket < b.job.ticket)
+  job = schedule.remove(flow)?.job else return
+  schedule.add(Current { flow, job, finish })
 }

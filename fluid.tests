@@ -41,7 +41,7 @@ test "nothing is kept once the work is done" {
   var fluid = Fluid<Char>.new(:exact)
   for flow in "abcab".chars { fluid.add(flow, 3, 7) }
   _ = release_all(edit fluid)
-  expect fluid.now is none and fluid.busy.is_empty() and fluid.released.is_empty()
+  expect fluid.now is none and fluid.busy.is_empty() and fluid.released.first() is none
 }
 
 test "a job of size 0 takes its turn and costs nothing" {

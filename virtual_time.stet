@@ -28,6 +28,11 @@ spec fn is_floor(n: Int, top: Int, bottom: Int) -> Bool { n * bottom <= top < (n
 pub spec fn VirtualTime.top(self) -> Int { @work.top() }
 pub spec fn VirtualTime.bottom(self) -> Int { @work.bottom() * @weight }
 
+pub spec fn VirtualTime.is_before(self, other: VirtualTime) -> Bool {
+  opaque
+  @top() * other.bottom() < other.top() * @bottom()
+}
+
 fn VirtualTime.new(take work: Fraction, weight: i128) -> VirtualTime {
   require weight > 0
 
@@ -86,6 +91,7 @@ pub fn VirtualTime.without(self, end: VirtualTime) -> VirtualTime? {
 // Returns -1, 0 or 1 as this time is before, the same as or after the other.
 pub fn VirtualTime.compare(self, other: VirtualTime) -> Int {
   claim result == (@top() * other.bottom() - other.top() * @bottom()).sign()
+  claim (result < 0) == @is_before(other) and (result > 0) == other.is_before(self)
 
   proof ticks_in_order(self, other)
   proof ticks_in_order(other, self)

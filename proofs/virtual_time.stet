@@ -42,3 +42,15 @@ proof fn floors_in_order(scale: Int, m: Int, a: Int, b: Int, n: Int, c: Int, d: 
   require scale > 0, b > 0, d > 0, is_floor(m, a * scale, b), is_floor(n, c * scale, d)
   claim if m < n { a * d < c * b }
 }
+
+pub proof fn is_in_order(a: VirtualTime, b: VirtualTime, c: VirtualTime) {
+  claim not (a.is_before(b) and b.is_before(a))
+  claim if a.is_before(c) { a.is_before(b) or b.is_before(c) }
+
+  ratios_in_order(a.top(), a.bottom(), b.top(), b.bottom(), c.top(), c.bottom())
+}
+
+proof fn ratios_in_order(a: Int, b: Int, c: Int, d: Int, e: Int, f: Int) {
+  require b > 0, d > 0, f > 0
+  claim if a * f < e * b { a * d < c * b or c * f < e * d }
+}
