@@ -50,12 +50,19 @@ pub type FairQueue<Flow: Key + Copy + Owned, Item: Owned> {
 }
   claim every _, line in @lines { line.entries.size > 0 }
   claim @count == @lines.entry_list().sum(line => line.value.entries.size)
+  // The ideal has a job of the same size for each waiting item, in the same order.
+  claim @ideal.is_valid()
+  claim every flow: Flow { @ideal.waiting(flow) == sizes(@lines.get(flow)) }
   // Only `set_weight` changes a weight.
   claim every pub method except [set_weight] { identical(@weights, old @weights) }
 
 // A flow's waiting items, oldest first.
 type Line<Item: Owned> { entries: Deque<Entry<Item>>, total_size: i128 }
   claim @total_size == @entries.items().sum(entry => entry.size)
+
+spec fn sizes<Item: Owned>(line: read Line<Item>?) -> [Size] {
+  if line is some(waiting) { waiting.entries.items().map(entry => entry.size) } else { [] }
+}
 
 pub data Entry<Item: Owned> { item: Item, size: Size }
 

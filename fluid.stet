@@ -4,6 +4,8 @@
 //
 // A job is an item's size and its place in line. The items themselves are kept by the queue.
 
+part proofs/steps, proofs/jobs
+
 import ./fraction { Fraction }
 import ./schedule { Current, Job, Schedule }
 import ./virtual_time { VirtualTime }
@@ -17,6 +19,7 @@ pub type Precision = exact | bounded
 const max_exact_bits = 256
 
 type BusyFlow { finish: Frozen<VirtualTime>, unstarted: Deque<Job>, unstarted_size: i128 }
+  claim @unstarted_size == @unstarted.items().sum(job => job.size)
 
 // A job that the fluid has finished, but that the sender hasn't had yet.
 type Overdue<Flow: Key + Copy + Owned> { flow: Flow, size: Size }
@@ -37,47 +40,105 @@ pub type Fluid<Flow: Key + Copy + Owned> {
   next_ticket: Int = 0,
 }
 
-pub fn Fluid.new(precision: Precision) -> Fluid<Flow> { Fluid { precision } }
+// A busy flow, as the claims see it. `unsent` is its current job, unless the sender has had that.
+spec data Share { finish: VirtualTime, unsent: Job?, unstarted: List<Job> }
+
+spec fn Fluid.share(self, flow: Flow) -> Share? {
+  opaque
+  state = try @busy.get(flow)
+  unsent = @unreleased.get(flow)?.job
+  Share { finish: state.finish.value, unsent, unstarted: state.unstarted.items() }
+}
+
+// Returns the sizes of a flow's jobs that the sender hasn't had, oldest first.
+pub spec fn Fluid.waiting(self, flow: Flow) -> [Size] {
+  opaque
+  late = @overdue.items().filter(job => job.flow == flow).map(job => job.size)
+  share = @share(flow) else return late
+  late
+    + (if share.unsent is some(job) { [job.size] } else { [] })
+    + share.unstarted.map(job => job.size)
+}
+
+// What's true between calls. Its parts are in proofs/.
+pub spec fn Fluid.is_valid(self) -> Bool {
+  opaque
+  @is_linked()
+}
+
+pub fn Fluid.new(precision: Precision) -> Fluid<Flow> {
+  claim result.is_valid()
+  claim every flow: Flow { result.waiting(flow).size == 0 }
+
+  Fluid { precision }
+}
 
 // Gives a flow another job. The weight only matters if the flow isn't busy already.
 pub fn Fluid.add(edit self, flow: Flow, weight: Weight, size: Size) {
+  proved require @is_valid()
+  claim @is_valid()
+  claim every each: Flow {
+    @waiting(each) == (old self).waiting(each) + if each == flow { [size] } else { [] }
+  }
+
   job = Job { ticket: @next_ticket, size }
   @next_ticket += 1
   if edit @busy.get(flow) is some(state) {
     state.unstarted.push_back(job)
     state.unstarted_size += size
+    proof appending_keeps_jobs(old self, self, flow, job)
     return
   }
 
   finish = Frozen.of(@join(weight).after(size))
   @busy[flow] = BusyFlow { finish, unstarted: Deque(), unstarted_size: 0 }
   @unreleased.add(Current { flow, job, finish })
+  proof waking_keeps_jobs(old self, self, flow, job)
   @finish_due_jobs()  // A job of size 0 is finished as soon as it starts.
+}
+
+// The flow whose job goes next. That's the one that has been overdue the longest, or else the
+// current job that finishes first, of those that the sender hasn't had.
+pub spec fn Fluid.next(self) -> Flow? {
+  opaque
+  if @overdue.items().first() is some(late) { late.flow } else { @unreleased.head()?.flow }
 }
 
 // Returns the flow whose job is to be released next: of the jobs that the fluid has started, the
 // one that it finishes first. The fluid and the sender have done the same amount of work, so if any
 // job is waiting, then one of those that are waiting has been started.
 pub fn Fluid.next_flow(self) -> read Flow? {
+  proved require @is_valid()
+  claim result == @next()
+  claim if result is some(flow) { @waiting(flow).size > 0 }
+
   if @overdue.first() is some(late) { return late.flow }
   (try @unreleased.first()).flow
 }
 
 // Gives the sender the job that `next_flow` chose, and does as much work as that job takes.
 pub fn Fluid.release(edit self) {
-  if @overdue.pop_front() is some(late) {
-    @serve(late.size)
-    return
-  }
+  proved require @is_valid()
+  claim @is_valid()
+  claim (old self).next() is some(flow) and @has_sent(old self, flow)
 
-  current = @unreleased.remove_first() else panic("a job is only released if one is waiting")
-  size = current.job.size
-  @released.add(current)
+  size = @hand_over()
   @serve(size)
+}
+
+// Whether the first waiting job of one flow has gone, and no other.
+pub spec fn Fluid.has_sent(self, before: Fluid<Flow>, flow: Flow) -> Bool {
+  before.waiting(flow).size > 0
+    and @waiting(flow) == before.waiting(flow)[1..]
+    and every other: Flow { other == flow or @waiting(other) == before.waiting(other) }
 }
 
 // Changes the weight of a flow from now on, if it's busy.
 pub fn Fluid.set_weight(edit self, flow: Flow, weight: Weight) {
+  proved require @is_valid()
+  claim @is_valid()
+  claim every each: Flow { @waiting(each) == (old self).waiting(each) }
+
   edit state = @busy.get(flow) else return
   change = i128(weight) - state.finish.weight
   if change == 0 { return }
@@ -89,6 +150,7 @@ pub fn Fluid.set_weight(edit self, flow: Flow, weight: Weight) {
   state.finish = finish
   reschedule(edit @unreleased, flow, finish)
   reschedule(edit @released, flow, finish)
+  proof reweighting_keeps_jobs(old self, self, flow)
   @finish_due_jobs()  // Rounding can move `now` a little further on.
 }
 
@@ -102,6 +164,8 @@ pub fn Fluid.backlog(self, flow: Flow) -> Fraction {
 // Adds a flow's weight to the busy total, and returns the time at which that flow starts. It starts
 // at the present, which is why it earns nothing while it's idle.
 fn Fluid.join(edit self, weight: Weight) -> VirtualTime {
+  claim identical(self, Fluid { ..old self, now: @now })
+
   now = @now else {
     @now = VirtualTime.zero(weight)
     return VirtualTime.zero(weight)
@@ -119,33 +183,79 @@ fn change_time(now: VirtualTime, precision: Precision) -> VirtualTime {
   if is_too_long { now.rounded_down() } else { now }
 }
 
+// Counts the next job as the sender's, and returns its size.
+fn Fluid.hand_over(edit self) -> Size {
+  proved require @is_valid()
+  claim @is_linked()
+  claim (old self).next() is some(flow) and @has_sent(old self, flow)
+
+  if @overdue.pop_front() is some(late) {
+    proof sending_keeps_jobs(old self, self, late.flow, late.size)
+    return late.size
+  }
+
+  current = @unreleased.remove_first() else panic("a job is only released if one is waiting")
+  spec flow = current.flow
+  size = current.job.size
+  @released.add(current)
+  proof sending_keeps_jobs(old self, self, flow, size)
+  size
+}
+
 fn Fluid.serve(edit self, amount: Size) {
+  proved require @is_linked()
+  claim @is_valid()
+  claim every flow: Flow { @waiting(flow) == (old self).waiting(flow) }
+
   if amount == 0 { return }
   now = @now else panic("the fluid has as much work left as the sender has")
   @now = now.after(amount)
+  proof serving_keeps_jobs(old self, self)
   @finish_due_jobs()
 }
 
-// Catches up with `now`, one job at a time. A flow that runs out hands its unused share to the
-// others, which moves `now` further on.
+// Catches up with `now`, one job at a time.
 fn Fluid.finish_due_jobs(edit self) {
-  while @pop_finished() is some(done) {
-    edit state = @busy.get(done.flow) else panic("a current job's flow is busy")
-    if state.unstarted.pop_front() is some(job) {
-      finish = Frozen.of(done.finish.after(job.size))
-      state.finish = finish
-      state.unstarted_size -= job.size
-      @unreleased.add(Current { flow: done.flow, job, finish })
-    } else {
-      _ = @busy.swap_remove(done.flow)
-      now = @now else panic("there's a time while any flow is busy")
-      @now = now.without(done.finish.value)
-    }
+  proved require @is_linked()
+  claim @is_valid()
+  claim every flow: Flow { @waiting(flow) == (old self).waiting(flow) }
+
+  while @finish_first_job() {
+    invariant @is_linked()
+    invariant every flow: Flow { @waiting(flow) == (old self).waiting(flow) }
   }
+}
+
+// Finishes one job, or returns false if none is due. A flow that runs out hands its unused share to
+// the others, which moves `now` further on.
+fn Fluid.finish_first_job(edit self) -> Bool {
+  proved require @is_linked()
+  claim @is_linked()
+  claim every flow: Flow { @waiting(flow) == (old self).waiting(flow) }
+
+  done = @pop_finished() else return false
+  spec flow = done.flow
+  edit state = @busy.get(done.flow) else panic("a current job's flow is busy")
+  if state.unstarted.pop_front() is some(job) {
+    finish = Frozen.of(done.finish.after(job.size))
+    state.finish = finish
+    state.unstarted_size -= job.size
+    @unreleased.add(Current { flow: done.flow, job, finish })
+  } else {
+    _ = @busy.swap_remove(done.flow)
+    now = @now else panic("there's a time while any flow is busy")
+    @now = now.without(done.finish.value)
+  }
+
+  proof finishing_keeps_jobs(old self, self, flow)
+  true
 }
 
 // Removes the current job that finishes first, if its time has come.
 fn Fluid.pop_finished(edit self) -> Current<Flow>? {
+  proved require @is_linked()
+  claim if result is some(done) { @has_popped(old self, done) } else { identical(self, old self) }
+
   now = try @now
   is_released = @released.first() is some(sent)
     and not (@unreleased.first() is some(unsent) and unsent.finishes_before(sent))
@@ -166,6 +276,14 @@ fn reschedule<Flow: Key + Copy + Owned>(
   flow: Flow,
   finish: Frozen<VirtualTime>,
 ) {
+  claim identical(
+    schedule.get(flow),
+    if (old schedule).get(flow) is some(was) { some(Current { ..was, finish }) } else { none },
+  )
+  claim every other: Flow {
+    other == flow or identical(schedule.get(other), (old schedule).get(other))
+  }
+
   job = schedule.remove(flow)?.job else return
   schedule.add(Current { flow, job, finish })
 }

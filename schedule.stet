@@ -40,10 +40,20 @@ pub spec fn Schedule.get(self, flow: Flow) -> Current<Flow>? {
   job_of(@heap, flow)
 }
 
-// Whether this job is here, and no other precedes it.
-pub spec fn Schedule.starts_with(self, first: Current<Flow>) -> Bool {
-  identical(@get(first.flow), some(first))
-    and every flow: Flow { not (@get(flow) is some(other) and precedes(other, first)) }
+// Returns the job that `first` does. No other precedes it.
+pub spec fn Schedule.head(self) -> Current<Flow>? {
+  opaque
+
+  claim if result is some(first) {
+    identical(@get(first.flow), result)
+      and every flow: Flow { not (@get(flow) is some(other) and precedes(other, first)) }
+  } else {
+    @is_empty()
+  }
+
+  proof root_is_first(@heap)
+
+  @heap.first()
 }
 
 pub spec fn Schedule.is_empty(self) -> Bool {
@@ -64,9 +74,8 @@ pub fn Schedule.new() -> Schedule<Flow> {
 
 // Returns the job that finishes first.
 pub fn Schedule.first(self) -> read Current<Flow>? {
-  claim if result is some(first) { @starts_with(first) } else { @is_empty() }
+  claim identical(result, @head())
 
-  proof root_is_first(@heap)
   @heap.first()
 }
 
@@ -83,14 +92,14 @@ pub fn Schedule.add(edit self, take current: Current<Flow>) {
 
 // Removes and returns the job that finishes first.
 pub fn Schedule.remove_first(edit self) -> Current<Flow>? {
+  claim identical(result, (old self).head())
   claim if result is some(first) {
-    (old self).starts_with(first) and @is_without(old self, first.flow)
+    @is_without(old self, first.flow)
   } else {
-    (old self).is_empty() and @is_empty()
+    identical(self, old self)
   }
 
   if @heap.is_empty() { return none }
-  proof root_is_first(@heap)
   @remove_at(0)
 }
 

@@ -1,0 +1,75 @@
+// Why no job is lost, repeated or moved within its flow.
+
+part of fluid
+
+// Each busy flow has its current job in just one of the schedules, and no other flow has one.
+spec fn Fluid.is_linked(self) -> Bool {
+  opaque
+  every flow: Flow { @links(flow) }
+}
+
+spec fn Fluid.links(self, flow: Flow) -> Bool {
+  unsent = @unreleased.get(flow)
+  sent = @released.get(flow)
+  state = @busy.get(flow) else return unsent is none and sent is none
+  (unsent is none or sent is none)
+    and (unsent else sent) is some(current)
+    and identical(current.finish, state.finish)
+}
+
+proof fn appending_keeps_jobs<Flow: Key + Copy + Owned>(
+  before: Fluid<Flow>,
+  after: Fluid<Flow>,
+  flow: Flow,
+  job: Job,
+) {
+  require after.has_appended(before, flow, job)
+  claim every each: Flow {
+    after.waiting(each) == before.waiting(each) + if each == flow { [job.size] } else { [] }
+  }
+}
+
+proof fn waking_keeps_jobs<Flow: Key + Copy + Owned>(
+  before: Fluid<Flow>,
+  after: Fluid<Flow>,
+  flow: Flow,
+  job: Job,
+) {
+  require after.has_woken(before, flow, job)
+  claim every each: Flow {
+    after.waiting(each) == before.waiting(each) + if each == flow { [job.size] } else { [] }
+  }
+}
+
+proof fn reweighting_keeps_jobs<Flow: Key + Copy + Owned>(
+  before: Fluid<Flow>,
+  after: Fluid<Flow>,
+  flow: Flow,
+) {
+  require after.has_reweighted(before, flow)
+  claim every each: Flow { after.waiting(each) == before.waiting(each) }
+}
+
+proof fn sending_keeps_jobs<Flow: Key + Copy + Owned>(
+  before: Fluid<Flow>,
+  after: Fluid<Flow>,
+  flow: Flow,
+  size: Size,
+) {
+  require after.has_handed_over(before, flow, size)
+  claim after.has_sent(before, flow) and before.waiting(flow)[0] == size
+}
+
+proof fn serving_keeps_jobs<Flow: Key + Copy + Owned>(before: Fluid<Flow>, after: Fluid<Flow>) {
+  require after.has_served(before)
+  claim every each: Flow { after.waiting(each) == before.waiting(each) }
+}
+
+proof fn finishing_keeps_jobs<Flow: Key + Copy + Owned>(
+  before: Fluid<Flow>,
+  after: Fluid<Flow>,
+  flow: Flow,
+) {
+  require after.has_finished(before, flow)
+  claim every each: Flow { after.waiting(each) == before.waiting(each) }
+}
