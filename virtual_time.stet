@@ -33,23 +33,100 @@ pub spec fn VirtualTime.is_before(self, other: VirtualTime) -> Bool {
   @top() * other.bottom() < other.top() * @bottom()
 }
 
+// Claims have no fractions, so they count time and work in very small steps. On a scale that's fine
+// enough, every time that they mention is a whole number of those, and nothing is rounded.
+pub spec data Scale { steps_in_tick: Int } where steps_in_tick > 0
+
+// The number of steps in one unit of time or of work.
+pub spec fn Scale.unit(self) -> Int {
+  opaque
+
+  claim result > 0
+
+  @steps_in_tick * power(2, tick_bits)
+}
+
+// Whether each step of `coarse` is a whole number of this scale's steps.
+pub spec fn Scale.refines(self, coarse: Scale) -> Bool {
+  opaque
+
+  claim if self == coarse { result }
+
+  @steps_in_tick % coarse.steps_in_tick == 0
+}
+
+// Returns a scale that's fine enough for one more time.
+pub spec fn Scale.refined_for(self, time: VirtualTime) -> Scale {
+  opaque
+
+  claim every scale: Scale {
+    if scale.refines(result) { scale.refines(self) and time.fits(scale) }
+  } by {
+    refining(self, time, scale)
+  }
+
+  Scale { steps_in_tick: @steps_in_tick * time.bottom() }
+}
+
+// The time as a number of steps. That's exact if it fits the scale.
+pub spec fn VirtualTime.on(self, scale: Scale) -> Int {
+  opaque
+  (@top() * scale.unit()).floor_div(@bottom())
+}
+
+pub spec fn VirtualTime.fits(self, scale: Scale) -> Bool {
+  opaque
+  @on(scale) * @bottom() == @top() * scale.unit()
+}
+
+// The work that this weight has been given by this time, as a number of steps.
+pub spec fn VirtualTime.work_on(self, scale: Scale) -> Int { @weight * @on(scale) }
+
+// The last tick that isn't after this time, as a number of steps.
+pub spec fn VirtualTime.tick_on(self, scale: Scale) -> Int {
+  opaque
+  @ticks.value() * scale.steps_in_tick
+}
+
 fn VirtualTime.new(take work: Fraction, weight: i128) -> VirtualTime {
   require weight > 0
+  claim result.work == old work and result.weight == weight
 
   ticks = work.fixed_point_quotient(weight, tick_bits)
   VirtualTime { work, weight, ticks }
 }
 
-pub fn VirtualTime.zero(weight: i128) -> VirtualTime { VirtualTime(Fraction.from_int(0), weight) }
+pub fn VirtualTime.zero(weight: i128) -> VirtualTime {
+  require weight > 0
+  claim result.weight == weight
+  claim every scale: Scale { result.fits(scale) and result.on(scale) == 0 }
+
+  VirtualTime(Fraction.from_int(0), weight)
+}
 
 // Returns the time at which this weight will have been given `amount` more work.
 pub fn VirtualTime.after(self, amount: Size) -> VirtualTime {
+  claim result.weight == @weight
+  claim every scale: Scale {
+    if @fits(scale) and result.fits(scale) {
+      result.work_on(scale) == @work_on(scale) + amount * scale.unit()
+    }
+  } by {
+    adding_work(self, amount, result, scale)
+  }
+
   VirtualTime(@work.add_int(amount), @weight)
 }
 
 // Returns the same time, as it's seen by another weight.
 pub fn VirtualTime.at_weight(self, weight: i128) -> VirtualTime {
   require weight > 0
+  claim result.weight == weight and result.top() * @bottom() == @top() * result.bottom()
+  claim every scale: Scale {
+    if @fits(scale) { result.fits(scale) and result.on(scale) == @on(scale) }
+  } by {
+    same_time(self, result, scale)
+  }
 
   work = @work.scale(weight, @weight)
   proof same_ticks(self, work.top(), work.bottom() * weight)
@@ -58,7 +135,16 @@ pub fn VirtualTime.at_weight(self, weight: i128) -> VirtualTime {
 
 // Returns the work that this weight is given between `earlier` and this time.
 pub fn VirtualTime.work_since(self, earlier: VirtualTime) -> Fraction {
-  @work.sub(earlier.at_weight(@weight).work)
+  claim every scale: Scale {
+    if @fits(scale) and earlier.fits(scale) {
+      result.equals(@weight * (@on(scale) - earlier.on(scale)), scale.unit())
+    }
+  }
+
+  start = earlier.at_weight(@weight)
+  work = @work.sub(start.work)
+  proof subtracting_work(self, start, work)
+  work
 }
 
 // Returns the length of the fraction, which is what makes its arithmetic slow.
@@ -66,6 +152,11 @@ pub fn VirtualTime.denominator_bits(self) -> Int { @work.denominator.magnitude.b
 
 // Returns this time, rounded down to a whole tick.
 pub fn VirtualTime.rounded_down(self) -> VirtualTime {
+  claim result.weight == @weight
+  claim every scale: Scale { result.fits(scale) and result.on(scale) == @tick_on(scale) } by {
+    rounding(self, result, scale)
+  }
+
   work = Fraction.from_fixed_point(@ticks.mul(Integer.from_i128(@weight)), tick_bits)
   VirtualTime { work, weight: @weight, ticks: @ticks }
 }
@@ -74,18 +165,46 @@ pub fn VirtualTime.rounded_down(self) -> VirtualTime {
 // flow that joins a group is such a change to the group's weight.
 pub fn VirtualTime.reweighted(self, change: i128, at: VirtualTime) -> VirtualTime {
   require change > -@weight
+  claim result.weight == @weight + change
+  claim every scale: Scale {
+    if @fits(scale) and at.fits(scale) and result.fits(scale) {
+      result.work_on(scale) == @work_on(scale) + change * at.on(scale)
+    }
+  }
 
-  if @compare(at) == 0 { return @at_weight(@weight + change) }  // This saves a long gcd.
-  VirtualTime(@work.add(at.work.scale(change, at.weight)), @weight + change)
+  if @compare(at) == 0 {  // This saves a long gcd.
+    prove every scale: Scale {
+      if @fits(scale) { at.on(scale) == @on(scale) }
+    } by {
+      same_time(self, at, scale)
+    }
+
+    return @at_weight(@weight + change)
+  }
+
+  extra = at.work.scale(change, at.weight)
+  time = VirtualTime(@work.add(extra), @weight + change)
+  proof adding_share(self, change, at, extra, time)
+  time
 }
 
 // Returns a group's time once one of its flows has left at the time `end`, which isn't later. The
 // others share the work that the flow would have had since. Returns none if it was the only one.
 pub fn VirtualTime.without(self, end: VirtualTime) -> VirtualTime? {
   require end.weight <= @weight
+  claim (result is none) == (end.weight == @weight)
+  claim if result is some(rest) {
+    rest.weight == @weight - end.weight and every scale: Scale {
+      if @fits(scale) and end.fits(scale) and rest.fits(scale) {
+        rest.work_on(scale) == @work_on(scale) - end.work_on(scale)
+      }
+    }
+  }
 
   if end.weight == @weight { return none }
-  VirtualTime(@work.sub(end.work), @weight - end.weight)
+  rest = VirtualTime(@work.sub(end.work), @weight - end.weight)
+  proof removing_share(self, end, rest)
+  rest
 }
 
 // Returns -1, 0 or 1 as this time is before, the same as or after the other.
