@@ -4,11 +4,11 @@
 //
 // A job is an item's size and its place in line. The items themselves are kept by the queue.
 
-part proofs/steps, proofs/jobs
+part proofs/steps, proofs/jobs, proofs/balance
 
 import ./fraction { Fraction }
-import ./schedule { Current, Job, Schedule }
-import ./virtual_time { VirtualTime }
+import ./schedule { Current, Job, Schedule, precedes }
+import ./virtual_time { Scale, VirtualTime }
 
 pub type Weight = Int where it >= 1
 
@@ -38,6 +38,9 @@ pub type Fluid<Flow: Key + Copy + Owned> {
   // These are in the order that they finished.
   overdue: Deque<Overdue<Flow>> = Deque(),
   next_ticket: Int = 0,
+
+  // A scale that's fine enough for every time so far.
+  grain: ProofOnly<Scale> = proof_only(Scale { steps_in_tick: 1 }),
 }
 
 // A busy flow, as the claims see it. `unsent` is its current job, unless the sender has had that.
@@ -50,6 +53,19 @@ spec fn Fluid.share(self, flow: Flow) -> Share? {
   Share { finish: state.finish.value, unsent, unstarted: state.unstarted.items() }
 }
 
+// Returns each busy flow once.
+pub spec fn Fluid.flows(self) -> [Flow] {
+  opaque
+
+  claim every flow: Flow { result.count_of(flow) <= 1 }
+  claim every flow: Flow { result.has(flow) == (@share(flow) is not none) }
+
+  @busy.keys()
+}
+
+// Returns a flow's weight, or 0 if it's idle.
+pub spec fn Fluid.busy_weight(self, flow: Flow) -> Int { @share(flow)?.finish.weight else 0 }
+
 // Returns the sizes of a flow's jobs that the sender hasn't had, oldest first.
 pub spec fn Fluid.waiting(self, flow: Flow) -> [Size] {
   opaque
@@ -60,17 +76,22 @@ pub spec fn Fluid.waiting(self, flow: Flow) -> [Size] {
     + share.unstarted.map(job => job.size)
 }
 
+// Whether the claims can count this fluid's work on a scale, with nothing rounded.
+pub spec fn Fluid.fits(self, scale: Scale) -> Bool { scale.refines(@grain) }
+
 // What's true between calls. Its parts are in proofs/.
 pub spec fn Fluid.is_valid(self) -> Bool {
   opaque
-  @is_linked()
+  @is_linked() and @is_balanced(0) and @is_caught_up()
 }
 
 pub fn Fluid.new(precision: Precision) -> Fluid<Flow> {
   claim result.is_valid()
   claim every flow: Flow { result.waiting(flow).size == 0 }
 
-  Fluid { precision }
+  fluid = Fluid<Flow> { precision }
+  proof idle_is_balanced(fluid)
+  fluid
 }
 
 // Gives a flow another job. The weight only matters if the flow isn't busy already.
@@ -81,19 +102,25 @@ pub fn Fluid.add(edit self, flow: Flow, weight: Weight, size: Size) {
     @waiting(each) == (old self).waiting(each) + if each == flow { [size] } else { [] }
   }
 
+  proof is_ready(self, 0)
   job = Job { ticket: @next_ticket, size }
   @next_ticket += 1
   if edit @busy.get(flow) is some(state) {
     state.unstarted.push_back(job)
     state.unstarted_size += size
     proof appending_keeps_jobs(old self, self, flow, job)
+    proof appending_keeps_balance(old self, self, flow, job)
     return
   }
 
-  finish = Frozen.of(@join(weight).after(size))
+  start = @join(weight)
+  finish = Frozen.of(start.after(size))
   @busy[flow] = BusyFlow { finish, unstarted: Deque(), unstarted_size: 0 }
   @unreleased.add(Current { flow, job, finish })
-  proof waking_keeps_jobs(old self, self, flow, job)
+  @grain = proof_only(@grain_for(flow))
+  proof changes_one_flow(old self, self, flow)
+  proof waking_keeps_jobs(old self, self, flow, job, start)
+  proof waking_keeps_balance(old self, self, flow, job, start)
   @finish_due_jobs()  // A job of size 0 is finished as soon as it starts.
 }
 
@@ -110,8 +137,13 @@ pub spec fn Fluid.next(self) -> Flow? {
 pub fn Fluid.next_flow(self) -> read Flow? {
   proved require @is_valid()
   claim result == @next()
-  claim if result is some(flow) { @waiting(flow).size > 0 }
+  claim if result is some(flow) {
+    @waiting(flow).size > 0
+  } else {
+    every flow: Flow { @waiting(flow).size == 0 }
+  }
 
+  proof has_something_started(self)
   if @overdue.first() is some(late) { return late.flow }
   (try @unreleased.first()).flow
 }
@@ -139,6 +171,7 @@ pub fn Fluid.set_weight(edit self, flow: Flow, weight: Weight) {
   claim @is_valid()
   claim every each: Flow { @waiting(each) == (old self).waiting(each) }
 
+  proof is_ready(self, 0)
   edit state = @busy.get(flow) else return
   change = i128(weight) - state.finish.weight
   if change == 0 { return }
@@ -150,7 +183,18 @@ pub fn Fluid.set_weight(edit self, flow: Flow, weight: Weight) {
   state.finish = finish
   reschedule(edit @unreleased, flow, finish)
   reschedule(edit @released, flow, finish)
-  proof reweighting_keeps_jobs(old self, self, flow)
+  @grain = proof_only(@grain_for(flow))
+  proof changes_one_flow(old self, self, flow)
+  prove every scale: Scale {
+    if @fits(scale) {
+      @step_fits(old self, flow, scale)
+        and (old self).now_fits(scale)
+        and (old self).finish_fits(flow, scale)
+    }
+  }
+
+  proof reweighting_keeps_jobs(old self, self, flow, at)
+  proof reweighting_keeps_balance(old self, self, flow, at)
   @finish_due_jobs()  // Rounding can move `now` a little further on.
 }
 
@@ -164,7 +208,12 @@ pub fn Fluid.backlog(self, flow: Flow) -> Fraction {
 // Adds a flow's weight to the busy total, and returns the time at which that flow starts. It starts
 // at the present, which is why it earns nothing while it's idle.
 fn Fluid.join(edit self, weight: Weight) -> VirtualTime {
+  proved require every scale: Scale {
+    if @fits(scale) { @times_fit(scale) }
+  }
+
   claim identical(self, Fluid { ..old self, now: @now })
+  claim result.weight == weight and @has_joined(old self, result)
 
   now = @now else {
     @now = VirtualTime.zero(weight)
@@ -179,6 +228,14 @@ fn Fluid.join(edit self, weight: Weight) -> VirtualTime {
 // Returns the time from which a change to the total weight counts. Rounding up would leave a waking
 // flow's first job unstarted, and cost it a turn.
 fn change_time(now: VirtualTime, precision: Precision) -> VirtualTime {
+  claim every scale: Scale {
+    if now.fits(scale) {
+      result.fits(scale)
+        and (result.on(scale) == now.on(scale)
+          or (precision == :bounded and result.on(scale) == now.tick_on(scale)))
+    }
+  }
+
   is_too_long = precision == :bounded and now.denominator_bits() > max_exact_bits
   if is_too_long { now.rounded_down() } else { now }
 }
@@ -186,11 +243,12 @@ fn change_time(now: VirtualTime, precision: Precision) -> VirtualTime {
 // Counts the next job as the sender's, and returns its size.
 fn Fluid.hand_over(edit self) -> Size {
   proved require @is_valid()
-  claim @is_linked()
+  claim @is_linked() and @is_balanced(result) and @is_caught_up()
   claim (old self).next() is some(flow) and @has_sent(old self, flow)
 
   if @overdue.pop_front() is some(late) {
     proof sending_keeps_jobs(old self, self, late.flow, late.size)
+    proof sending_keeps_balance(old self, self, late.flow, late.size)
     return late.size
   }
 
@@ -199,29 +257,49 @@ fn Fluid.hand_over(edit self) -> Size {
   size = current.job.size
   @released.add(current)
   proof sending_keeps_jobs(old self, self, flow, size)
+  proof sending_keeps_balance(old self, self, flow, size)
   size
 }
 
 fn Fluid.serve(edit self, amount: Size) {
-  proved require @is_linked()
+  proved require @is_linked(), @is_balanced(amount), @is_caught_up()
   claim @is_valid()
   claim every flow: Flow { @waiting(flow) == (old self).waiting(flow) }
 
+  proof is_ready(self, amount)
   if amount == 0 { return }
   now = @now else panic("the fluid has as much work left as the sender has")
   @now = now.after(amount)
-  proof serving_keeps_jobs(old self, self)
+  @grain = proof_only(@grain_for_now())
+  proof serving_keeps_jobs(old self, self, amount)
+  proof serving_keeps_balance(old self, self, amount)
   @finish_due_jobs()
+}
+
+// Whether the fluid still has some work to do on each current job.
+spec fn Fluid.is_caught_up(self) -> Bool {
+  opaque
+  every flow: Flow {
+    if @share(flow) is some(share) and @now is some(now) { now.is_before(share.finish) }
+  }
+}
+
+// Whether no current job precedes this one.
+spec fn Fluid.is_first(self, current: Current<Flow>) -> Bool {
+  every flow: Flow {
+    not ((@unreleased.get(flow) else @released.get(flow)) is some(other)
+      and precedes(other, current))
+  }
 }
 
 // Catches up with `now`, one job at a time.
 fn Fluid.finish_due_jobs(edit self) {
-  proved require @is_linked()
+  proved require @is_linked(), @is_balanced(0)
   claim @is_valid()
   claim every flow: Flow { @waiting(flow) == (old self).waiting(flow) }
 
   while @finish_first_job() {
-    invariant @is_linked()
+    invariant @is_linked() and @is_balanced(0)
     invariant every flow: Flow { @waiting(flow) == (old self).waiting(flow) }
   }
 }
@@ -229,12 +307,13 @@ fn Fluid.finish_due_jobs(edit self) {
 // Finishes one job, or returns false if none is due. A flow that runs out hands its unused share to
 // the others, which moves `now` further on.
 fn Fluid.finish_first_job(edit self) -> Bool {
-  proved require @is_linked()
-  claim @is_linked()
+  proved require @is_linked(), @is_balanced(0)
+  claim @is_linked() and @is_balanced(0) and (result or @is_caught_up())
   claim every flow: Flow { @waiting(flow) == (old self).waiting(flow) }
 
+  proof is_ready(self, 0)
   done = @pop_finished() else return false
-  spec flow = done.flow
+  spec (flow, ended) = (done.flow, done.finish.value)
   edit state = @busy.get(done.flow) else panic("a current job's flow is busy")
   if state.unstarted.pop_front() is some(job) {
     finish = Frozen.of(done.finish.after(job.size))
@@ -247,21 +326,45 @@ fn Fluid.finish_first_job(edit self) -> Bool {
     @now = now.without(done.finish.value)
   }
 
+  @grain = proof_only(@grain_for(flow))
+  proof changes_one_flow(old self, self, flow)
+  prove (old self).links(flow)
+  prove (old self).share(flow) is some(was) and identical(was.finish, ended)
+  prove every scale: Scale {
+    if @fits(scale) {
+      @step_fits(old self, flow, scale) and (old self).now_fits(scale) and ended.fits(scale)
+    }
+  }
+
   proof finishing_keeps_jobs(old self, self, flow)
+  proof finishing_keeps_balance(old self, self, flow)
   true
 }
 
 // Removes the current job that finishes first, if its time has come.
 fn Fluid.pop_finished(edit self) -> Current<Flow>? {
   proved require @is_linked()
-  claim if result is some(done) { @has_popped(old self, done) } else { identical(self, old self) }
+  claim if result is some(done) {
+    @has_popped(old self, done)
+      and (old self).is_first(done)
+      and old @now is some(now)
+      and not now.is_before(done.finish.value)
+  } else {
+    identical(self, old self) and @is_caught_up()
+  }
 
   now = try @now
   is_released = @released.first() is some(sent)
     and not (@unreleased.first() is some(unsent) and unsent.finishes_before(sent))
 
   edit schedule = if is_released { @released } else { @unreleased }
-  if (try schedule.first()).finish.compare(now) > 0 { return none }
+  first = try schedule.first()
+  prove (old self).is_first(first)
+  if first.finish.compare(now) > 0 {
+    proof nothing_is_due(old self, first)
+    return none
+  }
+
   done = try schedule.remove_first()
   if not is_released {
     @overdue.push_back(Overdue { flow: done.flow, size: done.job.size })

@@ -34,8 +34,9 @@ proof fn waking_keeps_jobs<Flow: Key + Copy + Owned>(
   after: Fluid<Flow>,
   flow: Flow,
   job: Job,
+  start: VirtualTime,
 ) {
-  require after.has_woken(before, flow, job)
+  require after.has_woken(before, flow, job, start)
   claim every each: Flow {
     after.waiting(each) == before.waiting(each) + if each == flow { [job.size] } else { [] }
   }
@@ -45,8 +46,9 @@ proof fn reweighting_keeps_jobs<Flow: Key + Copy + Owned>(
   before: Fluid<Flow>,
   after: Fluid<Flow>,
   flow: Flow,
+  at: VirtualTime,
 ) {
-  require after.has_reweighted(before, flow)
+  require after.has_reweighted(before, flow, at)
   claim every each: Flow { after.waiting(each) == before.waiting(each) }
 }
 
@@ -60,8 +62,12 @@ proof fn sending_keeps_jobs<Flow: Key + Copy + Owned>(
   claim after.has_sent(before, flow) and before.waiting(flow)[0] == size
 }
 
-proof fn serving_keeps_jobs<Flow: Key + Copy + Owned>(before: Fluid<Flow>, after: Fluid<Flow>) {
-  require after.has_served(before)
+proof fn serving_keeps_jobs<Flow: Key + Copy + Owned>(
+  before: Fluid<Flow>,
+  after: Fluid<Flow>,
+  amount: Size,
+) {
+  require after.has_served(before, amount)
   claim every each: Flow { after.waiting(each) == before.waiting(each) }
 }
 

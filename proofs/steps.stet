@@ -3,6 +3,53 @@
 
 part of fluid
 
+// With no flow busy, these three are 0.
+spec fn Fluid.total_weight(self) -> Int { @now?.weight else 0 }
+
+spec fn Fluid.time_on(self, scale: Scale) -> Int {
+  if @now is some(now) { now.on(scale) } else { 0 }
+}
+
+spec fn Fluid.work_on(self, scale: Scale) -> Int { @total_weight() * @time_on(scale) }
+
+spec fn Fluid.now_fits(self, scale: Scale) -> Bool {
+  not (@now is some(now) and not now.fits(scale))
+}
+
+spec fn Fluid.finish_fits(self, flow: Flow, scale: Scale) -> Bool {
+  not (@share(flow) is some(share) and not share.finish.fits(scale))
+}
+
+spec fn Fluid.times_fit(self, scale: Scale) -> Bool {
+  @now_fits(scale) and every flow: Flow { @finish_fits(flow, scale) }
+}
+
+// These return a grain that's also fine enough for the times that a step has made.
+spec fn Fluid.grain_for_now(self) -> Scale {
+  if @now is some(now) { @grain.refined_for(now) } else { @grain }
+}
+
+spec fn Fluid.grain_for(self, flow: Flow) -> Scale {
+  grain = @grain_for_now()
+  if @busy.get(flow) is some(state) { grain.refined_for(state.finish.value) } else { grain }
+}
+
+// Whether a scale fits the fluid as it was before a step, and the times that the step made.
+spec fn Fluid.step_fits(self, before: Fluid<Flow>, flow: Flow, scale: Scale) -> Bool {
+  before.fits(scale) and @now_fits(scale) and @finish_fits(flow, scale)
+}
+
+// Whether a change of the total weight may count from this time: now, or for :bounded the last
+// tick.
+spec fn Fluid.may_change_at(self, time: Int, scale: Scale) -> Bool {
+  time == @time_on(scale)
+    or (@precision == :bounded and @now is some(now) and time == now.tick_on(scale))
+}
+
+spec fn Fluid.keeps_time(self, before: Fluid<Flow>) -> Bool {
+  identical(@now, before.now) and @grain == before.grain
+}
+
 spec fn Fluid.keeps_others(self, before: Fluid<Flow>, flow: Flow) -> Bool {
   every other: Flow {
     other == flow or identical(@share(other), before.share(other))
@@ -13,32 +60,69 @@ spec fn Fluid.keeps_others(self, before: Fluid<Flow>, flow: Flow) -> Bool {
 spec fn Fluid.has_appended(self, before: Fluid<Flow>, flow: Flow, job: Job) -> Bool {
   was = before.share(flow) else return false
   identical(@share(flow), some(Share { ..was, unstarted: was.unstarted + [job] }))
+    and @keeps_time(before)
     and @keeps_others(before, flow)
     and identical(@overdue, before.overdue)
 }
 
-// An idle flow has started a job.
-spec fn Fluid.has_woken(self, before: Fluid<Flow>, flow: Flow, job: Job) -> Bool {
+// An idle flow has started a job, from the time `start`.
+spec fn Fluid.has_woken(
+  self,
+  before: Fluid<Flow>,
+  flow: Flow,
+  job: Job,
+  start: VirtualTime,
+) -> Bool {
   share = @share(flow) else return false
   before.share(flow) is none
     and share.unsent == job
     and share.unstarted.size == 0
+    and share.finish.weight == start.weight
     and @keeps_others(before, flow)
     and identical(@overdue, before.overdue)
+    and @has_joined(before, start)
+    and every scale: Scale {
+      if @fits(scale) {
+        @step_fits(before, flow, scale)
+          and share.finish.work_on(scale) == start.work_on(scale) + job.size * scale.unit()
+      }
+    }
 }
 
-// A busy flow's weight has changed.
-spec fn Fluid.has_reweighted(self, before: Fluid<Flow>, flow: Flow) -> Bool {
+// The first half of that step, in which its weight joins the total.
+spec fn Fluid.has_joined(self, before: Fluid<Flow>, start: VirtualTime) -> Bool {
+  @total_weight() == before.total_weight() + start.weight and every scale: Scale {
+    if before.fits(scale) and @now_fits(scale) {
+      start.fits(scale)
+        and before.may_change_at(start.on(scale), scale)
+        and @work_on(scale) == before.work_on(scale) + start.work_on(scale)
+    }
+  }
+}
+
+// A busy flow's weight has changed, from the time `at`.
+spec fn Fluid.has_reweighted(self, before: Fluid<Flow>, flow: Flow, at: VirtualTime) -> Bool {
   was = before.share(flow) else return false
   share = @share(flow) else return false
+  change = share.finish.weight - was.finish.weight
   identical(share, Share { ..was, finish: share.finish })
     and @keeps_others(before, flow)
     and identical(@overdue, before.overdue)
+    and @total_weight() == before.total_weight() + change
+    and every scale: Scale {
+      if @fits(scale) {
+        @step_fits(before, flow, scale)
+          and before.may_change_at(at.on(scale), scale)
+          and @work_on(scale) == before.work_on(scale) + change * at.on(scale)
+          and share.finish.work_on(scale) == was.finish.work_on(scale) + change * at.on(scale)
+      }
+    }
 }
 
 // The sender has had the first overdue job, or a flow's current job if none was overdue.
 spec fn Fluid.has_handed_over(self, before: Fluid<Flow>, flow: Flow, size: Size) -> Bool {
   @keeps_others(before, flow)
+    and @keeps_time(before)
     and if before.overdue.items().first() is some(late) {
       late.flow == flow
         and late.size == size
@@ -54,21 +138,58 @@ spec fn Fluid.has_handed_over(self, before: Fluid<Flow>, flow: Flow, size: Size)
 }
 
 // The time has moved on, though no job has been finished yet.
-spec fn Fluid.has_served(self, before: Fluid<Flow>) -> Bool {
+spec fn Fluid.has_served(self, before: Fluid<Flow>, amount: Size) -> Bool {
   (every flow: Flow { identical(@share(flow), before.share(flow)) })
+    and @flows() == before.flows()
     and identical(@overdue, before.overdue)
+    and @total_weight() == before.total_weight()
+    and every scale: Scale {
+      if @fits(scale) {
+        before.fits(scale)
+          and @now_fits(scale)
+          and @work_on(scale) == before.work_on(scale) + amount * scale.unit()
+      }
+    }
 }
 
-// A flow's current job has finished, and it has started its next one or gone idle.
+// A flow's current job was due and has finished, and the flow has started its next one or gone
+// idle.
 spec fn Fluid.has_finished(self, before: Fluid<Flow>, flow: Flow) -> Bool {
   was = before.share(flow) else return false
+  now = before.now else return false
   late = if was.unsent is some(job) { [Overdue { flow, size: job.size }] } else { [] }
-  @keeps_others(before, flow)
+  not now.is_before(was.finish)
+    and @keeps_others(before, flow)
     and identical(@overdue.items(), before.overdue.items() + late)
+    and (every scale: Scale {
+      if @fits(scale) { @step_fits(before, flow, scale) }
+    })
     and if @share(flow) is some(share) {
-      share.unsent is some(job) and was.unstarted == [job] + share.unstarted
+      @has_moved_on(before, was, share)
     } else {
-      was.unstarted.size == 0
+      @has_left(before, was)
+    }
+}
+
+spec fn Fluid.has_moved_on(self, before: Fluid<Flow>, was: Share, share: Share) -> Bool {
+  job = share.unsent else return false
+  was.unstarted == [job] + share.unstarted
+    and share.finish.weight == was.finish.weight
+    and identical(@now, before.now)
+    and every scale: Scale {
+      if @fits(scale) {
+        share.finish.work_on(scale) == was.finish.work_on(scale) + job.size * scale.unit()
+      }
+    }
+}
+
+spec fn Fluid.has_left(self, before: Fluid<Flow>, was: Share) -> Bool {
+  was.unstarted.size == 0
+    and @total_weight() == before.total_weight() - was.finish.weight
+    and every scale: Scale {
+      if @fits(scale) and @now is not none {
+        @work_on(scale) == before.work_on(scale) - was.finish.work_on(scale)
+      }
     }
 }
 
@@ -88,4 +209,38 @@ spec fn Fluid.has_popped(self, before: Fluid<Flow>, done: Current<Flow>) -> Bool
       @overdue.items(),
       before.overdue.items() + if before.unreleased.get(done.flow) is none { [] } else { [late] },
     )
+}
+
+proof fn changes_one_flow<Flow: Key + Copy + Owned>(
+  before: Fluid<Flow>,
+  after: Fluid<Flow>,
+  flow: Flow,
+) {
+  require every other: Flow {
+    other == flow or identical(after.busy.get(other), before.busy.get(other))
+  }
+
+  require every other: Flow {
+    other == flow or identical(after.unreleased.get(other), before.unreleased.get(other))
+  }
+
+  claim after.keeps_others(before, flow)
+}
+
+// If the first job of each schedule isn't due, then none is.
+proof fn nothing_is_due<Flow: Key + Copy + Owned>(fluid: Fluid<Flow>, first: Current<Flow>) {
+  require fluid.is_linked(),
+    fluid.is_first(first),
+    fluid.now is some(now) and now.is_before(first.finish.value)
+  claim fluid.is_caught_up()
+
+  prove every flow: Flow {
+    if fluid.share(flow) is some(share) and fluid.now is some(now) { now.is_before(share.finish) }
+  } by {
+    if fluid.share(flow) is some(share) and fluid.now is some(now) {
+      prove fluid.links(flow)
+      prove not share.finish.is_before(first.finish.value)
+      virtual_time.is_in_order(now, share.finish, first.finish.value)
+    }
+  }
 }
