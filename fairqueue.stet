@@ -12,6 +12,8 @@
 
 pub module
 
+must only panic explicitly
+
 import ./fluid { Fluid }
 import ./fraction
 
@@ -140,11 +142,11 @@ pub fn FairQueue.dequeue(edit self) -> Released<Flow, Item>? {
   }
 
   if @is_empty() { return none }
-  flow = copy (@ideal.next_flow() else panic("the ideal has started one of the waiting items"))
+  flow = copy (@ideal.next_flow() else never)
   @ideal.release()
 
-  edit line = @lines.get(flow) else panic("the ideal only chooses a flow that's waiting")
-  Entry { item, size } = line.entries.pop_front() else panic("an empty line is removed")
+  edit line = @lines.get(flow) else never
+  Entry { item, size } = line.entries.pop_front() else never
   line.total_size -= size
   if line.entries.is_empty() { _ = @lines.swap_remove(flow) }
   @count -= 1
@@ -162,9 +164,8 @@ pub fn FairQueue.peek(self) -> Waiting<Flow, Item>? {
   }
 
   if @is_empty() { return none }
-  flow = @ideal.next_flow() else panic("the ideal has started one of the waiting items")
-  entry =
-    @lines.get(flow)?.entries.first() else panic("the ideal only chooses a flow that's waiting")
+  flow = @ideal.next_flow() else never
+  entry = @lines.get(flow)?.entries.first() else never
   Waiting { flow, item: entry.item, size: entry.size }
 }
 
@@ -188,7 +189,7 @@ pub fn FairQueue.waiting_count(self, flow: Flow) -> Size {
 
 // Returns the total size of the items that are waiting in a flow.
 pub fn FairQueue.waiting_size(self, flow: Flow) -> i128 {
-  claim result == @entries(flow).sum(entry => entry.size)
+  claim result == @entries(flow).sum(entry => entry.size) and result >= 0
 
   @lines.get(flow)?.total_size else 0
 }

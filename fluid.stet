@@ -20,6 +20,7 @@ const max_exact_bits = 256
 
 type BusyFlow { finish: Frozen<VirtualTime>, unstarted: Deque<Job>, unstarted_size: i128 }
   claim @unstarted_size == @unstarted.items().sum(job => job.size)
+  claim @finish.weight <= Int.max_value()
 
 // A job that the fluid has finished, but that the sender hasn't had yet.
 type Overdue<Flow: Key + Copy + Owned> { flow: Flow, size: Size }
@@ -57,6 +58,7 @@ spec fn Fluid.share(self, flow: Flow) -> Share? {
 pub spec fn Fluid.flows(self) -> [Flow] {
   opaque
 
+  claim result.size <= 1 << 56
   claim every flow: Flow { result.count_of(flow) <= 1 }
   claim every flow: Flow { result.has(flow) == (@share(flow) is not none) }
 
@@ -64,7 +66,11 @@ pub spec fn Fluid.flows(self) -> [Flow] {
 }
 
 // Returns a flow's weight, or 0 if it's idle.
-pub spec fn Fluid.busy_weight(self, flow: Flow) -> Int { @share(flow)?.finish.weight else 0 }
+pub spec fn Fluid.busy_weight(self, flow: Flow) -> Int {
+  claim 0 <= result <= Int.max_value()
+
+  @share(flow)?.finish.weight else 0
+}
 
 // Returns the sizes of a flow's jobs that the sender hasn't had, oldest first.
 pub spec fn Fluid.waiting(self, flow: Flow) -> [Size] {
@@ -150,7 +156,7 @@ pub fn Fluid.next_flow(self) -> read Flow? {
 
 // Gives the sender the job that `next_flow` chose, and does as much work as that job takes.
 pub fn Fluid.release(edit self) {
-  proved require @is_valid()
+  proved require @is_valid(), @next() is not none
   claim @is_valid()
   claim (old self).next() is some(flow) and @has_sent(old self, flow)
 
@@ -176,7 +182,7 @@ pub fn Fluid.set_weight(edit self, flow: Flow, weight: Weight) {
   change = i128(weight) - state.finish.weight
   if change == 0 { return }
 
-  now = @now else panic("there's a time while any flow is busy")
+  now = @now else never
   at = change_time(now, @precision)
   @now = now.reweighted(change, at)
   finish = Frozen.of(state.finish.reweighted(change, at))
@@ -200,14 +206,18 @@ pub fn Fluid.set_weight(edit self, flow: Flow, weight: Weight) {
 
 // Returns the work that the fluid still has to do for a flow.
 pub fn Fluid.backlog(self, flow: Flow) -> Fraction {
+  proved require @is_valid()
+
+  proof is_ready(self, 0)
   state = @busy.get(flow) else return Fraction.from_int(0)
-  now = @now else panic("there's a time while any flow is busy")
+  now = @now else never
   state.finish.work_since(now).add_int(state.unstarted_size)
 }
 
 // Adds a flow's weight to the busy total, and returns the time at which that flow starts. It starts
 // at the present, which is why it earns nothing while it's idle.
 fn Fluid.join(edit self, weight: Weight) -> VirtualTime {
+  proved require @total_weight() <= max_total_weight
   proved require every scale: Scale {
     if @fits(scale) { @times_fit(scale) }
   }
@@ -242,7 +252,7 @@ fn change_time(now: VirtualTime, precision: Precision) -> VirtualTime {
 
 // Counts the next job as the sender's, and returns its size.
 fn Fluid.hand_over(edit self) -> Size {
-  proved require @is_valid()
+  proved require @is_valid(), @next() is not none
   claim @is_linked() and @is_balanced(result) and @is_caught_up()
   claim (old self).next() is some(flow) and @has_sent(old self, flow)
 
@@ -252,7 +262,7 @@ fn Fluid.hand_over(edit self) -> Size {
     return late.size
   }
 
-  current = @unreleased.remove_first() else panic("a job is only released if one is waiting")
+  current = @unreleased.remove_first() else never
   spec flow = current.flow
   size = current.job.size
   @released.add(current)
@@ -268,7 +278,7 @@ fn Fluid.serve(edit self, amount: Size) {
 
   proof is_ready(self, amount)
   if amount == 0 { return }
-  now = @now else panic("the fluid has as much work left as the sender has")
+  now = @now else never
   @now = now.after(amount)
   @grain = proof_only(@grain_for_now())
   proof serving_keeps_jobs(old self, self, amount)
@@ -295,10 +305,12 @@ spec fn Fluid.is_first(self, current: Current<Flow>) -> Bool {
 // Catches up with `now`, one job at a time.
 fn Fluid.finish_due_jobs(edit self) {
   proved require @is_linked(), @is_balanced(0)
+  claim terminates
   claim @is_valid()
   claim every flow: Flow { @waiting(flow) == (old self).waiting(flow) }
 
   while @finish_first_job() {
+    decreases @jobs_left()
     invariant @is_linked() and @is_balanced(0)
     invariant every flow: Flow { @waiting(flow) == (old self).waiting(flow) }
   }
@@ -309,12 +321,13 @@ fn Fluid.finish_due_jobs(edit self) {
 fn Fluid.finish_first_job(edit self) -> Bool {
   proved require @is_linked(), @is_balanced(0)
   claim @is_linked() and @is_balanced(0) and (result or @is_caught_up())
+  claim if result { 0 <= @jobs_left() < (old self).jobs_left() }
   claim every flow: Flow { @waiting(flow) == (old self).waiting(flow) }
 
   proof is_ready(self, 0)
   done = @pop_finished() else return false
   spec (flow, ended) = (done.flow, done.finish.value)
-  edit state = @busy.get(done.flow) else panic("a current job's flow is busy")
+  edit state = @busy.get(done.flow) else never
   if state.unstarted.pop_front() is some(job) {
     finish = Frozen.of(done.finish.after(job.size))
     state.finish = finish
@@ -322,7 +335,7 @@ fn Fluid.finish_first_job(edit self) -> Bool {
     @unreleased.add(Current { flow: done.flow, job, finish })
   } else {
     _ = @busy.swap_remove(done.flow)
-    now = @now else panic("there's a time while any flow is busy")
+    now = @now else never
     @now = now.without(done.finish.value)
   }
 
@@ -338,6 +351,7 @@ fn Fluid.finish_first_job(edit self) -> Bool {
 
   proof finishing_keeps_jobs(old self, self, flow)
   proof finishing_keeps_balance(old self, self, flow)
+  proof finishing_leaves_fewer(old self, self, flow)
   true
 }
 

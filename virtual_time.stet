@@ -164,7 +164,7 @@ pub fn VirtualTime.rounded_down(self) -> VirtualTime {
 // Returns when the same work would be done if the weight changed by `change` at the time `at`. A
 // flow that joins a group is such a change to the group's weight.
 pub fn VirtualTime.reweighted(self, change: i128, at: VirtualTime) -> VirtualTime {
-  require change > -@weight
+  require -@weight < change <= i128.max_value() - @weight
   claim result.weight == @weight + change
   claim every scale: Scale {
     if @fits(scale) and at.fits(scale) and result.fits(scale) {

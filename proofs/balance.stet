@@ -109,11 +109,15 @@ proof fn leads_move<Flow: Key + Copy + Owned>(
   )
 }
 
+// This leaves room in an i128 for another flow's weight.
+const max_total_weight = i128(1) << 119
+
 // What a step can rely on. The total covers each flow's weight, so there's a time while any flow is
 // busy. There's also one while the fluid has work to do.
 proof fn is_ready<Flow: Key + Copy + Owned>(fluid: Fluid<Flow>, unserved: Size) {
   require fluid.is_balanced(unserved)
   claim every flow: Flow { fluid.busy_weight(flow) <= fluid.total_weight() }
+  claim fluid.total_weight() <= max_total_weight
   claim fluid.now is not none or unserved == 0
   claim every scale: Scale {
     if fluid.fits(scale) { fluid.times_fit(scale) }
@@ -124,6 +128,7 @@ proof fn is_ready<Flow: Key + Copy + Owned>(fluid: Fluid<Flow>, unserved: Size) 
   prove fluid.balances_at(fluid.present(fluid.grain), unserved)
 
   no_weight_no_lead(fluid)
+  sum_bounds(fluid.flows(), flow => fluid.busy_weight(flow), 0, Int.max_value())
 }
 
 proof fn no_weight_no_lead<Flow: Key + Copy + Owned>(fluid: Fluid<Flow>) {

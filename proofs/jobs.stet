@@ -79,3 +79,33 @@ proof fn finishing_keeps_jobs<Flow: Key + Copy + Owned>(
   require after.has_finished(before, flow)
   claim every each: Flow { after.waiting(each) == before.waiting(each) }
 }
+
+// The number of jobs that the fluid hasn't finished.
+spec fn Fluid.jobs_left(self) -> Int {
+  opaque
+
+  claim result >= 0
+
+  @flows().sum(flow => @jobs_of(flow))
+}
+
+spec fn Fluid.jobs_of(self, flow: Flow) -> Int {
+  if @share(flow) is some(share) { 1 + share.unstarted.size } else { 0 }
+}
+
+proof fn finishing_leaves_fewer<Flow: Key + Copy + Owned>(
+  before: Fluid<Flow>,
+  after: Fluid<Flow>,
+  flow: Flow,
+) {
+  require after.has_finished(before, flow)
+  claim after.jobs_left() == before.jobs_left() - 1
+
+  sum_but_one(
+    after.flows(),
+    before.flows(),
+    flow,
+    each => after.jobs_of(each),
+    each => before.jobs_of(each),
+  )
+}
