@@ -16,6 +16,7 @@ must only panic explicitly
 
 import ./fluid { Fluid }
 import ./fraction
+import ./virtual_time
 
 // A busy flow's share of the sender is its weight, divided by the busy flows' total.
 pub type Weight = fluid.Weight
@@ -30,6 +31,10 @@ pub type Precision = fluid.Precision
 
 // An exact fraction.
 pub type Fraction = fraction.Fraction
+
+// Claims have no fractions, so they count work in steps, of which `scale.unit()` make one unit of
+// size. They're about every scale that's fine enough to round nothing, and there always is one.
+pub type Scale = virtual_time.Scale
 
 // The weight of a flow that hasn't been given one.
 pub const default_weight: Weight = 1
@@ -55,6 +60,10 @@ pub type FairQueue<Flow: Key + Copy + Owned, Item: Owned> {
   // The ideal has a job of the same size for each waiting item, in the same order.
   claim @ideal.is_valid()
   claim every flow: Flow { @ideal.waiting(flow) == sizes(@lines.get(flow)) }
+  // It serves each busy flow at that flow's weight.
+  claim every flow: Flow {
+    @ideal.busy_weight(flow) == 0 or @ideal.busy_weight(flow) == @weight(flow)
+  }
   // Only `set_weight` changes a weight.
   claim every pub method except [set_weight] { identical(@weights, old @weights) }
 
@@ -73,6 +82,50 @@ pub spec fn FairQueue.entries(self, flow: Flow) -> [Entry<Item>] {
   if @lines.get(flow) is some(line) { line.entries.items() } else { [] }
 }
 
+pub spec fn FairQueue.fits(self, scale: Scale) -> Bool { @ideal.fits(scale) }
+
+pub proof fn some_scale_fits<Flow: Key + Copy + Owned, Item: Owned>(queue: FairQueue<Flow, Item>) {
+  claim any scale: Scale { queue.fits(scale) }
+
+  fluid.some_scale_fits(queue.ideal)
+}
+
+// Returns the work that the ideal has left to do for a flow, in steps.
+pub spec fn FairQueue.backlog(self, flow: Flow, scale: Scale) -> Int {
+  claim result >= 0
+
+  @ideal.backlog_on(flow, scale)
+}
+
+// Returns the sum of every flow's backlog.
+pub spec fn FairQueue.total_backlog(self, scale: Scale) -> Int { @ideal.total_backlog(scale) }
+
+// Returns the work that the ideal has done for a flow since `before`, if no item has arrived.
+pub spec fn FairQueue.served(self, before: FairQueue<Flow, Item>, flow: Flow, scale: Scale) -> Int {
+  before.backlog(flow, scale) - @backlog(flow, scale)
+}
+
+// Whether no flow has been served more, for its weight, than one that's still busy.
+pub spec fn FairQueue.has_shared_by_weight(
+  self,
+  before: FairQueue<Flow, Item>,
+  scale: Scale,
+) -> Bool {
+  every flow: Flow {
+    @served(before, flow, scale) >= 0 and every busy: Flow {
+      if @backlog(busy, scale) > 0 {
+        @served(before, flow, scale) * @weight(busy) <= @served(before, busy, scale) * @weight(flow)
+      }
+    }
+  }
+}
+
+// Returns a flow's lead, in steps. The ideal and the sender were given the same items, so they
+// differ by what each has left to do.
+pub spec fn FairQueue.lead_on(self, flow: Flow, scale: Scale) -> Int {
+  @backlog(flow, scale) - @entries(flow).sum(entry => entry.size) * scale.unit()
+}
+
 // Returns an empty queue. The precision has no default, since neither rounding nor slowing down
 // should come as a surprise.
 pub fn FairQueue.new(precision: Precision) -> FairQueue<Flow, Item> {
@@ -81,6 +134,9 @@ pub fn FairQueue.new(precision: Precision) -> FairQueue<Flow, Item> {
   }
 
   claim result.count == 0
+  claim every flow: Flow {
+    every scale: Scale { result.backlog(flow, scale) == 0 }
+  }
 
   FairQueue { weights: Map(), lines: Map(), ideal: Fluid.new(precision), count: 0 }
 }
@@ -141,6 +197,16 @@ pub fn FairQueue.dequeue(edit self) -> Released<Flow, Item>? {
       and shown.size == sent.size
   }
 
+  // The ideal does as much work as the item takes, and shares it by weight.
+  claim every scale: Scale {
+    if @fits(scale) {
+      (old self).fits(scale)
+        and @total_backlog(scale)
+          == (old self).total_backlog(scale) - (result?.size else 0) * scale.unit()
+        and @has_shared_by_weight(old self, scale)
+    }
+  }
+
   if @is_empty() { return none }
   flow = copy (@ideal.next_flow() else never)
   @ideal.release()
@@ -197,6 +263,18 @@ pub fn FairQueue.waiting_size(self, flow: Flow) -> i128 {
 // Returns how far a flow is ahead of the ideal, in the items' unit of size: what has been released
 // for it, less what the ideal has served it. It's negative if the flow is behind.
 pub fn FairQueue.lead(self, flow: Flow) -> Fraction {
-  // Both were given the same items, so they differ by what each has left to do.
-  @ideal.backlog(flow).add_int(-@waiting_size(flow))
+  claim every scale: Scale {
+    if @fits(scale) { result.equals(@lead_on(flow, scale), scale.unit()) }
+  }
+
+  backlog = @ideal.backlog(flow)
+  waiting = @waiting_size(flow)
+  lead = backlog.add_int(-waiting)
+  prove every scale: Scale {
+    if @fits(scale) { lead.equals(@lead_on(flow, scale), scale.unit()) }
+  } by {
+    virtual_time.adding_whole_units(backlog, @backlog(flow, scale), -waiting, lead, scale)
+  }
+
+  lead
 }

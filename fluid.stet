@@ -4,7 +4,7 @@
 //
 // A job is an item's size and its place in line. The items themselves are kept by the queue.
 
-part proofs/steps, proofs/jobs, proofs/balance
+part proofs/steps, proofs/jobs, proofs/balance, proofs/service
 
 import ./fraction { Fraction }
 import ./schedule { Current, Job, Schedule, precedes }
@@ -26,7 +26,7 @@ type BusyFlow { finish: Frozen<VirtualTime>, unstarted: Deque<Job>, unstarted_si
 type Overdue<Flow: Key + Copy + Owned> { flow: Flow, size: Size }
 
 pub type Fluid<Flow: Key + Copy + Owned> {
-  precision: Precision,
+  pub readonly precision: Precision,
 
   // Its weight is the busy flows' total. With none busy, there's no time to keep.
   now: VirtualTime? = none,
@@ -43,6 +43,7 @@ pub type Fluid<Flow: Key + Copy + Owned> {
   // A scale that's fine enough for every time so far.
   grain: ProofOnly<Scale> = proof_only(Scale { steps_in_tick: 1 }),
 }
+  claim every method { @precision == old @precision }
 
 // A busy flow, as the claims see it. `unsent` is its current job, unless the sender has had that.
 spec data Share { finish: VirtualTime, unsent: Job?, unstarted: List<Job> }
@@ -85,6 +86,39 @@ pub spec fn Fluid.waiting(self, flow: Flow) -> [Size] {
 // Whether the claims can count this fluid's work on a scale, with nothing rounded.
 pub spec fn Fluid.fits(self, scale: Scale) -> Bool { scale.refines(@grain) }
 
+pub proof fn some_scale_fits<Flow: Key + Copy + Owned>(fluid: Fluid<Flow>) {
+  claim any scale: Scale { fluid.fits(scale) }
+
+  prove fluid.fits(fluid.grain)
+}
+
+// Returns the work that's left for a flow, as a number of steps.
+pub spec fn Fluid.backlog_on(self, flow: Flow, scale: Scale) -> Int {
+  opaque
+
+  claim result >= 0 and (result == 0 or @busy_weight(flow) > 0)
+
+  @backlog_at(flow, @present(scale))
+}
+
+pub spec fn Fluid.total_backlog(self, scale: Scale) -> Int {
+  opaque
+  @flows().sum(flow => @backlog_on(flow, scale))
+}
+
+// Whether, since `before`, no busy flow has had less work for its weight than another flow has.
+pub spec fn Fluid.has_shared_by_weight(self, before: Fluid<Flow>, scale: Scale) -> Bool {
+  every a: Flow {
+    served = before.backlog_on(a, scale) - @backlog_on(a, scale)
+    served >= 0 and every b: Flow {
+      if @backlog_on(b, scale) > 0 {
+        served * before.busy_weight(b)
+          <= (before.backlog_on(b, scale) - @backlog_on(b, scale)) * before.busy_weight(a)
+      }
+    }
+  }
+}
+
 // What's true between calls. Its parts are in proofs/.
 pub spec fn Fluid.is_valid(self) -> Bool {
   opaque
@@ -92,8 +126,10 @@ pub spec fn Fluid.is_valid(self) -> Bool {
 }
 
 pub fn Fluid.new(precision: Precision) -> Fluid<Flow> {
-  claim result.is_valid()
-  claim every flow: Flow { result.waiting(flow).size == 0 }
+  claim result.is_valid() and result.precision == precision
+  claim every flow: Flow {
+    result.waiting(flow).size == 0 and result.busy_weight(flow) == 0
+  }
 
   fluid = Fluid<Flow> { precision }
   proof idle_is_balanced(fluid)
@@ -106,6 +142,12 @@ pub fn Fluid.add(edit self, flow: Flow, weight: Weight, size: Size) {
   claim @is_valid()
   claim every each: Flow {
     @waiting(each) == (old self).waiting(each) + if each == flow { [size] } else { [] }
+  }
+
+  claim every each: Flow {
+    @busy_weight(each) == 0
+      or @busy_weight(each) == (old self).busy_weight(each)
+      or (each == flow and @busy_weight(each) == weight)
   }
 
   proof is_ready(self, 0)
@@ -159,9 +201,27 @@ pub fn Fluid.release(edit self) {
   proved require @is_valid(), @next() is not none
   claim @is_valid()
   claim (old self).next() is some(flow) and @has_sent(old self, flow)
+  claim @keeps_weights(old self)
+  claim every scale: Scale {
+    if @fits(scale) {
+      (old self).fits(scale)
+        and @has_shared_by_weight(old self, scale)
+        and (old self).next() is some(flow)
+        and @total_backlog(scale)
+          == (old self).total_backlog(scale) - (old self).waiting(flow)[0] * scale.unit()
+    }
+  }
 
   size = @hand_over()
   @serve(size)
+  proof releasing_shares_work(old self, self, size)
+}
+
+// Whether each flow that's busy has the weight that it had before.
+pub spec fn Fluid.keeps_weights(self, before: Fluid<Flow>) -> Bool {
+  every flow: Flow {
+    @busy_weight(flow) == 0 or @busy_weight(flow) == before.busy_weight(flow)
+  }
 }
 
 // Whether the first waiting job of one flow has gone, and no other.
@@ -176,6 +236,10 @@ pub fn Fluid.set_weight(edit self, flow: Flow, weight: Weight) {
   proved require @is_valid()
   claim @is_valid()
   claim every each: Flow { @waiting(each) == (old self).waiting(each) }
+  claim every each: Flow {
+    @busy_weight(each) == 0
+      or @busy_weight(each) == if each == flow { weight } else { (old self).busy_weight(each) }
+  }
 
   proof is_ready(self, 0)
   edit state = @busy.get(flow) else return
@@ -207,11 +271,17 @@ pub fn Fluid.set_weight(edit self, flow: Flow, weight: Weight) {
 // Returns the work that the fluid still has to do for a flow.
 pub fn Fluid.backlog(self, flow: Flow) -> Fraction {
   proved require @is_valid()
+  claim every scale: Scale {
+    if @fits(scale) { result.equals(@backlog_on(flow, scale), scale.unit()) }
+  }
 
   proof is_ready(self, 0)
   state = @busy.get(flow) else return Fraction.from_int(0)
   now = @now else never
-  state.finish.work_since(now).add_int(state.unstarted_size)
+  current = state.finish.work_since(now)
+  backlog = current.add_int(state.unstarted_size)
+  proof adding_unstarted(self, flow, current, backlog)
+  backlog
 }
 
 // Adds a flow's weight to the busy total, and returns the time at which that flow starts. It starts
@@ -255,10 +325,13 @@ fn Fluid.hand_over(edit self) -> Size {
   proved require @is_valid(), @next() is not none
   claim @is_linked() and @is_balanced(result) and @is_caught_up()
   claim (old self).next() is some(flow) and @has_sent(old self, flow)
+  claim (old self).next() is some(flow) and result == (old self).waiting(flow)[0]
+  claim @continues(old self) and @waiting_total() == (old self).waiting_total() - result
 
   if @overdue.pop_front() is some(late) {
     proof sending_keeps_jobs(old self, self, late.flow, late.size)
     proof sending_keeps_balance(old self, self, late.flow, late.size)
+    proof sending_continues(old self, self, late.flow, late.size)
     return late.size
   }
 
@@ -268,6 +341,7 @@ fn Fluid.hand_over(edit self) -> Size {
   @released.add(current)
   proof sending_keeps_jobs(old self, self, flow, size)
   proof sending_keeps_balance(old self, self, flow, size)
+  proof sending_continues(old self, self, flow, size)
   size
 }
 
@@ -275,6 +349,7 @@ fn Fluid.serve(edit self, amount: Size) {
   proved require @is_linked(), @is_balanced(amount), @is_caught_up()
   claim @is_valid()
   claim every flow: Flow { @waiting(flow) == (old self).waiting(flow) }
+  claim @continues(old self) and @waiting_total() == (old self).waiting_total()
 
   proof is_ready(self, amount)
   if amount == 0 { return }
@@ -283,6 +358,7 @@ fn Fluid.serve(edit self, amount: Size) {
   @grain = proof_only(@grain_for_now())
   proof serving_keeps_jobs(old self, self, amount)
   proof serving_keeps_balance(old self, self, amount)
+  proof serving_continues(old self, self, amount)
   @finish_due_jobs()
 }
 
@@ -308,10 +384,13 @@ fn Fluid.finish_due_jobs(edit self) {
   claim terminates
   claim @is_valid()
   claim every flow: Flow { @waiting(flow) == (old self).waiting(flow) }
+  claim @continues(old self) and @waiting_total() == (old self).waiting_total()
+  claim @keeps_weights(old self)
 
   while @finish_first_job() {
     decreases @jobs_left()
     invariant @is_linked() and @is_balanced(0)
+    invariant @continues(old self) and @waiting_total() == (old self).waiting_total()
     invariant every flow: Flow { @waiting(flow) == (old self).waiting(flow) }
   }
 }
@@ -323,6 +402,7 @@ fn Fluid.finish_first_job(edit self) -> Bool {
   claim @is_linked() and @is_balanced(0) and (result or @is_caught_up())
   claim if result { 0 <= @jobs_left() < (old self).jobs_left() }
   claim every flow: Flow { @waiting(flow) == (old self).waiting(flow) }
+  claim @continues(old self) and @waiting_total() == (old self).waiting_total()
 
   proof is_ready(self, 0)
   done = @pop_finished() else return false
@@ -351,6 +431,7 @@ fn Fluid.finish_first_job(edit self) -> Bool {
 
   proof finishing_keeps_jobs(old self, self, flow)
   proof finishing_keeps_balance(old self, self, flow)
+  proof finishing_continues(old self, self, flow)
   proof finishing_leaves_fewer(old self, self, flow)
   true
 }

@@ -47,7 +47,7 @@ pub spec fn Scale.unit(self) -> Int {
 }
 
 // Whether each step of `coarse` is a whole number of this scale's steps.
-pub spec fn Scale.refines(self, coarse: Scale) -> Bool {
+internal spec fn Scale.refines(self, coarse: Scale) -> Bool {
   opaque
 
   claim if self == coarse { result }
@@ -56,7 +56,7 @@ pub spec fn Scale.refines(self, coarse: Scale) -> Bool {
 }
 
 // Returns a scale that's fine enough for one more time.
-pub spec fn Scale.refined_for(self, time: VirtualTime) -> Scale {
+internal spec fn Scale.refined_for(self, time: VirtualTime) -> Scale {
   opaque
 
   claim every scale: Scale {

@@ -51,7 +51,7 @@ spec fn Fluid.keeps_time(self, before: Fluid<Flow>) -> Bool {
 }
 
 spec fn Fluid.keeps_others(self, before: Fluid<Flow>, flow: Flow) -> Bool {
-  every other: Flow {
+  @precision == before.precision and every other: Flow {
     other == flow or identical(@share(other), before.share(other))
   }
 }
@@ -141,6 +141,7 @@ spec fn Fluid.has_handed_over(self, before: Fluid<Flow>, flow: Flow, size: Size)
 spec fn Fluid.has_served(self, before: Fluid<Flow>, amount: Size) -> Bool {
   (every flow: Flow { identical(@share(flow), before.share(flow)) })
     and @flows() == before.flows()
+    and @precision == before.precision
     and identical(@overdue, before.overdue)
     and @total_weight() == before.total_weight()
     and every scale: Scale {
@@ -216,6 +217,7 @@ proof fn changes_one_flow<Flow: Key + Copy + Owned>(
   after: Fluid<Flow>,
   flow: Flow,
 ) {
+  require after.precision == before.precision
   require every other: Flow {
     other == flow or identical(after.busy.get(other), before.busy.get(other))
   }

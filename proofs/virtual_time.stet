@@ -116,6 +116,20 @@ proof fn sum_in_steps(sum: Fraction, a: Int, b: Int, c: Int, d: Int, x: Int, y: 
   same_ratio(a * d + c * b, b * d, sum.top(), sum.bottom(), x + y, unit)
 }
 
+pub proof fn adding_whole_units(
+  work: Fraction,
+  steps: Int,
+  units: Int,
+  sum: Fraction,
+  scale: Scale,
+) {
+  require work.equals(steps, scale.unit()),
+    sum.equals(work.top() + units * work.bottom(), work.bottom())
+  claim sum.equals(steps + units * scale.unit(), scale.unit())
+
+  sum_in_steps(sum, work.top(), work.bottom(), units, 1, steps, units * scale.unit(), scale.unit())
+}
+
 proof fn adding_work(time: VirtualTime, amount: Int, later: VirtualTime, scale: Scale) {
   require later.work.equals(time.top() + amount * time.work.bottom(), time.work.bottom())
   claim if time.fits(scale) and later.fits(scale) {
