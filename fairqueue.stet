@@ -66,6 +66,7 @@ pub type FairQueue<Flow: Key + Copy + Owned, Item: Owned> {
   }
   // Only `set_weight` changes a weight.
   claim every pub method except [set_weight] { identical(@weights, old @weights) }
+  claim every pub method { @precision() == (old self).precision() }
 
 // A flow's waiting items, oldest first.
 type Line<Item: Owned> { entries: Deque<Entry<Item>>, total_size: i128 }
@@ -126,6 +127,21 @@ pub spec fn FairQueue.lead_on(self, flow: Flow, scale: Scale) -> Int {
   @backlog(flow, scale) - @entries(flow).sum(entry => entry.size) * scale.unit()
 }
 
+pub spec fn FairQueue.precision(self) -> Precision { @ideal.precision }
+
+// Whether every flow has the lead that it had before. With :bounded, each may have moved by less
+// than 2^-128 of a unit for each unit of the weight that came or went.
+pub spec fn FairQueue.keeps_leads(self, before: FairQueue<Flow, Item>, weight: Int) -> Bool {
+  every scale: Scale {
+    limit = if @precision() == :exact { 0 } else { weight * (scale.steps_in_tick - 1) }
+    if @fits(scale) {
+      before.fits(scale) and every flow: Flow {
+        (@lead_on(flow, scale) - before.lead_on(flow, scale)).abs() <= limit
+      }
+    }
+  }
+}
+
 // Returns an empty queue. The precision has no default, since neither rounding nor slowing down
 // should come as a surprise.
 pub fn FairQueue.new(precision: Precision) -> FairQueue<Flow, Item> {
@@ -133,7 +149,7 @@ pub fn FairQueue.new(precision: Precision) -> FairQueue<Flow, Item> {
     result.entries(flow).size == 0 and result.weight(flow) == default_weight
   }
 
-  claim result.count == 0
+  claim result.count == 0 and result.precision() == precision
   claim every flow: Flow {
     every scale: Scale { result.backlog(flow, scale) == 0 }
   }
@@ -150,6 +166,7 @@ pub fn FairQueue.set_weight(edit self, flow: Flow, weight: Weight) {
   claim every other: Flow { other == flow or @weight(other) == (old self).weight(other) }
   claim every each: Flow { identical(@entries(each), (old self).entries(each)) }
   claim @count == old @count
+  claim @keeps_leads(old self, (weight - (old self).weight(flow)).abs())
 
   if weight == default_weight { _ = @weights.swap_remove(flow) } else { @weights[flow] = weight }
   @ideal.set_weight(flow, weight)
@@ -163,6 +180,9 @@ pub fn FairQueue.enqueue(edit self, flow: Flow, take item: Item, size: Size) {
   }
 
   claim @count == old @count + 1
+
+  // However long the flow was empty, it comes back with no credit and is cleared of no debt.
+  claim @keeps_leads(old self, @weight(flow))
 
   @ideal.add(flow, @weight(flow), size)
   edit line = @lines.get_or_insert_by(flow, () => Line { entries: Deque(), total_size: 0 })
@@ -267,9 +287,13 @@ pub fn FairQueue.lead(self, flow: Flow) -> Fraction {
     if @fits(scale) { result.equals(@lead_on(flow, scale), scale.unit()) }
   }
 
+  // An empty flow is never owed anything.
+  claim if @entries(flow).size == 0 { result.top() >= 0 }
+
   backlog = @ideal.backlog(flow)
   waiting = @waiting_size(flow)
   lead = backlog.add_int(-waiting)
+  proof some_scale_fits(self)
   prove every scale: Scale {
     if @fits(scale) { lead.equals(@lead_on(flow, scale), scale.unit()) }
   } by {

@@ -4,7 +4,7 @@
 //
 // A job is an item's size and its place in line. The items themselves are kept by the queue.
 
-part proofs/steps, proofs/jobs, proofs/balance, proofs/service
+part proofs/steps, proofs/jobs, proofs/balance, proofs/service, proofs/arrivals
 
 import ./fraction { Fraction }
 import ./schedule { Current, Job, Schedule, precedes }
@@ -119,6 +119,41 @@ pub spec fn Fluid.has_shared_by_weight(self, before: Fluid<Flow>, scale: Scale) 
   }
 }
 
+// The most steps by which rounding can move a time. That's less than a tick.
+pub spec fn Fluid.rounding(self, scale: Scale) -> Int {
+  if @precision == :exact { 0 } else { scale.steps_in_tick - 1 }
+}
+
+// Whether one flow's backlog has grown by `size` and no other has changed, apart from the rounding
+// for the weight that came or went.
+pub spec fn Fluid.has_only_added(
+  self,
+  before: Fluid<Flow>,
+  flow: Flow,
+  size: Size,
+  weight: Int,
+) -> Bool {
+  every scale: Scale {
+    if @fits(scale) {
+      before.fits(scale) and every each: Flow {
+        @drift(before, flow, size, each, scale).abs() <= weight * @rounding(scale)
+      }
+    }
+  }
+}
+
+spec fn Fluid.drift(
+  self,
+  before: Fluid<Flow>,
+  flow: Flow,
+  size: Size,
+  each: Flow,
+  scale: Scale,
+) -> Int {
+  added = if each == flow { size * scale.unit() } else { 0 }
+  @backlog_on(each, scale) - before.backlog_on(each, scale) - added
+}
+
 // What's true between calls. Its parts are in proofs/.
 pub spec fn Fluid.is_valid(self) -> Bool {
   opaque
@@ -150,6 +185,8 @@ pub fn Fluid.add(edit self, flow: Flow, weight: Weight, size: Size) {
       or (each == flow and @busy_weight(each) == weight)
   }
 
+  claim @has_only_added(old self, flow, size, weight)
+
   proof is_ready(self, 0)
   job = Job { ticket: @next_ticket, size }
   @next_ticket += 1
@@ -158,6 +195,7 @@ pub fn Fluid.add(edit self, flow: Flow, weight: Weight, size: Size) {
     state.unstarted_size += size
     proof appending_keeps_jobs(old self, self, flow, job)
     proof appending_keeps_balance(old self, self, flow, job)
+    proof appending_only_adds(old self, self, flow, job, weight)
     return
   }
 
@@ -169,7 +207,9 @@ pub fn Fluid.add(edit self, flow: Flow, weight: Weight, size: Size) {
   proof changes_one_flow(old self, self, flow)
   proof waking_keeps_jobs(old self, self, flow, job, start)
   proof waking_keeps_balance(old self, self, flow, job, start)
+  spec woken = self
   @finish_due_jobs()  // A job of size 0 is finished as soon as it starts.
+  proof waking_only_adds(old self, woken, self, flow, job, start)
 }
 
 // The flow whose job goes next. That's the one that has been overdue the longest, or else the
@@ -241,6 +281,9 @@ pub fn Fluid.set_weight(edit self, flow: Flow, weight: Weight) {
       or @busy_weight(each) == if each == flow { weight } else { (old self).busy_weight(each) }
   }
 
+  spec was = (old self).busy_weight(flow)
+  claim @has_only_added(old self, flow, 0, if was == 0 { 0 } else { (weight - was).abs() })
+
   proof is_ready(self, 0)
   edit state = @busy.get(flow) else return
   change = i128(weight) - state.finish.weight
@@ -265,7 +308,9 @@ pub fn Fluid.set_weight(edit self, flow: Flow, weight: Weight) {
 
   proof reweighting_keeps_jobs(old self, self, flow, at)
   proof reweighting_keeps_balance(old self, self, flow, at)
+  spec reweighted = self
   @finish_due_jobs()  // Rounding can move `now` a little further on.
+  proof reweighting_adds_nothing(old self, reweighted, self, flow, at)
 }
 
 // Returns the work that the fluid still has to do for a flow.

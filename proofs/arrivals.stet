@@ -1,0 +1,276 @@
+// Why a new job or a new weight moves no flow's lead, or only moves it by the rounding.
+
+part of fluid
+
+proof fn appending_only_adds<Flow: Key + Copy + Owned>(
+  before: Fluid<Flow>,
+  after: Fluid<Flow>,
+  flow: Flow,
+  job: Job,
+  weight: Weight,
+) {
+  require after.has_appended(before, flow, job), before.is_valid(), after.is_valid()
+  claim after.has_only_added(before, flow, job.size, weight)
+
+  prove every scale: Scale {
+    if after.fits(scale) {
+      every each: Flow { after.drift(before, flow, job.size, each, scale) == 0 }
+    }
+  } by {
+    backlogs_add_up(before, scale)
+    backlogs_add_up(after, scale)
+  }
+}
+
+proof fn waking_only_adds<Flow: Key + Copy + Owned>(
+  before: Fluid<Flow>,
+  changed: Fluid<Flow>,
+  after: Fluid<Flow>,
+  flow: Flow,
+  job: Job,
+  start: VirtualTime,
+) {
+  require before.is_valid(),
+    changed.has_woken(before, flow, job, start),
+    after.has_caught_up(changed)
+  claim after.has_only_added(before, flow, job.size, start.weight)
+
+  totals_move(before, changed, flow)
+  prove every scale: Scale {
+    if after.fits(scale) {
+      before.fits(scale)
+        and after.drifts_by(before, flow, job.size, start.weight * after.rounding(scale), scale)
+    }
+  } by {
+    prove after.continues_at(changed, after.present(scale))
+    prove changed.step_fits(before, flow, scale) and before.may_change_at(start.on(scale), scale)
+    change_is_recent(before, start.on(scale), start.weight, scale)
+    drift_is_small(
+      before,
+      changed,
+      after,
+      flow,
+      job.size,
+      start.weight * after.rounding(scale),
+      scale,
+    )
+  }
+}
+
+proof fn reweighting_adds_nothing<Flow: Key + Copy + Owned>(
+  before: Fluid<Flow>,
+  changed: Fluid<Flow>,
+  after: Fluid<Flow>,
+  flow: Flow,
+  from: VirtualTime,
+) {
+  spec change = changed.busy_weight(flow) - before.busy_weight(flow)
+
+  require before.is_valid(),
+    changed.has_reweighted(before, flow, from),
+    after.has_caught_up(changed)
+
+  claim after.has_only_added(before, flow, 0, change.abs())
+
+  totals_move(before, changed, flow)
+  prove every scale: Scale {
+    if after.fits(scale) {
+      before.fits(scale)
+        and after.drifts_by(before, flow, 0, change.abs() * after.rounding(scale), scale)
+    }
+  } by {
+    prove after.continues_at(changed, after.present(scale))
+    prove changed.step_fits(before, flow, scale) and before.may_change_at(from.on(scale), scale)
+    change_is_recent(before, from.on(scale), change, scale)
+    backlogs_add_up(before, scale)
+    drift_is_small(before, changed, after, flow, 0, change.abs() * after.rounding(scale), scale)
+  }
+}
+
+// What `finish_due_jobs` does.
+spec fn Fluid.has_caught_up(self, before: Fluid<Flow>) -> Bool {
+  @is_valid()
+    and @continues(before)
+    and @waiting_total() == before.waiting_total()
+    and @precision == before.precision
+}
+
+spec fn Fluid.drifts_by(
+  self,
+  before: Fluid<Flow>,
+  flow: Flow,
+  size: Size,
+  limit: Int,
+  scale: Scale,
+) -> Bool {
+  every each: Flow { @drift(before, flow, size, each, scale).abs() <= limit }
+}
+
+proof fn change_is_recent<Flow: Key + Copy + Owned>(
+  fluid: Fluid<Flow>,
+  time: Int,
+  change: Int,
+  scale: Scale,
+) {
+  require fluid.is_valid(), fluid.fits(scale), fluid.may_change_at(time, scale)
+  claim (change * (fluid.time_on(scale) - time)).abs() <= change.abs() * fluid.rounding(scale)
+
+  is_ready(fluid, 0)
+  if fluid.now is some(now) { virtual_time.tick_is_near(now, scale) }
+  prove 0 <= fluid.time_on(scale) - time <= fluid.rounding(scale)
+  mul_monotonic(fluid.time_on(scale) - time, fluid.rounding(scale), change.abs())
+}
+
+// Whether the time has gone back or on, all of the other flows move the same way. No work is made
+// or lost, so together they move as far as the flow that changed, and the other way.
+proof fn drift_is_small<Flow: Key + Copy + Owned>(
+  before: Fluid<Flow>,
+  changed: Fluid<Flow>,
+  after: Fluid<Flow>,
+  flow: Flow,
+  size: Size,
+  limit: Int,
+  scale: Scale,
+) {
+  spec unit = scale.unit()
+
+  require before.is_valid(), before.fits(scale), after.fits(scale), after.has_caught_up(changed)
+  require changed.keeps_others(before, flow),
+    changed.waiting_total() == before.waiting_total() + size
+  require changed.share(flow) is not none
+  require (
+    changed.job_lead(flow, before.present(scale))
+      + changed.queued_size(flow) * unit
+      - before.backlog_on(flow, scale)
+      - size * unit
+  ).abs() <= limit
+
+  claim after.drifts_by(before, flow, size, limit, scale)
+
+  spec flows = changed.flows()
+  spec passed = after.time_on(scale) - before.time_on(scale)
+  prove after.continues_at(changed, after.present(scale))
+  is_ready(after, 0)
+  drifts_cancel(before, changed, after, flow, size, scale)
+  prove every each: Flow {
+    flows.has(each) or after.drift(before, flow, size, each, scale) == 0
+  }
+
+  if after.now is none or passed >= 0 {
+    prove every each: Flow {
+      each == flow or after.drift(before, flow, size, each, scale) <= 0
+    } by {
+      if after.now is not none {
+        backlog_falls(before, each, scale, before.time_on(scale), after.time_on(scale))
+      }
+    }
+
+    if after.now is not none {
+      backlog_falls(changed, flow, scale, before.time_on(scale), after.time_on(scale))
+    }
+
+    prove after.drift(before, flow, size, flow, scale) <= limit
+    one_against_the_rest(flows, flow, 1, each => after.drift(before, flow, size, each, scale))
+  } else {
+    prove every each: Flow {
+      each == flow or after.drift(before, flow, size, each, scale) >= 0
+    } by {
+      backlog_falls(before, each, scale, after.time_on(scale), before.time_on(scale))
+    }
+
+    backlog_falls(changed, flow, scale, after.time_on(scale), before.time_on(scale))
+    prove after.drift(before, flow, size, flow, scale) >= -limit
+    one_against_the_rest(flows, flow, -1, each => after.drift(before, flow, size, each, scale))
+  }
+}
+
+proof fn backlog_falls<Flow: Key + Copy + Owned>(
+  fluid: Fluid<Flow>,
+  flow: Flow,
+  scale: Scale,
+  early: Int,
+  late: Int,
+) {
+  require early <= late
+  claim fluid.backlog_at(flow, Instant { scale, time: late })
+    <= fluid.backlog_at(flow, Instant { scale, time: early })
+}
+
+proof fn drifts_cancel<Flow: Key + Copy + Owned>(
+  before: Fluid<Flow>,
+  changed: Fluid<Flow>,
+  after: Fluid<Flow>,
+  flow: Flow,
+  size: Size,
+  scale: Scale,
+) {
+  require before.is_valid(), before.fits(scale), after.fits(scale), after.has_caught_up(changed)
+  require changed.keeps_others(before, flow),
+    changed.waiting_total() == before.waiting_total() + size
+  require changed.share(flow) is not none
+  claim changed.flows().sum(each => after.drift(before, flow, size, each, scale)) == 0
+
+  spec flows = changed.flows()
+  backlogs_add_up(before, scale)
+  backlogs_add_up(after, scale)
+  sum_of_more(before.flows(), flows, each => before.backlog_on(each, scale))
+  sum_of_more(after.flows(), flows, each => after.backlog_on(each, scale))
+  sum_of_difference(
+    flows,
+    flow,
+    size * scale.unit(),
+    each => after.drift(before, flow, size, each, scale),
+    each => after.backlog_on(each, scale),
+    each => before.backlog_on(each, scale),
+  )
+}
+
+proof fn sum_of_difference<K: Key + Copy + Owned>(
+  keys: [K],
+  key: K,
+  extra: Int,
+  rest: fn(K) -> Int,
+  f: fn(K) -> Int,
+  g: fn(K) -> Int,
+) {
+  require every k in keys {
+    rest(k) == f(k) - g(k) - if k == key { extra } else { 0 }
+  }
+
+  claim keys.sum(rest) == keys.sum(f) - keys.sum(g) - keys.count_of(key) * extra
+}
+
+// More keys don't change a sum, if their terms are 0.
+proof fn sum_of_more<K: Key + Copy + Owned>(few: [K], many: [K], f: fn(K) -> Int) {
+  require every k: K { few.count_of(k) <= 1 and many.count_of(k) <= 1 }
+  require every k: K {
+    if few.has(k) { many.has(k) } else { f(k) == 0 }
+  }
+
+  claim few.sum(f) == many.sum(f)
+
+  prove is_permutation(few, many.filter(k => few.has(k)))
+
+  permutation_sum(few, many.filter(k => few.has(k)), f)
+  filter_sum(many, k => few.has(k), f)
+}
+
+// If terms add up to 0, and all but one are on the same side of it, then that one is the largest.
+proof fn one_against_the_rest<K: Key + Copy + Owned>(
+  keys: [K],
+  key: K,
+  sign: Int,
+  f: fn(K) -> Int,
+) {
+  require keys.count_of(key) == 1, keys.sum(f) == 0, sign == 1 or sign == -1
+  require every k in keys { k == key or sign * f(k) <= 0 }
+  claim every k in keys { f(k).abs() <= sign * f(key) }
+
+  spec rest = keys.filter(k => k != key)
+  sum_of_rest(keys, key, f)
+  if sign == 1 {
+    prove rest.sum(f) <= 0 and every k in rest { rest.sum(f) <= f(k) }
+  } else {
+    prove rest.sum(f) >= 0 and every k in rest { rest.sum(f) >= f(k) }
+  }
+}
