@@ -14,6 +14,9 @@ pub module
 
 must only panic explicitly
 
+part proofs/fairqueue
+
+import big { power }
 import ./fluid { Fluid }
 import ./fraction
 import ./virtual_time
@@ -67,6 +70,10 @@ pub type FairQueue<Flow: Key + Copy + Owned, Item: Owned> {
   // Only `set_weight` changes a weight.
   claim every pub method except [set_weight] { identical(@weights, old @weights) }
   claim every pub method { @precision() == (old self).precision() }
+  claim every pub method except [enqueue] { @largest() == (old self).largest() }
+  claim every pub method except [set_weight] {
+    @has_fixed_weights() == (old self).has_fixed_weights()
+  }
 
 // A flow's waiting items, oldest first.
 type Line<Item: Owned> { entries: Deque<Entry<Item>>, total_size: i128 }
@@ -88,7 +95,7 @@ pub spec fn FairQueue.fits(self, scale: Scale) -> Bool { @ideal.fits(scale) }
 pub proof fn some_scale_fits<Flow: Key + Copy + Owned, Item: Owned>(queue: FairQueue<Flow, Item>) {
   claim any scale: Scale { queue.fits(scale) }
 
-  fluid.some_scale_fits(queue.ideal)
+  prove queue.fits(queue.ideal.coarsest_scale())
 }
 
 // Returns the work that the ideal has left to do for a flow, in steps.
@@ -129,6 +136,23 @@ pub spec fn FairQueue.lead_on(self, flow: Flow, scale: Scale) -> Int {
 
 pub spec fn FairQueue.precision(self) -> Precision { @ideal.precision }
 
+// Returns the size of the largest item that has been enqueued.
+pub spec fn FairQueue.largest(self) -> Int { @ideal.largest }
+
+// Whether the ideal has any work left for a flow.
+pub spec fn FairQueue.is_busy(self, flow: Flow) -> Bool { @ideal.busy_weight(flow) > 0 }
+
+// Whether no flow's weight has changed while it was busy.
+pub spec fn FairQueue.has_fixed_weights(self) -> Bool { @ideal.has_fixed_weights }
+
+// Returns how far rounding can take a lead past its bound, in 2^-128 of a unit. That's the busy
+// flows' total weight for :bounded.
+pub spec fn FairQueue.slack(self) -> Int {
+  claim if @precision() == :exact { result == 0 }
+
+  @ideal.slack()
+}
+
 // Whether every flow has the lead that it had before. With :bounded, each may have moved by less
 // than 2^-128 of a unit for each unit of the weight that came or went.
 pub spec fn FairQueue.keeps_leads(self, before: FairQueue<Flow, Item>, weight: Int) -> Bool {
@@ -150,6 +174,7 @@ pub fn FairQueue.new(precision: Precision) -> FairQueue<Flow, Item> {
   }
 
   claim result.count == 0 and result.precision() == precision
+  claim result.largest() == 0 and result.has_fixed_weights()
   claim every flow: Flow {
     every scale: Scale { result.backlog(flow, scale) == 0 }
   }
@@ -167,6 +192,9 @@ pub fn FairQueue.set_weight(edit self, flow: Flow, weight: Weight) {
   claim every each: Flow { identical(@entries(each), (old self).entries(each)) }
   claim @count == old @count
   claim @keeps_leads(old self, (weight - (old self).weight(flow)).abs())
+  claim @has_fixed_weights()
+    == ((old self).has_fixed_weights()
+      and (weight == (old self).weight(flow) or not (old self).is_busy(flow)))
 
   if weight == default_weight { _ = @weights.swap_remove(flow) } else { @weights[flow] = weight }
   @ideal.set_weight(flow, weight)
@@ -179,7 +207,7 @@ pub fn FairQueue.enqueue(edit self, flow: Flow, take item: Item, size: Size) {
     other == flow or identical(@entries(other), (old self).entries(other))
   }
 
-  claim @count == old @count + 1
+  claim @count == old @count + 1 and @largest() == max((old self).largest(), size)
 
   // However long the flow was empty, it comes back with no credit and is cleared of no debt.
   claim @keeps_leads(old self, @weight(flow))
@@ -290,6 +318,11 @@ pub fn FairQueue.lead(self, flow: Flow) -> Fraction {
   // An empty flow is never owed anything.
   claim if @entries(flow).size == 0 { result.top() >= 0 }
 
+  // With fixed weights, no flow is ahead or behind by more than the largest item's size.
+  claim if @has_fixed_weights() {
+    result.top().abs() * power(2, 128) <= (@largest() * power(2, 128) + @slack()) * result.bottom()
+  }
+
   backlog = @ideal.backlog(flow)
   waiting = @waiting_size(flow)
   lead = backlog.add_int(-waiting)
@@ -300,5 +333,6 @@ pub fn FairQueue.lead(self, flow: Flow) -> Fraction {
     virtual_time.adding_whole_units(backlog, @backlog(flow, scale), -waiting, lead, scale)
   }
 
+  proof is_within_one_item(self, flow, lead)
   lead
 }

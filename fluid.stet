@@ -4,7 +4,7 @@
 //
 // A job is an item's size and its place in line. The items themselves are kept by the queue.
 
-part proofs/steps, proofs/jobs, proofs/balance, proofs/service, proofs/arrivals
+part proofs/steps, proofs/jobs, proofs/balance, proofs/service, proofs/arrivals, proofs/fairness
 
 import ./fraction { Fraction }
 import ./schedule { Current, Job, Schedule, precedes }
@@ -42,8 +42,14 @@ pub type Fluid<Flow: Key + Copy + Owned> {
 
   // A scale that's fine enough for every time so far.
   grain: ProofOnly<Scale> = proof_only(Scale { steps_in_tick: 1 }),
+
+  // The largest job so far, and whether no flow's weight has changed while it was busy.
+  pub readonly largest: ProofOnly<Size> = proof_only(0),
+  pub readonly has_fixed_weights: ProofOnly<Bool> = proof_only(true),
 }
   claim every method { @precision == old @precision }
+  claim every method except [add] { @largest == old @largest }
+  claim every method except [set_weight] { @has_fixed_weights == old @has_fixed_weights }
 
 // A busy flow, as the claims see it. `unsent` is its current job, unless the sender has had that.
 spec data Share { finish: VirtualTime, unsent: Job?, unstarted: List<Job> }
@@ -86,10 +92,10 @@ pub spec fn Fluid.waiting(self, flow: Flow) -> [Size] {
 // Whether the claims can count this fluid's work on a scale, with nothing rounded.
 pub spec fn Fluid.fits(self, scale: Scale) -> Bool { scale.refines(@grain) }
 
-pub proof fn some_scale_fits<Flow: Key + Copy + Owned>(fluid: Fluid<Flow>) {
-  claim any scale: Scale { fluid.fits(scale) }
+pub spec fn Fluid.coarsest_scale(self) -> Scale {
+  claim @fits(result)
 
-  prove fluid.fits(fluid.grain)
+  @grain
 }
 
 // Returns the work that's left for a flow, as a number of steps.
@@ -154,20 +160,32 @@ spec fn Fluid.drift(
   @backlog_on(each, scale) - before.backlog_on(each, scale) - added
 }
 
+// Returns how far the sender is ahead of the fluid for a flow, as a number of steps.
+pub spec fn Fluid.lead_on(self, flow: Flow, scale: Scale) -> Int {
+  @backlog_on(flow, scale) - @waiting(flow).sum() * scale.unit()
+}
+
+// How far rounding can take a lead past its bound, in ticks: one for each unit of busy weight.
+pub spec fn Fluid.slack(self) -> Int {
+  if @precision == :exact { 0 } else { @weight_sum() }
+}
+
 // What's true between calls. Its parts are in proofs/.
 pub spec fn Fluid.is_valid(self) -> Bool {
   opaque
-  @is_linked() and @is_balanced(0) and @is_caught_up()
+  @is_linked() and @is_balanced(0) and @is_caught_up() and @is_fair()
 }
 
 pub fn Fluid.new(precision: Precision) -> Fluid<Flow> {
   claim result.is_valid() and result.precision == precision
+  claim result.largest == 0 and result.has_fixed_weights
   claim every flow: Flow {
     result.waiting(flow).size == 0 and result.busy_weight(flow) == 0
   }
 
   fluid = Fluid<Flow> { precision }
   proof idle_is_balanced(fluid)
+  proof idle_is_fair(fluid)
   fluid
 }
 
@@ -186,15 +204,18 @@ pub fn Fluid.add(edit self, flow: Flow, weight: Weight, size: Size) {
   }
 
   claim @has_only_added(old self, flow, size, weight)
+  claim @largest == max(old @largest, size)
 
   proof is_ready(self, 0)
   job = Job { ticket: @next_ticket, size }
   @next_ticket += 1
+  @largest = proof_only(max(@largest, size))
   if edit @busy.get(flow) is some(state) {
     state.unstarted.push_back(job)
     state.unstarted_size += size
     proof appending_keeps_jobs(old self, self, flow, job)
     proof appending_keeps_balance(old self, self, flow, job)
+    proof appending_stays_fair(old self, self, flow, job)
     proof appending_only_adds(old self, self, flow, job, weight)
     return
   }
@@ -207,6 +228,7 @@ pub fn Fluid.add(edit self, flow: Flow, weight: Weight, size: Size) {
   proof changes_one_flow(old self, self, flow)
   proof waking_keeps_jobs(old self, self, flow, job, start)
   proof waking_keeps_balance(old self, self, flow, job, start)
+  proof waking_stays_fair(old self, self, flow, job, start)
   spec woken = self
   @finish_due_jobs()  // A job of size 0 is finished as soon as it starts.
   proof waking_only_adds(old self, woken, self, flow, job, start)
@@ -283,6 +305,7 @@ pub fn Fluid.set_weight(edit self, flow: Flow, weight: Weight) {
 
   spec was = (old self).busy_weight(flow)
   claim @has_only_added(old self, flow, 0, if was == 0 { 0 } else { (weight - was).abs() })
+  claim @has_fixed_weights == (old @has_fixed_weights and (was == 0 or was == weight))
 
   proof is_ready(self, 0)
   edit state = @busy.get(flow) else return
@@ -296,6 +319,7 @@ pub fn Fluid.set_weight(edit self, flow: Flow, weight: Weight) {
   state.finish = finish
   reschedule(edit @unreleased, flow, finish)
   reschedule(edit @released, flow, finish)
+  @has_fixed_weights = proof_only(false)
   @grain = proof_only(@grain_for(flow))
   proof changes_one_flow(old self, self, flow)
   prove every scale: Scale {
@@ -308,6 +332,7 @@ pub fn Fluid.set_weight(edit self, flow: Flow, weight: Weight) {
 
   proof reweighting_keeps_jobs(old self, self, flow, at)
   proof reweighting_keeps_balance(old self, self, flow, at)
+  proof reweighting_stays_fair(old self, self, flow, at)
   spec reweighted = self
   @finish_due_jobs()  // Rounding can move `now` a little further on.
   proof reweighting_adds_nothing(old self, reweighted, self, flow, at)
@@ -368,7 +393,7 @@ fn change_time(now: VirtualTime, precision: Precision) -> VirtualTime {
 // Counts the next job as the sender's, and returns its size.
 fn Fluid.hand_over(edit self) -> Size {
   proved require @is_valid(), @next() is not none
-  claim @is_linked() and @is_balanced(result) and @is_caught_up()
+  claim @is_linked() and @is_balanced(result) and @is_caught_up() and @is_fair()
   claim (old self).next() is some(flow) and @has_sent(old self, flow)
   claim (old self).next() is some(flow) and result == (old self).waiting(flow)[0]
   claim @continues(old self) and @waiting_total() == (old self).waiting_total() - result
@@ -376,22 +401,25 @@ fn Fluid.hand_over(edit self) -> Size {
   if @overdue.pop_front() is some(late) {
     proof sending_keeps_jobs(old self, self, late.flow, late.size)
     proof sending_keeps_balance(old self, self, late.flow, late.size)
+    proof sending_stays_fair(old self, self, late.flow, late.size)
     proof sending_continues(old self, self, late.flow, late.size)
     return late.size
   }
 
   current = @unreleased.remove_first() else never
   spec flow = current.flow
+  proof head_finishes_first(old self)
   size = current.job.size
   @released.add(current)
   proof sending_keeps_jobs(old self, self, flow, size)
   proof sending_keeps_balance(old self, self, flow, size)
+  proof sending_stays_fair(old self, self, flow, size)
   proof sending_continues(old self, self, flow, size)
   size
 }
 
 fn Fluid.serve(edit self, amount: Size) {
-  proved require @is_linked(), @is_balanced(amount), @is_caught_up()
+  proved require @is_linked(), @is_balanced(amount), @is_caught_up(), @is_fair()
   claim @is_valid()
   claim every flow: Flow { @waiting(flow) == (old self).waiting(flow) }
   claim @continues(old self) and @waiting_total() == (old self).waiting_total()
@@ -403,6 +431,7 @@ fn Fluid.serve(edit self, amount: Size) {
   @grain = proof_only(@grain_for_now())
   proof serving_keeps_jobs(old self, self, amount)
   proof serving_keeps_balance(old self, self, amount)
+  proof serving_stays_fair(old self, self, amount)
   proof serving_continues(old self, self, amount)
   @finish_due_jobs()
 }
@@ -425,7 +454,7 @@ spec fn Fluid.is_first(self, current: Current<Flow>) -> Bool {
 
 // Catches up with `now`, one job at a time.
 fn Fluid.finish_due_jobs(edit self) {
-  proved require @is_linked(), @is_balanced(0)
+  proved require @is_linked(), @is_balanced(0), @is_fair()
   claim terminates
   claim @is_valid()
   claim every flow: Flow { @waiting(flow) == (old self).waiting(flow) }
@@ -434,7 +463,7 @@ fn Fluid.finish_due_jobs(edit self) {
 
   while @finish_first_job() {
     decreases @jobs_left()
-    invariant @is_linked() and @is_balanced(0)
+    invariant @is_linked() and @is_balanced(0) and @is_fair()
     invariant @continues(old self) and @waiting_total() == (old self).waiting_total()
     invariant every flow: Flow { @waiting(flow) == (old self).waiting(flow) }
   }
@@ -443,8 +472,8 @@ fn Fluid.finish_due_jobs(edit self) {
 // Finishes one job, or returns false if none is due. A flow that runs out hands its unused share to
 // the others, which moves `now` further on.
 fn Fluid.finish_first_job(edit self) -> Bool {
-  proved require @is_linked(), @is_balanced(0)
-  claim @is_linked() and @is_balanced(0) and (result or @is_caught_up())
+  proved require @is_linked(), @is_balanced(0), @is_fair()
+  claim @is_linked() and @is_balanced(0) and @is_fair() and (result or @is_caught_up())
   claim if result { 0 <= @jobs_left() < (old self).jobs_left() }
   claim every flow: Flow { @waiting(flow) == (old self).waiting(flow) }
   claim @continues(old self) and @waiting_total() == (old self).waiting_total()
@@ -476,6 +505,7 @@ fn Fluid.finish_first_job(edit self) -> Bool {
 
   proof finishing_keeps_jobs(old self, self, flow)
   proof finishing_keeps_balance(old self, self, flow)
+  proof finishing_stays_fair(old self, self, flow)
   proof finishing_continues(old self, self, flow)
   proof finishing_leaves_fewer(old self, self, flow)
   true

@@ -66,10 +66,14 @@ proof fn sum_but_one<K: Key + Copy + Owned>(
   prove is_permutation(a_rest, b_rest)
   permutation_sum(a_rest, b_rest, f)
   sum_same(b_rest, f, g)
+  prove a_rest.sum(f) == b_rest.sum(g)
 }
 
 proof fn sum_of_rest<K: Key + Copy + Owned>(keys: [K], key: K, f: fn(K) -> Int) {
-  claim keys.sum(f) == keys.filter(k => k != key).sum(f) + keys.count_of(key) * f(key)
+  require keys.count_of(key) <= 1
+  claim keys.sum(f) == keys.filter(k => k != key).sum(f) + if keys.has(key) { f(key) } else { 0 }
+
+  prove keys.sum(f) == keys.filter(k => k != key).sum(f) + keys.count_of(key) * f(key)
 }
 
 proof fn weights_move<Flow: Key + Copy + Owned>(

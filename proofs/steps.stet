@@ -46,6 +46,20 @@ spec fn Fluid.may_change_at(self, time: Int, scale: Scale) -> Bool {
     or (@precision == :bounded and @now is some(now) and time == now.tick_on(scale))
 }
 
+// Whether a step that was given a job of this size has kept the record of the past.
+spec fn Fluid.keeps_record(self, before: Fluid<Flow>, size: Size) -> Bool {
+  @largest == max(before.largest, size) and @has_fixed_weights == before.has_fixed_weights
+}
+
+// Whether no job that the sender hasn't had finishes before this one.
+spec fn Fluid.is_soonest(self, finish: VirtualTime) -> Bool {
+  every flow: Flow {
+    not (@share(flow) is some(other)
+      and other.unsent is not none
+      and other.finish.is_before(finish))
+  }
+}
+
 spec fn Fluid.keeps_time(self, before: Fluid<Flow>) -> Bool {
   identical(@now, before.now) and @grain == before.grain
 }
@@ -62,6 +76,7 @@ spec fn Fluid.has_appended(self, before: Fluid<Flow>, flow: Flow, job: Job) -> B
   identical(@share(flow), some(Share { ..was, unstarted: was.unstarted + [job] }))
     and @keeps_time(before)
     and @keeps_others(before, flow)
+    and @keeps_record(before, job.size)
     and identical(@overdue, before.overdue)
 }
 
@@ -79,6 +94,7 @@ spec fn Fluid.has_woken(
     and share.unstarted.size == 0
     and share.finish.weight == start.weight
     and @keeps_others(before, flow)
+    and @keeps_record(before, job.size)
     and identical(@overdue, before.overdue)
     and @has_joined(before, start)
     and every scale: Scale {
@@ -107,6 +123,8 @@ spec fn Fluid.has_reweighted(self, before: Fluid<Flow>, flow: Flow, at: VirtualT
   change = share.finish.weight - was.finish.weight
   identical(share, Share { ..was, finish: share.finish })
     and @keeps_others(before, flow)
+    and @largest == before.largest
+    and not @has_fixed_weights
     and identical(@overdue, before.overdue)
     and @total_weight() == before.total_weight() + change
     and every scale: Scale {
@@ -123,6 +141,7 @@ spec fn Fluid.has_reweighted(self, before: Fluid<Flow>, flow: Flow, at: VirtualT
 spec fn Fluid.has_handed_over(self, before: Fluid<Flow>, flow: Flow, size: Size) -> Bool {
   @keeps_others(before, flow)
     and @keeps_time(before)
+    and @keeps_record(before, 0)
     and if before.overdue.items().first() is some(late) {
       late.flow == flow
         and late.size == size
@@ -133,6 +152,7 @@ spec fn Fluid.has_handed_over(self, before: Fluid<Flow>, flow: Flow, size: Size)
         and before.share(flow) is some(was)
         and was.unsent is some(job)
         and job.size == size
+        and before.is_soonest(was.finish)
         and identical(@share(flow), some(Share { ..was, unsent: none }))
     }
 }
@@ -142,6 +162,7 @@ spec fn Fluid.has_served(self, before: Fluid<Flow>, amount: Size) -> Bool {
   (every flow: Flow { identical(@share(flow), before.share(flow)) })
     and @flows() == before.flows()
     and @precision == before.precision
+    and @keeps_record(before, 0)
     and identical(@overdue, before.overdue)
     and @total_weight() == before.total_weight()
     and every scale: Scale {
@@ -161,6 +182,7 @@ spec fn Fluid.has_finished(self, before: Fluid<Flow>, flow: Flow) -> Bool {
   late = if was.unsent is some(job) { [Overdue { flow, size: job.size }] } else { [] }
   not now.is_before(was.finish)
     and @keeps_others(before, flow)
+    and @keeps_record(before, 0)
     and identical(@overdue.items(), before.overdue.items() + late)
     and (every scale: Scale {
       if @fits(scale) { @step_fits(before, flow, scale) }
@@ -244,5 +266,14 @@ proof fn nothing_is_due<Flow: Key + Copy + Owned>(fluid: Fluid<Flow>, first: Cur
       prove not share.finish.is_before(first.finish.value)
       virtual_time.is_in_order(now, share.finish, first.finish.value)
     }
+  }
+}
+
+proof fn head_finishes_first<Flow: Key + Copy + Owned>(fluid: Fluid<Flow>) {
+  require fluid.is_linked()
+  claim if fluid.unreleased.head() is some(first) {
+    fluid.share(first.flow) is some(share)
+      and share.unsent == first.job
+      and fluid.is_soonest(share.finish)
   }
 }

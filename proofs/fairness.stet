@@ -1,0 +1,432 @@
+// Why no flow gets ahead of or behind the fluid by more than the largest job.
+//
+// A flow is only ahead on its current job, so that half is easy. For the other, take any instant
+// that's still to come, and add up what the sender will then be ahead by on the current jobs that
+// outlast it. That sum only grows when the sender is given such a job. It's only given one when it
+// has had every job that finishes sooner, so the sum was at most 0, and is now at most that job's
+// size. And a flow is behind by just what the others are ahead by.
+
+part of fluid
+
+// The time can go back when :bounded rounds, but never past a tick. This is a time that's not
+// before the present, and that never goes back.
+spec fn Fluid.horizon(self, scale: Scale) -> Int {
+  opaque
+  now = @now else return 0
+  if @precision == :exact { now.on(scale) } else { now.tick_on(scale) + scale.steps_in_tick }
+}
+
+spec fn Fluid.is_ahead(self, at: Instant) -> Bool {
+  @fits(at.scale) and (@now is none or at.time >= @horizon(at.scale))
+}
+
+// A flow's part of that sum.
+spec fn Fluid.lasting_lead(self, flow: Flow, at: Instant) -> Int {
+  if @share(flow) is some(share) and share.finish.on(at.scale) > at.time {
+    @job_lead(flow, at)
+  } else {
+    0
+  }
+}
+
+spec fn Fluid.lasting_sum(self, at: Instant) -> Int {
+  opaque
+  @flows().sum(flow => @lasting_lead(flow, at))
+}
+
+spec fn Fluid.is_overdue(self, flow: Flow) -> Bool {
+  any late in @overdue.items() { late.flow == flow }
+}
+
+spec fn Fluid.is_fair(self) -> Bool {
+  opaque
+  (every flow: Flow { @has_fair_jobs(flow) }) and every at: Instant {
+    if @is_ahead(at) { @is_fair_at(at) }
+  }
+}
+
+// A flow's jobs are no larger than the largest, and the sender doesn't skip its overdue ones.
+spec fn Fluid.has_fair_jobs(self, flow: Flow) -> Bool {
+  share = @share(flow) else return true
+  share.unsent_size() <= @largest
+    and (every job in share.unstarted { job.size <= @largest })
+    and (share.unsent is not none or not @is_overdue(flow))
+}
+
+spec fn Fluid.is_fair_at(self, at: Instant) -> Bool {
+  opaque
+  limit = @largest * at.scale.unit()
+  (if @has_fixed_weights or @precision == :exact {
+    every flow: Flow { @has_started(flow, at) }
+  } else {
+    true
+  })
+    and (not @has_fixed_weights
+      or (@lasting_sum(at) <= limit and every flow: Flow {
+        if @is_overdue(flow) { @lasting_sum(at) - @lasting_lead(flow, at) <= limit }
+      }))
+}
+
+// Whether the fluid has no more left of a flow's current job than that job's size.
+spec fn Fluid.has_started(self, flow: Flow, at: Instant) -> Bool {
+  share = @share(flow) else return true
+  @job_lead(flow, at) <= if share.unsent is none { @largest * at.scale.unit() } else { 0 }
+}
+
+proof fn horizon_is_near<Flow: Key + Copy + Owned>(fluid: Fluid<Flow>, scale: Scale) {
+  require fluid.now_fits(scale)
+  claim 0
+    <= fluid.horizon(scale) - fluid.time_on(scale)
+    <= if fluid.precision == :exact { 0 } else { scale.steps_in_tick }
+
+  if fluid.now is some(now) { virtual_time.tick_is_near(now, scale) }
+}
+
+// `from` is a time that a change may count from, so it's as far as the time can go back.
+proof fn horizon_stays<Flow: Key + Copy + Owned>(
+  before: Fluid<Flow>,
+  after: Fluid<Flow>,
+  from: Int,
+  scale: Scale,
+) {
+  require before.now_fits(scale), after.now_fits(scale), after.precision == before.precision
+  require before.may_change_at(from, scale)
+  claim from <= before.time_on(scale)
+  claim if before.now is not none and after.now is not none and from <= after.time_on(scale) {
+    before.horizon(scale) <= after.horizon(scale)
+  }
+
+  if before.now is some(was) {
+    virtual_time.tick_is_near(was, scale)
+    if after.now is some(now) {
+      virtual_time.tick_is_near(now, scale)
+      virtual_time.ticks_are_apart(was, now, scale)
+    }
+  }
+}
+
+proof fn lasting_moves<Flow: Key + Copy + Owned>(
+  before: Fluid<Flow>,
+  after: Fluid<Flow>,
+  flow: Flow,
+  at: Instant,
+) {
+  require after.keeps_others(before, flow)
+  claim after.lasting_sum(at) - after.lasting_lead(flow, at)
+    == before.lasting_sum(at) - before.lasting_lead(flow, at)
+
+  sum_but_one(
+    after.flows(),
+    before.flows(),
+    flow,
+    each => after.lasting_lead(each, at),
+    each => before.lasting_lead(each, at),
+  )
+}
+
+proof fn idle_is_fair<Flow: Key + Copy + Owned>(fluid: Fluid<Flow>) {
+  require fluid.flows().size == 0
+  claim fluid.is_fair()
+}
+
+proof fn appending_stays_fair<Flow: Key + Copy + Owned>(
+  before: Fluid<Flow>,
+  after: Fluid<Flow>,
+  flow: Flow,
+  job: Job,
+) {
+  require after.has_appended(before, flow, job), before.is_fair()
+  claim after.is_fair()
+
+  prove every each: Flow { after.has_fair_jobs(each) } by { prove before.has_fair_jobs(each) }
+  prove every at: Instant {
+    if after.is_ahead(at) { after.is_fair_at(at) }
+  } by {
+    prove before.is_fair_at(at)
+      and before.largest * at.scale.unit() <= after.largest * at.scale.unit()
+    lasting_moves(before, after, flow, at)
+  }
+}
+
+proof fn waking_stays_fair<Flow: Key + Copy + Owned>(
+  before: Fluid<Flow>,
+  after: Fluid<Flow>,
+  flow: Flow,
+  job: Job,
+  start: VirtualTime,
+) {
+  require after.has_woken(before, flow, job, start), before.is_fair(), before.is_balanced(0)
+  claim after.is_fair()
+
+  is_ready(before, 0)
+  prove every each: Flow { after.has_fair_jobs(each) } by { prove before.has_fair_jobs(each) }
+  prove every at: Instant {
+    if after.is_ahead(at) { after.is_fair_at(at) }
+  } by {
+    spec from = start.on(at.scale)
+    prove after.step_fits(before, flow, at.scale) and before.may_change_at(from, at.scale)
+    horizon_stays(before, after, from, at.scale)
+    horizon_is_near(after, at.scale)
+    prove after.work_on(at.scale) == before.work_on(at.scale) + start.weight * from
+    prove from <= after.time_on(at.scale)
+    prove after.job_lead(flow, at) == start.weight * (from - at.time)
+    prove after.job_lead(flow, at) <= 0
+    prove before.is_fair_at(at)
+      and before.largest * at.scale.unit() <= after.largest * at.scale.unit()
+    lasting_moves(before, after, flow, at)
+  }
+}
+
+proof fn reweighting_stays_fair<Flow: Key + Copy + Owned>(
+  before: Fluid<Flow>,
+  after: Fluid<Flow>,
+  flow: Flow,
+  from: VirtualTime,
+) {
+  require after.has_reweighted(before, flow, from),
+    before.is_fair(),
+    before.is_balanced(0),
+    after.is_balanced(0)
+  claim after.is_fair()
+
+  is_ready(before, 0)
+  is_ready(after, 0)
+  prove every each: Flow { after.has_fair_jobs(each) } by { prove before.has_fair_jobs(each) }
+  prove every at: Instant {
+    if after.is_ahead(at) { after.is_fair_at(at) }
+  } by {
+    if after.precision == :exact {
+      spec present = before.present(at.scale)
+      prove after.step_fits(before, flow, at.scale) and from.on(at.scale) == present.time
+      prove after.work_on(at.scale) == after.total_weight() * present.time
+      prove after.time_on(at.scale) == present.time
+      horizon_is_near(before, at.scale)
+      horizon_is_near(after, at.scale)
+      prove before.is_fair_at(present) and before.is_fair_at(at)
+      prove after.job_lead(flow, present) == before.job_lead(flow, present)
+      prove after.job_lead(flow, at) <= after.job_lead(flow, present)
+      prove before.has_started(flow, present)
+      prove after.has_started(flow, at)
+    }
+  }
+}
+
+proof fn sending_stays_fair<Flow: Key + Copy + Owned>(
+  before: Fluid<Flow>,
+  after: Fluid<Flow>,
+  flow: Flow,
+  size: Size,
+) {
+  require after.has_handed_over(before, flow, size), before.is_valid()
+  claim after.is_fair()
+
+  prove every each: Flow {
+    if after.is_overdue(each) { before.is_overdue(each) }
+  }
+
+  prove every each: Flow { after.has_fair_jobs(each) } by { prove before.has_fair_jobs(each) }
+  prove every at: Instant {
+    if after.is_ahead(at) { after.is_fair_at(at) }
+  } by {
+    prove before.is_fair_at(at)
+    lasting_moves(before, after, flow, at)
+    if before.overdue.size == 0 and before.share(flow) is some(was) {
+      prove before.has_fair_jobs(flow)
+      prove size * at.scale.unit() <= after.largest * at.scale.unit()
+      if was.finish.on(at.scale) > at.time { nothing_lasting_is_ahead(before, flow, at) }
+    }
+  }
+}
+
+// If the sender has had every job that finishes by some instant, then it isn't ahead on the rest.
+proof fn nothing_lasting_is_ahead<Flow: Key + Copy + Owned>(
+  fluid: Fluid<Flow>,
+  next: Flow,
+  at: Instant,
+) {
+  require fluid.is_valid(), fluid.is_ahead(at), fluid.overdue.size == 0
+  require fluid.share(next) is some(share)
+    and fluid.is_soonest(share.finish)
+    and share.finish.on(at.scale) > at.time
+  claim fluid.lasting_sum(at) <= 0
+
+  spec present = fluid.present(at.scale)
+  is_ready(fluid, 0)
+  horizon_is_near(fluid, at.scale)
+  jobs_are_unfinished(fluid, at.scale)
+  prove fluid.balances_at(present, 0) and present.time <= at.time
+  prove every flow: Flow {
+    fluid.lasting_lead(flow, at) <= fluid.job_lead(flow, present)
+  } by {
+    if fluid.share(flow) is some(other) and fluid.share(next) is some(share) {
+      virtual_time.order_in_steps(other.finish, share.finish, at.scale)
+    }
+  }
+
+  sum_le(fluid.flows(), flow => fluid.lasting_lead(flow, at), flow => fluid.job_lead(flow, present))
+}
+
+proof fn serving_stays_fair<Flow: Key + Copy + Owned>(
+  before: Fluid<Flow>,
+  after: Fluid<Flow>,
+  amount: Size,
+) {
+  require after.has_served(before, amount), before.is_fair(), before.is_balanced(amount)
+  claim after.is_fair()
+
+  is_ready(before, amount)
+  prove every each: Flow { after.has_fair_jobs(each) } by { prove before.has_fair_jobs(each) }
+  prove every at: Instant {
+    if after.is_ahead(at) { after.is_fair_at(at) }
+  } by {
+    prove before.fits(at.scale) and before.time_on(at.scale) <= after.time_on(at.scale)
+    horizon_stays(before, after, before.time_on(at.scale), at.scale)
+    prove before.is_fair_at(at) and after.lasting_sum(at) == before.lasting_sum(at)
+  }
+}
+
+proof fn finishing_stays_fair<Flow: Key + Copy + Owned>(
+  before: Fluid<Flow>,
+  after: Fluid<Flow>,
+  flow: Flow,
+) {
+  require after.has_finished(before, flow),
+    before.is_fair(),
+    before.is_balanced(0),
+    after.is_balanced(0)
+  claim after.is_fair()
+
+  is_ready(before, 0)
+  is_ready(after, 0)
+  if after.now is none {
+    no_weight_no_lead(after)
+    idle_is_fair(after)
+    return
+  }
+
+  prove every each: Flow {
+    each == flow or after.is_overdue(each) == before.is_overdue(each)
+  }
+
+  prove every each: Flow { after.has_fair_jobs(each) } by { prove before.has_fair_jobs(each) }
+  prove every at: Instant {
+    if after.is_ahead(at) { after.is_fair_at(at) }
+  } by {
+    finishing_moves_time_on(before, after, flow, at.scale)
+    horizon_stays(before, after, before.time_on(at.scale), at.scale)
+    horizon_is_near(after, at.scale)
+    prove before.is_fair_at(at) and before.lasting_lead(flow, at) == 0
+    prove after.job_lead(flow, at) <= 0
+    lasting_moves(before, after, flow, at)
+  }
+}
+
+// A flow's lead is its lead on its current job, less its overdue jobs.
+proof fn lead_has_two_parts<Flow: Key + Copy + Owned>(
+  fluid: Fluid<Flow>,
+  flow: Flow,
+  scale: Scale,
+) {
+  require fluid.is_valid(), fluid.fits(scale)
+  claim fluid.lead_on(flow, scale)
+    == fluid.job_lead(flow, fluid.present(scale)) - fluid.late_size(flow) * scale.unit()
+
+  backlogs_add_up(fluid, scale)
+  prove fluid.waiting(flow).sum() == fluid.late_size(flow) + fluid.queued_size(flow)
+}
+
+spec fn Fluid.late_size(self, flow: Flow) -> Int {
+  claim 0 <= result <= @overdue_size() and (result == 0 or @is_overdue(flow))
+
+  @overdue.items().filter(late => late.flow == flow).sum(late => late.size)
+}
+
+spec fn Fluid.horizon_at(self, scale: Scale) -> Instant { Instant { scale, time: @horizon(scale) } }
+
+// Between the present and the horizon, the fluid does no more work than the slack.
+proof fn slack_reaches_horizon<Flow: Key + Copy + Owned>(fluid: Fluid<Flow>, scale: Scale) {
+  spec gap = fluid.horizon(scale) - fluid.time_on(scale)
+
+  require fluid.is_valid(), fluid.fits(scale)
+
+  claim gap >= 0 and fluid.is_fair_at(fluid.horizon_at(scale))
+  claim fluid.weight_sum() * gap <= fluid.slack() * scale.steps_in_tick
+  claim every flow: Flow {
+    0 <= fluid.busy_weight(flow) * gap <= fluid.weight_sum() * gap
+  }
+
+  is_ready(fluid, 0)
+  horizon_is_near(fluid, scale)
+  no_weight_no_lead(fluid)
+  prove fluid.is_ahead(fluid.horizon_at(scale))
+}
+
+pub proof fn lead_is_bounded<Flow: Key + Copy + Owned>(
+  fluid: Fluid<Flow>,
+  flow: Flow,
+  scale: Scale,
+) {
+  require fluid.is_valid(), fluid.fits(scale), fluid.has_fixed_weights
+  claim fluid.lead_on(flow, scale).abs()
+    <= fluid.largest * scale.unit() + fluid.slack() * scale.steps_in_tick
+
+  spec (present, horizon) = (fluid.present(scale), fluid.horizon_at(scale))
+  spec (gap, limit) = (horizon.time - present.time, fluid.largest * scale.unit())
+  lead_has_two_parts(fluid, flow, scale)
+  slack_reaches_horizon(fluid, scale)
+  is_ready(fluid, 0)
+  jobs_are_unfinished(fluid, scale)
+  prove fluid.has_started(flow, horizon) and limit >= 0
+  prove fluid.late_size(flow) * scale.unit() >= 0
+  prove fluid.job_lead(flow, present) <= limit + fluid.busy_weight(flow) * gap
+  if fluid.is_overdue(flow) {
+    prove fluid.balances_at(present, 0)
+    prove fluid.late_size(flow) * scale.unit() <= fluid.lead_sum(present)
+    others_are_not_far_ahead(fluid, flow, present, horizon)
+    prove fluid.lasting_sum(horizon) - fluid.lasting_lead(flow, horizon) <= limit
+  } else {
+    prove fluid.has_fair_jobs(flow)
+    prove fluid.job_lead(flow, present) >= -limit
+  }
+}
+
+proof fn others_are_not_far_ahead<Flow: Key + Copy + Owned>(
+  fluid: Fluid<Flow>,
+  flow: Flow,
+  early: Instant,
+  late: Instant,
+) {
+  spec gap = late.time - early.time
+
+  require early.scale == late.scale, gap >= 0
+
+  claim fluid.lead_sum(early) - fluid.job_lead(flow, early)
+    <= fluid.lasting_sum(late) - fluid.lasting_lead(flow, late) + fluid.weight_sum() * gap
+
+  prove every each: Flow {
+    fluid.job_lead(each, early) <= fluid.lasting_lead(each, late) + fluid.busy_weight(each) * gap
+  }
+
+  prove fluid.busy_weight(flow) * gap >= 0
+  sum_of_rest(fluid.flows(), flow, each => fluid.job_lead(each, early))
+  sum_of_rest(fluid.flows(), flow, each => fluid.lasting_lead(each, late))
+  sum_of_rest(fluid.flows(), flow, each => fluid.busy_weight(each))
+  sum_within_parts(
+    fluid.flows().filter(k => k != flow),
+    gap,
+    each => fluid.job_lead(each, early),
+    each => fluid.lasting_lead(each, late),
+    each => fluid.busy_weight(each),
+  )
+}
+
+proof fn sum_within_parts<K: Key + Copy + Owned>(
+  keys: [K],
+  factor: Int,
+  whole: fn(K) -> Int,
+  f: fn(K) -> Int,
+  g: fn(K) -> Int,
+) {
+  require every k in keys { whole(k) <= f(k) + g(k) * factor }
+  claim keys.sum(whole) <= keys.sum(f) + keys.sum(g) * factor
+}

@@ -1,0 +1,56 @@
+// Carries the fluid's fairness over to the queue.
+
+part of fairqueue
+
+proof fn has_the_ideals_leads<Flow: Key + Copy + Owned, Item: Owned>(
+  queue: FairQueue<Flow, Item>,
+  flow: Flow,
+  scale: Scale,
+) {
+  claim queue.lead_on(flow, scale) == queue.ideal.lead_on(flow, scale)
+}
+
+proof fn is_within_one_item<Flow: Key + Copy + Owned, Item: Owned>(
+  queue: FairQueue<Flow, Item>,
+  flow: Flow,
+  lead: Fraction,
+) {
+  require every scale: Scale {
+    if queue.fits(scale) { lead.equals(queue.lead_on(flow, scale), scale.unit()) }
+  }
+
+  claim if queue.has_fixed_weights() {
+    lead.top().abs() * power(2, 128)
+      <= (queue.largest() * power(2, 128) + queue.slack()) * lead.bottom()
+  }
+
+  spec scale = queue.ideal.coarsest_scale()
+  if queue.has_fixed_weights() {
+    has_the_ideals_leads(queue, flow, scale)
+    fluid.lead_is_bounded(queue.ideal, flow, scale)
+    prove scale.unit() == scale.steps_in_tick * power(2, 128)
+    same_bound(
+      lead.top(),
+      lead.bottom(),
+      queue.lead_on(flow, scale),
+      scale.steps_in_tick,
+      power(2, 128),
+      queue.largest() * power(2, 128) + queue.slack(),
+    )
+  }
+}
+
+// A bound on a number of steps is a bound on the fraction that they make.
+proof fn same_bound(
+  top: Int,
+  bottom: Int,
+  steps: Int,
+  steps_in_tick: Int,
+  ticks_in_unit: Int,
+  ticks: Int,
+) {
+  require bottom > 0, steps_in_tick > 0, ticks_in_unit > 0
+  require top * steps_in_tick * ticks_in_unit == steps * bottom,
+    steps.abs() <= ticks * steps_in_tick
+  claim top.abs() * ticks_in_unit <= ticks * bottom
+}
