@@ -140,7 +140,15 @@ pub spec fn FairQueue.precision(self) -> Precision { @ideal.precision }
 pub spec fn FairQueue.largest(self) -> Int { @ideal.largest }
 
 // Whether the ideal has any work left for a flow.
-pub spec fn FairQueue.is_busy(self, flow: Flow) -> Bool { @ideal.busy_weight(flow) > 0 }
+pub spec fn FairQueue.is_busy(self, flow: Flow) -> Bool {
+  claim every scale: Scale {
+    if @fits(scale) { result == (@backlog(flow, scale) > 0) }
+  } by {
+    fluid.busy_flows_have_work(@ideal, flow, scale)
+  }
+
+  @ideal.busy_weight(flow) > 0
+}
 
 // Whether no flow's weight has changed while it was busy.
 pub spec fn FairQueue.has_fixed_weights(self) -> Bool { @ideal.has_fixed_weights }
@@ -151,6 +159,36 @@ pub spec fn FairQueue.slack(self) -> Int {
   claim if @precision() == :exact { result == 0 }
 
   @ideal.slack()
+}
+
+// Whether the ideal has started a flow's first waiting item. It has once it has caught up with all
+// that was released for the flow.
+pub spec fn FairQueue.has_started(self, flow: Flow, scale: Scale) -> Bool {
+  @entries(flow).size > 0 and @lead_on(flow, scale) <= 0
+}
+
+// Returns the work that the ideal has left to do before it finishes a flow's first waiting item.
+pub spec fn FairQueue.left_of_first(self, flow: Flow, scale: Scale) -> Int {
+  max(0, @lead_on(flow, scale) + (@entries(flow).first()?.size else 0) * scale.unit())
+}
+
+// Whether the ideal has finished one flow's first waiting item, or will by the time of another's.
+pub spec fn FairQueue.finishes_by(self, flow: Flow, other: Flow, scale: Scale) -> Bool {
+  left = @left_of_first(flow, scale)
+  left <= @slack() * scale.steps_in_tick
+    or left * @weight(other) <= @left_of_first(other, scale) * @weight(flow)
+}
+
+// Whether the ideal has started a flow's first waiting item, to within the slack, and won't finish
+// another that it has started any sooner.
+pub spec fn FairQueue.may_go_next(self, flow: Flow) -> Bool {
+  every scale: Scale {
+    if @fits(scale) {
+      @lead_on(flow, scale) <= @slack() * scale.steps_in_tick and every other: Flow {
+        if @has_started(other, scale) { @finishes_by(flow, other, scale) }
+      }
+    }
+  }
 }
 
 // Whether every flow has the lead that it had before. With :bounded, each may have moved by less
@@ -245,6 +283,12 @@ pub fn FairQueue.dequeue(edit self) -> Released<Flow, Item>? {
       and shown.size == sent.size
   }
 
+  // Of the items that the ideal has started, it's one that the ideal finishes first. This leaves
+  // out ties, the order of those that it has already finished, and :bounded once a weight changes.
+  claim if result is some(sent) and (@has_fixed_weights() or @precision() == :exact) {
+    (old self).may_go_next(sent.flow)
+  }
+
   // The ideal does as much work as the item takes, and shares it by weight.
   claim every scale: Scale {
     if @fits(scale) {
@@ -257,6 +301,7 @@ pub fn FairQueue.dequeue(edit self) -> Released<Flow, Item>? {
 
   if @is_empty() { return none }
   flow = copy (@ideal.next_flow() else never)
+  proof chooses_fairly(self, flow)
   @ideal.release()
 
   edit line = @lines.get(flow) else never

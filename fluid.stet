@@ -4,7 +4,13 @@
 //
 // A job is an item's size and its place in line. The items themselves are kept by the queue.
 
-part proofs/steps, proofs/jobs, proofs/balance, proofs/service, proofs/arrivals, proofs/fairness
+part proofs/steps
+part proofs/jobs
+part proofs/balance
+part proofs/service
+part proofs/arrivals
+part proofs/fairness
+part proofs/choice
 
 import ./fraction { Fraction }
 import ./schedule { Current, Job, Schedule, precedes }

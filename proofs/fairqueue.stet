@@ -54,3 +54,30 @@ proof fn same_bound(
     steps.abs() <= ticks * steps_in_tick
   claim top.abs() * ticks_in_unit <= ticks * bottom
 }
+
+proof fn chooses_fairly<Flow: Key + Copy + Owned, Item: Owned>(
+  queue: FairQueue<Flow, Item>,
+  flow: Flow,
+) {
+  require queue.ideal.next() == flow
+  claim if queue.has_fixed_weights() or queue.precision() == :exact { queue.may_go_next(flow) }
+
+  if queue.has_fixed_weights() or queue.precision() == :exact {
+    prove every scale: Scale {
+      if queue.fits(scale) {
+        queue.lead_on(flow, scale) <= queue.slack() * scale.steps_in_tick and every other: Flow {
+          if queue.has_started(other, scale) { queue.finishes_by(flow, other, scale) }
+        }
+      }
+    } by {
+      has_the_ideals_leads(queue, flow, scale)
+      fluid.next_is_started(queue.ideal, flow, scale)
+      prove every other: Flow {
+        if queue.has_started(other, scale) { queue.finishes_by(flow, other, scale) }
+      } by {
+        has_the_ideals_leads(queue, other, scale)
+        fluid.next_finishes_first(queue.ideal, flow, other, scale)
+      }
+    }
+  }
+}

@@ -250,3 +250,14 @@ proof fn sharing_by_weight<Flow: Key + Copy + Owned>(
     prove every flow: Flow { after.backlog_on(flow, scale) == 0 }
   }
 }
+
+pub proof fn busy_flows_have_work<Flow: Key + Copy + Owned>(
+  fluid: Fluid<Flow>,
+  flow: Flow,
+  scale: Scale,
+) {
+  require fluid.is_valid(), fluid.fits(scale)
+  claim (fluid.busy_weight(flow) > 0) == (fluid.backlog_on(flow, scale) > 0)
+
+  backlogs_add_up(fluid, scale)
+}
