@@ -336,7 +336,6 @@ pub fn Fluid.set_weight(edit self, flow: Flow, weight: Weight) {
     }
   }
 
-  proof reweighting_keeps_jobs(old self, self, flow, at)
   proof reweighting_keeps_balance(old self, self, flow, at)
   proof reweighting_stays_fair(old self, self, flow, at)
   spec reweighted = self
@@ -417,10 +416,10 @@ fn Fluid.hand_over(edit self) -> Size {
   proof head_finishes_first(old self)
   size = current.job.size
   @released.add(current)
-  proof sending_keeps_jobs(old self, self, flow, size)
-  proof sending_keeps_balance(old self, self, flow, size)
+
+  // This is the only step that can put the sender ahead, so it's where the bound is earned.
   proof sending_stays_fair(old self, self, flow, size)
-  proof sending_continues(old self, self, flow, size)
+  proof sending_keeps_balance(old self, self, flow, size)
   size
 }
 
@@ -435,7 +434,6 @@ fn Fluid.serve(edit self, amount: Size) {
   now = @now else never
   @now = now.after(amount)
   @grain = proof_only(@grain_for_now())
-  proof serving_keeps_jobs(old self, self, amount)
   proof serving_keeps_balance(old self, self, amount)
   proof serving_stays_fair(old self, self, amount)
   proof serving_continues(old self, self, amount)

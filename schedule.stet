@@ -131,15 +131,11 @@ fn rise<Flow: Key + Copy + Owned>(edit heap: List<Current<Flow>>, start: Size) {
 
   var at = start
   while at > 0 {
-    invariant at < heap.size and has_distinct_flows(heap) and has_same_jobs(heap, old heap)
     invariant is_heap_without(heap, at) and leads_children(heap, at)
 
     parent = (at - 1) / 2
     if not heap[at].finishes_before(heap[parent]) { return }
-    spec before = heap
     heap.swap(at, parent)
-    proof swap_keeps_jobs(before, heap, at, parent)
-    proof rising_keeps_order(before, heap, at)
     at = parent
   }
 }
@@ -154,17 +150,14 @@ fn sink<Flow: Key + Copy + Owned>(edit heap: List<Current<Flow>>, start: Size) -
 
   var at = start
   while at < heap.size / 2 {
+    // The job is like a gap, and the others stay in order around it.
+    invariant is_heap_without(heap, at)
     invariant at < heap.size and identical(heap[at], (old heap)[start])
-    invariant has_distinct_flows(heap) and is_heap_without(heap, at)
-    invariant has_same_jobs(heap, old heap)
 
     left = 2 * at + 1
     is_right = left + 1 < heap.size and heap[left + 1].finishes_before(heap[left])
     child = if is_right { left + 1 } else { left }
-    spec before = heap
     heap.swap(at, child)
-    proof swap_keeps_jobs(before, heap, at, child)
-    proof sinking_keeps_order(before, heap, at, child)
     at = child
   }
 

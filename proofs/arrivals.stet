@@ -43,7 +43,6 @@ proof fn waking_only_adds<Flow: Key + Copy + Owned>(
     }
   } by {
     prove after.continues_at(changed, after.present(scale))
-    prove changed.step_fits(before, flow, scale) and before.may_change_at(start.on(scale), scale)
     change_is_recent(before, start.on(scale), start.weight, scale)
     drift_is_small(
       before,
@@ -80,7 +79,6 @@ proof fn reweighting_adds_nothing<Flow: Key + Copy + Owned>(
     }
   } by {
     prove after.continues_at(changed, after.present(scale))
-    prove changed.step_fits(before, flow, scale) and before.may_change_at(from.on(scale), scale)
     change_is_recent(before, from.on(scale), change, scale)
     backlogs_add_up(before, scale)
     drift_is_small(before, changed, after, flow, 0, change.abs() * after.rounding(scale), scale)
@@ -117,8 +115,6 @@ proof fn change_is_recent<Flow: Key + Copy + Owned>(
 
   is_ready(fluid, 0)
   if fluid.now is some(now) { virtual_time.tick_is_near(now, scale) }
-  prove 0 <= fluid.time_on(scale) - time <= fluid.rounding(scale)
-  mul_monotonic(fluid.time_on(scale) - time, fluid.rounding(scale), change.abs())
 }
 
 // Whether the time has gone back or on, all of the other flows move the same way. No work is made
@@ -252,7 +248,6 @@ proof fn sum_of_more<K: Key + Copy + Owned>(few: [K], many: [K], f: fn(K) -> Int
   prove is_permutation(few, many.filter(k => few.has(k)))
 
   permutation_sum(few, many.filter(k => few.has(k)), f)
-  filter_sum(many, k => few.has(k), f)
 }
 
 // If terms add up to 0, and all but one are on the same side of it, then that one is the largest.

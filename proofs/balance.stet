@@ -66,7 +66,6 @@ proof fn sum_but_one<K: Key + Copy + Owned>(
   prove is_permutation(a_rest, b_rest)
   permutation_sum(a_rest, b_rest, f)
   sum_same(b_rest, f, g)
-  prove a_rest.sum(f) == b_rest.sum(g)
 }
 
 proof fn sum_of_rest<K: Key + Copy + Owned>(keys: [K], key: K, f: fn(K) -> Int) {

@@ -88,7 +88,5 @@ proof fn left_of_current_job<Flow: Key + Copy + Owned>(
     spec left = share.finish.weight * (share.finish.on(scale) - fluid.time_on(scale))
     prove left > 0
     prove fluid.lead_on(flow, scale) == left - share.unsent_size() * scale.unit()
-    prove share.unsent is not none
-    prove fluid.waiting(flow).first() == share.unsent?.size
   }
 }

@@ -98,10 +98,7 @@ proof fn horizon_stays<Flow: Key + Copy + Owned>(
 
   if before.now is some(was) {
     virtual_time.tick_is_near(was, scale)
-    if after.now is some(now) {
-      virtual_time.tick_is_near(now, scale)
-      virtual_time.ticks_are_apart(was, now, scale)
-    }
+    if after.now is some(now) { virtual_time.ticks_are_apart(was, now, scale) }
   }
 }
 
@@ -158,13 +155,11 @@ proof fn waking_stays_fair<Flow: Key + Copy + Owned>(
   require after.has_woken(before, flow, job, start), before.is_fair(), before.is_balanced(0)
   claim after.is_fair()
 
-  is_ready(before, 0)
   prove every each: Flow { after.has_fair_jobs(each) } by { prove before.has_fair_jobs(each) }
   prove every at: Instant {
     if after.is_ahead(at) { after.is_fair_at(at) }
   } by {
     spec from = start.on(at.scale)
-    prove after.step_fits(before, flow, at.scale) and before.may_change_at(from, at.scale)
     horizon_stays(before, after, from, at.scale)
     horizon_is_near(after, at.scale)
     prove after.work_on(at.scale) == before.work_on(at.scale) + start.weight * from
@@ -190,21 +185,18 @@ proof fn reweighting_stays_fair<Flow: Key + Copy + Owned>(
   claim after.is_fair()
 
   is_ready(before, 0)
-  is_ready(after, 0)
   prove every each: Flow { after.has_fair_jobs(each) } by { prove before.has_fair_jobs(each) }
   prove every at: Instant {
     if after.is_ahead(at) { after.is_fair_at(at) }
   } by {
     if after.precision == :exact {
       spec present = before.present(at.scale)
-      prove after.step_fits(before, flow, at.scale) and from.on(at.scale) == present.time
       prove after.work_on(at.scale) == after.total_weight() * present.time
       prove after.time_on(at.scale) == present.time
       horizon_is_near(before, at.scale)
       horizon_is_near(after, at.scale)
       prove before.is_fair_at(present) and before.is_fair_at(at)
       prove after.job_lead(flow, present) == before.job_lead(flow, present)
-      prove after.job_lead(flow, at) <= after.job_lead(flow, present)
       prove before.has_started(flow, present)
       prove after.has_started(flow, at)
     }
@@ -296,11 +288,8 @@ proof fn finishing_stays_fair<Flow: Key + Copy + Owned>(
     after.is_balanced(0)
   claim after.is_fair()
 
-  is_ready(before, 0)
-  is_ready(after, 0)
   if after.now is none {
     no_weight_no_lead(after)
-    idle_is_fair(after)
     return
   }
 
@@ -357,8 +346,6 @@ proof fn slack_reaches_horizon<Flow: Key + Copy + Owned>(fluid: Fluid<Flow>, sca
 
   is_ready(fluid, 0)
   horizon_is_near(fluid, scale)
-  no_weight_no_lead(fluid)
-  prove fluid.is_ahead(fluid.horizon_at(scale))
 }
 
 pub proof fn lead_is_bounded<Flow: Key + Copy + Owned>(
@@ -374,16 +361,12 @@ pub proof fn lead_is_bounded<Flow: Key + Copy + Owned>(
   spec (gap, limit) = (horizon.time - present.time, fluid.largest * scale.unit())
   lead_has_two_parts(fluid, flow, scale)
   slack_reaches_horizon(fluid, scale)
-  is_ready(fluid, 0)
   jobs_are_unfinished(fluid, scale)
   prove fluid.has_started(flow, horizon) and limit >= 0
-  prove fluid.late_size(flow) * scale.unit() >= 0
-  prove fluid.job_lead(flow, present) <= limit + fluid.busy_weight(flow) * gap
   if fluid.is_overdue(flow) {
     prove fluid.balances_at(present, 0)
     prove fluid.late_size(flow) * scale.unit() <= fluid.lead_sum(present)
     others_are_not_far_ahead(fluid, flow, present, horizon)
-    prove fluid.lasting_sum(horizon) - fluid.lasting_lead(flow, horizon) <= limit
   } else {
     prove fluid.has_fair_jobs(flow)
     prove fluid.job_lead(flow, present) >= -limit
@@ -403,11 +386,6 @@ proof fn others_are_not_far_ahead<Flow: Key + Copy + Owned>(
   claim fluid.lead_sum(early) - fluid.job_lead(flow, early)
     <= fluid.lasting_sum(late) - fluid.lasting_lead(flow, late) + fluid.weight_sum() * gap
 
-  prove every each: Flow {
-    fluid.job_lead(each, early) <= fluid.lasting_lead(each, late) + fluid.busy_weight(each) * gap
-  }
-
-  prove fluid.busy_weight(flow) * gap >= 0
   sum_of_rest(fluid.flows(), flow, each => fluid.job_lead(each, early))
   sum_of_rest(fluid.flows(), flow, each => fluid.lasting_lead(each, late))
   sum_of_rest(fluid.flows(), flow, each => fluid.busy_weight(each))

@@ -42,16 +42,6 @@ proof fn waking_keeps_jobs<Flow: Key + Copy + Owned>(
   }
 }
 
-proof fn reweighting_keeps_jobs<Flow: Key + Copy + Owned>(
-  before: Fluid<Flow>,
-  after: Fluid<Flow>,
-  flow: Flow,
-  at: VirtualTime,
-) {
-  require after.has_reweighted(before, flow, at)
-  claim every each: Flow { after.waiting(each) == before.waiting(each) }
-}
-
 proof fn sending_keeps_jobs<Flow: Key + Copy + Owned>(
   before: Fluid<Flow>,
   after: Fluid<Flow>,
@@ -60,15 +50,6 @@ proof fn sending_keeps_jobs<Flow: Key + Copy + Owned>(
 ) {
   require after.has_handed_over(before, flow, size)
   claim after.has_sent(before, flow) and before.waiting(flow)[0] == size
-}
-
-proof fn serving_keeps_jobs<Flow: Key + Copy + Owned>(
-  before: Fluid<Flow>,
-  after: Fluid<Flow>,
-  amount: Size,
-) {
-  require after.has_served(before, amount)
-  claim every each: Flow { after.waiting(each) == before.waiting(each) }
 }
 
 proof fn finishing_keeps_jobs<Flow: Key + Copy + Owned>(

@@ -32,17 +32,6 @@ spec fn leads_children<Flow: Key + Copy + Owned>(heap: [Current<Flow>], at: Int)
   every i in 1..heap.size { (i - 1) / 2 != at or not precedes(heap[i], heap[at]) }
 }
 
-spec fn is_swapped<Flow: Key + Copy + Owned>(
-  before: [Current<Flow>],
-  after: [Current<Flow>],
-  i: Int,
-  j: Int,
-) -> Bool {
-  0 <= i < before.size
-    and 0 <= j < before.size
-    and identical(after, before.with_item_at(i, before[j]).with_item_at(j, before[i]))
-}
-
 pub proof fn precedes_is_an_order<Flow: Key + Copy + Owned>(
   a: Current<Flow>,
   b: Current<Flow>,
@@ -51,27 +40,11 @@ pub proof fn precedes_is_an_order<Flow: Key + Copy + Owned>(
   about precedes(a, c), precedes(a, b)
   claim not (precedes(a, b) and precedes(b, a))
   claim if precedes(a, c) { precedes(a, b) or precedes(b, c) }
-
-  virtual_time.is_in_order(a.finish.value, b.finish.value, c.finish.value)
-  virtual_time.is_in_order(c.finish.value, a.finish.value, b.finish.value)
-  virtual_time.is_in_order(b.finish.value, c.finish.value, a.finish.value)
 }
 
 proof fn root_is_first<Flow: Key + Copy + Owned>(heap: [Current<Flow>]) {
   require is_heap(heap, precedes)
   claim every i in 0..heap.size { not precedes(heap[i], heap[0]) }
-
-  heap_root_is_minimum(heap, precedes)
-}
-
-proof fn swap_keeps_jobs<Flow: Key + Copy + Owned>(
-  before: [Current<Flow>],
-  after: [Current<Flow>],
-  i: Int,
-  j: Int,
-) {
-  require is_swapped(before, after, i, j), has_distinct_flows(before)
-  claim has_distinct_flows(after) and has_same_jobs(after, before)
 }
 
 proof fn removing_keeps_others<Flow: Key + Copy + Owned>(
@@ -85,29 +58,4 @@ proof fn removing_keeps_others<Flow: Key + Copy + Owned>(
   claim every flow: Flow {
     flow == before[at].flow or identical(job_of(after, flow), job_of(before, flow))
   }
-}
-
-proof fn rising_keeps_order<Flow: Key + Copy + Owned>(
-  before: [Current<Flow>],
-  after: [Current<Flow>],
-  at: Int,
-) {
-  spec parent = (at - 1) / 2
-
-  require at > 0, is_swapped(before, after, at, parent), precedes(before[at], before[parent])
-  require is_heap_without(before, at), leads_children(before, at)
-
-  claim is_heap_without(after, parent) and leads_children(after, parent)
-}
-
-proof fn sinking_keeps_order<Flow: Key + Copy + Owned>(
-  before: [Current<Flow>],
-  after: [Current<Flow>],
-  at: Int,
-  child: Int,
-) {
-  require child > 0, at == (child - 1) / 2, is_swapped(before, after, at, child)
-  require is_heap_without(before, at)
-  require every i in 1..before.size { (i - 1) / 2 != at or not precedes(before[i], before[child]) }
-  claim is_heap_without(after, child)
 }

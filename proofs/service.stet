@@ -121,7 +121,6 @@ proof fn finishing_moves_time_on<Flow: Key + Copy + Owned>(
   is_ready(before, 0)
   if before.share(flow) is some(was) and before.now is some(now) {
     virtual_time.order_in_steps(now, was.finish, scale)
-    prove was.finish.work_on(scale) <= was.finish.weight * before.time_on(scale)
   }
 }
 
@@ -246,8 +245,6 @@ proof fn sharing_by_weight<Flow: Key + Copy + Owned>(
       after.backlog_on(flow, scale)
         == max(0, before.backlog_on(flow, scale) - before.busy_weight(flow) * passed)
     }
-  } else {
-    prove every flow: Flow { after.backlog_on(flow, scale) == 0 }
   }
 }
 

@@ -264,7 +264,6 @@ proof fn nothing_is_due<Flow: Key + Copy + Owned>(fluid: Fluid<Flow>, first: Cur
     if fluid.share(flow) is some(share) and fluid.now is some(now) {
       prove fluid.links(flow)
       prove not share.finish.is_before(first.finish.value)
-      virtual_time.is_in_order(now, share.finish, first.finish.value)
     }
   }
 }

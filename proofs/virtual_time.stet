@@ -44,18 +44,6 @@ proof fn floors_in_order(scale: Int, m: Int, a: Int, b: Int, n: Int, c: Int, d: 
   claim if m < n { a * d < c * b }
 }
 
-pub proof fn is_in_order(a: VirtualTime, b: VirtualTime, c: VirtualTime) {
-  claim not (a.is_before(b) and b.is_before(a))
-  claim if a.is_before(c) { a.is_before(b) or b.is_before(c) }
-
-  ratios_in_order(a.top(), a.bottom(), b.top(), b.bottom(), c.top(), c.bottom())
-}
-
-proof fn ratios_in_order(a: Int, b: Int, c: Int, d: Int, e: Int, f: Int) {
-  require b > 0, d > 0, f > 0
-  claim if a * f < e * b { a * d < c * b or c * f < e * d }
-}
-
 proof fn refining(coarse: Scale, time: VirtualTime, scale: Scale) {
   claim if scale.steps_in_tick % (coarse.steps_in_tick * time.bottom()) == 0 {
     scale.refines(coarse) and time.fits(scale)
@@ -63,8 +51,6 @@ proof fn refining(coarse: Scale, time: VirtualTime, scale: Scale) {
 
   spec times = scale.steps_in_tick / (coarse.steps_in_tick * time.bottom())
   if scale.steps_in_tick % (coarse.steps_in_tick * time.bottom()) == 0 {
-    prove scale.steps_in_tick == times * time.bottom() * coarse.steps_in_tick
-    divides_exactly(scale.steps_in_tick, coarse.steps_in_tick, times * time.bottom())
     has_steps(time, scale, time.top() * times * coarse.steps_in_tick * power(2, tick_bits))
   }
 }
@@ -111,8 +97,6 @@ proof fn sum_in_steps(sum: Fraction, a: Int, b: Int, c: Int, d: Int, x: Int, y: 
   require b > 0, d > 0, sum.equals(a * d + c * b, b * d), a * unit == x * b, c * unit == y * d
   claim sum.equals(x + y, unit)
 
-  prove (a * d + c * b) * unit == (x + y) * (b * d)
-
   same_ratio(a * d + c * b, b * d, sum.top(), sum.bottom(), x + y, unit)
 }
 
@@ -126,8 +110,6 @@ pub proof fn adding_whole_units(
   require work.equals(steps, scale.unit()),
     sum.equals(work.top() + units * work.bottom(), work.bottom())
   claim sum.equals(steps + units * scale.unit(), scale.unit())
-
-  sum_in_steps(sum, work.top(), work.bottom(), units, 1, steps, units * scale.unit(), scale.unit())
 }
 
 proof fn adding_work(time: VirtualTime, amount: Int, later: VirtualTime, scale: Scale) {
@@ -139,8 +121,6 @@ proof fn adding_work(time: VirtualTime, amount: Int, later: VirtualTime, scale: 
   if time.fits(scale) and later.fits(scale) {
     spec (work, unit) = (time.work_on(scale), scale.unit())
     work_in_steps(time, scale)
-    work_in_steps(later, scale)
-    sum_in_steps(later.work, time.top(), time.work.bottom(), amount, 1, work, amount * unit, unit)
     same_steps(later.work, later.work_on(scale), work + amount * unit, unit)
   }
 }
@@ -213,8 +193,6 @@ proof fn adding_share(
   } by {
     spec (work, more, unit) = (time.work_on(scale), change * at.on(scale), scale.unit())
     work_in_steps(time, scale)
-    work_in_steps(sum, scale)
-    same_ratio(at.top() * change, at.bottom(), extra.top(), extra.bottom(), more, unit)
     sum_in_steps(sum.work, time.top(), bottom, extra.top(), extra.bottom(), work, more, unit)
     same_steps(sum.work, sum.work_on(scale), work + more, unit)
   }
@@ -233,7 +211,6 @@ pub proof fn order_in_steps(a: VirtualTime, b: VirtualTime, scale: Scale) {
   claim if a.fits(scale) and b.fits(scale) { a.is_before(b) == (a.on(scale) < b.on(scale)) }
 
   if a.fits(scale) and b.fits(scale) {
-    same_order(a.top(), a.bottom(), a.on(scale), scale.unit(), b.top(), b.bottom())
     same_order(b.top(), b.bottom(), b.on(scale), scale.unit(), a.on(scale), scale.unit())
   }
 }
