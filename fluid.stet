@@ -3,7 +3,11 @@
 // exactly as much work as that sender has been given.
 //
 // A job is an item's size and its place in line. The items themselves are kept by the queue.
+//
+// The terms in the claims are defined in spec/fluid.stet. proofs/steps.stet says what each step of
+// the code does, and each of the other proofs shows that those steps keep one rule.
 
+part spec/fluid
 part proofs/steps
 part proofs/jobs
 part proofs/balance
@@ -56,131 +60,6 @@ pub type Fluid<Flow: Key + Copy + Owned> {
   claim every method { @precision == old @precision }
   claim every method except [add] { @largest == old @largest }
   claim every method except [set_weight] { @has_fixed_weights == old @has_fixed_weights }
-
-// A busy flow, as the claims see it. `unsent` is its current job, unless the sender has had that.
-spec data Share { finish: VirtualTime, unsent: Job?, unstarted: List<Job> }
-
-spec fn Fluid.share(self, flow: Flow) -> Share? {
-  opaque
-  state = try @busy.get(flow)
-  unsent = @unreleased.get(flow)?.job
-  Share { finish: state.finish.value, unsent, unstarted: state.unstarted.items() }
-}
-
-// Returns each busy flow once.
-pub spec fn Fluid.flows(self) -> [Flow] {
-  opaque
-
-  claim result.size <= 1 << 56
-  claim every flow: Flow { result.count_of(flow) <= 1 }
-  claim every flow: Flow { result.has(flow) == (@share(flow) is not none) }
-
-  @busy.keys()
-}
-
-// Returns a flow's weight, or 0 if it's idle.
-pub spec fn Fluid.busy_weight(self, flow: Flow) -> Int {
-  claim 0 <= result <= Int.max_value()
-
-  @share(flow)?.finish.weight else 0
-}
-
-// Returns the sizes of a flow's jobs that the sender hasn't had, oldest first.
-pub spec fn Fluid.waiting(self, flow: Flow) -> [Size] {
-  opaque
-  late = @overdue.items().filter(job => job.flow == flow).map(job => job.size)
-  share = @share(flow) else return late
-  late
-    + (if share.unsent is some(job) { [job.size] } else { [] })
-    + share.unstarted.map(job => job.size)
-}
-
-// Whether the claims can count this fluid's work on a scale, with nothing rounded.
-pub spec fn Fluid.fits(self, scale: Scale) -> Bool { scale.refines(@grain) }
-
-pub spec fn Fluid.coarsest_scale(self) -> Scale {
-  claim @fits(result)
-
-  @grain
-}
-
-// Returns the work that's left for a flow, as a number of steps.
-pub spec fn Fluid.backlog_on(self, flow: Flow, scale: Scale) -> Int {
-  opaque
-
-  claim result >= 0 and (result == 0 or @busy_weight(flow) > 0)
-
-  @backlog_at(flow, @present(scale))
-}
-
-pub spec fn Fluid.total_backlog(self, scale: Scale) -> Int {
-  opaque
-  @flows().sum(flow => @backlog_on(flow, scale))
-}
-
-// Whether, since `before`, no busy flow has had less work for its weight than another flow has.
-pub spec fn Fluid.has_shared_by_weight(self, before: Fluid<Flow>, scale: Scale) -> Bool {
-  every a: Flow {
-    served = before.backlog_on(a, scale) - @backlog_on(a, scale)
-    served >= 0 and every b: Flow {
-      if @backlog_on(b, scale) > 0 {
-        served * before.busy_weight(b)
-          <= (before.backlog_on(b, scale) - @backlog_on(b, scale)) * before.busy_weight(a)
-      }
-    }
-  }
-}
-
-// The most steps by which rounding can move a time. That's less than a tick.
-pub spec fn Fluid.rounding(self, scale: Scale) -> Int {
-  if @precision == :exact { 0 } else { scale.steps_in_tick - 1 }
-}
-
-// Whether one flow's backlog has grown by `size` and no other has changed, apart from the rounding
-// for the weight that came or went.
-pub spec fn Fluid.has_only_added(
-  self,
-  before: Fluid<Flow>,
-  flow: Flow,
-  size: Size,
-  weight: Int,
-) -> Bool {
-  every scale: Scale {
-    if @fits(scale) {
-      before.fits(scale) and every each: Flow {
-        @drift(before, flow, size, each, scale).abs() <= weight * @rounding(scale)
-      }
-    }
-  }
-}
-
-spec fn Fluid.drift(
-  self,
-  before: Fluid<Flow>,
-  flow: Flow,
-  size: Size,
-  each: Flow,
-  scale: Scale,
-) -> Int {
-  added = if each == flow { size * scale.unit() } else { 0 }
-  @backlog_on(each, scale) - before.backlog_on(each, scale) - added
-}
-
-// Returns how far the sender is ahead of the fluid for a flow, as a number of steps.
-pub spec fn Fluid.lead_on(self, flow: Flow, scale: Scale) -> Int {
-  @backlog_on(flow, scale) - @waiting(flow).sum() * scale.unit()
-}
-
-// How far rounding can take a lead past its bound, in ticks: one for each unit of busy weight.
-pub spec fn Fluid.slack(self) -> Int {
-  if @precision == :exact { 0 } else { @weight_sum() }
-}
-
-// What's true between calls. Its parts are in proofs/.
-pub spec fn Fluid.is_valid(self) -> Bool {
-  opaque
-  @is_linked() and @is_balanced(0) and @is_caught_up() and @is_fair()
-}
 
 pub fn Fluid.new(precision: Precision) -> Fluid<Flow> {
   claim result.is_valid() and result.precision == precision
@@ -240,13 +119,6 @@ pub fn Fluid.add(edit self, flow: Flow, weight: Weight, size: Size) {
   proof waking_only_adds(old self, woken, self, flow, job, start)
 }
 
-// The flow whose job goes next. That's the one that has been overdue the longest, or else the
-// current job that finishes first, of those that the sender hasn't had.
-pub spec fn Fluid.next(self) -> Flow? {
-  opaque
-  if @overdue.items().first() is some(late) { late.flow } else { @unreleased.head()?.flow }
-}
-
 // Returns the flow whose job is to be released next: of the jobs that the fluid has started, the
 // one that it finishes first. The fluid and the sender have done the same amount of work, so if any
 // job is waiting, then one of those that are waiting has been started.
@@ -283,20 +155,6 @@ pub fn Fluid.release(edit self) {
   size = @hand_over()
   @serve(size)
   proof releasing_shares_work(old self, self, size)
-}
-
-// Whether each flow that's busy has the weight that it had before.
-pub spec fn Fluid.keeps_weights(self, before: Fluid<Flow>) -> Bool {
-  every flow: Flow {
-    @busy_weight(flow) == 0 or @busy_weight(flow) == before.busy_weight(flow)
-  }
-}
-
-// Whether the first waiting job of one flow has gone, and no other.
-pub spec fn Fluid.has_sent(self, before: Fluid<Flow>, flow: Flow) -> Bool {
-  before.waiting(flow).size > 0
-    and @waiting(flow) == before.waiting(flow)[1..]
-    and every other: Flow { other == flow or @waiting(other) == before.waiting(other) }
 }
 
 // Changes the weight of a flow from now on, if it's busy.
@@ -438,22 +296,6 @@ fn Fluid.serve(edit self, amount: Size) {
   proof serving_stays_fair(old self, self, amount)
   proof serving_continues(old self, self, amount)
   @finish_due_jobs()
-}
-
-// Whether the fluid still has some work to do on each current job.
-spec fn Fluid.is_caught_up(self) -> Bool {
-  opaque
-  every flow: Flow {
-    if @share(flow) is some(share) and @now is some(now) { now.is_before(share.finish) }
-  }
-}
-
-// Whether no current job precedes this one.
-spec fn Fluid.is_first(self, current: Current<Flow>) -> Bool {
-  every flow: Flow {
-    not ((@unreleased.get(flow) else @released.get(flow)) is some(other)
-      and precedes(other, current))
-  }
 }
 
 // Catches up with `now`, one job at a time.
