@@ -241,6 +241,7 @@ fn Fluid.join(edit self, weight: Weight) -> VirtualTime {
 // Returns the time from which a change to the total weight counts. Rounding up would leave a waking
 // flow's first job unstarted, and cost it a turn.
 fn change_time(now: VirtualTime, precision: Precision) -> VirtualTime {
+  claim if precision == :exact or now.denominator_bits() <= 256 { identical(result, now) }
   claim every scale: Scale {
     if now.fits(scale) {
       result.fits(scale)

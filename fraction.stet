@@ -37,7 +37,11 @@ internal fn Fraction.from_fixed_point(n: Integer, bits: Size) -> Fraction {
 }
 
 // Returns -1, 0 or 1 for a fraction that's negative, zero or positive.
-pub fn Fraction.sign(self) -> Int { @numerator.sign() }
+pub fn Fraction.sign(self) -> Int {
+  claim result == @top().sign()
+
+  @numerator.sign()
+}
 
 // Returns -1, 0 or 1 as this fraction is less than, equal to or greater than the other.
 pub fn Fraction.compare(self, other: Fraction) -> Int {

@@ -1,6 +1,6 @@
 // The queue has to release the same items as the model, and report exactly the same leads.
 
-import fairqueue { FairQueue, Weight }
+import fairqueue { FairQueue, Precision, Weight }
 import random
 import ./model { Model }
 import ./ratio { Ratio }
@@ -13,8 +13,8 @@ type SmallSize = Int where 0 <= it <= 12
 
 type Pair { queue: FairQueue<Int, Int>, model: Model, next_id: Int = 0 }
 
-fn Pair.new(weights: [Int]) -> Pair {
-  var queue = FairQueue<Int, Int>.new(:exact)
+fn Pair.new(weights: [Int], precision: Precision = :exact) -> Pair {
+  var queue = FairQueue<Int, Int>.new(precision)
   for flow, weight in weights { queue.set_weight(flow, weight) }
   Pair { queue, model: Model.new(copy weights) }
 }
@@ -53,11 +53,12 @@ fn Pair.compare_leads(self) {
 type Step<Amount> = enqueue(Flow, Amount) | dequeue | set_weight(Flow, SmallWeight)
 type Steps<Amount> = List<Step<Amount>> where it.size <= 24
 
+// These runs are too short for :bounded to round, so it has to match the model exactly too.
 test "small numbers, which often tie" (
   weights: [SmallWeight; flow_count],
   steps: Steps<SmallSize>,
 ) {
-  var pair = Pair.new(weights.map(weight => Int(weight)))
+  var pair = Pair.new(weights.map(weight => Int(weight)), each(Precision.all))
   for step in steps {
     match step {
       :enqueue(flow, size) => pair.enqueue(flow, size)
