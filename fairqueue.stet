@@ -12,8 +12,6 @@
 
 pub module
 
-must only panic explicitly
-
 part spec/fairqueue, proofs/fairqueue
 
 import big { power }

@@ -61,7 +61,7 @@ pub type Fluid<Flow: Key + Copy + Owned> {
   claim every method except [add] { @largest == old @largest }
   claim every method except [set_weight] { @has_fixed_weights == old @has_fixed_weights }
 
-pub fn Fluid.new(precision: Precision) -> Fluid<Flow> {
+internal fn Fluid.new(precision: Precision) -> Fluid<Flow> {
   claim result.is_valid() and result.precision == precision
   claim result.largest == 0 and result.has_fixed_weights
   claim every flow: Flow {
@@ -75,7 +75,7 @@ pub fn Fluid.new(precision: Precision) -> Fluid<Flow> {
 }
 
 // Gives a flow another job. The weight only matters if the flow isn't busy already.
-pub fn Fluid.add(edit self, flow: Flow, weight: Weight, size: Size) {
+internal fn Fluid.add(edit self, flow: Flow, weight: Weight, size: Size) {
   proved require @is_valid()
   claim @is_valid()
   claim every each: Flow {
@@ -122,7 +122,7 @@ pub fn Fluid.add(edit self, flow: Flow, weight: Weight, size: Size) {
 // Returns the flow whose job is to be released next: of the jobs that the fluid has started, the
 // one that it finishes first. The fluid and the sender have done the same amount of work, so if any
 // job is waiting, then one of those that are waiting has been started.
-pub fn Fluid.next_flow(self) -> read Flow? {
+internal fn Fluid.next_flow(self) -> read Flow? {
   proved require @is_valid()
   claim result == @next()
   claim if result is some(flow) {
@@ -137,7 +137,7 @@ pub fn Fluid.next_flow(self) -> read Flow? {
 }
 
 // Gives the sender the job that `next_flow` chose, and does as much work as that job takes.
-pub fn Fluid.release(edit self) {
+internal fn Fluid.release(edit self) {
   proved require @is_valid(), @next() is not none
   claim @is_valid()
   claim (old self).next() is some(flow) and @has_sent(old self, flow)
@@ -158,7 +158,7 @@ pub fn Fluid.release(edit self) {
 }
 
 // Changes the weight of a flow from now on, if it's busy.
-pub fn Fluid.set_weight(edit self, flow: Flow, weight: Weight) {
+internal fn Fluid.set_weight(edit self, flow: Flow, weight: Weight) {
   proved require @is_valid()
   claim @is_valid()
   claim every each: Flow { @waiting(each) == (old self).waiting(each) }
@@ -202,7 +202,7 @@ pub fn Fluid.set_weight(edit self, flow: Flow, weight: Weight) {
 }
 
 // Returns the work that the fluid still has to do for a flow.
-pub fn Fluid.backlog(self, flow: Flow) -> Fraction {
+internal fn Fluid.backlog(self, flow: Flow) -> Fraction {
   proved require @is_valid()
   claim every scale: Scale {
     if @fits(scale) { result.equals(@backlog_on(flow, scale), scale.unit()) }

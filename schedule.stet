@@ -79,7 +79,7 @@ pub fn Schedule.first(self) -> read Current<Flow>? {
   @heap.first()
 }
 
-pub fn Schedule.add(edit self, take current: Current<Flow>) {
+internal fn Schedule.add(edit self, take current: Current<Flow>) {
   proved require @get(current.flow) is none
   claim identical(@get((old current).flow), some(old current))
   claim (old self).is_without(self, (old current).flow)

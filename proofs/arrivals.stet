@@ -19,6 +19,15 @@ proof fn appending_only_adds<Flow: Key + Copy + Owned>(
   } by {
     backlogs_add_up(before, scale)
     backlogs_add_up(after, scale)
+
+    // The job only adds to what its flow has queued.
+    prove after.queued_size(flow) * scale.unit()
+      == before.queued_size(flow) * scale.unit() + job.size * scale.unit()
+
+    // No current job has changed.
+    prove every each: Flow {
+      after.job_lead(each, after.present(scale)) == before.job_lead(each, before.present(scale))
+    }
   }
 }
 
@@ -233,7 +242,14 @@ proof fn sum_of_difference<K: Key + Copy + Owned>(
     rest(k) == f(k) - g(k) - if k == key { extra } else { 0 }
   }
 
-  claim keys.sum(rest) == keys.sum(f) - keys.sum(g) - keys.count_of(key) * extra
+  require keys.count_of(key) == 1
+  claim keys.sum(rest) == keys.sum(f) - keys.sum(g) - extra
+
+  // Apart from that key, each term is just the difference.
+  sum_of_rest(keys, key, rest)
+  sum_of_rest(keys, key, f)
+  sum_of_rest(keys, key, g)
+  sum_of_parts(keys.filter(k => k != key), 1, f, rest, g)
 }
 
 // More keys don't change a sum, if their terms are 0.

@@ -72,7 +72,20 @@ proof fn sum_of_rest<K: Key + Copy + Owned>(keys: [K], key: K, f: fn(K) -> Int) 
   require keys.count_of(key) <= 1
   claim keys.sum(f) == keys.filter(k => k != key).sum(f) + if keys.has(key) { f(key) } else { 0 }
 
-  prove keys.sum(f) == keys.filter(k => k != key).sum(f) + keys.count_of(key) * f(key)
+  // The filter leaves out that key, or else nothing.
+  filter_sum(keys, k => k != key, f)
+  left_out(keys, key)
+  prove keys.filter(k => not (k != key)).sum(f) == if keys.has(key) { f(key) } else { 0 }
+}
+
+proof fn left_out<K: Key + Copy + Owned>(keys: [K], key: K) {
+  spec same = keys.filter(k => not (k != key))
+
+  require keys.count_of(key) <= 1
+
+  claim if keys.has(key) { same.size == 1 and same[0] == key } else { same.size == 0 }
+
+  prove same.size == keys.count_of(key)
 }
 
 proof fn weights_move<Flow: Key + Copy + Owned>(

@@ -163,13 +163,27 @@ proof fn waking_stays_fair<Flow: Key + Copy + Owned>(
     horizon_stays(before, after, from, at.scale)
     horizon_is_near(after, at.scale)
     prove after.work_on(at.scale) == before.work_on(at.scale) + start.weight * from
-    prove from <= after.time_on(at.scale)
+
+    // The new time is a weighted mean of the old one and the flow's start.
+    mean_is_no_less(
+      before.total_weight(),
+      before.time_on(at.scale),
+      start.weight,
+      from,
+      after.time_on(at.scale),
+    )
     prove after.job_lead(flow, at) == start.weight * (from - at.time)
     prove after.job_lead(flow, at) <= 0
     prove before.is_fair_at(at)
       and before.largest * at.scale.unit() <= after.largest * at.scale.unit()
     lasting_moves(before, after, flow, at)
   }
+}
+
+proof fn mean_is_no_less(weight: Int, high: Int, other_weight: Int, low: Int, mean: Int) {
+  require weight >= 0, other_weight > 0, low <= high
+  require (weight + other_weight) * mean == weight * high + other_weight * low
+  claim low <= mean
 }
 
 proof fn reweighting_stays_fair<Flow: Key + Copy + Owned>(
