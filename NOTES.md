@@ -19,5 +19,6 @@ With `:bounded`, rules 3 to 6 hold to within its rounding.
 - Of two items that the ideal finishes together, the one that was enqueued first is released first.
 - An item counts as started from the instant that the ideal finishes the one before it in its flow.
 - A flow that goes empty while it's ahead stays ahead until the ideal catches up, so pausing doesn't clear its lead.
+- "The largest item" in rule 4 is the largest that has been enqueued in any flow, even if it has since been released.
 - An item of size 0 keeps its place in its flow and costs nothing. If every send has a fixed cost, the caller should add that to each size.
 - An item can't be withdrawn once it's enqueued.

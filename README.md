@@ -50,13 +50,42 @@ The ideal is worked out in exact fractions. They get longer while flows keep wak
 | 100 flows that keep waking | 4 µs, over a million items | 2 µs over the first 1,000 items, and 660 µs over 30,000 |
 
 ## What's proved
-These hold for every call that returns. The queue's proofs are checked with Int flows and items.
+These hold for every call that returns. The claims are in fairqueue.stet, and spec/fairqueue.stet defines their terms.
+
+**Items**
 - `enqueue` adds its item to the end of its flow, and `dequeue` takes the first item of one flow. Nothing else that's waiting changes, then or in `set_weight`. So no item is lost, repeated or reordered within its flow.
-- `dequeue` returns none only if nothing is waiting. That the ideal then has a waiting flow to offer is checked on every call.
-- `is_empty`, `waiting_count` and `waiting_size` match what's waiting.
-- Adding, subtracting, scaling and comparing fractions is exact, and so is comparing two of the ideal's times. That a cancelled factor really divides is checked on every call.
+- `dequeue` returns none only if nothing is waiting, and it returns the item that `peek` showed.
+- `count`, `is_empty`, `waiting_count` and `waiting_size` match what's waiting. Only `set_weight` changes a weight, and only the one that it's given.
+
+**Fairness**
+- Each `dequeue` lets the ideal do as much work as the item's size, shared among the busy flows by weight. `lead` is exactly what the ideal has left to do for a flow, less what's waiting in it.
+- An empty flow earns no credit: its lead is never negative, and `enqueue` changes no flow's lead. Nor does `set_weight`.
+- The item that goes next is one that the ideal has started. The ideal has either finished it already, or will finish no other waiting item that it has started any sooner.
+- No flow is ahead or behind by more than the size of the largest item that has been enqueued. The proof stops for good once a flow's weight is changed while the ideal has work left for it. Setting an idle flow's weight is fine.
+
+With `:bounded`, those are about an ideal that rounds, and they allow for it:
+- `enqueue` moves each lead by less than 2^-128 of a unit for each unit of the flow's weight, and `set_weight` by less than that for each unit of the change.
+- The bound on a lead, and what counts as started or finished, are looser by 2^-128 for each unit of the busy flows' total weight.
+- The proof of which item goes next stops where that of the bound does. For `:exact`, it holds across changes of weight.
+
+**Arithmetic and panics**
+- Adding, subtracting, scaling and comparing fractions is exact, as is a fraction's `sign` and all arithmetic on the ideal's times.
+- The queue's own code can't panic, except as the next section says, and the ideal's loop always ends.
+
+The proofs are checked for the types of flow and item in proved.stet, the demo and the benchmark. They assume the claims of Stet's `big` and standard libraries, and don't show that `big` always returns. Your own build doesn't repeat them, unless one of your claims or `must` lines relies on them.
+
+## What's checked on every call
+Each of these panics if it fails.
+- A size or a weight is in range.
+- A factor that's cancelled from a fraction really divides it, and isn't 0, since `big`'s gcd isn't proved.
+- The counts of items and the totals of their sizes don't overflow.
+
+`stet add` also counts the ideal's loop as one that may not end, since it doesn't run the proof.
 
 ## What's only tested
-- Which flow goes next, `peek`, and every lead. An `:exact` queue is compared with a slow model that shares none of its code, including across changes of weight.
-- The bound of one largest item, and that an empty flow earns no credit. These are checked after each call in every five-call run of a small world, in long random runs, and with the largest weights and sizes.
-- That `:bounded` stays fair, stays beside `:exact`, and keeps its fractions short.
+- That of two items which finish together the older goes first, and that items which the ideal has already finished go in the order that it finished them. The queue is compared with a slow model that shares none of its code, on every item and every lead, including across changes of weight.
+- Which item goes next in a `:bounded` queue after a change of weight.
+- That `:bounded` stays beside `:exact` over a whole run, and keeps its fractions short.
+- That no flow is ahead by more than its own largest item.
+- That fractions are in their lowest terms, and how they print and convert to floats.
+- That an idle flow takes no memory. The times above were measured by hand.
