@@ -88,4 +88,4 @@ Each of these panics if it fails.
 - That `:bounded` stays beside `:exact` over a whole run, and keeps its fractions short.
 - That no flow is ahead by more than its own largest item.
 - That fractions are in their lowest terms, and how they print and convert to floats.
-- That an idle flow takes no memory. The times above were measured by hand.
+- That an idle flow with the default weight takes no memory. The times above were measured by hand.
