@@ -186,13 +186,6 @@ internal fn Fluid.set_weight(edit self, flow: Flow, weight: Weight) {
   @has_fixed_weights = proof_only(false)
   @grain = proof_only(@grain_for(flow))
   proof changes_one_flow(old self, self, flow)
-  prove every scale: Scale {
-    if @fits(scale) {
-      @step_fits(old self, flow, scale)
-        and (old self).now_fits(scale)
-        and (old self).finish_fits(flow, scale)
-    }
-  }
 
   proof reweighting_keeps_balance(old self, self, flow, at)
   proof reweighting_stays_fair(old self, self, flow, at)

@@ -152,7 +152,6 @@ fn sink<Flow: Key + Copy + Owned>(edit heap: List<Current<Flow>>, start: Size) -
   while at < heap.size / 2 {
     // The job is like a gap, and the others stay in order around it.
     invariant is_heap_without(heap, at)
-    invariant at < heap.size and identical(heap[at], (old heap)[start])
 
     left = 2 * at + 1
     is_right = left + 1 < heap.size and heap[left + 1].finishes_before(heap[left])

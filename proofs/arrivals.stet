@@ -262,8 +262,6 @@ proof fn sum_of_more<K: Key + Copy + Owned>(few: [K], many: [K], f: fn(K) -> Int
   claim few.sum(f) == many.sum(f)
 
   prove is_permutation(few, many.filter(k => few.has(k)))
-
-  permutation_sum(few, many.filter(k => few.has(k)), f)
 }
 
 // If terms add up to 0, and all but one are on the same side of it, then that one is the largest.

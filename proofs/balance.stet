@@ -84,8 +84,6 @@ proof fn left_out<K: Key + Copy + Owned>(keys: [K], key: K) {
   require keys.count_of(key) <= 1
 
   claim if keys.has(key) { same.size == 1 and same[0] == key } else { same.size == 0 }
-
-  prove same.size == keys.count_of(key)
 }
 
 proof fn weights_move<Flow: Key + Copy + Owned>(

@@ -162,7 +162,6 @@ proof fn waking_stays_fair<Flow: Key + Copy + Owned>(
     spec from = start.on(at.scale)
     horizon_stays(before, after, from, at.scale)
     horizon_is_near(after, at.scale)
-    prove after.work_on(at.scale) == before.work_on(at.scale) + start.weight * from
 
     // The new time is a weighted mean of the old one and the flow's start.
     mean_is_no_less(
