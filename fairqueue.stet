@@ -256,13 +256,7 @@ pub fn FairQueue.lead(self, flow: Flow) -> Fraction {
   backlog = @ideal.backlog(flow)
   waiting = @waiting_size(flow)
   lead = backlog.add_int(-waiting)
-  proof some_scale_fits(self)
-  prove every scale: Scale {
-    if @fits(scale) { lead.equals(@lead_on(flow, scale), scale.unit()) }
-  } by {
-    virtual_time.adding_whole_units(backlog, @backlog(flow, scale), -waiting, lead, scale)
-  }
-
+  proof subtracting_waiting(self, flow, backlog, waiting, lead)
   proof is_within_one_item(self, flow, lead)
   lead
 }

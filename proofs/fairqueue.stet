@@ -10,6 +10,33 @@ proof fn has_the_ideals_leads<Flow: Key + Copy + Owned, Item: Owned>(
   claim queue.lead_on(flow, scale) == queue.ideal.lead_on(flow, scale)
 }
 
+proof fn subtracting_waiting<Flow: Key + Copy + Owned, Item: Owned>(
+  queue: FairQueue<Flow, Item>,
+  flow: Flow,
+  backlog: Fraction,
+  waiting: Int,
+  lead: Fraction,
+) {
+  require waiting == queue.entries(flow).sum(entry => entry.size)
+  require lead.equals(backlog.top() - waiting * backlog.bottom(), backlog.bottom())
+  require every scale: Scale {
+    if queue.fits(scale) { backlog.equals(queue.backlog(flow, scale), scale.unit()) }
+  }
+
+  claim every scale: Scale {
+    if queue.fits(scale) { lead.equals(queue.lead_on(flow, scale), scale.unit()) }
+  } by {
+    virtual_time.adding_whole_units(backlog, queue.backlog(flow, scale), -waiting, lead, scale)
+  }
+
+  claim if queue.entries(flow).size == 0 { lead.top() >= 0 } by {
+    // With nothing waiting, the lead is the backlog.
+    spec scale = queue.ideal.coarsest_scale()
+    prove waiting == 0 and lead.equals(queue.backlog(flow, scale), scale.unit())
+    mul_nonnegative(queue.backlog(flow, scale), lead.bottom())
+  }
+}
+
 proof fn is_within_one_item<Flow: Key + Copy + Owned, Item: Owned>(
   queue: FairQueue<Flow, Item>,
   flow: Flow,
