@@ -98,6 +98,27 @@ test "a new weight applies to the items that are already waiting" {
   expect release(edit queue, 9) == "bbbabbbab"
 }
 
+// The total weight is the same after each move, and the visitor takes its fraction away with it.
+test "a bounded queue's leads stay short while weight is moved between two busy flows" {
+  var queue = Queue.new(:bounded)
+  for flow in "ab".chars {
+    queue.set_weight(flow, 50)
+    fill(edit queue, flow, 400, 100)
+  }
+
+  for round in 0..200 {
+    queue.set_weight('v', 1_000_000 + round)
+    fill(edit queue, 'v', 1, 100)
+    expect release(edit queue, 1) == "v"
+    share = 40 + round % 20
+    queue.set_weight('a', share)
+    queue.set_weight('b', 100 - share)
+    _ = release(edit queue, 1)
+  }
+
+  expect queue.lead('a').denominator.magnitude.bit_length() <= 768
+}
+
 test "peeking shows the next item and leaves it there" {
   var queue = FairQueue<Text, Text>.new(:exact)
   expect queue.peek() is none
