@@ -82,3 +82,47 @@ test "a bounded fluid's fractions stay short when weights keep changing" {
 
   expect fluid.now is none  // Rounding neither made nor lost any work.
 }
+
+// Flows 0 and 1 are residents, which are always busy, and flow 2 is a visitor. Flow 0 gives some of
+// its weight to the visitor with :lend, and to flow 1 with :move.
+type Event = visit | lend | reweigh | move | wait_for_visitor
+type Routine = List<Event> where it.size <= 6
+
+// Gives a resident a new job for each that's released.
+fn release_and_refill(edit fluid: Fluid<Int>) {
+  flow = copy (fluid.next_flow() else panic("the residents are refilled"))
+  fluid.release()
+  if flow < 2 { fluid.add(flow, weight_of(fluid, flow), 100) }
+}
+
+fn weight_of(fluid: Fluid<Int>, flow: Int) -> Int {
+  Int(fluid.busy.get(flow)?.finish.weight else panic("the residents stay busy"))
+}
+
+// Anything that a routine adds to a fraction will add up, since its weights differ each time.
+test "no routine makes any of a bounded fluid's fractions grow" (routine: Routine, seed: Int) {
+  var rng = random.new(seed), fluid = Fluid<Int>.new(:bounded)
+  for n in 0..20 { fluid.add(n % 2, 1 << 56, 100) }
+  for _ in 0..30 {
+    for event in routine {
+      amount = (1 << 47) + rng.below(1 << 47)
+      match event {
+        :visit => fluid.add(2, amount, 1)
+        :lend => {
+          fluid.set_weight(0, weight_of(fluid, 0) - amount)
+          fluid.add(2, amount, 1)
+        }
+        :reweigh => fluid.set_weight(0, weight_of(fluid, 0) + amount)
+        :move => {
+          fluid.set_weight(0, weight_of(fluid, 0) - amount)
+          fluid.set_weight(1, weight_of(fluid, 1) + amount)
+        }
+        :wait_for_visitor => while fluid.busy.has(2) { release_and_refill(edit fluid) }
+      }
+
+      for _, state in fluid.busy { expect state.finish.denominator_bits() <= 768 }
+      expect fluid.now is some(now) and now.denominator_bits() <= 768 * fluid.busy.size
+      release_and_refill(edit fluid)
+    }
+  }
+}
