@@ -40,7 +40,7 @@ A size or a weight that's out of range panics, so check one from outside with `S
 ## `:exact` or `:bounded`
 The ideal is worked out in exact fractions. They get longer while flows keep waking (or changing weight) and the queue never empties, so `new` asks what to do about that.
 - `:exact` never rounds. It suits a simulation, a batch, or a queue that often empties. Under lasting overload it can get slower without limit.
-- `:bounded` gives the same answers until a denominator passes 256 bits. A flow's waking, or its change of weight, then counts from slightly earlier, which moves its lead by less than 2^-128 of a unit for each unit of weight that came or went. That can settle a tie the other way. It suits a sender that runs for a long time.
+- `:bounded` gives the same answers until a denominator passes 256 bits. A flow's waking, or its change of weight, then counts from slightly earlier, which moves its lead by less than 2^-128 of a unit for each unit of weight that came or went. That can settle a tie the other way. No denominator grows past 768 bits for each busy flow, however long the queue is busy, so it suits a sender that runs for a long time.
 
 `enqueue` and `dequeue` take an amortized O(log busy flows) steps of arithmetic, and changing a busy flow's weight takes O(busy flows). These are bench/main.stet's times for one `enqueue` and one `dequeue`, in a queue that never empties.
 

@@ -177,7 +177,9 @@ internal fn Fluid.set_weight(edit self, flow: Flow, weight: Weight) {
   if change == 0 { return }
 
   now = @now else never
-  at = change_time(now, @precision)
+
+  // Two flows' fractions can cancel in `now`, so it may be short while this flow's finish is long.
+  at = change_time(now, max(now.denominator_bits(), state.finish.denominator_bits()), @precision)
   @now = now.reweighted(change, at)
   finish = Frozen.of(state.finish.reweighted(change, at))
   state.finish = finish
@@ -226,15 +228,16 @@ fn Fluid.join(edit self, weight: Weight) -> VirtualTime {
     return VirtualTime.zero(weight)
   }
 
-  start = change_time(now, @precision)
+  start = change_time(now, now.denominator_bits(), @precision)
   @now = now.reweighted(weight, start)
   start.at_weight(weight)
 }
 
-// Returns the time from which a change to the total weight counts. Rounding up would leave a waking
-// flow's first job unstarted, and cost it a turn.
-fn change_time(now: VirtualTime, precision: Precision) -> VirtualTime {
-  claim if precision == :exact or now.denominator_bits() <= 256 { identical(result, now) }
+// Returns the time from which a change to the total weight counts. `bits` is the length of the
+// longest denominator among the times that it changes. Rounding up would leave a waking flow's
+// first job unstarted, and cost it a turn.
+fn change_time(now: VirtualTime, bits: Int, precision: Precision) -> VirtualTime {
+  claim if precision == :exact or bits <= 256 { identical(result, now) }
   claim every scale: Scale {
     if now.fits(scale) {
       result.fits(scale)
@@ -243,7 +246,7 @@ fn change_time(now: VirtualTime, precision: Precision) -> VirtualTime {
     }
   }
 
-  is_too_long = precision == :bounded and now.denominator_bits() > max_exact_bits
+  is_too_long = precision == :bounded and bits > max_exact_bits
   if is_too_long { now.rounded_down() } else { now }
 }
 
