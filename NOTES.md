@@ -2,7 +2,7 @@
 
 ## Open questions
 - **An exact ideal can't have a bounded cost.** While flows keep waking and the queue never empties, its fractions grow without limit, and so does the time for each call. So the caller has to choose: `:exact` is the spec to the letter, and `:bounded` rounds the time at which a flow wakes or changes its weight, once a denominator passes 256 bits. Should one of them be the default?
-- **"With fixed weights" suggests that weights can change.** They can, and a new weight applies at once, even to items that are waiting. The flow keeps its lead. Rule 4 isn't promised across a change.
+- **"With fixed weights" suggests that weights can change.** They can, and a new weight applies at once, even to items that are waiting. The flow keeps its lead. Rule 4 isn't promised from a change until the queue has emptied.
 - **The spec gives no clock.** Here time is the total size that has been released, so the sender may run at any speed. Releasing an item lets the ideal do that much work at once, and an item that's enqueued while another is being sent counts as arriving when that send ends.
 
 ## Rules that always hold

@@ -61,12 +61,12 @@ These hold for every call that returns. The claims are in fairqueue.stet, and sp
 - Each `dequeue` lets the ideal do as much work as the item's size, shared among the busy flows by weight. `lead` is exactly what the ideal has left to do for a flow, less what's waiting in it.
 - An empty flow earns no credit: its lead is never negative, and `enqueue` changes no flow's lead. Nor does `set_weight`.
 - The item that goes next is one that the ideal has started. The ideal has either finished it already, or will finish no other waiting item that it has started any sooner.
-- No flow is ahead or behind by more than the size of the largest item that has been enqueued. The proof stops for good once a flow's weight is changed while the ideal has work left for it. Setting an idle flow's weight is fine.
+- No flow is ahead or behind by more than the size of the largest item that has been enqueued. That stops when a busy flow's weight is changed, and holds again from the next time that an item is added to an empty queue.
 
 With `:bounded`, those are about an ideal that rounds, and they allow for it:
 - `enqueue` moves each lead by less than 2^-128 of a unit for each unit of the flow's weight, and `set_weight` by less than that for each unit of the change.
 - The bound on a lead, and what counts as started or finished, are looser by 2^-128 for each unit of the busy flows' total weight.
-- The proof of which item goes next stops where that of the bound does. For `:exact`, it holds across changes of weight.
+- The proof of which item goes next stops and starts again where that of the bound does. For `:exact`, it holds across changes of weight.
 
 **Arithmetic and panics**
 - Adding, subtracting, scaling and comparing fractions is exact, as is a fraction's `sign` and all arithmetic on the ideal's times.

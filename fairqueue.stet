@@ -69,7 +69,7 @@ pub type FairQueue<Flow: Key + Copy + Owned, Item: Owned> {
   claim every pub method except [set_weight] { identical(@weights, old @weights) }
   claim every pub method { @precision() == (old self).precision() }
   claim every pub method except [enqueue] { @largest() == (old self).largest() }
-  claim every pub method except [set_weight] {
+  claim every pub method except [enqueue, set_weight] {
     @has_fixed_weights() == (old self).has_fixed_weights()
   }
 
@@ -135,6 +135,10 @@ pub fn FairQueue.enqueue(edit self, flow: Flow, take item: Item, size: Size) {
   // However long the flow was empty, it comes back with no credit and is cleared of no debt.
   claim @keeps_leads(old self, @weight(flow))
 
+  // A change of weight is forgotten once the queue has emptied.
+  claim if (old self).has_fixed_weights() or (old self).is_empty() { @has_fixed_weights() }
+
+  proof if @is_empty() { fluid.is_idle_when_empty(@ideal) }
   @ideal.add(flow, @weight(flow), size)
   edit line = @lines.get_or_insert_by(flow, () => Line { entries: Deque(), total_size: 0 })
   line.entries.push_back(Entry { item, size })

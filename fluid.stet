@@ -53,13 +53,14 @@ pub type Fluid<Flow: Key + Copy + Owned> {
   // A scale that's fine enough for every time so far.
   grain: ProofOnly<Scale> = proof_only(Scale { steps_in_tick: 1 }),
 
-  // The largest job so far, and whether no flow's weight has changed while it was busy.
+  // The largest job so far, and whether no busy flow's weight has changed since a job last arrived
+  // with none busy.
   pub readonly largest: ProofOnly<Size> = proof_only(0),
   pub readonly has_fixed_weights: ProofOnly<Bool> = proof_only(true),
 }
   claim every method { @precision == old @precision }
   claim every method except [add] { @largest == old @largest }
-  claim every method except [set_weight] { @has_fixed_weights == old @has_fixed_weights }
+  claim every method except [add, set_weight] { @has_fixed_weights == old @has_fixed_weights }
 
 internal fn Fluid.new(precision: Precision) -> Fluid<Flow> {
   claim result.is_valid() and result.precision == precision
@@ -90,6 +91,7 @@ internal fn Fluid.add(edit self, flow: Flow, weight: Weight, size: Size) {
 
   claim @has_only_added(old self, flow, size, weight)
   claim @largest == max(old @largest, size)
+  claim @has_fixed_weights == (old @has_fixed_weights or (old self).is_idle())
 
   proof is_ready(self, 0)
   job = Job { ticket: @next_ticket, size }
@@ -106,6 +108,7 @@ internal fn Fluid.add(edit self, flow: Flow, weight: Weight, size: Size) {
   }
 
   start = @join(weight)
+  @has_fixed_weights = proof_only(@has_fixed_weights or (old self).is_idle())
   finish = Frozen.of(start.after(size))
   @busy[flow] = BusyFlow { finish, unstarted: Deque(), unstarted_size: 0 }
   @unreleased.add(Current { flow, job, finish })

@@ -168,6 +168,24 @@ proof fn has_something_started<Flow: Key + Copy + Owned>(fluid: Fluid<Flow>) {
   }
 }
 
+// By the same sum, the fluid has no work left once the sender has had every job.
+pub proof fn is_idle_when_empty<Flow: Key + Copy + Owned>(fluid: Fluid<Flow>) {
+  require fluid.is_valid()
+  require every flow: Flow { fluid.waiting(flow).size == 0 }
+  claim fluid.is_idle()
+
+  spec at = fluid.present(fluid.grain)
+  if fluid.overdue.items().first() is some(late) { prove fluid.waiting(late.flow).size > 0 }
+  prove fluid.balances_at(at, 0)
+  jobs_are_unfinished(fluid, at.scale)
+  prove every flow in fluid.flows() { fluid.job_lead(flow, at) >= 1 } by {
+    prove fluid.waiting(flow).size == 0
+  }
+
+  sum_bounds_below(fluid.flows(), flow => fluid.job_lead(flow, at))
+  prove fluid.flows().size == 0
+}
+
 proof fn sum_bounds_below<K: Key + Copy + Owned>(keys: [K], f: fn(K) -> Int) {
   require every k in keys { f(k) >= 1 }
   claim keys.sum(f) >= keys.size

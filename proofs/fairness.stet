@@ -176,6 +176,13 @@ proof fn waking_stays_fair<Flow: Key + Copy + Owned>(
     prove before.is_fair_at(at)
       and before.largest * at.scale.unit() <= after.largest * at.scale.unit()
     lasting_moves(before, after, flow, at)
+
+    // An idle fluid keeps nothing of its past, so the bound starts again.
+    if before.is_idle() {
+      no_weight_no_lead(before)
+      prove before.lasting_sum(at) == 0
+      prove every each: Flow { each == flow or after.share(each) is none }
+    }
   }
 }
 

@@ -94,7 +94,8 @@ spec fn Fluid.has_woken(
     and share.unstarted.size == 0
     and share.finish.weight == start.weight
     and @keeps_others(before, flow)
-    and @keeps_record(before, job.size)
+    and @largest == max(before.largest, job.size)
+    and @has_fixed_weights == (before.has_fixed_weights or before.is_idle())
     and identical(@overdue, before.overdue)
     and @has_joined(before, start)
     and every scale: Scale {

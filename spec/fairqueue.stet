@@ -63,7 +63,7 @@ pub spec fn FairQueue.is_busy(self, flow: Flow) -> Bool {
   @ideal.busy_weight(flow) > 0
 }
 
-// Whether no flow's weight has changed while it was busy.
+// Whether no busy flow's weight has changed since an item was last added to an empty queue.
 pub spec fn FairQueue.has_fixed_weights(self) -> Bool { @ideal.has_fixed_weights }
 
 // Returns how far rounding can take a lead past its bound, in 2^-128 of a unit. That's the busy

@@ -30,6 +30,9 @@ pub spec fn Fluid.busy_weight(self, flow: Flow) -> Int {
   @share(flow)?.finish.weight else 0
 }
 
+// Whether no flow is busy.
+pub spec fn Fluid.is_idle(self) -> Bool { @now is none }
+
 // Returns the sizes of a flow's jobs that the sender hasn't had, oldest first.
 pub spec fn Fluid.waiting(self, flow: Flow) -> [Size] {
   opaque

@@ -22,6 +22,7 @@ fn Watched.new(weights: [Int], precision: Precision = :exact) -> Watched {
 }
 
 fn Watched.enqueue(edit self, flow: Int, size: Size) {
+  if @queue.is_empty() { @has_fixed_weights = true }
   before = @queue.lead(flow)
   edit tenant = @tenants[flow]
   @queue.enqueue(flow, tenant.enqueued, size)
@@ -142,6 +143,21 @@ test "a heavy flow of small items falls nearly a whole item behind, and no furth
   watched.dequeue()
   expect watched.queue.lead(1).add_int(99).sign() < 0
   watched.drain()
+}
+
+// Lowering the weights of flows that are ahead keeps them ahead, which puts flow 0 far behind.
+test "the bound holds again after changes of weight, once the queue has emptied" {
+  var watched = Watched.new(List.filled(7, 100), each(Precision.all))
+  for changes_weights in [true, false] {
+    for flow in 1..7 { watched.enqueue(flow, 20) }
+    for _ in 0..60 { watched.enqueue(0, 1) }
+    while watched.queue.peek()?.flow is some(flow) {
+      watched.dequeue()
+      if changes_weights and flow > 0 { watched.set_weight(flow, flow) }
+    }
+
+    expect watched.has_fixed_weights != changes_weights
+  }
 }
 
 test "the largest weights and sizes don't overflow" {
