@@ -183,7 +183,6 @@ pub proof fn is_idle_when_empty<Flow: Key + Copy + Owned>(fluid: Fluid<Flow>) {
   }
 
   sum_bounds_below(fluid.flows(), flow => fluid.job_lead(flow, at))
-  prove fluid.flows().size == 0
 }
 
 proof fn sum_bounds_below<K: Key + Copy + Owned>(keys: [K], f: fn(K) -> Int) {
