@@ -126,3 +126,30 @@ test "no routine makes any of a bounded fluid's fractions grow" (routine: Routin
     }
   }
 }
+
+// Measures a time without `denominator_bits`, which is what the code goes by.
+fn is_long(time: VirtualTime) -> Bool {
+  time.work_since(VirtualTime.zero(1)).denominator.magnitude.bit_length() > 256
+}
+
+test "a bounded fluid doesn't round until a denominator passes 256 bits" (seed: Int) {
+  var rng = random.new(seed), bounded = Fluid<Int>.new(:bounded), exact = Fluid<Int>.new(:exact)
+  for n in 0..200 {
+    if exact.now is some(now) and is_long(now) { return }
+    if exact.busy.any((_, state) => is_long(state.finish.value)) { return }
+
+    flow = rng.below(12)
+    weight = 1 + rng.below(1 << 20)
+    size = 1 + rng.below(1 << 56)
+    bounded.set_weight(flow, weight)
+    exact.set_weight(flow, weight)
+    bounded.add(flow, weight, size)
+    exact.add(flow, weight, size)
+    if n >= 4 {
+      bounded.release()
+      exact.release()
+    }
+
+    for other in 0..12 { expect bounded.backlog(other) == exact.backlog(other) }
+  }
+}
