@@ -37,10 +37,12 @@ sent a2, and ann's lead is 0
 
 A size or a weight that's out of range panics, so check one from outside with `Size.of(n)` or `Weight.of(n)`. There's no clock: the ideal does as much work as you've dequeued, so the sender can run at any speed. demo/main.stet is a longer example.
 
+A flow is *busy* while the ideal has work left for it, which is often for a while after its last item has been dequeued. It's *idle* once nothing is waiting in it and its lead is 0. Changing an idle flow's weight does no harm, but **changing busy flows' weights can leave other flows many items behind.** So wait for a flow to be idle before you tidy its weight away.
+
 ## `:exact` or `:bounded`
 The ideal is worked out in exact fractions. They get longer while flows keep waking (or changing weight) and the queue never empties, so `new` asks what to do about that.
 - `:exact` never rounds. It suits a simulation, a batch, or a queue that often empties. Under lasting overload it can get slower without limit.
-- `:bounded` gives the same answers until a denominator passes 256 bits. A flow's waking, or its change of weight, then counts from slightly earlier, which moves its lead by less than 2^-128 of a unit for each unit of weight that came or went. That can settle a tie the other way. No denominator grows past 768 bits for each busy flow, however long the queue is busy, so it suits a sender that runs for a long time.
+- `:bounded` gives the same answers until a denominator passes 256 bits. A flow's waking, or its change of weight, then counts from slightly earlier, which moves its lead by less than 2^-128 of a unit for each unit of weight that came or went. That can settle a tie the other way, and the two then go on in different orders. No denominator grows past 768 bits for each busy flow, however long the queue is busy, so it suits a sender that runs for a long time.
 
 `enqueue` and `dequeue` take an amortized O(log busy flows) steps of arithmetic, and changing a busy flow's weight takes O(busy flows). These are bench/main.stet's times for one `enqueue` and one `dequeue`, in a queue that never empties.
 
@@ -76,7 +78,7 @@ The proofs are checked for the types of flow and item in proved.stet, the demo a
 
 ## What's checked on every call
 Each of these panics if it fails.
-- A size or a weight is in range.
+- A size or a weight is in range, and `Fraction.scale` is given a positive divisor.
 - A factor that's cancelled from a fraction really divides it, and isn't 0, since `big`'s gcd isn't proved.
 - The counts of items and the totals of their sizes don't overflow.
 
@@ -85,7 +87,7 @@ Each of these panics if it fails.
 ## What's only tested
 - That of two items which finish together the older goes first, and that items which the ideal has already finished go in the order that it finished them. The queue is compared with a slow model that shares none of its code, on every item and every lead, including across changes of weight.
 - Which item goes next in a `:bounded` queue after a change of weight.
-- That `:bounded` stays beside `:exact` over a whole run, and keeps its fractions short.
+- That `:bounded` doesn't round before 256 bits, stays beside `:exact` until it settles a tie the other way, and keeps its fractions within their limit.
 - That no flow is ahead by more than its own largest item.
 - That fractions are in their lowest terms, and how they print and convert to floats.
-- That an idle flow with the default weight takes no memory. The times above were measured by hand.
+- That nothing is kept for an idle flow with the default weight, though the queue's tables keep the room that they've grown to. The times above were measured by hand.
