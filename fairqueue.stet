@@ -17,6 +17,8 @@ part spec/fairqueue, proofs/fairqueue
 import big { power }
 import ./fluid { Fluid }
 import ./fraction
+import ./line { Line, Slot }
+import ./schedule { Job }
 import ./virtual_time
 
 // A busy flow's share of the sender is its weight, divided by the busy flows' total.
@@ -56,11 +58,11 @@ pub type FairQueue<Flow: Key + Copy + Owned, Item: Owned> {
   // The number of items that are waiting, in all flows.
   pub readonly count: Size,
 }
-  claim every _, line in @lines { line.entries.size > 0 }
-  claim @count == @lines.entry_list().sum(line => line.value.entries.size)
-  // The ideal has a job of the same size for each waiting item, in the same order.
+  claim every _, line in @lines { line.count > 0 }
+  claim @count == @lines.entry_list().sum(line => line.value.count)
+  // The ideal has the job of each waiting item, in the same order.
   claim @ideal.is_valid()
-  claim every flow: Flow { @ideal.waiting(flow) == sizes(@lines.get(flow)) }
+  claim every flow: Flow { @ideal.waiting(flow) == jobs_in(@lines.get(flow)) }
   // It serves each busy flow at that flow's weight.
   claim every flow: Flow {
     @ideal.busy_weight(flow) == 0 or @ideal.busy_weight(flow) == @weight(flow)
@@ -73,12 +75,8 @@ pub type FairQueue<Flow: Key + Copy + Owned, Item: Owned> {
     @has_fixed_weights() == (old self).has_fixed_weights()
   }
 
-// A flow's waiting items, oldest first.
-type Line<Item: Owned> { entries: Deque<Entry<Item>>, total_size: i128 }
-  claim @total_size == @entries.items().sum(entry => entry.size)
-
-spec fn sizes<Item: Owned>(line: read Line<Item>?) -> [Size] {
-  if line is some(waiting) { waiting.entries.items().map(entry => entry.size) } else { [] }
+spec fn jobs_in<Item: Owned>(line: read Line<Item>?) -> [Job] {
+  if line is some(waiting) { waiting.jobs() } else { [] }
 }
 
 pub data Entry<Item: Owned> { item: Item, size: Size }
@@ -86,7 +84,8 @@ pub data Entry<Item: Owned> { item: Item, size: Size }
 // Returns a flow's waiting items, oldest first. The claims about items are written in terms of
 // this, and those about fairness in the terms of spec/fairqueue.stet.
 pub spec fn FairQueue.entries(self, flow: Flow) -> [Entry<Item>] {
-  if @lines.get(flow) is some(line) { line.entries.items() } else { [] }
+  line = @lines.get(flow) else return []
+  line.slots().map(slot => Entry { item: slot.value, size: slot.job.size })
 }
 
 // Returns an empty queue. The precision has no default, since neither rounding nor slowing down
@@ -139,10 +138,9 @@ pub fn FairQueue.enqueue(edit self, flow: Flow, take item: Item, size: Size) {
   claim if (old self).has_fixed_weights() or (old self).is_empty() { @has_fixed_weights() }
 
   proof if @is_empty() { fluid.is_idle_when_empty(@ideal) }
+  job = Job { ticket: @ideal.next_ticket, size }
   @ideal.add(flow, @weight(flow), size)
-  edit line = @lines.get_or_insert_by(flow, () => Line { entries: Deque(), total_size: 0 })
-  line.entries.push_back(Entry { item, size })
-  line.total_size += size
+  @lines.get_or_insert_by(flow, () => Line()).push(job, item)
   @count += 1
 }
 
@@ -194,11 +192,10 @@ pub fn FairQueue.dequeue(edit self) -> Released<Flow, Item>? {
   @ideal.release()
 
   edit line = @lines.get(flow) else never
-  Entry { item, size } = line.entries.pop_front() else never
-  line.total_size -= size
-  if line.entries.is_empty() { _ = @lines.swap_remove(flow) }
+  Slot { job, value } = line.pop_first() else never
+  if line.count == 0 { _ = @lines.swap_remove(flow) }
   @count -= 1
-  Released { flow, item, size }
+  Released { flow, item: value, size: job.size }
 }
 
 // Returns what `dequeue` would, but leaves it in the queue. A sender with a rate limit can use this
@@ -213,8 +210,8 @@ pub fn FairQueue.peek(self) -> Waiting<Flow, Item>? {
 
   if @is_empty() { return none }
   flow = @ideal.next_flow() else never
-  entry = @lines.get(flow)?.entries.first() else never
-  Waiting { flow, item: entry.item, size: entry.size }
+  line = @lines.get(flow) else never
+  Waiting { flow, item: line.first_value() else never, size: line.first_job()?.size else never }
 }
 
 pub fn FairQueue.is_empty(self) -> Bool {
@@ -232,7 +229,7 @@ pub fn FairQueue.is_empty(self) -> Bool {
 pub fn FairQueue.waiting_count(self, flow: Flow) -> Size {
   claim result == @entries(flow).size
 
-  @lines.get(flow)?.entries.size else 0
+  @lines.get(flow)?.count else 0
 }
 
 // Returns the total size of the items that are waiting in a flow.

@@ -17,6 +17,7 @@ part proofs/fairness
 part proofs/choice
 
 import ./fraction { Fraction }
+import ./line { Line }
 import ./schedule { Current, Job, Schedule, precedes }
 import ./virtual_time { Scale, VirtualTime }
 
@@ -28,12 +29,11 @@ pub type Precision = exact | bounded
 
 const max_exact_bits = 256
 
-type BusyFlow { finish: Frozen<VirtualTime>, unstarted: Deque<Job>, unstarted_size: i128 }
-  claim @unstarted_size == @unstarted.items().sum(job => job.size)
+type BusyFlow { finish: Frozen<VirtualTime>, unstarted: Line<()> }
   claim @finish.weight <= Int.max_value()
 
 // A job that the fluid has finished, but that the sender hasn't had yet.
-type Overdue<Flow: Key + Copy + Owned> { flow: Flow, size: Size }
+type Overdue<Flow: Key + Copy + Owned> { flow: Flow, job: Job }
 
 pub type Fluid<Flow: Key + Copy + Owned> {
   pub readonly precision: Precision,
@@ -48,7 +48,7 @@ pub type Fluid<Flow: Key + Copy + Owned> {
 
   // These are in the order that they finished.
   overdue: Deque<Overdue<Flow>> = Deque(),
-  next_ticket: Int = 0,
+  pub readonly next_ticket: Int = 0,
 
   // A scale that's fine enough for every time so far.
   grain: ProofOnly<Scale> = proof_only(Scale { steps_in_tick: 1 }),
@@ -80,7 +80,9 @@ internal fn Fluid.add(edit self, flow: Flow, weight: Weight, size: Size) {
   proved require @is_valid()
   claim @is_valid()
   claim every each: Flow {
-    @waiting(each) == (old self).waiting(each) + if each == flow { [size] } else { [] }
+    @waiting(each)
+      == (old self).waiting(each)
+        + if each == flow { [Job { ticket: old @next_ticket, size }] } else { [] }
   }
 
   claim every each: Flow {
@@ -98,8 +100,7 @@ internal fn Fluid.add(edit self, flow: Flow, weight: Weight, size: Size) {
   @next_ticket += 1
   @largest = proof_only(max(@largest, size))
   if edit @busy.get(flow) is some(state) {
-    state.unstarted.push_back(job)
-    state.unstarted_size += size
+    state.unstarted.push(job, ())
     proof appending_keeps_jobs(old self, self, flow, job)
     proof appending_keeps_balance(old self, self, flow, job)
     proof appending_stays_fair(old self, self, flow, job)
@@ -110,7 +111,7 @@ internal fn Fluid.add(edit self, flow: Flow, weight: Weight, size: Size) {
   start = @join(weight)
   @has_fixed_weights = proof_only(@has_fixed_weights or (old self).is_idle())
   finish = Frozen.of(start.after(size))
-  @busy[flow] = BusyFlow { finish, unstarted: Deque(), unstarted_size: 0 }
+  @busy[flow] = BusyFlow { finish, unstarted: Line() }
   @unreleased.add(Current { flow, job, finish })
   @grain = proof_only(@grain_for(flow))
   proof changes_one_flow(old self, self, flow)
@@ -151,7 +152,7 @@ internal fn Fluid.release(edit self) {
         and @has_shared_by_weight(old self, scale)
         and (old self).next() is some(flow)
         and @total_backlog(scale)
-          == (old self).total_backlog(scale) - (old self).waiting(flow)[0] * scale.unit()
+          == (old self).total_backlog(scale) - (old self).waiting(flow)[0].size * scale.unit()
     }
   }
 
@@ -210,7 +211,7 @@ internal fn Fluid.backlog(self, flow: Flow) -> Fraction {
   state = @busy.get(flow) else return Fraction.from_int(0)
   now = @now else never
   current = state.finish.work_since(now)
-  backlog = current.add_int(state.unstarted_size)
+  backlog = current.add_int(state.unstarted.total_size)
   proof adding_unstarted(self, flow, current, backlog)
   backlog
 }
@@ -258,15 +259,15 @@ fn Fluid.hand_over(edit self) -> Size {
   proved require @is_valid(), @next() is not none
   claim @is_linked() and @is_balanced(result) and @is_caught_up() and @is_fair()
   claim (old self).next() is some(flow) and @has_sent(old self, flow)
-  claim (old self).next() is some(flow) and result == (old self).waiting(flow)[0]
+  claim (old self).next() is some(flow) and result == (old self).waiting(flow)[0].size
   claim @continues(old self) and @waiting_total() == (old self).waiting_total() - result
 
   if @overdue.pop_front() is some(late) {
-    proof sending_keeps_jobs(old self, self, late.flow, late.size)
-    proof sending_keeps_balance(old self, self, late.flow, late.size)
-    proof sending_stays_fair(old self, self, late.flow, late.size)
-    proof sending_continues(old self, self, late.flow, late.size)
-    return late.size
+    proof sending_keeps_jobs(old self, self, late.flow, late.job.size)
+    proof sending_keeps_balance(old self, self, late.flow, late.job.size)
+    proof sending_stays_fair(old self, self, late.flow, late.job.size)
+    proof sending_continues(old self, self, late.flow, late.job.size)
+    return late.job.size
   }
 
   current = @unreleased.remove_first() else never
@@ -328,10 +329,9 @@ fn Fluid.finish_first_job(edit self) -> Bool {
   done = @pop_finished() else return false
   spec (flow, ended) = (done.flow, done.finish.value)
   edit state = @busy.get(done.flow) else never
-  if state.unstarted.pop_front() is some(job) {
+  if state.unstarted.pop_first()?.job is some(job) {
     finish = Frozen.of(done.finish.after(job.size))
     state.finish = finish
-    state.unstarted_size -= job.size
     @unreleased.add(Current { flow: done.flow, job, finish })
   } else {
     _ = @busy.swap_remove(done.flow)
@@ -383,7 +383,7 @@ fn Fluid.pop_finished(edit self) -> Current<Flow>? {
 
   done = try schedule.remove_first()
   if not is_released {
-    @overdue.push_back(Overdue { flow: done.flow, size: done.job.size })
+    @overdue.push_back(Overdue { flow: done.flow, job: done.job })
   }
 
   done

@@ -26,7 +26,7 @@ spec fn Fluid.lead_sum(self, at: Instant) -> Int {
   @flows().sum(flow => @job_lead(flow, at))
 }
 
-spec fn Fluid.overdue_size(self) -> Int { @overdue.items().sum(late => late.size) }
+spec fn Fluid.overdue_size(self) -> Int { @overdue.items().sum(late => late.job.size) }
 
 // What the sender is ahead by on the current jobs, it's behind by on the overdue ones. `unserved`
 // is work that it has just been given, and that the fluid is about to do.

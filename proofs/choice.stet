@@ -28,13 +28,13 @@ pub proof fn next_is_started<Flow: Key + Copy + Owned>(
   prove fluid.job_lead(flow, present) <= slack
   prove fluid.late_size(flow) * scale.unit() >= 0
   if fluid.overdue.items().first() is some(late) {
-    prove fluid.waiting(flow).first() == late.size and late.size <= fluid.late_size(flow)
-    prove late.size * scale.unit() <= fluid.late_size(flow) * scale.unit()
+    prove fluid.waiting(flow).first() == late.job and late.job.size <= fluid.late_size(flow)
+    prove late.job.size * scale.unit() <= fluid.late_size(flow) * scale.unit()
   }
 }
 
 spec fn Fluid.left_of_first(self, flow: Flow, scale: Scale) -> Int {
-  max(0, @lead_on(flow, scale) + (@waiting(flow).first() else 0) * scale.unit())
+  max(0, @lead_on(flow, scale) + (@waiting(flow).first()?.size else 0) * scale.unit())
 }
 
 pub proof fn next_finishes_first<Flow: Key + Copy + Owned>(

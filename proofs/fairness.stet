@@ -341,13 +341,13 @@ proof fn lead_has_two_parts<Flow: Key + Copy + Owned>(
     == fluid.job_lead(flow, fluid.present(scale)) - fluid.late_size(flow) * scale.unit()
 
   backlogs_add_up(fluid, scale)
-  prove fluid.waiting(flow).sum() == fluid.late_size(flow) + fluid.queued_size(flow)
+  prove fluid.waiting(flow).sum(job => job.size) == fluid.late_size(flow) + fluid.queued_size(flow)
 }
 
 spec fn Fluid.late_size(self, flow: Flow) -> Int {
   claim 0 <= result <= @overdue_size() and (result == 0 or @is_overdue(flow))
 
-  @overdue.items().filter(late => late.flow == flow).sum(late => late.size)
+  @overdue.items().filter(late => late.flow == flow).sum(late => late.job.size)
 }
 
 spec fn Fluid.horizon_at(self, scale: Scale) -> Instant { Instant { scale, time: @horizon(scale) } }

@@ -25,7 +25,7 @@ proof fn appending_keeps_jobs<Flow: Key + Copy + Owned>(
 ) {
   require after.has_appended(before, flow, job)
   claim every each: Flow {
-    after.waiting(each) == before.waiting(each) + if each == flow { [job.size] } else { [] }
+    after.waiting(each) == before.waiting(each) + if each == flow { [job] } else { [] }
   }
 }
 
@@ -38,7 +38,7 @@ proof fn waking_keeps_jobs<Flow: Key + Copy + Owned>(
 ) {
   require after.has_woken(before, flow, job, start)
   claim every each: Flow {
-    after.waiting(each) == before.waiting(each) + if each == flow { [job.size] } else { [] }
+    after.waiting(each) == before.waiting(each) + if each == flow { [job] } else { [] }
   }
 }
 
@@ -49,7 +49,7 @@ proof fn sending_keeps_jobs<Flow: Key + Copy + Owned>(
   size: Size,
 ) {
   require after.has_handed_over(before, flow, size)
-  claim after.has_sent(before, flow) and before.waiting(flow)[0] == size
+  claim after.has_sent(before, flow) and before.waiting(flow)[0].size == size
 }
 
 proof fn finishing_keeps_jobs<Flow: Key + Copy + Owned>(

@@ -145,7 +145,7 @@ spec fn Fluid.has_handed_over(self, before: Fluid<Flow>, flow: Flow, size: Size)
     and @keeps_record(before, 0)
     and if before.overdue.items().first() is some(late) {
       late.flow == flow
-        and late.size == size
+        and late.job.size == size
         and identical(@overdue.items(), before.overdue.items()[1..])
         and identical(@share(flow), before.share(flow))
     } else {
@@ -180,7 +180,7 @@ spec fn Fluid.has_served(self, before: Fluid<Flow>, amount: Size) -> Bool {
 spec fn Fluid.has_finished(self, before: Fluid<Flow>, flow: Flow) -> Bool {
   was = before.share(flow) else return false
   now = before.now else return false
-  late = if was.unsent is some(job) { [Overdue { flow, size: job.size }] } else { [] }
+  late = if was.unsent is some(job) { [Overdue { flow, job }] } else { [] }
   not now.is_before(was.finish)
     and @keeps_others(before, flow)
     and @keeps_record(before, 0)
@@ -219,7 +219,7 @@ spec fn Fluid.has_left(self, before: Fluid<Flow>, was: Share) -> Bool {
 
 // The first half of that step.
 spec fn Fluid.has_popped(self, before: Fluid<Flow>, done: Current<Flow>) -> Bool {
-  late = Overdue { flow: done.flow, size: done.job.size }
+  late = Overdue { flow: done.flow, job: done.job }
   identical(self, Fluid {
     ..before,
     unreleased: @unreleased,

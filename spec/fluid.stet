@@ -9,7 +9,7 @@ spec fn Fluid.share(self, flow: Flow) -> Share? {
   opaque
   state = try @busy.get(flow)
   unsent = @unreleased.get(flow)?.job
-  Share { finish: state.finish.value, unsent, unstarted: state.unstarted.items() }
+  Share { finish: state.finish.value, unsent, unstarted: state.unstarted.jobs() }
 }
 
 // Returns each busy flow once.
@@ -33,14 +33,12 @@ pub spec fn Fluid.busy_weight(self, flow: Flow) -> Int {
 // Whether no flow is busy.
 pub spec fn Fluid.is_idle(self) -> Bool { @now is none }
 
-// Returns the sizes of a flow's jobs that the sender hasn't had, oldest first.
-pub spec fn Fluid.waiting(self, flow: Flow) -> [Size] {
+// Returns a flow's jobs that the sender hasn't had, oldest first.
+pub spec fn Fluid.waiting(self, flow: Flow) -> [Job] {
   opaque
-  late = @overdue.items().filter(job => job.flow == flow).map(job => job.size)
+  late = @overdue.items().filter(each => each.flow == flow).map(each => each.job)
   share = @share(flow) else return late
-  late
-    + (if share.unsent is some(job) { [job.size] } else { [] })
-    + share.unstarted.map(job => job.size)
+  late + (if share.unsent is some(job) { [job] } else { [] }) + share.unstarted
 }
 
 // Whether the claims can count this fluid's work on a scale, with nothing rounded.
@@ -116,7 +114,7 @@ spec fn Fluid.drift(
 
 // Returns how far the sender is ahead of the fluid for a flow, as a number of steps.
 pub spec fn Fluid.lead_on(self, flow: Flow, scale: Scale) -> Int {
-  @backlog_on(flow, scale) - @waiting(flow).sum() * scale.unit()
+  @backlog_on(flow, scale) - @waiting(flow).sum(job => job.size) * scale.unit()
 }
 
 // How far rounding can take a lead past its bound, in ticks: one for each unit of busy weight.

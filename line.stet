@@ -1,0 +1,118 @@
+// One flow's jobs, oldest first, each with a value. Any of them can leave by its ticket.
+//
+// A job that leaves from the middle only empties its place. The empty places are swept out once
+// they outnumber the others, so that takes an amortized O(log count) steps.
+
+part proofs/line
+
+import ./schedule { Job }
+
+pub data Slot<T: Owned> { job: Job, value: T }
+
+type Place<T: Owned> { job: Job, value: T? }
+
+pub type Line<T: Owned> {
+  places: Deque<Place<T>>,
+  pub readonly count: Size,
+  pub readonly total_size: i128,
+}
+  claim are_in_order(@places.items()) and has_full_ends(@places.items())
+  claim @count == slots_in(@places.items()).size
+  claim @total_size == slots_in(@places.items()).sum(slot => slot.job.size)
+
+// Returns what's waiting, oldest first. The claims below are written in terms of this.
+pub spec fn Line.slots(self) -> [Slot<T>] {
+  opaque
+
+  claim result.size == @count and result.sum(slot => slot.job.size) == @total_size
+
+  slots_in(@places.items())
+}
+
+pub spec fn Line.jobs(self) -> List<Job> { @slots().map(slot => slot.job) }
+
+pub fn Line.new() -> Line<T> {
+  claim result.slots().size == 0
+
+  Line { places: Deque(), count: 0, total_size: 0 }
+}
+
+pub fn Line.first_job(self) -> Job? {
+  claim result == @slots().first()?.job
+
+  @places.first()?.job
+}
+
+pub fn Line.first_value(self) -> read T? {
+  claim identical(result, @slots().first()?.value)
+
+  (try @places.first()).value
+}
+
+pub fn Line.last_job(self) -> Job? {
+  claim result == @slots().last()?.job
+
+  @places.last()?.job
+}
+
+internal fn Line.push(edit self, job: Job, take value: T) {
+  proved require not (@slots().last() is some(last) and last.job.ticket >= job.ticket)
+  claim identical(@slots(), (old self).slots() + [Slot { job, value: old value }])
+
+  @places.push_back(Place { job, value })
+  @count += 1
+  @total_size += job.size
+}
+
+pub fn Line.pop_first(edit self) -> Slot<T>? {
+  claim if result is some(slot) {
+    identical([slot] + @slots(), (old self).slots())
+  } else {
+    @slots().size == 0 and (old self).slots().size == 0
+  }
+
+  if @places.is_empty() { return none }
+  @remove_at(0)
+}
+
+// Removes and returns the job that has a ticket, if it's here.
+pub fn Line.remove(edit self, ticket: Int) -> Slot<T>? {
+  spec before = (old self).slots()
+  claim if before.find_where(slot => slot.job.ticket == ticket) is some(at) {
+    identical(result, some(before[at])) and identical(@slots(), before.without(at))
+  } else {
+    result is none and identical(@slots(), before)
+  }
+
+  @remove_at(try find(@places, ticket))
+}
+
+fn Line.remove_at(edit self, at: Size) -> Slot<T>? {
+  require at < @places.size
+
+  edit place = @places[at]
+  slot = Slot { job: place.job, value: try place.value.take() }
+  @count -= 1
+  @total_size -= slot.job.size
+  tidy(edit @places, @count)
+  slot
+}
+
+fn find<T: Owned>(places: Deque<Place<T>>, ticket: Int) -> Size? {
+  var low = 0, high = places.size
+  while low < high {
+    middle = (low + high) / 2
+    found = places[middle].job.ticket
+    if found == ticket { return middle }
+    if found < ticket { low = middle + 1 } else { high = middle }
+  }
+
+  none
+}
+
+// Drops the empty places at each end, and the rest of them if they outnumber the full ones.
+fn tidy<T: Owned>(edit places: Deque<Place<T>>, full: Size) {
+  while places.first() is some(first) and first.value is none { _ = places.pop_front() }
+  while places.last() is some(last) and last.value is none { _ = places.pop_back() }
+  if places.size > 2 * full { places.retain(place => place.value is not none) }
+}
