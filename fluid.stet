@@ -18,6 +18,7 @@ part proofs/choice
 
 import ./fraction { Fraction }
 import ./line { Line }
+import ./overdue { Late, Overdue, jobs_of, size_of }
 import ./schedule { Current, Job, Schedule, precedes }
 import ./virtual_time { Scale, VirtualTime }
 
@@ -32,9 +33,6 @@ const max_exact_bits = 256
 type BusyFlow { finish: Frozen<VirtualTime>, unstarted: Line<()> }
   claim @finish.weight <= Int.max_value()
 
-// A job that the fluid has finished, but that the sender hasn't had yet.
-type Overdue<Flow: Key + Copy + Owned> { flow: Flow, job: Job }
-
 pub type Fluid<Flow: Key + Copy + Owned> {
   pub readonly precision: Precision,
 
@@ -46,8 +44,7 @@ pub type Fluid<Flow: Key + Copy + Owned> {
   unreleased: Schedule<Flow> = Schedule(),
   released: Schedule<Flow> = Schedule(),
 
-  // These are in the order that they finished.
-  overdue: Deque<Overdue<Flow>> = Deque(),
+  overdue: Overdue<Flow> = Overdue(),
   pub readonly next_ticket: Int = 0,
 
   // A scale that's fine enough for every time so far.
@@ -183,7 +180,9 @@ internal fn Fluid.set_weight(edit self, flow: Flow, weight: Weight) {
   now = @now else never
 
   // Two flows' fractions can cancel in `now`, so it may be short while this flow's finish is long.
-  at = change_time(now, max(now.denominator_bits(), state.finish.denominator_bits()), @precision)
+  bits = max(now.denominator_bits(), state.finish.denominator_bits())
+  at = change_time(now, bits, @precision)
+  if is_too_long(bits, @precision) { @overdue.end_instant() }
   @now = now.reweighted(change, at)
   finish = Frozen.of(state.finish.reweighted(change, at))
   state.finish = finish
@@ -250,8 +249,11 @@ fn change_time(now: VirtualTime, bits: Int, precision: Precision) -> VirtualTime
     }
   }
 
-  is_too_long = precision == :bounded and bits > max_exact_bits
-  if is_too_long { now.rounded_down() } else { now }
+  if is_too_long(bits, precision) { now.rounded_down() } else { now }
+}
+
+fn is_too_long(bits: Int, precision: Precision) -> Bool {
+  precision == :bounded and bits > max_exact_bits
 }
 
 // Counts the next job as the sender's, and returns its size.
@@ -262,7 +264,7 @@ fn Fluid.hand_over(edit self) -> Size {
   claim (old self).next() is some(flow) and result == (old self).waiting(flow)[0].size
   claim @continues(old self) and @waiting_total() == (old self).waiting_total() - result
 
-  if @overdue.pop_front() is some(late) {
+  if @overdue.pop_first() is some(late) {
     proof sending_keeps_jobs(old self, self, late.flow, late.job.size)
     proof sending_keeps_balance(old self, self, late.flow, late.job.size)
     proof sending_stays_fair(old self, self, late.flow, late.job.size)
@@ -292,6 +294,7 @@ fn Fluid.serve(edit self, amount: Size) {
   if amount == 0 { return }
   now = @now else never
   @now = now.after(amount)
+  @overdue.end_instant()
   @grain = proof_only(@grain_for_now())
   proof serving_keeps_balance(old self, self, amount)
   proof serving_stays_fair(old self, self, amount)
@@ -376,14 +379,16 @@ fn Fluid.pop_finished(edit self) -> Current<Flow>? {
   edit schedule = if is_released { @released } else { @unreleased }
   first = try schedule.first()
   prove (old self).is_first(first)
-  if first.finish.compare(now) > 0 {
+  order = first.finish.compare(now)
+  if order > 0 {
     proof nothing_is_due(old self, first)
     return none
   }
 
   done = try schedule.remove_first()
   if not is_released {
-    @overdue.push_back(Overdue { flow: done.flow, job: done.job })
+    @overdue.add(done.flow, done.job)
+    if order < 0 { @overdue.end_instant() }
   }
 
   done

@@ -26,7 +26,7 @@ spec fn Fluid.lead_sum(self, at: Instant) -> Int {
   @flows().sum(flow => @job_lead(flow, at))
 }
 
-spec fn Fluid.overdue_size(self) -> Int { @overdue.items().sum(late => late.job.size) }
+spec fn Fluid.overdue_size(self) -> Int { size_of(@overdue.items()) }
 
 // What the sender is ahead by on the current jobs, it's behind by on the overdue ones. `unserved`
 // is work that it has just been given, and that the fluid is about to do.
@@ -203,7 +203,7 @@ proof fn jobs_are_unfinished<Flow: Key + Copy + Owned>(fluid: Fluid<Flow>, scale
 }
 
 proof fn idle_is_balanced<Flow: Key + Copy + Owned>(fluid: Fluid<Flow>) {
-  require fluid.now is none, fluid.busy.is_empty(), fluid.overdue.size == 0
+  require fluid.now is none, fluid.busy.is_empty(), fluid.overdue.items().size == 0
   claim fluid.is_balanced(0) and fluid.is_caught_up()
 }
 

@@ -16,14 +16,14 @@ pub proof fn next_is_started<Flow: Key + Copy + Owned>(
   require fluid.has_fixed_weights or fluid.precision == :exact
 
   claim fluid.waiting(flow).size > 0 and fluid.lead_on(flow, scale) <= slack and slack >= 0
-  claim if fluid.overdue.size > 0 { fluid.left_of_first(flow, scale) <= slack }
+  claim if fluid.overdue.items().size > 0 { fluid.left_of_first(flow, scale) <= slack }
 
   spec (present, horizon) = (fluid.present(scale), fluid.horizon_at(scale))
   head_finishes_first(fluid)
   lead_has_two_parts(fluid, flow, scale)
   slack_reaches_horizon(fluid, scale)
   prove fluid.has_fair_jobs(flow) and fluid.has_started(flow, horizon)
-  prove fluid.overdue.size == 0 or fluid.is_overdue(flow)
+  prove fluid.overdue.items().size == 0 or fluid.is_overdue(flow)
   prove fluid.job_lead(flow, horizon) <= 0
   prove fluid.job_lead(flow, present) <= slack
   prove fluid.late_size(flow) * scale.unit() >= 0
@@ -56,7 +56,7 @@ pub proof fn next_finishes_first<Flow: Key + Copy + Owned>(
         <= fluid.left_of_first(other, scale) * fluid.busy_weight(flow))
 
   next_is_started(fluid, flow, scale)
-  if fluid.overdue.size > 0 { return }
+  if fluid.overdue.items().size > 0 { return }
   head_finishes_first(fluid)
   is_ready(fluid, 0)
   left_of_current_job(fluid, flow, scale)
@@ -73,7 +73,10 @@ proof fn left_of_current_job<Flow: Key + Copy + Owned>(
   flow: Flow,
   scale: Scale,
 ) {
-  require fluid.is_valid(), fluid.fits(scale), fluid.overdue.size == 0, fluid.waiting(flow).size > 0
+  require fluid.is_valid(),
+    fluid.fits(scale),
+    fluid.overdue.items().size == 0,
+    fluid.waiting(flow).size > 0
   require fluid.lead_on(flow, scale) <= 0 or fluid.share(flow)?.unsent is not none
   claim fluid.share(flow) is some(share)
     and share.unsent is not none

@@ -34,9 +34,7 @@ spec fn Fluid.lasting_sum(self, at: Instant) -> Int {
   @flows().sum(flow => @lasting_lead(flow, at))
 }
 
-spec fn Fluid.is_overdue(self, flow: Flow) -> Bool {
-  any late in @overdue.items() { late.flow == flow }
-}
+spec fn Fluid.is_overdue(self, flow: Flow) -> Bool { jobs_of(@overdue.items(), flow).size > 0 }
 
 spec fn Fluid.is_fair(self) -> Bool {
   opaque
@@ -242,7 +240,7 @@ proof fn sending_stays_fair<Flow: Key + Copy + Owned>(
   } by {
     prove before.is_fair_at(at)
     lasting_moves(before, after, flow, at)
-    if before.overdue.size == 0 and before.share(flow) is some(was) {
+    if before.overdue.items().size == 0 and before.share(flow) is some(was) {
       prove before.has_fair_jobs(flow)
       prove size * at.scale.unit() <= after.largest * at.scale.unit()
       if was.finish.on(at.scale) > at.time { nothing_lasting_is_ahead(before, flow, at) }
@@ -256,7 +254,7 @@ proof fn nothing_lasting_is_ahead<Flow: Key + Copy + Owned>(
   next: Flow,
   at: Instant,
 ) {
-  require fluid.is_valid(), fluid.is_ahead(at), fluid.overdue.size == 0
+  require fluid.is_valid(), fluid.is_ahead(at), fluid.overdue.items().size == 0
   require fluid.share(next) is some(share)
     and fluid.is_soonest(share.finish)
     and share.finish.on(at.scale) > at.time
@@ -347,7 +345,7 @@ proof fn lead_has_two_parts<Flow: Key + Copy + Owned>(
 spec fn Fluid.late_size(self, flow: Flow) -> Int {
   claim 0 <= result <= @overdue_size() and (result == 0 or @is_overdue(flow))
 
-  @overdue.items().filter(late => late.flow == flow).sum(late => late.job.size)
+  jobs_of(@overdue.items(), flow).sum(job => job.size)
 }
 
 spec fn Fluid.horizon_at(self, scale: Scale) -> Instant { Instant { scale, time: @horizon(scale) } }

@@ -67,10 +67,10 @@ spec fn Fluid.jobs_left(self) -> Int {
 
   claim result >= 0
 
-  @flows().sum(flow => @jobs_of(flow))
+  @flows().sum(flow => @job_count(flow))
 }
 
-spec fn Fluid.jobs_of(self, flow: Flow) -> Int {
+spec fn Fluid.job_count(self, flow: Flow) -> Int {
   if @share(flow) is some(share) { 1 + share.unstarted.size } else { 0 }
 }
 
@@ -86,7 +86,7 @@ proof fn finishing_leaves_fewer<Flow: Key + Copy + Owned>(
     after.flows(),
     before.flows(),
     flow,
-    each => after.jobs_of(each),
-    each => before.jobs_of(each),
+    each => after.job_count(each),
+    each => before.job_count(each),
   )
 }

@@ -77,7 +77,7 @@ spec fn Fluid.has_appended(self, before: Fluid<Flow>, flow: Flow, job: Job) -> B
     and @keeps_time(before)
     and @keeps_others(before, flow)
     and @keeps_record(before, job.size)
-    and identical(@overdue, before.overdue)
+    and @keeps_overdue(before)
 }
 
 // An idle flow has started a job, from the time `start`.
@@ -96,7 +96,7 @@ spec fn Fluid.has_woken(
     and @keeps_others(before, flow)
     and @largest == max(before.largest, job.size)
     and @has_fixed_weights == (before.has_fixed_weights or before.is_idle())
-    and identical(@overdue, before.overdue)
+    and @keeps_overdue(before)
     and @has_joined(before, start)
     and every scale: Scale {
       if @fits(scale) {
@@ -126,7 +126,7 @@ spec fn Fluid.has_reweighted(self, before: Fluid<Flow>, flow: Flow, at: VirtualT
     and @keeps_others(before, flow)
     and @largest == before.largest
     and not @has_fixed_weights
-    and identical(@overdue, before.overdue)
+    and @keeps_overdue(before)
     and @total_weight() == before.total_weight() + change
     and every scale: Scale {
       if @fits(scale) {
@@ -149,7 +149,7 @@ spec fn Fluid.has_handed_over(self, before: Fluid<Flow>, flow: Flow, size: Size)
         and identical(@overdue.items(), before.overdue.items()[1..])
         and identical(@share(flow), before.share(flow))
     } else {
-      @overdue.size == 0
+      @overdue.items().size == 0
         and before.share(flow) is some(was)
         and was.unsent is some(job)
         and job.size == size
@@ -164,7 +164,7 @@ spec fn Fluid.has_served(self, before: Fluid<Flow>, amount: Size) -> Bool {
     and @flows() == before.flows()
     and @precision == before.precision
     and @keeps_record(before, 0)
-    and identical(@overdue, before.overdue)
+    and @keeps_overdue(before)
     and @total_weight() == before.total_weight()
     and every scale: Scale {
       if @fits(scale) {
@@ -180,11 +180,10 @@ spec fn Fluid.has_served(self, before: Fluid<Flow>, amount: Size) -> Bool {
 spec fn Fluid.has_finished(self, before: Fluid<Flow>, flow: Flow) -> Bool {
   was = before.share(flow) else return false
   now = before.now else return false
-  late = if was.unsent is some(job) { [Overdue { flow, job }] } else { [] }
   not now.is_before(was.finish)
     and @keeps_others(before, flow)
     and @keeps_record(before, 0)
-    and identical(@overdue.items(), before.overdue.items() + late)
+    and @has_made_overdue(before, flow, was.unsent)
     and (every scale: Scale {
       if @fits(scale) { @step_fits(before, flow, scale) }
     })
@@ -219,7 +218,6 @@ spec fn Fluid.has_left(self, before: Fluid<Flow>, was: Share) -> Bool {
 
 // The first half of that step.
 spec fn Fluid.has_popped(self, before: Fluid<Flow>, done: Current<Flow>) -> Bool {
-  late = Overdue { flow: done.flow, job: done.job }
   identical(self, Fluid {
     ..before,
     unreleased: @unreleased,
@@ -229,10 +227,16 @@ spec fn Fluid.has_popped(self, before: Fluid<Flow>, done: Current<Flow>) -> Bool
     and @unreleased.is_without(before.unreleased, done.flow)
     and @released.is_without(before.released, done.flow)
     and identical(before.unreleased.get(done.flow) else before.released.get(done.flow), some(done))
-    and identical(
-      @overdue.items(),
-      before.overdue.items() + if before.unreleased.get(done.flow) is none { [] } else { [late] },
-    )
+    and @has_made_overdue(before, done.flow, before.unreleased.get(done.flow)?.job)
+}
+
+spec fn Fluid.has_made_overdue(self, before: Fluid<Flow>, flow: Flow, unsent: Job?) -> Bool {
+  job = unsent else return @keeps_overdue(before)
+  @overdue.has_gained(before.overdue, Late { flow, job })
+}
+
+spec fn Fluid.keeps_overdue(self, before: Fluid<Flow>) -> Bool {
+  identical(@overdue.items(), before.overdue.items())
 }
 
 proof fn changes_one_flow<Flow: Key + Copy + Owned>(

@@ -36,7 +36,7 @@ pub spec fn Fluid.is_idle(self) -> Bool { @now is none }
 // Returns a flow's jobs that the sender hasn't had, oldest first.
 pub spec fn Fluid.waiting(self, flow: Flow) -> [Job] {
   opaque
-  late = @overdue.items().filter(each => each.flow == flow).map(each => each.job)
+  late = jobs_of(@overdue.items(), flow)
   share = @share(flow) else return late
   late + (if share.unsent is some(job) { [job] } else { [] }) + share.unstarted
 }

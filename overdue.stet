@@ -1,0 +1,93 @@
+// Jobs that the fluid has finished but the sender hasn't had, in the order that they finished. Of
+// those that finished at the same instant, the oldest is first.
+//
+// That's usually the order in which they come here. But a job of size 0 finishes as soon as the one
+// before it is withdrawn, and it may be older than others that finished at that instant.
+
+import sorted { Entry, SortedMap }
+import ./schedule { Job }
+
+pub data Late<Flow: Key + Copy + Owned> { flow: Flow, job: Job }
+
+pub type Overdue<Flow: Key + Copy + Owned> {
+  // The key is the instant at which a job finished, and its ticket. Instants count up.
+  jobs: SortedMap<(Int, Int), Late<Flow>>,
+  instant: Int,
+
+  // The instant of each job of size 0, by its ticket.
+  weightless: Map<Int, Int>,
+}
+  claim @jobs.is_valid()
+  claim every entry in @jobs.entries() {
+    entry.key.0 <= @instant and entry.key.1 == entry.value.job.ticket
+  }
+
+// Returns the jobs in order. The claims below are written in terms of this.
+pub spec fn Overdue.items(self) -> [Late<Flow>] {
+  opaque
+  @jobs.entries().map(entry => entry.value)
+}
+
+pub spec fn jobs_of<Flow: Key + Copy + Owned>(items: [Late<Flow>], flow: Flow) -> List<Job> {
+  items.filter(late => late.flow == flow).map(late => late.job)
+}
+
+pub spec fn size_of<Flow: Key + Copy + Owned>(items: [Late<Flow>]) -> Int {
+  items.sum(late => late.job.size)
+}
+
+// Whether one job has been added, behind the others of its flow.
+pub spec fn Overdue.has_gained(self, before: Overdue<Flow>, late: Late<Flow>) -> Bool {
+  size_of(@items()) == size_of(before.items()) + late.job.size
+    and @items().first() is some(first)
+    and (first == late or first == before.items().first())
+    and every flow: Flow {
+      jobs_of(@items(), flow)
+        == jobs_of(before.items(), flow) + if flow == late.flow { [late.job] } else { [] }
+    }
+}
+
+pub fn Overdue.new() -> Overdue<Flow> {
+  claim result.items().size == 0
+
+  Overdue { jobs: SortedMap.new(), instant: 0, weightless: Map() }
+}
+
+pub fn Overdue.first(self) -> read Late<Flow>? {
+  claim identical(result, @items().first())
+
+  (try @jobs.first()).value
+}
+
+// Says that the jobs still to come will finish later than those that are here.
+pub fn Overdue.end_instant(edit self) {
+  claim identical(@items(), (old self).items())
+
+  @instant += 1
+}
+
+internal fn Overdue.add(edit self, flow: Flow, job: Job) {
+  proved require every late in @items() {
+    if late.flow == flow { late.job.ticket < job.ticket } else { late.job.ticket != job.ticket }
+  }
+
+  claim @has_gained(old self, Late { flow, job })
+
+  _ = @jobs.put((@instant, job.ticket), Late { flow, job })
+  if job.size == 0 { @weightless[job.ticket] = @instant }
+}
+
+pub fn Overdue.pop_first(edit self) -> Late<Flow>? {
+  claim identical(result, (old self).items().first())
+  claim identical(@items(), (old self).items()[if result is none { 0 } else { 1 }..])
+
+  Entry { value: late, .. } = try @jobs.pop_first()
+  if late.job.size == 0 { _ = @weightless.swap_remove(late.job.ticket) }
+  late
+}
+
+// Removes a job if it's here and its size is 0, and returns whether it did.
+pub fn Overdue.remove_weightless(edit self, ticket: Int) -> Bool {
+  instant = @weightless.swap_remove(ticket) else return false
+  @jobs.remove((instant, ticket)) is not none
+}
