@@ -45,6 +45,12 @@ pub const default_weight: Weight = 1
 // An item that has left the queue.
 pub data Released<Flow: Owned, Item: Owned> { flow: Flow, item: Item, size: Size }
 
+// Names one item of the queue that gave it, and never a later one. Another queue can't tell it from
+// one of its own, so it may match an item that's waiting in the same flow there.
+pub type Receipt<Flow: Key + Copy + Owned> { flow: Flow, ticket: Int }
+
+pub Receipt is Equal
+
 // An item that's still in the queue.
 pub data Waiting<Flow: Owned, Item: Owned> { flow: read Flow, item: read Item, size: Size }
 
@@ -120,6 +126,7 @@ pub fn FairQueue.set_weight(edit self, flow: Flow, weight: Weight) {
 
   if weight == default_weight { _ = @weights.swap_remove(flow) } else { @weights[flow] = weight }
   @ideal.set_weight(flow, weight)
+  @ideal.pass_gaps()
 }
 
 // Adds an item to the end of a flow. Its size is what it costs to send, in any unit.
@@ -142,6 +149,34 @@ pub fn FairQueue.enqueue(edit self, flow: Flow, take item: Item, size: Size) {
   @ideal.add(flow, @weight(flow), size)
   @lines.get_or_insert_by(flow, () => Line()).push(job, item)
   @count += 1
+}
+
+// Does what `enqueue` does, and returns a receipt that `withdraw` accepts.
+pub fn FairQueue.enqueue_with_receipt(
+  edit self,
+  flow: Flow,
+  take item: Item,
+  size: Size,
+) -> Receipt<Flow> {
+  ticket = @ideal.next_ticket
+  @enqueue(flow, item, size)
+  Receipt { flow, ticket }
+}
+
+// Removes and returns the item that a receipt names, or returns none if it has already left.
+//
+// That's free if the ideal has done no work on the item. Otherwise its flow pays in full, as if it
+// had been sent, and it leaves a gap that the ideal goes on serving.
+pub fn FairQueue.withdraw(edit self, receipt: Receipt<Flow>) -> Released<Flow, Item>? {
+  flow = receipt.flow
+  edit line = @lines.get(flow) else return none
+  Slot { job, value } = try line.remove(receipt.ticket)
+  if line.count == 0 { _ = @lines.swap_remove(flow) }
+  @count -= 1
+
+  @ideal.withdraw(flow, job)
+  @ideal.pass_gaps()
+  Released { flow, item: value, size: job.size }
 }
 
 // Removes and returns the next item to send, or none if no item is waiting. Call it when the sender
@@ -190,6 +225,7 @@ pub fn FairQueue.dequeue(edit self) -> Released<Flow, Item>? {
   flow = copy (@ideal.next_flow() else never)
   proof chooses_fairly(self, flow)
   @ideal.release()
+  @ideal.pass_gaps()
 
   edit line = @lines.get(flow) else never
   Slot { job, value } = line.pop_first() else never

@@ -7,6 +7,7 @@
 // The terms in the claims are defined in spec/fluid.stet. proofs/steps.stet says what each step of
 // the code does, and each of the other proofs shows that those steps keep one rule.
 
+part withdrawal
 part spec/fluid
 part proofs/steps
 part proofs/jobs
@@ -30,7 +31,8 @@ pub type Precision = exact | bounded
 
 const max_exact_bits = 256
 
-type BusyFlow { finish: Frozen<VirtualTime>, unstarted: Line<()> }
+// `job` is the flow's current job, and `finish` is when the fluid will finish that.
+type BusyFlow { job: Job, finish: Frozen<VirtualTime>, unstarted: Line<()> }
   claim @finish.weight <= Int.max_value()
 
 pub type Fluid<Flow: Key + Copy + Owned> {
@@ -46,6 +48,9 @@ pub type Fluid<Flow: Key + Copy + Owned> {
 
   overdue: Overdue<Flow> = Overdue(),
   pub readonly next_ticket: Int = 0,
+
+  // The waiting jobs whose items have been withdrawn.
+  gaps: Set<Job> = Set(),
 
   // A scale that's fine enough for every time so far.
   grain: ProofOnly<Scale> = proof_only(Scale { steps_in_tick: 1 }),
@@ -108,7 +113,7 @@ internal fn Fluid.add(edit self, flow: Flow, weight: Weight, size: Size) {
   start = @join(weight)
   @has_fixed_weights = proof_only(@has_fixed_weights or (old self).is_idle())
   finish = Frozen.of(start.after(size))
-  @busy[flow] = BusyFlow { finish, unstarted: Line() }
+  @busy[flow] = BusyFlow { job, finish, unstarted: Line() }
   @unreleased.add(Current { flow, job, finish })
   @grain = proof_only(@grain_for(flow))
   proof changes_one_flow(old self, self, flow)
@@ -136,6 +141,9 @@ internal fn Fluid.next_flow(self) -> read Flow? {
   if @overdue.first() is some(late) { return late.flow }
   (try @unreleased.first()).flow
 }
+
+// Returns the job that `next_flow` chose.
+fn Fluid.next_job(self) -> Job? { @overdue.first()?.job else @unreleased.first()?.job }
 
 // Gives the sender the job that `next_flow` chose, and does as much work as that job takes.
 internal fn Fluid.release(edit self) {
@@ -334,6 +342,7 @@ fn Fluid.finish_first_job(edit self) -> Bool {
   edit state = @busy.get(done.flow) else never
   if state.unstarted.pop_first()?.job is some(job) {
     finish = Frozen.of(done.finish.after(job.size))
+    state.job = job
     state.finish = finish
     @unreleased.add(Current { flow: done.flow, job, finish })
   } else {

@@ -118,6 +118,20 @@ pub fn VirtualTime.after(self, amount: Size) -> VirtualTime {
   VirtualTime(@work.add_int(amount), @weight)
 }
 
+// Returns the time at which this weight had been given `amount` less work.
+pub fn VirtualTime.before(self, amount: Size) -> VirtualTime {
+  claim result.weight == @weight
+  claim every scale: Scale {
+    if @fits(scale) and result.fits(scale) {
+      result.work_on(scale) == @work_on(scale) - amount * scale.unit()
+    }
+  } by {
+    adding_work(result, amount, self, scale)
+  }
+
+  VirtualTime(@work.add_int(-amount), @weight)
+}
+
 // Returns the same time, as it's seen by another weight.
 pub fn VirtualTime.at_weight(self, weight: i128) -> VirtualTime {
   require weight > 0

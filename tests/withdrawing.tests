@@ -1,0 +1,91 @@
+// Examples of withdrawing. An item's letter is its flow, and each example holds for both
+// precisions.
+
+import fairqueue { FairQueue, Precision, Receipt, Released }
+
+type Example { queue: FairQueue<Text, Text>, receipts: Map<Text, Receipt<Text>> = Map() }
+
+// Starts from a new queue, with items such as "a1:100 b1:50".
+fn Example.new(items: Str) -> Example {
+  var example = Example { queue: FairQueue.new(each(Precision.all)) }
+  example.enqueue(items)
+  example
+}
+
+fn Example.enqueue(edit self, items: Str) {
+  for word in items.words() {
+    (item, digits) = word.cut(':')
+    size = Size.of(digits?.to_int() else -1) else panic("an item needs a size")
+    @receipts[item] = @queue.enqueue_with_receipt(item.first_bytes(1), item, size)
+  }
+}
+
+fn Example.withdraw(edit self, item: Str) -> Released<Text, Text>? {
+  @queue.withdraw(@receipts.get(item) else panic("it was never enqueued"))
+}
+
+fn Example.dequeue(edit self) -> Text { @queue.dequeue()?.item else "none" }
+
+fn Example.drain(edit self) -> Text {
+  var items = List<Text>()
+  while @queue.dequeue() is some(next) { items.push(next.item) }
+  items.join(" ")
+}
+
+fn Example.leads(self, flows: Str) -> Text {
+  flows.char_list().map(flow => "{@queue.lead("{flow}")}").join(" ")
+}
+
+test "an item that the ideal has only just started is free, and its receipt works once" {
+  var example = Example.new("a1:100 a2:10 b1:50")
+  expect example.withdraw("a1") == Released<Text, Text> { flow: "a", item: "a1", size: 100 }
+  expect example.leads("ab") == "0 0"
+  expect example.queue.count == 2 and example.queue.waiting_size("a") == 10
+  expect example.withdraw("a1") is none
+  expect example.drain() == "a2 b1"
+}
+
+test "a gap that's next is passed at once" {
+  var example = Example.new("a1:100 a2:10 b1:20 b2:20 b3:20")
+  expect example.dequeue() == "b1" and example.leads("a") == "-10"
+  expect example.withdraw("a1")?.item == "a1"
+  expect example.leads("ab") == "40 -40" and example.queue.peek()?.item == "b2"
+  expect example.drain() == "b2 b3 a2"
+}
+
+test "a receipt doesn't match a later item, even once the queue has emptied" {
+  var example = Example.new("a1:100 b1:100")
+  expect example.dequeue() == "a1" and example.withdraw("b1")?.item == "b1"
+  expect example.queue.is_empty() and example.leads("ab") == "0 0"
+  example.enqueue("b2:5")
+  expect example.withdraw("a1") is none and example.withdraw("b1") is none
+  expect example.dequeue() == "b2"
+}
+
+test "an item that the ideal has finished leaves a gap in its place" {
+  var example = Example.new("a1:100 b1:10 b2:10 b3:10 b4:10")
+  expect example.dequeue() == "b1" and example.dequeue() == "a1" and example.leads("ab") == "30 -30"
+  expect example.withdraw("b3")?.item == "b3" and example.leads("ab") == "30 -20"
+  expect example.dequeue() == "b2" and example.leads("ab") == "10 -10"
+  expect example.dequeue() == "b4" and example.leads("ab") == "0 0"
+}
+
+test "an item that the ideal starts just as a send ends is free" {
+  var example = Example.new("a1:10 a2:50 b1:10 b2:10")
+  expect example.dequeue() == "a1" and example.dequeue() == "b1"
+  expect example.withdraw("a2")?.item == "a2" and example.leads("ab") == "0 0"
+}
+
+test "an item of size 0 is free, and one that moves up keeps its age" {
+  var example = Example.new("a1:5 a2:0 b1:0 c1:0 d1:0")
+  expect example.withdraw("c1")?.item == "c1" and example.withdraw("a1")?.item == "a1"
+  expect example.leads("abc") == "0 0 0"
+  expect example.drain() == "a2 b1 d1"
+}
+
+test "another queue's receipt is taken for one of this queue's own" {
+  var ours = Example.new("a1:1 b1:1")
+  theirs = Example.new("a9:1 a8:1")
+  expect ours.queue.withdraw(theirs.receipts["a8"]) is none
+  expect ours.queue.withdraw(theirs.receipts["a9"])?.item == "a1"
+}
