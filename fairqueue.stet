@@ -179,6 +179,36 @@ pub fn FairQueue.withdraw(edit self, receipt: Receipt<Flow>) -> Released<Flow, I
   Released { flow, item: value, size: job.size }
 }
 
+// Withdraws the item that has waited longest in a flow, or returns none if none is waiting.
+pub fn FairQueue.withdraw_oldest(edit self, flow: Flow) -> Released<Flow, Item>? {
+  job = try @lines.get(flow)?.first_job()
+  @withdraw(Receipt { flow, ticket: job.ticket })
+}
+
+// Withdraws the item that was enqueued last of those waiting in a flow, or returns none.
+pub fn FairQueue.withdraw_newest(edit self, flow: Flow) -> Released<Flow, Item>? {
+  job = try @lines.get(flow)?.last_job()
+  @withdraw(Receipt { flow, ticket: job.ticket })
+}
+
+// Withdraws all of a flow's waiting items at one instant, and returns them oldest first. The flow
+// keeps its weight.
+pub fn FairQueue.withdraw_all(edit self, flow: Flow) -> List<Released<Flow, Item>> {
+  var line = @lines.swap_remove(flow) else return []
+  @count -= line.count
+
+  // Starting from the newest spares the ideal from starting each item just before it leaves.
+  var items = List<Released<Flow, Item>>()
+  while take line.pop_last() is some(slot) {
+    @ideal.withdraw(flow, slot.job)
+    items.push(Released { flow, size: slot.job.size, item: slot.value })
+  }
+
+  @ideal.pass_gaps()
+  items.reverse()
+  items
+}
+
 // Removes and returns the next item to send, or none if no item is waiting. Call it when the sender
 // is ready, since the item counts as sent from then on.
 pub fn FairQueue.dequeue(edit self) -> Released<Flow, Item>? {
@@ -260,6 +290,9 @@ pub fn FairQueue.is_empty(self) -> Bool {
 
   @lines.is_empty()
 }
+
+// Returns each flow that has items waiting, once, in no particular order.
+pub fn FairQueue.waiting_flows(self) -> List<Flow> { @lines.keys() }
 
 // Returns the number of items that are waiting in a flow.
 pub fn FairQueue.waiting_count(self, flow: Flow) -> Size {

@@ -86,6 +86,11 @@ test "an item needn't be copyable" {
   var queue = FairQueue<Int, Voucher>.new(:exact)
   queue.enqueue(1, Voucher { number: 7 }, 1)
   expect queue.dequeue() is some(next) and next.item.number == 7
+
+  receipt = queue.enqueue_with_receipt(1, Voucher { number: 8 }, 1)
+  queue.enqueue(1, Voucher { number: 9 }, 1)
+  expect queue.withdraw(receipt)?.item.number == 8
+  expect queue.withdraw_all(1).first()?.item.number == 9
 }
 
 test "a new weight applies to the items that are already waiting" {

@@ -75,6 +75,17 @@ pub fn Line.pop_first(edit self) -> Slot<T>? {
   @remove_at(0)
 }
 
+pub fn Line.pop_last(edit self) -> Slot<T>? {
+  claim if result is some(slot) {
+    identical(@slots() + [slot], (old self).slots())
+  } else {
+    @slots().size == 0 and (old self).slots().size == 0
+  }
+
+  if @places.is_empty() { return none }
+  @remove_at(@places.size - 1)
+}
+
 // Removes and returns the job that has a ticket, if it's here.
 pub fn Line.remove(edit self, ticket: Int) -> Slot<T>? {
   spec before = (old self).slots()

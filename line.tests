@@ -1,5 +1,5 @@
 type Ticket = Int where 0 <= it < 20
-type Step = push(u8) | pop_first | remove(Ticket)
+type Step = push(u8) | pop_first | pop_last | remove(Ticket)
 
 test "a line agrees with a list, and keeps few empty places" (sizes: List<u8>, steps: List<Step>) {
   var line = Line<Text>.new(), model = List<Slot<Text>>()
@@ -13,6 +13,7 @@ test "a line agrees with a list, and keeps few empty places" (sizes: List<u8>, s
         expect line.pop_first() == model.first()
         if not model.is_empty() { _ = model.remove(0) }
       }
+      :pop_last => expect line.pop_last() == model.pop()
       :remove(wanted) => {
         expect line.remove(wanted) == model.first_where(slot => slot.job.ticket == wanted)
         model.retain(slot => slot.job.ticket != wanted)

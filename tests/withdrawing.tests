@@ -36,6 +36,12 @@ fn Example.leads(self, flows: Str) -> Text {
   flows.char_list().map(flow => "{@queue.lead("{flow}")}").join(" ")
 }
 
+fn Example.withdraw_all(edit self, flow: Text) -> Text {
+  @queue.withdraw_all(flow).map(left => left.item).join(" ")
+}
+
+fn Example.flows(self) -> Text { @queue.waiting_flows().sorted().join(" ") }
+
 test "an item that the ideal has only just started is free, and its receipt works once" {
   var example = Example.new("a1:100 a2:10 b1:50")
   expect example.withdraw("a1") == Released<Text, Text> { flow: "a", item: "a1", size: 100 }
@@ -56,7 +62,7 @@ test "a gap that's next is passed at once" {
 test "a receipt doesn't match a later item, even once the queue has emptied" {
   var example = Example.new("a1:100 b1:100")
   expect example.dequeue() == "a1" and example.withdraw("b1")?.item == "b1"
-  expect example.queue.is_empty() and example.leads("ab") == "0 0"
+  expect example.queue.is_empty() and example.flows() == "" and example.leads("ab") == "0 0"
   example.enqueue("b2:5")
   expect example.withdraw("a1") is none and example.withdraw("b1") is none
   expect example.dequeue() == "b2"
@@ -88,4 +94,53 @@ test "another queue's receipt is taken for one of this queue's own" {
   theirs = Example.new("a9:1 a8:1")
   expect ours.queue.withdraw(theirs.receipts["a8"]) is none
   expect ours.queue.withdraw(theirs.receipts["a9"])?.item == "a1"
+}
+
+test "a flow's oldest or newest item can be withdrawn, if it has one" {
+  var example = Example.new("a1:10 a2:20 a3:30 a4:40 b1:25")
+  expect example.queue.withdraw_newest("a")?.item == "a4"
+  expect example.queue.withdraw_oldest("a")?.item == "a1"
+  expect example.queue.withdraw_oldest("c") is none and example.queue.withdraw_newest("c") is none
+  expect example.withdraw_all("c") == "" and example.flows() == "a b"
+  expect example.drain() == "a2 b1 a3"
+}
+
+// Flow a has left, and a1 has left a gap that isn't yet the next to go.
+fn with_a_gap() -> Example {
+  var example = Example.new("a1:90 a2:10 b1:30 b2:30 c1:30 c2:30")
+  expect example.dequeue() == "b1" and example.withdraw_all("a") == "a1 a2"
+  example
+}
+
+test "a flow that withdraws everything only pays for what the ideal has worked on" {
+  var example = with_a_gap()
+  expect example.leads("abc") == "80 20 -10"
+  expect example.queue.count == 3 and example.flows() == "b c"
+  expect example.dequeue() == "c1" and example.leads("abc") == "40 -20 -20"
+  expect example.drain() == "b2 c2" and example.leads("abc") == "0 0 0"
+}
+
+test "a new weight can make a gap the next to go" {
+  var example = with_a_gap()
+  example.queue.set_weight("a", 10)
+  expect example.leads("abc") == "5 25/2 -35/2"
+  expect example.drain() == "c1 b2 c2"
+}
+
+test "a gap can't be withdrawn, and a new item waits behind it" {
+  var example = with_a_gap()
+  expect example.queue.withdraw_oldest("a") is none
+  example.enqueue("a3:1")
+  expect example.leads("a") == "80"
+  expect example.drain() == "c1 b2 c2 a3"
+}
+
+// Passing b1's gap makes a1's next, and passing that would have the ideal start on b2.
+test "no gap is passed until all of a flow's items have left, and its weight stays" {
+  var example = Example.new("")
+  example.queue.set_weight("b", 2)
+  example.enqueue("a1:60 b1:30 b2:30 c1:1 d1:90")
+  expect example.dequeue() == "c1" and example.withdraw("a1")?.item == "a1"
+  expect example.withdraw_all("b") == "b1 b2" and example.queue.weight("b") == 2
+  expect example.leads("abd") == "30 0 -30"
 }
