@@ -1,6 +1,6 @@
 // The queue has to release the same items as the model, and report exactly the same leads.
 
-import fairqueue { FairQueue, Precision, Weight }
+import fairqueue { FairQueue, Precision, Receipt, Weight }
 import random
 import ./model { Model }
 import ./ratio { Ratio }
@@ -10,8 +10,10 @@ const flow_count = 4
 type Flow = Int where 0 <= it < flow_count
 type SmallWeight = Int where 1 <= it <= 7
 type SmallSize = Int where 0 <= it <= 12
+type Age = Int where 0 <= it <= 8
+type Which = oldest | newest | every_one
 
-type Pair { queue: FairQueue<Int, Int>, model: Model, next_id: Int = 0 }
+type Pair { queue: FairQueue<Int, Int>, model: Model, receipts: List<Receipt<Int>> = [] }
 
 fn Pair.new(weights: [Int], precision: Precision = :exact) -> Pair {
   var queue = FairQueue<Int, Int>.new(precision)
@@ -19,34 +21,62 @@ fn Pair.new(weights: [Int], precision: Precision = :exact) -> Pair {
   Pair { queue, model: Model.new(copy weights) }
 }
 
+// An item's id is its receipt's place in the list.
 fn Pair.enqueue(edit self, flow: Int, size: Size) {
-  @queue.enqueue(flow, @next_id, size)
-  @model.enqueue(flow, @next_id, size)
-  @next_id += 1
-  @compare_leads()
+  id = @receipts.size
+  @receipts.push(@queue.enqueue_with_receipt(flow, id, size))
+  @model.enqueue(flow, id, size)
+  @compare()
+}
+
+// Withdraws one of the last few items to be enqueued, whether or not it's still waiting.
+fn Pair.withdraw_recent(edit self, age: Int) {
+  id = @receipts.size - 1 - age
+  receipt = @receipts.get(id) else return
+  expect @queue.withdraw(receipt)?.item == @model.withdraw([id]).first()
+  @compare()
+}
+
+fn Pair.withdraw(edit self, flow: Int, which: Which) {
+  waiting = @model.waiting(flow)
+  match which {
+    :oldest => {
+      expect @queue.withdraw_oldest(flow)?.item == @model.withdraw(waiting.first_items(1)).first()
+    }
+    :newest => {
+      expect @queue.withdraw_newest(flow)?.item == @model.withdraw(waiting.last_items(1)).first()
+    }
+    :every_one =>
+      expect @queue.withdraw_all(flow).map(left => left.item) == @model.withdraw(waiting)
+  }
+
+  @compare()
 }
 
 fn Pair.dequeue(edit self) {
   expected = @model.dequeue()
   expect @queue.peek()?.item == expected
   expect @queue.dequeue()?.item == expected
-  @compare_leads()
+  @compare()
 }
 
 fn Pair.set_weight(edit self, flow: Int, weight: Weight) {
   @queue.set_weight(flow, weight)
-  @model.weights[flow] = weight
-  @compare_leads()
+  @model.set_weight(flow, weight)
+  @compare()
 }
 
 fn Pair.drain(edit self) {
   for _ in 0..=@queue.count { @dequeue() }
 }
 
-fn Pair.compare_leads(self) {
+fn Pair.compare(self) {
   for flow in 0..@model.weights.size {
     lead = @queue.lead(flow)
     expect Ratio { top: lead.numerator, bottom: lead.denominator } == @model.lead(flow)
+    expect @queue.waiting_count(flow) == @model.waiting(flow).size
+    expect @queue.waiting_size(flow) == @model.waiting_size(flow)
+    expect @queue.waiting_flows().count(each => each == flow) == min(@model.waiting(flow).size, 1)
   }
 }
 
@@ -95,6 +125,54 @@ test "a long busy stretch, in which flows come and go" {
 
     if weights_change and rng.below(3) == 0 { pair.set_weight(rng.below(6), 1 + rng.below(20)) }
     pair.dequeue()
+  }
+
+  pair.drain()
+}
+
+type Change = step(Step<SmallSize>) | withdraw_recent(Age) | withdraw(Flow, Which)
+type Changes = List<Change> where it.size <= 24
+type Backlog = List<(Flow, SmallSize)> where it.size <= 10
+
+test "withdrawing among small numbers" (
+  weights: [SmallWeight; flow_count],
+  backlog: Backlog,
+  changes: Changes,
+) {
+  var pair = Pair.new(weights.map(weight => Int(weight)), each(Precision.all))
+  for (flow, size) in backlog { pair.enqueue(flow, size) }
+  for change in changes {
+    match change {
+      :step(:enqueue(flow, size)) => pair.enqueue(flow, size)
+      :step(:dequeue) => pair.dequeue()
+      :step(:set_weight(flow, weight)) => pair.set_weight(flow, weight)
+      :withdraw_recent(age) => pair.withdraw_recent(age)
+      :withdraw(flow, which) => pair.withdraw(flow, which)
+    }
+  }
+
+  pair.drain()
+}
+
+// With sizes below 3, most items tie with another, and many start just as a send ends.
+test "a long busy stretch, in which items are withdrawn" {
+  set_time_limit(120s)
+  var rng = random.new(each(1..=3))
+  weights_change = each(false, true)
+  (weights, sizes) =
+    each(([1, 1, 1, 2], 3), ([1, 2, 3, 7], 12), ([1, 5, 1 << 40, 1 << 62], 1 << 56))
+  var pair = Pair.new(weights)
+  for _ in 0..120 {
+    while pair.queue.count < 8 {
+      pair.enqueue(rng.below(4), if rng.below(12) == 0 { 40 } else { rng.below(sizes) })
+    }
+
+    match rng.below(6) {
+      0 | 1 => pair.dequeue()
+      2 | 3 => pair.withdraw_recent(rng.below(12))
+      4 => pair.withdraw(rng.below(4), Which.all[rng.below(3)])
+      else => if weights_change { pair.set_weight(rng.below(4), 1 + rng.below(4)) }
+    }
   }
 
   pair.drain()

@@ -3,35 +3,93 @@
 
 import ./ratio { Ratio, whole }
 
-type Item { id: Int, flow: Int, size: Int, left: Ratio, finished_at: Ratio?, is_released: Bool }
+type Item {
+  id: Int,
+  flow: Int,
+  size: Int,
+  left: Ratio,
+  finished_at: Ratio? = none,
+  state: State = :waiting,
+}
 
-pub type Model { pub weights: List<Int>, items: List<Item>, clock: Ratio }
+// A gap that has been passed counts as released.
+type State = waiting | gap | released
+
+pub type Model { pub readonly weights: List<Int>, items: List<Item>, clock: Ratio }
 
 pub fn Model.new(take weights: List<Int>) -> Model { Model { weights, items: [], clock: whole(0) } }
 
 pub fn Model.enqueue(edit self, flow: Int, id: Int, size: Int) {
-  @items.push(Item { id, flow, size, left: whole(size), finished_at: none, is_released: false })
+  @items.push(Item { id, flow, size, left: whole(size) })
   @pour(whole(0))
+  @pass_gaps()
 }
 
-// Returns the id of the item that's released. Of two that finish together, it's the older.
+pub fn Model.set_weight(edit self, flow: Int, weight: Int) {
+  @weights[flow] = weight
+  @pass_gaps()
+}
+
+// Returns the ids of a flow's waiting items, oldest first.
+pub fn Model.waiting(self, flow: Int) -> List<Int> {
+  @items.filter(item => item.flow == flow and item.state == :waiting).map(item => item.id)
+}
+
+pub fn Model.waiting_size(self, flow: Int) -> Int {
+  @items.filter(item => item.flow == flow and item.state == :waiting).sum(item => item.size)
+}
+
+// Withdraws at one instant those of the items that are waiting, and returns their ids.
+pub fn Model.withdraw(edit self, ids: [Int]) -> List<Int> {
+  var found = List<Int>()
+  for edit item in @items {
+    if item.state != :waiting or not ids.has(item.id) { continue }
+    item.state = :gap
+    found.push(item.id)
+  }
+
+  @items.retain(item => not (found.has(item.id) and item.left == whole(item.size)))
+  @pour(whole(0))
+  @pass_gaps()
+  found
+}
+
+// Returns the id of the item that's released.
 pub fn Model.dequeue(edit self) -> Int? {
+  chosen = try @next()
+  id = @items[chosen].id
+  @release(chosen)
+  @pass_gaps()
+  id
+}
+
+fn Model.pass_gaps(edit self) {
+  while @items.any(item => item.state == :gap)
+      and @next() is some(at)
+      and @items[at].state == :gap {
+    @release(at)
+  }
+}
+
+// Returns where the item or gap is that goes next. Of two that finish together, it's the older.
+fn Model.next(self) -> Int? {
   var future = copy self
   for item in @items { future.pour(whole(item.size)) }
 
   var best: Int? = none
   for at, item in @items {
-    if item.is_released or not @has_started(at) { continue }
+    if item.state == :released or not @has_started(at) { continue }
     if best is some(other) and not future.finish(at).is_below(future.finish(other)) { continue }
     best = at
   }
 
-  chosen = try best
-  id = @items[chosen].id
-  @items[chosen].is_released = true
-  @pour(whole(@items[chosen].size))
-  @items.retain(item => not item.is_released or item.finished_at is none)
-  id
+  best
+}
+
+fn Model.release(edit self, at: Int) {
+  @items[at].state = :released
+  @pour(whole(@items[at].size))
+  @items.retain(item => item.state != :released or item.finished_at is none)
 }
 
 pub fn Model.lead(self, flow: Int) -> Ratio {
@@ -39,7 +97,7 @@ pub fn Model.lead(self, flow: Int) -> Ratio {
   for item in @items {
     if item.flow != flow { continue }
     served = whole(item.size).minus(item.left)
-    lead = lead.plus(whole(if item.is_released { item.size } else { 0 })).minus(served)
+    lead = lead.plus(whole(if item.state == :waiting { 0 } else { item.size })).minus(served)
   }
 
   lead
