@@ -21,7 +21,7 @@ import ./fraction { Fraction }
 import ./line { Line }
 import ./overdue { Late, Overdue, jobs_of, size_of }
 import ./schedule { Current, Job, Schedule, precedes }
-import ./virtual_time { Scale, VirtualTime }
+import ./virtual_time { Scale, VirtualTime, work_in_tick }
 
 pub type Weight = Int where it >= 1
 
@@ -31,8 +31,15 @@ pub type Precision = exact | bounded
 
 const max_exact_bits = 256
 
-// `job` is the flow's current job, and `finish` is when the fluid will finish that.
-type BusyFlow { job: Job, finish: Frozen<VirtualTime>, unstarted: Line<()> }
+type BusyFlow {
+  // The flow's current job, and when the fluid will finish it.
+  job: Job,
+  finish: Frozen<VirtualTime>,
+
+  // What the fluid's `sends` was when it started that job.
+  started_in: Int,
+  unstarted: Line<()>,
+}
   claim @finish.weight <= Int.max_value()
 
 pub type Fluid<Flow: Key + Copy + Owned> {
@@ -51,6 +58,11 @@ pub type Fluid<Flow: Key + Copy + Owned> {
 
   // The waiting jobs whose items have been withdrawn.
   gaps: Set<Job> = Set(),
+
+  // These tell work from rounding. One counts the released jobs that took any work. The other adds
+  // up the weight that has come or gone at a rounded time, since no flow was last busy.
+  sends: Int = 0,
+  rounded_weight: i128 = 0,
 
   // A scale that's fine enough for every time so far.
   grain: ProofOnly<Scale> = proof_only(Scale { steps_in_tick: 1 }),
@@ -113,7 +125,7 @@ internal fn Fluid.add(edit self, flow: Flow, weight: Weight, size: Size) {
   start = @join(weight)
   @has_fixed_weights = proof_only(@has_fixed_weights or (old self).is_idle())
   finish = Frozen.of(start.after(size))
-  @busy[flow] = BusyFlow { job, finish, unstarted: Line() }
+  @busy[flow] = BusyFlow { job, finish, started_in: @sends, unstarted: Line() }
   @unreleased.add(Current { flow, job, finish })
   @grain = proof_only(@grain_for(flow))
   proof changes_one_flow(old self, self, flow)
@@ -161,6 +173,7 @@ internal fn Fluid.release(edit self) {
     }
   }
 
+  if @next_job() is some(job) and job.size > 0 { @sends += 1 }
   size = @hand_over()
   @serve(size)
   proof releasing_shares_work(old self, self, size)
@@ -190,7 +203,11 @@ internal fn Fluid.set_weight(edit self, flow: Flow, weight: Weight) {
   // Two flows' fractions can cancel in `now`, so it may be short while this flow's finish is long.
   bits = max(now.denominator_bits(), state.finish.denominator_bits())
   at = change_time(now, bits, @precision)
-  if is_too_long(bits, @precision) { @overdue.end_instant() }
+  if is_too_long(bits, @precision) {
+    @rounded_weight += change.abs()
+    @overdue.end_instant()
+  }
+
   @now = now.reweighted(change, at)
   finish = Frozen.of(state.finish.reweighted(change, at))
   state.finish = finish
@@ -231,15 +248,18 @@ fn Fluid.join(edit self, weight: Weight) -> VirtualTime {
     if @fits(scale) { @times_fit(scale) }
   }
 
-  claim identical(self, Fluid { ..old self, now: @now })
+  claim identical(self, Fluid { ..old self, now: @now, rounded_weight: @rounded_weight })
   claim result.weight == weight and @has_joined(old self, result)
 
   now = @now else {
     @now = VirtualTime.zero(weight)
+    @rounded_weight = 0
     return VirtualTime.zero(weight)
   }
 
-  start = change_time(now, now.denominator_bits(), @precision)
+  bits = now.denominator_bits()
+  start = change_time(now, bits, @precision)
+  if is_too_long(bits, @precision) { @rounded_weight += weight }
   @now = now.reweighted(weight, start)
   start.at_weight(weight)
 }
@@ -344,6 +364,7 @@ fn Fluid.finish_first_job(edit self) -> Bool {
     finish = Frozen.of(done.finish.after(job.size))
     state.job = job
     state.finish = finish
+    state.started_in = @sends
     @unreleased.add(Current { flow: done.flow, job, finish })
   } else {
     _ = @busy.swap_remove(done.flow)

@@ -88,6 +88,13 @@ pub spec fn VirtualTime.tick_on(self, scale: Scale) -> Int {
   @ticks.value() * scale.steps_in_tick
 }
 
+// Returns the work that a weight is given in one tick.
+pub fn work_in_tick(weight: i128) -> Fraction {
+  claim result.equals(weight, power(2, tick_bits))
+
+  Fraction.from_fixed_point(Integer.from_i128(weight), tick_bits)
+}
+
 fn VirtualTime.new(take work: Fraction, weight: i128) -> VirtualTime {
   require weight > 0
   claim result.work == old work and result.weight == weight

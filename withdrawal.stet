@@ -25,13 +25,17 @@ internal fn Fluid.pass_gaps(edit self) {
   while not @gaps.is_empty() and @next_job() is some(job) and @gaps.swap_remove(job) { @release() }
 }
 
-// Whether a job is its flow's current one, and the fluid has done no work on it.
+// Whether a job is its flow's current one, and the fluid has done no work on it. What rounding
+// could account for isn't work, unless something has been sent since the job started.
 fn Fluid.is_untouched(self, flow: Flow, job: Job) -> Bool {
   state = @busy.get(flow) else return false
   if state.job != job { return false }
+  if job.size == 0 { return true }
+  if state.started_in != @sends { return false }
 
   now = @now else never
-  state.finish.before(job.size).compare(now) >= 0
+  left = state.finish.work_since(now)
+  left.add_int(-job.size).compare(work_in_tick(-@rounded_weight)) >= 0
 }
 
 // Puts a flow back to just before its current job, as if the sender had been given one that

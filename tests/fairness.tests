@@ -1,18 +1,20 @@
 // What a tenant is promised, checked after every call and without the model.
 
-import fairqueue { FairQueue, Fraction, Precision, Weight }
+import fairqueue { FairQueue, Fraction, Precision, Receipt, Released, Weight }
 import random
 
 // Each item is its own position in its flow.
-type Tenant { enqueued: Int = 0, released: Int = 0, largest: Size = 0 }
+type Tenant { enqueued: Int = 0, waiting: List<Int> = [], largest: Size = 0 }
 
 type Watched {
   queue: FairQueue<Int, Int>,
   tenants: List<Tenant>,
   precision: Precision,
+  receipts: List<Receipt<Int>> = [],
   roundings: Int = 0,
   rounded_weight_changes: Int = 0,
   has_fixed_weights: Bool = true,
+  has_withdrawn: Bool = false,
 }
 
 fn Watched.new(weights: [Int], precision: Precision = :exact) -> Watched {
@@ -25,7 +27,8 @@ fn Watched.enqueue(edit self, flow: Int, size: Size) {
   if @queue.is_empty() { @has_fixed_weights = true }
   before = @queue.lead(flow)
   edit tenant = @tenants[flow]
-  @queue.enqueue(flow, tenant.enqueued, size)
+  @receipts.push(@queue.enqueue_with_receipt(flow, tenant.enqueued, size))
+  tenant.waiting.push(tenant.enqueued)
   tenant.enqueued += 1
   tenant.largest = max(tenant.largest, size)
 
@@ -43,7 +46,7 @@ fn Watched.enqueue(edit self, flow: Int, size: Size) {
 // Every flow keeps its lead, apart from what :bounded may round.
 fn Watched.set_weight(edit self, flow: Int, weight: Weight) {
   change = (weight - @queue.weight(flow)).abs()
-  before = List.filled_by(@tenants.size, each => @queue.lead(each))
+  before = @leads()
   @queue.set_weight(flow, weight)
   @has_fixed_weights = false
 
@@ -63,13 +66,41 @@ fn is_within_ticks(amount: Fraction, ticks: Int) -> Bool {
 
 fn Watched.dequeue(edit self) {
   next = @queue.dequeue()
-  expect (next is none) == @tenants.all(tenant => tenant.released == tenant.enqueued)
-  if next is some(sent) {
-    expect sent.item == @tenants[sent.flow].released
-    @tenants[sent.flow].released += 1
-  }
-
+  expect (next is none) == @tenants.all(tenant => tenant.waiting.is_empty())
+  if next is some(sent) { expect sent.item == @tenants[sent.flow].waiting.remove(0) }
   @check_leads()
+}
+
+// Withdraws one of the last few items to be enqueued, if it's still waiting.
+fn Watched.withdraw_recent(edit self, age: Int) {
+  receipt = @receipts.get(@receipts.size - 1 - age) else return
+  if @queue.withdraw(receipt) is some(left) { @cross_off(left) }
+  @check_leads()
+}
+
+fn Watched.withdraw_oldest(edit self, flow: Int) {
+  left = @queue.withdraw_oldest(flow)
+  expect left?.item == @tenants[flow].waiting.first()
+  if left is some(oldest) { @cross_off(oldest) }
+  @check_leads()
+}
+
+fn Watched.withdraw_all(edit self, flow: Int) {
+  expect @queue.withdraw_all(flow).map(left => left.item) == @tenants[flow].waiting
+  @tenants[flow].waiting.clear()
+  @has_withdrawn = true
+  @check_leads()
+}
+
+fn Watched.cross_off(edit self, left: Released<Int, Int>) {
+  edit waiting = @tenants[left.flow].waiting
+  expect waiting.has(left.item)
+  waiting.retain(item => item != left.item)
+  @has_withdrawn = true
+}
+
+fn Watched.leads(self) -> List<Fraction> {
+  List.filled_by(@tenants.size, flow => @queue.lead(flow))
 }
 
 fn Watched.drain(edit self) {
@@ -86,11 +117,13 @@ fn Watched.check_leads(self) {
       expect lead.add_int(largest).sign() >= 0
     }
 
-    expect tenant.released < tenant.enqueued or lead.sign() >= 0
+    expect not tenant.waiting.is_empty() or lead.sign() >= 0
+    expect not @queue.is_empty() or lead.sign() == 0
     total = total.add(lead)
   }
 
-  expect total.sign() == 0  // The ideal has done just as much work as the sender.
+  // The ideal has done just as much work as the sender, apart from the gaps that it hasn't passed.
+  expect total.sign() == 0 or (@has_withdrawn and total.sign() > 0)
 }
 
 fn try_every_call(watched: Watched, calls_left: Int) {
@@ -263,5 +296,75 @@ test "rounding at a change of weight can finish an item, and its flow's next one
   watched.set_weight(1, 1)
   expect watched.queue.lead(0).sign() < 0
   expect watched.queue.peek()?.flow == 0
+  watched.drain()
+}
+
+test "a long run is fair, whatever is withdrawn" {
+  set_time_limit(120s)
+  var rng = random.new(each(1..=3))
+  weights = each([1, 1, 2, 3, 10, 100, 1000], [1001, 1002, 1003, 1 << 20, 1 << 40, 1 << 62, 1])
+  sizes = each(4, 100)
+  var watched = Watched.new(weights, :bounded)
+  for _ in 0..300 {
+    while watched.queue.count < 8 {
+      watched.enqueue(rng.below(7), if rng.below(20) == 0 { 3 * sizes } else { rng.below(sizes) })
+    }
+
+    match rng.below(8) {
+      0 | 1 => watched.withdraw_recent(rng.below(8))
+      2 | 3 => watched.withdraw_oldest(rng.below(7))
+      4 => watched.withdraw_all(rng.below(7))
+      else => watched.dequeue()
+    }
+  }
+
+  watched.drain()
+}
+
+test "an item that's withdrawn straight after it was enqueued is free, even if that rounded" {
+  var rng = random.new(each(1..=3))
+  var watched = Watched.new(List.filled_by(12, _ => 1 + rng.below(1 << 62)), :bounded)
+  for n in 0..100 {
+    before = watched.leads()
+    watched.enqueue(rng.below(12), rng.below(1500))
+    watched.withdraw_recent(0)
+    expect watched.leads() == before
+
+    watched.enqueue(rng.below(12), 1 + rng.below(1500))
+    if n >= 6 { watched.dequeue() }
+  }
+
+  expect watched.roundings > 10
+  watched.drain()
+}
+
+// An exact ideal would start both flows' second items just as the second send ends.
+test "an item that only rounding has started is free" {
+  var watched = with_long_fractions(each(1..=3))
+  for flow in 0..2 { watched.set_weight(flow, 999) }
+  for flow in [0, 1, 1] { watched.enqueue(flow, 1) }
+  for _ in 0..2 { watched.dequeue() }
+  expect watched.queue.lead(1).sign() < 0
+
+  watched.withdraw_oldest(1)
+  expect watched.queue.lead(1).sign() == 0 and watched.queue.count == 1
+  watched.drain()
+}
+
+// Flow 1 gets 2^-62 of a unit of work, which is less than the rounding so far could account for.
+test "an item isn't free once anything has been sent, however little of it was done" {
+  var watched = with_long_fractions(each(1..=3))
+  watched.set_weight(0, 1 << 62)
+  for _ in 0..40 {
+    watched.set_weight(1, 1 << 62)
+    watched.enqueue(1, 5)
+    watched.withdraw_recent(0)
+  }
+
+  watched.set_weight(1, 1)
+  for flow in [0, 0, 1] { watched.enqueue(flow, 1) }
+  watched.dequeue()
+  watched.withdraw_oldest(1)
+  expect watched.roundings >= 40 and watched.queue.lead(1).scale(2, 1).add_int(-1).sign() > 0
   watched.drain()
 }
