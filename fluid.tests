@@ -153,3 +153,28 @@ test "a bounded fluid doesn't round until a denominator passes 256 bits" (seed: 
     for other in 0..12 { expect bounded.backlog(other) == exact.backlog(other) }
   }
 }
+
+// Flow 0's overdue job is always next, so nothing that's left behind would ever be passed.
+test "adding and withdrawing without end leaves nothing behind" {
+  var rng = random.new(1), fluid = Fluid<Int>.new(each(Precision.all))
+  for n in 0..40 {
+    fluid.add(1 + n % 20, 1 + rng.below(1 << 62), 1 + rng.below(100))
+    if n >= 10 { fluid.release() }
+  }
+
+  fluid.add(0, 1, 0)
+  (busy, now) = (fluid.busy.size, copy fluid.now)
+  var jobs = List<(Int, Job)>()
+  for n in 0..1000 {
+    flow = 100 + rng.below(1 + n % 7)
+    jobs.push((flow, Job { ticket: fluid.next_ticket, size: rng.below(3) }))
+    fluid.add(flow, 1 + flow, jobs[jobs.size - 1].1.size)
+    while jobs.size > (if n == 999 { 0 } else { 5 }) {
+      (owner, job) = jobs.swap_remove(rng.below(jobs.size))
+      fluid.withdraw(owner, job)
+      expect fluid.gaps.is_empty()
+    }
+  }
+
+  expect fluid.busy.size == busy and fluid.now?.compare(now else panic("it was busy")) == 0
+}
