@@ -4,8 +4,10 @@
 // That's usually the order in which they come here. But a job of size 0 finishes as soon as the one
 // before it is withdrawn, and it may be older than others that finished at that instant.
 
+part proofs/overdue
+
 import sorted { Entry, SortedMap }
-import ./schedule { Job }
+import ./schedule { Job, all_but }
 
 pub data Late<Flow: Key + Copy + Owned> { flow: Flow, job: Job }
 
@@ -22,6 +24,8 @@ pub type Overdue<Flow: Key + Copy + Owned> {
     entry.key.0 <= @instant and entry.key.1 == entry.value.job.ticket
   }
 
+  claim has_distinct_tickets(@jobs.entries())
+
 // Returns the jobs in order. The claims below are written in terms of this.
 pub spec fn Overdue.items(self) -> [Late<Flow>] {
   opaque
@@ -37,13 +41,33 @@ pub spec fn size_of<Flow: Key + Copy + Owned>(items: [Late<Flow>]) -> Int {
 }
 
 // Whether one job has been added, behind the others of its flow.
-pub spec fn Overdue.has_gained(self, before: Overdue<Flow>, late: Late<Flow>) -> Bool {
-  size_of(@items()) == size_of(before.items()) + late.job.size
-    and @items().first() is some(first)
-    and (first == late or first == before.items().first())
+pub spec fn has_gained<Flow: Key + Copy + Owned>(
+  after: [Late<Flow>],
+  before: [Late<Flow>],
+  late: Late<Flow>,
+) -> Bool {
+  opaque
+  size_of(after) == size_of(before) + late.job.size
+    and after.first() is some(first)
+    and (first == late or first == before.first())
     and every flow: Flow {
-      jobs_of(@items(), flow)
-        == jobs_of(before.items(), flow) + if flow == late.flow { [late.job] } else { [] }
+      jobs_of(after, flow)
+        == jobs_of(before, flow) + if flow == late.flow { [late.job] } else { [] }
+    }
+}
+
+// Whether the job that had a ticket has gone, and no other.
+pub spec fn has_lost<Flow: Key + Copy + Owned>(
+  after: [Late<Flow>],
+  before: [Late<Flow>],
+  ticket: Int,
+) -> Bool {
+  opaque
+  (any late in before {
+    late.job.ticket == ticket and size_of(after) == size_of(before) - late.job.size
+  })
+    and every flow: Flow {
+      jobs_of(after, flow) == all_but(jobs_of(before, flow), ticket)
     }
 }
 
@@ -71,9 +95,12 @@ internal fn Overdue.add(edit self, flow: Flow, job: Job) {
     if late.flow == flow { late.job.ticket < job.ticket } else { late.job.ticket != job.ticket }
   }
 
-  claim @has_gained(old self, Late { flow, job })
+  claim has_gained(@items(), (old self).items(), Late { flow, job })
 
+  proof @jobs.is_ascending_when_valid()
   _ = @jobs.put((@instant, job.ticket), Late { flow, job })
+  spec added = Entry { key: (@instant, job.ticket), value: Late { flow, job } }
+  proof putting_adds_one((old @jobs).entries(), @jobs.entries(), added)
   if job.size == 0 { @weightless[job.ticket] = @instant }
 }
 
@@ -88,6 +115,12 @@ pub fn Overdue.pop_first(edit self) -> Late<Flow>? {
 
 // Removes a job if it's here and its size is 0, and returns whether it did.
 pub fn Overdue.remove_weightless(edit self, ticket: Int) -> Bool {
+  spec before = (old self).items()
+  claim if result { has_lost(@items(), before, ticket) } else { identical(@items(), before) }
+
   instant = @weightless.swap_remove(ticket) else return false
-  @jobs.remove((instant, ticket)) is not none
+  proof @jobs.is_ascending_when_valid()
+  removed = @jobs.remove((instant, ticket))
+  proof removing_takes_one((old @jobs).entries(), @jobs.entries(), (instant, ticket))
+  removed is not none
 }

@@ -10,6 +10,16 @@ import ./virtual_time { VirtualTime }
 // Tickets count up as jobs arrive, and settle ties.
 pub data Job { ticket: Int, size: Size }
 
+pub spec fn are_oldest_first(jobs: [Job]) -> Bool {
+  every j in 0..jobs.size {
+    every i in 0..j { jobs[i].ticket < jobs[j].ticket }
+  }
+}
+
+pub spec fn all_but(jobs: [Job], ticket: Int) -> List<Job> {
+  jobs.filter(job => job.ticket != ticket)
+}
+
 // The job that the fluid is working on for a flow.
 pub data Current<Flow: Key + Copy + Owned> { flow: Flow, job: Job, finish: Frozen<VirtualTime> }
 
@@ -83,6 +93,7 @@ internal fn Schedule.add(edit self, take current: Current<Flow>) {
   proved require @get(current.flow) is none
   claim identical(@get((old current).flow), some(old current))
   claim (old self).is_without(self, (old current).flow)
+  claim identical(@head(), some(old current)) or identical(@head(), (old self).head())
 
   spec before = @heap
   @heap.push(current)
@@ -106,6 +117,7 @@ pub fn Schedule.remove_first(edit self) -> Current<Flow>? {
 // Removes and returns a flow's job, if it's here. This searches all of the jobs.
 pub fn Schedule.remove(edit self, flow: Flow) -> Current<Flow>? {
   claim identical(result, (old self).get(flow)) and @is_without(old self, flow)
+  claim if result is none { identical(self, old self) }
 
   @remove_at(try @heap.find_where(current => current.flow == flow))
 }
@@ -128,10 +140,13 @@ fn rise<Flow: Key + Copy + Owned>(edit heap: List<Current<Flow>>, start: Size) {
   proved require has_distinct_flows(heap), is_heap_without(heap, start)
   proved require 2 * start + 1 >= heap.size
   claim has_distinct_flows(heap) and is_heap(heap, precedes) and has_same_jobs(heap, old heap)
+  claim identical(heap[0], (old heap)[0]) or identical(heap[0], (old heap)[start])
 
   var at = start
   while at > 0 {
     invariant is_heap_without(heap, at) and leads_children(heap, at)
+    invariant identical(heap[at], (old heap)[start])
+    invariant at == 0 or identical(heap[0], (old heap)[0])
 
     parent = (at - 1) / 2
     if not heap[at].finishes_before(heap[parent]) { return }

@@ -19,3 +19,73 @@ spec fn are_in_order<T: Owned>(places: [Place<T>]) -> Bool {
 spec fn has_full_ends<T: Owned>(places: [Place<T>]) -> Bool {
   places.size == 0 or (places[0].value is not none and places[places.size - 1].value is not none)
 }
+
+proof fn splits_at<T: Owned>(places: [Place<T>], at: Int) {
+  require 0 <= at < places.size
+  claim identical(
+    slots_in(places),
+    slots_in(places[..at]) + slot_in(places[at]) + slots_in(places[at + 1..]),
+  )
+
+  prove identical(places, places[..at] + [places[at]] + places[at + 1..])
+
+  flat_map_join(places[..at] + [places[at]], places[at + 1..], place => slot_in(place))
+  flat_map_join(places[..at], [places[at]], place => slot_in(place))
+}
+
+proof fn ends_are_slots<T: Owned>(places: [Place<T>]) {
+  spec slots = slots_in(places)
+
+  require has_full_ends(places)
+
+  claim (slots.size == 0) == (places.size == 0)
+  claim if places.size > 0 {
+    identical(slot_in(places[0]), [slots[0]])
+      and identical(slot_in(places[places.size - 1]), [slots[slots.size - 1]])
+  }
+
+  if places.size > 0 {
+    splits_at(places, 0)
+    splits_at(places, places.size - 1)
+  }
+}
+
+proof fn sweeping_keeps_slots<T: Owned>(places: [Place<T>]) {
+  spec full = places.filter(place => place.value is not none)
+
+  require are_in_order(places)
+
+  claim identical(slots_in(full), slots_in(places)) and are_in_order(full) and has_full_ends(full)
+
+  filter_flat_map(places, place => place.value is not none, place => slot_in(place))
+}
+
+proof fn none_has_ticket<T: Owned>(places: [Place<T>], ticket: Int) {
+  require every place in places { place.job.ticket != ticket }
+  claim every slot in slots_in(places) { slot.job.ticket != ticket }
+
+  if places.size > 0 {
+    splits_at(places, 0)
+    none_has_ticket(places[1..], ticket)
+  }
+}
+
+proof fn none_is_found<T: Owned>(slots: [Slot<T>], ticket: Int) {
+  require every slot in slots { slot.job.ticket != ticket }
+  claim all_but(slots.map(slot => slot.job), ticket) == slots.map(slot => slot.job)
+}
+
+proof fn is_found_between<T: Owned>(front: [Slot<T>], found: Slot<T>, back: [Slot<T>]) {
+  spec whole = front + [found] + back
+  spec ticket = found.job.ticket
+
+  require every slot in front { slot.job.ticket != ticket }
+  require every slot in back { slot.job.ticket != ticket }
+
+  claim whole.find_where(slot => slot.job.ticket == ticket) == front.size
+  claim identical(whole.without(front.size), front + back)
+  claim all_but(whole.map(slot => slot.job), ticket) == (front + back).map(slot => slot.job)
+
+  none_is_found(front, ticket)
+  none_is_found(back, ticket)
+}

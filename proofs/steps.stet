@@ -232,7 +232,7 @@ spec fn Fluid.has_popped(self, before: Fluid<Flow>, done: Current<Flow>) -> Bool
 
 spec fn Fluid.has_made_overdue(self, before: Fluid<Flow>, flow: Flow, unsent: Job?) -> Bool {
   job = unsent else return @keeps_overdue(before)
-  @overdue.has_gained(before.overdue, Late { flow, job })
+  overdue.has_gained(@overdue.items(), before.overdue.items(), Late { flow, job })
 }
 
 spec fn Fluid.keeps_overdue(self, before: Fluid<Flow>) -> Bool {
