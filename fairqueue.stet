@@ -66,9 +66,9 @@ pub type FairQueue<Flow: Key + Copy + Owned, Item: Owned> {
 }
   claim every _, line in @lines { line.count > 0 }
   claim @count == @lines.entry_list().sum(line => line.value.count)
-  // The ideal has the job of each waiting item, in the same order.
-  claim @ideal.is_valid()
-  claim every flow: Flow { @ideal.waiting(flow) == jobs_in(@lines.get(flow)) }
+  // Apart from its gaps, the ideal has just the job of each waiting item, in the same order.
+  claim @ideal.is_settled()
+  claim every flow: Flow { @ideal.live(flow) == jobs_in(@lines.get(flow)) }
   // It serves each busy flow at that flow's weight.
   claim every flow: Flow {
     @ideal.busy_weight(flow) == 0 or @ideal.busy_weight(flow) == @weight(flow)
@@ -76,10 +76,20 @@ pub type FairQueue<Flow: Key + Copy + Owned, Item: Owned> {
   // Only `set_weight` changes a weight.
   claim every pub method except [set_weight] { identical(@weights, old @weights) }
   claim every pub method { @precision() == (old self).precision() }
-  claim every pub method except [enqueue] { @largest() == (old self).largest() }
-  claim every pub method except [enqueue, set_weight] {
+  claim every pub method except [enqueue, enqueue_with_receipt] {
+    @largest() == (old self).largest()
+  }
+  claim every pub method except [enqueue, enqueue_with_receipt, set_weight] {
     @has_fixed_weights() == (old self).has_fixed_weights()
   }
+
+  // Only withdrawing makes a gap.
+  claim every pub method except [withdraw, withdraw_oldest, withdraw_newest, withdraw_all] {
+    @gap_count() <= (old self).gap_count()
+  }
+
+  // A receipt never comes to match another item.
+  claim every pub method { @keeps_receipts(old self) }
 
 spec fn jobs_in<Item: Owned>(line: read Line<Item>?) -> [Job] {
   if line is some(waiting) { waiting.jobs() } else { [] }
@@ -90,8 +100,7 @@ pub data Entry<Item: Owned> { item: Item, size: Size }
 // Returns a flow's waiting items, oldest first. The claims about items are written in terms of
 // this, and those about fairness in the terms of spec/fairqueue.stet.
 pub spec fn FairQueue.entries(self, flow: Flow) -> [Entry<Item>] {
-  line = @lines.get(flow) else return []
-  line.slots().map(slot => Entry { item: slot.value, size: slot.job.size })
+  @slots(flow).map(slot => Entry { item: slot.value, size: slot.job.size })
 }
 
 // Returns an empty queue. The precision has no default, since neither rounding nor slowing down
@@ -102,7 +111,7 @@ pub fn FairQueue.new(precision: Precision) -> FairQueue<Flow, Item> {
   }
 
   claim result.count == 0 and result.precision() == precision
-  claim result.largest() == 0 and result.has_fixed_weights()
+  claim result.largest() == 0 and result.has_fixed_weights() and result.gap_count() == 0
   claim every flow: Flow {
     every scale: Scale { result.backlog(flow, scale) == 0 }
   }
@@ -112,20 +121,25 @@ pub fn FairQueue.new(precision: Precision) -> FairQueue<Flow, Item> {
 
 pub fn FairQueue.weight(self, flow: Flow) -> Weight { @weights.get(flow) else default_weight }
 
-// Sets a flow's weight from now on, even for items that are already waiting. Its lead is kept. If
-// the flow is busy, this takes time in proportion to the number of busy flows.
+// Sets a flow's weight from now on, even for items that are already waiting. Its lead is kept,
+// unless that makes a gap the next to go. If the flow is busy, this takes time in proportion to the
+// number of busy flows.
 pub fn FairQueue.set_weight(edit self, flow: Flow, weight: Weight) {
   claim @weight(flow) == weight
   claim every other: Flow { other == flow or @weight(other) == (old self).weight(other) }
   claim every each: Flow { identical(@entries(each), (old self).entries(each)) }
   claim @count == old @count
-  claim @keeps_leads(old self, (weight - (old self).weight(flow)).abs())
+  claim if @gap_count() == (old self).gap_count() {
+    @keeps_leads(old self, (weight - (old self).weight(flow)).abs())
+  }
+
   claim @has_fixed_weights()
     == ((old self).has_fixed_weights()
       and (weight == (old self).weight(flow) or not (old self).is_busy(flow)))
 
   if weight == default_weight { _ = @weights.swap_remove(flow) } else { @weights[flow] = weight }
   @ideal.set_weight(flow, weight)
+  proof fluid.keeps_gaps(old @ideal, @ideal)
   @ideal.pass_gaps()
 }
 
@@ -144,7 +158,10 @@ pub fn FairQueue.enqueue(edit self, flow: Flow, take item: Item, size: Size) {
   // A change of weight is forgotten once the queue has emptied.
   claim if (old self).has_fixed_weights() or (old self).is_empty() { @has_fixed_weights() }
 
-  proof if @is_empty() { fluid.is_idle_when_empty(@ideal) }
+  claim @has_issued_last(old self, flow)
+
+  proof fluid.next_is_live(@ideal)
+  proof tickets_are_issued(self, flow)
   job = Job { ticket: @ideal.next_ticket, size }
   @ideal.add(flow, @weight(flow), size)
   @lines.get_or_insert_by(flow, () => Line()).push(job, item)
@@ -158,6 +175,17 @@ pub fn FairQueue.enqueue_with_receipt(
   take item: Item,
   size: Size,
 ) -> Receipt<Flow> {
+  claim identical(@entries(flow), (old self).entries(flow) + [Entry { item: old item, size }])
+  claim @keeps_other_flows(old self, flow)
+  claim @count == old @count + 1 and @largest() == max((old self).largest(), size)
+  claim @keeps_leads(old self, @weight(flow))
+  claim if (old self).has_fixed_weights() or (old self).is_empty() { @has_fixed_weights() }
+
+  // The receipt is a new one, and it names that item.
+  claim @has_issued(result) and not (old self).has_issued(result)
+  claim result.flow == flow and @position(result) == (old self).entries(flow).size
+
+  proof tickets_are_issued(self, flow)
   ticket = @ideal.next_ticket
   @enqueue(flow, item, size)
   Receipt { flow, ticket }
@@ -168,6 +196,12 @@ pub fn FairQueue.enqueue_with_receipt(
 // That's free if the ideal has done no work on the item. Otherwise its flow pays in full, as if it
 // had been sent, and it leaves a gap that the ideal goes on serving.
 pub fn FairQueue.withdraw(edit self, receipt: Receipt<Flow>) -> Released<Flow, Item>? {
+  claim if (old self).position(receipt) is some(at) {
+    result is some(left) and @has_withdrawn(old self, receipt.flow, at, left)
+  } else {
+    result is none and identical(self, old self)
+  }
+
   flow = receipt.flow
   edit line = @lines.get(flow) else return none
   Slot { job, value } = try line.remove(receipt.ticket)
@@ -181,27 +215,56 @@ pub fn FairQueue.withdraw(edit self, receipt: Receipt<Flow>) -> Released<Flow, I
 
 // Withdraws the item that has waited longest in a flow, or returns none if none is waiting.
 pub fn FairQueue.withdraw_oldest(edit self, flow: Flow) -> Released<Flow, Item>? {
+  claim if (old self).entries(flow).size > 0 {
+    result is some(left) and @has_withdrawn(old self, flow, 0, left)
+  } else {
+    result is none and identical(self, old self)
+  }
+
   job = try @lines.get(flow)?.first_job()
   @withdraw(Receipt { flow, ticket: job.ticket })
 }
 
 // Withdraws the item that was enqueued last of those waiting in a flow, or returns none.
 pub fn FairQueue.withdraw_newest(edit self, flow: Flow) -> Released<Flow, Item>? {
+  spec waiting = (old self).entries(flow).size
+  claim if waiting > 0 {
+    result is some(left) and @has_withdrawn(old self, flow, waiting - 1, left)
+  } else {
+    result is none and identical(self, old self)
+  }
+
   job = try @lines.get(flow)?.last_job()
+  proof slots_are_in_order(self, flow)
   @withdraw(Receipt { flow, ticket: job.ticket })
 }
 
 // Withdraws all of a flow's waiting items at one instant, and returns them oldest first. The flow
 // keeps its weight.
 pub fn FairQueue.withdraw_all(edit self, flow: Flow) -> List<Released<Flow, Item>> {
+  claim identical(result.map(left => entry_of(left)), (old self).entries(flow))
+  claim every left in result { left.flow == flow }
+  claim @entries(flow).size == 0 and @keeps_other_flows(old self, flow)
+  claim @count == old @count - result.size
+
   var line = @lines.swap_remove(flow) else return []
   @count -= line.count
 
   // Starting from the newest spares the ideal from starting each item just before it leaves.
+  spec slots = line.slots()
   var items = List<Released<Flow, Item>>()
-  while take line.pop_last() is some(slot) {
-    @ideal.withdraw(flow, slot.job)
-    items.push(Released { flow, size: slot.job.size, item: slot.value })
+  while line.last_job() is some(job) {
+    decreases line.count
+    invariant @ideal.has_withdrawn_to(old @ideal, flow, line.jobs())
+    invariant line.count + items.size == slots.size and identical(line.slots(), slots[..line.count])
+    invariant every i in 0..items.size {
+      is_released_from(items[i], flow, slots[slots.size - 1 - i])
+    }
+
+    proof fluid.newest_can_leave(@ideal, flow)
+    @ideal.withdraw(flow, job)
+    Slot { value, .. } = line.pop_last() else never
+    items.push(Released { flow, item: value, size: job.size })
   }
 
   @ideal.pass_gaps()
@@ -235,27 +298,28 @@ pub fn FairQueue.dequeue(edit self) -> Released<Flow, Item>? {
       and shown.size == sent.size
   }
 
-  // Of the items that the ideal has started, it's one that the ideal finishes first. This leaves
+  // Of the items and gaps that the ideal has started, it's one that it finishes first. This leaves
   // out ties, the order of those that it has already finished, and :bounded once a weight changes.
   claim if result is some(sent) and (@has_fixed_weights() or @precision() == :exact) {
     (old self).may_go_next(sent.flow)
   }
 
-  // The ideal does as much work as the item takes, and shares it by weight.
+  // The ideal does as much work as the item takes, and any gaps that are passed after it, and
+  // shares that by weight.
   claim every scale: Scale {
+    work = (result?.size else 0) + (old self).gap_size() - @gap_size()
     if @fits(scale) {
       (old self).fits(scale)
-        and @total_backlog(scale)
-          == (old self).total_backlog(scale) - (result?.size else 0) * scale.unit()
+        and @total_backlog(scale) == (old self).total_backlog(scale) - work * scale.unit()
         and @has_shared_by_weight(old self, scale)
     }
   }
 
   if @is_empty() { return none }
+  proof fluid.next_is_live(@ideal)
   flow = copy (@ideal.next_flow() else never)
   proof chooses_fairly(self, flow)
-  @ideal.release()
-  @ideal.pass_gaps()
+  @ideal.send()
 
   edit line = @lines.get(flow) else never
   Slot { job, value } = line.pop_first() else never
@@ -275,6 +339,7 @@ pub fn FairQueue.peek(self) -> Waiting<Flow, Item>? {
   }
 
   if @is_empty() { return none }
+  proof fluid.next_is_live(@ideal)
   flow = @ideal.next_flow() else never
   line = @lines.get(flow) else never
   Waiting { flow, item: line.first_value() else never, size: line.first_job()?.size else never }
@@ -292,7 +357,13 @@ pub fn FairQueue.is_empty(self) -> Bool {
 }
 
 // Returns each flow that has items waiting, once, in no particular order.
-pub fn FairQueue.waiting_flows(self) -> List<Flow> { @lines.keys() }
+pub fn FairQueue.waiting_flows(self) -> List<Flow> {
+  claim every flow: Flow {
+    result.count_of(flow) == if @entries(flow).size > 0 { 1 } else { 0 }
+  }
+
+  @lines.keys()
+}
 
 // Returns the number of items that are waiting in a flow.
 pub fn FairQueue.waiting_count(self, flow: Flow) -> Size {
@@ -308,15 +379,16 @@ pub fn FairQueue.waiting_size(self, flow: Flow) -> i128 {
   @lines.get(flow)?.total_size else 0
 }
 
-// Returns how far a flow is ahead of the ideal, in the items' unit of size: what has been released
-// for it, less what the ideal has served it. It's negative if the flow is behind.
+// Returns how far a flow is ahead of the ideal, in the items' unit of size: what has been dequeued
+// for it or left a gap, less what the ideal has served it. It's negative if the flow is behind.
 pub fn FairQueue.lead(self, flow: Flow) -> Fraction {
   claim every scale: Scale {
     if @fits(scale) { result.equals(@lead_on(flow, scale), scale.unit()) }
   }
 
-  // An empty flow is never owed anything.
+  // An empty flow is never owed anything, and an empty queue leaves everyone even.
   claim if @entries(flow).size == 0 { result.top() >= 0 }
+  claim if @is_empty() { result.top() == 0 and @gap_count() == 0 }
 
   // With fixed weights, no flow is ahead or behind by more than the largest item's size.
   claim if @has_fixed_weights() {
@@ -328,5 +400,6 @@ pub fn FairQueue.lead(self, flow: Flow) -> Fraction {
   lead = backlog.add_int(-waiting)
   proof subtracting_waiting(self, flow, backlog, waiting, lead)
   proof is_within_one_item(self, flow, lead)
+  proof if @is_empty() { is_even_when_empty(self, flow, lead) }
   lead
 }

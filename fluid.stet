@@ -11,16 +11,18 @@ part withdrawal
 part spec/fluid
 part proofs/steps
 part proofs/jobs
+part proofs/tickets
 part proofs/balance
 part proofs/service
 part proofs/arrivals
 part proofs/fairness
 part proofs/choice
+part proofs/withdrawal
 
 import ./fraction { Fraction }
 import ./line { Line }
 import ./overdue { Late, Overdue, jobs_of, size_of }
-import ./schedule { Current, Job, Schedule, precedes }
+import ./schedule { Current, Job, Schedule, all_but, are_oldest_first, precedes }
 import ./virtual_time { Scale, VirtualTime, work_in_tick }
 
 pub type Weight = Int where it >= 1
@@ -73,14 +75,17 @@ pub type Fluid<Flow: Key + Copy + Owned> {
   pub readonly has_fixed_weights: ProofOnly<Bool> = proof_only(true),
 }
   claim every method { @precision == old @precision }
-  claim every method except [add] { @largest == old @largest }
+  claim every method except [add] {
+    @largest == old @largest and @next_ticket == old @next_ticket
+  }
+  claim every method except [send, withdraw, pass_gaps, pass_gap] { @has_same_gaps(old self) }
   claim every method except [add, set_weight] { @has_fixed_weights == old @has_fixed_weights }
 
 internal fn Fluid.new(precision: Precision) -> Fluid<Flow> {
-  claim result.is_valid() and result.precision == precision
+  claim result.is_settled() and result.precision == precision and result.gap_count() == 0
   claim result.largest == 0 and result.has_fixed_weights
   claim every flow: Flow {
-    result.waiting(flow).size == 0 and result.busy_weight(flow) == 0
+    result.live(flow).size == 0 and result.busy_weight(flow) == 0
   }
 
   fluid = Fluid<Flow> { precision }
@@ -91,14 +96,11 @@ internal fn Fluid.new(precision: Precision) -> Fluid<Flow> {
 
 // Gives a flow another job. The weight only matters if the flow isn't busy already.
 internal fn Fluid.add(edit self, flow: Flow, weight: Weight, size: Size) {
-  proved require @is_valid()
-  claim @is_valid()
-  claim every each: Flow {
-    @waiting(each)
-      == (old self).waiting(each)
-        + if each == flow { [Job { ticket: old @next_ticket, size }] } else { [] }
-  }
+  spec added = Job { ticket: old @next_ticket, size }
 
+  proved require @is_settled()
+
+  claim @is_settled() and @has_added_item(old self, flow, added) and @next_ticket > added.ticket
   claim every each: Flow {
     @busy_weight(each) == 0
       or @busy_weight(each) == (old self).busy_weight(each)
@@ -110,31 +112,44 @@ internal fn Fluid.add(edit self, flow: Flow, weight: Weight, size: Size) {
   claim @has_fixed_weights == (old @has_fixed_weights or (old self).is_idle())
 
   proof is_ready(self, 0)
+  proof next_ticket_is_new(self)
   job = Job { ticket: @next_ticket, size }
+  proof new_job_is_no_gap(self, job)
   @next_ticket += 1
   @largest = proof_only(max(@largest, size))
   if edit @busy.get(flow) is some(state) {
+    prove every other in state.unstarted.jobs() { (old self).waiting(flow).has(other) }
     state.unstarted.push(job, ())
     proof appending_keeps_jobs(old self, self, flow, job)
+    proof adding_stays_numbered(old self, self, flow, job)
     proof appending_keeps_balance(old self, self, flow, job)
     proof appending_stays_fair(old self, self, flow, job)
     proof appending_only_adds(old self, self, flow, job, weight)
+    proof adding_stays_settled(old self, self, flow, job)
+    return
+  }
+
+  @has_fixed_weights = proof_only(@has_fixed_weights or (old self).is_idle())
+  if size == 0 {  // It's finished as soon as it starts, so the flow stays idle.
+    @overdue.add(flow, job)
+    proof skipping_only_adds(old self, self, flow, job, weight)
+    proof adding_stays_settled(old self, self, flow, job)
     return
   }
 
   start = @join(weight)
-  @has_fixed_weights = proof_only(@has_fixed_weights or (old self).is_idle())
   finish = Frozen.of(start.after(size))
   @busy[flow] = BusyFlow { job, finish, started_in: @sends, unstarted: Line() }
   @unreleased.add(Current { flow, job, finish })
   @grain = proof_only(@grain_for(flow))
   proof changes_one_flow(old self, self, flow)
   proof waking_keeps_jobs(old self, self, flow, job, start)
+  proof adding_stays_numbered(old self, self, flow, job)
   proof waking_keeps_balance(old self, self, flow, job, start)
   proof waking_stays_fair(old self, self, flow, job, start)
-  spec woken = self
-  @finish_due_jobs()  // A job of size 0 is finished as soon as it starts.
-  proof waking_only_adds(old self, woken, self, flow, job, start)
+  proof waking_finishes_nothing(old self, self, flow, job, start)
+  proof waking_only_adds(old self, self, flow, job, start)
+  proof adding_stays_settled(old self, self, flow, job)
 }
 
 // Returns the flow whose job is to be released next: of the jobs that the fluid has started, the
@@ -155,28 +170,50 @@ internal fn Fluid.next_flow(self) -> read Flow? {
 }
 
 // Returns the job that `next_flow` chose.
-fn Fluid.next_job(self) -> Job? { @overdue.first()?.job else @unreleased.first()?.job }
+fn Fluid.next_job(self) -> Job? {
+  claim result == (@overdue.items().first()?.job else @unreleased.head()?.job)
 
-// Gives the sender the job that `next_flow` chose, and does as much work as that job takes.
-internal fn Fluid.release(edit self) {
-  proved require @is_valid(), @next() is not none
-  claim @is_valid()
-  claim (old self).next() is some(flow) and @has_sent(old self, flow)
+  @overdue.first()?.job else @unreleased.first()?.job
+}
+
+// Gives the sender the job that `next_flow` chose, and passes any gaps that are then next. The
+// fluid does as much work as they all take.
+internal fn Fluid.send(edit self) {
+  proved require @is_settled(), @next() is not none
+  claim @is_settled() and @gap_count() <= (old self).gap_count()
+  claim (old self).next() is some(flow) and @has_sent_item(old self, flow)
   claim @keeps_weights(old self)
   claim every scale: Scale {
+    passed = (old self).gap_size() - @gap_size()
     if @fits(scale) {
       (old self).fits(scale)
         and @has_shared_by_weight(old self, scale)
         and (old self).next() is some(flow)
         and @total_backlog(scale)
-          == (old self).total_backlog(scale) - (old self).waiting(flow)[0].size * scale.unit()
+          == (old self).total_backlog(scale)
+            - ((old self).live(flow)[0].size + passed) * scale.unit()
     }
   }
 
-  if @next_job() is some(job) and job.size > 0 { @sends += 1 }
+  @release()
+  proof sending_keeps_gaps(old self, self)
+  @pass_gaps()
+  proof releasing_shares_work(old self, self, (old self).waiting_total() - @waiting_total())
+}
+
+// Releases the next job, whether or not it's a gap, and does as much work as that job takes.
+fn Fluid.release(edit self) {
+  proved require @is_valid(), @next() is not none
+  claim @has_released(old self)
+
+  proof next_is_first(self)
+  if @next_job() is some(job) and job.size > 0 {
+    @sends += 1
+    proof counting_stays_valid(old self, self)
+  }
+
   size = @hand_over()
   @serve(size)
-  proof releasing_shares_work(old self, self, size)
 }
 
 // Changes the weight of a flow from now on, if it's busy.
@@ -204,7 +241,7 @@ internal fn Fluid.set_weight(edit self, flow: Flow, weight: Weight) {
   bits = max(now.denominator_bits(), state.finish.denominator_bits())
   at = change_time(now, bits, @precision)
   if is_too_long(bits, @precision) {
-    @rounded_weight += change.abs()
+    @rounded_weight += Int(change.abs())
     @overdue.end_instant()
   }
 
@@ -217,6 +254,7 @@ internal fn Fluid.set_weight(edit self, flow: Flow, weight: Weight) {
   @grain = proof_only(@grain_for(flow))
   proof changes_one_flow(old self, self, flow)
 
+  proof keeps_numbering(old self, self)
   proof reweighting_keeps_balance(old self, self, flow, at)
   proof reweighting_stays_fair(old self, self, flow, at)
   spec reweighted = self
@@ -286,8 +324,8 @@ fn is_too_long(bits: Int, precision: Precision) -> Bool {
 
 // Counts the next job as the sender's, and returns its size.
 fn Fluid.hand_over(edit self) -> Size {
-  proved require @is_valid(), @next() is not none
-  claim @is_linked() and @is_balanced(result) and @is_caught_up() and @is_fair()
+  proved require @is_valid(), @next() is some(flow) and @has_counted(@waiting(flow)[0].size)
+  claim @is_linked() and @is_balanced(result) and @is_caught_up() and @is_fair() and @is_numbered()
   claim (old self).next() is some(flow) and @has_sent(old self, flow)
   claim (old self).next() is some(flow) and result == (old self).waiting(flow)[0].size
   claim @continues(old self) and @waiting_total() == (old self).waiting_total() - result
@@ -297,6 +335,7 @@ fn Fluid.hand_over(edit self) -> Size {
     proof sending_keeps_balance(old self, self, late.flow, late.job.size)
     proof sending_stays_fair(old self, self, late.flow, late.job.size)
     proof sending_continues(old self, self, late.flow, late.job.size)
+    proof sending_stays_numbered(old self, self, late.flow)
     return late.job.size
   }
 
@@ -306,6 +345,9 @@ fn Fluid.hand_over(edit self) -> Size {
   size = current.job.size
   @released.add(current)
 
+  proof sending_keeps_jobs(old self, self, flow, size)
+  proof sending_stays_numbered(old self, self, flow)
+
   // This is the only step that can put the sender ahead, so it's where the bound is earned.
   proof sending_stays_fair(old self, self, flow, size)
   proof sending_keeps_balance(old self, self, flow, size)
@@ -313,7 +355,7 @@ fn Fluid.hand_over(edit self) -> Size {
 }
 
 fn Fluid.serve(edit self, amount: Size) {
-  proved require @is_linked(), @is_balanced(amount), @is_caught_up(), @is_fair()
+  proved require @is_linked(), @is_balanced(amount), @is_caught_up(), @is_fair(), @is_numbered()
   claim @is_valid()
   claim every flow: Flow { @waiting(flow) == (old self).waiting(flow) }
   claim @continues(old self) and @waiting_total() == (old self).waiting_total()
@@ -324,6 +366,8 @@ fn Fluid.serve(edit self, amount: Size) {
   @now = now.after(amount)
   @overdue.end_instant()
   @grain = proof_only(@grain_for_now())
+  proof keeps_all_shares(old self, self)
+  proof keeps_numbering(old self, self)
   proof serving_keeps_balance(old self, self, amount)
   proof serving_stays_fair(old self, self, amount)
   proof serving_continues(old self, self, amount)
@@ -332,7 +376,7 @@ fn Fluid.serve(edit self, amount: Size) {
 
 // Catches up with `now`, one job at a time.
 fn Fluid.finish_due_jobs(edit self) {
-  proved require @is_linked(), @is_balanced(0), @is_fair()
+  proved require @is_linked(), @is_balanced(0), @is_fair(), @is_numbered()
   claim terminates
   claim @is_valid()
   claim every flow: Flow { @waiting(flow) == (old self).waiting(flow) }
@@ -341,7 +385,7 @@ fn Fluid.finish_due_jobs(edit self) {
 
   while @finish_first_job() {
     decreases @jobs_left()
-    invariant @is_linked() and @is_balanced(0) and @is_fair()
+    invariant @is_linked() and @is_balanced(0) and @is_fair() and @is_numbered()
     invariant @continues(old self) and @waiting_total() == (old self).waiting_total()
     invariant every flow: Flow { @waiting(flow) == (old self).waiting(flow) }
   }
@@ -350,8 +394,9 @@ fn Fluid.finish_due_jobs(edit self) {
 // Finishes one job, or returns false if none is due. A flow that runs out hands its unused share to
 // the others, which moves `now` further on.
 fn Fluid.finish_first_job(edit self) -> Bool {
-  proved require @is_linked(), @is_balanced(0), @is_fair()
-  claim @is_linked() and @is_balanced(0) and @is_fair() and (result or @is_caught_up())
+  proved require @is_linked(), @is_balanced(0), @is_fair(), @is_numbered()
+  claim @is_linked() and @is_balanced(0) and @is_fair() and @is_numbered()
+  claim result or @is_caught_up()
   claim if result { 0 <= @jobs_left() < (old self).jobs_left() }
   claim every flow: Flow { @waiting(flow) == (old self).waiting(flow) }
   claim @continues(old self) and @waiting_total() == (old self).waiting_total()
@@ -383,6 +428,7 @@ fn Fluid.finish_first_job(edit self) -> Bool {
   }
 
   proof finishing_keeps_jobs(old self, self, flow)
+  proof keeps_numbering(old self, self)
   proof finishing_keeps_balance(old self, self, flow)
   proof finishing_stays_fair(old self, self, flow)
   proof finishing_continues(old self, self, flow)
@@ -392,7 +438,7 @@ fn Fluid.finish_first_job(edit self) -> Bool {
 
 // Removes the current job that finishes first, if its time has come.
 fn Fluid.pop_finished(edit self) -> Current<Flow>? {
-  proved require @is_linked()
+  proved require @is_linked(), @is_numbered()
   claim if result is some(done) {
     @has_popped(old self, done)
       and (old self).is_first(done)
@@ -417,6 +463,8 @@ fn Fluid.pop_finished(edit self) -> Current<Flow>? {
 
   done = try schedule.remove_first()
   if not is_released {
+    prove (old self).links(done.flow)
+    proof can_be_overdue(old self, done.flow, done.job)
     @overdue.add(done.flow, done.job)
     if order < 0 { @overdue.end_instant() }
   }

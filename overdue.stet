@@ -25,6 +25,9 @@ pub type Overdue<Flow: Key + Copy + Owned> {
   }
 
   claim has_distinct_tickets(@jobs.entries())
+  claim every ticket, instant in @weightless {
+    any entry in @jobs.entries() { entry.key == (instant, ticket) and entry.value.job.size == 0 }
+  }
 
 // Returns the jobs in order. The claims below are written in terms of this.
 pub spec fn Overdue.items(self) -> [Late<Flow>] {
@@ -116,11 +119,11 @@ pub fn Overdue.pop_first(edit self) -> Late<Flow>? {
 // Removes a job if it's here and its size is 0, and returns whether it did.
 pub fn Overdue.remove_weightless(edit self, ticket: Int) -> Bool {
   spec before = (old self).items()
-  claim if result { has_lost(@items(), before, ticket) } else { identical(@items(), before) }
+  claim if result { has_lost(@items(), before, ticket) } else { identical(self, old self) }
 
   instant = @weightless.swap_remove(ticket) else return false
   proof @jobs.is_ascending_when_valid()
-  removed = @jobs.remove((instant, ticket))
+  _ = @jobs.remove((instant, ticket))
   proof removing_takes_one((old @jobs).entries(), @jobs.entries(), (instant, ticket))
-  removed is not none
+  true
 }

@@ -22,6 +22,12 @@ pub fn make_every_call(
 ) {
   queue.set_weight(flow, weight)
   queue.enqueue(flow, "", size)
+  receipt = queue.enqueue_with_receipt(flow, "", size)
+  _ = queue.withdraw(receipt)
+  _ = queue.withdraw_oldest(flow)
+  _ = queue.withdraw_newest(flow)
+  _ = queue.withdraw_all(flow)
+  _ = queue.waiting_flows()
   _ = queue.dequeue()
   _ = queue.peek()
   _ = (queue.lead(flow), queue.waiting_count(flow), queue.waiting_size(flow))

@@ -7,42 +7,130 @@ part of fluid
 
 // Withdraws a waiting job. This may make a gap the next to go, so follow it with `pass_gaps`.
 internal fn Fluid.withdraw(edit self, flow: Flow, job: Job) {
-  if edit @busy.get(flow) is some(state) and state.unstarted.remove(job.ticket) is not none {
+  proved require @is_valid(), @has_real_gaps(), @live(flow).has(job)
+  claim @is_valid() and @has_real_gaps() and @keeps_weights(old self)
+  claim every each: Flow {
+    @live(each)
+      == if each == flow {
+        all_but((old self).live(flow), job.ticket)
+      } else {
+        (old self).live(each)
+      }
+  }
+
+  if @remove_unstarted(flow, job) or @remove_untouched(flow, job) or @remove_weightless(flow, job) {
+    proof removing_keeps_gaps(old self, self, flow, job)
     return
   }
 
-  if @is_untouched(flow, job) and @unreleased.remove(flow) is not none {
-    @rewind(flow)
-    @finish_due_jobs()
-    return
-  }
-
-  if not @overdue.remove_weightless(job.ticket) { @gaps.add(job) }
+  spec before = self
+  @gaps.add(job)
+  proof noting_a_gap(before, self, flow, job)
 }
 
 // Releases gaps until the next job isn't one.
 internal fn Fluid.pass_gaps(edit self) {
-  while not @gaps.is_empty() and @next_job() is some(job) and @gaps.swap_remove(job) { @release() }
+  proved require @is_valid(), @has_real_gaps()
+  claim terminates
+  claim @is_settled() and @has_only_passed_gaps(old self) and @keeps_weights(old self)
+  claim if @gap_count() == (old self).gap_count() { identical(self, old self) }
+
+  while @pass_gap() {
+    decreases @gap_count()
+    invariant @is_valid() and @has_real_gaps() and @has_only_passed_gaps(old self)
+    invariant if @gap_count() == (old self).gap_count() { identical(self, old self) }
+  }
+}
+
+// Releases the next job if it's a gap, and returns whether it was.
+fn Fluid.pass_gap(edit self) -> Bool {
+  proved require @is_valid(), @has_real_gaps()
+  claim @is_valid() and @has_real_gaps() and @has_only_passed_gaps(old self)
+  claim if result {
+    @gap_count() < (old self).gap_count()
+  } else {
+    @is_settled() and identical(self, old self)
+  }
+
+  if @gaps.is_empty() { return false }
+  job = @next_job() else return false
+  if not @gaps.has(job) { return false }
+
+  @release()
+  spec released = self
+  _ = @gaps.swap_remove(job)
+  proof passing_keeps_items(old self, released, self, job)
+  true
+}
+
+fn Fluid.remove_unstarted(edit self, flow: Flow, job: Job) -> Bool {
+  proved require @is_valid(), @waiting(flow).has(job)
+  claim if result { @has_removed(old self, flow, job) } else { identical(self, old self) }
+  claim result or not (@share(flow) is some(share) and share.unstarted.has(job))
+
+  edit state = @busy.get(flow) else return false
+  if state.unstarted.remove(job.ticket) is none { return false }
+  proof changes_one_flow(old self, self, flow)
+  proof unqueuing_removes_one(old self, self, flow, job)
+  true
+}
+
+// Removes a flow's current job if the fluid has done no work on it. The flow goes back to just
+// before that job, as if the sender had been given one that finishes where it starts.
+fn Fluid.remove_untouched(edit self, flow: Flow, job: Job) -> Bool {
+  proved require @is_valid(), @waiting(flow).has(job)
+  claim if result { @has_removed(old self, flow, job) } else { identical(self, old self) }
+
+  proof is_ready(self, 0)
+  if not @is_untouched(flow, job) or @unreleased.remove(flow) is none { return false }
+  edit state = @busy.get(flow) else never
+  finish = Frozen.of(state.finish.before(job.size))
+  state.finish = finish
+  @released.add(Current { flow, job, finish })
+  @grain = proof_only(@grain_for(flow))
+  proof changes_one_flow(old self, self, flow)
+  prove (old self).links(flow)
+  prove every scale: Scale {
+    if @fits(scale) {
+      @step_fits(old self, flow, scale) and (old self).finish_fits(flow, scale)
+    }
+  }
+
+  proof rewinding_removes_one(old self, self, flow, job)
+  proof rewinding_keeps_balance(old self, self, flow, job)
+  proof rewinding_stays_fair(old self, self, flow, job)
+  @finish_due_jobs()
+  true
+}
+
+// Removes an overdue job if its size is 0.
+fn Fluid.remove_weightless(edit self, flow: Flow, job: Job) -> Bool {
+  proved require @is_valid(), @waiting(flow).has(job)
+  claim if result { @has_removed(old self, flow, job) } else { identical(self, old self) }
+
+  if job.size > 0 or not @overdue.remove_weightless(job.ticket) { return false }
+  proof dropping_removes_one(old self, self, flow, job)
+  true
 }
 
 // Whether a job is its flow's current one, and the fluid has done no work on it. What rounding
 // could account for isn't work, unless something has been sent since the job started.
 fn Fluid.is_untouched(self, flow: Flow, job: Job) -> Bool {
+  proved require @is_valid()
+  claim if result {
+    @busy.get(flow) is some(state)
+      and state.job == job
+      and (job.size == 0 or state.started_in == @sends)
+  }
+
   state = @busy.get(flow) else return false
   if state.job != job { return false }
   if job.size == 0 { return true }
   if state.started_in != @sends { return false }
 
+  proof is_ready(self, 0)
+  prove @busy_weight(flow) > 0
   now = @now else never
-  left = state.finish.work_since(now)
-  left.add_int(-job.size).compare(work_in_tick(-@rounded_weight)) >= 0
-}
-
-// Puts a flow back to just before its current job, as if the sender had been given one that
-// finishes where that job starts. The caller has taken the job out of its schedule.
-fn Fluid.rewind(edit self, flow: Flow) {
-  edit state = @busy.get(flow) else never
-  finish = Frozen.of(state.finish.before(state.job.size))
-  state.finish = finish
-  @released.add(Current { flow, job: state.job, finish })
+  done = Fraction.from_int(job.size).sub(state.finish.work_since(now))
+  done.compare(work_in_tick(@rounded_weight)) <= 0
 }

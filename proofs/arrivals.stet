@@ -31,31 +31,109 @@ proof fn appending_only_adds<Flow: Key + Copy + Owned>(
   }
 }
 
-proof fn waking_only_adds<Flow: Key + Copy + Owned>(
+// A job of size 0 that comes to an idle flow is overdue at once, and nothing else changes.
+proof fn skipping_only_adds<Flow: Key + Copy + Owned>(
   before: Fluid<Flow>,
-  changed: Fluid<Flow>,
+  after: Fluid<Flow>,
+  flow: Flow,
+  job: Job,
+  weight: Weight,
+) {
+  require before.is_valid(), before.share(flow) is none, after.has_made_overdue(before, flow, job)
+  require job.size == 0, job.ticket == before.next_ticket, after.next_ticket > job.ticket
+  require identical(after, Fluid {
+    ..before,
+    overdue: after.overdue,
+    next_ticket: after.next_ticket,
+    has_fixed_weights: after.has_fixed_weights,
+  })
+
+  require after.has_fixed_weights == (before.has_fixed_weights or before.is_idle())
+
+  claim after.is_valid() and after.has_added(before, flow, job) and after.keeps_weights(before)
+  claim after.has_only_added(before, flow, 0, weight)
+  claim after.next_job() == job or after.next_job() == before.next_job()
+
+  keeps_all_shares(before, after)
+  adding_stays_numbered(before, after, flow, job)
+  pausing_keeps_balance(before, after)
+  if before.is_idle() {
+    no_weight_no_lead(after)
+    idle_is_fair(after)
+  } else {
+    prove every each: Flow { after.has_fair_jobs(each) } by { prove before.has_fair_jobs(each) }
+    pausing_stays_fair(before, after)
+  }
+
+  prove every scale: Scale {
+    every each: Flow { after.drift(before, flow, 0, each, scale) == 0 }
+  }
+}
+
+// Waking never moves the time on, and its rounding is too little to finish a job that has a size.
+proof fn waking_finishes_nothing<Flow: Key + Copy + Owned>(
+  before: Fluid<Flow>,
   after: Fluid<Flow>,
   flow: Flow,
   job: Job,
   start: VirtualTime,
 ) {
-  require before.is_valid(),
-    changed.has_woken(before, flow, job, start),
-    after.has_caught_up(changed)
+  require before.is_valid(), after.has_woken(before, flow, job, start), after.is_balanced(0)
+  require job.size > 0
+  claim after.is_caught_up()
+
+  spec scale = after.coarsest_scale()
+  spec (from, was, time) = (start.on(scale), before.time_on(scale), after.time_on(scale))
+  is_ready(before, 0)
+  is_ready(after, 0)
+  prove before.fits(scale) and after.times_fit(scale)
+  jobs_are_unfinished(before, scale)
+  if before.now is some(now) { virtual_time.tick_is_near(now, scale) }
+  prove 0 <= was - from < scale.steps_in_tick
+  mean_is_no_less(before.total_weight(), was, start.weight, from, time)
+  mean_is_no_more(before.total_weight(), was, start.weight, from, time)
+  if after.share(flow) is some(share) {
+    prove start.weight == after.busy_weight(flow)
+    virtual_time.work_takes_a_tick(start.weight, share.finish.on(scale) - from, job.size, scale)
+  }
+
+  prove every each: Flow {
+    if after.share(each) is some(share) and after.now is some(now) { now.is_before(share.finish) }
+  } by {
+    if after.share(each) is some(share) and after.now is some(now) {
+      prove after.finish_fits(each, scale) and time < share.finish.on(scale)
+      virtual_time.order_in_steps(now, share.finish, scale)
+    }
+  }
+}
+
+proof fn mean_is_no_more(weight: Int, high: Int, other_weight: Int, low: Int, mean: Int) {
+  require weight >= 0, other_weight > 0, low <= high
+  require (weight + other_weight) * mean == weight * high + other_weight * low
+  claim mean <= high
+}
+
+proof fn waking_only_adds<Flow: Key + Copy + Owned>(
+  before: Fluid<Flow>,
+  after: Fluid<Flow>,
+  flow: Flow,
+  job: Job,
+  start: VirtualTime,
+) {
+  require before.is_valid(), after.has_woken(before, flow, job, start), after.is_valid()
   claim after.has_only_added(before, flow, job.size, start.weight)
 
-  totals_move(before, changed, flow)
+  totals_move(before, after, flow)
   prove every scale: Scale {
     if after.fits(scale) {
       before.fits(scale)
         and after.drifts_by(before, flow, job.size, start.weight * after.rounding(scale), scale)
     }
   } by {
-    prove after.continues_at(changed, after.present(scale))
     change_is_recent(before, start.on(scale), start.weight, scale)
     drift_is_small(
       before,
-      changed,
+      after,
       after,
       flow,
       job.size,

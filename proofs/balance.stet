@@ -169,7 +169,7 @@ proof fn has_something_started<Flow: Key + Copy + Owned>(fluid: Fluid<Flow>) {
 }
 
 // By the same sum, the fluid has no work left once the sender has had every job.
-pub proof fn is_idle_when_empty<Flow: Key + Copy + Owned>(fluid: Fluid<Flow>) {
+proof fn is_idle_when_empty<Flow: Key + Copy + Owned>(fluid: Fluid<Flow>) {
   require fluid.is_valid()
   require every flow: Flow { fluid.waiting(flow).size == 0 }
   claim fluid.is_idle()
@@ -321,5 +321,36 @@ proof fn finishing_keeps_balance<Flow: Key + Copy + Owned>(
       prove after.overdue_size() * at.scale.unit() >= 0
       prove after.now is not none or after.lead_sum(at) == 0
     }
+  }
+}
+
+proof fn pausing_keeps_balance<Flow: Key + Copy + Owned>(before: Fluid<Flow>, after: Fluid<Flow>) {
+  require after.has_paused(before), before.is_balanced(0), before.is_caught_up()
+  claim after.is_balanced(0) and after.is_caught_up()
+
+  prove after.weight_sum() == before.weight_sum()
+  prove every at: Instant {
+    if after.fits(at.scale) { after.balances_at(at, 0) }
+  } by {
+    prove before.balances_at(at, 0)
+    prove after.lead_sum(at) == before.lead_sum(at)
+  }
+}
+
+proof fn rewinding_keeps_balance<Flow: Key + Copy + Owned>(
+  before: Fluid<Flow>,
+  after: Fluid<Flow>,
+  flow: Flow,
+  job: Job,
+) {
+  require after.has_rewound(before, flow, job), before.is_balanced(0)
+  claim after.is_balanced(0)
+
+  weights_move(before, after, flow)
+  prove every at: Instant {
+    if after.fits(at.scale) { after.balances_at(at, 0) }
+  } by {
+    prove before.balances_at(at, 0)
+    leads_move(before, after, flow, at)
   }
 }

@@ -5,6 +5,9 @@
 // outlast it. That sum only grows when the sender is given such a job. It's only given one when it
 // has had every job that finishes sooner, so the sum was at most 0, and is now at most that job's
 // size. And a flow is behind by just what the others are ahead by.
+//
+// The sum leaves out each waiting job that has been started since the last send, so that it doesn't
+// grow if that job is withdrawn.
 
 part of fluid
 
@@ -22,7 +25,9 @@ spec fn Fluid.is_ahead(self, at: Instant) -> Bool {
 
 // A flow's part of that sum.
 spec fn Fluid.lasting_lead(self, flow: Flow, at: Instant) -> Int {
-  if @share(flow) is some(share) and share.finish.on(at.scale) > at.time {
+  if @share(flow) is some(share)
+      and share.finish.on(at.scale) > at.time
+      and (share.unsent is none or share.started_in < @sends) {
     @job_lead(flow, at)
   } else {
     0
@@ -43,12 +48,19 @@ spec fn Fluid.is_fair(self) -> Bool {
   }
 }
 
-// A flow's jobs are no larger than the largest, and the sender doesn't skip its overdue ones.
+// A flow's jobs are no larger than the largest, and only one that has been started can be a gap.
 spec fn Fluid.has_fair_jobs(self, flow: Flow) -> Bool {
   share = @share(flow) else return true
   share.unsent_size() <= @largest
-    and (every job in share.unstarted { job.size <= @largest })
-    and (share.unsent is not none or not @is_overdue(flow))
+    and share.started_in <= @sends
+    and every job in share.unstarted { job.size <= @largest and not @gaps.has(job) }
+}
+
+// Whether the next job's send has been counted, if it takes any work.
+spec fn Fluid.has_counted(self, size: Size) -> Bool {
+  size == 0 or every flow: Flow {
+    not (@share(flow) is some(share) and share.started_in >= @sends)
+  }
 }
 
 spec fn Fluid.is_fair_at(self, at: Instant) -> Bool {
@@ -65,10 +77,12 @@ spec fn Fluid.is_fair_at(self, at: Instant) -> Bool {
       }))
 }
 
-// Whether the fluid has no more left of a flow's current job than that job's size.
+// Whether the fluid has no more left of a flow's current job than that job's size. The sender
+// doesn't skip a flow's overdue jobs, so it isn't ahead on the current job of a flow that has any.
 spec fn Fluid.has_started(self, flow: Flow, at: Instant) -> Bool {
   share = @share(flow) else return true
-  @job_lead(flow, at) <= if share.unsent is none { @largest * at.scale.unit() } else { 0 }
+  is_sent = share.unsent is none and not @is_overdue(flow)
+  @job_lead(flow, at) <= if is_sent { @largest * at.scale.unit() } else { 0 }
 }
 
 proof fn horizon_is_near<Flow: Key + Copy + Owned>(fluid: Fluid<Flow>, scale: Scale) {
@@ -106,7 +120,7 @@ proof fn lasting_moves<Flow: Key + Copy + Owned>(
   flow: Flow,
   at: Instant,
 ) {
-  require after.keeps_others(before, flow)
+  require after.keeps_others(before, flow), after.sends == before.sends
   claim after.lasting_sum(at) - after.lasting_lead(flow, at)
     == before.lasting_sum(at) - before.lasting_lead(flow, at)
 
@@ -130,7 +144,7 @@ proof fn appending_stays_fair<Flow: Key + Copy + Owned>(
   flow: Flow,
   job: Job,
 ) {
-  require after.has_appended(before, flow, job), before.is_fair()
+  require after.has_appended(before, flow, job), before.is_fair(), not before.gaps.has(job)
   claim after.is_fair()
 
   prove every each: Flow { after.has_fair_jobs(each) } by { prove before.has_fair_jobs(each) }
@@ -227,7 +241,7 @@ proof fn sending_stays_fair<Flow: Key + Copy + Owned>(
   flow: Flow,
   size: Size,
 ) {
-  require after.has_handed_over(before, flow, size), before.is_valid()
+  require after.has_handed_over(before, flow, size), before.is_valid(), before.has_counted(size)
   claim after.is_fair()
 
   prove every each: Flow {
@@ -243,7 +257,10 @@ proof fn sending_stays_fair<Flow: Key + Copy + Owned>(
     if before.overdue.items().size == 0 and before.share(flow) is some(was) {
       prove before.has_fair_jobs(flow)
       prove size * at.scale.unit() <= after.largest * at.scale.unit()
-      if was.finish.on(at.scale) > at.time { nothing_lasting_is_ahead(before, flow, at) }
+      if was.finish.on(at.scale) > at.time and before.has_fixed_weights {
+        prove before.has_started(flow, at) and size > 0
+        nothing_lasting_is_ahead(before, flow, at)
+      }
     }
   }
 }
@@ -255,6 +272,7 @@ proof fn nothing_lasting_is_ahead<Flow: Key + Copy + Owned>(
   at: Instant,
 ) {
   require fluid.is_valid(), fluid.is_ahead(at), fluid.overdue.items().size == 0
+  require fluid.has_counted(1)
   require fluid.share(next) is some(share)
     and fluid.is_soonest(share.finish)
     and share.finish.on(at.scale) > at.time
@@ -282,6 +300,7 @@ proof fn serving_stays_fair<Flow: Key + Copy + Owned>(
   amount: Size,
 ) {
   require after.has_served(before, amount), before.is_fair(), before.is_balanced(amount)
+  require after.keeps_record(before, 0)
   claim after.is_fair()
 
   is_ready(before, amount)
@@ -328,6 +347,119 @@ proof fn finishing_stays_fair<Flow: Key + Copy + Owned>(
   }
 }
 
+// Counting a send adds jobs to the sum, but the sender isn't ahead on any of them.
+proof fn pausing_stays_fair<Flow: Key + Copy + Owned>(before: Fluid<Flow>, after: Fluid<Flow>) {
+  require after.has_paused(before), before.is_fair(), after.sends >= before.sends
+  require after.largest == before.largest, after.has_fixed_weights == before.has_fixed_weights
+  require every flow: Flow {
+    after.has_fair_jobs(flow)
+      and (not after.is_overdue(flow) or before.is_overdue(flow) or before.share(flow) is none)
+  }
+
+  claim after.is_fair()
+
+  prove every at: Instant {
+    if after.is_ahead(at) { after.is_fair_at(at) }
+  } by {
+    prove before.is_ahead(at)
+    prove before.is_fair_at(at) and before.largest * at.scale.unit() >= 0
+    if before.has_fixed_weights or before.precision == :exact {
+      prove every flow: Flow { after.has_started(flow, at) } by {
+        prove before.has_started(flow, at)
+      }
+    }
+
+    if before.has_fixed_weights {
+      prove every flow: Flow {
+        after.lasting_lead(flow, at) <= before.lasting_lead(flow, at)
+      } by {
+        prove before.has_started(flow, at)
+      }
+
+      lasting_falls(before, after, at)
+    }
+  }
+}
+
+proof fn lasting_falls<Flow: Key + Copy + Owned>(
+  before: Fluid<Flow>,
+  after: Fluid<Flow>,
+  at: Instant,
+) {
+  require after.flows() == before.flows()
+  require every flow: Flow {
+    after.lasting_lead(flow, at) <= before.lasting_lead(flow, at)
+  }
+
+  claim after.lasting_sum(at) <= before.lasting_sum(at)
+  claim every flow: Flow {
+    after.lasting_sum(at) - after.lasting_lead(flow, at)
+      <= before.lasting_sum(at) - before.lasting_lead(flow, at)
+  } by {
+    sum_of_rest(before.flows(), flow, each => after.lasting_lead(each, at))
+    sum_of_rest(before.flows(), flow, each => before.lasting_lead(each, at))
+    sum_le(
+      before.flows().filter(k => k != flow),
+      each => after.lasting_lead(each, at),
+      each => before.lasting_lead(each, at),
+    )
+  }
+
+  sum_le(
+    before.flows(),
+    each => after.lasting_lead(each, at),
+    each => before.lasting_lead(each, at),
+  )
+}
+
+proof fn counting_stays_valid<Flow: Key + Copy + Owned>(before: Fluid<Flow>, after: Fluid<Flow>) {
+  require before.is_valid(), identical(after, Fluid { ..before, sends: after.sends })
+  require after.sends > before.sends
+  claim after.is_valid() and after.has_counted(1) and after.next() == before.next()
+  claim after.continues(before) and after.waiting_total() == before.waiting_total()
+  claim every flow: Flow { after.waiting(flow) == before.waiting(flow) }
+
+  keeps_all_shares(before, after)
+  keeps_numbering(before, after)
+  is_ready(before, 0)
+  serving_continues(before, after, 0)
+  prove every each: Flow { after.has_fair_jobs(each) and before.has_fair_jobs(each) } by {
+    prove before.has_fair_jobs(each)
+  }
+
+  pausing_keeps_balance(before, after)
+  pausing_stays_fair(before, after)
+}
+
+// The job wasn't in the sum, and what's left of it has finished by the horizon.
+proof fn rewinding_stays_fair<Flow: Key + Copy + Owned>(
+  before: Fluid<Flow>,
+  after: Fluid<Flow>,
+  flow: Flow,
+  job: Job,
+) {
+  require after.has_rewound(before, flow, job), before.is_fair()
+  claim after.is_fair()
+
+  prove every each: Flow { after.has_fair_jobs(each) } by { prove before.has_fair_jobs(each) }
+  prove every at: Instant {
+    if after.is_ahead(at) { after.is_fair_at(at) }
+  } by {
+    prove before.is_ahead(at)
+    prove before.is_fair_at(at) and before.largest * at.scale.unit() >= 0
+    prove after.job_lead(flow, at) == before.job_lead(flow, at)
+    if before.has_fixed_weights or before.precision == :exact {
+      prove before.has_started(flow, at) and after.job_lead(flow, at) <= 0
+      prove before.lasting_lead(flow, at) == 0 and after.lasting_lead(flow, at) == 0
+      prove every each: Flow { after.has_started(each, at) } by {
+        prove before.has_started(each, at)
+      }
+    }
+
+    lasting_moves(before, after, flow, at)
+  }
+}
+
 // A flow's lead is its lead on its current job, less its overdue jobs.
 proof fn lead_has_two_parts<Flow: Key + Copy + Owned>(
   fluid: Fluid<Flow>,
@@ -366,11 +498,7 @@ proof fn slack_reaches_horizon<Flow: Key + Copy + Owned>(fluid: Fluid<Flow>, sca
   horizon_is_near(fluid, scale)
 }
 
-pub proof fn lead_is_bounded<Flow: Key + Copy + Owned>(
-  fluid: Fluid<Flow>,
-  flow: Flow,
-  scale: Scale,
-) {
+proof fn lead_is_bounded<Flow: Key + Copy + Owned>(fluid: Fluid<Flow>, flow: Flow, scale: Scale) {
   require fluid.is_valid(), fluid.fits(scale), fluid.has_fixed_weights
   claim fluid.lead_on(flow, scale).abs()
     <= fluid.largest * scale.unit() + fluid.slack() * scale.steps_in_tick
@@ -399,10 +527,14 @@ proof fn others_are_not_far_ahead<Flow: Key + Copy + Owned>(
 ) {
   spec gap = late.time - early.time
 
-  require early.scale == late.scale, gap >= 0
+  require early.scale == late.scale, gap >= 0, every each: Flow { fluid.has_started(each, late) }
 
   claim fluid.lead_sum(early) - fluid.job_lead(flow, early)
     <= fluid.lasting_sum(late) - fluid.lasting_lead(flow, late) + fluid.weight_sum() * gap
+
+  prove every each: Flow { fluid.job_lead(each, late) <= fluid.lasting_lead(each, late) } by {
+    prove fluid.has_started(each, late)
+  }
 
   sum_of_rest(fluid.flows(), flow, each => fluid.job_lead(each, early))
   sum_of_rest(fluid.flows(), flow, each => fluid.lasting_lead(each, late))

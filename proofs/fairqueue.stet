@@ -7,7 +7,56 @@ proof fn has_the_ideals_leads<Flow: Key + Copy + Owned, Item: Owned>(
   flow: Flow,
   scale: Scale,
 ) {
-  claim queue.lead_on(flow, scale) == queue.ideal.lead_on(flow, scale)
+  claim queue.lead_on(flow, scale)
+    == queue.backlog(flow, scale) - queue.ideal.live(flow).sum(job => job.size) * scale.unit()
+}
+
+spec fn is_released_from<Flow: Key + Copy + Owned, Item: Owned>(
+  left: Released<Flow, Item>,
+  flow: Flow,
+  slot: Slot<Item>,
+) -> Bool {
+  left.flow == flow and identical(left.item, slot.value) and left.size == slot.job.size
+}
+
+proof fn tickets_are_issued<Flow: Key + Copy + Owned, Item: Owned>(
+  queue: FairQueue<Flow, Item>,
+  flow: Flow,
+) {
+  claim every job in jobs_in(queue.lines.get(flow)) { job.ticket < queue.ideal.next_ticket }
+  claim every slot in queue.slots(flow) { slot.job.ticket < queue.ideal.next_ticket }
+
+  fluid.live_jobs_are_numbered(queue.ideal, flow)
+  prove every i in 0..queue.slots(flow).size {
+    queue.slots(flow)[i].job == queue.ideal.live(flow)[i]
+  }
+}
+
+proof fn slots_are_in_order<Flow: Key + Copy + Owned, Item: Owned>(
+  queue: FairQueue<Flow, Item>,
+  flow: Flow,
+) {
+  spec slots = queue.slots(flow)
+  claim every i in 0..slots.size - 1 { slots[i].job.ticket < slots[slots.size - 1].job.ticket }
+
+  fluid.live_jobs_are_numbered(queue.ideal, flow)
+  prove every i in 0..slots.size { slots[i].job == queue.ideal.live(flow)[i] }
+}
+
+proof fn is_even_when_empty<Flow: Key + Copy + Owned, Item: Owned>(
+  queue: FairQueue<Flow, Item>,
+  flow: Flow,
+  lead: Fraction,
+) {
+  require queue.lines.is_empty()
+  require every scale: Scale {
+    if queue.fits(scale) { lead.equals(queue.lead_on(flow, scale), scale.unit()) }
+  }
+
+  claim lead.top() == 0 and queue.gap_count() == 0
+
+  fluid.next_is_live(queue.ideal)
+  prove queue.lead_on(flow, queue.ideal.coarsest_scale()) == 0
 }
 
 proof fn subtracting_waiting<Flow: Key + Copy + Owned, Item: Owned>(
@@ -54,7 +103,7 @@ proof fn is_within_one_item<Flow: Key + Copy + Owned, Item: Owned>(
   spec scale = queue.ideal.coarsest_scale()
   if queue.has_fixed_weights() {
     has_the_ideals_leads(queue, flow, scale)
-    fluid.lead_is_bounded(queue.ideal, flow, scale)
+    fluid.lead_with_gaps_is_bounded(queue.ideal, flow, scale)
     prove scale.unit() == scale.steps_in_tick * power(2, 128)
     same_bound(
       lead.top(),
@@ -89,20 +138,20 @@ proof fn chooses_fairly<Flow: Key + Copy + Owned, Item: Owned>(
   require queue.ideal.next() == flow
   claim if queue.has_fixed_weights() or queue.precision() == :exact { queue.may_go_next(flow) }
 
+  fluid.next_is_live(queue.ideal)
   if queue.has_fixed_weights() or queue.precision() == :exact {
     prove every scale: Scale {
       if queue.fits(scale) {
-        queue.lead_on(flow, scale) <= queue.slack() * scale.steps_in_tick and every other: Flow {
-          if queue.has_started(other, scale) { queue.finishes_by(flow, other, scale) }
-        }
+        queue.left_before_first(flow, scale) <= queue.slack() * scale.steps_in_tick
+          and every other: Flow {
+            if queue.has_started(other, scale) { queue.finishes_by(flow, other, scale) }
+          }
       }
     } by {
-      has_the_ideals_leads(queue, flow, scale)
       fluid.next_is_started(queue.ideal, flow, scale)
       prove every other: Flow {
         if queue.has_started(other, scale) { queue.finishes_by(flow, other, scale) }
       } by {
-        has_the_ideals_leads(queue, other, scale)
         fluid.next_finishes_first(queue.ideal, flow, other, scale)
       }
     }

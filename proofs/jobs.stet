@@ -14,6 +14,7 @@ spec fn Fluid.links(self, flow: Flow) -> Bool {
   state = @busy.get(flow) else return unsent is none and sent is none
   (unsent is none or sent is none)
     and (unsent else sent) is some(current)
+    and current.job == state.job
     and identical(current.finish, state.finish)
 }
 
@@ -24,9 +25,7 @@ proof fn appending_keeps_jobs<Flow: Key + Copy + Owned>(
   job: Job,
 ) {
   require after.has_appended(before, flow, job)
-  claim every each: Flow {
-    after.waiting(each) == before.waiting(each) + if each == flow { [job] } else { [] }
-  }
+  claim after.has_added(before, flow, job)
 }
 
 proof fn waking_keeps_jobs<Flow: Key + Copy + Owned>(
@@ -37,9 +36,7 @@ proof fn waking_keeps_jobs<Flow: Key + Copy + Owned>(
   start: VirtualTime,
 ) {
   require after.has_woken(before, flow, job, start)
-  claim every each: Flow {
-    after.waiting(each) == before.waiting(each) + if each == flow { [job] } else { [] }
-  }
+  claim after.has_added(before, flow, job)
 }
 
 proof fn sending_keeps_jobs<Flow: Key + Copy + Owned>(

@@ -41,6 +41,7 @@ proof fn putting_adds_one<Flow: Key + Copy + Owned>(
 
   claim has_distinct_tickets(after)
   claim every entry in after { entry == added or before.has(entry) }
+  claim after.has(added) and every entry in before { after.has(entry) }
   claim has_gained(after.map(entry => entry.value), before.map(entry => entry.value), late)
 
   spec at = sorted.count_below(before, added.key)
@@ -72,27 +73,21 @@ proof fn removing_takes_one<Flow: Key + Copy + Owned>(
   require sorted.is_ascending(before), has_distinct_tickets(before)
   require identical(after, sorted.without_key(before, key))
   require every entry in before { entry.key.1 == entry.value.job.ticket }
+  require any entry in before { entry.key == key }
 
   claim has_distinct_tickets(after) and every entry in after { before.has(entry) }
-  claim if sorted.index_of(before, key) >= 0 {
-    has_lost(after.map(entry => entry.value), before.map(entry => entry.value), key.1)
-  } else {
-    identical(after, before)
-  }
+  claim every entry in before { entry.key == key or after.has(entry) }
+  claim has_lost(after.map(entry => entry.value), before.map(entry => entry.value), key.1)
 
   spec at = sorted.count_below(before, key)
   splits_at_key(before, key)
-  if sorted.index_of(before, key) >= 0 {
-    prove at == sorted.index_of(before, key)
-    prove identical(after, before[..at] + before[at + 1..])
+  prove at == sorted.index_of(before, key)
+  prove identical(after, before[..at] + before[at + 1..])
 
-    spec items = before.map(entry => entry.value)
-    prove identical(after.map(entry => entry.value), items[..at] + items[at + 1..])
-    prove identical(items, items[..at] + [items[at]] + items[at + 1..])
-    deleting_loses(items[..at], items[at], items[at + 1..])
-  } else {
-    prove identical(after, before[..at] + before[at..])
-  }
+  spec items = before.map(entry => entry.value)
+  prove identical(after.map(entry => entry.value), items[..at] + items[at + 1..])
+  prove identical(items, items[..at] + [items[at]] + items[at + 1..])
+  deleting_loses(items[..at], items[at], items[at + 1..])
 }
 
 proof fn deleting_loses<Flow: Key + Copy + Owned>(

@@ -208,7 +208,7 @@ proof fn adding_unstarted<Flow: Key + Copy + Owned>(
 proof fn releasing_shares_work<Flow: Key + Copy + Owned>(
   before: Fluid<Flow>,
   after: Fluid<Flow>,
-  size: Size,
+  size: Int,
 ) {
   require before.is_valid(), after.is_valid(), after.continues(before)
   require after.waiting_total() == before.waiting_total() - size

@@ -48,7 +48,13 @@ spec fn Fluid.may_change_at(self, time: Int, scale: Scale) -> Bool {
 
 // Whether a step that was given a job of this size has kept the record of the past.
 spec fn Fluid.keeps_record(self, before: Fluid<Flow>, size: Size) -> Bool {
-  @largest == max(before.largest, size) and @has_fixed_weights == before.has_fixed_weights
+  @largest == max(before.largest, size)
+    and @has_fixed_weights == before.has_fixed_weights
+    and @keeps_books(before)
+}
+
+spec fn Fluid.keeps_books(self, before: Fluid<Flow>) -> Bool {
+  @sends == before.sends and identical(@gaps, before.gaps)
 }
 
 // Whether no job that the sender hasn't had finishes before this one.
@@ -91,8 +97,10 @@ spec fn Fluid.has_woken(
   share = @share(flow) else return false
   before.share(flow) is none
     and share.unsent == job
+    and share.started_in == @sends
     and share.unstarted.size == 0
     and share.finish.weight == start.weight
+    and @keeps_books(before)
     and @keeps_others(before, flow)
     and @largest == max(before.largest, job.size)
     and @has_fixed_weights == (before.has_fixed_weights or before.is_idle())
@@ -126,6 +134,7 @@ spec fn Fluid.has_reweighted(self, before: Fluid<Flow>, flow: Flow, at: VirtualT
     and @keeps_others(before, flow)
     and @largest == before.largest
     and not @has_fixed_weights
+    and @keeps_books(before)
     and @keeps_overdue(before)
     and @total_weight() == before.total_weight() + change
     and every scale: Scale {
@@ -163,7 +172,6 @@ spec fn Fluid.has_served(self, before: Fluid<Flow>, amount: Size) -> Bool {
   (every flow: Flow { identical(@share(flow), before.share(flow)) })
     and @flows() == before.flows()
     and @precision == before.precision
-    and @keeps_record(before, 0)
     and @keeps_overdue(before)
     and @total_weight() == before.total_weight()
     and every scale: Scale {
@@ -197,6 +205,7 @@ spec fn Fluid.has_finished(self, before: Fluid<Flow>, flow: Flow) -> Bool {
 spec fn Fluid.has_moved_on(self, before: Fluid<Flow>, was: Share, share: Share) -> Bool {
   job = share.unsent else return false
   was.unstarted == [job] + share.unstarted
+    and share.started_in == @sends
     and share.finish.weight == was.finish.weight
     and identical(@now, before.now)
     and every scale: Scale {
@@ -237,6 +246,66 @@ spec fn Fluid.has_made_overdue(self, before: Fluid<Flow>, flow: Flow, unsent: Jo
 
 spec fn Fluid.keeps_overdue(self, before: Fluid<Flow>) -> Bool {
   identical(@overdue.items(), before.overdue.items())
+}
+
+// A job that the fluid hadn't started has been withdrawn.
+spec fn Fluid.has_unqueued(self, before: Fluid<Flow>, flow: Flow, job: Job) -> Bool {
+  was = before.share(flow) else return false
+  (any other in was.unstarted { other.ticket == job.ticket })
+    and identical(
+      @share(flow),
+      some(Share { ..was, unstarted: all_but(was.unstarted, job.ticket) }),
+    )
+    and @flows() == before.flows()
+    and @keeps_time(before)
+    and @keeps_others(before, flow)
+    and @keeps_record(before, 0)
+    and @keeps_overdue(before)
+}
+
+// A flow's current job has been withdrawn, and its finish has gone back to where that job started.
+spec fn Fluid.has_rewound(self, before: Fluid<Flow>, flow: Flow, job: Job) -> Bool {
+  was = before.share(flow) else return false
+  share = @share(flow) else return false
+  was.unsent == job
+    and (job.size == 0 or was.started_in == @sends)
+    and identical(share, Share { ..was, finish: share.finish, unsent: none })
+    and share.finish.weight == was.finish.weight
+    and identical(@now, before.now)
+    and @keeps_others(before, flow)
+    and @keeps_record(before, 0)
+    and @keeps_overdue(before)
+    and every scale: Scale {
+      if @fits(scale) {
+        @step_fits(before, flow, scale)
+          and share.finish.work_on(scale) == was.finish.work_on(scale) - job.size * scale.unit()
+      }
+    }
+}
+
+// Whatever else a step did, it left the time, the current jobs and the overdue work as they were.
+spec fn Fluid.has_paused(self, before: Fluid<Flow>) -> Bool {
+  @flows() == before.flows()
+    and @precision == before.precision
+    and @keeps_time(before)
+    and @overdue_size() == before.overdue_size()
+    and every flow: Flow {
+      if before.share(flow) is some(was) {
+        @share(flow) is some(share)
+          and identical(share, Share { ..was, unstarted: share.unstarted })
+      } else {
+        @share(flow) is none
+      }
+    }
+}
+
+proof fn keeps_all_shares<Flow: Key + Copy + Owned>(before: Fluid<Flow>, after: Fluid<Flow>) {
+  require identical(after.busy, before.busy), identical(after.unreleased, before.unreleased)
+  require identical(after.released, before.released), before.is_linked()
+  claim after.is_linked() and after.flows() == before.flows()
+  claim every flow: Flow { identical(after.share(flow), before.share(flow)) }
+
+  prove every flow: Flow { after.links(flow) } by { prove before.links(flow) }
 }
 
 proof fn changes_one_flow<Flow: Key + Copy + Owned>(

@@ -242,3 +242,12 @@ pub proof fn ticks_are_apart(a: VirtualTime, b: VirtualTime, scale: Scale) {
   claim a.tick_on(scale) <= b.tick_on(scale)
     or a.tick_on(scale) >= b.tick_on(scale) + scale.steps_in_tick
 }
+
+// No flow is so heavy that it does a whole unit of work within a tick.
+pub proof fn work_takes_a_tick(weight: Int, steps: Int, work: Int, scale: Scale) {
+  require 0 < weight <= Int.max_value(), work > 0, weight * steps == work * scale.unit()
+  claim steps >= scale.steps_in_tick
+
+  prove scale.unit() == scale.steps_in_tick * power(2, tick_bits) and weight <= power(2, tick_bits)
+  prove weight * scale.steps_in_tick <= scale.unit() <= weight * steps
+}

@@ -1,6 +1,71 @@
-// The terms that the queue's claims about fairness use.
+// The terms that the queue's claims about receipts and fairness use.
 
 part of fairqueue
+
+// Returns a flow's waiting items, each with its job.
+spec fn FairQueue.slots(self, flow: Flow) -> [Slot<Item>] {
+  if @lines.get(flow) is some(line) { line.slots() } else { [] }
+}
+
+pub spec fn entry_of<Flow: Owned, Item: Owned>(left: Released<Flow, Item>) -> Entry<Item> {
+  Entry { item: left.item, size: left.size }
+}
+
+pub spec fn FairQueue.keeps_other_flows(self, before: FairQueue<Flow, Item>, flow: Flow) -> Bool {
+  every other: Flow {
+    other == flow or identical(@entries(other), before.entries(other))
+  }
+}
+
+// Whether `left` is the item that was at a position in a flow, and no other has come, gone or
+// moved.
+pub spec fn FairQueue.has_withdrawn(
+  self,
+  before: FairQueue<Flow, Item>,
+  flow: Flow,
+  at: Int,
+  left: Released<Flow, Item>,
+) -> Bool {
+  0 <= at < before.entries(flow).size
+    and left.flow == flow
+    and identical(entry_of(left), before.entries(flow)[at])
+    and identical(@entries(flow), before.entries(flow).without(at))
+    and @keeps_other_flows(before, flow)
+    and @count == before.count - 1
+}
+
+// Returns the position in its flow of the waiting item that a receipt names.
+pub spec fn FairQueue.position(self, receipt: Receipt<Flow>) -> Int? {
+  @slots(receipt.flow).find_where(slot => slot.job.ticket == receipt.ticket)
+}
+
+// Whether this queue could have given a receipt already.
+pub spec fn FairQueue.has_issued(self, receipt: Receipt<Flow>) -> Bool {
+  receipt.ticket < @ideal.next_ticket
+}
+
+// Whether each waiting item either has the ticket that it had before, or one that's new.
+pub spec fn FairQueue.keeps_receipts(self, before: FairQueue<Flow, Item>) -> Bool {
+  @ideal.next_ticket >= before.ideal.next_ticket and every flow: Flow {
+    every slot in @slots(flow) {
+      slot.job.ticket >= before.ideal.next_ticket
+        or any was in before.slots(flow) { identical(was, slot) }
+    }
+  }
+}
+
+// Whether the next ticket has gone to a flow's last item, and its others have kept theirs.
+pub spec fn FairQueue.has_issued_last(self, before: FairQueue<Flow, Item>, flow: Flow) -> Bool {
+  ticket = before.ideal.next_ticket
+  @ideal.next_ticket > ticket
+    and @slots(flow).last()?.job.ticket == ticket
+    and identical(@slots(flow)[..@slots(flow).size - 1], before.slots(flow))
+}
+
+// These two are about the gaps that haven't been passed, in all flows.
+pub spec fn FairQueue.gap_count(self) -> Int { @ideal.gap_count() }
+
+pub spec fn FairQueue.gap_size(self) -> Int { @ideal.gap_size() }
 
 // Whether a scale is fine enough to count this queue's work with nothing rounded.
 pub spec fn FairQueue.fits(self, scale: Scale) -> Bool { @ideal.fits(scale) }
@@ -74,30 +139,37 @@ pub spec fn FairQueue.slack(self) -> Int {
   @ideal.slack()
 }
 
-// Whether the ideal has started a flow's first waiting item. It has once it has caught up with all
-// that was released for the flow.
+// Returns a flow's turns, oldest first: a job for each of its waiting items and each of its gaps.
+spec fn FairQueue.turns(self, flow: Flow) -> [Job] { @ideal.waiting(flow) }
+
+// Returns the work that the ideal has left to do before it starts a flow's first turn, which is
+// negative once it has. If the flow has no gaps, that's its lead.
+pub spec fn FairQueue.left_before_first(self, flow: Flow, scale: Scale) -> Int {
+  @backlog(flow, scale) - @turns(flow).sum(job => job.size) * scale.unit()
+}
+
 pub spec fn FairQueue.has_started(self, flow: Flow, scale: Scale) -> Bool {
-  @entries(flow).size > 0 and @lead_on(flow, scale) <= 0
+  @turns(flow).size > 0 and @left_before_first(flow, scale) <= 0
 }
 
-// Returns the work that the ideal has left to do before it finishes a flow's first waiting item.
+// Returns the work that the ideal has left to do before it finishes a flow's first turn.
 pub spec fn FairQueue.left_of_first(self, flow: Flow, scale: Scale) -> Int {
-  max(0, @lead_on(flow, scale) + (@entries(flow).first()?.size else 0) * scale.unit())
+  max(0, @left_before_first(flow, scale) + (@turns(flow).first()?.size else 0) * scale.unit())
 }
 
-// Whether the ideal has finished one flow's first waiting item, or will by the time of another's.
+// Whether the ideal has finished one flow's first turn, or will by the time of another's.
 pub spec fn FairQueue.finishes_by(self, flow: Flow, other: Flow, scale: Scale) -> Bool {
   left = @left_of_first(flow, scale)
   left <= @slack() * scale.steps_in_tick
     or left * @weight(other) <= @left_of_first(other, scale) * @weight(flow)
 }
 
-// Whether the ideal has started a flow's first waiting item, to within the slack, and won't finish
-// another that it has started any sooner.
+// Whether a flow's first turn is its first waiting item's, and the ideal has started it, to within
+// the slack, and won't finish another turn that it has started any sooner.
 pub spec fn FairQueue.may_go_next(self, flow: Flow) -> Bool {
-  every scale: Scale {
+  @slots(flow).first() is some(first) and @turns(flow).first() == first.job and every scale: Scale {
     if @fits(scale) {
-      @lead_on(flow, scale) <= @slack() * scale.steps_in_tick and every other: Flow {
+      @left_before_first(flow, scale) <= @slack() * scale.steps_in_tick and every other: Flow {
         if @has_started(other, scale) { @finishes_by(flow, other, scale) }
       }
     }

@@ -3,13 +3,18 @@
 part of fluid
 
 // A busy flow, as the claims see it. `unsent` is its current job, unless the sender has had that.
-spec data Share { finish: VirtualTime, unsent: Job?, unstarted: List<Job> }
+spec data Share { finish: VirtualTime, unsent: Job?, started_in: Int, unstarted: List<Job> }
 
 spec fn Fluid.share(self, flow: Flow) -> Share? {
   opaque
   state = try @busy.get(flow)
   unsent = @unreleased.get(flow)?.job
-  Share { finish: state.finish.value, unsent, unstarted: state.unstarted.jobs() }
+  Share {
+    finish: state.finish.value,
+    unsent,
+    started_in: state.started_in,
+    unstarted: state.unstarted.jobs(),
+  }
 }
 
 // Returns each busy flow once.
@@ -33,13 +38,27 @@ pub spec fn Fluid.busy_weight(self, flow: Flow) -> Int {
 // Whether no flow is busy.
 pub spec fn Fluid.is_idle(self) -> Bool { @now is none }
 
-// Returns a flow's jobs that the sender hasn't had, oldest first.
+// Returns a flow's jobs that the sender hasn't had, oldest first. That includes its gaps.
 pub spec fn Fluid.waiting(self, flow: Flow) -> [Job] {
   opaque
   late = jobs_of(@overdue.items(), flow)
   share = @share(flow) else return late
   late + (if share.unsent is some(job) { [job] } else { [] }) + share.unstarted
 }
+
+// Returns the jobs of a flow's waiting items.
+pub spec fn Fluid.live(self, flow: Flow) -> [Job] {
+  opaque
+  outside(@waiting(flow), @gaps)
+}
+
+spec fn outside(jobs: [Job], gaps: Set<Job>) -> List<Job> { jobs.filter(job => not gaps.has(job)) }
+
+pub spec fn Fluid.gap_count(self) -> Int { @gaps.size }
+
+pub spec fn Fluid.gap_size(self) -> Int { @gaps.keys().sum(gap => gap.size) }
+
+pub spec fn Fluid.has_same_gaps(self, before: Fluid<Flow>) -> Bool { identical(@gaps, before.gaps) }
 
 // Whether the claims can count this fluid's work on a scale, with nothing rounded.
 pub spec fn Fluid.fits(self, scale: Scale) -> Bool { scale.refines(@grain) }
@@ -122,10 +141,23 @@ pub spec fn Fluid.slack(self) -> Int {
   if @precision == :exact { 0 } else { @weight_sum() }
 }
 
-// What's true between calls. Its parts are in proofs/.
+// What's true between steps. Its parts are in proofs/.
 pub spec fn Fluid.is_valid(self) -> Bool {
   opaque
-  @is_linked() and @is_balanced(0) and @is_caught_up() and @is_fair()
+  @is_linked() and @is_balanced(0) and @is_caught_up() and @is_fair() and @is_numbered()
+}
+
+// Whether each gap is one of the waiting jobs.
+pub spec fn Fluid.has_real_gaps(self) -> Bool {
+  opaque
+  every gap: Job {
+    not @gaps.has(gap) or any flow: Flow { @waiting(flow).has(gap) }
+  }
+}
+
+// What's true between the queue's calls.
+pub spec fn Fluid.is_settled(self) -> Bool {
+  @is_valid() and @has_real_gaps() and not (@next_job() is some(job) and @gaps.has(job))
 }
 
 // The flow whose job goes next. That's the one that has been overdue the longest, or else the
@@ -147,6 +179,57 @@ pub spec fn Fluid.has_sent(self, before: Fluid<Flow>, flow: Flow) -> Bool {
   before.waiting(flow).size > 0
     and @waiting(flow) == before.waiting(flow)[1..]
     and every other: Flow { other == flow or @waiting(other) == before.waiting(other) }
+}
+
+// Whether the same is true of the items' jobs.
+pub spec fn Fluid.has_sent_item(self, before: Fluid<Flow>, flow: Flow) -> Bool {
+  before.live(flow).size > 0
+    and @live(flow) == before.live(flow)[1..]
+    and every other: Flow { other == flow or @live(other) == before.live(other) }
+}
+
+// Whether one job has been added to the end of a flow, and no other has come or gone.
+spec fn Fluid.has_added(self, before: Fluid<Flow>, flow: Flow, job: Job) -> Bool {
+  every each: Flow {
+    @waiting(each) == before.waiting(each) + if each == flow { [job] } else { [] }
+  }
+}
+
+// Whether the same is true of the items' jobs.
+pub spec fn Fluid.has_added_item(self, before: Fluid<Flow>, flow: Flow, job: Job) -> Bool {
+  every each: Flow {
+    @live(each) == before.live(each) + if each == flow { [job] } else { [] }
+  }
+}
+
+// Whether a flow's items have been withdrawn down to these jobs, with no gap passed yet.
+pub spec fn Fluid.has_withdrawn_to(self, before: Fluid<Flow>, flow: Flow, jobs: [Job]) -> Bool {
+  @is_valid()
+    and @has_real_gaps()
+    and @keeps_weights(before)
+    and @precision == before.precision
+    and @largest == before.largest
+    and @has_fixed_weights == before.has_fixed_weights
+    and @next_ticket == before.next_ticket
+    and @live(flow) == jobs
+    and every other: Flow { other == flow or @live(other) == before.live(other) }
+}
+
+// Whether the next job has gone, and the fluid has done that much work.
+spec fn Fluid.has_released(self, before: Fluid<Flow>) -> Bool {
+  flow = before.next() else return false
+  @is_valid()
+    and @has_sent(before, flow)
+    and @continues(before)
+    and @waiting_total() == before.waiting_total() - before.waiting(flow)[0].size
+}
+
+// Whether no job but a gap has gone, and the fluid has done the work of those that have.
+pub spec fn Fluid.has_only_passed_gaps(self, before: Fluid<Flow>) -> Bool {
+  @continues(before)
+    and @gap_count() <= before.gap_count()
+    and @waiting_total() - @gap_size() == before.waiting_total() - before.gap_size()
+    and every flow: Flow { @live(flow) == before.live(flow) }
 }
 
 // Whether the fluid still has some work to do on each current job.

@@ -1,0 +1,377 @@
+// Why a withdrawal takes away one item and no other, and why a gap is never shown to the sender.
+
+part of fluid
+
+// Whether a job has gone without leaving a gap.
+spec fn Fluid.has_removed(self, before: Fluid<Flow>, flow: Flow, job: Job) -> Bool {
+  @is_valid()
+    and @keeps_weights(before)
+    and identical(@gaps, before.gaps)
+    and @has_lost(before, flow, job)
+}
+
+spec fn Fluid.has_lost(self, before: Fluid<Flow>, flow: Flow, job: Job) -> Bool {
+  @waiting(flow) == all_but(before.waiting(flow), job.ticket)
+    and every other: Flow { other == flow or @waiting(other) == before.waiting(other) }
+}
+
+spec fn Share.current(self) -> List<Job> {
+  if @unsent is some(job) { [job] } else { [] }
+}
+
+proof fn losing_stays_numbered<Flow: Key + Copy + Owned>(
+  before: Fluid<Flow>,
+  after: Fluid<Flow>,
+  flow: Flow,
+  job: Job,
+) {
+  require before.is_numbered(), after.next_ticket == before.next_ticket
+  require after.has_lost(before, flow, job)
+  claim after.is_numbered()
+
+  stays_numbered(before, after)
+}
+
+proof fn unqueuing_removes_one<Flow: Key + Copy + Owned>(
+  before: Fluid<Flow>,
+  after: Fluid<Flow>,
+  flow: Flow,
+  job: Job,
+) {
+  require before.is_valid(), after.is_linked(), after.has_unqueued(before, flow, job)
+  require before.waiting(flow).has(job), after.next_ticket == before.next_ticket
+  claim after.has_removed(before, flow, job)
+
+  ticket_names_one(before, flow, job)
+  if before.share(flow) is some(was) {
+    prove every other in was.unstarted { before.waiting(flow).has(other) }
+    only_one_has(jobs_of(before.overdue.items(), flow), was.current(), was.unstarted, job)
+  }
+
+  losing_stays_numbered(before, after, flow, job)
+  prove every each: Flow { after.has_fair_jobs(each) } by { prove before.has_fair_jobs(each) }
+  pausing_keeps_balance(before, after)
+  pausing_stays_fair(before, after)
+}
+
+proof fn rewinding_removes_one<Flow: Key + Copy + Owned>(
+  before: Fluid<Flow>,
+  after: Fluid<Flow>,
+  flow: Flow,
+  job: Job,
+) {
+  require before.is_numbered(), after.has_rewound(before, flow, job)
+  require after.next_ticket == before.next_ticket
+  claim after.has_lost(before, flow, job) and after.is_numbered() and after.keeps_weights(before)
+
+  if before.share(flow) is some(was) {
+    only_one_has(jobs_of(before.overdue.items(), flow), [job], was.unstarted, job)
+  }
+
+  losing_stays_numbered(before, after, flow, job)
+}
+
+proof fn dropping_removes_one<Flow: Key + Copy + Owned>(
+  before: Fluid<Flow>,
+  after: Fluid<Flow>,
+  flow: Flow,
+  job: Job,
+) {
+  require before.is_valid(), before.waiting(flow).has(job), job.size == 0
+  require identical(after, Fluid { ..before, overdue: after.overdue })
+  require overdue.has_lost(after.overdue.items(), before.overdue.items(), job.ticket)
+  claim after.has_removed(before, flow, job)
+
+  spec items = before.overdue.items()
+  ticket_names_one(before, flow, job)
+  overdue_jobs_wait(before)
+  overdue.each_is_its_flows(items)
+  keeps_all_shares(before, after)
+  prove jobs_of(items, flow).has(job) and after.overdue_size() == before.overdue_size()
+  if before.share(flow) is some(was) {
+    only_one_has(jobs_of(items, flow), was.current(), was.unstarted, job)
+  }
+
+  prove every other: Flow {
+    other == flow or jobs_of(after.overdue.items(), other) == jobs_of(items, other)
+  } by {
+    prove every each in jobs_of(items, other) { before.waiting(other).has(each) }
+  }
+
+  losing_stays_numbered(before, after, flow, job)
+  prove every each: Flow { after.has_fair_jobs(each) } by { prove before.has_fair_jobs(each) }
+  pausing_keeps_balance(before, after)
+  pausing_stays_fair(before, after)
+}
+
+proof fn removing_keeps_gaps<Flow: Key + Copy + Owned>(
+  before: Fluid<Flow>,
+  after: Fluid<Flow>,
+  flow: Flow,
+  job: Job,
+) {
+  require before.is_valid(), before.has_real_gaps(), before.live(flow).has(job)
+  require after.has_removed(before, flow, job)
+  claim after.has_real_gaps() and after.live(flow) == all_but(before.live(flow), job.ticket)
+  claim every other: Flow { other == flow or after.live(other) == before.live(other) }
+
+  ticket_names_one(before, flow, job)
+  prove every each: Flow {
+    every other in before.waiting(each) { other == job or after.waiting(each).has(other) }
+  }
+
+  filters_commute(before.waiting(flow), before.gaps, job.ticket)
+}
+
+proof fn filters_commute(jobs: [Job], gaps: Set<Job>, ticket: Int) {
+  claim outside(all_but(jobs, ticket), gaps) == all_but(outside(jobs, gaps), ticket)
+}
+
+proof fn one_more_gap(jobs: [Job], before: Set<Job>, after: Set<Job>, gap: Job) {
+  require every job in jobs {
+    after.has(job) == (before.has(job) or job.ticket == gap.ticket)
+  }
+
+  claim outside(jobs, after) == all_but(outside(jobs, before), gap.ticket)
+}
+
+proof fn same_gaps(jobs: [Job], before: Set<Job>, after: Set<Job>) {
+  require every job in jobs { after.has(job) == before.has(job) }
+  claim outside(jobs, after) == outside(jobs, before)
+}
+
+// The other proofs only need to know that no gap is unstarted.
+proof fn changing_gaps<Flow: Key + Copy + Owned>(before: Fluid<Flow>, after: Fluid<Flow>) {
+  require before.is_valid(), identical(after, Fluid { ..before, gaps: after.gaps })
+  require every flow: Flow {
+    if before.share(flow) is some(share) {
+      every job in share.unstarted { before.gaps.has(job) or not after.gaps.has(job) }
+    }
+  }
+
+  claim after.is_valid() and after.continues(before)
+  claim after.waiting_total() == before.waiting_total()
+  claim every flow: Flow { after.waiting(flow) == before.waiting(flow) }
+
+  keeps_all_shares(before, after)
+  keeps_numbering(before, after)
+  is_ready(before, 0)
+  serving_continues(before, after, 0)
+  prove every each: Flow { after.has_fair_jobs(each) } by { prove before.has_fair_jobs(each) }
+  pausing_keeps_balance(before, after)
+  pausing_stays_fair(before, after)
+}
+
+proof fn noting_a_gap<Flow: Key + Copy + Owned>(
+  before: Fluid<Flow>,
+  after: Fluid<Flow>,
+  flow: Flow,
+  job: Job,
+) {
+  require before.is_valid(), before.has_real_gaps(), before.waiting(flow).has(job)
+  require not (before.share(flow) is some(share) and share.unstarted.has(job))
+  require identical(after, Fluid { ..before, gaps: after.gaps })
+  require every each: Job {
+    after.gaps.has(each) == (before.gaps.has(each) or each == job)
+  }
+
+  claim after.is_valid() and after.has_real_gaps() and after.keeps_weights(before)
+  claim after.live(flow) == all_but(before.live(flow), job.ticket)
+  claim every other: Flow { other == flow or after.live(other) == before.live(other) } by {
+    if other != flow { same_gaps(before.waiting(other), before.gaps, after.gaps) }
+  }
+
+  ticket_names_one(before, flow, job)
+  prove every each: Flow {
+    if before.share(each) is some(share) {
+      every other in share.unstarted { before.waiting(each).has(other) }
+    }
+  }
+
+  changing_gaps(before, after)
+  one_more_gap(before.waiting(flow), before.gaps, after.gaps, job)
+}
+
+// The job that's next is its flow's first, and after it has been sent it isn't waiting anywhere.
+proof fn sending_takes_next<Flow: Key + Copy + Owned>(
+  before: Fluid<Flow>,
+  after: Fluid<Flow>,
+  flow: Flow,
+  job: Job,
+) {
+  require before.is_valid(), before.next() == flow, before.next_job() == job
+  require after.has_sent(before, flow)
+  claim before.waiting(flow) == [job] + after.waiting(flow)
+  claim every each: Flow {
+    not after.waiting(each).has(job)
+      and every other in before.waiting(each) { other == job or after.waiting(each).has(other) }
+  }
+
+  next_is_first(before)
+  ticket_names_one(before, flow, job)
+  are_apart([job], after.waiting(flow))
+}
+
+proof fn next_is_first<Flow: Key + Copy + Owned>(fluid: Fluid<Flow>) {
+  require fluid.is_linked()
+  claim if fluid.next() is some(flow) {
+    fluid.next_job() is some(job) and fluid.waiting(flow).first() == job
+  } else {
+    fluid.next_job() is none
+  }
+
+  head_finishes_first(fluid)
+}
+
+proof fn passing_keeps_items<Flow: Key + Copy + Owned>(
+  before: Fluid<Flow>,
+  released: Fluid<Flow>,
+  after: Fluid<Flow>,
+  job: Job,
+) {
+  require before.is_valid(), before.has_real_gaps(), before.next_job() == job, before.gaps.has(job)
+  require released.has_released(before), identical(released.gaps, before.gaps)
+  require identical(after, Fluid { ..released, gaps: after.gaps })
+  require every each: Job {
+    after.gaps.has(each) == (before.gaps.has(each) and each != job)
+  }
+
+  require after.gap_size() == before.gap_size() - job.size, after.gap_count() < before.gap_count()
+
+  claim after.is_valid() and after.has_real_gaps() and after.has_only_passed_gaps(before)
+
+  changing_gaps(released, after)
+  if before.next() is some(flow) {
+    sending_takes_next(before, released, flow, job)
+    prove every each: Flow { after.live(each) == before.live(each) } by {
+      same_gaps(after.waiting(each), before.gaps, after.gaps)
+    }
+  }
+}
+
+proof fn sending_keeps_gaps<Flow: Key + Copy + Owned>(before: Fluid<Flow>, after: Fluid<Flow>) {
+  require before.is_settled(), after.has_released(before), identical(after.gaps, before.gaps)
+  claim after.has_real_gaps() and after.gap_size() == before.gap_size()
+  claim before.next() is some(flow) and after.has_sent_item(before, flow)
+  claim before.next() is some(flow) and before.live(flow)[0] == before.waiting(flow)[0]
+
+  next_is_first(before)
+  if before.next() is some(flow) and before.next_job() is some(job) {
+    sending_takes_next(before, after, flow, job)
+  }
+}
+
+proof fn adding_stays_settled<Flow: Key + Copy + Owned>(
+  before: Fluid<Flow>,
+  after: Fluid<Flow>,
+  flow: Flow,
+  job: Job,
+) {
+  require before.is_settled(), job.ticket == before.next_ticket
+  require after.is_valid(), after.has_added(before, flow, job), identical(after.gaps, before.gaps)
+  require after.next_job() == job or after.next_job() == before.next_job()
+
+  claim after.is_settled() and after.has_added_item(before, flow, job)
+
+  new_job_is_no_gap(before, job)
+  prove every each: Flow {
+    every other in before.waiting(each) { after.waiting(each).has(other) }
+  }
+}
+
+proof fn new_job_is_no_gap<Flow: Key + Copy + Owned>(fluid: Fluid<Flow>, job: Job) {
+  require fluid.is_settled(), job.ticket == fluid.next_ticket
+  claim not fluid.gaps.has(job)
+
+  next_ticket_is_new(fluid)
+}
+
+pub proof fn keeps_gaps<Flow: Key + Copy + Owned>(before: Fluid<Flow>, after: Fluid<Flow>) {
+  require before.has_real_gaps(), after.has_same_gaps(before)
+  require every flow: Flow { after.waiting(flow) == before.waiting(flow) }
+  claim after.has_real_gaps() and every flow: Flow { after.live(flow) == before.live(flow) }
+}
+
+// The next job is an item's, so if there are no items then there are no gaps either.
+pub proof fn next_is_live<Flow: Key + Copy + Owned>(fluid: Fluid<Flow>) {
+  require fluid.is_settled()
+  claim if fluid.next() is some(flow) {
+    fluid.live(flow).size > 0 and fluid.live(flow)[0] == fluid.waiting(flow)[0]
+  } else {
+    fluid.is_idle()
+      and fluid.gap_count() == 0
+      and every flow: Flow { fluid.live(flow).size == 0 and fluid.busy_weight(flow) == 0 }
+  }
+
+  next_is_first(fluid)
+  has_something_started(fluid)
+  if fluid.next() is some(flow) {
+    prove fluid.waiting(flow) == [fluid.waiting(flow)[0]] + fluid.waiting(flow)[1..]
+  } else {
+    is_idle_when_empty(fluid)
+    is_ready(fluid, 0)
+    prove every job: Job { not fluid.gaps.has(job) }
+    prove fluid.gaps.keys().size == 0 or fluid.gaps.has(fluid.gaps.keys()[0])
+  }
+}
+
+// Gaps only raise a lead, and only as far as the work that's left on the flow's current job.
+pub proof fn lead_with_gaps_is_bounded<Flow: Key + Copy + Owned>(
+  fluid: Fluid<Flow>,
+  flow: Flow,
+  scale: Scale,
+) {
+  spec items = fluid.live(flow).sum(job => job.size)
+
+  require fluid.is_valid(), fluid.fits(scale), fluid.has_fixed_weights
+
+  claim (fluid.backlog_on(flow, scale) - items * scale.unit()).abs()
+    <= fluid.largest * scale.unit() + fluid.slack() * scale.steps_in_tick
+
+  lead_is_bounded(fluid, flow, scale)
+  prove items <= fluid.waiting(flow).sum(job => job.size)
+  prove items * scale.unit() <= fluid.waiting(flow).sum(job => job.size) * scale.unit()
+
+  backlogs_add_up(fluid, scale)
+  slack_reaches_horizon(fluid, scale)
+  prove fluid.has_fair_jobs(flow) and fluid.has_started(flow, fluid.horizon_at(scale))
+  prove items * scale.unit() >= 0 and fluid.largest * scale.unit() >= 0
+  if fluid.share(flow) is some(share) {
+    spec started = jobs_of(fluid.overdue.items(), flow) + share.current()
+    prove fluid.waiting(flow) == started + share.unstarted
+    counts_all_of_second(started, share.unstarted, fluid.gaps)
+    prove items >= share.unstarted_size()
+    prove items * scale.unit() >= share.unstarted_size() * scale.unit()
+    prove share.unsent_size() * scale.unit() <= fluid.largest * scale.unit()
+  }
+}
+
+proof fn counts_all_of_second(first: [Job], second: [Job], gaps: Set<Job>) {
+  require every job in second { not gaps.has(job) }
+  claim outside(first + second, gaps).sum(job => job.size) >= second.sum(job => job.size)
+
+  prove outside(second, gaps) == second
+  prove outside(first + second, gaps) == outside(first, gaps) + second
+}
+
+pub proof fn live_jobs_are_numbered<Flow: Key + Copy + Owned>(fluid: Fluid<Flow>, flow: Flow) {
+  require fluid.is_valid()
+  claim are_oldest_first(fluid.live(flow))
+  claim every job in fluid.live(flow) { job.ticket < fluid.next_ticket }
+
+  next_ticket_is_new(fluid)
+  prove are_oldest_first(fluid.waiting(flow))
+}
+
+pub proof fn newest_can_leave<Flow: Key + Copy + Owned>(fluid: Fluid<Flow>, flow: Flow) {
+  spec jobs = fluid.live(flow)
+
+  require fluid.is_valid(), jobs.size > 0
+
+  claim all_but(jobs, jobs[jobs.size - 1].ticket) == jobs[..jobs.size - 1]
+
+  spec (older, newest) = (jobs[..jobs.size - 1], jobs[jobs.size - 1])
+  live_jobs_are_numbered(fluid, flow)
+  prove jobs == older + [newest]
+  prove all_but(older, newest.ticket) == older
+}
