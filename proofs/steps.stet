@@ -268,7 +268,7 @@ spec fn Fluid.has_rewound(self, before: Fluid<Flow>, flow: Flow, job: Job) -> Bo
   was = before.share(flow) else return false
   share = @share(flow) else return false
   was.unsent == job
-    and (job.size == 0 or was.started_in == @sends)
+    and was.started_in == @sends
     and identical(share, Share { ..was, finish: share.finish, unsent: none })
     and share.finish.weight == was.finish.weight
     and identical(@now, before.now)
