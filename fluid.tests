@@ -178,3 +178,16 @@ test "adding and withdrawing without end leaves nothing behind" {
 
   expect fluid.busy.size == busy and fluid.now?.compare(now else panic("it was busy")) == 0
 }
+
+test "past rounding excuses no work once the fluid has been idle" {
+  var rng = random.new(1), fluid = Fluid<Int>.new(:bounded)
+  for n in 0..40 {
+    fluid.add(n, 1 + rng.below(1 << 62), 1 + rng.below(100))
+    if n >= 10 { fluid.release() }
+  }
+
+  expect fluid.rounded_weight > 0
+  while fluid.next_flow() is not none { fluid.release() }
+  fluid.add(0, 1, 1)
+  expect fluid.rounded_weight == 0
+}

@@ -368,3 +368,28 @@ test "an item isn't free once anything has been sent, however little of it was d
   expect watched.roundings >= 40 and watched.queue.lead(1).scale(2, 1).add_int(-1).sign() > 0
   watched.drain()
 }
+
+test "an item is still free when a change of weight has rounded" {
+  var watched = with_long_fractions(each(1..=3))
+  watched.set_weight(0, 1 << 62)
+  watched.set_weight(1, 1)
+  before = watched.leads()
+  watched.enqueue(1, 5)
+  watched.set_weight(1, 1 << 62)
+  expect watched.queue.lead(1).sign() < 0
+
+  watched.withdraw_oldest(1)
+  expect watched.leads() == before
+}
+
+test "an item that rounding finishes goes behind those that had already finished" {
+  var watched = with_long_fractions(each(1..=3))
+  for flow in 0..2 { watched.set_weight(flow, 999) }
+  for (flow, size) in [(0, 0), (0, 1), (1, 1), (1, 1)] { watched.enqueue(flow, size) }
+  for _ in 0..2 { watched.dequeue() }
+
+  watched.queue.enqueue(2, 0, 0)
+  watched.queue.set_weight(1, 1)
+  expect watched.queue.dequeue()?.flow == 2
+  expect watched.queue.dequeue() is some(next) and next.flow == 0 and next.size == 0
+}

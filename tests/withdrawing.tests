@@ -89,6 +89,18 @@ test "an item of size 0 is free, and one that moves up keeps its age" {
   expect example.drain() == "a2 b1 d1"
 }
 
+test "items of size 0 that move up at one instant go oldest first" {
+  var example = Example.new("a1:5 a2:0 b1:5 b2:0")
+  expect example.withdraw("b1")?.item == "b1" and example.withdraw("a1")?.item == "a1"
+  expect example.drain() == "a2 b2"
+}
+
+test "a receipt can be the key of a map" {
+  example = Example.new("a1:1 a2:1 b1:1")
+  names = Map.of(example.receipts.entry_list(), entry => (entry.value, entry.key))
+  expect names.size == 3 and names.get(example.receipts["a2"]) == "a2"
+}
+
 test "another queue's receipt is taken for one of this queue's own" {
   var ours = Example.new("a1:1 b1:1")
   theirs = Example.new("a9:1 a8:1")
