@@ -84,8 +84,9 @@ test "a bounded fluid's fractions stay short when weights keep changing" {
 }
 
 // Flows 0 and 1 are residents, which are always busy, and flow 2 is a visitor. Flow 0 gives some of
-// its weight to the visitor with :lend, and to flow 1 with :move.
-type Event = visit | lend | reweigh | move | wait_for_visitor
+// its weight to the visitor with :lend, and to flow 1 with :move. With :cancel, another visitor's
+// job is withdrawn after a change of weight.
+type Event = visit | lend | reweigh | move | cancel | wait_for_visitor
 type Routine = List<Event> where it.size <= 6
 
 // Gives a resident a new job for each that's released.
@@ -116,6 +117,12 @@ test "no routine makes any of a bounded fluid's fractions grow" (routine: Routin
         :move => {
           fluid.set_weight(0, weight_of(fluid, 0) - amount)
           fluid.set_weight(1, weight_of(fluid, 1) + amount)
+        }
+        :cancel => {
+          job = Job { ticket: fluid.next_ticket, size: 1 }
+          fluid.add(3, amount, 1)
+          fluid.set_weight(0, weight_of(fluid, 0) + amount)
+          fluid.withdraw(3, job)
         }
         :wait_for_visitor => while fluid.busy.has(2) { release_and_refill(edit fluid) }
       }
@@ -190,4 +197,41 @@ test "past rounding excuses no work once the fluid has been idle" {
   while fluid.next_flow() is not none { fluid.release() }
   fluid.add(0, 1, 1)
   expect fluid.rounded_weight == 0
+}
+
+// Large weights make the fractions long. Equal ones follow, with which a job often starts just as a
+// send ends.
+test "a bounded fluid charges for the same jobs as an exact one, until they settle a tie apart" {
+  var rounded = 0
+  for seed in 0..30 {
+    var rng = random.new(seed), bounded = Fluid<Int>.new(:bounded), exact = Fluid<Int>.new(:exact)
+    var jobs = List<(Int, Job)>()
+    for n in 0..200 {
+      while jobs.size < 6 {
+        flow = rng.below(4)
+        weight = if n < 30 { 1 + rng.below(1 << 60) } else { 3 }
+        job = Job { ticket: exact.next_ticket, size: 1 + rng.below(2) }
+        bounded.add(flow, weight, job.size)
+        exact.add(flow, weight, job.size)
+        jobs.push((flow, job))
+      }
+
+      if rng.below(2) == 0 {
+        (flow, job) = jobs.remove(rng.below(jobs.size))
+        bounded.withdraw(flow, job)
+        exact.withdraw(flow, job)
+        expect bounded.gaps == exact.gaps
+        if bounded.rounded_weight > 0 { rounded += 1 }
+        continue
+      }
+
+      next = exact.next_job() else panic("it's refilled")
+      if bounded.next_job() != next { break }
+      bounded.release()
+      exact.release()
+      jobs.retain(((_, job)) => job != next)
+    }
+  }
+
+  expect rounded > 100
 }

@@ -21,12 +21,15 @@ fn main() {
   queue.enqueue(ann, "a1", 100)
   queue.enqueue(ann, "a2", 100)
   queue.enqueue(Customer { name: "bo", plan: 2 }, "b1", 100)
+  receipt = queue.enqueue_with_receipt(ann, "a3", 100)
+  Console.print("withdrew {queue.withdraw(receipt)?.item else "nothing"}")
   while queue.dequeue() is some(next) { Console.print("{next.item} {queue.lead(ann)}") }
 }
 END
 
 stet release > release.txt 2>&1 || { cat release.txt; exit 1; }
 if grep -E '^Proved|long search' release.txt; then exit 1; fi
-test "$(out/main)" = "a1 100/3
+test "$(out/main)" = "withdrew a3
+a1 100/3
 b1 -100/3
 a2 0"
