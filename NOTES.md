@@ -1,7 +1,7 @@
 # Notes
 
 ## Open questions
-- **How much work is "rounding alone"?** A `:bounded` queue can't know what an exact one would have done. So an item is free if no work has been sent since the ideal started it, and the work on it is no more than all of the rounding since the queue was last empty could explain. That's 2^-128 of a unit for each unit of weight that came or went at a rounded time. Real work that's as small as that is forgiven too. Is that what's meant?
+- **How much work is "rounding alone"?** A `:bounded` queue can't know what an exact one would have done. So an item is free if no work has been sent since the ideal started it, and the work on it is no more than all of the rounding since no flow was last busy could explain. That's 2^-128 of a unit for each unit of weight that came or went at a rounded time. Real work that's as small as that is forgiven too. Is that what's meant?
 
 ## Rules that always hold
 1. Every item that I enqueue comes out exactly once, dequeued or withdrawn. A flow's dequeued items keep their order.
@@ -22,7 +22,4 @@ With `:bounded`, rules 3 to 6 hold to within its rounding.
 - A flow that goes empty while it's ahead stays ahead until the ideal catches up, so pausing doesn't clear its lead.
 - "The largest item" in rule 4 is the largest that has been enqueued in any flow, even if it has since been dequeued or withdrawn.
 - An item of size 0 keeps its place in its flow and costs nothing. A flow that always has one waiting can hold up all the others, so if every send has a fixed cost, the caller should add that to each size.
-- A withdrawn item leaves every count and waiting size at once.
-- Withdrawing an item is free if the ideal has done no work on it, and the flow's later items move up. Otherwise the flow's lead rises by the item's size, and it leaves a gap with the same size, age and place.
-- A gap that would be the next to go is passed before the call returns, and the ideal does that much work.
-- Withdrawing all of a flow's items happens at one instant, so no gap is passed until they've all left. The flow keeps its weight.
+- When all of a flow's items are withdrawn, no gap is passed until they've all left.

@@ -31,18 +31,30 @@ sent a2, and ann's lead is 0
 | `enqueue(flow, item, size)` | Adds an item to a flow, which needn't be declared. The size is a whole number from 0 to 2^56, in any unit. |
 | `dequeue()` | Returns the next `flow`, `item` and `size`, or none if nothing is waiting. Call it when the sender is ready. |
 | `peek()` | Shows the same, without removing it. |
+| `enqueue_with_receipt(flow, item, size)` | Does the same as `enqueue`, and returns a `Receipt`. |
+| `withdraw(receipt)` | Removes that item and returns its `flow`, `item` and `size`. If it has already left, this returns none and changes nothing. |
+| `withdraw_oldest(flow)`, `withdraw_newest(flow)` | Withdraw a flow's first or last waiting item, or return none if it has none. |
+| `withdraw_all(flow)` | Withdraws all of a flow's items at one instant, and returns them oldest first. Its weight stays. |
+| `waiting_flows()` | Lists each flow that has items waiting, once, in no particular order. |
 | `lead(flow)` | Says how far a flow is ahead of the ideal, or behind it if that's negative. It's a `Fraction`, with `sign`, `compare` and `to_float`. |
 | `set_weight(flow, weight)`, `weight(flow)` | A weight is a whole number from 1 to 2^63 - 1, and starts as 1. A change applies at once. |
 | `count`, `is_empty()`, `waiting_count(flow)`, `waiting_size(flow)` | Say what's waiting. The queue has no capacity, so use these to set your own. |
 
-A size or a weight that's out of range panics, so check one from outside with `Size.of(n)` or `Weight.of(n)`. There's no clock: the ideal does as much work as you've dequeued, so the sender can run at any speed. demo/main.stet is a longer example.
+A size or a weight that's out of range panics, so check one from outside with `Size.of(n)` or `Weight.of(n)`. There's no clock: the ideal does as much work as you've dequeued, and that of any gaps that it passes, so the sender can run at any speed. demo/main.stet is a longer example.
 
 A flow is *busy* while the ideal has work left for it, which is often for a while after its last item has been dequeued. It's *idle* once nothing is waiting in it and its lead is 0. Changing an idle flow's weight does no harm, but **changing busy flows' weights can leave other flows many items behind.** So wait for a flow to be idle before you tidy its weight away.
+
+## Withdrawing
+A withdrawn item leaves every count and waiting size at once. What it costs its flow depends on the ideal:
+- **If the ideal has done no work on it, it's free,** and the flow's later items move up. That includes an item of size 0, one that the ideal has only this instant started, and one that's withdrawn straight after it was enqueued.
+- **Otherwise the flow pays in full.** Its lead rises by the item's size, and the item leaves a *gap* with the same size, age and place, which the ideal goes on serving. A gap that would be the next to go is passed before the call returns, and the ideal does that much work. So the sender never waits for a gap or sees one, but a `dequeue`, a withdrawal or a `set_weight` that passes one moves the leads.
+
+A receipt never matches a later item of the queue that gave it, even once that has emptied. It can be copied, compared and used as a key, and dropping it costs nothing. **A queue can't tell another queue's receipt from its own.** A receipt is a flow and a count of the items that were enqueued before, so one from another queue withdraws whichever waiting item has the same two, or returns none if there isn't one. A copy of a queue accepts the receipts that were given before it was made.
 
 ## `:exact` or `:bounded`
 The ideal is worked out in exact fractions. They get longer while flows keep waking (or changing weight) and the queue never empties, so `new` asks what to do about that.
 - `:exact` never rounds. It suits a simulation, a batch, or a queue that often empties. Under lasting overload it can get slower without limit.
-- `:bounded` gives the same answers until a denominator passes 256 bits. A flow's waking, or its change of weight, then counts from slightly earlier, which moves its lead by less than 2^-128 of a unit for each unit of weight that came or went. That can settle a tie the other way, and the two then go on in different orders. No denominator grows past 768 bits for each busy flow, however long the queue is busy, so it suits a sender that runs for a long time.
+- `:bounded` gives the same answers until a denominator passes 256 bits. A flow's waking, or its change of weight, then counts from slightly earlier, which moves its lead by less than 2^-128 of a unit for each unit of weight that came or went. That can settle a tie the other way, and the two then go on in different orders. No denominator grows past 768 bits for each busy flow, however long the queue is busy, so it suits a sender that runs for a long time. Withdrawing doesn't round, and doesn't count rounding as work.
 
 `enqueue` and `dequeue` take an amortized O(log busy flows) steps of arithmetic, and changing a busy flow's weight takes O(busy flows). These are bench/main.stet's times for one `enqueue` and one `dequeue`, in a queue that never empties.
 
@@ -51,19 +63,28 @@ The ideal is worked out in exact fractions. They get longer while flows keep wak
 | 10,000 flows that are always busy | 2 µs | 2 µs |
 | 100 flows that keep waking | 4 µs, over a million items | 2 µs over the first 1,000 items, and 660 µs over 30,000 |
 
+A withdrawal takes an amortized O(log waiting items) steps, and each gap that's passed takes as long as a `dequeue`. But withdrawing an item that the ideal has only just started also searches the busy flows, which takes about 1 ns for each. These are test/withdraw_many.stet's slowest times for withdrawing 500,000 items by receipt.
+
+| Order | From 1 flow | From 10,000 flows |
+|-|-|-|
+| Random | 0.8 s | 1.2 s |
+| Oldest first, with nothing dequeued | 0.8 s | 6 s |
+
 ## What's proved
 These hold for every call that returns. The claims are in fairqueue.stet, and spec/fairqueue.stet defines their terms.
 
 **Items**
-- `enqueue` adds its item to the end of its flow, and `dequeue` takes the first item of one flow. Nothing else that's waiting changes, then or in `set_weight`. So no item is lost, repeated or reordered within its flow.
-- `dequeue` returns none only if nothing is waiting, and it returns the item that `peek` showed.
-- `count`, `is_empty`, `waiting_count` and `waiting_size` match what's waiting. Only `set_weight` changes a weight, and only the one that it's given.
+- `enqueue` adds its item to the end of its flow, and `dequeue` takes the first item of one flow. Each withdrawal takes and returns just the items that it names, or changes nothing if there are none. Nothing else that's waiting changes, then or in `set_weight`. So no item is lost, repeated or reordered within its flow.
+- A receipt is a new one, names the item that it was given for, and never comes to match another.
+- `dequeue` returns none only if nothing is waiting, and it returns the item that `peek` showed. That's a waiting item, and never a gap.
+- `count`, `is_empty`, `waiting_count`, `waiting_size` and `waiting_flows` match what's waiting. Only `set_weight` changes a weight, and only the one that it's given.
 
 **Fairness**
-- Each `dequeue` lets the ideal do as much work as the item's size, shared among the busy flows by weight. `lead` is exactly what the ideal has left to do for a flow, less what's waiting in it.
-- An empty flow earns no credit: its lead is never negative, and `enqueue` changes no flow's lead. Nor does `set_weight`.
-- The item that goes next is one that the ideal has started. The ideal has either finished it already, or will finish no other waiting item that it has started any sooner.
-- No flow is ahead or behind by more than the size of the largest item that has been enqueued. That stops when a busy flow's weight is changed, and holds again from the next time that an item is added to an empty queue.
+- Each `dequeue` lets the ideal do as much work as the item's size and that of the gaps that it passes, shared among the busy flows by weight. `lead` is exactly what the ideal has left to do for a flow, less what's waiting in it.
+- An empty flow earns no credit, even by withdrawing: its lead is never negative, and `enqueue` changes no flow's lead. Nor does `set_weight`, unless it passes a gap.
+- Only withdrawing makes a gap. Once no item is waiting, no gap is left and every lead is 0.
+- The item that goes next is one that the ideal has started. The ideal has either finished it already, or will finish no other waiting item or gap that it has started any sooner.
+- No flow is ahead or behind by more than the size of the largest item that has been enqueued, whatever is withdrawn. That stops when a busy flow's weight is changed, and holds again from the next time that an item is added to an empty queue.
 
 With `:bounded`, those are about an ideal that rounds, and they allow for it:
 - `enqueue` moves each lead by less than 2^-128 of a unit for each unit of the flow's weight, and `set_weight` by less than that for each unit of the change.
@@ -72,22 +93,23 @@ With `:bounded`, those are about an ideal that rounds, and they allow for it:
 
 **Arithmetic and panics**
 - Adding, subtracting, scaling and comparing fractions is exact, as is a fraction's `sign` and all arithmetic on the ideal's times.
-- The queue's own code can't panic, except as the next section says, and the ideal's loop always ends.
+- The queue's own code can't panic, except as the next section says, and the loops that finish the ideal's items and pass its gaps always end.
 
-The proofs are checked for the types of flow and item in proved.stet, the demo and the benchmark. They assume the claims of Stet's `big` and standard libraries, and don't show that `big` always returns. Your own build doesn't repeat them, unless one of your claims or `must` lines relies on them.
+The proofs are checked for the types of flow and item in proved.stet, and for the calls that the demo and the benchmark make. They assume the claims of Stet's `big` and standard libraries, and don't show that `big` always returns. Your own build doesn't repeat them, unless one of your claims or `must` lines relies on them.
 
 ## What's checked on every call
 Each of these panics if it fails.
 - A size or a weight is in range, and `Fraction.scale` is given a positive divisor.
 - A factor that's cancelled from a fraction really divides it, and isn't 0, since `big`'s gcd isn't proved.
-- The counts of items and the totals of their sizes don't overflow.
+- The counts of items and sends, and the totals of sizes and of rounded weight, don't overflow.
 
-`stet add` also counts the ideal's loop as one that may not end, since it doesn't run the proof.
+`stet add` also counts the ideal's loops as ones that may not end, since it doesn't run the proof.
 
 ## What's only tested
-- That of two items which finish together the older goes first, and that items which the ideal has already finished go in the order that it finished them. The queue is compared with a slow model that shares none of its code, on every item and every lead, including across changes of weight.
+- What a withdrawal costs: which items are free and which leave a gap, and where the leads stand after a withdrawal or a `set_weight` has passed a gap. That includes `:bounded`'s not counting rounding as work.
+- That of two items which finish together the older goes first, and that items which the ideal has already finished go in the order that it finished them. The queue is compared with a slow model that shares none of its code, on every item and every lead, including across withdrawals and changes of weight.
 - Which item goes next in a `:bounded` queue after a change of weight.
 - That `:bounded` doesn't round before 256 bits, stays beside `:exact` until it settles a tie the other way, and keeps its fractions within their limit.
 - That no flow is ahead by more than its own largest item.
 - That fractions are in their lowest terms, and how they print and convert to floats.
-- That nothing is kept for an idle flow with the default weight, though the queue's tables keep the room that they've grown to. The times above were measured by hand.
+- That nothing is kept for an idle flow with the default weight, and that enqueuing and withdrawing without end doesn't make memory grow, though the queue's tables keep the room that they've grown to. The times above were measured by hand.

@@ -3,6 +3,7 @@
 // exactly as much work as that sender has been given.
 //
 // A job is an item's size and its place in line. The items themselves are kept by the queue.
+// withdrawal.stet says what becomes of the job when its item is withdrawn.
 //
 // The terms in the claims are defined in spec/fluid.stet. proofs/steps.stet says what each step of
 // the code does, and each of the other proofs shows that those steps keep one rule.
