@@ -339,7 +339,6 @@ pub fn FairQueue.peek(self) -> Waiting<Flow, Item>? {
   }
 
   if @is_empty() { return none }
-  proof fluid.next_is_live(@ideal)
   flow = @ideal.next_flow() else never
   line = @lines.get(flow) else never
   Waiting { flow, item: line.first_value() else never, size: line.first_job()?.size else never }

@@ -122,7 +122,6 @@ internal fn Fluid.add(edit self, flow: Flow, weight: Weight, size: Size) {
     prove every other in state.unstarted.jobs() { (old self).waiting(flow).has(other) }
     state.unstarted.push(job, ())
     proof appending_keeps_jobs(old self, self, flow, job)
-    proof adding_stays_numbered(old self, self, flow, job)
     proof appending_keeps_balance(old self, self, flow, job)
     proof appending_stays_fair(old self, self, flow, job)
     proof appending_only_adds(old self, self, flow, job, weight)
@@ -134,7 +133,6 @@ internal fn Fluid.add(edit self, flow: Flow, weight: Weight, size: Size) {
   if size == 0 {  // It's finished as soon as it starts, so the flow stays idle.
     @overdue.add(flow, job)
     proof skipping_only_adds(old self, self, flow, job, weight)
-    proof adding_stays_settled(old self, self, flow, job)
     return
   }
 
@@ -145,12 +143,10 @@ internal fn Fluid.add(edit self, flow: Flow, weight: Weight, size: Size) {
   @grain = proof_only(@grain_for(flow))
   proof changes_one_flow(old self, self, flow)
   proof waking_keeps_jobs(old self, self, flow, job, start)
-  proof adding_stays_numbered(old self, self, flow, job)
   proof waking_keeps_balance(old self, self, flow, job, start)
   proof waking_stays_fair(old self, self, flow, job, start)
   proof waking_finishes_nothing(old self, self, flow, job, start)
   proof waking_only_adds(old self, self, flow, job, start)
-  proof adding_stays_settled(old self, self, flow, job)
 }
 
 // Returns the flow whose job is to be released next: of the jobs that the fluid has started, the
@@ -336,7 +332,6 @@ fn Fluid.hand_over(edit self) -> Size {
     proof sending_keeps_balance(old self, self, late.flow, late.job.size)
     proof sending_stays_fair(old self, self, late.flow, late.job.size)
     proof sending_continues(old self, self, late.flow, late.job.size)
-    proof sending_stays_numbered(old self, self, late.flow)
     return late.job.size
   }
 
@@ -347,7 +342,6 @@ fn Fluid.hand_over(edit self) -> Size {
   @released.add(current)
 
   proof sending_keeps_jobs(old self, self, flow, size)
-  proof sending_stays_numbered(old self, self, flow)
 
   // This is the only step that can put the sender ahead, so it's where the bound is earned.
   proof sending_stays_fair(old self, self, flow, size)
@@ -367,8 +361,6 @@ fn Fluid.serve(edit self, amount: Size) {
   @now = now.after(amount)
   @overdue.end_instant()
   @grain = proof_only(@grain_for_now())
-  proof keeps_all_shares(old self, self)
-  proof keeps_numbering(old self, self)
   proof serving_keeps_balance(old self, self, amount)
   proof serving_stays_fair(old self, self, amount)
   proof serving_continues(old self, self, amount)
@@ -386,6 +378,8 @@ fn Fluid.finish_due_jobs(edit self) {
 
   while @finish_first_job() {
     decreases @jobs_left()
+
+    // Finishing a job keeps every rule but `is_caught_up`, and changes nothing that's waiting.
     invariant @is_linked() and @is_balanced(0) and @is_fair() and @is_numbered()
     invariant @continues(old self) and @waiting_total() == (old self).waiting_total()
     invariant every flow: Flow { @waiting(flow) == (old self).waiting(flow) }
@@ -429,7 +423,6 @@ fn Fluid.finish_first_job(edit self) -> Bool {
   }
 
   proof finishing_keeps_jobs(old self, self, flow)
-  proof keeps_numbering(old self, self)
   proof finishing_keeps_balance(old self, self, flow)
   proof finishing_stays_fair(old self, self, flow)
   proof finishing_continues(old self, self, flow)

@@ -62,7 +62,6 @@ internal fn Line.push(edit self, job: Job, take value: T) {
   proved require every other in @jobs() { other.ticket < job.ticket }
   claim identical(@slots(), (old self).slots() + [Slot { job, value: old value }])
 
-  proof ends_are_slots(@places.items())
   prove @places.size == 0 or @jobs().has(@places.items()[@places.size - 1].job)
   @places.push_back(Place { job, value })
   @count += 1
@@ -175,19 +174,18 @@ fn tidy<T: Owned>(edit places: Deque<Place<T>>, full: Size) {
   while places.first() is some(first) and first.value is none {
     decreases places.size
     invariant are_in_order(places.items())
+
+    // An empty place has no slot, so dropping it changes nothing.
     invariant identical(slots_in(places.items()), slots_in((old places).items()))
 
-    proof splits_at(places.items(), 0)
     _ = places.pop_front()
   }
 
   while places.last() is some(last) and last.value is none {
     decreases places.size
-    invariant are_in_order(places.items())
     invariant places.size == 0 or places.items()[0].value is not none
     invariant identical(slots_in(places.items()), slots_in((old places).items()))
 
-    proof splits_at(places.items(), places.size - 1)
     _ = places.pop_back()
   }
 

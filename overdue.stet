@@ -100,7 +100,6 @@ internal fn Overdue.add(edit self, flow: Flow, job: Job) {
 
   claim has_gained(@items(), (old self).items(), Late { flow, job })
 
-  proof @jobs.is_ascending_when_valid()
   _ = @jobs.put((@instant, job.ticket), Late { flow, job })
   spec added = Entry { key: (@instant, job.ticket), value: Late { flow, job } }
   proof putting_adds_one((old @jobs).entries(), @jobs.entries(), added)

@@ -95,9 +95,7 @@ internal fn Schedule.add(edit self, take current: Current<Flow>) {
   claim (old self).is_without(self, (old current).flow)
   claim identical(@head(), some(old current)) or identical(@head(), (old self).head())
 
-  spec before = @heap
   @heap.push(current)
-  proof removing_keeps_others(@heap, before, before.size)
   rise(edit @heap, @heap.size - 1)
 }
 
@@ -146,7 +144,6 @@ fn rise<Flow: Key + Copy + Owned>(edit heap: List<Current<Flow>>, start: Size) {
   while at > 0 {
     invariant is_heap_without(heap, at) and leads_children(heap, at)
     invariant identical(heap[at], (old heap)[start])
-    invariant at == 0 or identical(heap[0], (old heap)[0])
 
     parent = (at - 1) / 2
     if not heap[at].finishes_before(heap[parent]) { return }

@@ -37,8 +37,9 @@ internal fn Fluid.pass_gaps(edit self) {
 
   while @pass_gap() {
     decreases @gap_count()
+
+    // Each pass is a release that no item takes part in.
     invariant @is_valid() and @has_real_gaps() and @has_only_passed_gaps(old self)
-    invariant if @gap_count() == (old self).gap_count() { identical(self, old self) }
   }
 }
 

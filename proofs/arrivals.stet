@@ -61,12 +61,7 @@ proof fn skipping_only_adds<Flow: Key + Copy + Owned>(
     no_weight_no_lead(after)
     idle_is_fair(after)
   } else {
-    prove every each: Flow { after.has_fair_jobs(each) } by { prove before.has_fair_jobs(each) }
     pausing_stays_fair(before, after)
-  }
-
-  prove every scale: Scale {
-    every each: Flow { after.drift(before, flow, 0, each, scale) == 0 }
   }
 }
 
@@ -90,10 +85,8 @@ proof fn waking_finishes_nothing<Flow: Key + Copy + Owned>(
   jobs_are_unfinished(before, scale)
   if before.now is some(now) { virtual_time.tick_is_near(now, scale) }
   prove 0 <= was - from < scale.steps_in_tick
-  mean_is_no_less(before.total_weight(), was, start.weight, from, time)
   mean_is_no_more(before.total_weight(), was, start.weight, from, time)
   if after.share(flow) is some(share) {
-    prove start.weight == after.busy_weight(flow)
     virtual_time.work_takes_a_tick(start.weight, share.finish.on(scale) - from, job.size, scale)
   }
 
@@ -101,7 +94,6 @@ proof fn waking_finishes_nothing<Flow: Key + Copy + Owned>(
     if after.share(each) is some(share) and after.now is some(now) { now.is_before(share.finish) }
   } by {
     if after.share(each) is some(share) and after.now is some(now) {
-      prove after.finish_fits(each, scale) and time < share.finish.on(scale)
       virtual_time.order_in_steps(now, share.finish, scale)
     }
   }

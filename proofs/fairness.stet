@@ -225,10 +225,8 @@ proof fn reweighting_stays_fair<Flow: Key + Copy + Owned>(
       spec present = before.present(at.scale)
       prove after.work_on(at.scale) == after.total_weight() * present.time
       prove after.time_on(at.scale) == present.time
-      horizon_is_near(before, at.scale)
       horizon_is_near(after, at.scale)
       prove before.is_fair_at(present) and before.is_fair_at(at)
-      prove after.job_lead(flow, present) == before.job_lead(flow, present)
       prove before.has_started(flow, present)
       prove after.has_started(flow, at)
     }
@@ -364,16 +362,12 @@ proof fn pausing_stays_fair<Flow: Key + Copy + Owned>(before: Fluid<Flow>, after
     prove before.is_ahead(at)
     prove before.is_fair_at(at) and before.largest * at.scale.unit() >= 0
     if before.has_fixed_weights or before.precision == :exact {
-      prove every flow: Flow { after.has_started(flow, at) } by {
-        prove before.has_started(flow, at)
-      }
+      prove every flow: Flow { after.has_started(flow, at) }
     }
 
     if before.has_fixed_weights {
       prove every flow: Flow {
         after.lasting_lead(flow, at) <= before.lasting_lead(flow, at)
-      } by {
-        prove before.has_started(flow, at)
       }
 
       lasting_falls(before, after, at)
@@ -404,12 +398,6 @@ proof fn lasting_falls<Flow: Key + Copy + Owned>(
       each => before.lasting_lead(each, at),
     )
   }
-
-  sum_le(
-    before.flows(),
-    each => after.lasting_lead(each, at),
-    each => before.lasting_lead(each, at),
-  )
 }
 
 proof fn counting_stays_valid<Flow: Key + Copy + Owned>(before: Fluid<Flow>, after: Fluid<Flow>) {
@@ -419,13 +407,7 @@ proof fn counting_stays_valid<Flow: Key + Copy + Owned>(before: Fluid<Flow>, aft
   claim after.continues(before) and after.waiting_total() == before.waiting_total()
   claim every flow: Flow { after.waiting(flow) == before.waiting(flow) }
 
-  keeps_all_shares(before, after)
   keeps_numbering(before, after)
-  is_ready(before, 0)
-  serving_continues(before, after, 0)
-  prove every each: Flow { after.has_fair_jobs(each) and before.has_fair_jobs(each) } by {
-    prove before.has_fair_jobs(each)
-  }
 
   pausing_keeps_balance(before, after)
   pausing_stays_fair(before, after)
@@ -445,15 +427,12 @@ proof fn rewinding_stays_fair<Flow: Key + Copy + Owned>(
   prove every at: Instant {
     if after.is_ahead(at) { after.is_fair_at(at) }
   } by {
-    prove before.is_ahead(at)
     prove before.is_fair_at(at) and before.largest * at.scale.unit() >= 0
     prove after.job_lead(flow, at) == before.job_lead(flow, at)
     if before.has_fixed_weights or before.precision == :exact {
       prove before.has_started(flow, at) and after.job_lead(flow, at) <= 0
       prove before.lasting_lead(flow, at) == 0 and after.lasting_lead(flow, at) == 0
-      prove every each: Flow { after.has_started(each, at) } by {
-        prove before.has_started(each, at)
-      }
+      prove every each: Flow { after.has_started(each, at) }
     }
 
     lasting_moves(before, after, flow, at)
@@ -531,10 +510,6 @@ proof fn others_are_not_far_ahead<Flow: Key + Copy + Owned>(
 
   claim fluid.lead_sum(early) - fluid.job_lead(flow, early)
     <= fluid.lasting_sum(late) - fluid.lasting_lead(flow, late) + fluid.weight_sum() * gap
-
-  prove every each: Flow { fluid.job_lead(each, late) <= fluid.lasting_lead(each, late) } by {
-    prove fluid.has_started(each, late)
-  }
 
   sum_of_rest(fluid.flows(), flow, each => fluid.job_lead(each, early))
   sum_of_rest(fluid.flows(), flow, each => fluid.lasting_lead(each, late))

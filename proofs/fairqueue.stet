@@ -27,9 +27,6 @@ proof fn tickets_are_issued<Flow: Key + Copy + Owned, Item: Owned>(
   claim every slot in queue.slots(flow) { slot.job.ticket < queue.ideal.next_ticket }
 
   fluid.live_jobs_are_numbered(queue.ideal, flow)
-  prove every i in 0..queue.slots(flow).size {
-    queue.slots(flow)[i].job == queue.ideal.live(flow)[i]
-  }
 }
 
 proof fn slots_are_in_order<Flow: Key + Copy + Owned, Item: Owned>(

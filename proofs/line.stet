@@ -26,11 +26,6 @@ proof fn splits_at<T: Owned>(places: [Place<T>], at: Int) {
     slots_in(places),
     slots_in(places[..at]) + slot_in(places[at]) + slots_in(places[at + 1..]),
   )
-
-  prove identical(places, places[..at] + [places[at]] + places[at + 1..])
-
-  flat_map_join(places[..at] + [places[at]], places[at + 1..], place => slot_in(place))
-  flat_map_join(places[..at], [places[at]], place => slot_in(place))
 }
 
 proof fn ends_are_slots<T: Owned>(places: [Place<T>]) {
@@ -44,10 +39,7 @@ proof fn ends_are_slots<T: Owned>(places: [Place<T>]) {
       and identical(slot_in(places[places.size - 1]), [slots[slots.size - 1]])
   }
 
-  if places.size > 0 {
-    splits_at(places, 0)
-    splits_at(places, places.size - 1)
-  }
+  if places.size > 0 { splits_at(places, 0) }
 }
 
 proof fn sweeping_keeps_slots<T: Owned>(places: [Place<T>]) {
@@ -56,18 +48,13 @@ proof fn sweeping_keeps_slots<T: Owned>(places: [Place<T>]) {
   require are_in_order(places)
 
   claim identical(slots_in(full), slots_in(places)) and are_in_order(full) and has_full_ends(full)
-
-  filter_flat_map(places, place => place.value is not none, place => slot_in(place))
 }
 
 proof fn none_has_ticket<T: Owned>(places: [Place<T>], ticket: Int) {
   require every place in places { place.job.ticket != ticket }
   claim every slot in slots_in(places) { slot.job.ticket != ticket }
 
-  if places.size > 0 {
-    splits_at(places, 0)
-    none_has_ticket(places[1..], ticket)
-  }
+  if places.size > 0 { none_has_ticket(places[1..], ticket) }
 }
 
 proof fn none_is_found<T: Owned>(slots: [Slot<T>], ticket: Int) {
@@ -85,7 +72,4 @@ proof fn is_found_between<T: Owned>(front: [Slot<T>], found: Slot<T>, back: [Slo
   claim whole.find_where(slot => slot.job.ticket == ticket) == front.size
   claim identical(whole.without(front.size), front + back)
   claim all_but(whole.map(slot => slot.job), ticket) == (front + back).map(slot => slot.job)
-
-  none_is_found(front, ticket)
-  none_is_found(back, ticket)
 }

@@ -45,12 +45,9 @@ proof fn putting_adds_one<Flow: Key + Copy + Owned>(
   claim has_gained(after.map(entry => entry.value), before.map(entry => entry.value), late)
 
   spec at = sorted.count_below(before, added.key)
-  splits_at_key(before, added.key)
   prove identical(after, before[..at] + [added] + before[at..])
 
   spec items = before.map(entry => entry.value)
-  prove identical(after.map(entry => entry.value), items[..at] + [late] + items[at..])
-  prove identical(items, items[..at] + items[at..])
   inserting_gains(items[..at], late, items[at..])
 }
 
@@ -85,8 +82,6 @@ proof fn removing_takes_one<Flow: Key + Copy + Owned>(
   prove identical(after, before[..at] + before[at + 1..])
 
   spec items = before.map(entry => entry.value)
-  prove identical(after.map(entry => entry.value), items[..at] + items[at + 1..])
-  prove identical(items, items[..at] + [items[at]] + items[at + 1..])
   deleting_loses(items[..at], items[at], items[at + 1..])
 }
 

@@ -304,8 +304,6 @@ proof fn keeps_all_shares<Flow: Key + Copy + Owned>(before: Fluid<Flow>, after: 
   require identical(after.released, before.released), before.is_linked()
   claim after.is_linked() and after.flows() == before.flows()
   claim every flow: Flow { identical(after.share(flow), before.share(flow)) }
-
-  prove every flow: Flow { after.links(flow) } by { prove before.links(flow) }
 }
 
 proof fn changes_one_flow<Flow: Key + Copy + Owned>(

@@ -13,35 +13,10 @@ spec fn Fluid.is_numbered(self) -> Bool {
   }
 }
 
-// Jobs that leave can't spoil that.
-proof fn stays_numbered<Flow: Key + Copy + Owned>(before: Fluid<Flow>, after: Fluid<Flow>) {
-  require before.is_numbered(), after.next_ticket == before.next_ticket
-  require every flow: Flow {
-    are_oldest_first(after.waiting(flow))
-      and every job in after.waiting(flow) { before.waiting(flow).has(job) }
-  }
-
-  claim after.is_numbered()
-}
-
 proof fn keeps_numbering<Flow: Key + Copy + Owned>(before: Fluid<Flow>, after: Fluid<Flow>) {
   require before.is_numbered(), after.next_ticket == before.next_ticket
   require every flow: Flow { after.waiting(flow) == before.waiting(flow) }
   claim after.is_numbered()
-
-  stays_numbered(before, after)
-}
-
-proof fn sending_stays_numbered<Flow: Key + Copy + Owned>(
-  before: Fluid<Flow>,
-  after: Fluid<Flow>,
-  flow: Flow,
-) {
-  require before.is_numbered(), after.next_ticket == before.next_ticket
-  require after.has_sent(before, flow)
-  claim after.is_numbered()
-
-  stays_numbered(before, after)
 }
 
 proof fn adding_stays_numbered<Flow: Key + Copy + Owned>(
@@ -53,14 +28,6 @@ proof fn adding_stays_numbered<Flow: Key + Copy + Owned>(
   require before.is_numbered(), job.ticket == before.next_ticket, after.next_ticket > job.ticket
   require after.has_added(before, flow, job)
   claim after.is_numbered()
-
-  prove every each: Flow {
-    every other in after.waiting(each) {
-      before.waiting(each).has(other) or (each == flow and other == job)
-    }
-  }
-
-  prove every each: Flow { are_oldest_first(after.waiting(each)) }
 }
 
 proof fn next_ticket_is_new<Flow: Key + Copy + Owned>(fluid: Fluid<Flow>) {
@@ -76,8 +43,6 @@ proof fn next_ticket_is_new<Flow: Key + Copy + Owned>(fluid: Fluid<Flow>) {
 
 proof fn overdue_jobs_wait<Flow: Key + Copy + Owned>(fluid: Fluid<Flow>) {
   claim every late in fluid.overdue.items() { fluid.waiting(late.flow).has(late.job) }
-
-  overdue.each_is_its_flows(fluid.overdue.items())
 }
 
 // A current job is newer than its flow's overdue ones.
@@ -91,8 +56,6 @@ proof fn can_be_overdue<Flow: Key + Copy + Owned>(fluid: Fluid<Flow>, flow: Flow
   overdue_jobs_wait(fluid)
   overdue.each_is_its_flows(fluid.overdue.items())
   prove fluid.waiting(flow).size > earlier.size and fluid.waiting(flow)[earlier.size] == job
-  prove every i in 0..earlier.size { fluid.waiting(flow)[i] == earlier[i] }
-  prove every other in earlier { other.ticket < job.ticket }
 }
 
 proof fn ticket_names_one<Flow: Key + Copy + Owned>(fluid: Fluid<Flow>, flow: Flow, job: Job) {
@@ -121,17 +84,4 @@ proof fn only_one_has(first: [Job], second: [Job], third: [Job], job: Job) {
   claim if third.has(job) {
     all_but(first, ticket) == first and all_but(second, ticket) == second
   }
-
-  are_apart(first + second, third)
-  are_apart(first, second)
-}
-
-proof fn are_apart(older: [Job], newer: [Job]) {
-  require are_oldest_first(older + newer)
-  claim are_oldest_first(older) and every a in older {
-    every b in newer { a.ticket < b.ticket }
-  }
-
-  prove every i in 0..older.size { (older + newer)[i] == older[i] }
-  prove every i in 0..newer.size { (older + newer)[older.size + i] == newer[i] }
 }

@@ -249,5 +249,4 @@ pub proof fn work_takes_a_tick(weight: Int, steps: Int, work: Int, scale: Scale)
   claim steps >= scale.steps_in_tick
 
   prove scale.unit() == scale.steps_in_tick * power(2, tick_bits) and weight <= power(2, tick_bits)
-  prove weight * scale.steps_in_tick <= scale.unit() <= weight * steps
 }

@@ -28,8 +28,6 @@ proof fn losing_stays_numbered<Flow: Key + Copy + Owned>(
   require before.is_numbered(), after.next_ticket == before.next_ticket
   require after.has_lost(before, flow, job)
   claim after.is_numbered()
-
-  stays_numbered(before, after)
 }
 
 proof fn unqueuing_removes_one<Flow: Key + Copy + Owned>(
@@ -116,9 +114,6 @@ proof fn removing_keeps_gaps<Flow: Key + Copy + Owned>(
   claim every other: Flow { other == flow or after.live(other) == before.live(other) }
 
   ticket_names_one(before, flow, job)
-  prove every each: Flow {
-    every other in before.waiting(each) { other == job or after.waiting(each).has(other) }
-  }
 
   filters_commute(before.waiting(flow), before.gaps, job.ticket)
 }
@@ -153,11 +148,7 @@ proof fn changing_gaps<Flow: Key + Copy + Owned>(before: Fluid<Flow>, after: Flu
   claim after.waiting_total() == before.waiting_total()
   claim every flow: Flow { after.waiting(flow) == before.waiting(flow) }
 
-  keeps_all_shares(before, after)
   keeps_numbering(before, after)
-  is_ready(before, 0)
-  serving_continues(before, after, 0)
-  prove every each: Flow { after.has_fair_jobs(each) } by { prove before.has_fair_jobs(each) }
   pausing_keeps_balance(before, after)
   pausing_stays_fair(before, after)
 }
@@ -182,11 +173,6 @@ proof fn noting_a_gap<Flow: Key + Copy + Owned>(
   }
 
   ticket_names_one(before, flow, job)
-  prove every each: Flow {
-    if before.share(each) is some(share) {
-      every other in share.unstarted { before.waiting(each).has(other) }
-    }
-  }
 
   changing_gaps(before, after)
   one_more_gap(before.waiting(flow), before.gaps, after.gaps, job)
@@ -206,10 +192,6 @@ proof fn sending_takes_next<Flow: Key + Copy + Owned>(
     not after.waiting(each).has(job)
       and every other in before.waiting(each) { other == job or after.waiting(each).has(other) }
   }
-
-  next_is_first(before)
-  ticket_names_one(before, flow, job)
-  are_apart([job], after.waiting(flow))
 }
 
 proof fn next_is_first<Flow: Key + Copy + Owned>(fluid: Fluid<Flow>) {
@@ -256,9 +238,6 @@ proof fn sending_keeps_gaps<Flow: Key + Copy + Owned>(before: Fluid<Flow>, after
   claim before.next() is some(flow) and before.live(flow)[0] == before.waiting(flow)[0]
 
   next_is_first(before)
-  if before.next() is some(flow) and before.next_job() is some(job) {
-    sending_takes_next(before, after, flow, job)
-  }
 }
 
 proof fn adding_stays_settled<Flow: Key + Copy + Owned>(
@@ -272,18 +251,11 @@ proof fn adding_stays_settled<Flow: Key + Copy + Owned>(
   require after.next_job() == job or after.next_job() == before.next_job()
 
   claim after.is_settled() and after.has_added_item(before, flow, job)
-
-  new_job_is_no_gap(before, job)
-  prove every each: Flow {
-    every other in before.waiting(each) { after.waiting(each).has(other) }
-  }
 }
 
 proof fn new_job_is_no_gap<Flow: Key + Copy + Owned>(fluid: Fluid<Flow>, job: Job) {
   require fluid.is_settled(), job.ticket == fluid.next_ticket
   claim not fluid.gaps.has(job)
-
-  next_ticket_is_new(fluid)
 }
 
 pub proof fn keeps_gaps<Flow: Key + Copy + Owned>(before: Fluid<Flow>, after: Fluid<Flow>) {
@@ -310,8 +282,6 @@ pub proof fn next_is_live<Flow: Key + Copy + Owned>(fluid: Fluid<Flow>) {
   } else {
     is_idle_when_empty(fluid)
     is_ready(fluid, 0)
-    prove every job: Job { not fluid.gaps.has(job) }
-    prove fluid.gaps.keys().size == 0 or fluid.gaps.has(fluid.gaps.keys()[0])
   }
 }
 
@@ -329,7 +299,6 @@ pub proof fn lead_with_gaps_is_bounded<Flow: Key + Copy + Owned>(
     <= fluid.largest * scale.unit() + fluid.slack() * scale.steps_in_tick
 
   lead_is_bounded(fluid, flow, scale)
-  prove items <= fluid.waiting(flow).sum(job => job.size)
   prove items * scale.unit() <= fluid.waiting(flow).sum(job => job.size) * scale.unit()
 
   backlogs_add_up(fluid, scale)
@@ -351,16 +320,12 @@ proof fn counts_all_of_second(first: [Job], second: [Job], gaps: Set<Job>) {
   claim outside(first + second, gaps).sum(job => job.size) >= second.sum(job => job.size)
 
   prove outside(second, gaps) == second
-  prove outside(first + second, gaps) == outside(first, gaps) + second
 }
 
 pub proof fn live_jobs_are_numbered<Flow: Key + Copy + Owned>(fluid: Fluid<Flow>, flow: Flow) {
   require fluid.is_valid()
   claim are_oldest_first(fluid.live(flow))
   claim every job in fluid.live(flow) { job.ticket < fluid.next_ticket }
-
-  next_ticket_is_new(fluid)
-  prove are_oldest_first(fluid.waiting(flow))
 }
 
 pub proof fn newest_can_leave<Flow: Key + Copy + Owned>(fluid: Fluid<Flow>, flow: Flow) {
@@ -370,8 +335,5 @@ pub proof fn newest_can_leave<Flow: Key + Copy + Owned>(fluid: Fluid<Flow>, flow
 
   claim all_but(jobs, jobs[jobs.size - 1].ticket) == jobs[..jobs.size - 1]
 
-  spec (older, newest) = (jobs[..jobs.size - 1], jobs[jobs.size - 1])
   live_jobs_are_numbered(fluid, flow)
-  prove jobs == older + [newest]
-  prove all_but(older, newest.ticket) == older
 }
