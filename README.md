@@ -63,7 +63,7 @@ The ideal is worked out in exact fractions. They get longer while flows keep wak
 | 10,000 flows that are always busy | 2 µs | 2 µs |
 | 100 flows that keep waking | 4 µs, over a million items | 2 µs over the first 1,000 items, and 660 µs over 30,000 |
 
-A withdrawal takes an amortized O(log waiting items) steps, and each gap that's passed takes as long as a `dequeue`. But withdrawing an item that the ideal has only just started also searches the busy flows, which takes about 1 ns for each. These are test/withdraw_many.stet's slowest times for withdrawing 500,000 items by receipt.
+A withdrawal takes an amortized O(log waiting items) steps, and each gap that's passed takes as long as a `dequeue`. But withdrawing an item that the ideal has only just started also searches the busy flows, which takes 1 or 2 ns for each. These are test/withdraw_many.stet's slowest times for withdrawing 500,000 items by receipt.
 
 | Order | From 1 flow | From 10,000 flows |
 |-|-|-|
@@ -75,7 +75,7 @@ These hold for every call that returns. The claims are in fairqueue.stet, and sp
 
 **Items**
 - `enqueue` adds its item to the end of its flow, and `dequeue` takes the first item of one flow. Each withdrawal takes and returns just the items that it names, or changes nothing if there are none. Nothing else that's waiting changes, then or in `set_weight`. So no item is lost, repeated or reordered within its flow.
-- A receipt is a new one, names the item that it was given for, and never comes to match another.
+- A receipt is a new one, names the item that it was given for while that waits, and never comes to match another.
 - `dequeue` returns none only if nothing is waiting, and it returns the item that `peek` showed. That's a waiting item, and never a gap.
 - `count`, `is_empty`, `waiting_count`, `waiting_size` and `waiting_flows` match what's waiting. Only `set_weight` changes a weight, and only the one that it's given.
 

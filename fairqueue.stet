@@ -88,8 +88,11 @@ pub type FairQueue<Flow: Key + Copy + Owned, Item: Owned> {
     @gap_count() <= (old self).gap_count()
   }
 
-  // A receipt never comes to match another item.
+  // A waiting item keeps its receipt, which never comes to match another.
   claim every pub method { @keeps_receipts(old self) }
+  claim every pub method except [enqueue, enqueue_with_receipt] {
+    @ideal.next_ticket == old @ideal.next_ticket
+  }
 
 spec fn jobs_in<Item: Owned>(line: read Line<Item>?) -> [Job] {
   if line is some(waiting) { waiting.jobs() } else { [] }

@@ -44,11 +44,11 @@ pub spec fn FairQueue.has_issued(self, receipt: Receipt<Flow>) -> Bool {
   receipt.ticket < @ideal.next_ticket
 }
 
-// Whether each waiting item either has the ticket that it had before, or one that's new.
+// Whether each waiting item either has the ticket that it had before, or the one that was next.
 pub spec fn FairQueue.keeps_receipts(self, before: FairQueue<Flow, Item>) -> Bool {
   @ideal.next_ticket >= before.ideal.next_ticket and every flow: Flow {
     every slot in @slots(flow) {
-      slot.job.ticket >= before.ideal.next_ticket
+      before.ideal.next_ticket == slot.job.ticket
         or any was in before.slots(flow) { identical(was, slot) }
     }
   }
