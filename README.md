@@ -95,7 +95,7 @@ With `:bounded`, those are about an ideal that rounds, and they allow for it:
 - Adding, subtracting, scaling and comparing fractions is exact, as is a fraction's `sign` and all arithmetic on the ideal's times.
 - The queue's own code can't panic, except as the next section says, and the loops that finish the ideal's items and pass its gaps always end.
 
-The proofs are checked for the types of flow and item in proved.stet, and for the calls that the demo and the benchmark make. They assume the claims of Stet's `big` and standard libraries, and don't show that `big` always returns. Your own build doesn't repeat them, unless one of your claims or `must` lines relies on them.
+The proofs are checked for the types of flow and item in proved.stet, and for the calls that the demo and the benchmark make. They assume the claims of Stet's `big`, `sorted` and standard libraries, and don't show that `big` always returns. Your own build doesn't repeat them, unless one of your claims or `must` lines relies on them.
 
 ## What's checked on every call
 Each of these panics if it fails.
@@ -103,7 +103,7 @@ Each of these panics if it fails.
 - A factor that's cancelled from a fraction really divides it, and isn't 0, since `big`'s gcd isn't proved.
 - The counts of items and sends, and the totals of sizes and of rounded weight, don't overflow.
 
-`stet add` also counts the ideal's loops as ones that may not end, since it doesn't run the proof.
+`stet add` also counts three loops as ones that may not end, since it doesn't run the proofs.
 
 ## What's only tested
 - What a withdrawal costs: which items are free and which leave a gap, and where the leads stand after a withdrawal or a `set_weight` has passed a gap. That includes `:bounded`'s not counting rounding as work.
@@ -113,3 +113,4 @@ Each of these panics if it fails.
 - That no flow is ahead by more than its own largest item.
 - That fractions are in their lowest terms, and how they print and convert to floats.
 - That nothing is kept for an idle flow with the default weight, and that enqueuing and withdrawing without end doesn't make memory grow, though the queue's tables keep the room that they've grown to. The times above were measured by hand.
+- That a program which adds the package doesn't have to prove it again. That's slow/importer.sh, which `stet test --scripts` doesn't run.

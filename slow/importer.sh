@@ -1,6 +1,7 @@
 #!/bin/sh
 # Releases a program that adds the package, with a type of its own for flows. Its release mustn't
 # have to prove the package's claims again, which is slow and can fail for a new type.
+# Run it from the top of the project. It takes over a minute the first time.
 set -eu
 
 package=$(pwd)
