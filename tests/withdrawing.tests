@@ -156,3 +156,54 @@ test "no gap is passed until all of a flow's items have left, and its weight sta
   expect example.withdraw_all("b") == "b1 b2" and example.queue.weight("b") == 2
   expect example.leads("abd") == "30 0 -30"
 }
+
+// In each of 1,000 rounds, every flow enqueues an item, those that have waited `timeout` rounds are
+// withdrawn, and one is dequeued. Each flow is its name, weight and size, and the number of sends
+// that it should get, to within 5.
+fn expect_shares(timeout: Int, flows: [(Str, Int, Int, Int)]) {
+  var example = Example.new(""), sent = ""
+  for (flow, weight, _, _) in flows { example.queue.set_weight(flow, weight) }
+  for round in 0..1000 {
+    for (flow, _, size, _) in flows { example.enqueue("{flow}{round}:{size}") }
+    if round >= timeout {
+      for (flow, _, _, _) in flows { _ = example.withdraw("{flow}{round - timeout}") }
+    }
+
+    sent.add(example.dequeue().first_bytes(1))
+  }
+
+  for (flow, _, _, share) in flows { expect share - 5 <= sent.count(flow) <= share + 5 }
+}
+
+test "equal flows share equally while their items time out" {
+  expect_shares(3, [("a", 1, 100, 500), ("b", 1, 100, 500)])
+}
+
+test "flows share by weight while their items time out" {
+  expect_shares(5, [("a", 4, 100, 800), ("b", 1, 100, 200)])
+  expect_shares(5, [("a", 4, 100, 571), ("b", 2, 100, 286), ("c", 1, 100, 143)])
+}
+
+test "flows share by size while their items time out" {
+  expect_shares(5, [("a", 1, 300, 250), ("b", 1, 100, 750)])
+}
+
+test "a withdrawn item's turn goes to the next item of its flow" {
+  var example = Example.new("a1:100 a2:100 a3:100 b1:100 b2:100 b3:100")
+  expect example.dequeue() == "a1" and example.withdraw("b1")?.item == "b1"
+  expect example.queue.peek()?.item == "b2"
+  expect example.drain() == "b2 a2 b3 a3"
+}
+
+test "the turn is still kept when that item is withdrawn too" {
+  var example = Example.new("a1:100 a2:100 a3:100 b1:100 b2:100 b3:100")
+  expect example.dequeue() == "a1"
+  expect example.withdraw("b1")?.item == "b1" and example.withdraw("b2")?.item == "b2"
+  expect example.drain() == "b3 a2 a3"
+}
+
+test "smaller items share a turn" {
+  var example = Example.new("a1:100 a2:100 b1:100 b2:50 b3:50")
+  expect example.dequeue() == "a1" and example.withdraw("b1")?.item == "b1"
+  expect example.drain() == "b2 b3 a2"
+}
