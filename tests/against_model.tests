@@ -3,7 +3,7 @@
 import fairqueue { FairQueue, Precision, Receipt, Weight }
 import random
 import ./model { Model }
-import ./ratio { Ratio }
+import ./ratio { Ratio, whole }
 
 const flow_count = 4
 
@@ -13,7 +13,17 @@ type SmallSize = Int where 0 <= it <= 12
 type Age = Int where 0 <= it <= 8
 type Which = oldest | newest | every_one
 
-type Pair { queue: FairQueue<Int, Int>, model: Model, receipts: List<Receipt<Int>> = [] }
+type Pair {
+  queue: FairQueue<Int, Int>,
+  model: Model,
+  receipts: List<Receipt<Int>> = [],
+  largest: Int = 0,
+  has_fixed_weights: Bool = true,
+
+  // For each flow that has had items waiting ever since it was last idle, what the ideal had served
+  // it by then, plus what has been dequeued for it since.
+  received: Map<Int, Ratio> = Map(),
+}
 
 fn Pair.new(weights: [Int], precision: Precision = :exact) -> Pair {
   var queue = FairQueue<Int, Int>.new(precision)
@@ -23,6 +33,11 @@ fn Pair.new(weights: [Int], precision: Precision = :exact) -> Pair {
 
 // An item's id is its receipt's place in the list.
 fn Pair.enqueue(edit self, flow: Int, size: Size) {
+  if @queue.waiting_count(flow) == 0 and @queue.lead(flow).sign() == 0 {
+    @received[flow] = @model.served[flow]
+  }
+
+  @largest = max(@largest, size)
   id = @receipts.size
   @receipts.push(@queue.enqueue_with_receipt(flow, id, size))
   @model.enqueue(flow, id, size)
@@ -56,13 +71,19 @@ fn Pair.withdraw(edit self, flow: Int, which: Which) {
 fn Pair.dequeue(edit self) {
   expected = @model.dequeue()
   expect @queue.peek()?.item == expected
-  expect @queue.dequeue()?.item == expected
+  next = @queue.dequeue()
+  expect next?.item == expected
+  if next is some(sent) and edit @received.get(sent.flow) is some(received) {
+    received = received.plus(whole(sent.size))
+  }
+
   @compare()
 }
 
 fn Pair.set_weight(edit self, flow: Int, weight: Weight) {
   @queue.set_weight(flow, weight)
   @model.set_weight(flow, weight)
+  @has_fixed_weights = false
   @compare()
 }
 
@@ -70,14 +91,23 @@ fn Pair.drain(edit self) {
   for _ in 0..=@queue.count { @dequeue() }
 }
 
-fn Pair.compare(self) {
+fn Pair.compare(edit self) {
   for flow in 0..@model.weights.size {
     lead = @queue.lead(flow)
     expect Ratio { top: lead.numerator, bottom: lead.denominator } == @model.lead(flow)
     expect @queue.waiting_count(flow) == @model.waiting(flow).size
     expect @queue.waiting_size(flow) == @model.waiting_size(flow)
     expect @queue.waiting_flows().count(each => each == flow) == min(@model.waiting(flow).size, 1)
+    if @has_fixed_weights { @check_share(flow) }
   }
+}
+
+// What's really dequeued stays within three items of what the ideal serves.
+fn Pair.check_share(edit self, flow: Int) {
+  received = @received.get(flow) else return
+  ahead = received.minus(@model.served[flow])
+  expect not whole(3 * @largest).is_below(ahead) and not ahead.is_below(whole(-3 * @largest))
+  if @queue.waiting_count(flow) == 0 { _ = @received.swap_remove(flow) }
 }
 
 type Step<Amount> = enqueue(Flow, Amount) | dequeue | set_weight(Flow, SmallWeight)
@@ -173,6 +203,25 @@ test "a long busy stretch, in which items are withdrawn" {
       4 => pair.withdraw(rng.below(4), Which.all[rng.below(3)])
       else => if weights_change { pair.set_weight(rng.below(4), 1 + rng.below(4)) }
     }
+  }
+
+  pair.drain()
+}
+
+// Few items wait, so the ideal often runs out of work for a flow that still has some.
+test "a long busy stretch, in which items time out" {
+  set_time_limit(120s)
+  var rng = random.new(each(1..=3))
+  (weights, sizes) = each(([1, 1, 1], 3), ([4, 2, 1], 12))
+  timeout = each(2, 4)
+  var pair = Pair.new(weights)
+  for _ in 0..60 {
+    for flow in 0..3 {
+      pair.enqueue(flow, if rng.below(20) == 0 { 20 } else { rng.below(sizes) })
+    }
+
+    for age in 0..3 { pair.withdraw_recent(3 * timeout + age) }
+    for _ in 0..rng.below(3) { pair.dequeue() }
   }
 
   pair.drain()

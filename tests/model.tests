@@ -15,9 +15,18 @@ type Item {
 // A gap that has been passed counts as released.
 type State = waiting | gap | released
 
-pub type Model { pub readonly weights: List<Int>, items: List<Item>, clock: Ratio }
+pub type Model {
+  pub readonly weights: List<Int>,
 
-pub fn Model.new(take weights: List<Int>) -> Model { Model { weights, items: [], clock: whole(0) } }
+  // All of the work that the ideal has done for each flow.
+  pub readonly served: List<Ratio>,
+  items: List<Item> = [],
+  clock: Ratio,
+}
+
+pub fn Model.new(take weights: List<Int>) -> Model {
+  Model { served: weights.map(_ => whole(0)), weights, clock: whole(0) }
+}
 
 pub fn Model.enqueue(edit self, flow: Int, id: Int, size: Int) {
   @items.push(Item { id, flow, size, left: whole(size) })
@@ -130,7 +139,10 @@ fn Model.pour(edit self, amount: Ratio) {
     @clock = @clock.plus(stretch)
     budget = budget.minus(stretch)
     for n, at in serving {
-      @items[at].left = @items[at].left.minus(stretch.times(shares[n]))
+      edit item = @items[at]
+      work = stretch.times(shares[n])
+      item.left = item.left.minus(work)
+      @served[item.flow] = @served[item.flow].plus(work)
     }
 
     finished = serving.filter(at => @items[at].left == whole(0))
