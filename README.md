@@ -40,14 +40,23 @@ sent a2, and ann's lead is 0
 | `set_weight(flow, weight)`, `weight(flow)` | A weight is a whole number from 1 to 2^63 - 1, and starts as 1. A change applies at once. |
 | `count`, `is_empty()`, `waiting_count(flow)`, `waiting_size(flow)` | Say what's waiting. The queue has no capacity, so use these to set your own. |
 
-A size or a weight that's out of range panics, so check one from outside with `Size.of(n)` or `Weight.of(n)`. There's no clock: the ideal does as much work as you've dequeued, and that of any gaps that it passes, so the sender can run at any speed. demo/main.stet is a longer example.
+A size or a weight that's out of range panics, so check one from outside with `Size.of(n)` or `Weight.of(n)`. There's no clock: the ideal only works as you dequeue, or as it passes a gap, so the sender can run at any speed. demo/main.stet is a longer example.
 
 A flow is *busy* while the ideal has work left for it, which is often for a while after its last item has been dequeued. It's *idle* once nothing is waiting in it and its lead is 0. Changing an idle flow's weight does no harm, but **changing busy flows' weights can leave other flows many items behind.** So wait for a flow to be idle before you tidy its weight away.
 
 ## Withdrawing
 A withdrawn item leaves every count and waiting size at once. What it costs its flow depends on the ideal:
 - **If the ideal has done no work on it, it's free,** and the flow's later items move up. That includes an item of size 0, one that the ideal has only this instant started, and one that's withdrawn straight after it was enqueued.
-- **Otherwise the flow pays in full.** Its lead rises by the item's size, and the item leaves a *gap* with the same size, age and place, which the ideal goes on serving. A gap that would be the next to go is passed before the call returns, and the ideal does that much work. So the sender never waits for a gap or sees one, but a `dequeue`, a withdrawal or a `set_weight` that passes one moves the leads.
+- **Otherwise it leaves a *gap*** with the same size, age and place, which the ideal goes on serving. The flow's lead rises by the item's size.
+
+**A flow keeps a gap's turn for as long as it has items waiting,** so timeouts don't cost it its share.
+- When the gap would be the next to go, the flow's waiting items go instead, in order, for as long as they fit in it. That includes items that were enqueued afterwards. The turn that each would have had is treated as withdrawn, so it's either free or another gap.
+- Once the next item doesn't fit, the gap is *passed*, and the ideal does that much work. What's left of it is saved, and makes the flow's next turn that much larger.
+- Once the flow has nothing waiting, it loses its gaps and what it has saved, and so pays for them in full. A lost gap is passed as soon as it would be the next to go.
+
+A lead counts a turn that's being kept as if it had been sent, so a flow with one has really had less than its lead says. With fixed weights, if a flow has had items waiting ever since it was last idle, what's really been dequeued for it since then is within three times the largest item's size of what the ideal has served it.
+
+Gaps are passed before a call returns. So the sender never waits for a gap or sees one, but a `dequeue`, a withdrawal or a `set_weight` that passes one moves the leads.
 
 A receipt never matches a later item of the queue that gave it, even once that has emptied. It can be copied, compared and used as a key, and dropping it costs nothing. **A queue can't tell another queue's receipt from its own.** A receipt is a flow and a count of the items that were enqueued before, so one from another queue withdraws whichever waiting item has the same two, or returns none if there isn't one. A copy of a queue accepts the receipts that were given before it was made.
 

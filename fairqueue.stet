@@ -17,6 +17,7 @@ part spec/fairqueue, proofs/fairqueue
 import big { power }
 import ./fluid { Fluid }
 import ./fraction
+import ./kept { KeptTurns }
 import ./line { Line, Slot }
 import ./schedule { Job }
 import ./virtual_time
@@ -60,6 +61,7 @@ pub type FairQueue<Flow: Key + Copy + Owned, Item: Owned> {
   weights: Map<Flow, Weight>,
   lines: Map<Flow, Line<Item>>,
   ideal: Fluid<Flow>,
+  kept: KeptTurns<Flow>,
 
   // The number of items that are waiting, in all flows.
   pub readonly count: Size,
@@ -119,7 +121,13 @@ pub fn FairQueue.new(precision: Precision) -> FairQueue<Flow, Item> {
     every scale: Scale { result.backlog(flow, scale) == 0 }
   }
 
-  FairQueue { weights: Map(), lines: Map(), ideal: Fluid.new(precision), count: 0 }
+  FairQueue {
+    weights: Map(),
+    lines: Map(),
+    ideal: Fluid.new(precision),
+    kept: KeptTurns(),
+    count: 0,
+  }
 }
 
 pub fn FairQueue.weight(self, flow: Flow) -> Weight { @weights.get(flow) else default_weight }
@@ -143,7 +151,7 @@ pub fn FairQueue.set_weight(edit self, flow: Flow, weight: Weight) {
   if weight == default_weight { _ = @weights.swap_remove(flow) } else { @weights[flow] = weight }
   @ideal.set_weight(flow, weight)
   proof fluid.keeps_gaps(old @ideal, @ideal)
-  @ideal.pass_gaps()
+  @kept.pass_gaps(edit @ideal, @lines)
 }
 
 // Adds an item to the end of a flow. Its size is what it costs to send, in any unit.
@@ -196,8 +204,8 @@ pub fn FairQueue.enqueue_with_receipt(
 
 // Removes and returns the item that a receipt names, or returns none if it has already left.
 //
-// That's free if the ideal has done no work on the item. Otherwise its flow pays in full, as if it
-// had been sent, and it leaves a gap that the ideal goes on serving.
+// That's free if the ideal has done no work on the item. Otherwise it leaves a gap that the ideal
+// goes on serving. The flow's later items use that turn, unless it first has nothing waiting.
 pub fn FairQueue.withdraw(edit self, receipt: Receipt<Flow>) -> Released<Flow, Item>? {
   claim if (old self).position(receipt) is some(at) {
     result is some(left) and @has_withdrawn(old self, receipt.flow, at, left)
@@ -207,12 +215,19 @@ pub fn FairQueue.withdraw(edit self, receipt: Receipt<Flow>) -> Released<Flow, I
 
   flow = receipt.flow
   edit line = @lines.get(flow) else return none
+  oldest = line.first_job() else never
   Slot { job, value } = try line.remove(receipt.ticket)
-  if line.count == 0 { _ = @lines.swap_remove(flow) }
   @count -= 1
 
-  @ideal.withdraw(flow, job)
-  @ideal.pass_gaps()
+  has_left_gap = @ideal.withdraw(flow, job)
+  if line.count == 0 {
+    _ = @lines.swap_remove(flow)
+    @kept.forfeit(flow)
+  } else if has_left_gap {
+    @kept.keep(flow, oldest.ticket)
+  }
+
+  @kept.pass_gaps(edit @ideal, @lines)
   Released { flow, item: value, size: job.size }
 }
 
@@ -265,12 +280,13 @@ pub fn FairQueue.withdraw_all(edit self, flow: Flow) -> List<Released<Flow, Item
     }
 
     proof fluid.newest_can_leave(@ideal, flow)
-    @ideal.withdraw(flow, job)
+    _ = @ideal.withdraw(flow, job)
     Slot { value, .. } = line.pop_last() else never
     items.push(Released { flow, item: value, size: job.size })
   }
 
-  @ideal.pass_gaps()
+  @kept.forfeit(flow)
+  @kept.pass_gaps(edit @ideal, @lines)
   items.reverse()
   items
 }
@@ -322,12 +338,17 @@ pub fn FairQueue.dequeue(edit self) -> Released<Flow, Item>? {
   proof fluid.next_is_live(@ideal)
   flow = copy (@ideal.next_flow() else never)
   proof chooses_fairly(self, flow)
-  @ideal.send()
-
   edit line = @lines.get(flow) else never
   Slot { job, value } = line.pop_first() else never
-  if line.count == 0 { _ = @lines.swap_remove(flow) }
   @count -= 1
+
+  @kept.send(edit @ideal, flow, job)
+  if line.count == 0 {
+    _ = @lines.swap_remove(flow)
+    @kept.forfeit(flow)
+  }
+
+  @kept.pass_gaps(edit @ideal, @lines)
   Released { flow, item: value, size: job.size }
 }
 

@@ -79,7 +79,7 @@ pub type Fluid<Flow: Key + Copy + Owned> {
   claim every method except [add] {
     @largest == old @largest and @next_ticket == old @next_ticket
   }
-  claim every method except [send, withdraw, pass_gaps, pass_gap] { @has_same_gaps(old self) }
+  claim every method except [withdraw, leave_gap, pass_gap] { @has_same_gaps(old self) }
   claim every method except [add, set_weight] { @has_fixed_weights == old @has_fixed_weights }
 
 internal fn Fluid.new(precision: Precision) -> Fluid<Flow> {
@@ -173,8 +173,7 @@ fn Fluid.next_job(self) -> Job? {
   @overdue.first()?.job else @unreleased.first()?.job
 }
 
-// Gives the sender the job that `next_flow` chose, and passes any gaps that are then next. The
-// fluid does as much work as they all take.
+// Gives the sender the job that `next_flow` chose, and does as much work as it takes.
 internal fn Fluid.send(edit self) {
   proved require @is_settled(), @next() is not none
   claim @is_settled() and @gap_count() <= (old self).gap_count()
@@ -194,7 +193,6 @@ internal fn Fluid.send(edit self) {
 
   @release()
   proof sending_keeps_gaps(old self, self)
-  @pass_gaps()
   proof releasing_shares_work(old self, self, (old self).waiting_total() - @waiting_total())
 }
 

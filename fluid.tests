@@ -122,7 +122,7 @@ test "no routine makes any of a bounded fluid's fractions grow" (routine: Routin
           job = Job { ticket: fluid.next_ticket, size: 1 }
           fluid.add(3, amount, 1)
           fluid.set_weight(0, weight_of(fluid, 0) + amount)
-          fluid.withdraw(3, job)
+          _ = fluid.withdraw(3, job)
         }
         :wait_for_visitor => while fluid.busy.has(2) { release_and_refill(edit fluid) }
       }
@@ -178,7 +178,7 @@ test "adding and withdrawing without end leaves nothing behind" {
     fluid.add(flow, 1 + flow, jobs[jobs.size - 1].1.size)
     while jobs.size > (if n == 999 { 0 } else { 5 }) {
       (owner, job) = jobs.swap_remove(rng.below(jobs.size))
-      fluid.withdraw(owner, job)
+      _ = fluid.withdraw(owner, job)
       expect fluid.gaps.is_empty()
     }
   }
@@ -218,8 +218,8 @@ test "a bounded fluid charges for the same jobs as an exact one, until they sett
 
       if rng.below(2) == 0 {
         (flow, job) = jobs.remove(rng.below(jobs.size))
-        bounded.withdraw(flow, job)
-        exact.withdraw(flow, job)
+        _ = bounded.withdraw(flow, job)
+        _ = exact.withdraw(flow, job)
         expect bounded.gaps == exact.gaps
         if bounded.rounded_weight > 0 { rounded += 1 }
         continue

@@ -1,12 +1,12 @@
 // Withdrawing a job from the fluid.
 //
 // A job that the fluid has done no work on is taken away. Any other stays as a gap: the fluid goes
-// on serving it, and when its turn comes it's released to nobody.
+// on serving it, and kept.stet says what becomes of its turn.
 
 part of fluid
 
-// Withdraws a waiting job. This may make a gap the next to go, so follow it with `pass_gaps`.
-internal fn Fluid.withdraw(edit self, flow: Flow, job: Job) {
+// Withdraws a waiting job, and returns whether it left a gap. Either way, a gap may then be next.
+internal fn Fluid.withdraw(edit self, flow: Flow, job: Job) -> Bool {
   proved require @is_valid(), @has_real_gaps(), @live(flow).has(job)
   claim @is_valid() and @has_real_gaps() and @keeps_weights(old self)
   claim every each: Flow {
@@ -20,48 +20,37 @@ internal fn Fluid.withdraw(edit self, flow: Flow, job: Job) {
 
   if @remove_unstarted(flow, job) or @remove_untouched(flow, job) or @remove_weightless(flow, job) {
     proof removing_keeps_gaps(old self, self, flow, job)
-    return
+    return false
   }
 
-  spec before = self
+  @leave_gap(flow, job)
+  true
+}
+
+// Makes a gap of a job that the fluid has started.
+internal fn Fluid.leave_gap(edit self, flow: Flow, job: Job) {
   @gaps.add(job)
-  proof noting_a_gap(before, self, flow, job)
+  proof noting_a_gap(old self, self, flow, job)
 }
 
-// Releases gaps until the next job isn't one.
-internal fn Fluid.pass_gaps(edit self) {
-  proved require @is_valid(), @has_real_gaps()
-  claim terminates
-  claim @is_settled() and @has_only_passed_gaps(old self) and @keeps_weights(old self)
-  claim if @gap_count() == (old self).gap_count() { identical(self, old self) }
-
-  while @pass_gap() {
-    decreases @gap_count()
-
-    // Each pass is a release that no item takes part in.
-    invariant @is_valid() and @has_real_gaps() and @has_only_passed_gaps(old self)
-  }
+// Returns the next job if it's a gap.
+internal fn Fluid.next_gap(self) -> Job? {
+  if @gaps.is_empty() { return none }
+  job = try @next_job()
+  if @gaps.has(job) { job } else { none }
 }
 
-// Releases the next job if it's a gap, and returns whether it was.
-fn Fluid.pass_gap(edit self) -> Bool {
-  proved require @is_valid(), @has_real_gaps()
+// Releases the gap that's next.
+internal fn Fluid.pass_gap(edit self) {
+  proved require @is_valid(), @has_real_gaps(), @next_gap() is not none
   claim @is_valid() and @has_real_gaps() and @has_only_passed_gaps(old self)
-  claim if result {
-    @gap_count() < (old self).gap_count()
-  } else {
-    @is_settled() and identical(self, old self)
-  }
+  claim @gap_count() < (old self).gap_count()
 
-  if @gaps.is_empty() { return false }
-  job = @next_job() else return false
-  if not @gaps.has(job) { return false }
-
+  job = @next_job() else never
   @release()
   spec released = self
   _ = @gaps.swap_remove(job)
   proof passing_keeps_items(old self, released, self, job)
-  true
 }
 
 fn Fluid.remove_unstarted(edit self, flow: Flow, job: Job) -> Bool {

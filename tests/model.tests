@@ -10,10 +10,13 @@ type Item {
   left: Ratio,
   finished_at: Ratio? = none,
   state: State = :waiting,
+
+  // How much of its turn the flow's items have used, which may include what the flow had saved.
+  used: Int = 0,
 }
 
-// A gap that has been passed counts as released.
-type State = waiting | gap | released
+// A gap is kept until its flow has nothing waiting. One that has been passed counts as released.
+type State = waiting | kept | lost | released
 
 pub type Model {
   pub readonly weights: List<Int>,
@@ -21,11 +24,14 @@ pub type Model {
   // All of the work that the ideal has done for each flow.
   pub readonly served: List<Ratio>,
   items: List<Item> = [],
+
+  // What each flow has left of the kept turns that have been passed.
+  saved: List<Int>,
   clock: Ratio,
 }
 
 pub fn Model.new(take weights: List<Int>) -> Model {
-  Model { served: weights.map(_ => whole(0)), weights, clock: whole(0) }
+  Model { served: weights.map(_ => whole(0)), saved: weights.map(_ => 0), weights, clock: whole(0) }
 }
 
 pub fn Model.enqueue(edit self, flow: Int, id: Int, size: Int) {
@@ -50,32 +56,66 @@ pub fn Model.waiting_size(self, flow: Int) -> Int {
 
 // Withdraws at one instant those of the items that are waiting, and returns their ids.
 pub fn Model.withdraw(edit self, ids: [Int]) -> List<Int> {
+  found = @take_out(ids)
+  @pass_gaps()
+  found
+}
+
+fn Model.take_out(edit self, ids: [Int]) -> List<Int> {
   var found = List<Int>()
   for edit item in @items {
     if item.state != :waiting or not ids.has(item.id) { continue }
-    item.state = :gap
+    item.state = :kept
     found.push(item.id)
   }
 
   @items.retain(item => not (found.has(item.id) and item.left == whole(item.size)))
   @pour(whole(0))
-  @pass_gaps()
   found
 }
 
 // Returns the id of the item that's released.
 pub fn Model.dequeue(edit self) -> Int? {
-  chosen = try @next()
-  id = @items[chosen].id
-  @release(chosen)
+  turn = try @next()
+  flow = @items[turn].flow
+  sent = copy @first_waiting(flow)
+  if @items[turn].state == :kept {
+    @items[turn].used += sent.size
+    _ = @take_out([sent.id])
+  } else if @saved[flow] > 0 {
+    @items[turn].used += sent.size
+    @items[turn].state = :kept
+  } else {
+    @release(turn)
+  }
+
   @pass_gaps()
-  id
+  sent.id
+}
+
+fn Model.first_waiting(self, flow: Int) -> Item {
+  @items.first_where(item => item.flow == flow and item.state == :waiting)
+    else panic("an empty flow has no turns to use")
 }
 
 fn Model.pass_gaps(edit self) {
-  while @items.any(item => item.state == :gap)
-      and @next() is some(at)
-      and @items[at].state == :gap {
+  for flow in 0..@weights.size {
+    if not @waiting(flow).is_empty() { continue }
+    @saved[flow] = 0
+    for edit item in @items {
+      if item.flow == flow and item.state == :kept { item.state = :lost }
+    }
+  }
+
+  while @items.any(item => item.state is :kept | :lost) and @next() is some(at) {
+    turn = copy @items[at]
+    if turn.state == :waiting { return }
+    if turn.state == :kept {
+      room = @saved[turn.flow] + turn.size - turn.used
+      if @first_waiting(turn.flow).size <= room { return }
+      @saved[turn.flow] = room
+    }
+
     @release(at)
   }
 }

@@ -51,12 +51,12 @@ test "an item that the ideal has only just started is free, and its receipt work
   expect example.drain() == "a2 b1"
 }
 
-test "a gap that's next is passed at once" {
-  var example = Example.new("a1:100 a2:10 b1:20 b2:20 b3:20")
+test "a gap that's next is passed at once, if its flow has nothing waiting" {
+  var example = Example.new("a1:100 b1:20 b2:20 b3:20")
   expect example.dequeue() == "b1" and example.leads("a") == "-10"
   expect example.withdraw("a1")?.item == "a1"
   expect example.leads("ab") == "40 -40" and example.queue.peek()?.item == "b2"
-  expect example.drain() == "b2 b3 a2"
+  expect example.drain() == "b2 b3"
 }
 
 test "a receipt doesn't match a later item, even once the queue has emptied" {
@@ -72,7 +72,7 @@ test "an item that the ideal has finished leaves a gap in its place" {
   var example = Example.new("a1:100 b1:10 b2:10 b3:10 b4:10")
   expect example.dequeue() == "b1" and example.dequeue() == "a1" and example.leads("ab") == "30 -30"
   expect example.withdraw("b3")?.item == "b3" and example.leads("ab") == "30 -20"
-  expect example.dequeue() == "b2" and example.leads("ab") == "10 -10"
+  expect example.dequeue() == "b2" and example.leads("ab") == "20 -10"
   expect example.dequeue() == "b4" and example.leads("ab") == "0 0"
 }
 
@@ -206,4 +206,42 @@ test "smaller items share a turn" {
   var example = Example.new("a1:100 a2:100 b1:100 b2:50 b3:50")
   expect example.dequeue() == "a1" and example.withdraw("b1")?.item == "b1"
   expect example.drain() == "b2 b3 a2"
+}
+
+test "a flow pays for the rest of a turn once it has nothing waiting" {
+  var example = Example.new("a1:100 a2:10 b1:20 b2:20 b3:20")
+  expect example.dequeue() == "b1" and example.queue.withdraw_oldest("a")?.item == "a1"
+  expect example.leads("ab") == "90 10"
+  expect example.dequeue() == "a2" and example.leads("ab") == "40 -40"
+  example.enqueue("a3:10")
+  expect example.drain() == "b2 b3 a3"
+}
+
+test "an item that's enqueued afterwards uses the turn" {
+  var example = Example.new("a1:100 a2:10 b1:100 b2:50")
+  expect example.dequeue() == "a1" and example.withdraw("b1")?.item == "b1"
+  example.enqueue("b3:50 b4:50")
+  expect example.drain() == "b2 b3 a2 b4"
+}
+
+// The ideal finishes b2 and b3 while a1 is being sent, and then has nothing left to do for b.
+test "the newest item's turn is kept too" {
+  var example = Example.new("a1:100 a2:5 b1:10 b2:10 b3:30")
+  expect example.dequeue() == "b1" and example.dequeue() == "a1"
+  expect example.queue.withdraw_newest("b")?.item == "b3"
+  example.enqueue("b4:30 c1:1")
+  expect example.drain() == "b2 b4 c1 a2"
+}
+
+// A stalled sender does no work, however many turns are kept for it.
+test "timeouts don't move the ideal on while an item could go" {
+  var example = Example.new("a0:100 a1:100 b0:100 b1:100")
+  expect example.dequeue() == "a0"
+  for n in 0..100 {
+    example.enqueue("a{n + 2}:100 b{n + 2}:100")
+    expect example.withdraw("a{n + 1}") is not none and example.withdraw("b{n}") is not none
+    expect example.leads("ab") == "50 50"
+  }
+
+  expect example.drain() == "b100 a101 b101"
 }
