@@ -51,7 +51,7 @@ A withdrawn item leaves every count and waiting size at once. What it costs its 
 
 **A flow keeps a gap's turn for as long as it has items waiting,** so timeouts don't cost it its share.
 - When the gap would be the next to go, the flow's waiting items go instead, in order, for as long as they fit in it. That includes items that were enqueued afterwards. The turn that each would have had is treated as withdrawn, so it's either free or another gap.
-- Once the next item doesn't fit, the gap is *passed*, and the ideal does that much work. What's left of it is saved, and makes the flow's next turn that much larger.
+- Once the next item doesn't fit, the gap is *passed*, and the ideal does that much work. What's left of it is saved towards that item. If the ideal hasn't started the item, it only serves the rest of its size, so the item goes sooner. Otherwise what's saved makes the flow's next turn that much larger.
 - Once the flow has nothing waiting, it loses its gaps and what it has saved, and so pays for them in full. A lost gap is passed as soon as it would be the next to go.
 
 A lead counts a turn that's being kept as if it had been sent, so a flow with one has really had less than its lead says. With fixed weights, if a flow has had items waiting ever since it was last idle, what's really been dequeued for it since then is within three times the largest item's size of what the ideal has served it.

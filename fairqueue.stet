@@ -219,7 +219,7 @@ pub fn FairQueue.withdraw(edit self, receipt: Receipt<Flow>) -> Released<Flow, I
   Slot { job, value } = try line.remove(receipt.ticket)
   @count -= 1
 
-  has_left_gap = @ideal.withdraw(flow, job)
+  has_left_gap = @ideal.withdraw(flow, @kept.job_for(flow, job))
   if line.count == 0 {
     _ = @lines.swap_remove(flow)
     @kept.forfeit(flow)
@@ -280,7 +280,7 @@ pub fn FairQueue.withdraw_all(edit self, flow: Flow) -> List<Released<Flow, Item
     }
 
     proof fluid.newest_can_leave(@ideal, flow)
-    _ = @ideal.withdraw(flow, job)
+    _ = @ideal.withdraw(flow, @kept.job_for(flow, job))
     Slot { value, .. } = line.pop_last() else never
     items.push(Released { flow, item: value, size: job.size })
   }
@@ -419,10 +419,16 @@ pub fn FairQueue.lead(self, flow: Flow) -> Fraction {
   }
 
   backlog = @ideal.backlog(flow)
-  waiting = @waiting_size(flow)
+  waiting = @waiting_size(flow) - @paid_ahead(flow)
   lead = backlog.add_int(-waiting)
   proof subtracting_waiting(self, flow, backlog, waiting, lead)
   proof is_within_one_item(self, flow, lead)
   proof if @is_empty() { is_even_when_empty(self, flow, lead) }
   lead
+}
+
+// Returns how much shorter than a flow's first item its job is.
+fn FairQueue.paid_ahead(self, flow: Flow) -> Int {
+  first = @lines.get(flow)?.first_job() else return 0
+  first.size - @kept.job_for(flow, first).size
 }

@@ -68,6 +68,14 @@ internal fn Line.push(edit self, job: Job, take value: T) {
   @total_size += job.size
 }
 
+internal fn Line.resize_first(edit self, size: Size) {
+  require @count > 0
+
+  edit job = @places[0].job
+  @total_size += size - job.size
+  job.size = size
+}
+
 pub fn Line.pop_first(edit self) -> Slot<T>? {
   claim if result is some(slot) {
     identical([slot] + @slots(), (old self).slots())

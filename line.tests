@@ -1,5 +1,5 @@
 type Ticket = Int where 0 <= it < 20
-type Step = push(u8) | pop_first | pop_last | remove(Ticket)
+type Step = push(u8) | resize_first(u8) | pop_first | pop_last | remove(Ticket)
 
 test "a line agrees with a list, and keeps few empty places" (sizes: List<u8>, steps: List<Step>) {
   var line = Line<Text>.new(), model = List<Slot<Text>>()
@@ -8,6 +8,10 @@ test "a line agrees with a list, and keeps few empty places" (sizes: List<u8>, s
       :push(size) => {
         line.push(Job { ticket, size }, "{ticket}")
         model.push(Slot { job: Job { ticket, size }, value: "{ticket}" })
+      }
+      :resize_first(size) => if not model.is_empty() {
+        line.resize_first(size)
+        model[0].job.size = size
       }
       :pop_first => {
         expect line.pop_first() == model.first()

@@ -53,6 +53,15 @@ internal fn Fluid.pass_gap(edit self) {
   proof passing_keeps_items(old self, released, self, job)
 }
 
+// Puts a job in place of the one with its ticket, if that's the next that the fluid will start for
+// the flow. Returns whether it was.
+internal fn Fluid.shorten(edit self, flow: Flow, job: Job) -> Bool {
+  edit state = @busy.get(flow) else return false
+  if state.unstarted.first_job()?.ticket != job.ticket { return false }
+  state.unstarted.resize_first(job.size)
+  true
+}
+
 fn Fluid.remove_unstarted(edit self, flow: Flow, job: Job) -> Bool {
   proved require @is_valid(), @waiting(flow).has(job)
   claim if result { @has_removed(old self, flow, job) } else { identical(self, old self) }

@@ -7,6 +7,9 @@ type Item {
   id: Int,
   flow: Int,
   size: Int,
+
+  // The work that its turn takes, and how much of that the ideal has left to do.
+  cost: Int,
   left: Ratio,
   finished_at: Ratio? = none,
   state: State = :waiting,
@@ -35,7 +38,7 @@ pub fn Model.new(take weights: List<Int>) -> Model {
 }
 
 pub fn Model.enqueue(edit self, flow: Int, id: Int, size: Int) {
-  @items.push(Item { id, flow, size, left: whole(size) })
+  @items.push(Item { id, flow, size, cost: size, left: whole(size) })
   @pour(whole(0))
   @pass_gaps()
 }
@@ -69,7 +72,7 @@ fn Model.take_out(edit self, ids: [Int]) -> List<Int> {
     found.push(item.id)
   }
 
-  @items.retain(item => not (found.has(item.id) and item.left == whole(item.size)))
+  @items.retain(item => not (found.has(item.id) and item.left == whole(item.cost)))
   @pour(whole(0))
   found
 }
@@ -78,7 +81,7 @@ fn Model.take_out(edit self, ids: [Int]) -> List<Int> {
 pub fn Model.dequeue(edit self) -> Int? {
   turn = try @next()
   flow = @items[turn].flow
-  sent = copy @first_waiting(flow)
+  sent = copy @items[@first_waiting(flow)]
   if @items[turn].state == :kept {
     @items[turn].used += sent.size
     _ = @take_out([sent.id])
@@ -93,8 +96,8 @@ pub fn Model.dequeue(edit self) -> Int? {
   sent.id
 }
 
-fn Model.first_waiting(self, flow: Int) -> Item {
-  @items.first_where(item => item.flow == flow and item.state == :waiting)
+fn Model.first_waiting(self, flow: Int) -> Int {
+  @items.find_where(item => item.flow == flow and item.state == :waiting)
     else panic("an empty flow has no turns to use")
 }
 
@@ -111,9 +114,14 @@ fn Model.pass_gaps(edit self) {
     turn = copy @items[at]
     if turn.state == :waiting { return }
     if turn.state == :kept {
-      room = @saved[turn.flow] + turn.size - turn.used
-      if @first_waiting(turn.flow).size <= room { return }
+      room = @saved[turn.flow] + turn.cost - turn.used
+      if @items[@first_waiting(turn.flow)].size <= room { return }
       @saved[turn.flow] = room
+      first = @first_waiting(turn.flow)
+      if not @has_started(first) {
+        @items[first].cost = @items[first].size - room
+        @items[first].left = whole(@items[first].cost)
+      }
     }
 
     @release(at)
@@ -123,7 +131,7 @@ fn Model.pass_gaps(edit self) {
 // Returns where the item or gap is that goes next. Of two that finish together, it's the older.
 fn Model.next(self) -> Int? {
   var future = copy self
-  for item in @items { future.pour(whole(item.size)) }
+  for item in @items { future.pour(whole(item.cost)) }
 
   var best: Int? = none
   for at, item in @items {
@@ -137,7 +145,7 @@ fn Model.next(self) -> Int? {
 
 fn Model.release(edit self, at: Int) {
   @items[at].state = :released
-  @pour(whole(@items[at].size))
+  @pour(whole(@items[at].cost))
   @items.retain(item => item.state != :released or item.finished_at is none)
 }
 
@@ -145,8 +153,8 @@ pub fn Model.lead(self, flow: Int) -> Ratio {
   var lead = whole(0)
   for item in @items {
     if item.flow != flow { continue }
-    served = whole(item.size).minus(item.left)
-    lead = lead.plus(whole(if item.state == :waiting { 0 } else { item.size })).minus(served)
+    served = whole(item.cost).minus(item.left)
+    lead = lead.plus(whole(if item.state == :waiting { 0 } else { item.cost })).minus(served)
   }
 
   lead

@@ -245,3 +245,33 @@ test "timeouts don't move the ideal on while an item could go" {
 
   expect example.drain() == "b100 a101 b101"
 }
+
+// Flow b has withdrawn b1, whose turn was too small for b2 and has been passed.
+fn with_a_small_turn() -> Example {
+  var example = Example.new("a1:30 a2:30 a3:30 b1:40 b2:50 c1:30 c2:30 c3:30")
+  expect example.dequeue() == "a1" and example.dequeue() == "c1"
+  expect example.withdraw("b1")?.item == "b1" and example.leads("abc") == "-10/3 20/3 -10/3"
+  example
+}
+
+test "an item that's larger than a turn only waits for the rest of its size" {
+  var example = with_a_small_turn()
+  expect example.queue.waiting_size("b") == 50 and example.dequeue() == "a2"
+  expect example.queue.dequeue() == Released<Text, Text> { flow: "b", item: "b2", size: 50 }
+  expect example.leads("abc") == "40/3 10/3 -50/3"
+}
+
+test "what's saved for an item goes to the next, if that item is withdrawn" {
+  var example = with_a_small_turn()
+  example.enqueue("b3:50")
+  expect example.dequeue() == "a2"
+  expect example.withdraw("b2") == Released<Text, Text> { flow: "b", item: "b2", size: 50 }
+  expect example.drain() == "b3 c2 a3 c3"
+}
+
+test "what's saved is lost once the flow has nothing waiting" {
+  var example = with_a_small_turn()
+  expect example.withdraw_all("b") == "b2" and example.leads("b") == "20/3"
+  example.enqueue("b3:30 b4:10")
+  expect example.drain() == "a2 c2 b3 a3 b4 c3"
+}
