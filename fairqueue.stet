@@ -17,8 +17,8 @@ part spec/fairqueue, proofs/fairqueue
 import big { power }
 import ./fluid { Fluid }
 import ./fraction
-import ./kept { KeptTurns }
-import ./line { Line, Slot }
+import ./kept { KeptTurns, are_shortened }
+import ./line { Line, Slot, jobs_in }
 import ./schedule { Job }
 import ./virtual_time
 
@@ -68,9 +68,9 @@ pub type FairQueue<Flow: Key + Copy + Owned, Item: Owned> {
 }
   claim every _, line in @lines { line.count > 0 }
   claim @count == @lines.entry_list().sum(line => line.value.count)
-  // Apart from its gaps, the ideal has just the job of each waiting item, in the same order.
-  claim @ideal.is_settled()
-  claim every flow: Flow { @ideal.live(flow) == jobs_in(@lines.get(flow)) }
+  // The ideal has a job for each waiting item, and the next turn is one that an item goes in.
+  claim @ideal.is_settled() and @kept.matches(@ideal, @lines)
+  claim @kept.has_item_next(@ideal, @lines)
   // It serves each busy flow at that flow's weight.
   claim every flow: Flow {
     @ideal.busy_weight(flow) == 0 or @ideal.busy_weight(flow) == @weight(flow)
@@ -85,20 +85,26 @@ pub type FairQueue<Flow: Key + Copy + Owned, Item: Owned> {
     @has_fixed_weights() == (old self).has_fixed_weights()
   }
 
-  // Only withdrawing makes a gap.
-  claim every pub method except [withdraw, withdraw_oldest, withdraw_newest, withdraw_all] {
-    @gap_count() <= (old self).gap_count()
+  // Only withdrawing makes a gap, or dequeuing for a flow that keeps turns.
+  claim every pub method except [
+    withdraw,
+    withdraw_oldest,
+    withdraw_newest,
+    withdraw_all,
+    dequeue,
+  ] { @gap_count() <= (old self).gap_count() }
+
+  // A flow only comes to keep turns by withdrawing one item, and keeps none while it's empty.
+  claim every pub method except [withdraw, withdraw_oldest, withdraw_newest] {
+    @has_no_new_keepers(old self)
   }
+  claim every flow: Flow { not @keeps_turns(flow) or @lines.has(flow) }
 
   // A waiting item keeps its receipt, which never comes to match another.
   claim every pub method { @keeps_receipts(old self) }
   claim every pub method except [enqueue, enqueue_with_receipt] {
     @ideal.next_ticket == old @ideal.next_ticket
   }
-
-spec fn jobs_in<Item: Owned>(line: read Line<Item>?) -> [Job] {
-  if line is some(waiting) { waiting.jobs() } else { [] }
-}
 
 pub data Entry<Item: Owned> { item: Item, size: Size }
 
@@ -117,6 +123,7 @@ pub fn FairQueue.new(precision: Precision) -> FairQueue<Flow, Item> {
 
   claim result.count == 0 and result.precision() == precision
   claim result.largest() == 0 and result.has_fixed_weights() and result.gap_count() == 0
+  claim every flow: Flow { not result.keeps_turns(flow) }
   claim every flow: Flow {
     every scale: Scale { result.backlog(flow, scale) == 0 }
   }
@@ -171,7 +178,7 @@ pub fn FairQueue.enqueue(edit self, flow: Flow, take item: Item, size: Size) {
 
   claim @has_issued_last(old self, flow)
 
-  proof fluid.next_is_live(@ideal)
+  proof is_idle_when_empty(self)
   proof tickets_are_issued(self, flow)
   job = Job { ticket: @ideal.next_ticket, size }
   @ideal.add(flow, @weight(flow), size)
@@ -215,11 +222,15 @@ pub fn FairQueue.withdraw(edit self, receipt: Receipt<Flow>) -> Released<Flow, I
 
   flow = receipt.flow
   edit line = @lines.get(flow) else return none
+  spec jobs = line.jobs()
   oldest = line.first_job() else never
   Slot { job, value } = try line.remove(receipt.ticket)
   @count -= 1
 
-  has_left_gap = @ideal.withdraw(flow, @kept.job_for(flow, job))
+  proof fluid.live_jobs_are_numbered(@ideal, flow)
+  proof kept.leaving_keeps_the_rest(@ideal.live(flow), jobs, @kept.paid_ahead(flow), job)
+  paid_ahead = if job == oldest { @kept.refund(flow) } else { 0 }
+  has_left_gap = @ideal.withdraw(flow, job.shortened_by(paid_ahead))
   if line.count == 0 {
     _ = @lines.swap_remove(flow)
     @kept.forfeit(flow)
@@ -227,6 +238,8 @@ pub fn FairQueue.withdraw(edit self, receipt: Receipt<Flow>) -> Released<Flow, I
     @kept.keep(flow, oldest.ticket)
   }
 
+  // Without this step, the proof needs a long search.
+  proof only_one_flow_differs(old self, @kept, @ideal, @lines, flow)
   @kept.pass_gaps(edit @ideal, @lines)
   Released { flow, item: value, size: job.size }
 }
@@ -267,25 +280,28 @@ pub fn FairQueue.withdraw_all(edit self, flow: Flow) -> List<Released<Flow, Item
 
   var line = @lines.swap_remove(flow) else return []
   @count -= line.count
+  paid_ahead = @kept.paid_ahead(flow)
+  @kept.forfeit(flow)
 
   // Starting from the newest spares the ideal from starting each item just before it leaves.
   spec slots = line.slots()
   var items = List<Released<Flow, Item>>()
   while line.last_job() is some(job) {
     decreases line.count
-    invariant @ideal.has_withdrawn_to(old @ideal, flow, line.jobs())
+    invariant @ideal.is_settled() and @ideal.is_later(old @ideal)
+    invariant @ideal.keeps_other_items(old @ideal, flow)
+    invariant are_shortened(@ideal.live(flow), line.jobs(), paid_ahead)
     invariant line.count + items.size == slots.size and identical(line.slots(), slots[..line.count])
     invariant every i in 0..items.size {
       is_released_from(items[i], flow, slots[slots.size - 1 - i])
     }
 
     proof fluid.newest_can_leave(@ideal, flow)
-    _ = @ideal.withdraw(flow, @kept.job_for(flow, job))
+    _ = @ideal.withdraw(flow, job.shortened_by(if line.count == 1 { paid_ahead } else { 0 }))
     Slot { value, .. } = line.pop_last() else never
     items.push(Released { flow, item: value, size: job.size })
   }
 
-  @kept.forfeit(flow)
   @kept.pass_gaps(edit @ideal, @lines)
   items.reverse()
   items
@@ -317,25 +333,22 @@ pub fn FairQueue.dequeue(edit self) -> Released<Flow, Item>? {
       and shown.size == sent.size
   }
 
-  // Of the items and gaps that the ideal has started, it's one that it finishes first. This leaves
-  // out ties, the order of those that it has already finished, and :bounded once a weight changes.
+  // Of the items and gaps that the ideal has started, it goes in the turn of one that finishes
+  // first. This leaves out ties, the order of those that the ideal has already finished, and
+  // :bounded once a weight changes.
   claim if result is some(sent) and (@has_fixed_weights() or @precision() == :exact) {
     (old self).may_go_next(sent.flow)
   }
 
-  // The ideal does as much work as the item takes, and any gaps that are passed after it, and
-  // shares that by weight.
-  claim every scale: Scale {
-    work = (result?.size else 0) + (old self).gap_size() - @gap_size()
-    if @fits(scale) {
-      (old self).fits(scale)
-        and @total_backlog(scale) == (old self).total_backlog(scale) - work * scale.unit()
-        and @has_shared_by_weight(old self, scale)
-    }
+  // Unless its flow keeps turns, it makes no gap. The ideal then does as much work as the item
+  // takes, and any gaps that are passed after it, and shares that by weight.
+  claim if not (result is some(sent) and (old self).keeps_turns(sent.flow)) {
+    @gap_count() <= (old self).gap_count()
+      and @has_worked(old self, (result?.size else 0) + (old self).gap_size() - @gap_size())
   }
 
   if @is_empty() { return none }
-  proof fluid.next_is_live(@ideal)
+  proof fluid.next_is_a_first_turn(@ideal)
   flow = copy (@ideal.next_flow() else never)
   proof chooses_fairly(self, flow)
   edit line = @lines.get(flow) else never
@@ -348,12 +361,22 @@ pub fn FairQueue.dequeue(edit self) -> Released<Flow, Item>? {
     @kept.forfeit(flow)
   }
 
+  // Without this step, the proof needs a long search.
+  proof only_one_flow_differs(old self, @kept, @ideal, @lines, flow)
+  spec (turns, ideal) = (@kept, @ideal)
   @kept.pass_gaps(edit @ideal, @lines)
+  proof if not (old self).keeps_turns(flow) {
+    kept.the_ideals_work(turns, old @ideal, ideal, job.size)
+    spec passed = ideal.gap_size() - @ideal.gap_size()
+    kept.working_adds_up(turns, old @ideal, turns, ideal, @kept, @ideal, job.size, passed)
+    carries_work_over(old self, self, job.size + passed)
+  }
+
   Released { flow, item: value, size: job.size }
 }
 
 // Returns what `dequeue` would, but leaves it in the queue. A sender with a rate limit can use this
-// to learn how much room it needs. An `enqueue` or a `set_weight` may change the answer.
+// to learn how much room it needs. Any call that changes the queue may change the answer.
 pub fn FairQueue.peek(self) -> Waiting<Flow, Item>? {
   claim (result is none) == @is_empty()
   claim if result is some(shown) {
@@ -403,7 +426,8 @@ pub fn FairQueue.waiting_size(self, flow: Flow) -> i128 {
 }
 
 // Returns how far a flow is ahead of the ideal, in the items' unit of size: what has been dequeued
-// for it or left a gap, less what the ideal has served it. It's negative if the flow is behind.
+// for it, and the turns that it's keeping or has lost, less what the ideal has served it. It's
+// negative if the flow is behind.
 pub fn FairQueue.lead(self, flow: Flow) -> Fraction {
   claim every scale: Scale {
     if @fits(scale) { result.equals(@lead_on(flow, scale), scale.unit()) }
@@ -419,16 +443,10 @@ pub fn FairQueue.lead(self, flow: Flow) -> Fraction {
   }
 
   backlog = @ideal.backlog(flow)
-  waiting = @waiting_size(flow) - @paid_ahead(flow)
+  waiting = @waiting_size(flow) - @kept.paid_ahead(flow)
   lead = backlog.add_int(-waiting)
   proof subtracting_waiting(self, flow, backlog, waiting, lead)
   proof is_within_one_item(self, flow, lead)
   proof if @is_empty() { is_even_when_empty(self, flow, lead) }
   lead
-}
-
-// Returns how much shorter than a flow's first item its job is.
-fn FairQueue.paid_ahead(self, flow: Flow) -> Int {
-  first = @lines.get(flow)?.first_job() else return 0
-  first.size - @kept.job_for(flow, first).size
 }

@@ -109,6 +109,7 @@ internal fn Fluid.add(edit self, flow: Flow, weight: Weight, size: Size) {
   }
 
   claim @has_only_added(old self, flow, size, weight)
+  claim (@next() == flow and @next_gap() is none) or @has_same_next(old self)
   claim @largest == max(old @largest, size)
   claim @has_fixed_weights == (old @has_fixed_weights or (old self).is_idle())
 
@@ -133,6 +134,7 @@ internal fn Fluid.add(edit self, flow: Flow, weight: Weight, size: Size) {
   if size == 0 {  // It's finished as soon as it starts, so the flow stays idle.
     @overdue.add(flow, job)
     proof skipping_only_adds(old self, self, flow, job, weight)
+    proof adding_stays_settled(old self, self, flow, job)
     return
   }
 
@@ -147,6 +149,7 @@ internal fn Fluid.add(edit self, flow: Flow, weight: Weight, size: Size) {
   proof waking_stays_fair(old self, self, flow, job, start)
   proof waking_finishes_nothing(old self, self, flow, job, start)
   proof waking_only_adds(old self, self, flow, job, start)
+  proof adding_stays_settled(old self, self, flow, job)
 }
 
 // Returns the flow whose job is to be released next: of the jobs that the fluid has started, the
@@ -175,21 +178,11 @@ fn Fluid.next_job(self) -> Job? {
 
 // Gives the sender the job that `next_flow` chose, and does as much work as it takes.
 internal fn Fluid.send(edit self) {
-  proved require @is_settled(), @next() is not none
-  claim @is_settled() and @gap_count() <= (old self).gap_count()
-  claim (old self).next() is some(flow) and @has_sent_item(old self, flow)
-  claim @keeps_weights(old self)
-  claim every scale: Scale {
-    passed = (old self).gap_size() - @gap_size()
-    if @fits(scale) {
-      (old self).fits(scale)
-        and @has_shared_by_weight(old self, scale)
-        and (old self).next() is some(flow)
-        and @total_backlog(scale)
-          == (old self).total_backlog(scale)
-            - ((old self).live(flow)[0].size + passed) * scale.unit()
-    }
-  }
+  proved require @is_settled(), @next() is not none, @next_gap() is none
+  claim @is_settled() and @keeps_weights(old self)
+  claim (old self).next() is some(flow)
+    and @has_sent_item(old self, flow)
+    and @has_worked(old self, (old self).live(flow)[0].size)
 
   @release()
   proof sending_keeps_gaps(old self, self)

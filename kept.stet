@@ -5,24 +5,24 @@
 // left of it is saved for the flow's next turn. If that's the turn of an item that the ideal hasn't
 // started, its job is shortened by as much, so it goes sooner. Any other gap is just passed.
 
+part proofs/kept
+
 import ./fluid { Fluid }
-import ./line { Line }
-import ./schedule { Job }
+import ./line { Line, jobs_in }
+import ./schedule { Job, all_but }
+import ./virtual_time { Scale }
+
+type Credit = Int where -(1 << 56) <= it <= 1 << 56
 
 type Account {
   // A gap with an earlier ticket was lost when the flow last had nothing waiting.
   since: Int,
 
   // What the flow has saved. It's negative once items have used a gap that's still to be passed.
-  credit: Int = 0,
+  credit: Credit = 0,
 
-  // The last job that was shortened. Its item is the flow's first, or has left.
-  shortened: Job? = none,
-}
-
-// Returns the job that the ideal has in place of an item's own.
-fn Account.job_for(self, job: Job) -> Job {
-  if @shortened is some(short) and short.ticket == job.ticket { short } else { job }
+  // How much of that has been taken off the job of the flow's first item.
+  paid_ahead: Size = 0,
 }
 
 // A flow has an account from when it keeps a turn until it has nothing waiting.
@@ -30,8 +30,14 @@ pub type KeptTurns<Flow: Key + Copy + Owned> { accounts: Map<Flow, Account> }
 
 internal fn KeptTurns.new() -> KeptTurns<Flow> { KeptTurns { accounts: Map() } }
 
-internal fn KeptTurns.job_for(self, flow: Flow, job: Job) -> Job {
-  @accounts.get(flow)?.job_for(job) else job
+internal fn KeptTurns.paid_ahead(self, flow: Flow) -> Size {
+  @accounts.get(flow)?.paid_ahead else 0
+}
+
+// Returns what was paid ahead for a flow's first item, which is leaving. It stays in the credit.
+internal fn KeptTurns.refund(edit self, flow: Flow) -> Size {
+  edit account = @accounts.get(flow) else return 0
+  replace(edit account.paid_ahead, 0)
 }
 
 // Lets a flow keep its gaps from this ticket on, unless it keeps them already.
@@ -42,19 +48,32 @@ internal fn KeptTurns.keep(edit self, flow: Flow, since: Int) {
 // Takes away the turns that a flow hasn't used.
 internal fn KeptTurns.forfeit(edit self, flow: Flow) { _ = @accounts.swap_remove(flow) }
 
-// Uses the next turn for its flow's first item, which has this job.
-internal fn KeptTurns.send(edit self, edit ideal: Fluid<Flow>, flow: Flow, job: Job) {
+// Uses the next turn for its flow's first item.
+internal fn KeptTurns.send(edit self, edit ideal: Fluid<Flow>, flow: Flow, first: Job) {
+  proved require ideal.is_settled(), ideal.next() == flow, @is_usable(ideal, flow, first)
+  proved require @paid_ahead(flow) <= first.size
+  proved require ideal.live(flow).first() == first.shortened_by(@paid_ahead(flow))
+  claim ideal.is_settled() and ideal.has_sent_item(old ideal, flow) and ideal.is_later(old ideal)
+  claim @has_same_flows(old self) and @paid_ahead(flow) == 0 and @keeps_others(old self, flow)
+  claim if not @has(flow) {
+    identical(self, old self)
+      and ideal.has_same_gaps(old ideal)
+      and ideal.has_worked(old ideal, first.size)
+  }
+
+  proof fluid.next_is_a_first_turn(ideal)
+  proof fluid.first_can_leave(ideal, flow)
   edit account = @accounts.get(flow) else return ideal.send()
+  job = first.shortened_by(replace(edit account.paid_ahead, 0))
   if ideal.next_gap() is not none {
-    _ = ideal.withdraw(flow, account.job_for(job))
+    _ = ideal.withdraw(flow, job)
   } else if account.credit > 0 {
-    // The item may not need all of its turn, so the rest is kept.
-    ideal.leave_gap(flow, account.job_for(job))
+    ideal.leave_gap(flow, job)  // The item may not need all of its turn, so the rest is kept.
   } else {
     return ideal.send()
   }
 
-  account.credit -= job.size
+  account.credit -= first.size
 }
 
 // Passes gaps until the next turn is one that an item goes in.
@@ -63,18 +82,59 @@ internal fn KeptTurns.pass_gaps<Flow: Key + Copy + Owned, Item: Owned>(
   edit ideal: Fluid<Flow>,
   lines: Map<Flow, Line<Item>>,
 ) {
-  while ideal.next_gap() is some(gap) {
-    flow = copy (ideal.next_flow() else never)
-    if edit @accounts.get(flow) is some(account) and gap.ticket >= account.since {
-      first = lines.get(flow)?.first_job() else never
-      if first.size <= account.credit + gap.size { return }
-      account.credit += gap.size
+  proved require ideal.is_settled(), @matches(ideal, lines)
+  claim terminates
+  claim @has_passed_gaps(ideal, old self, old ideal) and @matches(ideal, lines)
+  claim @has_item_next(ideal, lines)
+  claim if ideal.gap_count() == (old ideal).gap_count() {
+    identical(self, old self) and identical(ideal, old ideal)
+  }
 
-      // This comes first, since passing the gap may start that job.
-      short = Job { ..first, size: first.size - account.credit }
-      if ideal.shorten(flow, short) { account.shortened = short }
+  while ideal.next_gap() is some(gap) {
+    decreases ideal.gap_count()
+    invariant @has_passed_gaps(ideal, old self, old ideal) and @matches(ideal, lines)
+    invariant if ideal.gap_count() == (old ideal).gap_count() {
+      identical(self, old self) and identical(ideal, old ideal)
     }
 
+    proof fluid.next_is_a_first_turn(ideal)
+    spec (was, was_ideal) = (self, ideal)
+    flow = copy (ideal.next_flow() else never)
+    if @accounts.get(flow) is some(account) and gap.ticket >= account.since {
+      first = lines.get(flow)?.first_job() else never
+      room = account.credit + gap.size
+      if first.size <= room { return }
+      @save(edit ideal, flow, first, room)  // This comes first, since passing may start that job.
+    }
+
+    spec saved = ideal
     ideal.pass_gap()
+    spec passed = (old ideal).gap_size() - was_ideal.gap_size()
+    proof working_adds_up(old self, old ideal, was, was_ideal, self, saved, passed, 0)
+    proof the_ideals_work(self, saved, ideal, gap.size)
+    proof working_adds_up(old self, old ideal, self, saved, self, ideal, passed, gap.size)
+  }
+}
+
+// Sets what a flow has saved, and takes that off its first item's job if it isn't too late.
+fn KeptTurns.save(edit self, edit ideal: Fluid<Flow>, flow: Flow, first: Job, credit: Credit) {
+  proved require ideal.is_settled(),
+    @has(flow),
+    credit < first.size,
+    @paid_ahead(flow) <= first.size
+  proved require ideal.live(flow).first() == first.shortened_by(@paid_ahead(flow))
+  claim ideal.is_settled() and ideal.is_later(old ideal) and ideal.has_same_gaps(old ideal)
+  claim ideal.next_gap() == (old ideal).next_gap()
+  claim @has_same_flows(old self) and @keeps_others(old self, flow)
+  claim @paid_ahead(flow) <= first.size
+  claim ideal.has_replaced_first(old ideal, flow, first.shortened_by(@paid_ahead(flow)))
+  claim @has_worked(ideal, old self, old ideal, 0)
+
+  edit account = @accounts.get(flow) else never
+  account.credit = credit
+  if credit > account.paid_ahead and ideal.shorten(flow, first.shortened_by(credit)) {
+    account.paid_ahead = credit
+    spec cut = credit - (old self).paid_ahead(flow)
+    proof paying_is_no_work(old self, old ideal, self, ideal, flow, cut)
   }
 }

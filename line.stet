@@ -31,6 +31,10 @@ pub spec fn Line.slots(self) -> [Slot<T>] {
 
 pub spec fn Line.jobs(self) -> List<Job> { @slots().map(slot => slot.job) }
 
+pub spec fn jobs_in<T: Owned>(line: read Line<T>?) -> [Job] {
+  if line is some(waiting) { waiting.jobs() } else { [] }
+}
+
 pub fn Line.new() -> Line<T> {
   claim result.slots().size == 0
 
@@ -69,11 +73,16 @@ internal fn Line.push(edit self, job: Job, take value: T) {
 }
 
 internal fn Line.resize_first(edit self, size: Size) {
-  require @count > 0
+  proved require @count > 0
+  claim @jobs() == [Job { ..(old self).jobs()[0], size }] + (old self).jobs()[1..]
 
+  proof splits_at(@places.items(), 0)
   edit job = @places[0].job
-  @total_size += size - job.size
+  @total_size -= job.size
+  @total_size += size
   job.size = size
+  proof splits_at(@places.items(), 0)
+  prove identical(@places.items()[1..], (old @places).items()[1..])
 }
 
 pub fn Line.pop_first(edit self) -> Slot<T>? {

@@ -10,6 +10,12 @@ import ./virtual_time { VirtualTime }
 // Tickets count up as jobs arrive, and settle ties.
 pub data Job { ticket: Int, size: Size }
 
+pub fn Job.shortened_by(self, amount: Size) -> Job {
+  require amount <= @size
+
+  Job { ..self, size: @size - amount }
+}
+
 pub spec fn are_oldest_first(jobs: [Job]) -> Bool {
   every j in 0..jobs.size {
     every i in 0..j { jobs[i].ticket < jobs[j].ticket }

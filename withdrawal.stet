@@ -7,16 +7,10 @@ part of fluid
 
 // Withdraws a waiting job, and returns whether it left a gap. Either way, a gap may then be next.
 internal fn Fluid.withdraw(edit self, flow: Flow, job: Job) -> Bool {
-  proved require @is_valid(), @has_real_gaps(), @live(flow).has(job)
-  claim @is_valid() and @has_real_gaps() and @keeps_weights(old self)
-  claim every each: Flow {
-    @live(each)
-      == if each == flow {
-        all_but((old self).live(flow), job.ticket)
-      } else {
-        (old self).live(each)
-      }
-  }
+  proved require @is_settled(), @live(flow).has(job)
+  claim @is_settled() and @keeps_weights(old self)
+  claim @live(flow) == all_but((old self).live(flow), job.ticket)
+  claim @keeps_other_items(old self, flow)
 
   if @remove_unstarted(flow, job) or @remove_untouched(flow, job) or @remove_weightless(flow, job) {
     proof removing_keeps_gaps(old self, self, flow, job)
@@ -29,6 +23,11 @@ internal fn Fluid.withdraw(edit self, flow: Flow, job: Job) -> Bool {
 
 // Makes a gap of a job that the fluid has started.
 internal fn Fluid.leave_gap(edit self, flow: Flow, job: Job) {
+  proved require @is_settled(), @live(flow).has(job), not @is_unstarted(flow, job)
+  claim @is_settled() and @keeps_weights(old self)
+  claim @live(flow) == all_but((old self).live(flow), job.ticket)
+  claim @keeps_other_items(old self, flow)
+
   @gaps.add(job)
   proof noting_a_gap(old self, self, flow, job)
 }
@@ -42,30 +41,48 @@ internal fn Fluid.next_gap(self) -> Job? {
 
 // Releases the gap that's next.
 internal fn Fluid.pass_gap(edit self) {
-  proved require @is_valid(), @has_real_gaps(), @next_gap() is not none
-  claim @is_valid() and @has_real_gaps() and @has_only_passed_gaps(old self)
-  claim @gap_count() < (old self).gap_count()
+  proved require @is_settled(), @next_gap() is not none
+  spec size = (old self).next_gap()?.size else 0
+  claim @is_settled() and @keeps_weights(old self) and @has_worked(old self, size)
+  claim @gap_count() < (old self).gap_count() and @gap_size() == (old self).gap_size() - size
+  claim every flow: Flow { @live(flow) == (old self).live(flow) }
 
   job = @next_job() else never
   @release()
   spec released = self
   _ = @gaps.swap_remove(job)
   proof passing_keeps_items(old self, released, self, job)
+  proof releasing_shares_work(old self, self, job.size)
 }
 
-// Puts a job in place of the one with its ticket, if that's the next that the fluid will start for
-// the flow. Returns whether it was.
+// Puts a shorter job in place of that of a flow's first item, unless the fluid has started it.
+// Returns whether it did.
 internal fn Fluid.shorten(edit self, flow: Flow, job: Job) -> Bool {
+  proved require @is_settled(),
+    @live(flow).first() is some(first) and first.ticket == job.ticket and first.size >= job.size
+  claim if result {
+    @is_settled()
+      and @keeps_weights(old self)
+      and @next_gap() == (old self).next_gap()
+      and @has_replaced_first(old self, flow, job)
+      and @has_only_cut(old self, flow, (old self).live(flow)[0].size - job.size)
+  } else {
+    identical(self, old self)
+  }
+
   edit state = @busy.get(flow) else return false
   if state.unstarted.first_job()?.ticket != job.ticket { return false }
   state.unstarted.resize_first(job.size)
+  proof changes_one_flow(old self, self, flow)
+  proof shortening_replaces_one(old self, self, flow, job)
+  proof shortening_only_cuts(old self, self, flow, job)
   true
 }
 
 fn Fluid.remove_unstarted(edit self, flow: Flow, job: Job) -> Bool {
   proved require @is_valid(), @waiting(flow).has(job)
   claim if result { @has_removed(old self, flow, job) } else { identical(self, old self) }
-  claim result or not (@share(flow) is some(share) and share.unstarted.has(job))
+  claim result or not @is_unstarted(flow, job)
 
   edit state = @busy.get(flow) else return false
   if state.unstarted.remove(job.ticket) is none { return false }

@@ -9,6 +9,10 @@ proof fn has_the_ideals_leads<Flow: Key + Copy + Owned, Item: Owned>(
 ) {
   claim queue.lead_on(flow, scale)
     == queue.backlog(flow, scale) - queue.ideal.live(flow).sum(job => job.size) * scale.unit()
+
+  spec jobs = jobs_in(queue.lines.get(flow))
+  kept.shortened_sum(queue.ideal.live(flow), jobs, queue.kept.paid_ahead(flow))
+  prove jobs.sum(job => job.size) == queue.entries(flow).sum(entry => entry.size)
 }
 
 spec fn is_released_from<Flow: Key + Copy + Owned, Item: Owned>(
@@ -37,7 +41,17 @@ proof fn slots_are_in_order<Flow: Key + Copy + Owned, Item: Owned>(
   claim every i in 0..slots.size - 1 { slots[i].job.ticket < slots[slots.size - 1].job.ticket }
 
   fluid.live_jobs_are_numbered(queue.ideal, flow)
-  prove every i in 0..slots.size { slots[i].job == queue.ideal.live(flow)[i] }
+  prove every i in 0..slots.size { slots[i].job.ticket == queue.ideal.live(flow)[i].ticket }
+}
+
+proof fn is_idle_when_empty<Flow: Key + Copy + Owned, Item: Owned>(queue: FairQueue<Flow, Item>) {
+  claim if queue.lines.is_empty() {
+    queue.ideal.is_idle()
+      and queue.gap_count() == 0
+      and every flow: Flow { queue.ideal.busy_weight(flow) == 0 }
+  }
+
+  fluid.next_is_a_first_turn(queue.ideal)
 }
 
 proof fn is_even_when_empty<Flow: Key + Copy + Owned, Item: Owned>(
@@ -52,7 +66,7 @@ proof fn is_even_when_empty<Flow: Key + Copy + Owned, Item: Owned>(
 
   claim lead.top() == 0 and queue.gap_count() == 0
 
-  fluid.next_is_live(queue.ideal)
+  is_idle_when_empty(queue)
   prove queue.lead_on(flow, queue.ideal.coarsest_scale()) == 0
 }
 
@@ -63,7 +77,7 @@ proof fn subtracting_waiting<Flow: Key + Copy + Owned, Item: Owned>(
   waiting: Int,
   lead: Fraction,
 ) {
-  require waiting == queue.entries(flow).sum(entry => entry.size)
+  require waiting == queue.entries(flow).sum(entry => entry.size) - queue.paid_ahead(flow)
   require lead.equals(backlog.top() - waiting * backlog.bottom(), backlog.bottom())
   require every scale: Scale {
     if queue.fits(scale) { backlog.equals(queue.backlog(flow, scale), scale.unit()) }
@@ -135,7 +149,7 @@ proof fn chooses_fairly<Flow: Key + Copy + Owned, Item: Owned>(
   require queue.ideal.next() == flow
   claim if queue.has_fixed_weights() or queue.precision() == :exact { queue.may_go_next(flow) }
 
-  fluid.next_is_live(queue.ideal)
+  fluid.next_is_a_first_turn(queue.ideal)
   if queue.has_fixed_weights() or queue.precision() == :exact {
     prove every scale: Scale {
       if queue.fits(scale) {
@@ -153,4 +167,54 @@ proof fn chooses_fairly<Flow: Key + Copy + Owned, Item: Owned>(
       }
     }
   }
+}
+
+proof fn carries_work_over<Flow: Key + Copy + Owned, Item: Owned>(
+  before: FairQueue<Flow, Item>,
+  after: FairQueue<Flow, Item>,
+  work: Int,
+) {
+  require after.kept.has_worked(after.ideal, before.kept, before.ideal, work)
+  require identical(after.weights, before.weights)
+  claim after.has_worked(before, work)
+
+  prove every scale: Scale {
+    if after.fits(scale) { after.has_shared_by_weight(before, scale) }
+  } by {
+    prove after.kept.has_shared_by_weight(after.ideal, before.kept, before.ideal, scale)
+    prove every flow: Flow {
+      after.served(before, flow, scale)
+        == before.kept.left(before.ideal, flow, scale) - after.kept.left(after.ideal, flow, scale)
+    }
+
+    prove every flow: Flow {
+      if before.ideal.busy_weight(flow) == 0 {
+        after.served(before, flow, scale) == 0 and after.backlog(flow, scale) == 0
+      } else {
+        before.ideal.busy_weight(flow) == after.weight(flow)
+      }
+    }
+  }
+}
+
+proof fn only_one_flow_differs<Flow: Key + Copy + Owned, Item: Owned>(
+  before: FairQueue<Flow, Item>,
+  turns: KeptTurns<Flow>,
+  ideal: Fluid<Flow>,
+  lines: Map<Flow, Line<Item>>,
+  flow: Flow,
+) {
+  spec jobs = jobs_in(lines.get(flow))
+
+  require ideal.keeps_other_items(before.ideal, flow), turns.keeps_others(before.kept, flow)
+  require every other: Flow {
+    other == flow
+      or (identical(lines.get(other), before.lines.get(other))
+        and turns.has(other) == before.kept.has(other))
+  }
+
+  require are_shortened(ideal.live(flow), jobs, turns.paid_ahead(flow))
+  require jobs.size > 0 or not turns.has(flow)
+
+  claim turns.matches(ideal, lines)
 }

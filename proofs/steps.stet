@@ -263,6 +263,18 @@ spec fn Fluid.has_unqueued(self, before: Fluid<Flow>, flow: Flow, job: Job) -> B
     and @keeps_overdue(before)
 }
 
+// A job has taken the place of the next that the fluid would have started for a flow.
+spec fn Fluid.has_shortened(self, before: Fluid<Flow>, flow: Flow, job: Job) -> Bool {
+  was = before.share(flow) else return false
+  was.unstarted.first()?.ticket == job.ticket
+    and identical(@share(flow), some(Share { ..was, unstarted: [job] + was.unstarted[1..] }))
+    and @flows() == before.flows()
+    and @keeps_time(before)
+    and @keeps_others(before, flow)
+    and @keeps_record(before, 0)
+    and @keeps_overdue(before)
+}
+
 // A flow's current job has been withdrawn, and its finish has gone back to where that job started.
 spec fn Fluid.has_rewound(self, before: Fluid<Flow>, flow: Flow, job: Job) -> Bool {
   was = before.share(flow) else return false

@@ -218,9 +218,9 @@ proof fn passing_keeps_items<Flow: Key + Copy + Owned>(
     after.gaps.has(each) == (before.gaps.has(each) and each != job)
   }
 
-  require after.gap_size() == before.gap_size() - job.size, after.gap_count() < before.gap_count()
-
-  claim after.is_valid() and after.has_real_gaps() and after.has_only_passed_gaps(before)
+  claim after.is_settled() and after.continues(before)
+  claim after.waiting_total() == before.waiting_total() - job.size
+  claim every flow: Flow { after.live(flow) == before.live(flow) }
 
   changing_gaps(released, after)
   if before.next() is some(flow) {
@@ -233,6 +233,7 @@ proof fn passing_keeps_items<Flow: Key + Copy + Owned>(
 
 proof fn sending_keeps_gaps<Flow: Key + Copy + Owned>(before: Fluid<Flow>, after: Fluid<Flow>) {
   require before.is_settled(), after.has_released(before), identical(after.gaps, before.gaps)
+  require before.next_gap() is none
   claim after.has_real_gaps() and after.gap_size() == before.gap_size()
   claim before.next() is some(flow) and after.has_sent_item(before, flow)
   claim before.next() is some(flow) and before.live(flow)[0] == before.waiting(flow)[0]
@@ -251,6 +252,13 @@ proof fn adding_stays_settled<Flow: Key + Copy + Owned>(
   require after.next_job() == job or after.next_job() == before.next_job()
 
   claim after.is_settled() and after.has_added_item(before, flow, job)
+  claim (after.next() == flow and after.next_gap() is none) or after.has_same_next(before)
+
+  next_is_first(before)
+  next_is_first(after)
+  if after.next() is some(owner) and after.next_job() is some(next) {
+    ticket_names_one(after, owner, next)
+  }
 }
 
 proof fn new_job_is_no_gap<Flow: Key + Copy + Owned>(fluid: Fluid<Flow>, job: Job) {
@@ -264,11 +272,14 @@ pub proof fn keeps_gaps<Flow: Key + Copy + Owned>(before: Fluid<Flow>, after: Fl
   claim after.has_real_gaps() and every flow: Flow { after.live(flow) == before.live(flow) }
 }
 
-// The next job is an item's, so if there are no items then there are no gaps either.
-pub proof fn next_is_live<Flow: Key + Copy + Owned>(fluid: Fluid<Flow>) {
+// The next job is an item's or a gap, and if there's none then nothing is left.
+pub proof fn next_is_a_first_turn<Flow: Key + Copy + Owned>(fluid: Fluid<Flow>) {
   require fluid.is_settled()
+  claim fluid.next() is not none or fluid.next_gap() is none
   claim if fluid.next() is some(flow) {
-    fluid.live(flow).size > 0 and fluid.live(flow)[0] == fluid.waiting(flow)[0]
+    fluid.waiting(flow).first() is some(job)
+      and not fluid.is_unstarted(flow, job)
+      and (fluid.next_gap() else fluid.live(flow).first()) == job
   } else {
     fluid.is_idle()
       and fluid.gap_count() == 0
@@ -336,4 +347,112 @@ pub proof fn newest_can_leave<Flow: Key + Copy + Owned>(fluid: Fluid<Flow>, flow
   claim all_but(jobs, jobs[jobs.size - 1].ticket) == jobs[..jobs.size - 1]
 
   live_jobs_are_numbered(fluid, flow)
+}
+
+pub proof fn first_can_leave<Flow: Key + Copy + Owned>(fluid: Fluid<Flow>, flow: Flow) {
+  spec jobs = fluid.live(flow)
+
+  require fluid.is_valid(), jobs.size > 0
+
+  claim all_but(jobs, jobs[0].ticket) == jobs[1..]
+
+  live_jobs_are_numbered(fluid, flow)
+  prove jobs == [jobs[0]] + jobs[1..]
+}
+
+proof fn shortening_replaces_one<Flow: Key + Copy + Owned>(
+  before: Fluid<Flow>,
+  after: Fluid<Flow>,
+  flow: Flow,
+  job: Job,
+) {
+  require before.is_settled(), after.is_linked(), after.has_shortened(before, flow, job)
+  require after.next_ticket == before.next_ticket
+  require before.live(flow).first() is some(first)
+    and first.ticket == job.ticket
+    and first.size >= job.size
+
+  claim after.is_settled() and after.has_replaced_first(before, flow, job)
+  claim before.share(flow)?.unstarted.first() == before.live(flow)[0]
+
+  spec first = before.live(flow)[0]
+  ticket_names_one(before, flow, first)
+  prove not after.gaps.has(job)
+  prove every each: Flow { each == flow or after.waiting(each) == before.waiting(each) }
+  if before.share(flow) is some(was) {
+    spec (front, back) = (jobs_of(before.overdue.items(), flow) + was.current(), was.unstarted[1..])
+    prove before.waiting(flow) == front + [was.unstarted[0]] + back
+    prove before.waiting(flow)[front.size] == was.unstarted[0] and was.unstarted[0] == first
+    prove after.waiting(flow) == front + [job] + back
+    replacing_first(front, first, job, back, before.gaps)
+  }
+
+  resizing_stays_numbered(before, after)
+  prove every each: Flow { after.has_fair_jobs(each) } by { prove before.has_fair_jobs(each) }
+  pausing_keeps_balance(before, after)
+  pausing_stays_fair(before, after)
+}
+
+proof fn replacing_first(front: [Job], first: Job, job: Job, back: [Job], gaps: Set<Job>) {
+  spec (before, after) = (front + [first] + back, front + [job] + back)
+
+  require are_oldest_first(before), outside(before, gaps).first() == first
+  require job.ticket == first.ticket, not gaps.has(job), not gaps.has(first)
+
+  claim outside(after, gaps) == [job] + outside(before, gaps)[1..]
+  claim every each in before { each == first or after.has(each) }
+  claim after.size == before.size
+    and every i in 0..after.size { after[i].ticket == before[i].ticket }
+
+  prove before[front.size] == first and not front.has(first)
+  prove outside(front, gaps).size == 0
+}
+
+proof fn resizing_stays_numbered<Flow: Key + Copy + Owned>(
+  before: Fluid<Flow>,
+  after: Fluid<Flow>,
+) {
+  require before.is_numbered(), after.next_ticket == before.next_ticket
+  require every flow: Flow {
+    jobs = after.waiting(flow)
+    jobs.size == before.waiting(flow).size
+      and every i in 0..jobs.size { jobs[i].ticket == before.waiting(flow)[i].ticket }
+  }
+
+  claim after.is_numbered()
+}
+
+proof fn shortening_only_cuts<Flow: Key + Copy + Owned>(
+  before: Fluid<Flow>,
+  after: Fluid<Flow>,
+  flow: Flow,
+  job: Job,
+) {
+  spec cut = (before.share(flow)?.unstarted.first()?.size else 0) - job.size
+
+  require before.is_valid(), after.is_valid(), after.has_shortened(before, flow, job)
+
+  claim after.has_only_cut(before, flow, cut)
+
+  totals_move(before, after, flow)
+  if before.share(flow) is some(was) {
+    prove was.unstarted == [was.unstarted[0]] + was.unstarted[1..]
+  }
+
+  prove after.queued_size(flow) == before.queued_size(flow) - cut
+  prove every scale: Scale {
+    if after.fits(scale) {
+      after.total_backlog(scale) == before.total_backlog(scale) - cut * scale.unit()
+        and every each: Flow {
+          after.backlog_on(each, scale)
+            == before.backlog_on(each, scale) - if each == flow { cut * scale.unit() } else { 0 }
+        }
+    }
+  } by {
+    backlogs_add_up(before, scale)
+    backlogs_add_up(after, scale)
+    prove every each: Flow {
+      after.job_lead(each, after.present(scale)) == before.job_lead(each, before.present(scale))
+    }
+  }
 }

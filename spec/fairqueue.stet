@@ -67,6 +67,23 @@ pub spec fn FairQueue.gap_count(self) -> Int { @ideal.gap_count() }
 
 pub spec fn FairQueue.gap_size(self) -> Int { @ideal.gap_size() }
 
+// Whether a flow has left a gap while it had other items waiting, and has had some ever since.
+pub spec fn FairQueue.keeps_turns(self, flow: Flow) -> Bool { @kept.has(flow) }
+
+pub spec fn FairQueue.has_no_new_keepers(self, before: FairQueue<Flow, Item>) -> Bool {
+  every flow: Flow { not @keeps_turns(flow) or before.keeps_turns(flow) }
+}
+
+// Returns how much of a flow's first item is covered by turns that the ideal has already been
+// given, and so has been taken off its work.
+pub spec fn FairQueue.paid_ahead(self, flow: Flow) -> Int {
+  claim result == 0 or @keeps_turns(flow)
+
+  @kept.paid_ahead(flow)
+}
+
+pub spec fn FairQueue.total_paid_ahead(self) -> Int { @kept.total_paid_ahead() }
+
 // Whether a scale is fine enough to count this queue's work with nothing rounded.
 pub spec fn FairQueue.fits(self, scale: Scale) -> Bool { @ideal.fits(scale) }
 
@@ -86,9 +103,11 @@ pub spec fn FairQueue.backlog(self, flow: Flow, scale: Scale) -> Int {
 // Returns the sum of every flow's backlog.
 pub spec fn FairQueue.total_backlog(self, scale: Scale) -> Int { @ideal.total_backlog(scale) }
 
-// Returns the work that the ideal has done for a flow since `before`, if no item has arrived.
+// Returns the work that the ideal has done for a flow since `before`, if none of its turns has come
+// or been withdrawn.
 pub spec fn FairQueue.served(self, before: FairQueue<Flow, Item>, flow: Flow, scale: Scale) -> Int {
-  before.backlog(flow, scale) - @backlog(flow, scale)
+  paid = @paid_ahead(flow) - before.paid_ahead(flow)
+  before.backlog(flow, scale) - @backlog(flow, scale) - paid * scale.unit()
 }
 
 // Whether no flow has been served more, for its weight, than one that's still busy.
@@ -106,10 +125,23 @@ pub spec fn FairQueue.has_shared_by_weight(
   }
 }
 
+// Whether the ideal has done this much work since `before`, and shared it by weight.
+pub spec fn FairQueue.has_worked(self, before: FairQueue<Flow, Item>, work: Int) -> Bool {
+  paid = @total_paid_ahead() - before.total_paid_ahead()
+  every scale: Scale {
+    if @fits(scale) {
+      before.fits(scale)
+        and @total_backlog(scale) == before.total_backlog(scale) - (work + paid) * scale.unit()
+        and @has_shared_by_weight(before, scale)
+    }
+  }
+}
+
 // Returns a flow's lead, in steps. The ideal and the sender were given the same items, so they
 // differ by what each has left to do.
 pub spec fn FairQueue.lead_on(self, flow: Flow, scale: Scale) -> Int {
-  @backlog(flow, scale) - @entries(flow).sum(entry => entry.size) * scale.unit()
+  waiting = @entries(flow).sum(entry => entry.size) - @paid_ahead(flow)
+  @backlog(flow, scale) - waiting * scale.unit()
 }
 
 pub spec fn FairQueue.precision(self) -> Precision { @ideal.precision }
@@ -164,10 +196,12 @@ pub spec fn FairQueue.finishes_by(self, flow: Flow, other: Flow, scale: Scale) -
     or left * @weight(other) <= @left_of_first(other, scale) * @weight(flow)
 }
 
-// Whether a flow's first turn is its first waiting item's, and the ideal has started it, to within
-// the slack, and won't finish another turn that it has started any sooner.
+// Whether the ideal has started a flow's first turn, to within the slack, and won't finish another
+// turn that it has started any sooner. Unless the flow keeps turns, it's its first waiting item's.
 pub spec fn FairQueue.may_go_next(self, flow: Flow) -> Bool {
-  @slots(flow).first() is some(first) and @turns(flow).first() == first.job and every scale: Scale {
+  first = @slots(flow).first() else return false
+  turn = @turns(flow).first() else return false
+  (turn == first.job or @keeps_turns(flow)) and every scale: Scale {
     if @fits(scale) {
       @left_before_first(flow, scale) <= @slack() * scale.steps_in_tick and every other: Flow {
         if @has_started(other, scale) { @finishes_by(flow, other, scale) }

@@ -155,16 +155,18 @@ pub spec fn Fluid.has_real_gaps(self) -> Bool {
   }
 }
 
-// What's true between the queue's calls.
-pub spec fn Fluid.is_settled(self) -> Bool {
-  @is_valid() and @has_real_gaps() and not (@next_job() is some(job) and @gaps.has(job))
-}
+// What's true between the fluid's calls.
+pub spec fn Fluid.is_settled(self) -> Bool { @is_valid() and @has_real_gaps() }
 
 // The flow whose job goes next. That's the one that has been overdue the longest, or else the
 // current job that finishes first, of those that the sender hasn't had.
 pub spec fn Fluid.next(self) -> Flow? {
   opaque
   if @overdue.items().first() is some(late) { late.flow } else { @unreleased.head()?.flow }
+}
+
+pub spec fn Fluid.has_same_next(self, before: Fluid<Flow>) -> Bool {
+  @next() == before.next() and @next_gap() == before.next_gap()
 }
 
 // Whether each flow that's busy has the weight that it had before.
@@ -202,17 +204,54 @@ pub spec fn Fluid.has_added_item(self, before: Fluid<Flow>, flow: Flow, job: Job
   }
 }
 
-// Whether a flow's items have been withdrawn down to these jobs, with no gap passed yet.
-pub spec fn Fluid.has_withdrawn_to(self, before: Fluid<Flow>, flow: Flow, jobs: [Job]) -> Bool {
-  @is_valid()
-    and @has_real_gaps()
-    and @keeps_weights(before)
+pub spec fn Fluid.keeps_other_items(self, before: Fluid<Flow>, flow: Flow) -> Bool {
+  every other: Flow { other == flow or @live(other) == before.live(other) }
+}
+
+// Whether a job has taken the place of the first of a flow's items' jobs.
+pub spec fn Fluid.has_replaced_first(self, before: Fluid<Flow>, flow: Flow, job: Job) -> Bool {
+  before.live(flow).size > 0
+    and @live(flow) == [job] + before.live(flow)[1..]
+    and @keeps_other_items(before, flow)
+}
+
+// Whether no job has arrived since `before`, and no weight has changed.
+pub spec fn Fluid.is_later(self, before: Fluid<Flow>) -> Bool {
+  @keeps_weights(before)
     and @precision == before.precision
     and @largest == before.largest
     and @has_fixed_weights == before.has_fixed_weights
     and @next_ticket == before.next_ticket
-    and @live(flow) == jobs
-    and every other: Flow { other == flow or @live(other) == before.live(other) }
+}
+
+pub spec fn Fluid.is_unstarted(self, flow: Flow, job: Job) -> Bool {
+  @share(flow) is some(share) and share.unstarted.has(job)
+}
+
+// Whether the fluid has done this much work, and shared it by weight.
+pub spec fn Fluid.has_worked(self, before: Fluid<Flow>, work: Int) -> Bool {
+  every scale: Scale {
+    if @fits(scale) {
+      before.fits(scale)
+        and @has_shared_by_weight(before, scale)
+        and @total_backlog(scale) == before.total_backlog(scale) - work * scale.unit()
+    }
+  }
+}
+
+// Whether this much has been taken off one flow's backlog, and no other has changed.
+pub spec fn Fluid.has_only_cut(self, before: Fluid<Flow>, flow: Flow, amount: Int) -> Bool {
+  every scale: Scale {
+    cut = amount * scale.unit()
+    if @fits(scale) {
+      before.fits(scale)
+        and @total_backlog(scale) == before.total_backlog(scale) - cut
+        and every each: Flow {
+          @backlog_on(each, scale)
+            == before.backlog_on(each, scale) - if each == flow { cut } else { 0 }
+        }
+    }
+  }
 }
 
 // Whether the next job has gone, and the fluid has done that much work.
@@ -222,14 +261,6 @@ spec fn Fluid.has_released(self, before: Fluid<Flow>) -> Bool {
     and @has_sent(before, flow)
     and @continues(before)
     and @waiting_total() == before.waiting_total() - before.waiting(flow)[0].size
-}
-
-// Whether no job but a gap has gone, and the fluid has done the work of those that have.
-pub spec fn Fluid.has_only_passed_gaps(self, before: Fluid<Flow>) -> Bool {
-  @continues(before)
-    and @gap_count() <= before.gap_count()
-    and @waiting_total() - @gap_size() == before.waiting_total() - before.gap_size()
-    and every flow: Flow { @live(flow) == before.live(flow) }
 }
 
 // Whether the fluid still has some work to do on each current job.
