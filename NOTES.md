@@ -19,9 +19,9 @@ With `:bounded`, rules 3 to 7 hold to within its rounding.
 ## Other rules
 - Of two items that the ideal finishes together, the one that was enqueued first is released first. That includes an item of size 0 that moves up when the one before it is withdrawn.
 - An item counts as started from the instant that the ideal finishes the one before it in its flow.
-- An item that's enqueued while another is being sent counts as arriving when that send ends.
+- An item that's enqueued while another is being sent counts as arriving when that send ends. If that send is in a kept turn that hasn't been passed, it counts as arriving before that turn.
 - A flow that goes empty while it's ahead stays ahead until the ideal catches up, so pausing doesn't clear its lead.
 - "The largest item" in rules 4 and 5 is the largest that has been enqueued in any flow, even if it has since been dequeued or withdrawn.
 - An item of size 0 keeps its place in its flow and costs nothing. A flow that always has one waiting can hold up all the others, so if every send has a fixed cost, the caller should add that to each size.
 - When all of a flow's items are withdrawn, no gap is passed until they've all left.
-- With `:bounded`, an item is free to withdraw if no work has been sent since the ideal started it, and the work on it is no more than all of the rounding since no flow was last busy could explain. That's 2^-128 of a unit for each unit of weight that came or went at a rounded time.
+- With `:bounded`, an item is free to withdraw if the ideal has been given no work since it started the item, and the work on it is no more than all of the rounding since no flow was last busy could explain. That's 2^-128 of a unit for each unit of weight that came or went at a rounded time.

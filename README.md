@@ -1,7 +1,7 @@
 # fairqueue
 A weighted fair queue for items of unequal size, for tenants that share one sender. A heavy tenant gets its share spread out, and not in one long burst.
 
-The queue tracks an imaginary fluid server, the *ideal*, which serves all busy flows at once in proportion to their weights. Of the items that the ideal has started, it releases the one that the ideal would finish first. This is worst-case fair weighted fair queueing (WF²Q). With fixed weights, no flow gets ahead of or behind the ideal by more than the largest item's size. A flow's items keep their order, and it earns no credit while it's empty.
+The queue tracks an imaginary fluid server, the *ideal*, which serves all busy flows at once in proportion to their weights. Of the items that the ideal has started, it releases the one that the ideal would finish first. This is worst-case fair weighted fair queueing (WF²Q). With fixed weights, no flow gets ahead of or behind the ideal by more than the largest item's size, or three times that if it withdraws items but always has others waiting. A flow's items keep their order, and it earns no credit while it's empty.
 
 ## Using it
 Add the package to your program with `stet add DIR acme/fairqueue`, where DIR is this folder.
@@ -72,12 +72,14 @@ The ideal is worked out in exact fractions. They get longer while flows keep wak
 | 10,000 flows that are always busy | 2 µs | 2 µs |
 | 100 flows that keep waking | 4 µs, over a million items | 2 µs over the first 1,000 items, and 660 µs over 30,000 |
 
-A withdrawal takes an amortized O(log waiting items) steps, and each gap that's passed takes as long as a `dequeue`. But withdrawing an item that the ideal has only just started also searches the busy flows, which takes 1 or 2 ns for each. These are test/withdraw_many.stet's slowest times for withdrawing 500,000 items by receipt.
+A withdrawal takes an amortized O(log waiting items) steps, and each gap that's passed takes as long as a `dequeue`. But withdrawing an item that the ideal has only just started also searches the busy flows, which takes 1 or 2 ns for each. A `dequeue` in a kept turn takes as long as withdrawing its item would. These are test/withdraw_many.stet's slowest times for withdrawing 500,000 items by receipt.
 
 | Order | From 1 flow | From 10,000 flows |
 |-|-|-|
 | Random | 0.8 s | 1.2 s |
 | Oldest first, with nothing dequeued | 0.8 s | 6 s |
+
+In test/time_out_many.stet, 500,000 timeouts across 10,000 flows take up to 3 s with the sender running, and 6 s with it stalled. That includes the enqueues and dequeues.
 
 ## What's proved
 These hold for every call that returns. The claims are in fairqueue.stet, and spec/fairqueue.stet defines their terms.
@@ -89,11 +91,14 @@ These hold for every call that returns. The claims are in fairqueue.stet, and sp
 - `count`, `is_empty`, `waiting_count`, `waiting_size` and `waiting_flows` match what's waiting. Only `set_weight` changes a weight, and only the one that it's given.
 
 **Fairness**
-- Each `dequeue` lets the ideal do as much work as the item's size and that of the gaps that it passes, shared among the busy flows by weight. `lead` is exactly what the ideal has left to do for a flow, less what's waiting in it.
+
+A flow *keeps turns* from when it leaves a gap with other items waiting, until it has nothing waiting. Only withdrawing one item starts that, and an empty flow keeps none.
+- Each `dequeue` for a flow that doesn't keep turns lets the ideal do as much work as the item's size and that of the gaps that it passes, shared among the busy flows by weight. In any call, passing a gap does that gap's work and shares it by weight.
+- `lead` is exactly what the ideal has left to do for a flow, less what's waiting in it, plus what the flow's savings have taken off its first item.
 - An empty flow earns no credit, even by withdrawing: its lead is never negative, and `enqueue` changes no flow's lead. Nor does `set_weight`, unless it passes a gap.
-- Only withdrawing makes a gap. Once no item is waiting, no gap is left and every lead is 0.
-- The item that goes next is one that the ideal has started. The ideal has either finished it already, or will finish no other waiting item or gap that it has started any sooner.
-- No flow is ahead or behind by more than the size of the largest item that has been enqueued, whatever is withdrawn. That stops when a busy flow's weight is changed, and holds again from the next time that an item is added to an empty queue.
+- Only withdrawing makes a gap, or dequeuing for a flow that keeps turns. Once no item is waiting, no gap is left and every lead is 0.
+- The next item goes in its flow's first turn, which is its own unless the flow keeps turns. The ideal has started that turn, and has either finished it already, or will finish no other that it has started any sooner.
+- No flow's lead is further from 0 than the size of the largest item that has been enqueued, whatever is withdrawn. That stops when a busy flow's weight is changed, and holds again from the next time that an item is added to an empty queue.
 
 With `:bounded`, those are about an ideal that rounds, and they allow for it:
 - `enqueue` moves each lead by less than 2^-128 of a unit for each unit of the flow's weight, and `set_weight` by less than that for each unit of the change.
@@ -115,6 +120,8 @@ Each of these panics if it fails.
 `stet add` also counts three loops as ones that may not end, since it doesn't run the proofs.
 
 ## What's only tested
+- That what's really dequeued for a flow with items waiting stays within three items of what the ideal serves it. It's measured against the slow model below, and against a flow that never withdraws.
+- How kept turns are used: which gaps are kept, which items go in them, what's saved, and how much work the ideal does when such a flow's item is dequeued.
 - What a withdrawal costs: which items are free and which leave a gap, and where the leads stand after a withdrawal or a `set_weight` has passed a gap. That includes `:bounded`'s not counting rounding as work.
 - That of two items which finish together the older goes first, and that items which the ideal has already finished go in the order that it finished them. The queue is compared with a slow model that shares none of its code, on every item and every lead, including across withdrawals and changes of weight.
 - Which item goes next in a `:bounded` queue after a change of weight.
