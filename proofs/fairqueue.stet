@@ -181,7 +181,6 @@ proof fn carries_work_over<Flow: Key + Copy + Owned, Item: Owned>(
   prove every scale: Scale {
     if after.fits(scale) { after.has_shared_by_weight(before, scale) }
   } by {
-    prove after.kept.has_shared_by_weight(after.ideal, before.kept, before.ideal, scale)
     prove every flow: Flow {
       after.served(before, flow, scale)
         == before.kept.left(before.ideal, flow, scale) - after.kept.left(after.ideal, flow, scale)

@@ -144,14 +144,6 @@ proof fn paying_is_no_work<Flow: Key + Copy + Owned>(
   require kept.paid_ahead(flow) == was.paid_ahead(flow) + amount, kept.keeps_others(was, flow)
   require kept.total_paid_ahead() == was.total_paid_ahead() + amount
   claim kept.has_worked(ideal, was, was_ideal, 0)
-
-  prove every scale: Scale {
-    if ideal.fits(scale) {
-      every each: Flow {
-        kept.left(ideal, each, scale) == was.left(was_ideal, each, scale)
-      }
-    }
-  }
 }
 
 pub proof fn working_adds_up<Flow: Key + Copy + Owned>(
@@ -172,17 +164,12 @@ pub proof fn working_adds_up<Flow: Key + Copy + Owned>(
   } by {
     prove b.has_shared_by_weight(b_ideal, a, a_ideal, scale)
     prove c.has_shared_by_weight(c_ideal, b, b_ideal, scale)
-    prove every flow: Flow {
-      c_ideal.backlog_on(flow, scale) <= b_ideal.backlog_on(flow, scale)
-    }
   }
 }
 
 pub proof fn shortened_sum(turns: [Job], jobs: [Job], amount: Size) {
   require are_shortened(turns, jobs, amount), jobs.size > 0 or amount == 0
   claim turns.sum(job => job.size) == jobs.sum(job => job.size) - amount
-
-  prove jobs.size == 0 or jobs == [jobs[0]] + jobs[1..]
 }
 
 // Taking out one job leaves the others as they were.
@@ -196,6 +183,4 @@ pub proof fn leaving_keeps_the_rest(turns: [Job], jobs: [Job], amount: Size, job
       and all_but(jobs, job.ticket).size > 0
       and are_shortened(all_but(turns, job.ticket), all_but(jobs, job.ticket), amount)
   }
-
-  prove jobs == [jobs[0]] + jobs[1..]
 }

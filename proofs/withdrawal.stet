@@ -357,7 +357,6 @@ pub proof fn first_can_leave<Flow: Key + Copy + Owned>(fluid: Fluid<Flow>, flow:
   claim all_but(jobs, jobs[0].ticket) == jobs[1..]
 
   live_jobs_are_numbered(fluid, flow)
-  prove jobs == [jobs[0]] + jobs[1..]
 }
 
 proof fn shortening_replaces_one<Flow: Key + Copy + Owned>(
@@ -405,7 +404,6 @@ proof fn replacing_first(front: [Job], first: Job, job: Job, back: [Job], gaps: 
     and every i in 0..after.size { after[i].ticket == before[i].ticket }
 
   prove before[front.size] == first and not front.has(first)
-  prove outside(front, gaps).size == 0
 }
 
 proof fn resizing_stays_numbered<Flow: Key + Copy + Owned>(
