@@ -275,3 +275,25 @@ test "what's saved is lost once the flow has nothing waiting" {
   example.enqueue("b3:30 b4:10")
   expect example.drain() == "a2 c2 b3 a3 b4 c3"
 }
+
+// The ideal has finished c2, b2, c3 and b3, in that order, while a1 was being sent.
+fn with_overdue_items() -> Example {
+  var example = Example.new("a1:100 c1:10 c2:10 c3:10 b1:10 b2:10 b3:10")
+  expect example.dequeue() == "c1" and example.dequeue() == "b1" and example.dequeue() == "a1"
+  example
+}
+
+test "turns are kept in whatever order their items are withdrawn" {
+  var example = with_overdue_items()
+  example.enqueue("b4:10 b5:10")
+  expect example.withdraw("b3")?.item == "b3" and example.withdraw("b2")?.item == "b2"
+  expect example.drain() == "c2 b4 c3 b5"
+}
+
+test "a lost turn stays lost when its flow keeps a later one" {
+  var example = with_overdue_items()
+  expect example.withdraw_all("b") == "b2 b3"
+  example.enqueue("b4:10 b5:10 d1:0")
+  expect example.dequeue() == "c2" and example.withdraw("b4")?.item == "b4"
+  expect example.drain() == "c3 d1 b5"
+}
