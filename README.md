@@ -47,11 +47,11 @@ A flow is *busy* while the ideal has work left for it, which is often for a whil
 ## Withdrawing
 A withdrawn item leaves every count and waiting size at once. What it costs its flow depends on the ideal:
 - **If the ideal has done no work on it, it's free,** and the flow's later items move up. That includes an item of size 0, one that the ideal has only this instant started, and one that's withdrawn straight after it was enqueued.
-- **Otherwise it leaves a *gap*** with the same size, age and place, which the ideal goes on serving. The flow's lead rises by the item's size.
+- **Otherwise it leaves a *gap*** with the same size, age and place, which the ideal goes on serving. The flow's lead rises by the gap's size.
 
 **A flow keeps a gap's turn for as long as it has items waiting,** so timeouts don't cost it its share.
 - When the gap would be the next to go, the flow's waiting items go instead, in order, for as long as they fit in it. That includes items that were enqueued afterwards. The turn that each would have had is treated as withdrawn, so it's either free or another gap.
-- Once the next item doesn't fit, the gap is *passed*, and the ideal does that much work. What's left of it is saved towards that item. If the ideal hasn't started the item, it only serves the rest of its size, so the item goes sooner. Otherwise what's saved makes the flow's next turn that much larger.
+- Once the next item doesn't fit, the gap is *passed*, and the ideal does that much work. What's left of it is saved towards that item. If the ideal hasn't started the item, it only serves the rest of its size, so the item goes sooner, or leaves a smaller gap. Otherwise what's saved makes the flow's next turn that much larger.
 - Once the flow has nothing waiting, it loses its gaps and what it has saved, and so pays for them in full. A lost gap is passed as soon as it would be the next to go.
 
 A lead counts a turn that's being kept as if it had been sent, so a flow with one has really had less than its lead says. With fixed weights, if a flow has had items waiting ever since it was last idle, what's really been dequeued for it since then is within three times the largest item's size of what the ideal has served it.
@@ -121,7 +121,7 @@ Each of these panics if it fails.
 
 ## What's only tested
 - That what's really dequeued for a flow with items waiting stays within three items of what the ideal serves it. It's measured against the slow model below, and against a flow that never withdraws.
-- How kept turns are used: which gaps are kept, which items go in them, what's saved, and how much work the ideal does when such a flow's item is dequeued.
+- How kept turns are used: just when a flow starts to keep them, which gaps are kept, which items go in them, what's saved, and how much work the ideal does when such a flow's item is dequeued.
 - What a withdrawal costs: which items are free and which leave a gap, and where the leads stand after a withdrawal or a `set_weight` has passed a gap. That includes `:bounded`'s not counting rounding as work.
 - That of two items which finish together the older goes first, and that items which the ideal has already finished go in the order that it finished them. The queue is compared with a slow model that shares none of its code, on every item and every lead, including across withdrawals and changes of weight.
 - Which item goes next in a `:bounded` queue after a change of weight.
