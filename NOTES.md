@@ -13,15 +13,19 @@ None.
 7. The lead that I'm shown is exactly what was dequeued for my flow, plus the turns that it's keeping or has lost, less what the ideal has served it.
 8. A receipt never matches another item of the queue that gave it.
 9. Once no item is waiting, no gap is left and every lead is 0.
+10. Closing my flow returns exactly the items that were waiting in it, in order. Every other flow keeps its items, receipts and weight.
+11. A name that has been closed starts afresh, with a weight of 1 and a lead of 0, and its old receipts match nothing.
+12. Memory doesn't grow as tenants keep coming, getting a weight, sending and being closed, even if the queue never empties.
 
-With `:bounded`, rules 3 to 7 hold to within its rounding.
+With `:bounded`, rules 3 to 7 hold to within its rounding. In those rules, closing is a way of withdrawing and not a change of weight, and a name that's used again is a new flow.
 
 ## Other rules
 - Of two items that the ideal finishes together, the one that was enqueued first is released first. That includes an item of size 0 that moves up when the one before it is withdrawn.
 - An item counts as started from the instant that the ideal finishes the one before it in its flow.
 - An item that's enqueued while another is being sent counts as arriving when that send ends. If that send is in a kept turn that hasn't been passed, it counts as arriving before that turn.
-- A flow that goes empty while it's ahead stays ahead until the ideal catches up, so pausing doesn't clear its lead.
-- "The largest item" in rules 4 and 5 is the largest that has been enqueued in any flow, even if it has since been dequeued or withdrawn.
+- A flow that goes empty while it's ahead stays ahead until the ideal catches up, so pausing doesn't clear its lead. Only closing it does.
+- If the ideal still has work left for a flow that's closed, it does that work at the flow's old weight. So the others see just what they would after `withdraw_all`.
+- "The largest item" in rules 4 and 5 is the largest that has been enqueued in any flow, even if it has since been dequeued or withdrawn, or its flow has been closed.
 - An item of size 0 keeps its place in its flow and costs nothing. A flow that always has one waiting can hold up all the others, so if every send has a fixed cost, the caller should add that to each size.
 - When all of a flow's items are withdrawn, no gap is passed until they've all left.
 - With `:bounded`, an item is free to withdraw if the ideal has been given no work since it started the item, and the work on it is no more than all of the rounding since no flow was last busy could explain. That's 2^-128 of a unit for each unit of weight that came or went at a rounded time.
