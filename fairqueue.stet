@@ -20,6 +20,7 @@ import ./fraction
 import ./kept { KeptTurns, are_shortened }
 import ./line { Line, Slot, jobs_in }
 import ./schedule { Job }
+import ./tenancy as tenancies
 import ./virtual_time
 
 // A busy flow's share of the sender is its weight, divided by the busy flows' total.
@@ -40,6 +41,9 @@ pub type Fraction = fraction.Fraction
 // size. They're about every scale that's fine enough to round nothing, and there always is one.
 pub type Scale = virtual_time.Scale
 
+// One use of a flow's name. The claims about the ideal's work are about every one of these.
+pub type Tenancy<Flow: Key + Copy + Owned> = tenancies.Tenancy<Flow>
+
 // The weight of a flow that hasn't been given one.
 pub const default_weight: Weight = 1
 
@@ -59,21 +63,21 @@ pub data Waiting<Flow: Owned, Item: Owned> { flow: read Flow, item: read Item, s
 // an idle flow, unless it has a weight other than the default.
 pub type FairQueue<Flow: Key + Copy + Owned, Item: Owned> {
   weights: Map<Flow, Weight>,
-  lines: Map<Flow, Line<Item>>,
-  ideal: Fluid<Flow>,
-  kept: KeptTurns<Flow>,
+  lines: Map<Tenancy<Flow>, Line<Item>>,
+  ideal: Fluid<Tenancy<Flow>>,
+  kept: KeptTurns<Tenancy<Flow>>,
 
   // The number of items that are waiting, in all flows.
   pub readonly count: Size,
 }
-  claim every _, line in @lines { line.count > 0 }
+  claim every tenancy, line in @lines { line.count > 0 and tenancy == @tenancy(tenancy.flow) }
   claim @count == @lines.entry_list().sum(line => line.value.count)
   // The ideal has a job for each waiting item, and the next turn is one that an item goes in.
   claim @ideal.is_settled() and @kept.matches(@ideal, @lines)
   claim @kept.has_item_next(@ideal, @lines)
   // It serves each busy flow at that flow's weight.
   claim every flow: Flow {
-    @ideal.busy_weight(flow) == 0 or @ideal.busy_weight(flow) == @weight(flow)
+    @ideal.busy_weight(@tenancy(flow)) == 0 or @ideal.busy_weight(@tenancy(flow)) == @weight(flow)
   }
   // Only `set_weight` changes a weight.
   claim every pub method except [set_weight] { identical(@weights, old @weights) }
@@ -98,7 +102,7 @@ pub type FairQueue<Flow: Key + Copy + Owned, Item: Owned> {
   claim every pub method except [withdraw, withdraw_oldest, withdraw_newest] {
     @has_no_new_keepers(old self)
   }
-  claim every flow: Flow { not @keeps_turns(flow) or @lines.has(flow) }
+  claim every flow: Flow { not @keeps_turns(flow) or @lines.has(@tenancy(flow)) }
 
   // A waiting item keeps its receipt, which never comes to match another.
   claim every pub method { @keeps_receipts(old self) }
@@ -137,6 +141,8 @@ pub fn FairQueue.new(precision: Precision) -> FairQueue<Flow, Item> {
   }
 }
 
+fn FairQueue.tenancy(self, flow: Flow) -> Tenancy<Flow> { Tenancy { flow, number: 0 } }
+
 pub fn FairQueue.weight(self, flow: Flow) -> Weight { @weights.get(flow) else default_weight }
 
 // Sets a flow's weight from now on, even for items that are already waiting. Its lead is kept,
@@ -156,7 +162,7 @@ pub fn FairQueue.set_weight(edit self, flow: Flow, weight: Weight) {
       and (weight == (old self).weight(flow) or not (old self).is_busy(flow)))
 
   if weight == default_weight { _ = @weights.swap_remove(flow) } else { @weights[flow] = weight }
-  @ideal.set_weight(flow, weight)
+  @ideal.set_weight(@tenancy(flow), weight)
   proof fluid.keeps_gaps(old @ideal, @ideal)
   @kept.pass_gaps(edit @ideal, @lines)
 }
@@ -181,8 +187,9 @@ pub fn FairQueue.enqueue(edit self, flow: Flow, take item: Item, size: Size) {
   proof is_idle_when_empty(self)
   proof tickets_are_issued(self, flow)
   job = Job { ticket: @ideal.next_ticket, size }
-  @ideal.add(flow, @weight(flow), size)
-  @lines.get_or_insert_by(flow, () => Line()).push(job, item)
+  tenancy = @tenancy(flow)
+  @ideal.add(tenancy, @weight(flow), size)
+  @lines.get_or_insert_by(tenancy, () => Line()).push(job, item)
   @count += 1
 }
 
@@ -221,25 +228,26 @@ pub fn FairQueue.withdraw(edit self, receipt: Receipt<Flow>) -> Released<Flow, I
   }
 
   flow = receipt.flow
-  edit line = @lines.get(flow) else return none
+  tenancy = @tenancy(flow)
+  edit line = @lines.get(tenancy) else return none
   spec jobs = line.jobs()
   oldest = line.first_job() else never
   Slot { job, value } = try line.remove(receipt.ticket)
   @count -= 1
 
-  proof fluid.live_jobs_are_numbered(@ideal, flow)
-  proof kept.leaving_keeps_the_rest(@ideal.live(flow), jobs, @kept.paid_ahead(flow), job)
-  paid_ahead = if job == oldest { @kept.refund(flow) } else { 0 }
-  has_left_gap = @ideal.withdraw(flow, job.shortened_by(paid_ahead))
+  proof fluid.live_jobs_are_numbered(@ideal, tenancy)
+  proof kept.leaving_keeps_the_rest(@ideal.live(tenancy), jobs, @kept.paid_ahead(tenancy), job)
+  paid_ahead = if job == oldest { @kept.refund(tenancy) } else { 0 }
+  has_left_gap = @ideal.withdraw(tenancy, job.shortened_by(paid_ahead))
   if line.count == 0 {
-    _ = @lines.swap_remove(flow)
-    @kept.forfeit(flow)
+    _ = @lines.swap_remove(tenancy)
+    @kept.forfeit(tenancy)
   } else if has_left_gap {
-    @kept.keep(flow, oldest.ticket)
+    @kept.keep(tenancy, oldest.ticket)
   }
 
   // Without this step, the proof needs a long search.
-  proof only_one_flow_differs(old self, @kept, @ideal, @lines, flow)
+  proof only_one_flow_differs(old self, @kept, @ideal, @lines, tenancy)
   @kept.pass_gaps(edit @ideal, @lines)
   Released { flow, item: value, size: job.size }
 }
@@ -252,7 +260,7 @@ pub fn FairQueue.withdraw_oldest(edit self, flow: Flow) -> Released<Flow, Item>?
     result is none and identical(self, old self)
   }
 
-  job = try @lines.get(flow)?.first_job()
+  job = try @lines.get(@tenancy(flow))?.first_job()
   @withdraw(Receipt { flow, ticket: job.ticket })
 }
 
@@ -265,7 +273,7 @@ pub fn FairQueue.withdraw_newest(edit self, flow: Flow) -> Released<Flow, Item>?
     result is none and identical(self, old self)
   }
 
-  job = try @lines.get(flow)?.last_job()
+  job = try @lines.get(@tenancy(flow))?.last_job()
   proof slots_are_in_order(self, flow)
   @withdraw(Receipt { flow, ticket: job.ticket })
 }
@@ -278,10 +286,11 @@ pub fn FairQueue.withdraw_all(edit self, flow: Flow) -> List<Released<Flow, Item
   claim @entries(flow).size == 0 and @keeps_other_flows(old self, flow)
   claim @count == old @count - result.size
 
-  var line = @lines.swap_remove(flow) else return []
+  tenancy = @tenancy(flow)
+  var line = @lines.swap_remove(tenancy) else return []
   @count -= line.count
-  paid_ahead = @kept.paid_ahead(flow)
-  @kept.forfeit(flow)
+  paid_ahead = @kept.paid_ahead(tenancy)
+  @kept.forfeit(tenancy)
 
   // Starting from the newest spares the ideal from starting each item just before it leaves.
   spec slots = line.slots()
@@ -289,15 +298,15 @@ pub fn FairQueue.withdraw_all(edit self, flow: Flow) -> List<Released<Flow, Item
   while line.last_job() is some(job) {
     decreases line.count
     invariant @ideal.is_settled() and @ideal.is_later(old @ideal)
-    invariant @ideal.keeps_other_items(old @ideal, flow)
-    invariant are_shortened(@ideal.live(flow), line.jobs(), paid_ahead)
+    invariant @ideal.keeps_other_items(old @ideal, tenancy)
+    invariant are_shortened(@ideal.live(tenancy), line.jobs(), paid_ahead)
     invariant line.count + items.size == slots.size and identical(line.slots(), slots[..line.count])
     invariant every i in 0..items.size {
       is_released_from(items[i], flow, slots[slots.size - 1 - i])
     }
 
-    proof fluid.newest_can_leave(@ideal, flow)
-    _ = @ideal.withdraw(flow, job.shortened_by(if line.count == 1 { paid_ahead } else { 0 }))
+    proof fluid.newest_can_leave(@ideal, tenancy)
+    _ = @ideal.withdraw(tenancy, job.shortened_by(if line.count == 1 { paid_ahead } else { 0 }))
     Slot { value, .. } = line.pop_last() else never
     items.push(Released { flow, item: value, size: job.size })
   }
@@ -349,30 +358,30 @@ pub fn FairQueue.dequeue(edit self) -> Released<Flow, Item>? {
 
   if @is_empty() { return none }
   proof fluid.next_is_a_first_turn(@ideal)
-  flow = copy (@ideal.next_flow() else never)
-  proof chooses_fairly(self, flow)
-  edit line = @lines.get(flow) else never
+  tenancy = copy (@ideal.next_flow() else never)
+  proof chooses_fairly(self, tenancy)
+  edit line = @lines.get(tenancy) else never
   Slot { job, value } = line.pop_first() else never
   @count -= 1
 
-  @kept.send(edit @ideal, flow, job)
+  @kept.send(edit @ideal, tenancy, job)
   if line.count == 0 {
-    _ = @lines.swap_remove(flow)
-    @kept.forfeit(flow)
+    _ = @lines.swap_remove(tenancy)
+    @kept.forfeit(tenancy)
   }
 
   // Without this step, the proof needs a long search.
-  proof only_one_flow_differs(old self, @kept, @ideal, @lines, flow)
+  proof only_one_flow_differs(old self, @kept, @ideal, @lines, tenancy)
   spec (turns, ideal) = (@kept, @ideal)
   @kept.pass_gaps(edit @ideal, @lines)
-  proof if not (old self).keeps_turns(flow) {
+  proof if not (old @kept).has(tenancy) {
     kept.the_ideals_work(turns, old @ideal, ideal, job.size)
     spec passed = ideal.gap_size() - @ideal.gap_size()
     kept.working_adds_up(turns, old @ideal, turns, ideal, @kept, @ideal, job.size, passed)
     carries_work_over(old self, self, job.size + passed)
   }
 
-  Released { flow, item: value, size: job.size }
+  Released { flow: tenancy.flow, item: value, size: job.size }
 }
 
 // Returns what `dequeue` would, but leaves it in the queue. A sender with a rate limit can use this
@@ -386,9 +395,13 @@ pub fn FairQueue.peek(self) -> Waiting<Flow, Item>? {
   }
 
   if @is_empty() { return none }
-  flow = @ideal.next_flow() else never
-  line = @lines.get(flow) else never
-  Waiting { flow, item: line.first_value() else never, size: line.first_job()?.size else never }
+  tenancy = @ideal.next_flow() else never
+  line = @lines.get(tenancy) else never
+  Waiting {
+    flow: tenancy.flow,
+    item: line.first_value() else never,
+    size: line.first_job()?.size else never,
+  }
 }
 
 pub fn FairQueue.is_empty(self) -> Bool {
@@ -396,7 +409,7 @@ pub fn FairQueue.is_empty(self) -> Bool {
   claim if result {
     every flow: Flow { @entries(flow).size == 0 }
   } else {
-    any flow, _ in @lines { @entries(flow).size > 0 }
+    any tenancy, _ in @lines { @entries(tenancy.flow).size > 0 }
   }
 
   @lines.is_empty()
@@ -408,21 +421,21 @@ pub fn FairQueue.waiting_flows(self) -> List<Flow> {
     result.count_of(flow) == if @entries(flow).size > 0 { 1 } else { 0 }
   }
 
-  @lines.keys()
+  @lines.map((tenancy, _) => tenancy.flow)
 }
 
 // Returns the number of items that are waiting in a flow.
 pub fn FairQueue.waiting_count(self, flow: Flow) -> Size {
   claim result == @entries(flow).size
 
-  @lines.get(flow)?.count else 0
+  @lines.get(@tenancy(flow))?.count else 0
 }
 
 // Returns the total size of the items that are waiting in a flow.
 pub fn FairQueue.waiting_size(self, flow: Flow) -> i128 {
   claim result == @entries(flow).sum(entry => entry.size) and result >= 0
 
-  @lines.get(flow)?.total_size else 0
+  @lines.get(@tenancy(flow))?.total_size else 0
 }
 
 // Returns how far a flow is ahead of the ideal, in the items' unit of size: what has been dequeued
@@ -442,8 +455,9 @@ pub fn FairQueue.lead(self, flow: Flow) -> Fraction {
     result.top().abs() * power(2, 128) <= (@largest() * power(2, 128) + @slack()) * result.bottom()
   }
 
-  backlog = @ideal.backlog(flow)
-  waiting = @waiting_size(flow) - @kept.paid_ahead(flow)
+  tenancy = @tenancy(flow)
+  backlog = @ideal.backlog(tenancy)
+  waiting = @waiting_size(flow) - @kept.paid_ahead(tenancy)
   lead = backlog.add_int(-waiting)
   proof subtracting_waiting(self, flow, backlog, waiting, lead)
   proof is_within_one_item(self, flow, lead)

@@ -8,10 +8,15 @@ proof fn has_the_ideals_leads<Flow: Key + Copy + Owned, Item: Owned>(
   scale: Scale,
 ) {
   claim queue.lead_on(flow, scale)
-    == queue.backlog(flow, scale) - queue.ideal.live(flow).sum(job => job.size) * scale.unit()
+    == queue.backlog(flow, scale)
+      - queue.ideal.live(queue.tenancy(flow)).sum(job => job.size) * scale.unit()
 
-  spec jobs = jobs_in(queue.lines.get(flow))
-  kept.shortened_sum(queue.ideal.live(flow), jobs, queue.kept.paid_ahead(flow))
+  spec jobs = jobs_in(queue.lines.get(queue.tenancy(flow)))
+  kept.shortened_sum(
+    queue.ideal.live(queue.tenancy(flow)),
+    jobs,
+    queue.kept.paid_ahead(queue.tenancy(flow)),
+  )
   prove jobs.sum(job => job.size) == queue.entries(flow).sum(entry => entry.size)
 }
 
@@ -27,10 +32,13 @@ proof fn tickets_are_issued<Flow: Key + Copy + Owned, Item: Owned>(
   queue: FairQueue<Flow, Item>,
   flow: Flow,
 ) {
-  claim every job in jobs_in(queue.lines.get(flow)) { job.ticket < queue.ideal.next_ticket }
+  claim every job in jobs_in(queue.lines.get(queue.tenancy(flow))) {
+    job.ticket < queue.ideal.next_ticket
+  }
+
   claim every slot in queue.slots(flow) { slot.job.ticket < queue.ideal.next_ticket }
 
-  fluid.live_jobs_are_numbered(queue.ideal, flow)
+  fluid.live_jobs_are_numbered(queue.ideal, queue.tenancy(flow))
 }
 
 proof fn slots_are_in_order<Flow: Key + Copy + Owned, Item: Owned>(
@@ -40,15 +48,17 @@ proof fn slots_are_in_order<Flow: Key + Copy + Owned, Item: Owned>(
   spec slots = queue.slots(flow)
   claim every i in 0..slots.size - 1 { slots[i].job.ticket < slots[slots.size - 1].job.ticket }
 
-  fluid.live_jobs_are_numbered(queue.ideal, flow)
-  prove every i in 0..slots.size { slots[i].job.ticket == queue.ideal.live(flow)[i].ticket }
+  fluid.live_jobs_are_numbered(queue.ideal, queue.tenancy(flow))
+  prove every i in 0..slots.size {
+    slots[i].job.ticket == queue.ideal.live(queue.tenancy(flow))[i].ticket
+  }
 }
 
 proof fn is_idle_when_empty<Flow: Key + Copy + Owned, Item: Owned>(queue: FairQueue<Flow, Item>) {
   claim if queue.lines.is_empty() {
     queue.ideal.is_idle()
       and queue.gap_count() == 0
-      and every flow: Flow { queue.ideal.busy_weight(flow) == 0 }
+      and every tenancy: Tenancy<Flow> { queue.ideal.busy_weight(tenancy) == 0 }
   }
 
   fluid.next_is_a_first_turn(queue.ideal)
@@ -114,7 +124,7 @@ proof fn is_within_one_item<Flow: Key + Copy + Owned, Item: Owned>(
   spec scale = queue.ideal.coarsest_scale()
   if queue.has_fixed_weights() {
     has_the_ideals_leads(queue, flow, scale)
-    fluid.lead_with_gaps_is_bounded(queue.ideal, flow, scale)
+    fluid.lead_with_gaps_is_bounded(queue.ideal, queue.tenancy(flow), scale)
     prove scale.unit() == scale.steps_in_tick * power(2, 128)
     same_bound(
       lead.top(),
@@ -144,26 +154,28 @@ proof fn same_bound(
 
 proof fn chooses_fairly<Flow: Key + Copy + Owned, Item: Owned>(
   queue: FairQueue<Flow, Item>,
-  flow: Flow,
+  tenancy: Tenancy<Flow>,
 ) {
-  require queue.ideal.next() == flow
-  claim if queue.has_fixed_weights() or queue.precision() == :exact { queue.may_go_next(flow) }
+  require queue.ideal.next() == tenancy
+  claim if queue.has_fixed_weights() or queue.precision() == :exact {
+    queue.may_go_next(tenancy.flow)
+  }
 
   fluid.next_is_a_first_turn(queue.ideal)
   if queue.has_fixed_weights() or queue.precision() == :exact {
     prove every scale: Scale {
       if queue.fits(scale) {
-        queue.left_before_first(flow, scale) <= queue.slack() * scale.steps_in_tick
-          and every other: Flow {
-            if queue.has_started(other, scale) { queue.finishes_by(flow, other, scale) }
+        queue.left_before_first(tenancy, scale) <= queue.slack() * scale.steps_in_tick
+          and every other: Tenancy<Flow> {
+            if queue.has_started(other, scale) { queue.finishes_by(tenancy, other, scale) }
           }
       }
     } by {
-      fluid.next_is_started(queue.ideal, flow, scale)
-      prove every other: Flow {
-        if queue.has_started(other, scale) { queue.finishes_by(flow, other, scale) }
+      fluid.next_is_started(queue.ideal, tenancy, scale)
+      prove every other: Tenancy<Flow> {
+        if queue.has_started(other, scale) { queue.finishes_by(tenancy, other, scale) }
       } by {
-        fluid.next_finishes_first(queue.ideal, flow, other, scale)
+        fluid.next_finishes_first(queue.ideal, tenancy, other, scale)
       }
     }
   }
@@ -181,16 +193,17 @@ proof fn carries_work_over<Flow: Key + Copy + Owned, Item: Owned>(
   prove every scale: Scale {
     if after.fits(scale) { after.has_shared_by_weight(before, scale) }
   } by {
-    prove every flow: Flow {
-      after.served(before, flow, scale)
-        == before.kept.left(before.ideal, flow, scale) - after.kept.left(after.ideal, flow, scale)
+    prove every tenancy: Tenancy<Flow> {
+      after.served(before, tenancy, scale)
+        == before.kept.left(before.ideal, tenancy, scale)
+          - after.kept.left(after.ideal, tenancy, scale)
     }
 
-    prove every flow: Flow {
-      if before.ideal.busy_weight(flow) == 0 {
-        after.served(before, flow, scale) == 0 and after.backlog(flow, scale) == 0
+    prove every tenancy: Tenancy<Flow> {
+      if before.ideal.busy_weight(tenancy) == 0 {
+        after.served(before, tenancy, scale) == 0 and after.ideal.backlog_on(tenancy, scale) == 0
       } else {
-        before.ideal.busy_weight(flow) == after.weight(flow)
+        before.ideal.busy_weight(tenancy) == before.weight_of(tenancy)
       }
     }
   }
@@ -198,22 +211,22 @@ proof fn carries_work_over<Flow: Key + Copy + Owned, Item: Owned>(
 
 proof fn only_one_flow_differs<Flow: Key + Copy + Owned, Item: Owned>(
   before: FairQueue<Flow, Item>,
-  turns: KeptTurns<Flow>,
-  ideal: Fluid<Flow>,
-  lines: Map<Flow, Line<Item>>,
-  flow: Flow,
+  turns: KeptTurns<Tenancy<Flow>>,
+  ideal: Fluid<Tenancy<Flow>>,
+  lines: Map<Tenancy<Flow>, Line<Item>>,
+  tenancy: Tenancy<Flow>,
 ) {
-  spec jobs = jobs_in(lines.get(flow))
+  spec jobs = jobs_in(lines.get(tenancy))
 
-  require ideal.keeps_other_items(before.ideal, flow), turns.keeps_others(before.kept, flow)
-  require every other: Flow {
-    other == flow
+  require ideal.keeps_other_items(before.ideal, tenancy), turns.keeps_others(before.kept, tenancy)
+  require every other: Tenancy<Flow> {
+    other == tenancy
       or (identical(lines.get(other), before.lines.get(other))
         and turns.has(other) == before.kept.has(other))
   }
 
-  require are_shortened(ideal.live(flow), jobs, turns.paid_ahead(flow))
-  require jobs.size > 0 or not turns.has(flow)
+  require are_shortened(ideal.live(tenancy), jobs, turns.paid_ahead(tenancy))
+  require jobs.size > 0 or not turns.has(tenancy)
 
   claim turns.matches(ideal, lines)
 }

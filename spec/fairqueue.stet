@@ -4,7 +4,7 @@ part of fairqueue
 
 // Returns a flow's waiting items, each with its job.
 spec fn FairQueue.slots(self, flow: Flow) -> [Slot<Item>] {
-  if @lines.get(flow) is some(line) { line.slots() } else { [] }
+  if @lines.get(@tenancy(flow)) is some(line) { line.slots() } else { [] }
 }
 
 pub spec fn entry_of<Flow: Owned, Item: Owned>(left: Released<Flow, Item>) -> Entry<Item> {
@@ -68,7 +68,7 @@ pub spec fn FairQueue.gap_count(self) -> Int { @ideal.gap_count() }
 pub spec fn FairQueue.gap_size(self) -> Int { @ideal.gap_size() }
 
 // Whether a flow has left a gap while it had other items waiting, and has had some ever since.
-pub spec fn FairQueue.keeps_turns(self, flow: Flow) -> Bool { @kept.has(flow) }
+pub spec fn FairQueue.keeps_turns(self, flow: Flow) -> Bool { @kept.has(@tenancy(flow)) }
 
 pub spec fn FairQueue.has_no_new_keepers(self, before: FairQueue<Flow, Item>) -> Bool {
   every flow: Flow { not @keeps_turns(flow) or before.keeps_turns(flow) }
@@ -79,7 +79,7 @@ pub spec fn FairQueue.has_no_new_keepers(self, before: FairQueue<Flow, Item>) ->
 pub spec fn FairQueue.paid_ahead(self, flow: Flow) -> Int {
   claim result == 0 or @keeps_turns(flow)
 
-  @kept.paid_ahead(flow)
+  @kept.paid_ahead(@tenancy(flow))
 }
 
 pub spec fn FairQueue.total_paid_ahead(self) -> Int { @kept.total_paid_ahead() }
@@ -97,29 +97,44 @@ pub proof fn some_scale_fits<Flow: Key + Copy + Owned, Item: Owned>(queue: FairQ
 pub spec fn FairQueue.backlog(self, flow: Flow, scale: Scale) -> Int {
   claim result >= 0
 
-  @ideal.backlog_on(flow, scale)
+  @ideal.backlog_on(@tenancy(flow), scale)
 }
 
 // Returns the sum of every flow's backlog.
 pub spec fn FairQueue.total_backlog(self, scale: Scale) -> Int { @ideal.total_backlog(scale) }
 
-// Returns the work that the ideal has done for a flow since `before`, if none of its turns has come
-// or been withdrawn.
-pub spec fn FairQueue.served(self, before: FairQueue<Flow, Item>, flow: Flow, scale: Scale) -> Int {
-  paid = @paid_ahead(flow) - before.paid_ahead(flow)
-  before.backlog(flow, scale) - @backlog(flow, scale) - paid * scale.unit()
+// Returns the weight at which the ideal serves a tenancy. That's its flow's, until it's closed.
+pub spec fn FairQueue.weight_of(self, tenancy: Tenancy<Flow>) -> Int {
+  if tenancy == @tenancy(tenancy.flow) {
+    @weight(tenancy.flow)
+  } else {
+    @ideal.busy_weight(tenancy)
+  }
 }
 
-// Whether no flow has been served more, for its weight, than one that's still busy.
+// Returns the work that the ideal has done for a tenancy since `before`, if none of its turns has
+// come or been withdrawn.
+pub spec fn FairQueue.served(
+  self,
+  before: FairQueue<Flow, Item>,
+  tenancy: Tenancy<Flow>,
+  scale: Scale,
+) -> Int {
+  paid = @kept.paid_ahead(tenancy) - before.kept.paid_ahead(tenancy)
+  before.ideal.backlog_on(tenancy, scale) - @ideal.backlog_on(tenancy, scale) - paid * scale.unit()
+}
+
+// Whether no tenancy has been served more, for its weight, than one that's still busy.
 pub spec fn FairQueue.has_shared_by_weight(
   self,
   before: FairQueue<Flow, Item>,
   scale: Scale,
 ) -> Bool {
-  every flow: Flow {
-    @served(before, flow, scale) >= 0 and every busy: Flow {
-      if @backlog(busy, scale) > 0 {
-        @served(before, flow, scale) * @weight(busy) <= @served(before, busy, scale) * @weight(flow)
+  every tenancy: Tenancy<Flow> {
+    @served(before, tenancy, scale) >= 0 and every busy: Tenancy<Flow> {
+      if @ideal.backlog_on(busy, scale) > 0 {
+        @served(before, tenancy, scale) * before.weight_of(busy)
+          <= @served(before, busy, scale) * before.weight_of(tenancy)
       }
     }
   }
@@ -154,10 +169,10 @@ pub spec fn FairQueue.is_busy(self, flow: Flow) -> Bool {
   claim every scale: Scale {
     if @fits(scale) { result == (@backlog(flow, scale) > 0) }
   } by {
-    fluid.busy_flows_have_work(@ideal, flow, scale)
+    fluid.busy_flows_have_work(@ideal, @tenancy(flow), scale)
   }
 
-  @ideal.busy_weight(flow) > 0
+  @ideal.busy_weight(@tenancy(flow)) > 0
 }
 
 // Whether no busy flow's weight has changed since an item was last added to an empty queue.
@@ -171,41 +186,49 @@ pub spec fn FairQueue.slack(self) -> Int {
   @ideal.slack()
 }
 
-// Returns a flow's turns, oldest first: a job for each of its waiting items and each of its gaps.
-spec fn FairQueue.turns(self, flow: Flow) -> [Job] { @ideal.waiting(flow) }
+// Returns a tenancy's turns, oldest first: a job for each of its waiting items and each of its
+// gaps.
+spec fn FairQueue.turns(self, tenancy: Tenancy<Flow>) -> [Job] { @ideal.waiting(tenancy) }
 
-// Returns the work that the ideal has left to do before it starts a flow's first turn, which is
-// negative once it has. If the flow has no gaps, that's its lead.
-pub spec fn FairQueue.left_before_first(self, flow: Flow, scale: Scale) -> Int {
-  @backlog(flow, scale) - @turns(flow).sum(job => job.size) * scale.unit()
+// Returns the work that the ideal has left to do before it starts a tenancy's first turn, which is
+// negative once it has. If it has no gaps, that's its lead.
+pub spec fn FairQueue.left_before_first(self, tenancy: Tenancy<Flow>, scale: Scale) -> Int {
+  @ideal.backlog_on(tenancy, scale) - @turns(tenancy).sum(job => job.size) * scale.unit()
 }
 
-pub spec fn FairQueue.has_started(self, flow: Flow, scale: Scale) -> Bool {
-  @turns(flow).size > 0 and @left_before_first(flow, scale) <= 0
+pub spec fn FairQueue.has_started(self, tenancy: Tenancy<Flow>, scale: Scale) -> Bool {
+  @turns(tenancy).size > 0 and @left_before_first(tenancy, scale) <= 0
 }
 
-// Returns the work that the ideal has left to do before it finishes a flow's first turn.
-pub spec fn FairQueue.left_of_first(self, flow: Flow, scale: Scale) -> Int {
-  max(0, @left_before_first(flow, scale) + (@turns(flow).first()?.size else 0) * scale.unit())
+// Returns the work that the ideal has left to do before it finishes a tenancy's first turn.
+pub spec fn FairQueue.left_of_first(self, tenancy: Tenancy<Flow>, scale: Scale) -> Int {
+  max(0, @left_before_first(tenancy, scale) + (@turns(tenancy).first()?.size else 0) * scale.unit())
 }
 
-// Whether the ideal has finished one flow's first turn, or will by the time of another's.
-pub spec fn FairQueue.finishes_by(self, flow: Flow, other: Flow, scale: Scale) -> Bool {
-  left = @left_of_first(flow, scale)
+// Whether the ideal has finished one tenancy's first turn, or will by the time of another's.
+pub spec fn FairQueue.finishes_by(
+  self,
+  tenancy: Tenancy<Flow>,
+  other: Tenancy<Flow>,
+  scale: Scale,
+) -> Bool {
+  left = @left_of_first(tenancy, scale)
   left <= @slack() * scale.steps_in_tick
-    or left * @weight(other) <= @left_of_first(other, scale) * @weight(flow)
+    or left * @weight_of(other) <= @left_of_first(other, scale) * @weight_of(tenancy)
 }
 
 // Whether the ideal has started a flow's first turn, to within the slack, and won't finish another
 // turn that it has started any sooner. Unless the flow keeps turns, it's its first waiting item's.
 pub spec fn FairQueue.may_go_next(self, flow: Flow) -> Bool {
   first = @slots(flow).first() else return false
-  turn = @turns(flow).first() else return false
+  tenancy = @tenancy(flow)
+  turn = @turns(tenancy).first() else return false
   (turn == first.job or @keeps_turns(flow)) and every scale: Scale {
     if @fits(scale) {
-      @left_before_first(flow, scale) <= @slack() * scale.steps_in_tick and every other: Flow {
-        if @has_started(other, scale) { @finishes_by(flow, other, scale) }
-      }
+      @left_before_first(tenancy, scale) <= @slack() * scale.steps_in_tick
+        and every other: Tenancy<Flow> {
+          if @has_started(other, scale) { @finishes_by(tenancy, other, scale) }
+        }
     }
   }
 }
