@@ -20,7 +20,7 @@ import ./fraction
 import ./kept { KeptTurns, are_shortened }
 import ./line { Line, Slot, jobs_in }
 import ./schedule { Job }
-import ./tenancy as tenancies
+import ./tenancy as tenancies { Tenancies }
 import ./virtual_time
 
 // A busy flow's share of the sender is its weight, divided by the busy flows' total.
@@ -63,6 +63,7 @@ pub data Waiting<Flow: Owned, Item: Owned> { flow: read Flow, item: read Item, s
 // an idle flow, unless it has a weight other than the default.
 pub type FairQueue<Flow: Key + Copy + Owned, Item: Owned> {
   weights: Map<Flow, Weight>,
+  tenancies: Tenancies<Flow>,
   lines: Map<Tenancy<Flow>, Line<Item>>,
   ideal: Fluid<Tenancy<Flow>>,
   kept: KeptTurns<Tenancy<Flow>>,
@@ -79,8 +80,8 @@ pub type FairQueue<Flow: Key + Copy + Owned, Item: Owned> {
   claim every flow: Flow {
     @ideal.busy_weight(@tenancy(flow)) == 0 or @ideal.busy_weight(@tenancy(flow)) == @weight(flow)
   }
-  // Only `set_weight` changes a weight.
-  claim every pub method except [set_weight] { identical(@weights, old @weights) }
+  // Only `set_weight` and `close` change a weight.
+  claim every pub method except [set_weight, close] { identical(@weights, old @weights) }
   claim every pub method { @precision() == (old self).precision() }
   claim every pub method except [enqueue, enqueue_with_receipt] {
     @largest() == (old self).largest()
@@ -95,6 +96,7 @@ pub type FairQueue<Flow: Key + Copy + Owned, Item: Owned> {
     withdraw_oldest,
     withdraw_newest,
     withdraw_all,
+    close,
     dequeue,
   ] { @gap_count() <= (old self).gap_count() }
 
@@ -134,6 +136,7 @@ pub fn FairQueue.new(precision: Precision) -> FairQueue<Flow, Item> {
 
   FairQueue {
     weights: Map(),
+    tenancies: Tenancies(),
     lines: Map(),
     ideal: Fluid.new(precision),
     kept: KeptTurns(),
@@ -141,7 +144,7 @@ pub fn FairQueue.new(precision: Precision) -> FairQueue<Flow, Item> {
   }
 }
 
-fn FairQueue.tenancy(self, flow: Flow) -> Tenancy<Flow> { Tenancy { flow, number: 0 } }
+fn FairQueue.tenancy(self, flow: Flow) -> Tenancy<Flow> { @tenancies.current(flow) }
 
 pub fn FairQueue.weight(self, flow: Flow) -> Weight { @weights.get(flow) else default_weight }
 
@@ -313,6 +316,22 @@ pub fn FairQueue.withdraw_all(edit self, flow: Flow) -> List<Released<Flow, Item
 
   @kept.pass_gaps(edit @ideal, @lines)
   items.reverse()
+  items
+}
+
+// Withdraws all of a flow's waiting items as `withdraw_all` does, and forgets the flow. Call it
+// when a tenant leaves. The name then starts afresh, with the default weight and a lead of 0.
+pub fn FairQueue.close(edit self, flow: Flow) -> List<Released<Flow, Item>> {
+  claim identical(result.map(left => entry_of(left)), (old self).entries(flow))
+  claim every left in result { left.flow == flow }
+  claim @entries(flow).size == 0 and @keeps_other_flows(old self, flow)
+  claim @count == old @count - result.size
+  claim @weight(flow) == default_weight and not @is_busy(flow)
+  claim every other: Flow { other == flow or @weight(other) == (old self).weight(other) }
+
+  items = @withdraw_all(flow)
+  _ = @weights.swap_remove(flow)
+  if @ideal.is_busy(@tenancy(flow)) { @tenancies.renew(flow) }
   items
 }
 

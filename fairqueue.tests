@@ -91,6 +91,9 @@ test "an item needn't be copyable" {
   queue.enqueue(1, Voucher { number: 9 }, 1)
   expect queue.withdraw(receipt)?.item.number == 8
   expect queue.withdraw_all(1).first()?.item.number == 9
+
+  queue.enqueue(1, Voucher { number: 10 }, 1)
+  expect queue.close(1).first()?.item.number == 10
 }
 
 test "a new weight applies to the items that are already waiting" {

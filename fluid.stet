@@ -250,6 +250,13 @@ internal fn Fluid.set_weight(edit self, flow: Flow, weight: Weight) {
   proof reweighting_adds_nothing(old self, reweighted, self, flow, at)
 }
 
+// Whether the fluid has any work left for a flow.
+internal fn Fluid.is_busy(self, flow: Flow) -> Bool {
+  claim result == (@busy_weight(flow) > 0)
+
+  @busy.has(flow)
+}
+
 // Returns the work that the fluid still has to do for a flow.
 internal fn Fluid.backlog(self, flow: Flow) -> Fraction {
   proved require @is_valid()

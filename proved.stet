@@ -27,6 +27,7 @@ pub fn make_every_call(
   _ = queue.withdraw_oldest(flow)
   _ = queue.withdraw_newest(flow)
   _ = queue.withdraw_all(flow)
+  _ = queue.close(flow)
   _ = queue.waiting_flows()
   _ = queue.dequeue()
   _ = queue.peek()

@@ -1,5 +1,5 @@
-// Examples of withdrawing. An item's letter is its flow, and each example holds for both
-// precisions.
+// Examples of withdrawing and closing. An item's letter is its flow, and each example holds for
+// both precisions.
 
 import fairqueue { FairQueue, Precision, Receipt, Released }
 
@@ -38,6 +38,10 @@ fn Example.leads(self, flows: Str) -> Text {
 
 fn Example.withdraw_all(edit self, flow: Text) -> Text {
   @queue.withdraw_all(flow).map(left => left.item).join(" ")
+}
+
+fn Example.close(edit self, flow: Text) -> Text {
+  @queue.close(flow).map(left => left.item).join(" ")
 }
 
 fn Example.flows(self) -> Text { @queue.waiting_flows().sorted().join(" ") }
@@ -296,4 +300,91 @@ test "a lost turn stays lost when its flow keeps a later one" {
   example.enqueue("b4:10 b5:10 d1:0")
   expect example.dequeue() == "c2" and example.withdraw("b4")?.item == "b4"
   expect example.drain() == "c3 d1 b5"
+}
+
+fn with_weights(weights: [(Str, Int)], items: Str) -> Example {
+  var example = Example.new("")
+  for (flow, weight) in weights { example.queue.set_weight(flow, weight) }
+  example.enqueue(items)
+  example
+}
+
+test "closing a flow returns its items and clears its weight" {
+  var example = with_weights([("a", 3), ("b", 2)], "a1:10 a2:20 b1:30")
+  expect example.queue.close("a") == [
+    Released<Text, Text> { flow: "a", item: "a1", size: 10 },
+    Released<Text, Text> { flow: "a", item: "a2", size: 20 },
+  ]
+  expect example.queue.weight("a") == 1 and example.queue.weight("b") == 2
+  expect example.leads("ab") == "0 0" and example.queue.count == 1 and example.flows() == "b"
+  expect example.withdraw("a1") is none
+  expect example.dequeue() == "b1" and example.dequeue() == "none"
+}
+
+test "closing a flow with nothing waiting still clears its weight" {
+  var example = with_weights([("a", 5)], "")
+  expect example.close("a") == "" and example.queue.weight("a") == 1
+  expect example.close("a") == "" and example.close("z") == ""
+}
+
+test "the next flow to have a name doesn't inherit its weight" {
+  var example = with_weights([("a", 4)], "a1:100")
+  expect example.dequeue() == "a1" and example.close("a") == ""
+  example.enqueue("b1:60 a2:100")
+  expect example.dequeue() == "b1" and example.leads("ab") == "-30 30"
+  expect example.dequeue() == "a2"
+}
+
+test "closing an idle flow moves no lead" {
+  var example = with_weights([("a", 2)], "a1:10 b1:10 b2:10 b3:10")
+  expect example.dequeue() == "a1" and example.dequeue() == "b1" and example.leads("ab") == "0 0"
+  expect example.close("a") == "" and example.queue.weight("a") == 1
+  expect example.leads("ab") == "0 0" and example.drain() == "b2 b3"
+}
+
+test "closing is free if the ideal has done no work on the flow's items" {
+  var example = Example.new("b1:10 b2:10 c1:10")
+  expect example.dequeue() == "b1" and example.leads("bc") == "5 -5"
+  example.queue.set_weight("a", 7)
+  example.enqueue("a1:40 a2:0")
+  expect example.close("a") == "a1 a2" and example.leads("bc") == "5 -5"
+  expect example.drain() == "c1 b2"
+}
+
+test "a name can be used again at once, and its old receipts match nothing" {
+  var example = with_weights([("a", 3)], "a1:10")
+  expect example.close("a") == "a1"
+  example.queue.set_weight("a", 2)
+  example.enqueue("a2:100 a3:100 b1:100")
+  expect example.withdraw("a1") is none and example.dequeue() == "a2"
+  expect example.leads("a") == "100/3" and example.queue.weight("a") == 2
+  expect example.drain() == "b1 a3"
+}
+
+test "a flow that's closed while it's ahead leaves its name with no lead" {
+  var example = with_weights([("a", 2)], "a1:60 a2:60 b1:60 b2:60")
+  expect example.dequeue() == "a1" and example.leads("ab") == "20 -20"
+  expect example.close("a") == "a2" and example.leads("ab") == "0 -20"
+
+  // The ideal does the last 20 of a1 at weight 2, beside a3 and b1 at weight 1.
+  example.enqueue("a3:20")
+  expect example.withdraw("a2") is none and example.queue.weight("a") == 1
+  expect example.dequeue() == "a3" and example.leads("ab") == "15 -25"
+  expect example.drain() == "b1 b2" and example.leads("ab") == "0 0"
+}
+
+test "a new item doesn't wait behind a closed flow's gap, nor does a new weight move that" {
+  var example = with_a_gap()
+  expect example.close("a") == "" and example.leads("abc") == "0 20 -10"
+  example.queue.set_weight("a", 10)
+  example.enqueue("a3:1")
+  expect example.leads("abc") == "0 20 -10"
+  expect example.drain() == "a3 c1 b2 c2"
+}
+
+test "a name doesn't inherit the turns that a closed flow kept or saved" {
+  var example = with_a_small_turn()
+  expect example.close("b") == "b2" and example.leads("b") == "0"
+  example.enqueue("b3:45")
+  expect example.drain() == "a2 c2 b3 a3 c3"
 }
