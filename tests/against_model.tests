@@ -16,6 +16,7 @@ type Which = oldest | newest | every_one
 type Pair {
   queue: FairQueue<Int, Int>,
   model: Model,
+  names: Int,
   receipts: List<Receipt<Int>> = [],
   largest: Int = 0,
   has_fixed_weights: Bool = true,
@@ -28,7 +29,7 @@ type Pair {
 fn Pair.new(weights: [Int], precision: Precision = :exact) -> Pair {
   var queue = FairQueue<Int, Int>.new(precision)
   for flow, weight in weights { queue.set_weight(flow, weight) }
-  Pair { queue, model: Model.new(copy weights) }
+  Pair { queue, model: Model.new(copy weights), names: weights.size }
 }
 
 // An item's id is its receipt's place in the list.
@@ -68,6 +69,20 @@ fn Pair.withdraw(edit self, flow: Int, which: Which) {
   @compare()
 }
 
+fn Pair.close(edit self, flow: Int) {
+  expect @queue.close(flow).map(left => left.item) == @model.close(flow)
+  _ = @received.swap_remove(flow)
+  @compare()
+}
+
+// Closes a flow, and gives its name to a tenant with this weight. That isn't a change of weight.
+fn Pair.replace_tenant(edit self, flow: Int, weight: Weight) {
+  @close(flow)
+  @queue.set_weight(flow, weight)
+  @model.set_weight(flow, weight)
+  @compare()
+}
+
 fn Pair.dequeue(edit self) {
   expected = @model.dequeue()
   expect @queue.peek()?.item == expected
@@ -92,7 +107,8 @@ fn Pair.drain(edit self) {
 }
 
 fn Pair.compare(edit self) {
-  for flow in 0..@model.weights.size {
+  for flow in 0..@names {
+    expect @queue.weight(flow) == @model.weights[flow]
     lead = @queue.lead(flow)
     expect Ratio { top: lead.numerator, bottom: lead.denominator } == @model.lead(flow)
     expect @queue.waiting_count(flow) == @model.waiting(flow).size
@@ -160,11 +176,11 @@ test "a long busy stretch, in which flows come and go" {
   pair.drain()
 }
 
-type Change = step(Step<SmallSize>) | withdraw_recent(Age) | withdraw(Flow, Which)
+type Change = step(Step<SmallSize>) | withdraw_recent(Age) | withdraw(Flow, Which) | close(Flow)
 type Changes = List<Change> where it.size <= 24
 type Backlog = List<(Flow, SmallSize)> where it.size <= 10
 
-test "withdrawing among small numbers" (
+test "withdrawing and closing among small numbers" (
   weights: [SmallWeight; flow_count],
   backlog: Backlog,
   changes: Changes,
@@ -178,6 +194,7 @@ test "withdrawing among small numbers" (
       :step(:set_weight(flow, weight)) => pair.set_weight(flow, weight)
       :withdraw_recent(age) => pair.withdraw_recent(age)
       :withdraw(flow, which) => pair.withdraw(flow, which)
+      :close(flow) => pair.close(flow)
     }
   }
 
@@ -222,6 +239,30 @@ test "a long busy stretch, in which items time out" {
 
     for age in 0..3 { pair.withdraw_recent(3 * timeout + age) }
     for _ in 0..rng.below(3) { pair.dequeue() }
+  }
+
+  pair.drain()
+}
+
+// Names are used again while the ideal is still serving one or more of their closed flows.
+test "a long busy stretch, in which flows are closed" {
+  set_time_limit(120s)
+  var rng = random.new(each(1..=3))
+  weights_change = each(false, true)
+  (weights, sizes) = each((2, 3), (7, 12))
+  var pair = Pair.new([1, 1, 2, 3])
+  for _ in 0..120 {
+    while pair.queue.count < 6 {
+      pair.enqueue(rng.below(4), if rng.below(12) == 0 { 40 } else { rng.below(sizes) })
+    }
+
+    match rng.below(8) {
+      0 => pair.close(rng.below(4))
+      1 => pair.replace_tenant(rng.below(4), 1 + rng.below(weights))
+      2 => pair.withdraw_recent(rng.below(12))
+      3 => if weights_change { pair.set_weight(rng.below(4), 1 + rng.below(weights)) }
+      else => pair.dequeue()
+    }
   }
 
   pair.drain()

@@ -64,6 +64,22 @@ pub fn Model.withdraw(edit self, ids: [Int]) -> List<Int> {
   found
 }
 
+// Withdraws all of a flow's items, and returns their ids. Whatever is left of the flow moves to the
+// end of the lists, where no name reaches it, and a new flow takes its place.
+pub fn Model.close(edit self, flow: Int) -> List<Int> {
+  found = @withdraw(@waiting(flow))
+  for edit item in @items {
+    if item.flow == flow { item.flow = @weights.size }
+  }
+
+  weight = replace(edit @weights[flow], 1)
+  served = replace(edit @served[flow], whole(0))
+  @weights.push(weight)
+  @served.push(served)
+  @saved.push(0)
+  found
+}
+
 fn Model.take_out(edit self, ids: [Int]) -> List<Int> {
   var found = List<Int>()
   for edit item in @items {
