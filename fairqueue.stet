@@ -252,6 +252,7 @@ pub fn FairQueue.withdraw(edit self, receipt: Receipt<Flow>) -> Released<Flow, I
   // Without this step, the proof needs a long search.
   proof only_one_flow_differs(old self, @kept, @ideal, @lines, tenancy)
   @kept.pass_gaps(edit @ideal, @lines)
+  @tenancies.sweep(@ideal, @lines)
   Released { flow, item: value, size: job.size }
 }
 
@@ -315,6 +316,7 @@ pub fn FairQueue.withdraw_all(edit self, flow: Flow) -> List<Released<Flow, Item
   }
 
   @kept.pass_gaps(edit @ideal, @lines)
+  @tenancies.sweep(@ideal, @lines)
   items.reverse()
   items
 }
@@ -400,6 +402,7 @@ pub fn FairQueue.dequeue(edit self) -> Released<Flow, Item>? {
     carries_work_over(old self, self, job.size + passed)
   }
 
+  @tenancies.sweep(@ideal, @lines)
   Released { flow: tenancy.flow, item: value, size: job.size }
 }
 

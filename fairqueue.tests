@@ -1,3 +1,5 @@
+import random
+
 type Queue = FairQueue<Char, Int>
 
 fn fill(edit queue: Queue, flow: Char, count: Int, size: Size) {
@@ -78,6 +80,57 @@ test "an idle flow with the default weight takes no memory" {
   expect queue.weight('a') == 5
   queue.set_weight('a', default_weight)
   expect queue.lines.is_empty() and queue.weights.is_empty()
+}
+
+// Flows 1 to 20 are closed while they're ahead, and flow 0 has 100 items left.
+fn with_closed_flows() -> FairQueue<Int, Int> {
+  var queue = FairQueue<Int, Int>.new(each(Precision.all))
+  for flow in 1..=20 {
+    queue.set_weight(flow, 3)
+    queue.enqueue(flow, 0, 10)
+  }
+
+  for n in 0..100 { queue.enqueue(0, n, 10) }
+  for _ in 1..=20 { _ = queue.dequeue() }
+  for flow in 1..=20 { _ = queue.close(flow) }
+  expect queue.tenancies.numbers.size == 20 and queue.weights.is_empty()
+  queue
+}
+
+test "closed flows are forgotten as the sender goes on, even if a name was used again" {
+  var queue = with_closed_flows()
+  queue.enqueue(7, 0, 10)
+  for _ in 0..30 { _ = queue.dequeue() }
+  expect queue.tenancies.numbers.is_empty() and queue.waiting_flows() == [0]
+}
+
+test "closed flows are forgotten at once when the queue empties" {
+  var queue = with_closed_flows()
+  while queue.count > 1 { _ = queue.withdraw_newest(0) }
+  expect queue.tenancies.numbers.size == 20
+  match each(0..4) {
+    0 => _ = queue.dequeue()
+    1 => _ = queue.withdraw_oldest(0)
+    2 => _ = queue.withdraw_all(0)
+    else => _ = queue.close(0)
+  }
+
+  expect queue.tenancies.numbers.is_empty() and queue.lines.is_empty()
+}
+
+test "nothing builds up as tenants come, send and are closed, in a queue that never empties" {
+  var rng = random.new(1), queue = FairQueue<Int, Int>.new(each(Precision.all))
+  names = each(3, 1_000_000)
+  for n in 0..1000 {
+    while queue.waiting_count(-1) < 3 { queue.enqueue(-1, n, 10) }
+    flow = n % names
+    queue.set_weight(flow, 2 + rng.below(3))
+    for _ in 0..3 { queue.enqueue(flow, n, 1 + rng.below(10)) }
+    for _ in 0..2 { _ = queue.dequeue() }
+    _ = queue.close(flow)
+    expect queue.weights.is_empty() and queue.lines.size == 1
+    expect queue.tenancies.numbers.size <= 10
+  }
 }
 
 unique type Voucher { number: Int }
