@@ -80,6 +80,13 @@ pub type FairQueue<Flow: Key + Copy + Owned, Item: Owned> {
   claim every flow: Flow {
     @ideal.busy_weight(@tenancy(flow)) == 0 or @ideal.busy_weight(@tenancy(flow)) == @weight(flow)
   }
+  // A tenancy that's still to be given out isn't busy.
+  claim every tenancy: Tenancy<Flow> {
+    tenancy.number <= @tenancies.last_number or @ideal.busy_weight(tenancy) == 0
+  }
+  claim every _, weight in @weights { weight != default_weight }
+  // Only `close` parts a name from what the ideal has left to do for it.
+  claim every pub method except [close] { @keeps_tenancies(old self) }
   // Only `set_weight` and `close` change a weight.
   claim every pub method except [set_weight, close] { identical(@weights, old @weights) }
   claim every pub method { @precision() == (old self).precision() }
@@ -164,8 +171,9 @@ pub fn FairQueue.set_weight(edit self, flow: Flow, weight: Weight) {
     == ((old self).has_fixed_weights()
       and (weight == (old self).weight(flow) or not (old self).is_busy(flow)))
 
+  tenancy = @tenancy(flow)
   if weight == default_weight { _ = @weights.swap_remove(flow) } else { @weights[flow] = weight }
-  @ideal.set_weight(@tenancy(flow), weight)
+  @ideal.set_weight(tenancy, weight)
   proof fluid.keeps_gaps(old @ideal, @ideal)
   @kept.pass_gaps(edit @ideal, @lines)
 }
@@ -288,7 +296,8 @@ pub fn FairQueue.withdraw_all(edit self, flow: Flow) -> List<Released<Flow, Item
   claim identical(result.map(left => entry_of(left)), (old self).entries(flow))
   claim every left in result { left.flow == flow }
   claim @entries(flow).size == 0 and @keeps_other_flows(old self, flow)
-  claim @count == old @count - result.size
+  claim @count == old @count - result.size and @has_voided_receipts(old self, flow)
+  claim if (old self).entries(flow).size == 0 { identical(self, old self) }
 
   tenancy = @tenancy(flow)
   var line = @lines.swap_remove(tenancy) else return []
@@ -328,12 +337,16 @@ pub fn FairQueue.close(edit self, flow: Flow) -> List<Released<Flow, Item>> {
   claim every left in result { left.flow == flow }
   claim @entries(flow).size == 0 and @keeps_other_flows(old self, flow)
   claim @count == old @count - result.size
-  claim @weight(flow) == default_weight and not @is_busy(flow)
+
+  // The name is left with nothing, and every other flow keeps its weight and its receipts.
+  claim @is_fresh(flow) and every scale: Scale { @lead_on(flow, scale) == 0 }
   claim every other: Flow { other == flow or @weight(other) == (old self).weight(other) }
+  claim @has_voided_receipts(old self, flow)
+  claim if (old self).is_fresh(flow) { identical(self, old self) }
 
   items = @withdraw_all(flow)
   _ = @weights.swap_remove(flow)
-  if @ideal.is_busy(@tenancy(flow)) { @tenancies.renew(flow) }
+  if @ideal.is_busy(@tenancies.current(flow)) { @tenancies.renew(flow) }
   items
 }
 
@@ -396,6 +409,7 @@ pub fn FairQueue.dequeue(edit self) -> Released<Flow, Item>? {
   spec (turns, ideal) = (@kept, @ideal)
   @kept.pass_gaps(edit @ideal, @lines)
   proof if not (old @kept).has(tenancy) {
+    prove identical(turns, old @kept)
     kept.the_ideals_work(turns, old @ideal, ideal, job.size)
     spec passed = ideal.gap_size() - @ideal.gap_size()
     kept.working_adds_up(turns, old @ideal, turns, ideal, @kept, @ideal, job.size, passed)

@@ -12,11 +12,12 @@ pub data Tenancy<Flow: Key + Copy + Owned> { flow: Flow, number: Int }
 pub type Tenancies<Flow: Key + Copy + Owned> {
   // The number of each name's open tenancy, unless that's 0.
   pub readonly numbers: Map<Flow, Int>,
-  last_number: Int = 0,
+  pub readonly last_number: Int = 0,
 
   // Waiting one call for each name spreads a sweep's cost, at an amortized O(1) steps a call.
   calls_until_sweep: Size = 0,
 }
+  claim @last_number >= 0 and every _, number in @numbers { 0 < number <= @last_number }
 
 internal fn Tenancies.new() -> Tenancies<Flow> { Tenancies { numbers: Map() } }
 
@@ -38,6 +39,8 @@ internal fn Tenancies.sweep<Flow: Key + Copy + Owned, Item: Owned>(
   ideal: Fluid<Tenancy<Flow>>,
   lines: Map<Tenancy<Flow>, Line<Item>>,
 ) {
+  claim @last_number == old @last_number and @has_only_forgotten(old self, ideal, lines)
+
   if @numbers.is_empty() { return }
   if @calls_until_sweep > 0 and not lines.is_empty() {
     @calls_until_sweep -= 1
@@ -50,4 +53,19 @@ internal fn Tenancies.sweep<Flow: Key + Copy + Owned, Item: Owned>(
   })
 
   @calls_until_sweep = @numbers.size
+}
+
+// Whether each name has the tenancy that it had, or has gone from one that isn't in use to one that
+// isn't busy.
+pub spec fn Tenancies.has_only_forgotten<Flow: Key + Copy + Owned, Item: Owned>(
+  self,
+  before: Tenancies<Flow>,
+  ideal: Fluid<Tenancy<Flow>>,
+  lines: Map<Tenancy<Flow>, Line<Item>>,
+) -> Bool {
+  every flow: Flow {
+    (was, now) = (before.current(flow), @current(flow))
+    now == was
+      or (not lines.has(was) and ideal.busy_weight(was) == 0 and ideal.busy_weight(now) == 0)
+  }
 }

@@ -162,7 +162,11 @@ proof fn has_something_started<Flow: Key + Copy + Owned>(fluid: Fluid<Flow>) {
   if fluid.next() is none {
     prove fluid.balances_at(at, 0)
     jobs_are_unfinished(fluid, at.scale)
-    prove every flow in fluid.flows() { fluid.job_lead(flow, at) >= 1 }
+    prove every flow in fluid.flows() { fluid.job_lead(flow, at) >= 1 } by {
+      prove fluid.unreleased.get(flow) is none
+      prove fluid.share(flow) is some(share) and share.unsent is none
+    }
+
     sum_bounds_below(fluid.flows(), flow => fluid.job_lead(flow, at))
     prove fluid.flows().size == 0
   }

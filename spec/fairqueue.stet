@@ -54,6 +54,13 @@ pub spec fn FairQueue.keeps_receipts(self, before: FairQueue<Flow, Item>) -> Boo
   }
 }
 
+// Whether one flow's receipts match nothing, and every other names the position that it did.
+pub spec fn FairQueue.has_voided_receipts(self, before: FairQueue<Flow, Item>, flow: Flow) -> Bool {
+  every receipt: Receipt<Flow> {
+    @position(receipt) == if receipt.flow == flow { none } else { before.position(receipt) }
+  }
+}
+
 // Whether the next ticket has gone to a flow's last item, and its others have kept theirs.
 pub spec fn FairQueue.has_issued_last(self, before: FairQueue<Flow, Item>, flow: Flow) -> Bool {
   ticket = before.ideal.next_ticket
@@ -173,6 +180,22 @@ pub spec fn FairQueue.is_busy(self, flow: Flow) -> Bool {
   }
 
   @ideal.busy_weight(@tenancy(flow)) > 0
+}
+
+// Whether a flow is as it is in a new queue. Its lead is then 0.
+pub spec fn FairQueue.is_fresh(self, flow: Flow) -> Bool {
+  @entries(flow).size == 0
+    and @weight(flow) == default_weight
+    and not @is_busy(flow)
+    and not @keeps_turns(flow)
+}
+
+// Whether each name stands for the tenancy that it did, unless neither of the two is busy.
+pub spec fn FairQueue.keeps_tenancies(self, before: FairQueue<Flow, Item>) -> Bool {
+  every flow: Flow {
+    @tenancy(flow) == before.tenancy(flow)
+      or (@ideal.busy_weight(before.tenancy(flow)) == 0 and not @is_busy(flow))
+  }
 }
 
 // Whether no busy flow's weight has changed since an item was last added to an empty queue.
