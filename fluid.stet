@@ -120,7 +120,6 @@ internal fn Fluid.add(edit self, flow: Flow, weight: Weight, size: Size) {
   @next_ticket += 1
   @largest = proof_only(max(@largest, size))
   if edit @busy.get(flow) is some(state) {
-    prove every other in state.unstarted.jobs() { (old self).waiting(flow).has(other) }
     state.unstarted.push(job, ())
     proof appending_keeps_jobs(old self, self, flow, job)
     proof appending_keeps_balance(old self, self, flow, job)
@@ -412,7 +411,7 @@ fn Fluid.finish_first_job(edit self) -> Bool {
 
   @grain = proof_only(@grain_for(flow))
   proof changes_one_flow(old self, self, flow)
-  prove (old self).links(flow)
+  prove (old self).links(flow)  // Without this step, the proof needs a long search.
   prove (old self).share(flow) is some(was) and identical(was.finish, ended)
   prove every scale: Scale {
     if @fits(scale) {

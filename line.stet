@@ -119,11 +119,7 @@ pub fn Line.remove(edit self, ticket: Int) -> Slot<T>? {
   claim @jobs() == all_but((old self).jobs(), ticket)
 
   spec places = @places.items()
-  at = find(@places, ticket) else {
-    proof none_has_ticket(places, ticket)
-    proof none_is_found(before, ticket)
-    return none
-  }
+  at = find(@places, ticket) else return none
 
   slot = @remove_at(at)
   proof none_has_ticket(places[..at], ticket)
@@ -190,7 +186,6 @@ fn tidy<T: Owned>(edit places: Deque<Place<T>>, full: Size) {
 
   while places.first() is some(first) and first.value is none {
     decreases places.size
-    invariant are_in_order(places.items())
 
     // An empty place has no slot, so dropping it changes nothing.
     invariant identical(slots_in(places.items()), slots_in((old places).items()))

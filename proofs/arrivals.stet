@@ -80,7 +80,6 @@ proof fn waking_finishes_nothing<Flow: Key + Copy + Owned>(
   spec scale = after.coarsest_scale()
   spec (from, was, time) = (start.on(scale), before.time_on(scale), after.time_on(scale))
   is_ready(before, 0)
-  is_ready(after, 0)
   prove before.fits(scale) and after.times_fit(scale)
   jobs_are_unfinished(before, scale)
   if before.now is some(now) { virtual_time.tick_is_near(now, scale) }

@@ -89,7 +89,6 @@ proof fn left_of_current_job<Flow: Key + Copy + Owned>(
   prove fluid.late_size(flow) == 0 and fluid.share(flow) is not none
   if fluid.share(flow) is some(share) {
     spec left = share.finish.weight * (share.finish.on(scale) - fluid.time_on(scale))
-    prove left > 0
     prove fluid.lead_on(flow, scale) == left - share.unsent_size() * scale.unit()
   }
 }

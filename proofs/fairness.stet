@@ -365,13 +365,7 @@ proof fn pausing_stays_fair<Flow: Key + Copy + Owned>(before: Fluid<Flow>, after
       prove every flow: Flow { after.has_started(flow, at) }
     }
 
-    if before.has_fixed_weights {
-      prove every flow: Flow {
-        after.lasting_lead(flow, at) <= before.lasting_lead(flow, at)
-      }
-
-      lasting_falls(before, after, at)
-    }
+    if before.has_fixed_weights { lasting_falls(before, after, at) }
   }
 }
 

@@ -101,9 +101,6 @@ proof fn finishing_continues<Flow: Key + Copy + Owned>(
     if after.fits(at.scale) { after.continues_at(before, at) }
   } by {
     finishing_moves_time_on(before, after, flow, at.scale)
-    prove after.now is none
-      or at.time < after.time_on(at.scale)
-      or after.backlog_at(flow, at) == before.backlog_at(flow, at)
   }
 }
 

@@ -40,7 +40,6 @@ proof fn unqueuing_removes_one<Flow: Key + Copy + Owned>(
   require before.waiting(flow).has(job), after.next_ticket == before.next_ticket
   claim after.has_removed(before, flow, job)
 
-  ticket_names_one(before, flow, job)
   if before.share(flow) is some(was) {
     prove every other in was.unstarted { before.waiting(flow).has(other) }
     only_one_has(jobs_of(before.overdue.items(), flow), was.current(), was.unstarted, job)
@@ -112,8 +111,6 @@ proof fn removing_keeps_gaps<Flow: Key + Copy + Owned>(
   require after.has_removed(before, flow, job)
   claim after.has_real_gaps() and after.live(flow) == all_but(before.live(flow), job.ticket)
   claim every other: Flow { other == flow or after.live(other) == before.live(other) }
-
-  ticket_names_one(before, flow, job)
 
   filters_commute(before.waiting(flow), before.gaps, job.ticket)
 }
@@ -433,9 +430,6 @@ proof fn shortening_only_cuts<Flow: Key + Copy + Owned>(
   claim after.has_only_cut(before, flow, cut)
 
   totals_move(before, after, flow)
-  if before.share(flow) is some(was) {
-    prove was.unstarted == [was.unstarted[0]] + was.unstarted[1..]
-  }
 
   prove after.queued_size(flow) == before.queued_size(flow) - cut
   prove every scale: Scale {
