@@ -1,7 +1,8 @@
 # Notes
 
 ## Open questions
-None.
+- **Should a closed flow's gap cost less than a withdrawn one's, to keep memory flat under every load?** Rules 3, 4 and 7 need the ideal to finish what it has started for a closed flow, and that clashes with rule 12 when the ideal all but stalls. Say that one tenant stays, with an item of size 100. Before each dequeue two new ones come, with items of 10 and 1,000, and after it both are closed. The 10 always goes first, the gaps of 1,000 pile up at about 800 bytes a round, and the tenant that stays is never served. `withdraw_all` with new names does the same. I kept the older rules, since dropping the gaps would change every other flow's lead and lose the proof of its bound.
+- **Does rule 12 cover `:exact`'s fractions?** I took it not to. They get longer while flows keep waking in a queue that never empties, whether or not any is closed, and only rounding could stop that.
 
 ## Rules that always hold
 1. Every item that I enqueue comes out exactly once, dequeued or withdrawn. A flow's dequeued items keep their order, and a peek shows what the next dequeue gives.
@@ -15,7 +16,7 @@ None.
 9. Once no item is waiting, no gap is left and every lead is 0.
 10. Closing my flow returns exactly the items that were waiting in it, in order. Every other flow keeps its items, receipts and weight.
 11. A name that has been closed starts afresh, with a weight of 1 and a lead of 0, and its old receipts match nothing.
-12. Memory doesn't grow as tenants keep coming, getting a weight, sending and being closed, even if the queue never empties.
+12. Memory doesn't grow as tenants keep coming, getting a weight, sending and being closed, even if the queue never empties. The open questions give two exceptions.
 
 With `:bounded`, rules 3 to 7 hold to within its rounding. In those rules, closing is a way of withdrawing and not a change of weight, and a name that's used again is a new flow.
 

@@ -35,6 +35,7 @@ sent a2, and ann's lead is 0
 | `withdraw(receipt)` | Removes that item and returns its `flow`, `item` and `size`. If it has already left, this returns none and changes nothing. |
 | `withdraw_oldest(flow)`, `withdraw_newest(flow)` | Withdraw a flow's first or last waiting item, or return none if it has none. |
 | `withdraw_all(flow)` | Withdraws all of a flow's items at one instant, and returns them oldest first. Its weight stays. |
+| `close(flow)` | Does the same, and forgets the flow, including its weight. **Use it when a tenant leaves.** |
 | `waiting_flows()` | Lists each flow that has items waiting, once, in no particular order. |
 | `lead(flow)` | Says how far a flow is ahead of the ideal, or behind it if that's negative. It's a `Fraction`, with `sign`, `compare` and `to_float`. |
 | `set_weight(flow, weight)`, `weight(flow)` | A weight is a whole number from 1 to 2^63 - 1, and starts as 1. A change applies at once. |
@@ -42,7 +43,7 @@ sent a2, and ann's lead is 0
 
 A size or a weight that's out of range panics, so check one from outside with `Size.of(n)` or `Weight.of(n)`. There's no clock: the ideal only works as you dequeue, or as it passes a gap, so the sender can run at any speed. demo/main.stet is a longer example.
 
-A flow is *busy* while the ideal has work left for it, which is often for a while after its last item has been dequeued. It's *idle* once nothing is waiting in it and its lead is 0. Changing an idle flow's weight does no harm, but **changing busy flows' weights can leave other flows many items behind.** So wait for a flow to be idle before you tidy its weight away.
+A flow is *busy* while the ideal has work left for it, which is often for a while after its last item has been dequeued. It's *idle* once nothing is waiting in it and its lead is 0. Changing an idle flow's weight does no harm, but **changing busy flows' weights can leave other flows many items behind.** So when a tenant leaves, `close` its flow, and don't set its weight back to 1.
 
 ## Withdrawing
 A withdrawn item leaves every count and waiting size at once. What it costs its flow depends on the ideal:
@@ -59,6 +60,16 @@ A lead counts a turn that's being kept as if it had been sent, so a flow with on
 Gaps are passed before a call returns. So the sender never waits for a gap or sees one, but a `dequeue`, a withdrawal or a `set_weight` that passes one moves the leads.
 
 A receipt never matches a later item of the queue that gave it, even once that has emptied. It can be copied, compared and used as a key, and dropping it costs nothing. **A queue can't tell another queue's receipt from its own.** A receipt is a flow and a count of the items that were enqueued before, so one from another queue withdraws whichever waiting item has the same two, or returns none if there isn't one. A copy of a queue accepts the receipts that were given before it was made.
+
+## When a tenant leaves
+Call `close(flow)`. It withdraws all of the flow's items at one instant, and returns them oldest first. You can call it at any time, and there's nothing to tidy up afterwards.
+- **The name starts afresh at once.** Its weight is 1, its lead is 0 and its old receipts match nothing. You can set its weight or enqueue under it straight away.
+- **Other flows see just what they would after `withdraw_all`.** If the closed flow was ahead or leaves a gap, the ideal finishes that work at the flow's old weight, apart from whoever has the name next. So closing isn't a change of weight, and the bounds on the leads still hold. Until that work is done, the leads that you can see may add up to less than 0.
+- **Don't close the flow of a tenant that's staying.** It would shed its lead each time, and could get more than its share. Use `withdraw_all` for that.
+
+The queue drops a closed flow by itself, soon after the ideal has finished that work, or as soon as nothing is waiting. So memory doesn't grow as tenants come and go, even if the queue never empties. There are two exceptions:
+- `:exact`'s fractions can still get longer, as the next section says.
+- If new tenants come so fast that they get every send, while others keep leaving with larger items unsent, the ideal falls ever further behind with the closed flows. They then take memory and hold up the tenants that stay, just as they would after `withdraw_all`. NOTES.md has an example.
 
 ## `:exact` or `:bounded`
 The ideal is worked out in exact fractions. They get longer while flows keep waking (or changing weight) and the queue never empties, so `new` asks what to do about that.
@@ -81,20 +92,24 @@ A withdrawal takes an amortized O(log waiting items) steps, and each gap that's 
 
 In test/time_out_many.stet, 500,000 timeouts across 10,000 flows take up to 3 s with the sender running, and 6 s with it stalled. That includes the enqueues and dequeues.
 
+`close` takes as long as `withdraw_all`, plus an amortized O(1) steps. In test/close_many.stet, that's 0.2 s for 100,000 busy flows of five items each, where `withdraw_all` takes 0.15 s.
+
 ## What's proved
 These hold for every call that returns. The claims are in fairqueue.stet, and spec/fairqueue.stet defines their terms.
 
 **Items**
-- `enqueue` adds its item to the end of its flow, and `dequeue` takes the first item of one flow. Each withdrawal takes and returns just the items that it names, or changes nothing if there are none. Nothing else that's waiting changes, then or in `set_weight`. So no item is lost, repeated or reordered within its flow.
+- `enqueue` adds its item to the end of its flow, and `dequeue` takes the first item of one flow. Each withdrawal, including `close`, takes and returns just the items that it names, or changes nothing if there are none. Nothing else that's waiting changes, then or in `set_weight`. So no item is lost, repeated or reordered within its flow.
 - A receipt is a new one, names the item that it was given for while that waits, and never comes to match another.
 - `dequeue` returns none only if nothing is waiting, and it returns the item that `peek` showed. That's a waiting item, and never a gap.
-- `count`, `is_empty`, `waiting_count`, `waiting_size` and `waiting_flows` match what's waiting. Only `set_weight` changes a weight, and only the one that it's given.
+- `count`, `is_empty`, `waiting_count`, `waiting_size` and `waiting_flows` match what's waiting. Only `set_weight` and `close` change a weight, and only that of the flow that they're given.
+- `close` leaves its flow with nothing waiting, a weight of 1, a lead of 0 and no kept turns, and changes nothing at all if the flow was like that already. The flow's receipts then match nothing, and other flows' receipts match the same items as before.
 
 **Fairness**
 
-A flow *keeps turns* from when it leaves a gap with other items waiting, until it has nothing waiting. Only withdrawing one item starts that, and an empty flow keeps none.
+A flow *keeps turns* from when it leaves a gap with other items waiting, until it has nothing waiting. Only withdrawing one item starts that, and an empty flow keeps none. Closing counts as withdrawing, and not as a change of weight. The busy flows include any closed ones that the ideal is still serving.
 - Each `dequeue` for a flow that doesn't keep turns lets the ideal do as much work as the item's size and that of the gaps that it passes, shared among the busy flows by weight. In any call, passing a gap does that gap's work and shares it by weight.
 - `lead` is exactly what the ideal has left to do for a flow, less what's waiting in it, plus what the flow's savings have taken off its first item.
+- Only `close` parts a name from the work that the ideal has left to do for it.
 - An empty flow earns no credit, even by withdrawing: its lead is never negative, and `enqueue` changes no flow's lead. Nor does `set_weight`, unless it passes a gap.
 - Only withdrawing makes a gap, or dequeuing for a flow that keeps turns. Once no item is waiting, no gap is left and every lead is 0.
 - The next item goes in its flow's first turn, which is its own unless the flow keeps turns. The ideal has started that turn, and has either finished it already, or will finish no other that it has started any sooner.
@@ -115,7 +130,7 @@ The proofs are checked for the types of flow and item in proved.stet, and for th
 Each of these panics if it fails.
 - A size or a weight is in range, and `Fraction.scale` is given a positive divisor.
 - A factor that's cancelled from a fraction really divides it, and isn't 0, since `big`'s gcd isn't proved.
-- The counts of items and sends, and the totals of sizes and of rounded weight, don't overflow.
+- The counts of items, sends and closed flows, and the totals of sizes and of rounded weight, don't overflow.
 
 `stet add` also counts three loops as ones that may not end, since it doesn't run the proofs.
 
@@ -123,10 +138,11 @@ Each of these panics if it fails.
 - That what's really dequeued for a flow with items waiting stays within three items of what the ideal serves it. It's measured against the slow model below, and against a flow that never withdraws.
 - How kept turns are used: just when a flow starts to keep them, which gaps are kept, which items go in them, what's saved, and how much work the ideal does when such a flow's item is dequeued.
 - What a withdrawal costs: which items are free and which leave a gap, and where the leads stand after a withdrawal or a `set_weight` has passed a gap. That includes `:bounded`'s not counting rounding as work.
-- That of two items which finish together the older goes first, and that items which the ideal has already finished go in the order that it finished them. The queue is compared with a slow model that shares none of its code, on every item and every lead, including across withdrawals and changes of weight.
+- That of two items which finish together the older goes first, and that items which the ideal has already finished go in the order that it finished them. The queue is compared with a slow model that shares none of its code, on every item and every lead, including across withdrawals, closing and changes of weight.
+- That after `close` the other flows get the same turns and leads as after `withdraw_all`, and that the name is then treated just like one that was never used.
 - Which item goes next in a `:bounded` queue after a change of weight.
 - That `:bounded` doesn't round before 256 bits, stays beside `:exact` until it settles a tie the other way, and keeps its fractions within their limit.
 - That no flow is ahead by more than its own largest item.
 - That fractions are in their lowest terms, and how they print and convert to floats.
-- That nothing is kept for an idle flow with the default weight, and that enqueuing and withdrawing without end doesn't make memory grow, though the queue's tables keep the room that they've grown to. The times above were measured by hand.
+- That nothing is kept for an idle flow with the default weight, that closed flows are dropped, and that enqueuing and withdrawing or closing without end doesn't make memory grow, though the queue's tables keep the room that they've grown to. The times above were measured by hand.
 - That a program which adds the package doesn't have to prove it again. That's slow/importer.sh, which `stet test --scripts` doesn't run.
