@@ -95,33 +95,36 @@ In test/time_out_many.stet, 500,000 timeouts across 10,000 flows take up to 3 s 
 `close` takes as long as `withdraw_all`, plus an amortized O(1) steps. In test/close_many.stet, that's 0.2 s for 100,000 busy flows of five items each, where `withdraw_all` takes 0.15 s.
 
 ## What's proved
-These hold for every call that returns. The claims are in fairqueue.stet, and spec/fairqueue.stet defines their terms.
+These hold for every call that returns. Nothing about speed or memory is proved. The main claims are in fairqueue.stet, and spec/fairqueue.stet defines their terms.
 
 **Items**
-- `enqueue` adds its item to the end of its flow, and `dequeue` takes the first item of one flow. Each withdrawal, including `close`, takes and returns just the items that it names, or changes nothing if there are none. Nothing else that's waiting changes, then or in `set_weight`. So no item is lost, repeated or reordered within its flow.
-- A receipt is a new one, names the item that it was given for while that waits, and never comes to match another.
+- No item is lost, repeated or reordered within its flow. `enqueue` adds its item to the end of its flow, and `dequeue` takes the first item of one flow. Each withdrawal, including `close`, takes and returns just the items that it names. Nothing else changes what's waiting.
+- A withdrawal that finds no item changes nothing, except that `close` still resets its flow.
+- Within one queue, each receipt is new, names its item for as long as that waits, and never matches another.
 - `dequeue` returns none only if nothing is waiting, and it returns the item that `peek` showed. That's a waiting item, and never a gap.
-- `count`, `is_empty`, `waiting_count`, `waiting_size` and `waiting_flows` match what's waiting. Only `set_weight` and `close` change a weight, and only that of the flow that they're given.
-- `close` leaves its flow with nothing waiting, a weight of 1, a lead of 0 and no kept turns, and changes nothing at all if the flow was like that already. The flow's receipts then match nothing, and other flows' receipts match the same items as before.
+- `count`, `is_empty`, `waiting_count`, `waiting_size` and `waiting_flows` match what's waiting.
+- Only `set_weight` and `close` change a weight, and only that of the flow that they're given.
+- `close` leaves its flow with nothing waiting, a weight of 1, a lead of 0 and no kept turns. If the flow was like that already, nothing changes. The flow's receipts then match nothing, and other flows' receipts match the same items as before.
 
 **Fairness**
 
-A flow *keeps turns* from when it leaves a gap with other items waiting, until it has nothing waiting. Only withdrawing one item starts that, and an empty flow keeps none. Closing counts as withdrawing, and not as a change of weight. The busy flows include any closed ones that the ideal is still serving.
-- Each `dequeue` for a flow that doesn't keep turns lets the ideal do as much work as the item's size and that of the gaps that it passes, shared among the busy flows by weight. In any call, passing a gap does that gap's work and shares it by weight.
-- `lead` is exactly what the ideal has left to do for a flow, less what's waiting in it, plus what the flow's savings have taken off its first item.
-- Only `close` parts a name from the work that the ideal has left to do for it.
+These rules are about leads and *turns*. A turn is an item's or a gap's place in the order of sending. A lead counts a gap as if it had been sent, so **a small lead doesn't prove that a flow which withdraws items really gets its share.** That's only tested, as are what a withdrawal costs, which flows keep turns and how they use them.
+- No flow's lead is further from 0 than the size of the largest item that has been enqueued, whatever is withdrawn or closed. Once a busy flow's weight is changed, this isn't promised again until the queue has emptied.
+- The next item goes in its flow's first turn, which is the item's own unless the flow keeps turns. The ideal has started that turn. It has either finished it already, or will finish it no later than any other flow's first turn that it has started.
 - An empty flow earns no credit, even by withdrawing: its lead is never negative, and `enqueue` changes no flow's lead. Nor does `set_weight`, unless it passes a gap.
-- Only withdrawing makes a gap, or dequeuing for a flow that keeps turns. Once no item is waiting, no gap is left and every lead is 0.
-- The next item goes in its flow's first turn, which is its own unless the flow keeps turns. The ideal has started that turn, and has either finished it already, or will finish no other that it has started any sooner.
-- No flow's lead is further from 0 than the size of the largest item that has been enqueued, whatever is withdrawn. That stops when a busy flow's weight is changed, and holds again from the next time that an item is added to an empty queue.
+- When an item is dequeued for a flow that doesn't keep turns, the ideal does as much work as the item's size. When a gap is passed, it does as much as the gap's. It shares that work by weight among the busy flows, including any closed ones that it's still serving.
+- `lead` is exactly what the ideal has left to do for a flow, less what's waiting in it, plus any part of its first item that saved turns have already paid for.
+- Only `close` makes a busy flow's name stand for a new flow.
+- Flows only start to keep turns when a single item is withdrawn, and an empty flow keeps none.
+- A gap is only made by withdrawing or closing, or by dequeuing for a flow that keeps turns. Once no item is waiting, no gap is left and every lead is 0.
 
-With `:bounded`, those are about an ideal that rounds, and they allow for it:
-- `enqueue` moves each lead by less than 2^-128 of a unit for each unit of the flow's weight, and `set_weight` by less than that for each unit of the change.
+With `:bounded`, the ideal rounds, so these rules are a little looser:
+- `enqueue` may move each lead by less than 2^-128 of a unit for each unit of the flow's weight, and `set_weight` by less than that for each unit of the change.
 - The bound on a lead, and what counts as started or finished, are looser by 2^-128 for each unit of the busy flows' total weight.
-- The proof of which item goes next stops and starts again where that of the bound does. For `:exact`, it holds across changes of weight.
+- Once a busy flow's weight is changed, which item goes next isn't proved until the queue has emptied. With `:exact`, it always is.
 
 **Arithmetic and panics**
-- Adding, subtracting, scaling and comparing fractions is exact, as is a fraction's `sign` and all arithmetic on the ideal's times.
+- A fraction's `add`, `sub`, `scale`, `compare` and `sign` are exact. So is the arithmetic on the ideal's times, apart from `:bounded`'s rounding. `==` on fractions relies on their being in lowest terms, which is only tested.
 - The queue's own code can't panic, except as the next section says, and the loops that finish the ideal's items and pass its gaps always end.
 
 The proofs are checked for the types of flow and item in proved.stet, and for the calls that the demo and the benchmark make. They assume the claims of Stet's `big`, `sorted` and standard libraries, and don't show that `big` always returns. Your own build doesn't repeat them, unless one of your claims or `must` lines relies on them.
