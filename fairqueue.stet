@@ -156,8 +156,7 @@ fn FairQueue.tenancy(self, flow: Flow) -> Tenancy<Flow> { @tenancies.current(flo
 pub fn FairQueue.weight(self, flow: Flow) -> Weight { @weights.get(flow) else default_weight }
 
 // Sets a flow's weight from now on, even for items that are already waiting. Its lead is kept,
-// unless that makes a gap the next to go. If the flow is busy, this takes time in proportion to the
-// number of busy flows.
+// unless that makes a gap the next to go.
 pub fn FairQueue.set_weight(edit self, flow: Flow, weight: Weight) {
   claim @weight(flow) == weight
   claim every other: Flow { other == flow or @weight(other) == (old self).weight(other) }

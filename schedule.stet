@@ -2,6 +2,9 @@
 //
 // This is a binary heap. std's Heap only promises its order for a comparison that's proved always
 // to return, and that can't be proved of one that multiplies big integers.
+//
+// Removing a job doesn't search the heap. Its entry stays until it reaches the root, or until such
+// stale entries outnumber the others, so that takes an amortized O(log jobs) steps.
 
 part proofs/schedule
 
@@ -29,9 +32,13 @@ pub spec fn all_but(jobs: [Job], ticket: Int) -> List<Job> {
 // The job that the fluid is working on for a flow.
 pub data Current<Flow: Key + Copy + Owned> { flow: Flow, job: Job, finish: Frozen<VirtualTime> }
 
-pub type Schedule<Flow: Key + Copy + Owned> { heap: List<Current<Flow>> }
-  claim has_distinct_flows(@heap)
-  claim is_heap(@heap, precedes)
+pub type Schedule<Flow: Key + Copy + Owned> {
+  jobs: Map<Flow, Current<Flow>>,
+  heap: List<Current<Flow>>,
+}
+  claim every flow, current in @jobs { current.flow == flow }
+  claim is_heap(@heap, precedes) and has_every_job(@heap, @jobs)
+  claim if @heap.first() is some(root) { is_live(root, @jobs) }
 
 // Whether `a` finishes before `b`, or finishes with it and arrived earlier.
 pub spec fn precedes<Flow: Key + Copy + Owned>(a: Current<Flow>, b: Current<Flow>) -> Bool {
@@ -53,7 +60,7 @@ pub spec fn Schedule.get(self, flow: Flow) -> Current<Flow>? {
 
   claim if result is some(current) { current.flow == flow }
 
-  job_of(@heap, flow)
+  @jobs.get(flow)
 }
 
 // Returns the job that `first` does. No other precedes it.
@@ -85,7 +92,7 @@ pub spec fn Schedule.is_without(self, whole: Schedule<Flow>, flow: Flow) -> Bool
 pub fn Schedule.new() -> Schedule<Flow> {
   claim result.is_empty()
 
-  Schedule { heap: [] }
+  Schedule { jobs: Map(), heap: [] }
 }
 
 // Returns the job that finishes first.
@@ -101,8 +108,8 @@ internal fn Schedule.add(edit self, take current: Current<Flow>) {
   claim (old self).is_without(self, (old current).flow)
   claim identical(@head(), some(old current)) or identical(@head(), (old self).head())
 
-  @heap.push(current)
-  rise(edit @heap, @heap.size - 1)
+  @jobs[current.flow] = current
+  push(edit @heap, current)
 }
 
 // Removes and returns the job that finishes first.
@@ -115,35 +122,74 @@ pub fn Schedule.remove_first(edit self) -> Current<Flow>? {
   }
 
   if @heap.is_empty() { return none }
-  @remove_at(0)
+  first = pop(edit @heap)
+  _ = @jobs.swap_remove(first.flow)
+  tidy(edit @heap, @jobs)
+  first
 }
 
-// Removes and returns a flow's job, if it's here. This searches all of the jobs.
+// Removes and returns a flow's job, if it's here.
 pub fn Schedule.remove(edit self, flow: Flow) -> Current<Flow>? {
   claim identical(result, (old self).get(flow)) and @is_without(old self, flow)
   claim if result is none { identical(self, old self) }
 
-  @remove_at(try @heap.find_where(current => current.flow == flow))
+  removed = try @jobs.swap_remove(flow)
+  tidy(edit @heap, @jobs)
+  removed
 }
 
-fn Schedule.remove_at(edit self, at: Size) -> Current<Flow> {
-  require at < @heap.size
-  claim identical(result, (old @heap)[at]) and @is_without(old self, result.flow)
+fn is_live<Flow: Key + Copy + Owned>(entry: Current<Flow>, jobs: Map<Flow, Current<Flow>>) -> Bool {
+  claim result == identical(jobs.get(entry.flow), some(entry))
 
-  leaf = sink(edit @heap, at)
-  spec before = @heap
-  removed = @heap.swap_remove(leaf)
-  proof removing_keeps_others(before, @heap, leaf)
-  if leaf < @heap.size { rise(edit @heap, leaf) }
-  removed
+  jobs.get(entry.flow) is some(current) and current == entry
+}
+
+// Drops the stale entries at the root, or all of them if they outnumber the others.
+fn tidy<Flow: Key + Copy + Owned>(edit heap: List<Current<Flow>>, jobs: Map<Flow, Current<Flow>>) {
+  proved require every flow, current in jobs { current.flow == flow }
+  proved require is_heap(heap, precedes), has_every_job(heap, jobs)
+  claim is_heap(heap, precedes) and has_every_job(heap, jobs)
+  claim if heap.first() is some(root) { is_live(root, jobs) }
+
+  if heap.size > 2 * jobs.size {
+    heap.clear()
+    for _, current in jobs { push(edit heap, current) }
+  }
+
+  while heap.first() is some(root) and not is_live(root, jobs) {
+    decreases heap.size
+
+    _ = pop(edit heap)
+  }
+}
+
+fn push<Flow: Key + Copy + Owned>(edit heap: List<Current<Flow>>, take entry: Current<Flow>) {
+  proved require is_heap(heap, precedes)
+  claim is_heap(heap, precedes) and is_permutation(heap, old heap + [old entry])
+  claim identical(heap[0], old entry) or identical(heap.first(), (old heap).first())
+
+  heap.push(entry)
+  rise(edit heap, heap.size - 1)
+}
+
+fn pop<Flow: Key + Copy + Owned>(edit heap: List<Current<Flow>>) -> Current<Flow> {
+  require heap.size > 0
+  proved require is_heap(heap, precedes)
+  claim is_heap(heap, precedes) and is_permutation(heap + [result], old heap)
+  claim identical(result, (old heap)[0])
+
+  leaf = sink(edit heap, 0)
+  root = heap.swap_remove(leaf)
+  if leaf < heap.size { rise(edit heap, leaf) }
+  root
 }
 
 // Moves a job up to its place.
 fn rise<Flow: Key + Copy + Owned>(edit heap: List<Current<Flow>>, start: Size) {
   require start < heap.size
-  proved require has_distinct_flows(heap), is_heap_without(heap, start)
+  proved require is_heap_without(heap, start)
   proved require 2 * start + 1 >= heap.size
-  claim has_distinct_flows(heap) and is_heap(heap, precedes) and has_same_jobs(heap, old heap)
+  claim is_heap(heap, precedes) and is_permutation(heap, old heap)
   claim identical(heap[0], (old heap)[0]) or identical(heap[0], (old heap)[start])
 
   var at = start
@@ -162,9 +208,9 @@ fn rise<Flow: Key + Copy + Owned>(edit heap: List<Current<Flow>>, start: Size) {
 // comparison at each level.
 fn sink<Flow: Key + Copy + Owned>(edit heap: List<Current<Flow>>, start: Size) -> Size {
   require start < heap.size
-  proved require has_distinct_flows(heap), is_heap(heap, precedes)
+  proved require is_heap(heap, precedes)
   claim result < heap.size <= 2 * result + 1 and identical(heap[result], (old heap)[start])
-  claim has_distinct_flows(heap) and is_heap_without(heap, result) and has_same_jobs(heap, old heap)
+  claim is_heap_without(heap, result) and is_permutation(heap, old heap)
 
   var at = start
   while at < heap.size / 2 {

@@ -27,3 +27,18 @@ test "a schedule agrees with a sorted list" (steps: List<Step>) {
     expect schedule.first()?.flow == model.first()?.flow
   }
 }
+
+// Flow 0's job stays at the root, so no other entry ever reaches it.
+test "removed jobs don't pile up, even if the same one keeps coming back" {
+  var schedule = Schedule<Int>.new()
+  flows = each(1, 1000)
+  for n in 0..1000 {
+    flow = if n == 0 { 0 } else { 1 + n % flows }
+    finish = Frozen.of(VirtualTime.zero(1).after(flow))
+    schedule.add(Current { flow, job: Job { ticket: flow, size: 0 }, finish })
+    if n > 0 { expect schedule.remove(flow)?.flow == flow }
+    expect schedule.heap.size <= 2
+  }
+
+  expect schedule.remove_first()?.flow == 0 and schedule.first() is none
+}
