@@ -113,12 +113,20 @@ fn cancel(top: Integer, bottom: Integer) -> (Integer, Integer) {
   (quotient(top, common), quotient(bottom, common))
 }
 
-fn gcd(a: Integer, b: Integer) -> Integer { a.magnitude.gcd(b.magnitude).to_integer() }
+// The second number is often 1, or the power of 2 that rounding leaves. That needs no division.
+fn gcd(a: Integer, b: Integer) -> Integer {
+  if b.magnitude.trailing_zeros() is some(twos) and b.magnitude.bit_length() - 1 == twos {
+    return Integer.from_int(1).shl(min(a.magnitude.trailing_zeros() else twos, twos))
+  }
+
+  a.magnitude.gcd(b.magnitude).to_integer()
+}
 
 // The library's gcd isn't proved, so this checks that what it found really is a factor.
 fn quotient(a: Integer, factor: Integer) -> Integer {
   claim result.value() * factor.value() == a.value() and factor.value() != 0
 
+  if factor.to_int() == 1 { return a }
   division = divide(a, factor)
   if not division.remainder.is_zero() { panic("a gcd divides both of its arguments") }
   division.quotient

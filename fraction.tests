@@ -33,6 +33,16 @@ test "nothing is lost when the terms outgrow a machine word" {
   expect sum == Fraction.from_int(1)
 }
 
+test "a long power of 2 cancels as far as it can" (a: Top) {
+  (twos, bits) = (each(0, 63, 64, 130), each(0, 1, 64, 128))
+  var expected = Fraction.from_int(a)
+  for _ in 0..twos { expected = expected.scale(6, 3) }
+  for _ in 0..bits { expected = expected.scale(3, 6) }
+  fraction = Fraction.from_fixed_point(Integer.from_int(a).shl(twos), bits)
+  expect fraction == expected
+  expect fraction.numerator.magnitude.gcd(fraction.denominator.magnitude).to_u64() == 1
+}
+
 expect "{ratio(-6, 4)}" == "-3/2"
 expect "{ratio(8, 4)}" == "2"
 expect "{ratio(0, 4)}" == "0"

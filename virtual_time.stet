@@ -228,6 +228,8 @@ pub fn VirtualTime.without(self, end: VirtualTime) -> VirtualTime? {
   rest
 }
 
+pub fn VirtualTime.is_in_same_tick(self, other: VirtualTime) -> Bool { @ticks == other.ticks }
+
 // Returns -1, 0 or 1 as this time is before, the same as or after the other.
 pub fn VirtualTime.compare(self, other: VirtualTime) -> Int {
   claim result == (@top() * other.bottom() - other.top() * @bottom()).sign()

@@ -143,6 +143,11 @@ fn Fluid.is_untouched(self, flow: Flow, job: Job) -> Bool {
   proof is_ready(self, 0)
   prove @busy_weight(flow) > 0
   now = @now else never
+
+  // This is quicker, and settles it for a job that has just woken its flow at a rounded time.
+  start = state.finish.before(job.size)
+  if start.weight <= @rounded_weight and start.is_in_same_tick(now) { return true }
+
   done = Fraction.from_int(job.size).sub(state.finish.work_since(now))
   done.compare(work_in_tick(@rounded_weight)) <= 0
 }
