@@ -1,0 +1,79 @@
+// Tenants that come, and give up before they're served. test/abandon_many.stet has the same loads
+// at full length, where it measures their memory.
+
+import fairqueue { FairQueue, Precision }
+
+type Queue = FairQueue<Int, Int>
+type Leaving = timeout | close
+
+// The tenant that stays.
+const resident = 0
+
+fn top_up(edit queue: Queue, flow: Int, size: Size) {
+  while queue.waiting_count(flow) < 3 { queue.enqueue(flow, 0, size) }
+}
+
+test "clients that give up don't starve one that stays" {
+  set_time_limit(120s)
+  leaving = each(Leaving.all)
+  var queue = Queue.new(:bounded), sent = 0
+  for n in 1..=50_000 {
+    top_up(edit queue, resident, 782)
+    queue.enqueue(n, n, 64 + 7919 * n % 1437)
+    if n % 10 == 0 and queue.dequeue()?.flow == resident { sent += 1 }
+    if n <= 100 { continue }
+    match leaving {
+      :timeout => _ = queue.withdraw_oldest(n - 100)
+      :close => _ = queue.close(n - 100)
+    }
+  }
+
+  expect sent >= 8
+}
+
+test "tenants that are closed with larger items unsent don't starve one that stays" {
+  set_time_limit(120s)
+  var queue = Queue.new(:bounded), sent = [0; 4]
+  for round in 0..20_000 {
+    top_up(edit queue, resident, 100)
+    (small, large) = (2 * round + 1, 2 * round + 2)
+    queue.enqueue(small, 0, 10)
+    queue.enqueue(large, 0, 1000)
+    if queue.dequeue()?.flow == resident { sent[round / 5000] += 1 }
+    for flow in [small, large] { _ = queue.close(flow) }
+  }
+
+  expect sent.all(count => count >= 25)
+}
+
+// Flows 21 to 40 are each 49.5 ahead. If the ideal made all of that up as soon as flows 1 to 20
+// were closed, nearly all of it would go to the heavy flow.
+test "closing many flows that are behind leaves a heavy one within one item" {
+  var queue = Queue.new(each(Precision.all))
+  heavy = 41
+  for flow in 1..=40 {
+    queue.enqueue(flow, 0, if flow <= 20 { 100 } else { 99 })
+  }
+
+  for _ in 0..20 {
+    expect queue.dequeue()?.size == 99 and are_within(queue, heavy, 100)
+  }
+
+  queue.set_weight(heavy, 1000)
+  for _ in 0..20 { queue.enqueue(heavy, 0, 100) }
+  for flow in 1..=20 {
+    expect queue.close(flow).size == 1 and are_within(queue, heavy, 100)
+  }
+
+  for _ in 0..20 {
+    expect queue.dequeue()?.flow == heavy and are_within(queue, heavy, 100)
+  }
+
+  expect are_within(queue, heavy, 0)
+}
+
+fn are_within(queue: Queue, last_flow: Int, limit: Int) -> Bool {
+  List.filled_by(last_flow + 1, flow => queue.lead(flow)).all(lead => {
+    lead.add_int(-limit).sign() <= 0 and lead.add_int(limit).sign() >= 0
+  })
+}
