@@ -133,6 +133,66 @@ test "nothing builds up as tenants come, send and are closed, in a queue that ne
   }
 }
 
+type Magnitude = Int where 0 <= it <= 9
+type Patience = Int where 0 <= it <= 5
+type Overload = Int where 1 <= it <= 3
+type ItemCount = Int where 1 <= it <= 2
+type Leaving = oldest_first | newest_first | all_at_once | close
+
+// Its weight and its items' sizes are about 10 to these powers.
+data Kind { weight: Magnitude, size: Magnitude, items: ItemCount, leaving: Leaving }
+
+fn about(magnitude: Magnitude, edit rng: random.Rng) -> Size {
+  Int(10).pow(magnitude) + rng.below(Int(10).pow(magnitude))
+}
+
+fn arrive(edit queue: FairQueue<Int, Int>, flow: Int, kind: Kind, edit rng: random.Rng) {
+  queue.set_weight(flow, about(kind.weight, edit rng))
+  for _ in 0..kind.items { queue.enqueue(flow, 0, about(kind.size, edit rng)) }
+}
+
+fn leave(edit queue: FairQueue<Int, Int>, flow: Int, leaving: Leaving) {
+  match leaving {
+    :oldest_first => while queue.withdraw_oldest(flow) is not none {}
+    :newest_first => while queue.withdraw_newest(flow) is not none {}
+    :all_at_once => _ = queue.withdraw_all(flow)
+    :close => _ = queue.close(flow)
+  }
+}
+
+// The ideal has to finish what was really sent, so a tenant that was served may stay for a while.
+// One that wasn't has no such excuse. The first two leave the ideal with a send that it may take
+// very long to finish.
+test "tenants that give up don't pile up, whatever their sizes and weights" (
+  resident: Kind,
+  first: Kind,
+  kinds: [Kind; 2],
+  patience: Patience,
+  overload: Overload,
+  seed: Int,
+) {
+  set_time_limit(120s)
+  var rng = random.new(seed), queue = FairQueue<Int, Int>.new(:bounded), served = Set<Int>()
+  for flow in [-2, -1] { arrive(edit queue, flow, first, edit rng) }
+  _ = queue.dequeue()
+  queue.set_weight(0, about(resident.weight, edit rng))
+  for flow in 1..=400 {
+    while queue.waiting_count(0) < 3 { queue.enqueue(0, 0, about(resident.size, edit rng)) }
+    arrive(edit queue, flow, kinds[flow % 2], edit rng)
+    if flow % overload == 0 and queue.dequeue() is some(next) { served.add(next.flow) }
+    if flow > patience {
+      leave(edit queue, flow - patience, kinds[(flow - patience) % 2].leaving)
+    }
+
+    if flow == 1 {
+      for early in [-2, -1] { leave(edit queue, early, first.leaving) }
+    }
+  }
+
+  unfinished = served.count(flow => queue.ideal.is_busy(Tenancy { flow, number: 0 }))
+  expect fluid.count_held(queue.ideal) <= unfinished + 40
+}
+
 unique type Voucher { number: Int }
 
 test "an item needn't be copyable" {
