@@ -29,9 +29,9 @@ pub type Weight = fluid.Weight
 // What to do when the ideal's fractions get long. They grow for as long as flows keep waking while
 // others are busy, and start again when the queue is empty.
 // - :exact never rounds, so under lasting overload each call can get slower without limit.
-// - :bounded is the same until a denominator passes 256 bits. A flow's waking, or its change of
-//   weight, then counts from slightly earlier. That moves its lead by less than 2^-128 of a unit
-//   for each unit of weight that came or went, and keeps calls fast.
+// - :bounded is the same until a denominator passes 256 bits. A flow's waking, its change of
+//   weight or its giving up then counts from slightly earlier. That moves its lead by less than
+//   2^-128 of a unit for each unit of weight that came or went, and keeps calls fast.
 pub type Precision = fluid.Precision
 
 // An exact fraction.
@@ -228,8 +228,8 @@ pub fn FairQueue.enqueue_with_receipt(
 
 // Removes and returns the item that a receipt names, or returns none if it has already left.
 //
-// That's free if the ideal has done no work on the item. Otherwise it leaves a gap that the ideal
-// goes on serving. The flow's later items use that turn, unless it first has nothing waiting.
+// That's free if the ideal has done no work on the item. Otherwise it leaves a gap. The flow's
+// later items use that turn, unless it first has nothing waiting, when the ideal stops serving it.
 pub fn FairQueue.withdraw(edit self, receipt: Receipt<Flow>) -> Released<Flow, Item>? {
   claim if (old self).position(receipt) is some(at) {
     result is some(left) and @has_withdrawn(old self, receipt.flow, at, left)
@@ -251,7 +251,7 @@ pub fn FairQueue.withdraw(edit self, receipt: Receipt<Flow>) -> Released<Flow, I
   has_left_gap = @ideal.withdraw(tenancy, job.shortened_by(paid_ahead))
   if line.count == 0 {
     _ = @lines.swap_remove(tenancy)
-    @kept.forfeit(tenancy)
+    @kept.forfeit(edit @ideal, tenancy)
   } else if has_left_gap {
     @kept.keep(tenancy, oldest.ticket)
   }
@@ -302,7 +302,6 @@ pub fn FairQueue.withdraw_all(edit self, flow: Flow) -> List<Released<Flow, Item
   var line = @lines.swap_remove(tenancy) else return []
   @count -= line.count
   paid_ahead = @kept.paid_ahead(tenancy)
-  @kept.forfeit(tenancy)
 
   // Starting from the newest spares the ideal from starting each item just before it leaves.
   spec slots = line.slots()
@@ -323,6 +322,7 @@ pub fn FairQueue.withdraw_all(edit self, flow: Flow) -> List<Released<Flow, Item
     items.push(Released { flow, item: value, size: job.size })
   }
 
+  @kept.forfeit(edit @ideal, tenancy)
   @kept.pass_gaps(edit @ideal, @lines)
   @tenancies.sweep(@ideal, @lines)
   items.reverse()
@@ -400,7 +400,7 @@ pub fn FairQueue.dequeue(edit self) -> Released<Flow, Item>? {
   @kept.send(edit @ideal, tenancy, job)
   if line.count == 0 {
     _ = @lines.swap_remove(tenancy)
-    @kept.forfeit(tenancy)
+    if @kept.has(tenancy) { @kept.forfeit(edit @ideal, tenancy) }
   }
 
   // Without this step, the proof needs a long search.

@@ -3,12 +3,14 @@
 // exactly as much work as that sender has been given.
 //
 // A job is an item's size and its place in line. The items themselves are kept by the queue.
-// withdrawal.stet says what becomes of the job when its item is withdrawn.
+// withdrawal.stet says what becomes of the job when its item is withdrawn, and debt.stet what
+// becomes of a gap that no item will use.
 //
 // The terms in the claims are defined in spec/fluid.stet. proofs/steps.stet says what each step of
 // the code does, and each of the other proofs shows that those steps keep one rule.
 
 part withdrawal
+part debt
 part spec/fluid
 part proofs/steps
 part proofs/jobs
@@ -24,12 +26,14 @@ import ./fraction { Fraction }
 import ./line { Line }
 import ./overdue { Late, Overdue, jobs_of, size_of }
 import ./schedule { Current, Job, Schedule, all_but, are_oldest_first, precedes }
+import ./sends { Sends }
 import ./virtual_time { Scale, VirtualTime, work_in_tick }
 
 pub type Weight = Int where it >= 1
 
-// Each time that a flow wakes or changes its weight, the denominators can be multiplied by the
-// total weight. Nothing else makes them grow, so that's the only time that :bounded has to round.
+// Each time that a flow wakes, changes its weight or drops a gap, the denominators can be
+// multiplied by the total weight. Nothing else makes them grow, so that's the only time that
+// :bounded has to round.
 pub type Precision = exact | bounded
 
 const max_exact_bits = 256
@@ -39,7 +43,7 @@ type BusyFlow {
   job: Job,
   finish: Frozen<VirtualTime>,
 
-  // What the fluid's `sends` was when it started that job.
+  // The count of the fluid's `sends` when it started that job.
   started_in: Int,
   unstarted: Line<()>,
 }
@@ -62,9 +66,12 @@ pub type Fluid<Flow: Key + Copy + Owned> {
   // The waiting jobs whose items have been withdrawn.
   gaps: Set<Job> = Set(),
 
-  // These tell work from rounding. One counts the released jobs that took any work. The other adds
-  // up the weight that has come or gone at a rounded time, since no flow was last busy.
-  sends: Int = 0,
+  // The work that was done on gaps which have been dropped, and that's still to be made up.
+  debts: Heap<Debt> = Heap(),
+
+  // These tell work from rounding. One counts the turns that took any work. The other adds up the
+  // weight that has come or gone at a rounded time, since no flow was last busy.
+  sends: Sends = Sends(),
   rounded_weight: i128 = 0,
 
   // A scale that's fine enough for every time so far.
@@ -139,7 +146,7 @@ internal fn Fluid.add(edit self, flow: Flow, weight: Weight, size: Size) {
 
   start = @join(weight)
   finish = Frozen.of(start.after(size))
-  @busy[flow] = BusyFlow { job, finish, started_in: @sends, unstarted: Line() }
+  @busy[flow] = BusyFlow { job, finish, started_in: @sends.count, unstarted: Line() }
   @unreleased.add(Current { flow, job, finish })
   @grain = proof_only(@grain_for(flow))
   proof changes_one_flow(old self, self, flow)
@@ -195,7 +202,7 @@ fn Fluid.release(edit self) {
 
   proof next_is_first(self)
   if @next_job() is some(job) and job.size > 0 {
-    @sends += 1
+    @sends.add(if @overdue.first() is none { @unreleased.first()?.finish } else { none })
     proof counting_stays_valid(old self, self)
   }
 
@@ -286,6 +293,7 @@ fn Fluid.join(edit self, weight: Weight) -> VirtualTime {
   now = @now else {
     @now = VirtualTime.zero(weight)
     @rounded_weight = 0
+    @sends.forget()
     return VirtualTime.zero(weight)
   }
 
@@ -401,7 +409,7 @@ fn Fluid.finish_first_job(edit self) -> Bool {
     finish = Frozen.of(done.finish.after(job.size))
     state.job = job
     state.finish = finish
-    state.started_in = @sends
+    state.started_in = @sends.count
     @unreleased.add(Current { flow: done.flow, job, finish })
   } else {
     _ = @busy.swap_remove(done.flow)

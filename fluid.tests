@@ -85,12 +85,13 @@ test "a bounded fluid's fractions stay short when weights keep changing" {
 
 // Flows 0 and 1 are residents, which are always busy, and flow 2 is a visitor. Flow 0 gives some of
 // its weight to the visitor with :lend, and to flow 1 with :move. With :cancel, another visitor's
-// job is withdrawn after a change of weight.
-type Event = visit | lend | reweigh | move | cancel | wait_for_visitor
+// job is withdrawn after a change of weight, and with :give_up its gap is dropped after a send.
+type Event = visit | lend | reweigh | move | cancel | give_up | wait_for_visitor
 type Routine = List<Event> where it.size <= 6
 
 // Gives a resident a new job for each that's released.
 fn release_and_refill(edit fluid: Fluid<Int>) {
+  while fluid.repay_debt() {}
   flow = copy (fluid.next_flow() else panic("the residents are refilled"))
   fluid.release()
   if flow < 2 { fluid.add(flow, weight_of(fluid, flow), 100) }
@@ -124,11 +125,20 @@ test "no routine makes any of a bounded fluid's fractions grow" (routine: Routin
           fluid.set_weight(0, weight_of(fluid, 0) + amount)
           _ = fluid.withdraw(3, job)
         }
+        :give_up => {
+          job = Job { ticket: fluid.next_ticket, size: 1000 }
+          fluid.add(4, amount, 1000)
+          release_and_refill(edit fluid)
+          expect fluid.withdraw(4, job)
+          fluid.drop_gap(4)
+        }
         :wait_for_visitor => while fluid.busy.has(2) { release_and_refill(edit fluid) }
       }
 
       for _, state in fluid.busy { expect state.finish.denominator_bits() <= 768 }
-      expect fluid.now is some(now) and now.denominator_bits() <= 768 * fluid.busy.size
+      for debt in fluid.debts.unordered() { expect debt.work.denominator_bits() <= 768 }
+      expect fluid.now is some(now)
+        and now.denominator_bits() <= 768 * (fluid.busy.size + fluid.debts.size)
       release_and_refill(edit fluid)
     }
   }

@@ -3,7 +3,9 @@
 // A gap is a turn with no item. If its flow has had items waiting ever since, they go in that turn
 // for as long as they fit, and their own jobs are withdrawn. The gap is then passed, and what's
 // left of it is saved for the flow's next turn. If that's the turn of an item that the ideal hasn't
-// started, its job is shortened by as much, so it goes sooner. Any other gap is just passed.
+// started, its job is shortened by as much, so it goes sooner. Once the flow has nothing
+// waiting, the ideal stops serving its gap, unless items have used it. Any other gap is just
+// passed.
 
 part proofs/kept
 
@@ -25,10 +27,18 @@ type Account {
   paid_ahead: Size = 0,
 }
 
-// A flow has an account from when it keeps a turn until it has nothing waiting.
-pub type KeptTurns<Flow: Key + Copy + Owned> { accounts: Map<Flow, Account> }
+pub type KeptTurns<Flow: Key + Copy + Owned> {
+  // A flow has an account from when it keeps a turn until it has nothing waiting.
+  accounts: Map<Flow, Account>,
 
-internal fn KeptTurns.new() -> KeptTurns<Flow> { KeptTurns { accounts: Map() } }
+  // How much of each gap has been used, by its ticket. That has to be paid for, account or not.
+  used: Map<Int, Size>,
+}
+
+internal fn KeptTurns.new() -> KeptTurns<Flow> { KeptTurns { accounts: Map(), used: Map() } }
+
+// Whether a flow has kept a turn since it last had nothing waiting.
+internal fn KeptTurns.has(self, flow: Flow) -> Bool { @accounts.has(flow) }
 
 internal fn KeptTurns.paid_ahead(self, flow: Flow) -> Size {
   @accounts.get(flow)?.paid_ahead else 0
@@ -45,8 +55,11 @@ internal fn KeptTurns.keep(edit self, flow: Flow, since: Int) {
   _ = @accounts.get_or_insert(flow, Account { since })
 }
 
-// Takes away the turns that a flow hasn't used.
-internal fn KeptTurns.forfeit(edit self, flow: Flow) { _ = @accounts.swap_remove(flow) }
+// Takes away the turns that an empty flow hasn't used.
+internal fn KeptTurns.forfeit(edit self, edit ideal: Fluid<Flow>, flow: Flow) {
+  _ = @accounts.swap_remove(flow)
+  if ideal.current_gap(flow) is some(gap) and not @used.has(gap.ticket) { ideal.drop_gap(flow) }
+}
 
 // Uses the next turn for its flow's first item.
 internal fn KeptTurns.send(edit self, edit ideal: Fluid<Flow>, flow: Flow, first: Job) {
@@ -65,7 +78,8 @@ internal fn KeptTurns.send(edit self, edit ideal: Fluid<Flow>, flow: Flow, first
   proof fluid.first_can_leave(ideal, flow)
   edit account = @accounts.get(flow) else return ideal.send()
   job = first.shortened_by(replace(edit account.paid_ahead, 0))
-  if ideal.next_gap() is not none {
+  gap = ideal.next_gap()
+  if gap is not none {
     _ = ideal.withdraw(flow, job)
   } else if account.credit > 0 {
     ideal.leave_gap(flow, job)  // The item may not need all of its turn, so the rest is kept.
@@ -74,9 +88,10 @@ internal fn KeptTurns.send(edit self, edit ideal: Fluid<Flow>, flow: Flow, first
   }
 
   account.credit -= first.size
+  if account.credit < 0 { @used[(gap else job).ticket] = -account.credit }
 }
 
-// Passes gaps until the next turn is one that an item goes in.
+// Repays the debts that are due and passes gaps, until the next turn is one that an item goes in.
 internal fn KeptTurns.pass_gaps<Flow: Key + Copy + Owned, Item: Owned>(
   edit self,
   edit ideal: Fluid<Flow>,
@@ -90,15 +105,17 @@ internal fn KeptTurns.pass_gaps<Flow: Key + Copy + Owned, Item: Owned>(
     identical(self, old self) and identical(ideal, old ideal)
   }
 
-  while ideal.next_gap() is some(gap) {
+  loop {
     decreases ideal.gap_count()
     invariant @has_passed_gaps(ideal, old self, old ideal) and @matches(ideal, lines)
     invariant if ideal.gap_count() == (old ideal).gap_count() {
       identical(self, old self) and identical(ideal, old ideal)
     }
 
-    proof fluid.next_is_a_first_turn(ideal)
     spec (was, was_ideal) = (self, ideal)
+    if ideal.repay_debt() { continue }
+    gap = ideal.next_gap() else return
+    proof fluid.next_is_a_first_turn(ideal)
     flow = copy (ideal.next_flow() else never)
     if @accounts.get(flow) is some(account) and gap.ticket >= account.since {
       first = lines.get(flow)?.first_job() else never
@@ -108,6 +125,7 @@ internal fn KeptTurns.pass_gaps<Flow: Key + Copy + Owned, Item: Owned>(
     }
 
     spec saved = ideal
+    _ = @used.swap_remove(gap.ticket)
     ideal.pass_gap()
     spec passed = (old ideal).gap_size() - was_ideal.gap_size()
     proof working_adds_up(old self, old ideal, was, was_ideal, self, saved, passed, 0)

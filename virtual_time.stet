@@ -139,6 +139,19 @@ pub fn VirtualTime.before(self, amount: Size) -> VirtualTime {
   VirtualTime(@work.add_int(-amount), @weight)
 }
 
+// Returns the time at which this weight will have been given as much more work as `span`'s weight
+// is given in that length of time.
+pub fn VirtualTime.after_work(self, span: VirtualTime) -> VirtualTime {
+  VirtualTime(@work.add(span.work), @weight)
+}
+
+// Returns the length of time since an earlier one that has the same weight.
+pub fn VirtualTime.since(self, earlier: VirtualTime) -> VirtualTime {
+  require earlier.weight == @weight
+
+  VirtualTime(@work.sub(earlier.work), @weight)
+}
+
 // Returns the same time, as it's seen by another weight.
 pub fn VirtualTime.at_weight(self, weight: i128) -> VirtualTime {
   require weight > 0

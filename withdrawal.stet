@@ -134,11 +134,11 @@ fn Fluid.remove_weightless(edit self, flow: Flow, job: Job) -> Bool {
 fn Fluid.is_untouched(self, flow: Flow, job: Job) -> Bool {
   proved require @is_valid()
   claim if result {
-    @busy.get(flow) is some(state) and state.job == job and state.started_in == @sends
+    @busy.get(flow) is some(state) and state.job == job and state.started_in == @sends.count
   }
 
   state = @busy.get(flow) else return false
-  if state.job != job or state.started_in != @sends { return false }
+  if state.job != job or state.started_in != @sends.count { return false }
 
   proof is_ready(self, 0)
   prove @busy_weight(flow) > 0

@@ -27,7 +27,7 @@ spec fn Fluid.is_ahead(self, at: Instant) -> Bool {
 spec fn Fluid.lasting_lead(self, flow: Flow, at: Instant) -> Int {
   if @share(flow) is some(share)
       and share.finish.on(at.scale) > at.time
-      and (share.unsent is none or share.started_in < @sends) {
+      and (share.unsent is none or share.started_in < @sends.count) {
     @job_lead(flow, at)
   } else {
     0
@@ -52,14 +52,14 @@ spec fn Fluid.is_fair(self) -> Bool {
 spec fn Fluid.has_fair_jobs(self, flow: Flow) -> Bool {
   share = @share(flow) else return true
   share.unsent_size() <= @largest
-    and share.started_in <= @sends
+    and share.started_in <= @sends.count
     and every job in share.unstarted { job.size <= @largest and not @gaps.has(job) }
 }
 
 // Whether the next job's send has been counted, if it takes any work.
 spec fn Fluid.has_counted(self, size: Size) -> Bool {
   size == 0 or every flow: Flow {
-    not (@share(flow) is some(share) and share.started_in >= @sends)
+    not (@share(flow) is some(share) and share.started_in >= @sends.count)
   }
 }
 
@@ -120,7 +120,7 @@ proof fn lasting_moves<Flow: Key + Copy + Owned>(
   flow: Flow,
   at: Instant,
 ) {
-  require after.keeps_others(before, flow), after.sends == before.sends
+  require after.keeps_others(before, flow), identical(after.sends, before.sends)
   claim after.lasting_sum(at) - after.lasting_lead(flow, at)
     == before.lasting_sum(at) - before.lasting_lead(flow, at)
 
@@ -347,7 +347,7 @@ proof fn finishing_stays_fair<Flow: Key + Copy + Owned>(
 
 // Counting a send adds jobs to the sum, but the sender isn't ahead on any of them.
 proof fn pausing_stays_fair<Flow: Key + Copy + Owned>(before: Fluid<Flow>, after: Fluid<Flow>) {
-  require after.has_paused(before), before.is_fair(), after.sends >= before.sends
+  require after.has_paused(before), before.is_fair(), after.sends.count >= before.sends.count
   require after.largest == before.largest, after.has_fixed_weights == before.has_fixed_weights
   require every flow: Flow {
     after.has_fair_jobs(flow)
@@ -396,7 +396,7 @@ proof fn lasting_falls<Flow: Key + Copy + Owned>(
 
 proof fn counting_stays_valid<Flow: Key + Copy + Owned>(before: Fluid<Flow>, after: Fluid<Flow>) {
   require before.is_valid(), identical(after, Fluid { ..before, sends: after.sends })
-  require after.sends > before.sends
+  require after.sends.count > before.sends.count
   claim after.is_valid() and after.has_counted(1) and after.next() == before.next()
   claim after.continues(before) and after.waiting_total() == before.waiting_total()
   claim every flow: Flow { after.waiting(flow) == before.waiting(flow) }

@@ -2,9 +2,6 @@
 
 part of kept
 
-// Whether a flow has kept a turn since it last had nothing waiting.
-pub spec fn KeptTurns.has(self, flow: Flow) -> Bool { @accounts.has(flow) }
-
 pub spec fn KeptTurns.has_same_flows(self, before: KeptTurns<Flow>) -> Bool {
   every flow: Flow { @has(flow) == before.has(flow) }
 }

@@ -54,7 +54,7 @@ spec fn Fluid.keeps_record(self, before: Fluid<Flow>, size: Size) -> Bool {
 }
 
 spec fn Fluid.keeps_books(self, before: Fluid<Flow>) -> Bool {
-  @sends == before.sends and identical(@gaps, before.gaps)
+  identical(@sends, before.sends) and identical(@gaps, before.gaps)
 }
 
 // Whether no job that the sender hasn't had finishes before this one.
@@ -97,7 +97,7 @@ spec fn Fluid.has_woken(
   share = @share(flow) else return false
   before.share(flow) is none
     and share.unsent == job
-    and share.started_in == @sends
+    and share.started_in == @sends.count
     and share.unstarted.size == 0
     and share.finish.weight == start.weight
     and @keeps_books(before)
@@ -205,7 +205,7 @@ spec fn Fluid.has_finished(self, before: Fluid<Flow>, flow: Flow) -> Bool {
 spec fn Fluid.has_moved_on(self, before: Fluid<Flow>, was: Share, share: Share) -> Bool {
   job = share.unsent else return false
   was.unstarted == [job] + share.unstarted
-    and share.started_in == @sends
+    and share.started_in == @sends.count
     and share.finish.weight == was.finish.weight
     and identical(@now, before.now)
     and every scale: Scale {
@@ -280,7 +280,7 @@ spec fn Fluid.has_rewound(self, before: Fluid<Flow>, flow: Flow, job: Job) -> Bo
   was = before.share(flow) else return false
   share = @share(flow) else return false
   was.unsent == job
-    and was.started_in == @sends
+    and was.started_in == @sends.count
     and identical(share, Share { ..was, finish: share.finish, unsent: none })
     and share.finish.weight == was.finish.weight
     and identical(@now, before.now)

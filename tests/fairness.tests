@@ -362,7 +362,7 @@ test "an item isn't free once anything has been sent, however little of it was d
   }
 
   watched.set_weight(1, 1)
-  for flow in [0, 0, 1] { watched.enqueue(flow, 1) }
+  for flow in [0, 0, 1, 1] { watched.enqueue(flow, 1) }
   watched.dequeue()
   watched.withdraw_oldest(1)
   expect watched.roundings >= 40 and watched.queue.lead(1).scale(2, 1).add_int(-1).sign() > 0

@@ -1,4 +1,4 @@
-// A slow model, written from the spec's words. It has no virtual time: it pours work into the first
+// A slow model, written from the spec's words. It keeps no schedule: it pours work into the first
 // unfinished item of every flow, and finds what would finish first by running a copy to the end.
 
 import ./ratio { Ratio, whole }
@@ -16,10 +16,19 @@ type Item {
 
   // How much of its turn the flow's items have used, which may include what the flow had saved.
   used: Int = 0,
+
+  // The last finish among the turns that have gone since the ideal started it.
+  overtaken_until: Ratio? = none,
+
+  // How many turns had taken work when the ideal started it.
+  started_in: Int? = none,
 }
 
 // A gap is kept until its flow has nothing waiting. One that has been passed counts as released.
 type State = waiting | kept | lost | released
+
+// The work that was done on a gap before it was dropped.
+type Debt { id: Int, work: Ratio, started_in: Int, overtaken_until: Ratio? }
 
 pub type Model {
   pub readonly weights: List<Int>,
@@ -30,7 +39,12 @@ pub type Model {
 
   // What each flow has left of the kept turns that have been passed.
   saved: List<Int>,
+  debts: List<Debt> = [],
+  turns: Int = 0,
   clock: Ratio,
+
+  // The work that a flow of weight 1 would have had, if it had always been busy.
+  progress: Ratio = whole(0),
 }
 
 pub fn Model.new(take weights: List<Int>) -> Model {
@@ -120,13 +134,17 @@ fn Model.first_waiting(self, flow: Int) -> Int {
 fn Model.pass_gaps(edit self) {
   for flow in 0..@weights.size {
     if not @waiting(flow).is_empty() { continue }
+    @drop_gap(flow)
     @saved[flow] = 0
     for edit item in @items {
       if item.flow == flow and item.state == :kept { item.state = :lost }
     }
   }
 
-  while @items.any(item => item.state is :kept | :lost) and @next() is some(at) {
+  loop {
+    if @repay_debt() { continue }
+    if not @items.any(item => item.state is :kept | :lost) { return }
+    at = @next() else return
     turn = copy @items[at]
     if turn.state == :waiting { return }
     if turn.state == :kept {
@@ -142,6 +160,56 @@ fn Model.pass_gaps(edit self) {
 
     @release(at)
   }
+}
+
+// The ideal stops serving an empty flow's gap, unless its items took more than it had saved.
+fn Model.drop_gap(edit self, flow: Int) {
+  at = @items.find_where(item => item.flow == flow and item.finished_at is none) else return
+  if @items[at].state != :kept or @items[at].used > @saved[flow] { return }
+  gap = @items.remove(at)
+  @debts.push(Debt {
+    id: gap.id,
+    work: whole(gap.cost).minus(gap.left),
+    started_in: gap.started_in else panic("the ideal has worked on it"),
+    overtaken_until: gap.overtaken_until,
+  })
+}
+
+// Repays the debt of the gap that was started last, unless a started turn would finish before one
+// that went while it waited.
+fn Model.repay_debt(edit self) -> Bool {
+  at = @debts.find_min_by(debt => (-debt.started_in, debt.id)) else return false
+  if @debts[at].overtaken_until is some(due) and @progress.is_below(due) {
+    for turn, item in @items {
+      if item.state != :released and @has_started(turn) and @end(turn).is_below(due) {
+        return false
+      }
+    }
+  }
+
+  debt = @debts.remove(at)
+  @overtake(debt.overtaken_until else @progress)
+  @pour(debt.work)
+  true
+}
+
+// Returns the progress at which a started turn will finish, or the present if it has.
+fn Model.end(self, at: Int) -> Ratio {
+  @progress.plus(@items[at].left.over(whole(@weights[@items[at].flow])))
+}
+
+// Notes that a turn has gone which finishes at `end`.
+fn Model.overtake(edit self, end: Ratio) {
+  @turns += 1
+  for edit item in @items {
+    if item.started_in is not none { item.overtaken_until = later(item.overtaken_until, end) }
+  }
+
+  for edit debt in @debts { debt.overtaken_until = later(debt.overtaken_until, end) }
+}
+
+fn later(time: Ratio?, other: Ratio) -> Ratio {
+  if time is some(known) and other.is_below(known) { known } else { other }
 }
 
 // Returns where the item or gap is that goes next. Of two that finish together, it's the older.
@@ -160,6 +228,7 @@ fn Model.next(self) -> Int? {
 }
 
 fn Model.release(edit self, at: Int) {
+  if @items[at].cost > 0 { @overtake(@end(at)) }
   @items[at].state = :released
   @pour(whole(@items[at].cost))
   @items.retain(item => item.state != :released or item.finished_at is none)
@@ -190,6 +259,7 @@ fn Model.pour(edit self, amount: Ratio) {
     for flow, weight in @weights {
       at = @items.find_where(item => item.flow == flow and item.finished_at is none) else continue
       serving.push(at)
+      if @items[at].started_in is none { @items[at].started_in = @turns }
       total_weight = total_weight.plus(whole(weight))
     }
 
@@ -201,6 +271,7 @@ fn Model.pour(edit self, amount: Ratio) {
     }
 
     @clock = @clock.plus(stretch)
+    if not serving.is_empty() { @progress = @progress.plus(stretch.over(total_weight)) }
     budget = budget.minus(stretch)
     for n, at in serving {
       edit item = @items[at]

@@ -55,11 +55,11 @@ test "an item that the ideal has only just started is free, and its receipt work
   expect example.drain() == "a2 b1"
 }
 
-test "a gap that's next is passed at once, if its flow has nothing waiting" {
+test "an empty flow's gap is dropped, and the others get back the work that was done on it" {
   var example = Example.new("a1:100 b1:20 b2:20 b3:20")
   expect example.dequeue() == "b1" and example.leads("a") == "-10"
   expect example.withdraw("a1")?.item == "a1"
-  expect example.leads("ab") == "40 -40" and example.queue.peek()?.item == "b2"
+  expect example.leads("ab") == "0 0" and example.queue.peek()?.item == "b2"
   expect example.drain() == "b2 b3"
 }
 
@@ -121,44 +121,66 @@ test "a flow's oldest or newest item can be withdrawn, if it has one" {
   expect example.drain() == "a2 b1 a3"
 }
 
-// Flow a has left, and a1 has left a gap that isn't yet the next to go.
-fn with_a_gap() -> Example {
+test "a flow that withdraws everything only pays for what the ideal has worked on" {
   var example = Example.new("a1:90 a2:10 b1:30 b2:30 c1:30 c2:30")
   expect example.dequeue() == "b1" and example.withdraw_all("a") == "a1 a2"
-  example
+  expect example.leads("abc") == "0 15 -15"
+  expect example.queue.count == 3 and example.flows() == "b c"
+  expect example.dequeue() == "c1" and example.leads("abc") == "0 0 0"
+  expect example.drain() == "b2 c2" and example.leads("abc") == "0 0 0"
 }
 
-test "a flow that withdraws everything only pays for what the ideal has worked on" {
-  var example = with_a_gap()
-  expect example.leads("abc") == "80 20 -10"
-  expect example.queue.count == 3 and example.flows() == "b c"
-  expect example.dequeue() == "c1" and example.leads("abc") == "40 -20 -20"
-  expect example.drain() == "b2 c2" and example.leads("abc") == "0 0 0"
+test "a debt waits while a started turn would finish before one that overtook its item" {
+  var example = Example.new("a1:90 b1:60")
+  expect example.dequeue() == "b1"
+  example.enqueue("c1:10 d1:90")
+  expect example.withdraw_all("a") == "a1" and example.leads("abcd") == "0 30 0 0"
+  expect example.dequeue() == "c1" and example.leads("abcd") == "0 15 0 -15"
+}
+
+// Flow b's turn is still unfinished, but it went before d1 came.
+test "a debt doesn't wait for a turn that went before its item was started" {
+  var example = Example.new("a1:900 b1:600")
+  expect example.dequeue() == "b1"
+  example.enqueue("c1:10 d1:90 e1:20")
+  expect example.dequeue() == "c1" and example.leads("cde") == "8 -2 -2"
+  expect example.withdraw_all("d") == "d1" and example.leads("cde") == "15/2 0 -5/2"
+}
+
+// Flow a has left, and a2 has used part of a1's gap, which is no longer the next to go.
+fn with_a_gap() -> Example {
+  var example = Example.new("b1:90 b2:90 a1:90 a2:10 a3:10")
+  expect example.dequeue() == "b1" and example.withdraw("a1")?.item == "a1"
+  expect example.dequeue() == "a2"
+  example.enqueue("c1:15")
+  expect example.withdraw_all("a") == "a3" and example.leads("abc") == "45 45 0"
+  example
 }
 
 test "a new weight can make a gap the next to go" {
   var example = with_a_gap()
   example.queue.set_weight("a", 10)
-  expect example.leads("abc") == "5 25/2 -35/2"
-  expect example.drain() == "c1 b2 c2"
+  expect example.leads("abc") == "0 15 -15"
+  expect example.drain() == "c1 b2"
 }
 
-test "a gap can't be withdrawn, and a new item waits behind it" {
+test "a gap that has been used can't be withdrawn or dropped, and a new item waits behind it" {
   var example = with_a_gap()
   expect example.queue.withdraw_oldest("a") is none
-  example.enqueue("a3:1")
-  expect example.leads("a") == "80"
-  expect example.drain() == "c1 b2 c2 a3"
+  example.enqueue("a4:1")
+  expect example.withdraw_all("a") == "a4"
+  example.enqueue("a5:1")
+  expect example.leads("a") == "45"
+  expect example.drain() == "c1 a5 b2"
 }
 
-// Passing b1's gap makes a1's next, and passing that would have the ideal start on b2.
 test "no gap is passed until all of a flow's items have left, and its weight stays" {
   var example = Example.new("")
   example.queue.set_weight("b", 2)
   example.enqueue("a1:60 b1:30 b2:30 c1:1 d1:90")
   expect example.dequeue() == "c1" and example.withdraw("a1")?.item == "a1"
   expect example.withdraw_all("b") == "b1 b2" and example.queue.weight("b") == 2
-  expect example.leads("abd") == "30 0 -30"
+  expect example.leads("abcd") == "0 0 1/2 -1/2"
 }
 
 // In each of 1,000 rounds, every flow enqueues an item, those that have waited `timeout` rounds are
@@ -375,11 +397,11 @@ test "a flow that's closed while it's ahead leaves its name with no lead" {
 
 test "a new item doesn't wait behind a closed flow's gap, nor does a new weight move that" {
   var example = with_a_gap()
-  expect example.close("a") == "" and example.leads("abc") == "0 20 -10"
+  expect example.close("a") == "" and example.leads("abc") == "0 45 0"
   example.queue.set_weight("a", 10)
-  example.enqueue("a3:1")
-  expect example.leads("abc") == "0 20 -10"
-  expect example.drain() == "a3 c1 b2 c2"
+  example.enqueue("a4:1")
+  expect example.leads("abc") == "0 45 0"
+  expect example.drain() == "a4 c1 b2"
 }
 
 test "a name doesn't inherit the turns that a closed flow kept or saved" {
