@@ -77,3 +77,18 @@ fn are_within(queue: Queue, last_flow: Int, limit: Int) -> Bool {
     lead.add_int(-limit).sign() <= 0 and lead.add_int(limit).sign() >= 0
   })
 }
+
+test "canceling large items buys no burst" {
+  var queue = Queue.new(each(Precision.all)), sent = [0; 2]
+  large_items = each(1, 2)
+  for n in 0..large_items { queue.enqueue(0, n, 100_000_000 + n) }
+  for flow in 0..2 { top_up(edit queue, flow, 100) }
+  expect queue.dequeue()?.flow == 1
+  for n in 0..large_items { expect queue.withdraw_oldest(0)?.size == 100_000_000 + n }
+  for _ in 0..1000 {
+    for flow in 0..2 { top_up(edit queue, flow, 100) }
+    sent[queue.dequeue()?.flow else panic("they're topped up")] += 1
+  }
+
+  expect sent.all(count => 495 <= count <= 505)
+}
