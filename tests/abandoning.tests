@@ -2,6 +2,7 @@
 // at full length, where it measures their memory.
 
 import fairqueue { FairQueue, Precision }
+import random
 
 type Queue = FairQueue<Int, Int>
 type Leaving = timeout | close
@@ -91,4 +92,43 @@ test "canceling large items buys no burst" {
   }
 
   expect sent.all(count => 495 <= count <= 505)
+}
+
+type Magnitude = Int where 3 <= it <= 16
+type SmallWeight = Int where 1 <= it <= 1000
+type Delay = Int where 0 <= it <= 3
+type Crowd = Int where 0 <= it <= 2
+
+// The usual bounds go by the largest item that was enqueued, so they'd allow any burst here. This
+// goes by what's really sent, which is never more than 100. A crowd of newcomers can keep a large
+// gap from ever being the next to go.
+test "however large the items that a flow cancels, it goes on sharing with its equal" (
+  magnitude: Magnitude,
+  weight: SmallWeight,
+  delay: Delay,
+  crowd: Crowd,
+  precision: Precision,
+  seed: Int,
+) {
+  var rng = random.new(seed), queue = Queue.new(precision), sent = [0; 2], newest = 1
+  for flow in 0..2 { queue.set_weight(flow, weight) }
+  large = queue.enqueue_with_receipt(0, -1, Int(10).pow(magnitude))
+  for round in 0..100 {
+    for flow in 0..2 {
+      while queue.waiting_count(flow) < 8 { queue.enqueue(flow, 0, 50 + rng.below(51)) }
+    }
+
+    for _ in 0..crowd {
+      newest += 1
+      queue.set_weight(newest, weight)
+      queue.enqueue(newest, 0, 50 + rng.below(51))
+      if newest > 6 { _ = queue.close(newest - 5) }
+    }
+
+    if round == delay or queue.peek()?.item == -1 { _ = queue.withdraw(large) }
+    if queue.dequeue() is some(next) and next.flow < 2 { sent[next.flow] += next.size }
+
+    // Each is within three items of the same share.
+    expect (sent[0] - sent[1]).abs() <= 6 * 100
+  }
 }
