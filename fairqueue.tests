@@ -193,6 +193,21 @@ test "tenants that give up don't pile up, whatever their sizes and weights" (
   expect fluid.count_held(queue.ideal) <= unfinished + 40
 }
 
+// A light flow's gap has had far less than a unit of work when its turn comes.
+test "light tenants that give up one item at a time don't pile up behind a slow one" {
+  var queue = FairQueue<Int, Int>.new(:bounded)
+  queue.set_weight(0, 1_000_000)
+  queue.enqueue(0, 0, 1_000_000_000)
+  for flow in 1..=1000 {
+    for size in [10, 20] { queue.enqueue(flow, 0, size) }
+    queue.set_weight(-flow, 1_000_000_000)
+    queue.enqueue(-flow, 0, 100)
+    expect queue.dequeue()?.flow == -flow
+    leave(edit queue, flow, :oldest_first)
+    expect fluid.count_held(queue.ideal) <= 3
+  }
+}
+
 unique type Voucher { number: Int }
 
 test "an item needn't be copyable" {

@@ -200,14 +200,18 @@ fn Fluid.release(edit self) {
   proved require @is_valid(), @next() is not none
   claim @has_released(old self)
 
+  @count_send()
+  size = @hand_over()
+  @serve(size)
+}
+
+// Counts the next job's turn, if it takes any work.
+fn Fluid.count_send(edit self) {
   proof next_is_first(self)
   if @next_job() is some(job) and job.size > 0 {
     @sends.add(if @overdue.first() is none { @unreleased.first()?.finish } else { none })
     proof counting_stays_valid(old self, self)
   }
-
-  size = @hand_over()
-  @serve(size)
 }
 
 // Changes the weight of a flow from now on, if it's busy.

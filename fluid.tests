@@ -230,7 +230,16 @@ test "a bounded fluid charges for the same jobs as an exact one, until they sett
         (flow, job) = jobs.remove(rng.below(jobs.size))
         _ = bounded.withdraw(flow, job)
         _ = exact.withdraw(flow, job)
-        expect bounded.gaps == exact.gaps
+        expect bounded.gaps.map(gap => gap.ticket) == exact.gaps.map(gap => gap.ticket)
+
+        // Whether a gap needs one more whole unit can be a tie too.
+        if bounded.gaps != exact.gaps {
+          difference =
+            bounded.gaps.keys().sum(gap => gap.size) - exact.gaps.keys().sum(gap => gap.size)
+          expect bounded.rounded_weight > 0 and difference.abs() == 1
+          break
+        }
+
         if bounded.rounded_weight > 0 { rounded += 1 }
         continue
       }

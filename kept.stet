@@ -1,11 +1,13 @@
 // The turns that flows keep when they withdraw items, and how their later items use them.
 //
-// A gap is a turn with no item. If its flow has had items waiting ever since, they go in that turn
-// for as long as they fit, and their own jobs are withdrawn. The gap is then passed, and what's
-// left of it is saved for the flow's next turn. If that's the turn of an item that the ideal hasn't
-// started, its job is shortened by as much, so it goes sooner. Once the flow has nothing
-// waiting, the ideal stops serving its gap, unless items have used it. Any other gap is just
-// passed.
+// A gap is a turn with no item, and it's worth the work that the ideal has done on it. If its flow
+// has had items waiting ever since, they go in that turn until they've used that up, or the next
+// one doesn't fit in the gap. Their own jobs are withdrawn. The gap is then cut down to its worth
+// and passed, and what's left of that is saved for the flow's next turn. If that's the turn of an
+// item that the ideal hasn't started, its job is shortened by as much, so it goes sooner.
+//
+// Once the flow has nothing waiting, the ideal stops serving its gap, unless items have used it.
+// Any other gap is just cut down and passed.
 
 part proofs/kept
 
@@ -117,16 +119,19 @@ internal fn KeptTurns.pass_gaps<Flow: Key + Copy + Owned, Item: Owned>(
     gap = ideal.next_gap() else return
     proof fluid.next_is_a_first_turn(ideal)
     flow = copy (ideal.next_flow() else never)
+
+    // Rounding the work up would put the flow ahead, and could keep it busy long after it had left.
+    worth = min(gap.size, max(ideal.work_on_next(), @used.get(gap.ticket) else 0))
     if @accounts.get(flow) is some(account) and gap.ticket >= account.since {
       first = lines.get(flow)?.first_job() else never
-      room = account.credit + gap.size
-      if first.size <= room { return }
+      room = account.credit + worth
+      if first.size <= if room > 0 { account.credit + gap.size } else { room } { return }
       @save(edit ideal, flow, first, room)  // This comes first, since passing may start that job.
     }
 
     spec saved = ideal
     _ = @used.swap_remove(gap.ticket)
-    ideal.pass_gap()
+    ideal.pass_gap(worth)
     spec passed = (old ideal).gap_size() - was_ideal.gap_size()
     proof working_adds_up(old self, old ideal, was, was_ideal, self, saved, passed, 0)
     proof the_ideals_work(self, saved, ideal, gap.size)

@@ -181,6 +181,16 @@ pub fn VirtualTime.work_since(self, earlier: VirtualTime) -> Fraction {
   work
 }
 
+// Returns how many whole units of work this weight is given between `earlier` and this time, up to
+// a limit. That's none if the other time is the later one.
+pub fn VirtualTime.whole_work_since(self, earlier: VirtualTime, limit: Size) -> Size {
+  claim result <= limit
+
+  whole = @work_since(earlier).fixed_point_quotient(1, 0)
+  if whole.sign() <= 0 { return 0 }
+  if whole.to_int() is some(work) and work < limit { work } else { limit }
+}
+
 // Returns the length of the fraction, which is what makes its arithmetic slow.
 pub fn VirtualTime.denominator_bits(self) -> Int { @work.denominator.magnitude.bit_length() }
 

@@ -1,7 +1,8 @@
 // Withdrawing a job from the fluid.
 //
-// A job that the fluid has done no work on is taken away. Any other stays as a gap: the fluid goes
-// on serving it, and kept.stet says what becomes of its turn.
+// A job that the fluid has done no work on is taken away. Any other stays as a gap, and kept.stet
+// says what becomes of its turn. The fluid only goes on serving a gap for as long as it has to, so
+// the size of a withdrawn item buys nothing.
 
 part of fluid
 
@@ -17,8 +18,28 @@ internal fn Fluid.withdraw(edit self, flow: Flow, job: Job) -> Bool {
     return false
   }
 
-  @leave_gap(flow, job)
+  @leave_gap(flow, @trim(flow, job))
   true
+}
+
+// Shortens a job if it's its flow's current one, and returns what's left. It still finishes no
+// sooner than the turns that have gone while it waited, since it's behind by what they're ahead by.
+fn Fluid.trim(edit self, flow: Flow, job: Job) -> Job {
+  edit state = @busy.get(flow) else return job
+  if state.job != job { return job }
+  now = @now else never
+  due = @sends.last_finish(state.started_in)
+  until = if due is some(time) and time.compare(now) > 0 { time.value } else { now }
+  spare = state.finish.whole_work_since(until, job.size)
+  if spare == 0 or @unreleased.remove(flow) is none { return job }
+
+  short = job.shortened_by(spare)
+  finish = Frozen.of(state.finish.before(spare))
+  state.job = short
+  state.finish = finish
+  @unreleased.add(Current { flow, job: short, finish })
+  @finish_due_jobs()
+  short
 }
 
 // Makes a gap of a job that the fluid has started.
@@ -39,8 +60,18 @@ internal fn Fluid.next_gap(self) -> Job? {
   if @gaps.has(job) { job } else { none }
 }
 
-// Releases the gap that's next.
-internal fn Fluid.pass_gap(edit self) {
+// Returns the whole units of work that the fluid has done on the next job.
+internal fn Fluid.work_on_next(self) -> Size {
+  if @overdue.first() is some(late) { return late.job.size }
+  next = @unreleased.first() else return 0
+  now = @now else never
+  now.at_weight(next.finish.weight)
+    .whole_work_since(next.finish.before(next.job.size), next.job.size)
+}
+
+// Releases the gap that's next, after cutting it down to what it's worth, unless the fluid has
+// finished it. Any more work that has been done on it goes to its flow's next job.
+internal fn Fluid.pass_gap(edit self, worth: Size) {
   proved require @is_settled(), @next_gap() is not none
   spec size = (old self).next_gap()?.size else 0
   claim @is_settled() and @keeps_weights(old self) and @has_worked(old self, size)
@@ -48,11 +79,21 @@ internal fn Fluid.pass_gap(edit self) {
   claim every flow: Flow { @live(flow) == (old self).live(flow) }
 
   job = @next_job() else never
-  @release()
+  if @overdue.first() is none and worth < job.size { @release_part(worth) } else { @release() }
   spec released = self
   _ = @gaps.swap_remove(job)
-  proof passing_keeps_items(old self, released, self, job)
-  proof releasing_shares_work(old self, self, job.size)
+}
+
+// Releases the next job, which isn't overdue, as if this were its size.
+fn Fluid.release_part(edit self, size: Size) {
+  flow = copy (@next_flow() else never)
+  @count_send()
+  spare = @hand_over() - size
+  edit state = @busy.get(flow) else never
+  finish = Frozen.of(state.finish.before(spare))
+  state.finish = finish
+  reschedule(edit @released, flow, finish)
+  if size > 0 { @serve(size) } else { @finish_due_jobs() }
 }
 
 // Puts a shorter job in place of that of a flow's first item, unless the fluid has started it.

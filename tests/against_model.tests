@@ -244,6 +244,27 @@ test "a long busy stretch, in which items time out" {
   pair.drain()
 }
 
+// Most flows have one item at a time, so gaps are dropped, and debts wait for turns of every size.
+test "a long busy stretch, in which tenants give up" {
+  set_time_limit(120s)
+  var rng = random.new(each(1..=4))
+  weights = each([1, 1, 1, 1, 1, 1, 1, 1], [1, 1, 2, 3, 10, 10, 100, 1000])
+  var pair = Pair.new(weights)
+  for _ in 0..150 {
+    while pair.queue.count < 7 {
+      pair.enqueue(rng.below(8), rng.below(3 << (3 * rng.below(3))))
+    }
+
+    match rng.below(5) {
+      0 | 1 => pair.withdraw(rng.below(8), Which.all[rng.below(3)])
+      2 => pair.withdraw_recent(rng.below(8))
+      else => pair.dequeue()
+    }
+  }
+
+  pair.drain()
+}
+
 // Names are used again while the ideal is still serving one or more of their closed flows.
 test "a long busy stretch, in which flows are closed" {
   set_time_limit(120s)

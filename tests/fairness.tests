@@ -364,8 +364,10 @@ test "an item isn't free once anything has been sent, however little of it was d
   watched.set_weight(1, 1)
   for flow in [0, 0, 1, 1] { watched.enqueue(flow, 1) }
   watched.dequeue()
+  watched.queue.enqueue(2, 0, 0)  // This keeps the gap from being passed at once.
   watched.withdraw_oldest(1)
   expect watched.roundings >= 40 and watched.queue.lead(1).scale(2, 1).add_int(-1).sign() > 0
+  expect watched.queue.dequeue()?.flow == 2
   watched.drain()
 }
 

@@ -17,6 +17,9 @@ type Item {
   // How much of its turn the flow's items have used, which may include what the flow had saved.
   used: Int = 0,
 
+  // How much of that wasn't covered by what the flow had saved.
+  owed: Int = 0,
+
   // The last finish among the turns that have gone since the ideal started it.
   overtaken_until: Ratio? = none,
 
@@ -102,9 +105,28 @@ fn Model.take_out(edit self, ids: [Int]) -> List<Int> {
     found.push(item.id)
   }
 
-  @items.retain(item => not (found.has(item.id) and item.left == whole(item.cost)))
+  @items.retain(item => not (found.has(item.id) and is_untouched(item, @turns)))
+
+  // A gap only goes on until the turns that overtook it finish.
+  for at in 0..@items.size {
+    item = copy @items[at]
+    if not found.has(item.id) { continue }
+    wait = later(item.overtaken_until, @progress).minus(@progress)
+    needed = wait.times(whole(@weights[item.flow]))
+    if needed.is_below(item.left) { @cut(at, item.left.minus(needed).floor()) }
+  }
+
   @pour(whole(0))
   found
+}
+
+fn is_untouched(item: Item, turns: Int) -> Bool {
+  item.left == whole(item.cost) and (item.cost == 0 or (item.started_in else turns) == turns)
+}
+
+fn Model.cut(edit self, at: Int, amount: Int) {
+  @items[at].cost -= amount
+  @items[at].left = @items[at].left.minus(whole(amount))
 }
 
 // Returns the id of the item that's released.
@@ -113,17 +135,23 @@ pub fn Model.dequeue(edit self) -> Int? {
   flow = @items[turn].flow
   sent = copy @items[@first_waiting(flow)]
   if @items[turn].state == :kept {
-    @items[turn].used += sent.size
+    @use(turn, sent.size)
     _ = @take_out([sent.id])
   } else if @saved[flow] > 0 {
-    @items[turn].used += sent.size
+    @use(turn, sent.size)
     @items[turn].state = :kept
   } else {
-    @release(turn)
+    @release(turn, 0)
   }
 
   @pass_gaps()
   sent.id
+}
+
+fn Model.use(edit self, at: Int, size: Int) {
+  edit turn = @items[at]
+  turn.used += size
+  turn.owed = max(0, turn.used - @saved[turn.flow])
 }
 
 fn Model.first_waiting(self, flow: Int) -> Int {
@@ -147,9 +175,11 @@ fn Model.pass_gaps(edit self) {
     at = @next() else return
     turn = copy @items[at]
     if turn.state == :waiting { return }
+    worth = max(whole(turn.cost).minus(turn.left).floor(), turn.owed)
     if turn.state == :kept {
-      room = @saved[turn.flow] + turn.cost - turn.used
-      if @items[@first_waiting(turn.flow)].size <= room { return }
+      room = @saved[turn.flow] + worth - turn.used
+      size = @items[@first_waiting(turn.flow)].size
+      if size <= room or (room > 0 and size <= room + turn.cost - worth) { return }
       @saved[turn.flow] = room
       first = @first_waiting(turn.flow)
       if not @has_started(first) {
@@ -158,14 +188,14 @@ fn Model.pass_gaps(edit self) {
       }
     }
 
-    @release(at)
+    @release(at, turn.cost - worth)
   }
 }
 
 // The ideal stops serving an empty flow's gap, unless its items took more than it had saved.
 fn Model.drop_gap(edit self, flow: Int) {
   at = @items.find_where(item => item.flow == flow and item.finished_at is none) else return
-  if @items[at].state != :kept or @items[at].used > @saved[flow] { return }
+  if @items[at].state != :kept or @items[at].owed > 0 { return }
   gap = @items.remove(at)
   @debts.push(Debt {
     id: gap.id,
@@ -227,11 +257,34 @@ fn Model.next(self) -> Int? {
   best
 }
 
-fn Model.release(edit self, at: Int) {
+// Lets a turn go, less the part of it that isn't needed.
+fn Model.release(edit self, at: Int, spare: Int) {
   if @items[at].cost > 0 { @overtake(@end(at)) }
+  @cut(at, spare)
   @items[at].state = :released
-  @pour(whole(@items[at].cost))
+  @pour(whole(@items[at].cost).plus(@carry_over(at)))
   @items.retain(item => item.state != :released or item.finished_at is none)
+}
+
+// If a turn has been cut to less than the work that was done on it, this gives the rest to its
+// flow's next items. Returns what they can't take, which the others get.
+fn Model.carry_over(edit self, at: Int) -> Ratio {
+  extra = whole(0).minus(@items[at].left)
+  if not whole(0).is_below(extra) { return whole(0) }
+  flow = @items[at].flow
+  @items[at].left = whole(0)
+  for edit item in @items[at..] {
+    if item.flow != flow { continue }
+    if item.left != whole(0) {
+      item.left = item.left.minus(extra)
+      return whole(0)
+    }
+
+    item.finished_at = @clock.minus(extra)
+  }
+
+  @served[flow] = @served[flow].minus(extra)
+  extra
 }
 
 pub fn Model.lead(self, flow: Int) -> Ratio {

@@ -32,6 +32,10 @@ pub fn Ratio.over(self, other: Ratio) -> Ratio {
   reduced(@top.mul(other.bottom), @bottom.mul(other.top))
 }
 
+pub fn Ratio.floor(self) -> Int {
+  @top.div_rem_floor(@bottom)?.quotient.to_int() else panic("it's no more than an item's size")
+}
+
 pub fn Ratio.is_below(self, other: Ratio) -> Bool {
   @top.mul(other.bottom).compare(other.top.mul(@bottom)) < 0
 }

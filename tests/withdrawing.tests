@@ -234,13 +234,27 @@ test "smaller items share a turn" {
   expect example.drain() == "b2 b3 a2"
 }
 
-test "a flow pays for the rest of a turn once it has nothing waiting" {
+test "a gap only goes on until the turns that overtook its item finish" {
   var example = Example.new("a1:100 a2:10 b1:20 b2:20 b3:20")
   expect example.dequeue() == "b1" and example.queue.withdraw_oldest("a")?.item == "a1"
-  expect example.leads("ab") == "90 10"
-  expect example.dequeue() == "a2" and example.leads("ab") == "40 -40"
+  expect example.leads("ab") == "10 10"
+  expect example.dequeue() == "a2" and example.leads("ab") == "0 0"
   example.enqueue("a3:10")
-  expect example.drain() == "b2 b3 a3"
+  expect example.drain() == "a3 b2 b3"
+}
+
+// The ideal has done 50 of a1. The second item takes the turn past that, so the third must wait.
+test "a turn is worth the work that was done on it, plus one item, and the flow pays for both" {
+  var example = Example.new("b1:100 b2:10 a1:100 a2:40 a3:40 a4:10")
+  expect example.dequeue() == "b1" and example.withdraw("a1")?.item == "a1"
+  expect example.dequeue() == "a2" and example.leads("ab") == "50 50"
+  expect example.dequeue() == "a3" and example.leads("ab") == "-10 10"
+}
+
+test "a turn's fraction of a unit goes to the flow's next item" {
+  var example = Example.new("b1:1 b2:9 a1:9 a2:5")
+  expect example.dequeue() == "b1" and example.withdraw("a1")?.item == "a1"
+  expect example.leads("ab") == "-1/2 1/2" and example.drain() == "a2 b2"
 }
 
 test "an item that's enqueued afterwards uses the turn" {
@@ -272,34 +286,34 @@ test "timeouts don't move the ideal on while an item could go" {
   expect example.drain() == "b100 a101 b101"
 }
 
-// Flow b has withdrawn b1, whose turn was too small for b2 and has been passed.
+// Flow b has withdrawn b1, whose turn was too small for b2. It has been passed, and was worth 20.
 fn with_a_small_turn() -> Example {
   var example = Example.new("a1:30 a2:30 a3:30 b1:40 b2:50 c1:30 c2:30 c3:30")
   expect example.dequeue() == "a1" and example.dequeue() == "c1"
-  expect example.withdraw("b1")?.item == "b1" and example.leads("abc") == "-10/3 20/3 -10/3"
+  expect example.withdraw("b1")?.item == "b1" and example.leads("abc") == "10/3 -20/3 10/3"
   example
 }
 
 test "an item that's larger than a turn only waits for the rest of its size" {
   var example = with_a_small_turn()
-  expect example.queue.waiting_size("b") == 50 and example.dequeue() == "a2"
+  example.enqueue("d1:23 e1:24")
+  expect example.queue.waiting_size("b") == 50 and example.dequeue() == "d1"
   expect example.queue.dequeue() == Released<Text, Text> { flow: "b", item: "b2", size: 50 }
-  expect example.leads("abc") == "40/3 10/3 -50/3"
+  expect example.leads("abc") == "-109/15 191/15 -109/15"
 }
 
 test "what's saved for an item goes to the next, if that item is withdrawn" {
   var example = with_a_small_turn()
-  example.enqueue("b3:50")
-  expect example.dequeue() == "a2"
+  example.enqueue("b3:50 d1:24")
   expect example.withdraw("b2") == Released<Text, Text> { flow: "b", item: "b2", size: 50 }
-  expect example.drain() == "b3 c2 a3 c3"
+  expect example.drain() == "b3 d1 a2 c2 a3 c3"
 }
 
 test "what's saved is lost once the flow has nothing waiting" {
   var example = with_a_small_turn()
-  expect example.withdraw_all("b") == "b2" and example.leads("b") == "20/3"
+  expect example.withdraw_all("b") == "b2" and example.leads("b") == "0"
   example.enqueue("b3:30 b4:10")
-  expect example.drain() == "a2 c2 b3 a3 b4 c3"
+  expect example.drain() == "a2 c2 b3 b4 a3 c3"
 }
 
 // The ideal has finished c2, b2, c3 and b3, in that order, while a1 was being sent.
