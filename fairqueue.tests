@@ -208,6 +208,23 @@ test "light tenants that give up one item at a time don't pile up behind a slow 
   }
 }
 
+// The first send leaves a large debt. Each time that some of it is repaid, two newcomers share
+// nearly all of that work, and then each leaves a debt.
+test "a large debt isn't split into ever more small ones" {
+  var queue = FairQueue<Int, Int>.new(:bounded)
+  for flow in [-2, -1] { queue.enqueue(flow, 0, 1_000_000_000) }
+  _ = queue.dequeue()
+  heavy = each(0, 1)
+  for flow in 1..=1000 {
+    while queue.waiting_count(0) < 3 { queue.enqueue(0, 0, 1) }
+    queue.set_weight(flow, if flow % 2 == heavy { 1000 } else { 1 })
+    queue.enqueue(flow, 0, 1 << 56)
+    _ = queue.dequeue()
+    _ = queue.close(if flow == 1 { -1 } else { flow - 1 })
+    expect fluid.count_held(queue.ideal) <= 8
+  }
+}
+
 unique type Voucher { number: Int }
 
 test "an item needn't be copyable" {

@@ -30,8 +30,8 @@ type Item {
 // A gap is kept until its flow has nothing waiting. One that has been passed counts as released.
 type State = waiting | kept | lost | released
 
-// The work that was done on a gap before it was dropped.
-type Debt { id: Int, work: Ratio, started_in: Int, overtaken_until: Ratio? }
+// The work that was done on gaps before they were dropped, and the size of the largest of them.
+type Debt { work: Ratio, largest: Int, overtaken_until: Ratio? }
 
 pub type Model {
   pub readonly weights: List<Int>,
@@ -197,30 +197,43 @@ fn Model.drop_gap(edit self, flow: Int) {
   at = @items.find_where(item => item.flow == flow and item.finished_at is none) else return
   if @items[at].state != :kept or @items[at].owed > 0 { return }
   gap = @items.remove(at)
-  @debts.push(Debt {
-    id: gap.id,
-    work: whole(gap.cost).minus(gap.left),
-    started_in: gap.started_in else panic("the ideal has worked on it"),
-    overtaken_until: gap.overtaken_until,
-  })
+  work = whole(gap.cost).minus(gap.left)
+  @debts.push(Debt { work, largest: gap.cost, overtaken_until: gap.overtaken_until })
 }
 
-// Repays the debt of the gap that was started last, unless a started turn would finish before one
-// that went while it waited.
+// Repays up to one gap's size of the debts that are due first, unless a started turn would finish
+// before one that went while they waited.
 fn Model.repay_debt(edit self) -> Bool {
-  at = @debts.find_min_by(debt => (-debt.started_in, debt.id)) else return false
-  if @debts[at].overtaken_until is some(due) and @progress.is_below(due) {
+  first =
+    @debts.first_where(debt => @debts.all(other => not is_sooner(other, debt))) else return false
+  due = copy first.overtaken_until
+  if due is some(time) and @progress.is_below(time) {
     for turn, item in @items {
-      if item.state != :released and @has_started(turn) and @end(turn).is_below(due) {
+      if item.state != :released and @has_started(turn) and @end(turn).is_below(time) {
         return false
       }
     }
   }
 
-  debt = @debts.remove(at)
-  @overtake(debt.overtaken_until else @progress)
-  @pour(debt.work)
+  var work = whole(0), largest = 0
+  for debt in @debts.filter(debt => debt.overtaken_until == due) {
+    work = work.plus(debt.work)
+    largest = max(largest, debt.largest)
+  }
+
+  @debts.retain(debt => debt.overtaken_until != due)
+  if whole(largest).is_below(work) {
+    @debts.push(Debt { work: work.minus(whole(largest)), largest, overtaken_until: due })
+    work = whole(largest)
+  }
+
+  @overtake(due)
+  @pour(work)
   true
+}
+
+fn is_sooner(a: Debt, b: Debt) -> Bool {
+  b.overtaken_until is some(time) and (a.overtaken_until?.is_below(time) else true)
 }
 
 // Returns the progress at which a started turn will finish, or the present if it has.
@@ -228,9 +241,10 @@ fn Model.end(self, at: Int) -> Ratio {
   @progress.plus(@items[at].left.over(whole(@weights[@items[at].flow])))
 }
 
-// Notes that a turn has gone which finishes at `end`.
-fn Model.overtake(edit self, end: Ratio) {
+// Notes that a turn has gone, and when it finishes if that matters.
+fn Model.overtake(edit self, finish: Ratio?) {
   @turns += 1
+  end = finish else return
   for edit item in @items {
     if item.started_in is not none { item.overtaken_until = later(item.overtaken_until, end) }
   }
@@ -259,7 +273,10 @@ fn Model.next(self) -> Int? {
 
 // Lets a turn go, less the part of it that isn't needed.
 fn Model.release(edit self, at: Int, spare: Int) {
-  if @items[at].cost > 0 { @overtake(@end(at)) }
+  if @items[at].cost > 0 {
+    @overtake(if @items[at].finished_at is none { @end(at) } else { none })
+  }
+
   @cut(at, spare)
   @items[at].state = :released
   @pour(whole(@items[at].cost).plus(@carry_over(at)))
