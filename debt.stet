@@ -7,96 +7,139 @@
 
 part of fluid
 
-type Debt {
-  // The count of the fluid's `sends` when it started one of the gaps that this is for.
-  started_in: Int,
-
-  // A length of time, as it's seen by the weight that was served for that long.
-  work: VirtualTime,
-
-  // It's repaid in at most this many parts, and none is larger than one of those gaps was.
-  parts: Int,
-  part_size: Size,
-}
-
-// Fewer turns have gone since a job that started later, so its debt is due no later.
-fn is_due_sooner(a: Debt, b: Debt) -> Bool { a.started_in > b.started_in }
-
 // Returns the job that the fluid is working on for a flow, if that's a gap.
 internal fn Fluid.current_gap(self, flow: Flow) -> Job? {
-  job = try @busy.get(flow)?.job
+  job = try @unreleased.job(flow)
   if @gaps.has(job) { job } else { none }
 }
 
 // Stops serving a flow's current gap, and notes the work that's been done on it as a debt.
 internal fn Fluid.drop_gap(edit self, flow: Flow) {
-  job = @unreleased.remove(flow)?.job else return
+  proved require @is_settled(), @current_gap(flow) is not none
+  claim @is_settled() and @keeps_weights(old self)
+  claim every each: Flow { @live(each) == (old self).live(each) }
+
+  job = @unreleased.job(flow) else never
+  @end_early(flow, job)
+  @finish_due_jobs()
+  spec ended = self
+  _ = @gaps.swap_remove(job)
+  proof dropping_keeps_items(old self, ended, self, flow, job)
+}
+
+// Has a flow's current job finish at the present, as if the sender had been given that much of it.
+fn Fluid.end_early(edit self, flow: Flow, job: Job) {
+  proved require @is_valid(), @unreleased.job(flow) == job
+  claim @is_linked() and @is_balanced(0) and @is_fair() and @is_numbered()
+  claim @has_lost(old self, flow, job) and @keeps_weights(old self)
+  claim identical(@gaps, old @gaps) and (old self).waiting(flow).has(job)
+
+  proof is_ready(self, 0)
+  prove @links(flow) and @busy_weight(flow) > 0
+  _ = @unreleased.remove(flow)
   edit state = @busy.get(flow) else never
   now = @now else never
   bits = max(now.denominator_bits(), state.finish.denominator_bits())
-  at = change_time(now, bits, @precision)
+  at = change_time(now, bits, @precision).at_weight(state.finish.weight)
   if is_too_long(bits, @precision) {
-    @rounded_weight += state.finish.weight
+    @rounded_weight += Int(state.finish.weight)
     @overdue.end_instant()
   }
 
   // Rounding can put that time before the job's start.
   start = state.finish.before(job.size)
-  finish = Frozen.of(if at.compare(start) > 0 { at.at_weight(start.weight) } else { start })
+  spec end = at
+  finish = Frozen.of(if at.compare(start) > 0 { at } else { start })
+  spec ended = finish.value
   work = finish.since(start)
-  debt = Debt { started_in: state.started_in, work, parts: 1, part_size: job.size }
   state.finish = finish
   @released.add(Current { flow, job, finish })
-  @debts.push(debt, is_due_sooner)
-  _ = @gaps.swap_remove(job)
-  @finish_due_jobs()
+  @debts.add(state.started_in, work, job.size)
+  @grain = proof_only(@grain.refined_for(start))
+  proof changes_one_flow(old self, self, flow)
+  prove every scale: Scale {
+    if @fits(scale) {
+      (old self).fits(scale)
+        and (old self).now_fits(scale)
+        and (old self).finish_fits(flow, scale)
+        and start.fits(scale)
+        and end.fits(scale)
+        and ended.fits(scale)
+        and ended.on(scale) == max(end.on(scale), start.on(scale))
+    }
+  } by {
+    virtual_time.order_in_steps(start, end, scale)
+  }
+
+  prove every scale: Scale {
+    if @fits(scale) {
+      work.fits(scale) and work.work_on(scale) == ended.work_on(scale) - start.work_on(scale)
+    }
+  }
+
+  proof ending_removes_one(old self, self, flow, job, end, work)
+  proof ending_keeps_balance(old self, self, flow, job, end, work)
+  proof ending_stays_fair(old self, self, flow, job, end, work)
 }
 
 // Repays one part of a debt, or returns false if none is due. That counts as a turn, which finishes
 // when the last of those that it had to wait for does.
 internal fn Fluid.repay_debt(edit self) -> Bool {
-  started_in = @debts.peek()?.started_in else return false
-  due = @sends.last_finish(started_in)
+  proved require @is_settled()
+  claim if result {
+    @is_settled()
+      and @keeps_weights(old self)
+      and @has_worked(old self, 0)
+      and @gap_count() < (old self).gap_count()
+      and @gap_size() == (old self).gap_size()
+      and every flow: Flow { @live(flow) == (old self).live(flow) }
+  } else {
+    identical(self, old self) and (@next() is not none or not @has_debts())
+  }
+
+  since = @debts.first_since() else return false
+  due = @sends.last_finish(since)
   if due is some(time) and not @can_wait_until(time.value) { return false }
 
-  debt = take_debts(edit @debts, @sends)
   @sends.add(due)
-  part = VirtualTime.zero(1).after(debt.part_size)
-  is_last = debt.work.compare(part) <= 0
-  if not is_last {
-    @debts.push(Debt { ..debt, work: debt.work.since(part), parts: debt.parts - 1 }, is_due_sooner)
-  }
-
-  if @now is some(now) {
-    @now = now.after_work(if is_last { debt.work } else { part })
-  }
-
-  @overdue.end_instant()
+  proof counting_stays_valid(old self, self, due)
+  proof due_debt_may_be_repaid(old self, self, since, due)
+  @make_up_work()
   @finish_due_jobs()
+  proof keeps_gaps(old self, self)
+  proof releasing_shares_work(old self, self, none, 0)
   true
 }
 
-// Removes the debts that are due first, and returns them as one, at a weight of 1. Repaying one can
-// give work to many jobs that are then dropped, so they'd multiply if they were kept apart.
-fn take_debts(edit debts: Heap<Debt>, sends: Sends) -> Debt {
-  started_in = debts.peek()?.started_in else never
-  due = sends.last_finish(started_in)
-  var total = Debt { started_in, work: VirtualTime.zero(1), parts: 0, part_size: 0 }
-  while debts.peek() is some(next) and sends.last_finish(next.started_in) == due {
-    debt = debts.pop(is_due_sooner) else never
-    total = Debt {
-      started_in,
-      work: total.work.after_work(debt.work),
-      parts: total.parts + debt.parts,
-      part_size: max(total.part_size, debt.part_size),
-    }
-  }
+// Moves the time on by one part of the debt that's due first.
+fn Fluid.make_up_work(edit self) {
+  proved require @is_valid(), @debts.first_since() is some(since) and @may_repay(since)
+  claim @is_linked() and @is_balanced(0) and @is_fair() and @is_numbered()
+  claim every flow: Flow { @waiting(flow) == (old self).waiting(flow) }
+  claim @continues(old self) and @waiting_total() == (old self).waiting_total()
+  claim identical(@gaps, old @gaps) and @debts.parts() < (old @debts).parts()
 
-  total
+  proof is_ready(self, 0)
+  spec since = @debts.first_since() else 0
+  prove @debts.fits(@grain)
+  part = @debts.take_part(@sends)
+  if @now is some(now) { @now = now.after_work(part) }
+  @overdue.end_instant()
+  @grain = proof_only(@grain_for_now())
+  proof keeps_all_shares(old self, self)
+  proof keeps_numbering(old self, self)
+  proof repaying_keeps_balance(old self, self, part, since)
+  proof repaying_stays_fair(old self, self, part, since)
+  proof repaying_continues(old self, self, part, since)
 }
 
 // Whether a time has come, or no job that has been started and is waiting finishes before it.
 fn Fluid.can_wait_until(self, time: VirtualTime) -> Bool {
+  claim result
+    == (not (@now is some(now) and now.is_before(time))
+      or (@overdue.items().size == 0
+        and not (@unreleased.head() is some(next) and next.finish.is_before(time))))
+
   now = @now else return true
   if time.compare(now) <= 0 { return true }
   @overdue.first() is none

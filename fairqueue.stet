@@ -382,8 +382,9 @@ pub fn FairQueue.dequeue(edit self) -> Released<Flow, Item>? {
     (old self).may_go_next(sent.flow)
   }
 
-  // Unless its flow keeps turns, it makes no gap. The ideal then does as much work as the item
-  // takes, and any gaps that are passed after it, and shares that by weight.
+  // Unless its flow keeps turns, it makes no gap. The ideal then loses as much work as the item
+  // takes, and any gaps that are passed or debts that are repaid after it. It shares that by
+  // weight, apart from what it cuts off those gaps.
   claim if not (result is some(sent) and (old self).keeps_turns(sent.flow)) {
     @gap_count() <= (old self).gap_count()
       and @has_worked(old self, (result?.size else 0) + (old self).gap_size() - @gap_size())
@@ -409,7 +410,7 @@ pub fn FairQueue.dequeue(edit self) -> Released<Flow, Item>? {
   @kept.pass_gaps(edit @ideal, @lines)
   proof if not (old @kept).has(tenancy) {
     prove identical(turns, old @kept)
-    kept.the_ideals_work(turns, old @ideal, ideal, job.size)
+    kept.the_ideals_work(turns, turns, old @ideal, ideal, job.size)
     spec passed = ideal.gap_size() - @ideal.gap_size()
     kept.working_adds_up(turns, old @ideal, turns, ideal, @kept, @ideal, job.size, passed)
     carries_work_over(old self, self, job.size + passed)

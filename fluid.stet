@@ -21,13 +21,15 @@ part proofs/arrivals
 part proofs/fairness
 part proofs/choice
 part proofs/withdrawal
+part proofs/debt
 
 import ./fraction { Fraction }
+import ./ledger { Ledger }
 import ./line { Line }
 import ./overdue { Late, Overdue, jobs_of, size_of }
 import ./schedule { Current, Job, Schedule, all_but, are_oldest_first, precedes }
 import ./sends { Sends }
-import ./virtual_time { Scale, VirtualTime, work_in_tick }
+import ./virtual_time { Instant, Scale, VirtualTime, work_in_tick }
 
 pub type Weight = Int where it >= 1
 
@@ -67,7 +69,7 @@ pub type Fluid<Flow: Key + Copy + Owned> {
   gaps: Set<Job> = Set(),
 
   // The work that was done on gaps which have been dropped, and that's still to be made up.
-  debts: Heap<Debt> = Heap(),
+  debts: Ledger = Ledger(),
 
   // These tell work from rounding. One counts the turns that took any work. The other adds up the
   // weight that has come or gone at a rounded time, since no flow was last busy.
@@ -86,7 +88,16 @@ pub type Fluid<Flow: Key + Copy + Owned> {
   claim every method except [add] {
     @largest == old @largest and @next_ticket == old @next_ticket
   }
-  claim every method except [withdraw, leave_gap, pass_gap] { @has_same_gaps(old self) }
+  claim every method except [
+    withdraw,
+    leave_gap,
+    leave_trimmed_gap,
+    pass_gap,
+    drop_gap,
+    end_early,
+    repay_debt,
+    make_up_work,
+  ] { @has_same_gaps(old self) }
   claim every method except [add, set_weight] { @has_fixed_weights == old @has_fixed_weights }
 
 internal fn Fluid.new(precision: Precision) -> Fluid<Flow> {
@@ -160,14 +171,14 @@ internal fn Fluid.add(edit self, flow: Flow, weight: Weight, size: Size) {
 
 // Returns the flow whose job is to be released next: of the jobs that the fluid has started, the
 // one that it finishes first. The fluid and the sender have done the same amount of work, so if any
-// job is waiting, then one of those that are waiting has been started.
+// job is waiting, then one of those that are waiting has been started, or a debt is due.
 internal fn Fluid.next_flow(self) -> read Flow? {
   proved require @is_valid()
   claim result == @next()
   claim if result is some(flow) {
     @waiting(flow).size > 0
   } else {
-    every flow: Flow { @waiting(flow).size == 0 }
+    @has_debts() or every flow: Flow { @waiting(flow).size == 0 }
   }
 
   proof has_something_started(self)
@@ -192,13 +203,13 @@ internal fn Fluid.send(edit self) {
 
   @release()
   proof sending_keeps_gaps(old self, self)
-  proof releasing_shares_work(old self, self, (old self).waiting_total() - @waiting_total())
+  proof releasing_shares_work(old self, self, none, (old self).waiting_total() - @waiting_total())
 }
 
 // Releases the next job, whether or not it's a gap, and does as much work as that job takes.
 fn Fluid.release(edit self) {
   proved require @is_valid(), @next() is not none
-  claim @has_released(old self)
+  claim @has_released(old self) and @continues(old self)
 
   @count_send()
   size = @hand_over()
@@ -207,10 +218,19 @@ fn Fluid.release(edit self) {
 
 // Counts the next job's turn, if it takes any work.
 fn Fluid.count_send(edit self) {
+  proved require @is_valid(), @next() is not none
+  claim identical(self, Fluid { ..old self, sends: @sends })
+  claim @is_valid() and @next() == (old self).next()
+  claim @next() is some(flow) and @has_counted(flow, @waiting(flow)[0].size)
+  claim every flow: Flow { @waiting(flow) == (old self).waiting(flow) }
+  claim @continues(old self) and @waiting_total() == (old self).waiting_total()
+
   proof next_is_first(self)
   if @next_job() is some(job) and job.size > 0 {
-    @sends.add(if @overdue.first() is none { @unreleased.first()?.finish } else { none })
-    proof counting_stays_valid(old self, self)
+    finish = if @overdue.first() is none { @unreleased.first()?.finish } else { none }
+    @sends.add(finish)
+    proof counting_stays_valid(old self, self, finish)
+    proof head_finishes_first(self)
   }
 }
 
@@ -291,7 +311,14 @@ fn Fluid.join(edit self, weight: Weight) -> VirtualTime {
     if @fits(scale) { @times_fit(scale) }
   }
 
-  claim identical(self, Fluid { ..old self, now: @now, rounded_weight: @rounded_weight })
+  claim identical(self, Fluid {
+    ..old self,
+    now: @now,
+    rounded_weight: @rounded_weight,
+    sends: @sends,
+  })
+
+  claim @sends.count == old @sends.count and (old @now is none or identical(@sends, old @sends))
   claim result.weight == weight and @has_joined(old self, result)
 
   now = @now else {
@@ -330,11 +357,14 @@ fn is_too_long(bits: Int, precision: Precision) -> Bool {
 
 // Counts the next job as the sender's, and returns its size.
 fn Fluid.hand_over(edit self) -> Size {
-  proved require @is_valid(), @next() is some(flow) and @has_counted(@waiting(flow)[0].size)
+  proved require @is_valid(), @next() is some(flow) and @has_counted(flow, @waiting(flow)[0].size)
   claim @is_linked() and @is_balanced(result) and @is_caught_up() and @is_fair() and @is_numbered()
   claim (old self).next() is some(flow) and @has_sent(old self, flow)
   claim (old self).next() is some(flow) and result == (old self).waiting(flow)[0].size
   claim @continues(old self) and @waiting_total() == (old self).waiting_total() - result
+  claim if (old self).overdue.items().size == 0 and (old self).next() is some(flow) {
+    @share(flow) is some(share) and share.unsent is none
+  }
 
   if @overdue.pop_first() is some(late) {
     proof sending_keeps_jobs(old self, self, late.flow, late.job.size)
@@ -359,7 +389,8 @@ fn Fluid.hand_over(edit self) -> Size {
 }
 
 fn Fluid.serve(edit self, amount: Size) {
-  proved require @is_linked(), @is_balanced(amount), @is_caught_up(), @is_fair(), @is_numbered()
+  proved require @is_linked(), @is_balanced(amount), @is_fair(), @is_numbered()
+  proved require amount > 0 or @is_caught_up()
   claim @is_valid()
   claim every flow: Flow { @waiting(flow) == (old self).waiting(flow) }
   claim @continues(old self) and @waiting_total() == (old self).waiting_total()

@@ -136,9 +136,9 @@ test "no routine makes any of a bounded fluid's fractions grow" (routine: Routin
       }
 
       for _, state in fluid.busy { expect state.finish.denominator_bits() <= 768 }
-      for debt in fluid.debts.unordered() { expect debt.work.denominator_bits() <= 768 }
+      expect ledger.longest_denominator(fluid.debts) <= 768
       expect fluid.now is some(now)
-        and now.denominator_bits() <= 768 * (fluid.busy.size + fluid.debts.size)
+        and now.denominator_bits() <= 768 * (fluid.busy.size + ledger.count_debts(fluid.debts))
       release_and_refill(edit fluid)
     }
   }

@@ -59,6 +59,12 @@ internal fn KeptTurns.keep(edit self, flow: Flow, since: Int) {
 
 // Takes away the turns that an empty flow hasn't used.
 internal fn KeptTurns.forfeit(edit self, edit ideal: Fluid<Flow>, flow: Flow) {
+  proved require ideal.is_settled()
+  claim ideal.is_settled() and ideal.is_later(old ideal)
+  claim every each: Flow { ideal.live(each) == (old ideal).live(each) }
+  claim @keeps_others(old self, flow)
+  claim every each: Flow { @has(each) == (each != flow and (old self).has(each)) }
+
   _ = @accounts.swap_remove(flow)
   if ideal.current_gap(flow) is some(gap) and not @used.has(gap.ticket) { ideal.drop_gap(flow) }
 }
@@ -115,9 +121,15 @@ internal fn KeptTurns.pass_gaps<Flow: Key + Copy + Owned, Item: Owned>(
     }
 
     spec (was, was_ideal) = (self, ideal)
-    if ideal.repay_debt() { continue }
-    gap = ideal.next_gap() else return
+    spec passed = (old ideal).gap_size() - was_ideal.gap_size()
+    if ideal.repay_debt() {
+      proof the_ideals_work(self, self, was_ideal, ideal, 0)
+      proof working_adds_up(old self, old ideal, self, was_ideal, self, ideal, passed, 0)
+      continue
+    }
+
     proof fluid.next_is_a_first_turn(ideal)
+    gap = ideal.next_gap() else return
     flow = copy (ideal.next_flow() else never)
 
     // Rounding the work up would put the flow ahead, and could keep it busy long after it had left.
@@ -129,13 +141,12 @@ internal fn KeptTurns.pass_gaps<Flow: Key + Copy + Owned, Item: Owned>(
       @save(edit ideal, flow, first, room)  // This comes first, since passing may start that job.
     }
 
-    spec saved = ideal
+    spec (saver, saved) = (self, ideal)
     _ = @used.swap_remove(gap.ticket)
     ideal.pass_gap(worth)
-    spec passed = (old ideal).gap_size() - was_ideal.gap_size()
-    proof working_adds_up(old self, old ideal, was, was_ideal, self, saved, passed, 0)
-    proof the_ideals_work(self, saved, ideal, gap.size)
-    proof working_adds_up(old self, old ideal, self, saved, self, ideal, passed, gap.size)
+    proof working_adds_up(old self, old ideal, was, was_ideal, saver, saved, passed, 0)
+    proof the_ideals_work(saver, self, saved, ideal, gap.size)
+    proof working_adds_up(old self, old ideal, saver, saved, self, ideal, passed, gap.size)
   }
 }
 

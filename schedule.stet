@@ -54,7 +54,7 @@ pub fn Current.finishes_before(self, other: Current<Flow>) -> Bool {
   order < 0 or (order == 0 and @job.ticket < other.job.ticket)
 }
 
-// Returns a flow's job, if it's here. The claims below are written in terms of this.
+// Returns a flow's job and its finish, if it's here. The claims below are written in terms of this.
 pub spec fn Schedule.get(self, flow: Flow) -> Current<Flow>? {
   opaque
 
@@ -93,6 +93,13 @@ pub fn Schedule.new() -> Schedule<Flow> {
   claim result.is_empty()
 
   Schedule { jobs: Map(), heap: [] }
+}
+
+// Returns a flow's job, if it's here.
+pub fn Schedule.job(self, flow: Flow) -> Job? {
+  claim result == @get(flow)?.job
+
+  @jobs.get(flow)?.job
 }
 
 // Returns the job that finishes first.

@@ -3,7 +3,7 @@
 // A job that waits falls behind by what those turns are ahead by. So that's how long the fluid has
 // to go on allowing for the job, if its item is withdrawn.
 
-import ./virtual_time { Scale, VirtualTime }
+import ./virtual_time { Instant, Scale, VirtualTime }
 
 // A turn that finishes later than all that have gone since.
 type Peak { number: Int, finish: Frozen<VirtualTime> }
@@ -11,51 +11,86 @@ type Peak { number: Int, finish: Frozen<VirtualTime> }
 pub type Sends { pub readonly count: Int = 0, peaks: List<Peak> = [] }
   claim every peak in @peaks { peak.number <= @count }
   claim every j in 0..@peaks.size {
-    every i in 0..j {
-      @peaks[i].number < @peaks[j].number and @peaks[j].finish.is_before(@peaks[i].finish.value)
-    }
+    every i in 0..j { @peaks[i].number < @peaks[j].number }
   }
+  claim every scale: Scale { are_falling(@peaks, scale) }
 
-// Whether a turn that has gone since the count was `since` finishes after `time`.
-pub spec fn Sends.outlasts(self, since: Int, time: Int, scale: Scale) -> Bool {
+spec fn are_falling(peaks: [Peak], scale: Scale) -> Bool {
+  every j in 0..peaks.size {
+    every i in 0..j { peaks[j].finish.on(scale) <= peaks[i].finish.on(scale) }
+  }
+}
+
+// Whether a turn that has gone since the count was `since` finishes after an instant.
+pub spec fn Sends.outlasts(self, since: Int, at: Instant) -> Bool {
   opaque
 
   claim if result { since < @count }
 
-  any peak in @peaks { peak.number > since and peak.finish.on(scale) > time }
+  any peak in @peaks { peak.number > since and peak.finish.on(at.scale) > at.time }
+}
+
+// Whether this has every turn that `before` had.
+pub spec fn Sends.follows(self, before: Sends) -> Bool {
+  @count >= before.count and every at: Instant {
+    every since: Int { @outlasts(since, at) or not before.outlasts(since, at) }
+  }
+}
+
+// Whether one more turn has gone.
+pub spec fn Sends.has_added(self, before: Sends, finish: Frozen<VirtualTime>?) -> Bool {
+  @count == before.count + 1 and every at: Instant {
+    every since: Int {
+      @outlasts(since, at)
+        == (before.outlasts(since, at)
+          or (since < @count and finish is some(end) and end.on(at.scale) > at.time))
+    }
+  }
 }
 
 internal fn Sends.new() -> Sends { Sends {} }
 
 // Counts a turn. It needs no finish if the fluid has already finished it.
 internal fn Sends.add(edit self, finish: Frozen<VirtualTime>?) {
-  claim @count == old @count + 1
-  claim every scale: Scale {
-    every since: Int {
-      every time: Int {
-        @outlasts(since, time, scale)
-          == ((old self).outlasts(since, time, scale)
-            or (since < @count and finish is some(end) and end.on(scale) > time))
-      }
-    }
-  }
+  claim @has_added(old self, finish)
 
   @count += 1
   end = finish else return
-  kept = @peaks.partition_point(peak => peak.finish.compare(end.value) > 0)
-  @peaks.truncate(kept)
+  drop_outlasted(edit @peaks, end.value)
   @peaks.push(Peak { number: @count, finish: end })
+}
+
+fn drop_outlasted(edit peaks: List<Peak>, end: VirtualTime) {
+  claim has_dropped(peaks, old peaks, end)
+  claim every scale: Scale {
+    peaks.size == 0 or peaks[peaks.size - 1].finish.on(scale) >= end.on(scale)
+  }
+
+  while peaks.last() is some(last) {
+    decreases peaks.size
+    invariant has_dropped(peaks, old peaks, end)
+
+    proof virtual_time.steps_keep_order(last.finish.value, end)
+    if last.finish.compare(end) > 0 { return }
+    _ = peaks.pop()
+  }
+}
+
+spec fn has_dropped(peaks: [Peak], before: [Peak], end: VirtualTime) -> Bool {
+  peaks.size <= before.size and identical(peaks, before[..peaks.size]) and every scale: Scale {
+    every i in peaks.size..before.size { before[i].finish.on(scale) <= end.on(scale) }
+  }
 }
 
 // Returns the last finish among the turns that have gone since the count was `since`.
 internal fn Sends.last_finish(self, since: Int) -> Frozen<VirtualTime>? {
-  claim every scale: Scale {
-    every time: Int {
-      @outlasts(since, time, scale) == (result is some(end) and end.on(scale) > time)
-    }
+  claim every at: Instant {
+    @outlasts(since, at) == (result is some(end) and end.on(at.scale) > at.time)
   }
 
-  @peaks.get(@peaks.partition_point(peak => peak.number <= since))?.finish
+  first = @peaks.partition_point(peak => peak.number <= since)
+  prove every i in 0..@peaks.size { (@peaks[i].number > since) == (i >= first) }
+  @peaks.get(first)?.finish
 }
 
 // Drops the finishes, which mean nothing once the time has started again.

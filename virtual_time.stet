@@ -37,6 +37,9 @@ pub spec fn VirtualTime.is_before(self, other: VirtualTime) -> Bool {
 // enough, every time that they mention is a whole number of those, and nothing is rounded.
 pub spec data Scale { steps_in_tick: Int } where steps_in_tick > 0
 
+// A time in steps of a scale. It may be in the past or the future.
+pub spec data Instant { scale: Scale, time: Int }
+
 // The number of steps in one unit of time or of work.
 pub spec fn Scale.unit(self) -> Int {
   opaque
@@ -111,6 +114,18 @@ pub fn VirtualTime.zero(weight: i128) -> VirtualTime {
   VirtualTime(Fraction.from_int(0), weight)
 }
 
+// Returns the time that a weight of 1 takes over some work.
+pub fn VirtualTime.from_work(work: Size) -> VirtualTime {
+  claim result.weight == 1 and result.top() >= 0
+  claim every scale: Scale {
+    result.fits(scale) and result.on(scale) == work * scale.unit()
+  } by {
+    has_work(result, scale, work * scale.unit())
+  }
+
+  VirtualTime(Fraction.from_int(work), 1)
+}
+
 // Returns the time at which this weight will have been given `amount` more work.
 pub fn VirtualTime.after(self, amount: Size) -> VirtualTime {
   claim result.weight == @weight
@@ -142,12 +157,35 @@ pub fn VirtualTime.before(self, amount: Size) -> VirtualTime {
 // Returns the time at which this weight will have been given as much more work as `span`'s weight
 // is given in that length of time.
 pub fn VirtualTime.after_work(self, span: VirtualTime) -> VirtualTime {
+  claim result.weight == @weight
+  claim if @top() >= 0 and span.top() >= 0 { result.top() >= 0 }
+  claim every scale: Scale {
+    if @fits(scale) and span.fits(scale) and (result.fits(scale) or @weight == 1) {
+      result.fits(scale) and result.work_on(scale) == @work_on(scale) + span.work_on(scale)
+    }
+  } by {
+    adding_span(self, span, result, scale)
+  }
+
   VirtualTime(@work.add(span.work), @weight)
 }
 
-// Returns the length of time since an earlier one that has the same weight.
+// Returns the length of time since another that has the same weight.
 pub fn VirtualTime.since(self, earlier: VirtualTime) -> VirtualTime {
   require earlier.weight == @weight
+  claim result.weight == @weight
+  claim result.top() >= 0 or @is_before(earlier) by {
+    sign_of_difference(self, earlier, result.work)
+  }
+
+  claim every scale: Scale {
+    if @fits(scale) and earlier.fits(scale) {
+      result.fits(scale) and result.on(scale) == @on(scale) - earlier.on(scale)
+    }
+  } by {
+    subtracting_work(self, earlier, result.work)
+    has_work(result, scale, @on(scale) - earlier.on(scale))
+  }
 
   VirtualTime(@work.sub(earlier.work), @weight)
 }
@@ -182,11 +220,25 @@ pub fn VirtualTime.work_since(self, earlier: VirtualTime) -> Fraction {
 }
 
 // Returns how many whole units of work this weight is given between `earlier` and this time, up to
-// a limit. That's none if the other time is the later one.
+// a limit. That's 0 if the other time is the later one.
 pub fn VirtualTime.whole_work_since(self, earlier: VirtualTime, limit: Size) -> Size {
   claim result <= limit
+  claim every scale: Scale {
+    if @fits(scale) and earlier.fits(scale) and result > 0 {
+      result * scale.unit() <= @weight * (@on(scale) - earlier.on(scale))
+    }
+  }
 
-  whole = @work_since(earlier).fixed_point_quotient(1, 0)
+  exact = @work_since(earlier)
+  whole = exact.fixed_point_quotient(1, 0)
+  prove every scale: Scale {
+    if @fits(scale) and earlier.fits(scale) {
+      whole.value() * scale.unit() <= @weight * (@on(scale) - earlier.on(scale))
+    }
+  } by {
+    floor_is_no_more(exact, whole.value(), @weight * (@on(scale) - earlier.on(scale)), scale.unit())
+  }
+
   if whole.sign() <= 0 { return 0 }
   if whole.to_int() is some(work) and work < limit { work } else { limit }
 }

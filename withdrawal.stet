@@ -18,28 +18,70 @@ internal fn Fluid.withdraw(edit self, flow: Flow, job: Job) -> Bool {
     return false
   }
 
-  @leave_gap(flow, @trim(flow, job))
+  if not @leave_trimmed_gap(flow, job) { @leave_gap(flow, job) }
   true
 }
 
-// Shortens a job if it's its flow's current one, and returns what's left. It still finishes no
-// sooner than the turns that have gone while it waited, since it's behind by what they're ahead by.
-fn Fluid.trim(edit self, flow: Flow, job: Job) -> Job {
-  edit state = @busy.get(flow) else return job
-  if state.job != job { return job }
-  now = @now else never
-  due = @sends.last_finish(state.started_in)
-  until = if due is some(time) and time.compare(now) > 0 { time.value } else { now }
-  spare = state.finish.whole_work_since(until, job.size)
-  if spare == 0 or @unreleased.remove(flow) is none { return job }
+// Puts a shorter gap in place of a flow's current job, if it has work to spare. That still finishes
+// no sooner than the turns that have overtaken the job, since it's behind by what they're ahead by.
+fn Fluid.leave_trimmed_gap(edit self, flow: Flow, job: Job) -> Bool {
+  proved require @is_settled(), @live(flow).has(job)
+  claim if result {
+    @is_settled()
+      and @keeps_weights(old self)
+      and @live(flow) == all_but((old self).live(flow), job.ticket)
+      and @keeps_other_items(old self, flow)
+  } else {
+    identical(self, old self)
+  }
 
-  short = job.shortened_by(spare)
+  if @unreleased.job(flow) != job { return false }
+  proof is_ready(self, 0)
+  prove @links(flow) and @busy_weight(flow) > 0
+  edit state = @busy.get(flow) else never
+  now = @now else never
+  started_in = state.started_in
+  due = @sends.last_finish(started_in)
+  end = if due is some(time) and time.compare(now) > 0 { time.value } else { now }
+  spare = state.finish.whole_work_since(end, job.size)
+  if spare == 0 { return false }
+
+  gap = job.shortened_by(spare)
   finish = Frozen.of(state.finish.before(spare))
-  state.job = short
+  spec (later, sooner) = (state.finish.value, finish.value)
+  state.job = gap
   state.finish = finish
-  @unreleased.add(Current { flow, job: short, finish })
+  _ = @unreleased.remove(flow)
+  @unreleased.add(Current { flow, job: gap, finish })
+  @gaps.add(gap)
+  @grain = proof_only(@grain_for(flow).refined_for(end))
+  proof changes_one_flow(old self, self, flow)
+  prove every scale: Scale {
+    if @fits(scale) {
+      @step_fits(old self, flow, scale)
+        and later.fits(scale)
+        and sooner.fits(scale)
+        and end.fits(scale)
+    }
+  }
+
+  prove every at: Instant {
+    if @fits(at.scale) and @sends.outlasts(started_in, at) { sooner.on(at.scale) > at.time }
+  } by {
+    if due is some(time) { virtual_time.later_has_more_steps(end, time.value, at.scale) }
+    prove end.on(at.scale) > at.time
+    prove spare * at.scale.unit() <= later.weight * (later.on(at.scale) - end.on(at.scale))
+    prove sooner.work_on(at.scale) == later.work_on(at.scale) - spare * at.scale.unit()
+    prove later.weight * sooner.on(at.scale) >= later.weight * end.on(at.scale)
+  }
+
+  proof trimming_replaces_one(old self, self, flow, job, gap)
+  proof trimming_keeps_balance(old self, self, flow, job, gap)
+  proof trimming_stays_fair(old self, self, flow, job, gap)
+  spec trimmed = self
   @finish_due_jobs()
-  short
+  proof keeps_gaps(trimmed, self)
+  true
 }
 
 // Makes a gap of a job that the fluid has started.
@@ -62,8 +104,13 @@ internal fn Fluid.next_gap(self) -> Job? {
 
 // Returns the whole units of work that the fluid has done on the next job.
 internal fn Fluid.work_on_next(self) -> Size {
+  proved require @is_valid()
+  claim result <= (@next_job()?.size else 0)
+
   if @overdue.first() is some(late) { return late.job.size }
   next = @unreleased.first() else return 0
+  proof is_ready(self, 0)
+  prove @links(next.flow) and @busy_weight(next.flow) > 0
   now = @now else never
   now.at_weight(next.finish.weight)
     .whole_work_since(next.finish.before(next.job.size), next.job.size)
@@ -79,21 +126,46 @@ internal fn Fluid.pass_gap(edit self, worth: Size) {
   claim every flow: Flow { @live(flow) == (old self).live(flow) }
 
   job = @next_job() else never
+  proof next_is_first(self)
   if @overdue.first() is none and worth < job.size { @release_part(worth) } else { @release() }
   spec released = self
   _ = @gaps.swap_remove(job)
+  proof passing_keeps_items(old self, released, self, job)
+  proof releasing_shares_work(old self, self, (old self).next(), job.size)
 }
 
 // Releases the next job, which isn't overdue, as if this were its size.
 fn Fluid.release_part(edit self, size: Size) {
+  proved require @is_valid(), @overdue.items().size == 0
+  proved require @next_job() is some(job) and size <= job.size
+  claim @has_released(old self) and @continues_but(old self, (old self).next())
+
+  proof next_is_first(self)
   flow = copy (@next_flow() else never)
   @count_send()
   spare = @hand_over() - size
+  spec whole = self
+  proof is_ready(self, size + spare)
+  prove @links(flow)
   edit state = @busy.get(flow) else never
   finish = Frozen.of(state.finish.before(spare))
   state.finish = finish
   reschedule(edit @released, flow, finish)
+  @grain = proof_only(@grain_for(flow))
+  proof changes_one_flow(whole, self, flow)
+  prove every scale: Scale {
+    if @fits(scale) {
+      @step_fits(whole, flow, scale) and whole.finish_fits(flow, scale)
+    }
+  }
+
+  prove @is_linked() and @has_cut(whole, flow, spare)
+  proof cutting_keeps_jobs(whole, self, flow, spare)
+  proof cutting_keeps_balance(whole, self, flow, size, spare)
+  proof cutting_stays_fair(whole, self, flow, spare)
+  spec cut = self
   if size > 0 { @serve(size) } else { @finish_due_jobs() }
+  proof cutting_continues(old self, whole, cut, self, flow, spare)
 }
 
 // Puts a shorter job in place of that of a flow's first item, unless the fluid has started it.

@@ -169,6 +169,7 @@ spec fn Fluid.has_caught_up(self, before: Fluid<Flow>) -> Bool {
     and @continues(before)
     and @waiting_total() == before.waiting_total()
     and @precision == before.precision
+    and identical(@debts, before.debts)
 }
 
 spec fn Fluid.drifts_by(
@@ -211,7 +212,7 @@ proof fn drift_is_small<Flow: Key + Copy + Owned>(
   require before.is_valid(), before.fits(scale), after.fits(scale), after.has_caught_up(changed)
   require changed.keeps_others(before, flow),
     changed.waiting_total() == before.waiting_total() + size
-  require changed.share(flow) is not none
+  require changed.share(flow) is not none, identical(changed.debts, before.debts)
   require (
     changed.job_lead(flow, before.present(scale))
       + changed.queued_size(flow) * unit
@@ -281,7 +282,7 @@ proof fn drifts_cancel<Flow: Key + Copy + Owned>(
   require before.is_valid(), before.fits(scale), after.fits(scale), after.has_caught_up(changed)
   require changed.keeps_others(before, flow),
     changed.waiting_total() == before.waiting_total() + size
-  require changed.share(flow) is not none
+  require changed.share(flow) is not none, identical(changed.debts, before.debts)
   claim changed.flows().sum(each => after.drift(before, flow, size, each, scale)) == 0
 
   spec flows = changed.flows()

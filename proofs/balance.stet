@@ -2,9 +2,6 @@
 
 part of fluid
 
-// A virtual time, in steps of a scale. It may be in the past or the future.
-spec data Instant { scale: Scale, time: Int }
-
 spec fn Share.unsent_size(self) -> Int { @unsent?.size else 0 }
 
 // How far the sender is ahead of the fluid on a flow's current job, if the fluid is at this
@@ -28,8 +25,8 @@ spec fn Fluid.lead_sum(self, at: Instant) -> Int {
 
 spec fn Fluid.overdue_size(self) -> Int { size_of(@overdue.items()) }
 
-// What the sender is ahead by on the current jobs, it's behind by on the overdue ones. `unserved`
-// is work that it has just been given, and that the fluid is about to do.
+// What the sender is ahead by on the current jobs, it's behind by on the overdue ones and the
+// debts. `unserved` is work that it has just been given, and that the fluid is about to do.
 spec fn Fluid.is_balanced(self, unserved: Int) -> Bool {
   opaque
   @weight_sum() == @total_weight() and every at: Instant {
@@ -43,6 +40,7 @@ spec fn Fluid.balances_at(self, at: Instant, unserved: Int) -> Bool {
       == @work_on(at.scale)
         - @total_weight() * at.time
         + (@overdue_size() + unserved) * at.scale.unit()
+        + @debts.total(at.scale)
 }
 
 spec fn Fluid.present(self, scale: Scale) -> Instant { Instant { scale, time: @time_on(scale) } }
@@ -150,16 +148,16 @@ proof fn no_weight_no_lead<Flow: Key + Copy + Owned>(fluid: Fluid<Flow>) {
   claim if fluid.weight_sum() == 0 { fluid.flows().size == 0 }
 }
 
-// If a job is waiting, then one is overdue, or the fluid is working on one that's waiting.
-// Otherwise the sender would be ahead on every current job, and behind on none.
+// If a job is waiting and nothing is owed, then one is overdue, or the fluid is working on one
+// that's waiting. Otherwise the sender would be ahead on every current job, and behind on none.
 proof fn has_something_started<Flow: Key + Copy + Owned>(fluid: Fluid<Flow>) {
   require fluid.is_valid()
-  claim if fluid.next() is none {
+  claim if fluid.next() is none and not fluid.has_debts() {
     every flow: Flow { fluid.waiting(flow).size == 0 }
   }
 
   spec at = fluid.present(fluid.grain)
-  if fluid.next() is none {
+  if fluid.next() is none and not fluid.has_debts() {
     prove fluid.balances_at(at, 0)
     jobs_are_unfinished(fluid, at.scale)
     prove every flow in fluid.flows() { fluid.job_lead(flow, at) >= 1 } by {
@@ -174,7 +172,7 @@ proof fn has_something_started<Flow: Key + Copy + Owned>(fluid: Fluid<Flow>) {
 
 // By the same sum, the fluid has no work left once the sender has had every job.
 proof fn is_idle_when_empty<Flow: Key + Copy + Owned>(fluid: Fluid<Flow>) {
-  require fluid.is_valid()
+  require fluid.is_valid(), not fluid.has_debts()
   require every flow: Flow { fluid.waiting(flow).size == 0 }
   claim fluid.is_idle()
 
@@ -208,6 +206,7 @@ proof fn jobs_are_unfinished<Flow: Key + Copy + Owned>(fluid: Fluid<Flow>, scale
 
 proof fn idle_is_balanced<Flow: Key + Copy + Owned>(fluid: Fluid<Flow>) {
   require fluid.now is none, fluid.busy.is_empty(), fluid.overdue.items().size == 0
+  require not fluid.has_debts()
   claim fluid.is_balanced(0) and fluid.is_caught_up()
 }
 

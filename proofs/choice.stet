@@ -22,9 +22,9 @@ pub proof fn next_is_started<Flow: Key + Copy + Owned>(
   head_finishes_first(fluid)
   lead_has_two_parts(fluid, flow, scale)
   slack_reaches_horizon(fluid, scale)
-  prove fluid.has_fair_jobs(flow) and fluid.has_started(flow, horizon)
+  prove fluid.has_fair_jobs(flow) and fluid.has_started(flow, horizon.instant())
   prove fluid.overdue.items().size == 0 or fluid.is_overdue(flow)
-  prove fluid.job_lead(flow, horizon) <= 0
+  prove fluid.job_lead(flow, horizon.instant()) <= 0
   prove fluid.job_lead(flow, present) <= slack
   prove fluid.late_size(flow) * scale.unit() >= 0
   if fluid.overdue.items().first() is some(late) {

@@ -1,15 +1,23 @@
 // Why no flow gets ahead of or behind the fluid by more than the largest job.
 //
-// A flow is only ahead on its current job, so that half is easy. For the other, take any instant
-// that's still to come, and add up what the sender will then be ahead by on the current jobs that
-// outlast it. That sum only grows when the sender is given such a job. It's only given one when it
-// has had every job that finishes sooner, so the sum was at most 0, and is now at most that job's
-// size. And a flow is behind by just what the others are ahead by.
+// A flow is only ahead on its current job, so that half is easy. For the other, take any time
+// that's still to come, and add up what the sender is ahead by on the current jobs that outlast it.
+// That sum only grows when the sender is given such a job. It's only given one when it has had
+// every job that finishes sooner, so the sum was at most 0, and is now at most that job's size. And
+// a flow is behind by just what the others are ahead by.
 //
-// The sum leaves out each waiting job that has been started since the last send, so that it doesn't
-// grow if that job is withdrawn.
+// A waiting job is behind, so it lowers the sum. It's only counted once it has been overtaken by a
+// turn that outlasts the time, so the sum doesn't grow if it's withdrawn before then, or trimmed.
+// If it's dropped, its debt takes its place.
 
 part of fluid
+
+// The leads are taken at `time`, for the jobs that finish after `until`.
+spec data Outlook { scale: Scale, time: Int, until: Int }
+
+spec fn Outlook.instant(self) -> Instant { Instant { scale: @scale, time: @time } }
+
+spec fn Outlook.end(self) -> Instant { Instant { scale: @scale, time: @until } }
 
 // The time can go back when :bounded rounds, but never past a tick. This is a time that's not
 // before the present, and that never goes back.
@@ -19,33 +27,45 @@ spec fn Fluid.horizon(self, scale: Scale) -> Int {
   if @precision == :exact { now.on(scale) } else { now.tick_on(scale) + scale.steps_in_tick }
 }
 
-spec fn Fluid.is_ahead(self, at: Instant) -> Bool {
-  @fits(at.scale) and (@now is none or at.time >= @horizon(at.scale))
+spec fn Fluid.is_ahead(self, at: Outlook) -> Bool {
+  @fits(at.scale) and (@now is none or at.time >= @horizon(at.scale)) and at.until >= at.time
 }
 
 // A flow's part of that sum.
-spec fn Fluid.lasting_lead(self, flow: Flow, at: Instant) -> Int {
+spec fn Fluid.lasting_lead(self, flow: Flow, at: Outlook) -> Int {
   if @share(flow) is some(share)
-      and share.finish.on(at.scale) > at.time
-      and (share.unsent is none or share.started_in < @sends.count) {
-    @job_lead(flow, at)
+      and share.finish.on(at.scale) > at.until
+      and (share.unsent is none or @sends.outlasts(share.started_in, at.end())) {
+    @job_lead(flow, at.instant())
   } else {
     0
   }
 }
 
-spec fn Fluid.lasting_sum(self, at: Instant) -> Int {
+spec fn Fluid.lasting_sum(self, at: Outlook) -> Int {
   opaque
   @flows().sum(flow => @lasting_lead(flow, at))
 }
+
+spec fn Fluid.rounds(self) -> Bool { @precision == :bounded }
+
+// The most steps from a time that a change may count from to the horizon.
+spec fn Fluid.tick(self, scale: Scale) -> Int { ledger.tick(scale, @rounds()) }
+
+spec fn Fluid.cover(self, at: Outlook) -> Int { @debts.cover(@sends, at.end(), @rounds()) }
+
+// The whole sum, with the debts.
+spec fn Fluid.exposure(self, at: Outlook) -> Int { @lasting_sum(at) - @cover(at) }
 
 spec fn Fluid.is_overdue(self, flow: Flow) -> Bool { jobs_of(@overdue.items(), flow).size > 0 }
 
 spec fn Fluid.is_fair(self) -> Bool {
   opaque
-  (every flow: Flow { @has_fair_jobs(flow) }) and every at: Instant {
-    if @is_ahead(at) { @is_fair_at(at) }
-  }
+  @debts.is_within(@largest, @sends.count)
+    and (every flow: Flow { @has_fair_jobs(flow) })
+    and every at: Outlook {
+      if @is_ahead(at) { @is_fair_at(at) }
+    }
 }
 
 // A flow's jobs are no larger than the largest, and only one that has been started can be a gap.
@@ -56,24 +76,49 @@ spec fn Fluid.has_fair_jobs(self, flow: Flow) -> Bool {
     and every job in share.unstarted { job.size <= @largest and not @gaps.has(job) }
 }
 
-// Whether the next job's send has been counted, if it takes any work.
-spec fn Fluid.has_counted(self, size: Size) -> Bool {
-  size == 0 or every flow: Flow {
-    not (@share(flow) is some(share) and share.started_in >= @sends.count)
+// Whether every current job and every debt has been overtaken by a turn that outlasts a time.
+spec fn Fluid.is_overtaken(self, at: Outlook) -> Bool {
+  @debts.is_overtaken(@sends, at.end()) and every flow: Flow {
+    if @share(flow) is some(share) { @sends.outlasts(share.started_in, at.end()) }
   }
 }
 
-spec fn Fluid.is_fair_at(self, at: Instant) -> Bool {
+// Whether they have been by a turn with this finish.
+spec fn Fluid.is_overtaken_by(self, finish: VirtualTime) -> Bool {
+  every at: Outlook { at.until >= finish.on(at.scale) or @is_overtaken(at) }
+}
+
+// Whether the send of a flow's next job has been counted, if it could put the sender ahead.
+spec fn Fluid.has_counted(self, flow: Flow, size: Size) -> Bool {
+  size == 0
+    or @overdue.items().size > 0
+    or (@share(flow) is some(share) and @is_overtaken_by(share.finish))
+}
+
+// Whether the sender has had every job that finishes by a time, and the sum counts all the others.
+spec fn Fluid.has_sent_all_by(self, at: Outlook) -> Bool {
+  @overdue.items().size == 0 and @is_overtaken(at) and @unsent_jobs_outlast(at)
+}
+
+spec fn Fluid.unsent_jobs_outlast(self, at: Outlook) -> Bool {
+  every flow: Flow {
+    if @share(flow) is some(share) and share.unsent is not none {
+      share.finish.on(at.scale) > at.until
+    }
+  }
+}
+
+spec fn Fluid.is_fair_at(self, at: Outlook) -> Bool {
   opaque
   limit = @largest * at.scale.unit()
   (if @has_fixed_weights or @precision == :exact {
-    every flow: Flow { @has_started(flow, at) }
+    every flow: Flow { @has_started(flow, at.instant()) }
   } else {
     true
   })
     and (not @has_fixed_weights
-      or (@lasting_sum(at) <= limit and every flow: Flow {
-        if @is_overdue(flow) { @lasting_sum(at) - @lasting_lead(flow, at) <= limit }
+      or (@exposure(at) <= limit and every flow: Flow {
+        if @is_overdue(flow) { @exposure(at) - @lasting_lead(flow, at) <= limit }
       }))
 }
 
@@ -118,7 +163,7 @@ proof fn lasting_moves<Flow: Key + Copy + Owned>(
   before: Fluid<Flow>,
   after: Fluid<Flow>,
   flow: Flow,
-  at: Instant,
+  at: Outlook,
 ) {
   require after.keeps_others(before, flow), identical(after.sends, before.sends)
   claim after.lasting_sum(at) - after.lasting_lead(flow, at)
@@ -134,7 +179,7 @@ proof fn lasting_moves<Flow: Key + Copy + Owned>(
 }
 
 proof fn idle_is_fair<Flow: Key + Copy + Owned>(fluid: Fluid<Flow>) {
-  require fluid.flows().size == 0
+  require fluid.flows().size == 0, fluid.debts.is_within(fluid.largest, fluid.sends.count)
   claim fluid.is_fair()
 }
 
@@ -148,7 +193,7 @@ proof fn appending_stays_fair<Flow: Key + Copy + Owned>(
   claim after.is_fair()
 
   prove every each: Flow { after.has_fair_jobs(each) } by { prove before.has_fair_jobs(each) }
-  prove every at: Instant {
+  prove every at: Outlook {
     if after.is_ahead(at) { after.is_fair_at(at) }
   } by {
     prove before.is_fair_at(at)
@@ -168,7 +213,7 @@ proof fn waking_stays_fair<Flow: Key + Copy + Owned>(
   claim after.is_fair()
 
   prove every each: Flow { after.has_fair_jobs(each) } by { prove before.has_fair_jobs(each) }
-  prove every at: Instant {
+  prove every at: Outlook {
     if after.is_ahead(at) { after.is_fair_at(at) }
   } by {
     spec from = start.on(at.scale)
@@ -183,17 +228,20 @@ proof fn waking_stays_fair<Flow: Key + Copy + Owned>(
       from,
       after.time_on(at.scale),
     )
-    prove after.job_lead(flow, at) == start.weight * (from - at.time)
-    prove after.job_lead(flow, at) <= 0
-    prove before.is_fair_at(at)
-      and before.largest * at.scale.unit() <= after.largest * at.scale.unit()
-    lasting_moves(before, after, flow, at)
+    prove after.job_lead(flow, at.instant()) == start.weight * (from - at.time)
+    prove after.job_lead(flow, at.instant()) <= 0
+    prove after.lasting_lead(flow, at) == 0
 
     // An idle fluid keeps nothing of its past, so the bound starts again.
     if before.is_idle() {
       no_weight_no_lead(before)
-      prove before.lasting_sum(at) == 0
       prove every each: Flow { each == flow or after.share(each) is none }
+      prove every each: Flow { after.lasting_lead(each, at) == 0 }
+      prove after.lasting_sum(at) == 0 and after.largest * at.scale.unit() >= 0
+    } else {
+      prove before.is_fair_at(at)
+        and before.largest * at.scale.unit() <= after.largest * at.scale.unit()
+      lasting_moves(before, after, flow, at)
     }
   }
 }
@@ -218,7 +266,7 @@ proof fn reweighting_stays_fair<Flow: Key + Copy + Owned>(
 
   is_ready(before, 0)
   prove every each: Flow { after.has_fair_jobs(each) } by { prove before.has_fair_jobs(each) }
-  prove every at: Instant {
+  prove every at: Outlook {
     if after.is_ahead(at) { after.is_fair_at(at) }
   } by {
     if after.precision == :exact {
@@ -226,9 +274,9 @@ proof fn reweighting_stays_fair<Flow: Key + Copy + Owned>(
       prove after.work_on(at.scale) == after.total_weight() * present.time
       prove after.time_on(at.scale) == present.time
       horizon_is_near(after, at.scale)
-      prove before.is_fair_at(present) and before.is_fair_at(at)
+      prove before.is_fair_at(Outlook { ..at, time: present.time }) and before.is_fair_at(at)
       prove before.has_started(flow, present)
-      prove after.has_started(flow, at)
+      prove after.has_started(flow, at.instant())
     }
   }
 }
@@ -239,7 +287,9 @@ proof fn sending_stays_fair<Flow: Key + Copy + Owned>(
   flow: Flow,
   size: Size,
 ) {
-  require after.has_handed_over(before, flow, size), before.is_valid(), before.has_counted(size)
+  require after.has_handed_over(before, flow, size),
+    before.is_valid(),
+    before.has_counted(flow, size)
   claim after.is_fair()
 
   prove every each: Flow {
@@ -247,34 +297,50 @@ proof fn sending_stays_fair<Flow: Key + Copy + Owned>(
   }
 
   prove every each: Flow { after.has_fair_jobs(each) } by { prove before.has_fair_jobs(each) }
-  prove every at: Instant {
+  prove every at: Outlook {
     if after.is_ahead(at) { after.is_fair_at(at) }
   } by {
     prove before.is_fair_at(at)
     lasting_moves(before, after, flow, at)
     if before.overdue.items().size == 0 and before.share(flow) is some(was) {
-      prove before.has_fair_jobs(flow)
+      is_ready(before, 0)
+      prove before.has_fair_jobs(flow) and before.busy_weight(flow) > 0
       prove size * at.scale.unit() <= after.largest * at.scale.unit()
-      if was.finish.on(at.scale) > at.time and before.has_fixed_weights {
-        prove before.has_started(flow, at) and size > 0
-        nothing_lasting_is_ahead(before, flow, at)
+      if was.finish.on(at.scale) > at.until and before.has_fixed_weights {
+        prove before.has_started(flow, at.instant()) and size > 0
+        prove before.is_overtaken(at)
+        soonest_outlasts(before, was.finish, at)
+        nothing_lasting_is_ahead(before, at)
+        ledger.cover_is_bounded(before.debts, before.sends, at.end(), before.rounds())
       }
     }
   }
 }
 
-// If the sender has had every job that finishes by some instant, then it isn't ahead on the rest.
-proof fn nothing_lasting_is_ahead<Flow: Key + Copy + Owned>(
+proof fn soonest_outlasts<Flow: Key + Copy + Owned>(
   fluid: Fluid<Flow>,
-  next: Flow,
-  at: Instant,
+  finish: VirtualTime,
+  at: Outlook,
 ) {
-  require fluid.is_valid(), fluid.is_ahead(at), fluid.overdue.items().size == 0
-  require fluid.has_counted(1)
-  require fluid.share(next) is some(share)
-    and fluid.is_soonest(share.finish)
-    and share.finish.on(at.scale) > at.time
-  claim fluid.lasting_sum(at) <= 0
+  require fluid.is_soonest(finish), finish.on(at.scale) > at.until
+  claim fluid.unsent_jobs_outlast(at)
+
+  prove every flow: Flow {
+    if fluid.share(flow) is some(share) and share.unsent is not none {
+      share.finish.on(at.scale) > at.until
+    }
+  } by {
+    if fluid.share(flow) is some(share) {
+      virtual_time.later_has_more_steps(share.finish, finish, at.scale)
+    }
+  }
+}
+
+// If the sender has had every job that finishes by some time, then it's only ahead on the rest by
+// what's owed.
+proof fn nothing_lasting_is_ahead<Flow: Key + Copy + Owned>(fluid: Fluid<Flow>, at: Outlook) {
+  require fluid.is_valid(), fluid.is_ahead(at), fluid.now is not none, fluid.has_sent_all_by(at)
+  claim fluid.lasting_sum(at) <= fluid.debts.total(at.scale)
 
   spec present = fluid.present(at.scale)
   is_ready(fluid, 0)
@@ -283,10 +349,6 @@ proof fn nothing_lasting_is_ahead<Flow: Key + Copy + Owned>(
   prove fluid.balances_at(present, 0) and present.time <= at.time
   prove every flow: Flow {
     fluid.lasting_lead(flow, at) <= fluid.job_lead(flow, present)
-  } by {
-    if fluid.share(flow) is some(other) and fluid.share(next) is some(share) {
-      virtual_time.order_in_steps(other.finish, share.finish, at.scale)
-    }
   }
 
   sum_le(fluid.flows(), flow => fluid.lasting_lead(flow, at), flow => fluid.job_lead(flow, present))
@@ -303,7 +365,7 @@ proof fn serving_stays_fair<Flow: Key + Copy + Owned>(
 
   is_ready(before, amount)
   prove every each: Flow { after.has_fair_jobs(each) } by { prove before.has_fair_jobs(each) }
-  prove every at: Instant {
+  prove every at: Outlook {
     if after.is_ahead(at) { after.is_fair_at(at) }
   } by {
     prove before.fits(at.scale) and before.time_on(at.scale) <= after.time_on(at.scale)
@@ -325,6 +387,7 @@ proof fn finishing_stays_fair<Flow: Key + Copy + Owned>(
 
   if after.now is none {
     no_weight_no_lead(after)
+    idle_is_fair(after)
     return
   }
 
@@ -333,21 +396,21 @@ proof fn finishing_stays_fair<Flow: Key + Copy + Owned>(
   }
 
   prove every each: Flow { after.has_fair_jobs(each) } by { prove before.has_fair_jobs(each) }
-  prove every at: Instant {
+  prove every at: Outlook {
     if after.is_ahead(at) { after.is_fair_at(at) }
   } by {
     finishing_moves_time_on(before, after, flow, at.scale)
     horizon_stays(before, after, before.time_on(at.scale), at.scale)
     horizon_is_near(after, at.scale)
     prove before.is_fair_at(at) and before.lasting_lead(flow, at) == 0
-    prove after.job_lead(flow, at) <= 0
+    prove after.job_lead(flow, at.instant()) <= 0
     lasting_moves(before, after, flow, at)
   }
 }
 
 // Counting a send adds jobs to the sum, but the sender isn't ahead on any of them.
 proof fn pausing_stays_fair<Flow: Key + Copy + Owned>(before: Fluid<Flow>, after: Fluid<Flow>) {
-  require after.has_paused(before), before.is_fair(), after.sends.count >= before.sends.count
+  require after.has_paused(before), before.is_fair(), after.sends.follows(before.sends)
   require after.largest == before.largest, after.has_fixed_weights == before.has_fixed_weights
   require every flow: Flow {
     after.has_fair_jobs(flow)
@@ -356,55 +419,90 @@ proof fn pausing_stays_fair<Flow: Key + Copy + Owned>(before: Fluid<Flow>, after
 
   claim after.is_fair()
 
-  prove every at: Instant {
+  prove every at: Outlook {
     if after.is_ahead(at) { after.is_fair_at(at) }
   } by {
     prove before.is_ahead(at)
     prove before.is_fair_at(at) and before.largest * at.scale.unit() >= 0
     if before.has_fixed_weights or before.precision == :exact {
-      prove every flow: Flow { after.has_started(flow, at) }
+      prove every flow: Flow { after.has_started(flow, at.instant()) }
     }
 
-    if before.has_fixed_weights { lasting_falls(before, after, at) }
+    ledger.cover_grows(after.debts, before.sends, after.sends, at.end(), before.rounds())
+    if before.has_fixed_weights { lasting_falls(before, after, at, at) }
   }
 }
 
 proof fn lasting_falls<Flow: Key + Copy + Owned>(
   before: Fluid<Flow>,
   after: Fluid<Flow>,
-  at: Instant,
+  was: Outlook,
+  at: Outlook,
 ) {
   require after.flows() == before.flows()
   require every flow: Flow {
-    after.lasting_lead(flow, at) <= before.lasting_lead(flow, at)
+    after.lasting_lead(flow, at) <= before.lasting_lead(flow, was)
   }
 
-  claim after.lasting_sum(at) <= before.lasting_sum(at)
+  claim after.lasting_sum(at) <= before.lasting_sum(was)
   claim every flow: Flow {
     after.lasting_sum(at) - after.lasting_lead(flow, at)
-      <= before.lasting_sum(at) - before.lasting_lead(flow, at)
+      <= before.lasting_sum(was) - before.lasting_lead(flow, was)
   } by {
     sum_of_rest(before.flows(), flow, each => after.lasting_lead(each, at))
-    sum_of_rest(before.flows(), flow, each => before.lasting_lead(each, at))
+    sum_of_rest(before.flows(), flow, each => before.lasting_lead(each, was))
     sum_le(
       before.flows().filter(k => k != flow),
       each => after.lasting_lead(each, at),
-      each => before.lasting_lead(each, at),
+      each => before.lasting_lead(each, was),
     )
   }
 }
 
-proof fn counting_stays_valid<Flow: Key + Copy + Owned>(before: Fluid<Flow>, after: Fluid<Flow>) {
+// Each lead only falls as the time goes on.
+proof fn fair_stays_fair<Flow: Key + Copy + Owned>(fluid: Fluid<Flow>, was: Outlook, at: Outlook) {
+  require fluid.is_fair_at(was), at.scale == was.scale, at.until == was.until, at.time >= was.time
+  claim fluid.is_fair_at(at)
+
+  prove every flow: Flow {
+    fluid.job_lead(flow, at.instant()) <= fluid.job_lead(flow, was.instant())
+  }
+
+  lasting_falls(fluid, fluid, was, at)
+}
+
+proof fn counting_stays_valid<Flow: Key + Copy + Owned>(
+  before: Fluid<Flow>,
+  after: Fluid<Flow>,
+  finish: Frozen<VirtualTime>?,
+) {
   require before.is_valid(), identical(after, Fluid { ..before, sends: after.sends })
-  require after.sends.count > before.sends.count
-  claim after.is_valid() and after.has_counted(1) and after.next() == before.next()
+  require after.sends.has_added(before.sends, finish)
+  claim after.is_valid() and after.next() == before.next()
+  claim if finish is some(end) { after.is_overtaken_by(end.value) }
   claim after.continues(before) and after.waiting_total() == before.waiting_total()
   claim every flow: Flow { after.waiting(flow) == before.waiting(flow) }
 
+  keeps_all_shares(before, after)
   keeps_numbering(before, after)
-
+  prove every flow: Flow { before.has_fair_jobs(flow) and after.has_fair_jobs(flow) }
   pausing_keeps_balance(before, after)
   pausing_stays_fair(before, after)
+  if finish is some(end) {
+    prove after.is_overtaken_by(end.value) by {
+      prove every at: Outlook {
+        if at.until < end.on(at.scale) { after.is_overtaken(at) }
+      } by {
+        ledger.a_turn_overtakes_all(
+          after.debts,
+          before.largest,
+          before.sends.count,
+          after.sends,
+          at.end(),
+        )
+      }
+    }
+  }
 }
 
 // The job wasn't in the sum, and what's left of it has finished by the horizon.
@@ -418,15 +516,15 @@ proof fn rewinding_stays_fair<Flow: Key + Copy + Owned>(
   claim after.is_fair()
 
   prove every each: Flow { after.has_fair_jobs(each) } by { prove before.has_fair_jobs(each) }
-  prove every at: Instant {
+  prove every at: Outlook {
     if after.is_ahead(at) { after.is_fair_at(at) }
   } by {
     prove before.is_fair_at(at) and before.largest * at.scale.unit() >= 0
-    prove after.job_lead(flow, at) == before.job_lead(flow, at)
+    prove after.job_lead(flow, at.instant()) == before.job_lead(flow, at.instant())
     if before.has_fixed_weights or before.precision == :exact {
-      prove before.has_started(flow, at) and after.job_lead(flow, at) <= 0
+      prove before.has_started(flow, at.instant()) and after.job_lead(flow, at.instant()) <= 0
       prove before.lasting_lead(flow, at) == 0 and after.lasting_lead(flow, at) == 0
-      prove every each: Flow { after.has_started(each, at) }
+      prove every each: Flow { after.has_started(each, at.instant()) }
     }
 
     lasting_moves(before, after, flow, at)
@@ -453,7 +551,9 @@ spec fn Fluid.late_size(self, flow: Flow) -> Int {
   jobs_of(@overdue.items(), flow).sum(job => job.size)
 }
 
-spec fn Fluid.horizon_at(self, scale: Scale) -> Instant { Instant { scale, time: @horizon(scale) } }
+spec fn Fluid.horizon_at(self, scale: Scale) -> Outlook {
+  Outlook { scale, time: @horizon(scale), until: @horizon(scale) }
+}
 
 // Between the present and the horizon, the fluid does no more work than the slack.
 proof fn slack_reaches_horizon<Flow: Key + Copy + Owned>(fluid: Fluid<Flow>, scale: Scale) {
@@ -462,7 +562,9 @@ proof fn slack_reaches_horizon<Flow: Key + Copy + Owned>(fluid: Fluid<Flow>, sca
   require fluid.is_valid(), fluid.fits(scale)
 
   claim gap >= 0 and fluid.is_fair_at(fluid.horizon_at(scale))
-  claim fluid.weight_sum() * gap <= fluid.slack() * scale.steps_in_tick
+  claim fluid.weight_sum() * gap + fluid.debts.weight() * fluid.tick(scale)
+    <= fluid.slack() * scale.steps_in_tick
+  claim fluid.debts.weight() * fluid.tick(scale) >= 0
   claim every flow: Flow {
     0 <= fluid.busy_weight(flow) * gap <= fluid.weight_sum() * gap
   }
@@ -481,10 +583,12 @@ proof fn lead_is_bounded<Flow: Key + Copy + Owned>(fluid: Fluid<Flow>, flow: Flo
   lead_has_two_parts(fluid, flow, scale)
   slack_reaches_horizon(fluid, scale)
   jobs_are_unfinished(fluid, scale)
-  prove fluid.has_started(flow, horizon) and limit >= 0
+  prove fluid.has_started(flow, horizon.instant()) and limit >= 0
   if fluid.is_overdue(flow) {
     prove fluid.balances_at(present, 0)
-    prove fluid.late_size(flow) * scale.unit() <= fluid.lead_sum(present)
+    prove fluid.late_size(flow) * scale.unit() <= fluid.overdue_size() * scale.unit()
+    prove fluid.late_size(flow) * scale.unit() <= fluid.lead_sum(present) - fluid.debts.total(scale)
+    ledger.cover_is_bounded(fluid.debts, fluid.sends, horizon.end(), fluid.rounds())
     others_are_not_far_ahead(fluid, flow, present, horizon)
   } else {
     prove fluid.has_fair_jobs(flow)
@@ -496,11 +600,12 @@ proof fn others_are_not_far_ahead<Flow: Key + Copy + Owned>(
   fluid: Fluid<Flow>,
   flow: Flow,
   early: Instant,
-  late: Instant,
+  late: Outlook,
 ) {
   spec gap = late.time - early.time
 
-  require early.scale == late.scale, gap >= 0, every each: Flow { fluid.has_started(each, late) }
+  require early.scale == late.scale, gap >= 0, late.until == late.time
+  require every each: Flow { fluid.has_started(each, late.instant()) }
 
   claim fluid.lead_sum(early) - fluid.job_lead(flow, early)
     <= fluid.lasting_sum(late) - fluid.lasting_lead(flow, late) + fluid.weight_sum() * gap

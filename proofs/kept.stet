@@ -43,13 +43,13 @@ pub spec fn KeptTurns.is_usable(self, ideal: Fluid<Flow>, flow: Flow, first: Job
     and first.size <= account.credit + gap.size
 }
 
-// Whether there's a waiting item to go in the next turn, if there is one.
+// Whether there's a waiting item to go in the next turn, or else no turn and no debt.
 pub spec fn KeptTurns.has_item_next<Flow: Key + Copy + Owned, Item: Owned>(
   self,
   ideal: Fluid<Flow>,
   lines: Map<Flow, Line<Item>>,
 ) -> Bool {
-  flow = ideal.next() else return true
+  flow = ideal.next() else return not ideal.has_debts()
   jobs_in(lines.get(flow)).first() is some(first) and @is_usable(ideal, flow, first)
 }
 
@@ -63,7 +63,8 @@ pub spec fn KeptTurns.total_left(self, ideal: Fluid<Flow>, scale: Scale) -> Int 
   ideal.total_backlog(scale) + @total_paid_ahead() * scale.unit()
 }
 
-// Whether no busy flow has had less work for its weight than another flow has.
+// Whether no busy flow has had less work for its weight than another flow has, unless the
+// other has lost a gap.
 pub spec fn KeptTurns.has_shared_by_weight(
   self,
   ideal: Fluid<Flow>,
@@ -74,7 +75,7 @@ pub spec fn KeptTurns.has_shared_by_weight(
   every a: Flow {
     served = was.left(was_ideal, a, scale) - @left(ideal, a, scale)
     served >= 0 and every b: Flow {
-      if ideal.backlog_on(b, scale) > 0 {
+      if ideal.backlog_on(b, scale) > 0 and ideal.gaps_in(a) >= was_ideal.gaps_in(a) {
         served * was_ideal.busy_weight(b)
           <= (was.left(was_ideal, b, scale) - @left(ideal, b, scale)) * was_ideal.busy_weight(a)
       }
@@ -96,6 +97,7 @@ pub spec fn KeptTurns.has_worked(
 
   ideal.keeps_weights(was_ideal)
     and (every flow: Flow { @paid_ahead(flow) >= was.paid_ahead(flow) })
+    and (every flow: Flow { ideal.gaps_in(flow) <= was_ideal.gaps_in(flow) })
     and every scale: Scale {
       if ideal.fits(scale) {
         was_ideal.fits(scale)
@@ -120,13 +122,15 @@ pub spec fn KeptTurns.has_passed_gaps(
 }
 
 pub proof fn the_ideals_work<Flow: Key + Copy + Owned>(
+  was: KeptTurns<Flow>,
   kept: KeptTurns<Flow>,
   before: Fluid<Flow>,
   after: Fluid<Flow>,
   work: Int,
 ) {
   require after.has_worked(before, work), after.keeps_weights(before)
-  claim kept.has_worked(after, kept, before, work)
+  require identical(kept.accounts, was.accounts)
+  claim kept.has_worked(after, was, before, work)
 }
 
 proof fn paying_is_no_work<Flow: Key + Copy + Owned>(

@@ -44,6 +44,44 @@ spec fn Fluid.continues_at(self, before: Fluid<Flow>, at: Instant) -> Bool {
       or every flow: Flow { @backlog_at(flow, at) == before.backlog_at(flow, at) })
 }
 
+// The same, except that one flow may have had some of its work taken away.
+spec fn Fluid.continues_but(self, before: Fluid<Flow>, cut: Flow?) -> Bool {
+  opaque
+  @keeps_weights(before) and (@now is none or before.now is not none) and every at: Instant {
+    if @fits(at.scale) { @continues_but_at(before, cut, at) }
+  }
+}
+
+spec fn Fluid.continues_but_at(self, before: Fluid<Flow>, cut: Flow?, at: Instant) -> Bool {
+  before.fits(at.scale)
+    and (@now is none or before.time_on(at.scale) <= @time_on(at.scale))
+    and (@now is none or at.time < @time_on(at.scale) or every flow: Flow {
+      @backlog_at(flow, at) <= before.backlog_at(flow, at)
+        and (cut == flow or @backlog_at(flow, at) == before.backlog_at(flow, at))
+    })
+}
+
+proof fn nothing_need_be_cut<Flow: Key + Copy + Owned>(a: Fluid<Flow>, b: Fluid<Flow>, cut: Flow?) {
+  about b.continues_but(a, cut)
+  claim if b.continues(a) { b.continues_but(a, cut) }
+}
+
+proof fn continuing_after_a_cut<Flow: Key + Copy + Owned>(
+  a: Fluid<Flow>,
+  b: Fluid<Flow>,
+  c: Fluid<Flow>,
+  cut: Flow?,
+) {
+  require b.continues_but(a, cut), c.continues_but(b, cut)
+  claim c.continues_but(a, cut)
+
+  prove every at: Instant {
+    if c.fits(at.scale) { c.continues_but_at(a, cut, at) }
+  } by {
+    prove c.continues_but_at(b, cut, at) and b.continues_but_at(a, cut, at)
+  }
+}
+
 proof fn continuing<Flow: Key + Copy + Owned>(a: Fluid<Flow>, b: Fluid<Flow>, c: Fluid<Flow>) {
   about b.continues(a), c.continues(b)
   claim if b.continues(a) and c.continues(b) { c.continues(a) }
@@ -205,22 +243,28 @@ proof fn adding_unstarted<Flow: Key + Copy + Owned>(
 proof fn releasing_shares_work<Flow: Key + Copy + Owned>(
   before: Fluid<Flow>,
   after: Fluid<Flow>,
+  cut: Flow?,
   size: Int,
 ) {
-  require before.is_valid(), after.is_valid(), after.continues(before)
+  require before.is_valid(), after.is_valid(), after.continues_but(before, cut)
   require after.waiting_total() == before.waiting_total() - size
-  claim after.keeps_weights(before)
-  claim every scale: Scale {
+  require every flow: Flow {
+    after.gaps_in(flow) == before.gaps_in(flow) - if cut == flow { 1 } else { 0 }
+  }
+
+  claim after.keeps_weights(before) and after.has_worked(before, size)
+
+  prove every scale: Scale {
     if after.fits(scale) {
       before.fits(scale)
         and after.has_shared_by_weight(before, scale)
         and after.total_backlog(scale) == before.total_backlog(scale) - size * scale.unit()
     }
   } by {
-    prove after.continues_at(before, after.present(scale))
+    prove after.continues_but_at(before, cut, after.present(scale))
     backlogs_add_up(before, scale)
     backlogs_add_up(after, scale)
-    sharing_by_weight(before, after, scale)
+    sharing_by_weight(before, after, cut, scale)
   }
 }
 
@@ -228,19 +272,22 @@ proof fn releasing_shares_work<Flow: Key + Copy + Owned>(
 proof fn sharing_by_weight<Flow: Key + Copy + Owned>(
   before: Fluid<Flow>,
   after: Fluid<Flow>,
+  cut: Flow?,
   scale: Scale,
 ) {
-  require before.is_valid(), after.is_valid(), after.continues(before), after.fits(scale)
+  require before.is_valid(), after.is_valid(), after.continues_but(before, cut), after.fits(scale)
+  require if cut is some(flow) { after.gaps_in(flow) < before.gaps_in(flow) }
   claim after.has_shared_by_weight(before, scale)
 
   spec passed = after.time_on(scale) - before.time_on(scale)
-  prove after.continues_at(before, after.present(scale))
+  prove after.continues_but_at(before, cut, after.present(scale))
   backlogs_add_up(before, scale)
   is_ready(after, 0)
   if after.now is not none {
     prove every flow: Flow {
-      after.backlog_on(flow, scale)
-        == max(0, before.backlog_on(flow, scale) - before.busy_weight(flow) * passed)
+      left = max(0, before.backlog_on(flow, scale) - before.busy_weight(flow) * passed)
+      after.backlog_on(flow, scale) <= left
+        and (cut == flow or after.backlog_on(flow, scale) == left)
     }
   }
 }

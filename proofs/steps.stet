@@ -21,7 +21,7 @@ spec fn Fluid.finish_fits(self, flow: Flow, scale: Scale) -> Bool {
 }
 
 spec fn Fluid.times_fit(self, scale: Scale) -> Bool {
-  @now_fits(scale) and every flow: Flow { @finish_fits(flow, scale) }
+  @now_fits(scale) and @debts.fits(scale) and every flow: Flow { @finish_fits(flow, scale) }
 }
 
 // These return a grain that's also fine enough for the times that a step has made.
@@ -54,7 +54,7 @@ spec fn Fluid.keeps_record(self, before: Fluid<Flow>, size: Size) -> Bool {
 }
 
 spec fn Fluid.keeps_books(self, before: Fluid<Flow>) -> Bool {
-  identical(@sends, before.sends) and identical(@gaps, before.gaps)
+  identical(@sends, before.sends) and @has_same_gaps(before)
 }
 
 // Whether no job that the sender hasn't had finishes before this one.
@@ -100,7 +100,9 @@ spec fn Fluid.has_woken(
     and share.started_in == @sends.count
     and share.unstarted.size == 0
     and share.finish.weight == start.weight
-    and @keeps_books(before)
+    and @has_same_gaps(before)
+    and @sends.count == before.sends.count
+    and (before.is_idle() or identical(@sends, before.sends))
     and @keeps_others(before, flow)
     and @largest == max(before.largest, job.size)
     and @has_fixed_weights == (before.has_fixed_weights or before.is_idle())
@@ -173,6 +175,7 @@ spec fn Fluid.has_served(self, before: Fluid<Flow>, amount: Size) -> Bool {
     and @flows() == before.flows()
     and @precision == before.precision
     and @keeps_overdue(before)
+    and identical(@debts, before.debts)
     and @total_weight() == before.total_weight()
     and every scale: Scale {
       if @fits(scale) {
@@ -295,12 +298,120 @@ spec fn Fluid.has_rewound(self, before: Fluid<Flow>, flow: Flow, job: Job) -> Bo
     }
 }
 
+// Whether a step has kept the time and the record of the past, apart from the gaps and the debts.
+spec fn Fluid.has_stood_still(self, before: Fluid<Flow>, flow: Flow) -> Bool {
+  identical(@now, before.now)
+    and @keeps_others(before, flow)
+    and @keeps_overdue(before)
+    and identical(@sends, before.sends)
+    and @largest == before.largest
+    and @has_fixed_weights == before.has_fixed_weights
+    and @next_ticket == before.next_ticket
+}
+
+// Whether a flow's finish has come forward by an amount of work.
+spec fn Fluid.finishes_sooner(self, before: Fluid<Flow>, flow: Flow, amount: Int) -> Bool {
+  was = before.share(flow) else return false
+  share = @share(flow) else return false
+  share.finish.weight == was.finish.weight and every scale: Scale {
+    if @fits(scale) {
+      @step_fits(before, flow, scale)
+        and share.finish.work_on(scale) == was.finish.work_on(scale) - amount * scale.unit()
+    }
+  }
+}
+
+// A flow's current job has become a smaller gap, which lasts as long as the turns that overtook it.
+spec fn Fluid.has_trimmed(self, before: Fluid<Flow>, flow: Flow, job: Job, gap: Job) -> Bool {
+  was = before.share(flow) else return false
+  share = @share(flow) else return false
+  was.unsent == job
+    and gap.ticket == job.ticket
+    and gap.size < job.size
+    and identical(share, Share { ..was, finish: share.finish, unsent: gap })
+    and @has_stood_still(before, flow)
+    and @finishes_sooner(before, flow, job.size - gap.size)
+    and identical(@debts, before.debts)
+    and (every each: Job { @gaps.has(each) == (before.gaps.has(each) or each == gap) })
+    and every at: Instant {
+      if @fits(at.scale) and @sends.outlasts(was.started_in, at) {
+        share.finish.on(at.scale) > at.time
+      }
+    }
+}
+
+// The current job that the sender has just had for a flow has lost this much of its work.
+spec fn Fluid.has_cut(self, before: Fluid<Flow>, flow: Flow, amount: Size) -> Bool {
+  was = before.share(flow) else return false
+  share = @share(flow) else return false
+  was.unsent is none
+    and identical(share, Share { ..was, finish: share.finish })
+    and @has_stood_still(before, flow)
+    and @finishes_sooner(before, flow, amount)
+    and @has_same_gaps(before)
+}
+
+// A flow's current job has gone. It finishes at the time `at`, or where it started if that's later,
+// and the work in between is a debt.
+spec fn Fluid.has_ended(
+  self,
+  before: Fluid<Flow>,
+  flow: Flow,
+  job: Job,
+  at: VirtualTime,
+  work: VirtualTime,
+) -> Bool {
+  was = before.share(flow) else return false
+  share = @share(flow) else return false
+  was.unsent == job
+    and identical(share, Share { ..was, finish: share.finish, unsent: none })
+    and share.finish.weight == was.finish.weight
+    and work.weight == was.finish.weight
+    and work.top() >= 0
+    and @has_stood_still(before, flow)
+    and identical(@gaps, before.gaps)
+    and @debts.has_added(before.debts, was.started_in, work, job.size)
+    and every scale: Scale {
+      if @fits(scale) {
+        @step_fits(before, flow, scale)
+          and work.fits(scale)
+          and before.may_change_at(at.on(scale), scale)
+          and share.finish.on(scale) >= at.on(scale)
+          and (share.finish.on(scale) == at.on(scale) or work.on(scale) == 0)
+          and share.finish.work_on(scale) - work.work_on(scale)
+            == was.finish.work_on(scale) - job.size * scale.unit()
+      }
+    }
+}
+
+// The time has moved on by a part of a debt, though no job has been finished yet.
+spec fn Fluid.has_repaid(self, before: Fluid<Flow>, part: VirtualTime, since: Int) -> Bool {
+  (every flow: Flow { identical(@share(flow), before.share(flow)) })
+    and @flows() == before.flows()
+    and @precision == before.precision
+    and @keeps_overdue(before)
+    and identical(@sends, before.sends)
+    and identical(@gaps, before.gaps)
+    and @largest == before.largest
+    and @has_fixed_weights == before.has_fixed_weights
+    and @debts.has_paid(before.debts, part, @sends, since)
+    and @total_weight() == before.total_weight()
+    and every scale: Scale {
+      if @fits(scale) {
+        before.fits(scale)
+          and @now_fits(scale)
+          and (@now is none or @work_on(scale) == before.work_on(scale) + part.work_on(scale))
+      }
+    }
+}
+
 // Whatever else a step did, it left the time, the current jobs and the overdue work as they were.
 spec fn Fluid.has_paused(self, before: Fluid<Flow>) -> Bool {
   @flows() == before.flows()
     and @precision == before.precision
     and @keeps_time(before)
     and @overdue_size() == before.overdue_size()
+    and identical(@debts, before.debts)
     and every flow: Flow {
       if before.share(flow) is some(was) {
         @share(flow) is some(share)

@@ -125,6 +125,34 @@ proof fn adding_work(time: VirtualTime, amount: Int, later: VirtualTime, scale: 
   }
 }
 
+proof fn has_work(time: VirtualTime, scale: Scale, steps: Int) {
+  claim if time.work.equals(time.weight * steps, scale.unit()) {
+    time.fits(scale) and time.on(scale) == steps
+  }
+
+  if time.work.equals(time.weight * steps, scale.unit()) { has_steps(time, scale, steps) }
+}
+
+proof fn adding_span(time: VirtualTime, span: VirtualTime, sum: VirtualTime, scale: Scale) {
+  spec (a_bottom, b_bottom) = (time.work.bottom(), span.work.bottom())
+
+  require sum.work.equals(time.top() * b_bottom + span.top() * a_bottom, a_bottom * b_bottom)
+
+  claim if time.fits(scale) and span.fits(scale) and (sum.fits(scale) or sum.weight == 1) {
+    sum.fits(scale) and sum.work_on(scale) == time.work_on(scale) + span.work_on(scale)
+  }
+
+  if time.fits(scale) and span.fits(scale) {
+    spec (work, more, unit) = (time.work_on(scale), span.work_on(scale), scale.unit())
+    work_in_steps(time, scale)
+    work_in_steps(span, scale)
+    sum_in_steps(sum.work, time.top(), a_bottom, span.top(), b_bottom, work, more, unit)
+    has_work(sum, scale, work + more)
+    work_in_steps(sum, scale)
+    if sum.fits(scale) { same_steps(sum.work, sum.work_on(scale), work + more, unit) }
+  }
+}
+
 proof fn subtracting_work(a: VirtualTime, b: VirtualTime, work: Fraction) {
   spec (a_bottom, b_bottom) = (a.work.bottom(), b.work.bottom())
 
@@ -148,6 +176,27 @@ proof fn subtracting_work(a: VirtualTime, b: VirtualTime, work: Fraction) {
       scale.unit(),
     )
   }
+}
+
+proof fn sign_of_difference(a: VirtualTime, b: VirtualTime, work: Fraction) {
+  spec (a_bottom, b_bottom) = (a.work.bottom(), b.work.bottom())
+  spec difference = a.top() * b_bottom - b.top() * a_bottom
+
+  require a.weight == b.weight, work.equals(difference, a_bottom * b_bottom)
+
+  claim work.top() >= 0 or a.is_before(b)
+
+  prove a.top() * b.bottom() - b.top() * a.bottom() == difference * a.weight
+  if difference >= 0 {
+    mul_nonnegative(difference, work.bottom())
+  } else {
+    prove difference * a.weight < 0
+  }
+}
+
+proof fn floor_is_no_more(work: Fraction, whole: Int, steps: Int, unit: Int) {
+  require unit > 0, whole * work.bottom() <= work.top(), work.equals(steps, unit)
+  claim whole * unit <= steps
 }
 
 proof fn removing_share(time: VirtualTime, end: VirtualTime, rest: VirtualTime) {
@@ -213,6 +262,25 @@ pub proof fn order_in_steps(a: VirtualTime, b: VirtualTime, scale: Scale) {
   if a.fits(scale) and b.fits(scale) {
     same_order(b.top(), b.bottom(), b.on(scale), scale.unit(), a.on(scale), scale.unit())
   }
+}
+
+// Even on a scale that rounds them, a time that's no earlier has no fewer steps.
+pub proof fn later_has_more_steps(a: VirtualTime, b: VirtualTime, scale: Scale) {
+  claim a.is_before(b) or b.on(scale) <= a.on(scale)
+
+  floors_in_order(scale.unit(), a.on(scale), a.top(), a.bottom(), b.on(scale), b.top(), b.bottom())
+}
+
+pub proof fn steps_keep_order(a: VirtualTime, b: VirtualTime) {
+  claim every scale: Scale {
+    (a.is_before(b) or b.on(scale) <= a.on(scale))
+      and (b.is_before(a) or a.on(scale) <= b.on(scale))
+  } by {
+    later_has_more_steps(a, b, scale)
+    later_has_more_steps(b, a, scale)
+  }
+
+  claim not (a.is_before(b) and b.is_before(a))
 }
 
 // A time is less than a tick after its last tick.

@@ -209,17 +209,20 @@ proof fn passing_keeps_items<Flow: Key + Copy + Owned>(
   job: Job,
 ) {
   require before.is_valid(), before.has_real_gaps(), before.next_job() == job, before.gaps.has(job)
-  require released.has_released(before), identical(released.gaps, before.gaps)
+  require released.has_released(before), released.continues_but(before, before.next())
+  require identical(released.gaps, before.gaps)
   require identical(after, Fluid { ..released, gaps: after.gaps })
   require every each: Job {
     after.gaps.has(each) == (before.gaps.has(each) and each != job)
   }
 
-  claim after.is_settled() and after.continues(before)
+  claim after.is_settled() and after.continues_but(before, before.next())
+  claim before.next() is some(flow) and after.has_sent(before, flow)
   claim after.waiting_total() == before.waiting_total() - job.size
   claim every flow: Flow { after.live(flow) == before.live(flow) }
 
   changing_gaps(released, after)
+  continuing_after_a_cut(before, released, after, before.next())
   if before.next() is some(flow) {
     sending_takes_next(before, released, flow, job)
     prove every each: Flow { after.live(each) == before.live(each) } by {
@@ -264,12 +267,12 @@ proof fn new_job_is_no_gap<Flow: Key + Copy + Owned>(fluid: Fluid<Flow>, job: Jo
 }
 
 pub proof fn keeps_gaps<Flow: Key + Copy + Owned>(before: Fluid<Flow>, after: Fluid<Flow>) {
-  require before.has_real_gaps(), after.has_same_gaps(before)
+  require before.has_real_gaps(), identical(after.gaps, before.gaps)
   require every flow: Flow { after.waiting(flow) == before.waiting(flow) }
   claim after.has_real_gaps() and every flow: Flow { after.live(flow) == before.live(flow) }
 }
 
-// The next job is an item's or a gap, and if there's none then nothing is left.
+// The next job is an item's or a gap, and if there's none then nothing is left but debts.
 pub proof fn next_is_a_first_turn<Flow: Key + Copy + Owned>(fluid: Fluid<Flow>) {
   require fluid.is_settled()
   claim fluid.next() is not none or fluid.next_gap() is none
@@ -277,7 +280,7 @@ pub proof fn next_is_a_first_turn<Flow: Key + Copy + Owned>(fluid: Fluid<Flow>) 
     fluid.waiting(flow).first() is some(job)
       and not fluid.is_unstarted(flow, job)
       and (fluid.next_gap() else fluid.live(flow).first()) == job
-  } else {
+  } else if not fluid.has_debts() {
     fluid.is_idle()
       and fluid.gap_count() == 0
       and every flow: Flow { fluid.live(flow).size == 0 and fluid.busy_weight(flow) == 0 }
@@ -287,7 +290,7 @@ pub proof fn next_is_a_first_turn<Flow: Key + Copy + Owned>(fluid: Fluid<Flow>) 
   has_something_started(fluid)
   if fluid.next() is some(flow) {
     prove fluid.waiting(flow) == [fluid.waiting(flow)[0]] + fluid.waiting(flow)[1..]
-  } else {
+  } else if not fluid.has_debts() {
     is_idle_when_empty(fluid)
     is_ready(fluid, 0)
   }
@@ -311,7 +314,7 @@ pub proof fn lead_with_gaps_is_bounded<Flow: Key + Copy + Owned>(
 
   backlogs_add_up(fluid, scale)
   slack_reaches_horizon(fluid, scale)
-  prove fluid.has_fair_jobs(flow) and fluid.has_started(flow, fluid.horizon_at(scale))
+  prove fluid.has_fair_jobs(flow) and fluid.has_started(flow, fluid.horizon_at(scale).instant())
   prove items * scale.unit() >= 0 and fluid.largest * scale.unit() >= 0
   if fluid.share(flow) is some(share) {
     spec started = jobs_of(fluid.overdue.items(), flow) + share.current()
@@ -389,6 +392,184 @@ proof fn shortening_replaces_one<Flow: Key + Copy + Owned>(
   pausing_stays_fair(before, after)
 }
 
+proof fn trimming_replaces_one<Flow: Key + Copy + Owned>(
+  before: Fluid<Flow>,
+  after: Fluid<Flow>,
+  flow: Flow,
+  job: Job,
+  gap: Job,
+) {
+  require before.is_settled(), before.live(flow).has(job), after.has_trimmed(before, flow, job, gap)
+  claim after.is_numbered() and after.has_real_gaps() and after.keeps_weights(before)
+  claim after.live(flow) == all_but(before.live(flow), job.ticket)
+  claim every other: Flow { other == flow or after.live(other) == before.live(other) } by {
+    if other != flow { same_gaps(before.waiting(other), before.gaps, after.gaps) }
+  }
+
+  ticket_names_one(before, flow, job)
+  prove not before.gaps.has(job)
+  prove every each: Flow { each == flow or after.waiting(each) == before.waiting(each) }
+  if before.share(flow) is some(was) {
+    spec (front, back) = (jobs_of(before.overdue.items(), flow), was.unstarted)
+    prove before.waiting(flow) == front + [job] + back
+    prove after.waiting(flow) == front + [gap] + back
+    replacing_by_a_gap(front, job, gap, back, before.gaps, after.gaps)
+  }
+
+  resizing_stays_numbered(before, after)
+}
+
+proof fn replacing_by_a_gap(
+  front: [Job],
+  job: Job,
+  gap: Job,
+  back: [Job],
+  was: Set<Job>,
+  gaps: Set<Job>,
+) {
+  spec (before, after) = (front + [job] + back, front + [gap] + back)
+
+  require are_oldest_first(before), gap.ticket == job.ticket
+  require every each: Job { gaps.has(each) == (was.has(each) or each == gap) }
+
+  claim outside(after, gaps) == all_but(outside(before, was), job.ticket)
+  claim after.has(gap) and every each in before { each == job or after.has(each) }
+  claim after.size == before.size
+    and every i in 0..after.size { after[i].ticket == before[i].ticket }
+
+  only_one_has(front, [job], back, job)
+  prove every each in front { each.ticket != job.ticket }
+  prove every each in back { each.ticket != job.ticket }
+  one_more_gap(front, was, gaps, gap)
+  same_gaps(front, was, gaps)
+  same_gaps(back, was, gaps)
+  filters_commute(before, was, job.ticket)
+}
+
+proof fn trimming_keeps_balance<Flow: Key + Copy + Owned>(
+  before: Fluid<Flow>,
+  after: Fluid<Flow>,
+  flow: Flow,
+  job: Job,
+  gap: Job,
+) {
+  require after.has_trimmed(before, flow, job, gap), before.is_balanced(0)
+  claim after.is_balanced(0)
+
+  weights_move(before, after, flow)
+  prove every at: Instant {
+    if after.fits(at.scale) { after.balances_at(at, 0) }
+  } by {
+    prove before.balances_at(at, 0)
+    leads_move(before, after, flow, at)
+  }
+}
+
+// The gap is as far behind as the job was, and it's in each sum that the job was in.
+proof fn trimming_stays_fair<Flow: Key + Copy + Owned>(
+  before: Fluid<Flow>,
+  after: Fluid<Flow>,
+  flow: Flow,
+  job: Job,
+  gap: Job,
+) {
+  require after.has_trimmed(before, flow, job, gap), before.is_valid()
+  claim after.is_fair()
+
+  ticket_names_one(before, flow, job)
+  prove every each: Flow { after.has_fair_jobs(each) } by {
+    prove before.has_fair_jobs(each)
+    if before.share(each) is some(was) {
+      prove every other in was.unstarted { before.waiting(each).has(other) }
+    }
+  }
+
+  prove every at: Outlook {
+    if after.is_ahead(at) { after.is_fair_at(at) }
+  } by {
+    prove before.is_fair_at(at)
+    prove after.job_lead(flow, at.instant()) == before.job_lead(flow, at.instant())
+    prove after.lasting_lead(flow, at) == before.lasting_lead(flow, at)
+    lasting_moves(before, after, flow, at)
+  }
+}
+
+proof fn cutting_keeps_jobs<Flow: Key + Copy + Owned>(
+  before: Fluid<Flow>,
+  after: Fluid<Flow>,
+  flow: Flow,
+  spare: Size,
+) {
+  require after.has_cut(before, flow, spare), before.is_numbered()
+  claim after.is_numbered() and every each: Flow { after.waiting(each) == before.waiting(each) }
+
+  prove every each: Flow { after.waiting(each) == before.waiting(each) } by { cases each == flow }
+
+  keeps_numbering(before, after)
+}
+
+proof fn cutting_keeps_balance<Flow: Key + Copy + Owned>(
+  before: Fluid<Flow>,
+  after: Fluid<Flow>,
+  flow: Flow,
+  size: Size,
+  spare: Size,
+) {
+  require after.has_cut(before, flow, spare), before.is_balanced(size + spare)
+  claim after.is_balanced(size)
+
+  weights_move(before, after, flow)
+  prove every at: Instant {
+    if after.fits(at.scale) { after.balances_at(at, size) }
+  } by {
+    prove before.balances_at(at, size + spare)
+    leads_move(before, after, flow, at)
+  }
+}
+
+// The sender is only less far ahead.
+proof fn cutting_stays_fair<Flow: Key + Copy + Owned>(
+  before: Fluid<Flow>,
+  after: Fluid<Flow>,
+  flow: Flow,
+  spare: Size,
+) {
+  require after.has_cut(before, flow, spare), before.is_fair()
+  claim after.is_fair()
+
+  prove every each: Flow { after.has_fair_jobs(each) } by { prove before.has_fair_jobs(each) }
+  prove every at: Outlook {
+    if after.is_ahead(at) { after.is_fair_at(at) }
+  } by {
+    prove before.is_fair_at(at) and spare * at.scale.unit() >= 0
+    prove after.job_lead(flow, at.instant()) <= before.job_lead(flow, at.instant())
+    prove after.lasting_lead(flow, at) <= before.lasting_lead(flow, at)
+    lasting_moves(before, after, flow, at)
+  }
+}
+
+proof fn cutting_continues<Flow: Key + Copy + Owned>(
+  before: Fluid<Flow>,
+  whole: Fluid<Flow>,
+  cut: Fluid<Flow>,
+  after: Fluid<Flow>,
+  flow: Flow,
+  spare: Size,
+) {
+  require whole.continues(before), cut.has_cut(whole, flow, spare), after.continues(cut)
+  claim after.continues_but(before, flow) and cut.waiting_total() == whole.waiting_total()
+
+  totals_move(whole, cut, flow)
+  prove every at: Instant {
+    if cut.fits(at.scale) { cut.continues_but_at(whole, flow, at) }
+  } by {
+    prove spare * at.scale.unit() >= 0
+  }
+
+  continuing_after_a_cut(before, whole, cut, flow)
+  continuing_after_a_cut(before, cut, after, flow)
+}
+
 proof fn replacing_first(front: [Job], first: Job, job: Job, back: [Job], gaps: Set<Job>) {
   spec (before, after) = (front + [first] + back, front + [job] + back)
 
@@ -426,8 +607,13 @@ proof fn shortening_only_cuts<Flow: Key + Copy + Owned>(
   spec cut = (before.share(flow)?.unstarted.first()?.size else 0) - job.size
 
   require before.is_valid(), after.is_valid(), after.has_shortened(before, flow, job)
+  require after.has_replaced_first(before, flow, job)
 
   claim after.has_only_cut(before, flow, cut)
+
+  prove every each: Flow { after.waiting(each).size == before.waiting(each).size } by {
+    cases each == flow
+  }
 
   totals_move(before, after, flow)
 

@@ -69,7 +69,8 @@ pub spec fn FairQueue.has_issued_last(self, before: FairQueue<Flow, Item>, flow:
     and identical(@slots(flow)[..@slots(flow).size - 1], before.slots(flow))
 }
 
-// These two are about the gaps that haven't been passed, in all flows.
+// These two are about the gaps that haven't been passed, in all flows. The count includes those
+// that have been dropped, until their debts are repaid.
 pub spec fn FairQueue.gap_count(self) -> Int { @ideal.gap_count() }
 
 pub spec fn FairQueue.gap_size(self) -> Int { @ideal.gap_size() }
@@ -107,7 +108,7 @@ pub spec fn FairQueue.backlog(self, flow: Flow, scale: Scale) -> Int {
   @ideal.backlog_on(@tenancy(flow), scale)
 }
 
-// Returns the sum of every flow's backlog.
+// Returns the sum of every flow's backlog, less the debts.
 pub spec fn FairQueue.total_backlog(self, scale: Scale) -> Int { @ideal.total_backlog(scale) }
 
 // Returns the weight at which the ideal serves a tenancy. That's its flow's, until it's closed.
@@ -131,7 +132,8 @@ pub spec fn FairQueue.served(
   before.ideal.backlog_on(tenancy, scale) - @ideal.backlog_on(tenancy, scale) - paid * scale.unit()
 }
 
-// Whether no tenancy has been served more, for its weight, than one that's still busy.
+// Whether no tenancy has been served more, for its weight, than one that's still busy. That leaves
+// out one whose gap has been passed, since `served` includes whatever was cut off the gap.
 pub spec fn FairQueue.has_shared_by_weight(
   self,
   before: FairQueue<Flow, Item>,
@@ -139,7 +141,8 @@ pub spec fn FairQueue.has_shared_by_weight(
 ) -> Bool {
   every tenancy: Tenancy<Flow> {
     @served(before, tenancy, scale) >= 0 and every busy: Tenancy<Flow> {
-      if @ideal.backlog_on(busy, scale) > 0 {
+      if @ideal.backlog_on(busy, scale) > 0
+          and @ideal.gaps_in(tenancy) >= before.ideal.gaps_in(tenancy) {
         @served(before, tenancy, scale) * before.weight_of(busy)
           <= @served(before, busy, scale) * before.weight_of(tenancy)
       }
@@ -201,8 +204,8 @@ pub spec fn FairQueue.keeps_tenancies(self, before: FairQueue<Flow, Item>) -> Bo
 // Whether no busy flow's weight has changed since an item was last added to an empty queue.
 pub spec fn FairQueue.has_fixed_weights(self) -> Bool { @ideal.has_fixed_weights }
 
-// Returns how far rounding can take a lead past its bound, in 2^-128 of a unit. That's the busy
-// flows' total weight for :bounded.
+// Returns how far rounding can take a lead past its bound, in 2^-128 of a unit. For :bounded,
+// that's the total weight of the flows that are busy or have left a debt.
 pub spec fn FairQueue.slack(self) -> Int {
   claim if @precision() == :exact { result == 0 }
 

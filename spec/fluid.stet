@@ -54,11 +54,18 @@ pub spec fn Fluid.live(self, flow: Flow) -> [Job] {
 
 spec fn outside(jobs: [Job], gaps: Set<Job>) -> List<Job> { jobs.filter(job => not gaps.has(job)) }
 
-pub spec fn Fluid.gap_count(self) -> Int { @gaps.size }
+// This includes those that have been dropped, until their work has been made up.
+pub spec fn Fluid.gap_count(self) -> Int { @gaps.size + @debts.parts() }
+
+pub spec fn Fluid.gaps_in(self, flow: Flow) -> Int { @waiting(flow).size - @live(flow).size }
+
+pub spec fn Fluid.has_debts(self) -> Bool { not @debts.is_empty() }
 
 pub spec fn Fluid.gap_size(self) -> Int { @gaps.keys().sum(gap => gap.size) }
 
-pub spec fn Fluid.has_same_gaps(self, before: Fluid<Flow>) -> Bool { identical(@gaps, before.gaps) }
+pub spec fn Fluid.has_same_gaps(self, before: Fluid<Flow>) -> Bool {
+  identical(@gaps, before.gaps) and identical(@debts, before.debts)
+}
 
 // Whether the claims can count this fluid's work on a scale, with nothing rounded.
 pub spec fn Fluid.fits(self, scale: Scale) -> Bool { scale.refines(@grain) }
@@ -78,17 +85,19 @@ pub spec fn Fluid.backlog_on(self, flow: Flow, scale: Scale) -> Int {
   @backlog_at(flow, @present(scale))
 }
 
+// Returns the work that's left for all flows, less what the debts will make up.
 pub spec fn Fluid.total_backlog(self, scale: Scale) -> Int {
   opaque
-  @flows().sum(flow => @backlog_on(flow, scale))
+  @flows().sum(flow => @backlog_on(flow, scale)) - @debts.total(scale)
 }
 
 // Whether, since `before`, no busy flow has had less work for its weight than another flow has.
+// The other may have lost more of its backlog if it has lost a gap, since that may have been cut.
 pub spec fn Fluid.has_shared_by_weight(self, before: Fluid<Flow>, scale: Scale) -> Bool {
   every a: Flow {
     served = before.backlog_on(a, scale) - @backlog_on(a, scale)
     served >= 0 and every b: Flow {
-      if @backlog_on(b, scale) > 0 {
+      if @backlog_on(b, scale) > 0 and @gaps_in(a) >= before.gaps_in(a) {
         served * before.busy_weight(b)
           <= (before.backlog_on(b, scale) - @backlog_on(b, scale)) * before.busy_weight(a)
       }
@@ -136,9 +145,10 @@ pub spec fn Fluid.lead_on(self, flow: Flow, scale: Scale) -> Int {
   @backlog_on(flow, scale) - @waiting(flow).sum(job => job.size) * scale.unit()
 }
 
-// How far rounding can take a lead past its bound, in ticks: one for each unit of busy weight.
+// How far rounding can take a lead past its bound, in ticks: one for each unit of weight that's
+// busy or has left a debt.
 pub spec fn Fluid.slack(self) -> Int {
-  if @precision == :exact { 0 } else { @weight_sum() }
+  if @precision == :exact { 0 } else { @weight_sum() + @debts.weight() }
 }
 
 // What's true between steps. Its parts are in proofs/.
@@ -230,7 +240,7 @@ pub spec fn Fluid.is_unstarted(self, flow: Flow, job: Job) -> Bool {
 
 // Whether the fluid has done this much work, and shared it by weight.
 pub spec fn Fluid.has_worked(self, before: Fluid<Flow>, work: Int) -> Bool {
-  every scale: Scale {
+  (every flow: Flow { @gaps_in(flow) <= before.gaps_in(flow) }) and every scale: Scale {
     if @fits(scale) {
       before.fits(scale)
         and @has_shared_by_weight(before, scale)
@@ -241,7 +251,7 @@ pub spec fn Fluid.has_worked(self, before: Fluid<Flow>, work: Int) -> Bool {
 
 // Whether this much has been taken off one flow's backlog, and no other has changed.
 pub spec fn Fluid.has_only_cut(self, before: Fluid<Flow>, flow: Flow, amount: Int) -> Bool {
-  every scale: Scale {
+  (every each: Flow { @gaps_in(each) == before.gaps_in(each) }) and every scale: Scale {
     cut = amount * scale.unit()
     if @fits(scale) {
       before.fits(scale)
@@ -254,12 +264,11 @@ pub spec fn Fluid.has_only_cut(self, before: Fluid<Flow>, flow: Flow, amount: In
   }
 }
 
-// Whether the next job has gone, and the fluid has done that much work.
+// Whether the next job has gone, and the fluid has that much less to do.
 spec fn Fluid.has_released(self, before: Fluid<Flow>) -> Bool {
   flow = before.next() else return false
   @is_valid()
     and @has_sent(before, flow)
-    and @continues(before)
     and @waiting_total() == before.waiting_total() - before.waiting(flow)[0].size
 }
 
