@@ -39,11 +39,13 @@ sent a2, and ann's lead is 0
 | `waiting_flows()` | Lists each flow that has items waiting, once, in no particular order. |
 | `lead(flow)` | Says how far a flow is ahead of the ideal, or behind it if that's negative. It's a `Fraction`, with `sign`, `compare` and `to_float`. |
 | `set_weight(flow, weight)`, `weight(flow)` | A weight is a whole number from 1 to 2^63 - 1, and starts as 1. A change applies at once. |
-| `count`, `is_empty()`, `waiting_count(flow)`, `waiting_size(flow)` | Say what's waiting. The queue has no capacity, so use these to set your own. |
+| `count`, `is_empty()`, `waiting_count(flow)`, `waiting_size(flow)` | Say what's waiting. The queue has no capacity, so use these to set your own, but see below. |
 
-A size or a weight that's out of range panics, so check one from outside with `Size.of(n)` or `Weight.of(n)`. There's no clock: the ideal only works as you dequeue, or as it passes a gap, so the sender can run at any speed. demo/main.stet is a longer example.
+A size or a weight that's out of range panics, so check one from outside with `Size.of(n)` or `Weight.of(n)`. There's no clock: the ideal only works as you dequeue, or as it makes up for withdrawn items, so the sender can run at any speed. demo/main.stet is a longer example.
 
 A flow is *busy* while the ideal has work left for it, which is often for a while after its last item has been dequeued. It's *idle* once nothing is waiting in it and its lead is 0. Changing an idle flow's weight does no harm, but **changing busy flows' weights can leave other flows many items behind.** So when a tenant leaves, `close` its flow, and don't set its weight back to 1.
+
+**A low cap on waiting items can cost a flow its share,** even if it's never empty. The ideal can run out of its items while another flow's large item is being sent, and it earns nothing then. If two equal flows are topped up to ten items before each dequeue, one with size 100 and one with size 100,000, the first gets 2% of the size that's sent. To keep its share, a flow has to be able to hold more than the largest item of any flow, besides the one that it's about to send. So cap `waiting_size`, at more than twice the largest item. A cap on `waiting_count` has to allow as much, and 1,002 items would do there.
 
 ## Withdrawing
 A withdrawn item leaves every count and waiting size at once. What it costs its flow depends on the ideal:
@@ -58,6 +60,8 @@ A withdrawn item leaves every count and waiting size at once. What it costs its 
 A lead counts a turn that's being kept as if it had been sent, so a flow with one has really had less than its lead says. With fixed weights, if a flow has had items waiting ever since it was last idle, what's really been dequeued for it since then is within three times the largest item's size of what the ideal has served it.
 
 Gaps are passed before a call returns. So the sender never waits for a gap or sees one, but a `dequeue`, a withdrawal or a `set_weight` that passes one moves the leads.
+
+**To retry an item, enqueue the retry first, and then withdraw the old one.** A flow that's empty for even an instant loses its turn. Beside ten full flows, one that withdraws its only item and then enqueues the retry can get none of 1,100 sends. In the other order it gets its 100.
 
 A receipt never matches a later item of the queue that gave it, even once that has emptied. It can be copied, compared and used as a key, and dropping it costs nothing. **A queue can't tell another queue's receipt from its own.** A receipt is a flow and a count of the items that were enqueued before, so one from another queue withdraws whichever waiting item has the same two, or returns none if there isn't one. A copy of a queue accepts the receipts that were given before it was made.
 
