@@ -1,8 +1,7 @@
 # Notes
 
-## Open questions
-- **Should a closed flow's gap cost less than a withdrawn one's, to keep memory flat under every load?** Rules 3, 4 and 7 need the ideal to finish what it has started for a closed flow, and that clashes with rule 12 when the ideal all but stalls. Say that one tenant stays, with an item of size 100. Before each dequeue two new ones come, with items of 10 and 1,000, and after it both are closed. The 10 always goes first, the gaps of 1,000 pile up at about 800 bytes a round, and the tenant that stays is never served. `withdraw_all` with new names does the same. I kept the older rules, since dropping the gaps would change every other flow's lead and lose the proof of its bound.
-- **Does rule 12 cover `:exact`'s fractions?** I took it not to. They get longer while flows keep waking in a queue that never empties, whether or not any is closed, and only rounding could stop that.
+## Open question
+- **Does rule 12 cover tenants whose items were really sent?** I took it to allow a limit that depends on the sizes and weights. Say that one tenant has weight 10^6 and items of size 10^9. Before each dequeue a new one comes, with weight 1 and an item of size 100, and it's closed once that's sent. The newcomers rightly go first, and the ideal needs each until it has finished its item. So they pile up, by one a round, for up to 10 million rounds until the large item's turn comes. Nothing is withdrawn there, so forgetting them sooner would change answers that have to stay as they are.
 
 ## Rules that always hold
 1. Every item that I enqueue comes out exactly once, dequeued or withdrawn. A flow's dequeued items keep their order, and a peek shows what the next dequeue gives.
@@ -11,12 +10,14 @@
 4. With fixed weights, whatever anyone withdraws, my lead is within the largest item's size.
 5. With fixed weights, if my flow has had items waiting ever since it was last idle, what's really been dequeued for it since then is within three times the largest item's size of what the ideal has served it, whatever anyone withdraws.
 6. My flow earns no credit while it's empty, and keeps no turn then: an empty flow's lead is never negative.
-7. The lead that I'm shown is exactly what was dequeued for my flow, plus the turns that it's keeping or has lost, less what the ideal has served it.
+7. The lead that I'm shown is exactly what was dequeued for my flow, plus the turns that it's keeping or has lost, less what the ideal has served it. A gap counts for what it's been cut down to, and a dropped one for the work that was done on it.
 8. A receipt never matches another item of the queue that gave it.
-9. Once no item is waiting, no gap is left and every lead is 0.
+9. Once no item is waiting, no gap or debt is left and every lead is 0.
 10. Closing my flow returns exactly the items that were waiting in it, in order. Every other flow keeps its items, receipts and weight.
 11. A name that has been closed starts afresh, with a weight of 1 and a lead of 0, and its old receipts match nothing.
-12. Memory doesn't grow as tenants keep coming, getting a weight, sending and being closed, even if the queue never empties. The open questions give two exceptions.
+12. With `:bounded`, memory doesn't keep growing as tenants come and leave, by timeout or by closing, whatever their sizes and weights. That doesn't cover the length of exact fractions, and the open question says how high it can level off.
+13. A withdrawal costs my flow no more than the work that the ideal does on the item, and I always pay for what's really dequeued for me.
+14. A turn that I keep is never worth more than that work, rounded up, plus one item that goes in it.
 
 With `:bounded`, rules 3 to 7 hold to within its rounding. In those rules, closing is a way of withdrawing and not a change of weight, and a name that's used again is a new flow.
 
@@ -29,4 +30,5 @@ With `:bounded`, rules 3 to 7 hold to within its rounding. In those rules, closi
 - "The largest item" in rules 4 and 5 is the largest that has been enqueued in any flow, even if it has since been dequeued or withdrawn, or its flow has been closed.
 - An item of size 0 keeps its place in its flow and costs nothing. A flow that always has one waiting can hold up all the others, so if every send has a fixed cost, the caller should add that to each size.
 - When all of a flow's items are withdrawn, no gap is passed until they've all left.
-- With `:bounded`, an item is free to withdraw if the ideal has been given no work since it started the item, and the work on it is no more than all of the rounding since no flow was last busy could explain. That's 2^-128 of a unit for each unit of weight that came or went at a rounded time.
+- Passing a gap that's worth nothing, or repaying a debt of nothing, still counts as a turn. So an item that the ideal had started by then leaves a gap, even if no work has been done on it.
+- With `:bounded`, an item is free to withdraw if no turn with a size has gone since the ideal started it, and the work on it is no more than all of the rounding since no flow was last busy could explain. That's 2^-128 of a unit for each unit of weight that came or went at a rounded time.

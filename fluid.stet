@@ -1,6 +1,6 @@
 // The ideal: an imaginary server that works on the first job of every busy flow at once, in
 // proportion to the flows' weights. It also chooses which job the real sender gets next, and does
-// exactly as much work as that sender has been given.
+// as much work as that sender has been given, or makes up the difference.
 //
 // A job is an item's size and its place in line. The items themselves are kept by the queue.
 // withdrawal.stet says what becomes of the job when its item is withdrawn, and debt.stet what
