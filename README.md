@@ -157,6 +157,6 @@ Each of these panics if it fails.
 - That `:bounded` doesn't round before 256 bits, stays beside `:exact` until it settles a tie the other way, and keeps its fractions within their limit.
 - That no flow is ahead by more than its own largest item.
 - That fractions are in their lowest terms, and how they print and convert to floats.
-- That nothing is kept for an idle flow with the default weight, that closed flows are forgotten, and that tenants who give up don't pile up, whatever their sizes and weights, though the queue's tables keep the room that they've grown to.
+- That nothing is kept for an idle flow with the default weight, that closed flows are forgotten, and that tenants who give up don't pile up, whatever their sizes and weights, though the queue's tables keep the room that they've grown to. slow/abandon_many.stet measures the memory over 2 million rounds, and `stet test --scripts` doesn't run it.
 - That no call gets much slower with more busy flows. The times above were measured by hand.
 - That a program which adds the package doesn't have to prove it again. That's slow/importer.sh, which `stet test --scripts` doesn't run.

@@ -1,4 +1,4 @@
-// Tenants that come, and give up before they're served. test/abandon_many.stet has the same loads
+// Tenants that come, and give up before they're served. slow/abandon_many.stet has the same loads
 // at full length, where it measures their memory.
 
 import fairqueue { FairQueue, Precision }

@@ -1,5 +1,6 @@
 // Has tenants come and give up for 2 million rounds, beside one that stays. It fails if that takes
 // more than twice the memory of the first 200,000, or if the one that stays doesn't get its share.
+// Build it with `stet build` and run it. It takes a minute or two.
 
 import fairqueue { FairQueue }
 import io
