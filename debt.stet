@@ -126,8 +126,6 @@ fn Fluid.make_up_work(edit self) {
   if @now is some(now) { @now = now.after_work(part) }
   @overdue.end_instant()
   @grain = proof_only(@grain_for_now())
-  proof keeps_all_shares(old self, self)
-  proof keeps_numbering(old self, self)
   proof repaying_keeps_balance(old self, self, part, since)
   proof repaying_stays_fair(old self, self, part, since)
   proof repaying_continues(old self, self, part, since)

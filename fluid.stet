@@ -225,7 +225,6 @@ fn Fluid.count_send(edit self) {
   claim every flow: Flow { @waiting(flow) == (old self).waiting(flow) }
   claim @continues(old self) and @waiting_total() == (old self).waiting_total()
 
-  proof next_is_first(self)
   if @next_job() is some(job) and job.size > 0 {
     finish = if @overdue.first() is none { @unreleased.first()?.finish } else { none }
     @sends.add(finish)

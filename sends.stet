@@ -60,6 +60,7 @@ internal fn Sends.add(edit self, finish: Frozen<VirtualTime>?) {
   @peaks.push(Peak { number: @count, finish: end })
 }
 
+// Drops the peaks that finish no later than `end`.
 fn drop_outlasted(edit peaks: List<Peak>, end: VirtualTime) {
   claim has_dropped(peaks, old peaks, end)
   claim every scale: Scale {
@@ -68,6 +69,8 @@ fn drop_outlasted(edit peaks: List<Peak>, end: VirtualTime) {
 
   while peaks.last() is some(last) {
     decreases peaks.size
+
+    // The new turn outlasts each that has gone, so no answer depends on them.
     invariant has_dropped(peaks, old peaks, end)
 
     proof virtual_time.steps_keep_order(last.finish.value, end)
@@ -89,7 +92,6 @@ internal fn Sends.last_finish(self, since: Int) -> Frozen<VirtualTime>? {
   }
 
   first = @peaks.partition_point(peak => peak.number <= since)
-  prove every i in 0..@peaks.size { (@peaks[i].number > since) == (i >= first) }
   @peaks.get(first)?.finish
 }
 

@@ -71,8 +71,6 @@ fn Fluid.leave_trimmed_gap(edit self, flow: Flow, job: Job) -> Bool {
     if due is some(time) { virtual_time.later_has_more_steps(end, time.value, at.scale) }
     prove end.on(at.scale) > at.time
     prove spare * at.scale.unit() <= later.weight * (later.on(at.scale) - end.on(at.scale))
-    prove sooner.work_on(at.scale) == later.work_on(at.scale) - spare * at.scale.unit()
-    prove later.weight * sooner.on(at.scale) >= later.weight * end.on(at.scale)
   }
 
   proof trimming_replaces_one(old self, self, flow, job, gap)
@@ -126,7 +124,6 @@ internal fn Fluid.pass_gap(edit self, worth: Size) {
   claim every flow: Flow { @live(flow) == (old self).live(flow) }
 
   job = @next_job() else never
-  proof next_is_first(self)
   if @overdue.first() is none and worth < job.size { @release_part(worth) } else { @release() }
   spec released = self
   _ = @gaps.swap_remove(job)

@@ -91,12 +91,10 @@ proof fn ending_is_covered<Flow: Key + Copy + Owned>(
   share = after.share(flow) else return
   spec tick = before.tick(at.scale)
   horizon_is_near(before, at.scale)
-  if before.now is some(now) { virtual_time.tick_is_near(now, at.scale) }
   prove 0 <= at.time - end.on(at.scale) <= tick and before.largest * at.scale.unit() >= 0
   prove after.job_lead(flow, at.instant())
     == before.job_lead(flow, at.instant()) + work.work_on(at.scale)
   prove after.job_lead(flow, at.instant()) == work.weight * (share.finish.on(at.scale) - at.time)
-  ledger.adding_a_debt(before.debts, after.debts, was.started_in, work, job.size)
   ledger.adding_cover(
     before.debts,
     after.debts,
@@ -165,7 +163,6 @@ proof fn due_debt_may_be_repaid<Flow: Key + Copy + Owned>(
   claim after.may_repay(since)
 
   counting_stays_valid(before, after, due)
-  is_ready(before, 0)
   head_finishes_first(after)
   prove every at: Outlook {
     if after.is_ahead(at) and after.now is not none and after.sends.outlasts(since, at.end()) {
@@ -173,17 +170,13 @@ proof fn due_debt_may_be_repaid<Flow: Key + Copy + Owned>(
     }
   } by {
     horizon_is_near(after, at.scale)
-    prove due is some(time) and time.on(at.scale) > at.until
     if due is some(time) and after.now is some(now) {
       virtual_time.later_has_more_steps(now, time.value, at.scale)
       prove after.overdue.items().size == 0
-      prove after.is_overtaken(at)
       if after.unreleased.head() is some(next) {
         virtual_time.later_has_more_steps(next.finish.value, time.value, at.scale)
         prove after.links(next.flow)
         soonest_outlasts(after, next.finish.value, at)
-      } else {
-        prove every flow: Flow { after.share(flow)?.unsent is none }
       }
     }
   }
@@ -222,7 +215,6 @@ proof fn repaying_stays_fair<Flow: Key + Copy + Owned>(
 
   is_ready(before, 0)
   prove before.debts.is_within(before.largest, before.sends.count)
-  prove after.debts.is_within(after.largest, after.sends.count)
   if after.now is none {
     no_weight_no_lead(before)
     idle_is_fair(after)
@@ -234,7 +226,6 @@ proof fn repaying_stays_fair<Flow: Key + Copy + Owned>(
     if after.is_ahead(at) { after.is_fair_at(at) }
   } by {
     prove before.fits(at.scale) and before.debts.fits(at.scale)
-    prove 0 <= part.work_on(at.scale) <= before.largest * at.scale.unit()
     prove before.time_on(at.scale) <= after.time_on(at.scale)
     horizon_stays(before, after, before.time_on(at.scale), at.scale)
     prove before.is_fair_at(at) and after.lasting_sum(at) == before.lasting_sum(at)

@@ -308,7 +308,6 @@ proof fn sending_stays_fair<Flow: Key + Copy + Owned>(
       prove size * at.scale.unit() <= after.largest * at.scale.unit()
       if was.finish.on(at.scale) > at.until and before.has_fixed_weights {
         prove before.has_started(flow, at.instant()) and size > 0
-        prove before.is_overtaken(at)
         soonest_outlasts(before, was.finish, at)
         nothing_lasting_is_ahead(before, at)
         ledger.cover_is_bounded(before.debts, before.sends, at.end(), before.rounds())
@@ -347,9 +346,6 @@ proof fn nothing_lasting_is_ahead<Flow: Key + Copy + Owned>(fluid: Fluid<Flow>, 
   horizon_is_near(fluid, at.scale)
   jobs_are_unfinished(fluid, at.scale)
   prove fluid.balances_at(present, 0) and present.time <= at.time
-  prove every flow: Flow {
-    fluid.lasting_lead(flow, at) <= fluid.job_lead(flow, present)
-  }
 
   sum_le(fluid.flows(), flow => fluid.lasting_lead(flow, at), flow => fluid.job_lead(flow, present))
 }
@@ -485,7 +481,6 @@ proof fn counting_stays_valid<Flow: Key + Copy + Owned>(
 
   keeps_all_shares(before, after)
   keeps_numbering(before, after)
-  prove every flow: Flow { before.has_fair_jobs(flow) and after.has_fair_jobs(flow) }
   pausing_keeps_balance(before, after)
   pausing_stays_fair(before, after)
   if finish is some(end) {

@@ -276,7 +276,6 @@ proof fn merging_one(all: [Debt], rest: [Debt], first: Debt, total: Debt, sends:
   claim has_merged(rest, total, all, sends)
 
   one_more_debt(all, rest, first, sends)
-  prove every scale: Scale { keeps_work(rest, total, all, scale) }
 }
 
 proof fn merging_another(
@@ -307,7 +306,6 @@ proof fn merging_another(
   one_more_debt(others, rest, debt, sends)
   prove any same in all { identical(same, debt) }
   prove every scale: Scale { keeps_work(rest, total, all, scale) } by {
-    prove keeps_work(others, sum, all, scale)
     parts_add_up(sum.parts.count, sum.part_size, debt.parts.count, debt.part_size, scale.unit())
   }
 
@@ -370,7 +368,6 @@ proof fn paying_all(before: Ledger, after: Ledger, total: Debt, part: VirtualTim
 
   taking_out(before, after, total, sends)
   virtual_time.steps_keep_order(part, total.work)
-  prove every scale: Scale { 0 <= total.steps(scale) <= total.part_size * scale.unit() }
   prove after.has_paid_little(before, total.work)
 }
 
@@ -424,13 +421,6 @@ pub proof fn cover_is_bounded(ledger: Ledger, sends: Sends, until: Instant, roun
   claim if ledger.is_overtaken(sends, until) { cover >= ledger.total(until.scale) }
 
   sum_within_parts(ledger.debts.items(), sends, until, rounds)
-  if ledger.is_overtaken(sends, until) {
-    sum_le(
-      ledger.debts.items(),
-      debt => debt.steps(until.scale),
-      debt => debt.cover(sends, until, rounds),
-    )
-  }
 }
 
 proof fn sum_within_parts(debts: [Debt], sends: Sends, until: Instant, rounds: Bool) {
@@ -444,12 +434,6 @@ proof fn sum_within_parts(debts: [Debt], sends: Sends, until: Instant, rounds: B
 pub proof fn cover_grows(ledger: Ledger, was: Sends, sends: Sends, until: Instant, rounds: Bool) {
   require sends.follows(was)
   claim ledger.cover(was, until, rounds) <= ledger.cover(sends, until, rounds)
-
-  sum_le(
-    ledger.debts.items(),
-    debt => debt.cover(was, until, rounds),
-    debt => debt.cover(sends, until, rounds),
-  )
 }
 
 pub proof fn limits_can_grow(ledger: Ledger, largest: Int, count: Int, larger: Int, later: Int) {

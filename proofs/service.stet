@@ -77,8 +77,6 @@ proof fn continuing_after_a_cut<Flow: Key + Copy + Owned>(
 
   prove every at: Instant {
     if c.fits(at.scale) { c.continues_but_at(a, cut, at) }
-  } by {
-    prove c.continues_but_at(b, cut, at) and b.continues_but_at(a, cut, at)
   }
 }
 
@@ -281,7 +279,6 @@ proof fn sharing_by_weight<Flow: Key + Copy + Owned>(
 
   spec passed = after.time_on(scale) - before.time_on(scale)
   prove after.continues_but_at(before, cut, after.present(scale))
-  backlogs_add_up(before, scale)
   is_ready(after, 0)
   if after.now is not none {
     prove every flow: Flow {

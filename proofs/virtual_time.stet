@@ -148,7 +148,6 @@ proof fn adding_span(time: VirtualTime, span: VirtualTime, sum: VirtualTime, sca
     work_in_steps(span, scale)
     sum_in_steps(sum.work, time.top(), a_bottom, span.top(), b_bottom, work, more, unit)
     has_work(sum, scale, work + more)
-    work_in_steps(sum, scale)
     if sum.fits(scale) { same_steps(sum.work, sum.work_on(scale), work + more, unit) }
   }
 }

@@ -41,7 +41,6 @@ proof fn unqueuing_removes_one<Flow: Key + Copy + Owned>(
   claim after.has_removed(before, flow, job)
 
   if before.share(flow) is some(was) {
-    prove every other in was.unstarted { before.waiting(flow).has(other) }
     only_one_has(jobs_of(before.overdue.items(), flow), was.current(), was.unstarted, job)
   }
 
@@ -406,9 +405,9 @@ proof fn trimming_replaces_one<Flow: Key + Copy + Owned>(
     if other != flow { same_gaps(before.waiting(other), before.gaps, after.gaps) }
   }
 
-  ticket_names_one(before, flow, job)
   prove not before.gaps.has(job)
   prove every each: Flow { each == flow or after.waiting(each) == before.waiting(each) }
+
   if before.share(flow) is some(was) {
     spec (front, back) = (jobs_of(before.overdue.items(), flow), was.unstarted)
     prove before.waiting(flow) == front + [job] + back
@@ -477,12 +476,7 @@ proof fn trimming_stays_fair<Flow: Key + Copy + Owned>(
   claim after.is_fair()
 
   ticket_names_one(before, flow, job)
-  prove every each: Flow { after.has_fair_jobs(each) } by {
-    prove before.has_fair_jobs(each)
-    if before.share(each) is some(was) {
-      prove every other in was.unstarted { before.waiting(each).has(other) }
-    }
-  }
+  prove every each: Flow { after.has_fair_jobs(each) }
 
   prove every at: Outlook {
     if after.is_ahead(at) { after.is_fair_at(at) }
@@ -503,9 +497,7 @@ proof fn cutting_keeps_jobs<Flow: Key + Copy + Owned>(
   require after.has_cut(before, flow, spare), before.is_numbered()
   claim after.is_numbered() and every each: Flow { after.waiting(each) == before.waiting(each) }
 
-  prove every each: Flow { after.waiting(each) == before.waiting(each) } by { cases each == flow }
-
-  keeps_numbering(before, after)
+  prove every each: Flow { after.waiting(each) == before.waiting(each) }
 }
 
 proof fn cutting_keeps_balance<Flow: Key + Copy + Owned>(
@@ -560,14 +552,8 @@ proof fn cutting_continues<Flow: Key + Copy + Owned>(
   claim after.continues_but(before, flow) and cut.waiting_total() == whole.waiting_total()
 
   totals_move(whole, cut, flow)
-  prove every at: Instant {
-    if cut.fits(at.scale) { cut.continues_but_at(whole, flow, at) }
-  } by {
-    prove spare * at.scale.unit() >= 0
-  }
 
   continuing_after_a_cut(before, whole, cut, flow)
-  continuing_after_a_cut(before, cut, after, flow)
 }
 
 proof fn replacing_first(front: [Job], first: Job, job: Job, back: [Job], gaps: Set<Job>) {
@@ -611,9 +597,7 @@ proof fn shortening_only_cuts<Flow: Key + Copy + Owned>(
 
   claim after.has_only_cut(before, flow, cut)
 
-  prove every each: Flow { after.waiting(each).size == before.waiting(each).size } by {
-    cases each == flow
-  }
+  prove every each: Flow { after.waiting(each).size == before.waiting(each).size }
 
   totals_move(before, after, flow)
 
