@@ -144,7 +144,7 @@ Each of these panics if it fails.
 - A factor that's cancelled from a fraction really divides it, and isn't 0, since `big`'s gcd isn't proved.
 - The counts of items, sends and closed flows, and the totals of sizes and of rounded weight, don't overflow.
 
-`stet add` also counts three loops as ones that may not end, since it doesn't run the proofs.
+`stet add` also counts four loops as ones that may not end, since it doesn't run the proofs.
 
 ## What's only tested
 - That what's really dequeued for a flow with items waiting stays within three items of what the ideal serves it. It's measured against the slow model below, and against a flow that never withdraws.
