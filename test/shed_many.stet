@@ -1,5 +1,5 @@
-// Sheds load from hundreds of thousands of busy flows. Each run should take under 10 seconds. This
-// fails at 30, since it shares the machine with the other scripts.
+// Sheds load from hundreds of thousands of busy flows. With `stet build`, each run should take
+// under 10 seconds. This fails at 30, since it's over twice as slow when it's run as a script.
 
 import fairqueue { FairQueue, Receipt }
 import random
