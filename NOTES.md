@@ -1,8 +1,5 @@
 # Notes
 
-## Open question
-- **Does rule 12 cover tenants whose items were really sent?** I took it to allow a limit that depends on the sizes and weights. Say that one tenant has weight 10^6 and items of size 10^9. Before each dequeue a new one comes, with weight 1 and an item of size 100, and it's closed once that's sent. The newcomers rightly go first, and the ideal needs each until it has finished its item. So they pile up, by one a round, for up to 10 million rounds until the large item's turn comes. Nothing is withdrawn there, so forgetting them sooner would change answers that have to stay as they are.
-
 ## Rules that always hold
 1. Every item that I enqueue comes out exactly once, dequeued or withdrawn. A flow's dequeued items keep their order, and a peek shows what the next dequeue gives.
 2. The sender is never left idle while an item is waiting, and it never waits for a gap or is shown one.
@@ -15,7 +12,7 @@
 9. Once no item is waiting, no gap or debt is left and every lead is 0.
 10. Closing my flow returns exactly the items that were waiting in it, in order. Every other flow keeps its items, receipts and weight.
 11. A name that has been closed starts afresh, with a weight of 1 and a lead of 0, and its old receipts match nothing.
-12. With `:bounded`, memory doesn't keep growing as tenants come and leave, by timeout or by closing, whatever their sizes and weights. That doesn't cover the length of exact fractions, and the open question says how high it can level off.
+12. With `:bounded`, memory doesn't keep growing as tenants come and leave, by timeout or by closing, whatever their sizes and weights. It may level off at a height that depends on the sizes and weights, since a tenant whose item was really sent is kept until the ideal finishes that item.
 13. A withdrawal costs my flow no more than the work that the ideal does on the item, and I always pay for what's really dequeued for me.
 14. A turn that I keep is never worth more than that work, rounded up, plus one item that goes in it.
 

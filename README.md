@@ -78,7 +78,7 @@ Call `close(flow)`. It withdraws all of the flow's items at one instant, and ret
 
 The queue forgets a closed flow by itself, soon after the ideal has finished that work, or as soon as nothing is waiting. So memory doesn't keep growing as tenants come and leave, by timeout or by closing, even if the queue never empties. Two things can still take a lot of it:
 - `:exact`'s fractions can get longer, as the next section says.
-- A tenant whose item was really sent is kept until the ideal has finished that item. So while a very large item waits, many tenants with small ones can be sent ahead of it, and pile up until its turn comes. Together they're only ahead by what the waiting items and the debts are behind. NOTES.md has an example.
+- A tenant whose item was really sent is kept until the ideal has finished that item. So while a very large item waits, many tenants with small ones can be sent ahead of it, and pile up until its turn comes. Together they're only ahead by what the waiting items and the debts are behind. Say that one tenant has weight 10^6 and items of size 10^9. Before each dequeue a new one comes, with weight 1 and an item of size 100, and it's closed once that's sent. The newcomers rightly go first, so they pile up by one a round, for up to 10 million rounds.
 
 ## `:exact` or `:bounded`
 The ideal is worked out in exact fractions. They get longer while flows keep waking (or changing weight, or giving up) and the queue never empties, so `new` asks what to do about that.
