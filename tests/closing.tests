@@ -68,6 +68,18 @@ test "a flow that's closed while it's ahead leaves its name with no lead" {
   expect example.drain() == "b1 b2" and example.leads("ab") == "0 0"
 }
 
+// Flow a is behind by 10000/1001 + 10000/1002 + 10000/1003.
+test "tenants that were served still take their share of the ideal once they're closed" {
+  var example = with_weights([("a", 1000)], "a1:100000")
+  for flow in ["b", "c", "d"] {
+    example.enqueue("{flow}1:10")
+    expect example.dequeue() == "{flow}1" and example.close(flow) == ""
+  }
+
+  expect example.leads("abcd") == "-15060055000/503005503 0 0 0"
+  expect example.dequeue() == "a1" and example.leads("abcd") == "0 0 0 0"
+}
+
 test "a new item doesn't wait behind a closed flow's gap, nor does a new weight move that" {
   var example = with_a_gap()
   expect example.close("a") == "" and example.leads("abc") == "0 45 0"

@@ -1,6 +1,6 @@
 // How an empty flow's gap is dropped, and when the work that was done on it is repaid.
 
-import ./example { Example }
+import ./example { Example, with_weights }
 
 test "an empty flow's gap is dropped, and the others get back the work that was done on it" {
   var example = Example.new("a1:100 b1:20 b2:20 b3:20")
@@ -34,4 +34,36 @@ test "a debt doesn't wait for a turn that went before its item was started" {
   example.enqueue("c1:10 d1:90 e1:20")
   expect example.dequeue() == "c1" and example.leads("cde") == "8 -2 -2"
   expect example.withdraw_all("d") == "d1" and example.leads("cde") == "15/2 0 -5/2"
+}
+
+test "a change of weight can make a debt due" {
+  var example = with_weights([("c", 4)], "a1:90 b1:60")
+  expect example.dequeue() == "b1"
+  example.enqueue("c1:40 d1:90")
+  expect example.withdraw("a1")?.item == "a1" and example.leads("abcd") == "0 30 0 0"
+  example.queue.set_weight("c", 1)
+  expect example.leads("abcd") == "0 20 -10 -10"
+  expect example.dequeue() == "c1" and example.leads("abcd") == "0 20/3 50/3 -70/3"
+}
+
+test "a debt outlives its flow's name" {
+  var example = Example.new("a1:90 b1:60")
+  expect example.dequeue() == "b1"
+  example.enqueue("c1:10 d1:90")
+  expect example.close("a") == "a1"
+  example.enqueue("a2:20")
+  expect example.leads("abcd") == "0 30 0 0"
+  expect example.dequeue() == "c1" and example.leads("abcd") == "-5/2 55/2 15/2 -5/2"
+  expect example.dequeue() == "a2" and example.leads("abcd") == "10/3 40/3 0 -50/3"
+  expect example.dequeue() == "d1" and example.leads("abcd") == "0 0 0 0"
+}
+
+test "several debts fall due together" {
+  var example = Example.new("a1:100 b1:100 c1:100 d1:99 e1:99 f1:99")
+  for item in ["d1", "e1", "f1"] { expect example.dequeue() == item }
+  example.enqueue("g1:10 h1:500")
+  for flow in ["a", "b", "c"] { expect example.close(flow) == "{flow}1" }
+  expect example.leads("abcdefgh") == "0 0 0 99/2 99/2 99/2 0 0"
+  expect example.dequeue() == "g1"
+  expect example.leads("abcdefgh") == "0 0 0 99/8 99/8 99/8 0 -297/8"
 }

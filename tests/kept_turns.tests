@@ -63,6 +63,14 @@ test "a gap only goes on until the turns that overtook its item finish" {
   expect example.drain() == "a3 b2 b3"
 }
 
+test "canceling an item of the largest size buys nothing" {
+  var example = Example.new("a1:{1 << 56} a2:10 b1:10 b2:10")
+  expect example.dequeue() == "b1" and example.leads("ab") == "-5 5"
+  expect example.withdraw("a1")?.item == "a1" and example.leads("ab") == "5 5"
+  expect example.dequeue() == "a2" and example.leads("ab") == "0 0"
+  expect example.dequeue() == "b2"
+}
+
 // The ideal has done 50 of a1. The second item takes the turn past that, so the third must wait.
 test "a turn is worth the work that was done on it, plus one item, and the flow pays for both" {
   var example = Example.new("b1:100 b2:10 a1:100 a2:40 a3:40 a4:10")

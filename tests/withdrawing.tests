@@ -29,6 +29,15 @@ test "an item that the ideal has finished leaves a gap in its place" {
   expect example.dequeue() == "b4" and example.leads("ab") == "0 0"
 }
 
+test "an empty flow's finished gaps are passed in their turns" {
+  var example = Example.new("a1:100 b1:10 b2:10 b3:10 c1:10 c2:10")
+  for item in ["b1", "c1", "a1"] { expect example.dequeue() == item }
+  expect example.leads("abc") == "30 -20 -10"
+  expect example.withdraw_all("b") == "b2 b3" and example.leads("abc") == "20 0 -10"
+  expect example.dequeue() == "c2" and example.leads("abc") == "0 0 0"
+  expect example.dequeue() == "none"
+}
+
 test "an item that the ideal starts just as a send ends is free" {
   var example = Example.new("a1:10 a2:50 b1:10 b2:10")
   expect example.dequeue() == "a1" and example.dequeue() == "b1"
@@ -59,6 +68,16 @@ test "another queue's receipt is taken for one of this queue's own" {
   theirs = Example.new("a9:1 a8:1")
   expect ours.queue.withdraw(theirs.receipts["a8"]) is none
   expect ours.queue.withdraw(theirs.receipts["a9"])?.item == "a1"
+}
+
+test "a copy of a queue accepts earlier receipts, and goes its own way" {
+  var original = Example.new("a1:100 b1:20 b2:20")
+  expect original.dequeue() == "b1"
+  var twin = copy original
+  expect twin.withdraw("a1")?.item == "a1"
+  expect twin.queue.count == 1 and twin.leads("ab") == "0 0"
+  expect original.queue.count == 2 and original.leads("ab") == "-10 10"
+  expect original.withdraw("a1")?.item == "a1"
 }
 
 test "a flow's oldest or newest item can be withdrawn, if it has one" {
