@@ -1,4 +1,5 @@
 import random
+import ./tests/helpers { Withdrawal, leave, top_up, top_up_by }
 
 type Queue = FairQueue<Char, Int>
 
@@ -122,7 +123,7 @@ test "nothing builds up as tenants come, send and are closed, in a queue that ne
   var rng = random.new(1), queue = FairQueue<Int, Int>.new(each(Precision.all))
   names = each(3, 1_000_000)
   for n in 0..1000 {
-    while queue.waiting_count(-1) < 3 { queue.enqueue(-1, n, 10) }
+    top_up(edit queue, -1, 10)
     flow = n % names
     queue.set_weight(flow, 2 + rng.below(3))
     for _ in 0..3 { queue.enqueue(flow, n, 1 + rng.below(10)) }
@@ -137,10 +138,9 @@ type Magnitude = Int where 0 <= it <= 9
 type Patience = Int where 0 <= it <= 5
 type Overload = Int where 1 <= it <= 3
 type ItemCount = Int where 1 <= it <= 2
-type Leaving = oldest_first | newest_first | all_at_once | close
 
 // Its weight and its items' sizes are about 10 to these powers.
-data Kind { weight: Magnitude, size: Magnitude, items: ItemCount, leaving: Leaving }
+data Kind { weight: Magnitude, size: Magnitude, items: ItemCount, leaving: Withdrawal }
 
 fn about(magnitude: Magnitude, edit rng: random.Rng) -> Size {
   Int(10).pow(magnitude) + rng.below(Int(10).pow(magnitude))
@@ -149,15 +149,6 @@ fn about(magnitude: Magnitude, edit rng: random.Rng) -> Size {
 fn arrive(edit queue: FairQueue<Int, Int>, flow: Int, kind: Kind, edit rng: random.Rng) {
   queue.set_weight(flow, about(kind.weight, edit rng))
   for _ in 0..kind.items { queue.enqueue(flow, 0, about(kind.size, edit rng)) }
-}
-
-fn leave(edit queue: FairQueue<Int, Int>, flow: Int, leaving: Leaving) {
-  match leaving {
-    :oldest_first => while queue.withdraw_oldest(flow) is not none {}
-    :newest_first => while queue.withdraw_newest(flow) is not none {}
-    :all_at_once => _ = queue.withdraw_all(flow)
-    :close => _ = queue.close(flow)
-  }
 }
 
 // The ideal has to finish what was really sent, so a tenant that was served may stay for a while.
@@ -177,7 +168,7 @@ test "tenants that give up don't pile up, whatever their sizes and weights" (
   _ = queue.dequeue()
   queue.set_weight(0, about(resident.weight, edit rng))
   for flow in 1..=400 {
-    while queue.waiting_count(0) < 3 { queue.enqueue(0, 0, about(resident.size, edit rng)) }
+    top_up_by(edit queue, 0, () => about(resident.size, edit rng))
     arrive(edit queue, flow, kinds[flow % 2], edit rng)
     if flow % overload == 0 and queue.dequeue() is some(next) { served.add(next.flow) }
     if flow > patience {
@@ -203,7 +194,7 @@ test "light tenants that give up one item at a time don't pile up behind a slow 
     queue.set_weight(-flow, 1_000_000_000)
     queue.enqueue(-flow, 0, 100)
     expect queue.dequeue()?.flow == -flow
-    leave(edit queue, flow, :oldest_first)
+    leave(edit queue, flow, :oldest)
     expect fluid.count_held(queue.ideal) <= 3
   }
 }
@@ -216,7 +207,7 @@ test "a large debt isn't split into ever more small ones" {
   _ = queue.dequeue()
   heavy = each(0, 1)
   for flow in 1..=1000 {
-    while queue.waiting_count(0) < 3 { queue.enqueue(0, 0, 1) }
+    top_up(edit queue, 0, 1)
     queue.set_weight(flow, if flow % 2 == heavy { 1000 } else { 1 })
     queue.enqueue(flow, 0, 1 << 56)
     _ = queue.dequeue()

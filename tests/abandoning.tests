@@ -1,32 +1,22 @@
 // Tenants that come, and give up before they're served. slow/abandon_many.stet has the same loads
 // at full length, where it measures their memory.
 
-import fairqueue { FairQueue, Precision }
+import fairqueue { Precision }
 import random
-
-type Queue = FairQueue<Int, Int>
-type Leaving = timeout | close
+import ./helpers { Queue, Withdrawal, is_within, leave, top_up, top_up_by }
 
 // The tenant that stays.
 const resident = 0
 
-fn top_up(edit queue: Queue, flow: Int, size: Size) {
-  while queue.waiting_count(flow) < 3 { queue.enqueue(flow, 0, size) }
-}
-
 test "clients that give up don't starve one that stays" {
   set_time_limit(120s)
-  leaving = each(Leaving.all)
+  how = each(Withdrawal.oldest, :close)
   var queue = Queue.new(:bounded), sent = 0
   for n in 1..=50_000 {
     top_up(edit queue, resident, 782)
     queue.enqueue(n, n, 64 + 7919 * n % 1437)
     if n % 10 == 0 and queue.dequeue()?.flow == resident { sent += 1 }
-    if n <= 100 { continue }
-    match leaving {
-      :timeout => _ = queue.withdraw_oldest(n - 100)
-      :close => _ = queue.close(n - 100)
-    }
+    if n > 100 { leave(edit queue, n - 100, how) }
   }
 
   expect sent >= 8
@@ -74,9 +64,7 @@ test "closing many flows that are behind leaves a heavy one within one item" {
 }
 
 fn are_within(queue: Queue, last_flow: Int, limit: Int) -> Bool {
-  List.filled_by(last_flow + 1, flow => queue.lead(flow)).all(lead => {
-    lead.add_int(-limit).sign() <= 0 and lead.add_int(limit).sign() >= 0
-  })
+  List.filled_by(last_flow + 1, flow => queue.lead(flow)).all(lead => is_within(lead, limit))
 }
 
 test "canceling large items buys no burst" {
@@ -115,7 +103,7 @@ test "however large the items that a flow cancels, it goes on sharing with its e
   large = queue.enqueue_with_receipt(0, -1, Int(10).pow(magnitude))
   for round in 0..100 {
     for flow in 0..2 {
-      while queue.waiting_count(flow) < 8 { queue.enqueue(flow, 0, 50 + rng.below(51)) }
+      top_up_by(edit queue, flow, () => 50 + rng.below(51), cap: 8)
     }
 
     for _ in 0..crowd {

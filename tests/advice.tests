@@ -1,12 +1,7 @@
 // Two ways for a caller to cost a flow its share, and what README.md says to do instead.
 
-import fairqueue { FairQueue, Precision }
-
-type Queue = FairQueue<Int, Int>
-
-fn top_up(edit queue: Queue, flow: Int, size: Size, cap: Int) {
-  while queue.waiting_count(flow) < cap { queue.enqueue(flow, 0, size) }
-}
+import fairqueue { Precision }
+import ./helpers { Queue, top_up }
 
 // Returns the percentage of the size that's sent which goes to a flow of small items.
 fn share_with_cap(cap: Int) -> Int {
@@ -34,14 +29,14 @@ type Order = withdraw_first | retry_first
 fn sends_with_retries(order: Order, patience: Int) -> Int {
   var queue = Queue.new(each(Precision.all)), sends = 0, waited = 0
   for _ in 0..1100 {
-    for flow in 1..=10 { top_up(edit queue, flow, 100, 3) }
+    for flow in 1..=10 { top_up(edit queue, flow, 100) }
     if waited == patience {
       if order == :retry_first { queue.enqueue(0, 0, 100) }
       _ = queue.withdraw_oldest(0)
       waited = 0
     }
 
-    top_up(edit queue, 0, 100, 1)
+    top_up(edit queue, 0, 100, cap: 1)
     waited += 1
     if queue.dequeue()?.flow == 0 {
       sends += 1

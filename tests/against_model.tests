@@ -2,6 +2,7 @@
 
 import fairqueue { FairQueue, Precision, Receipt, Weight }
 import random
+import ./helpers { Withdrawal, withdraw }
 import ./model { Model }
 import ./ratio { Ratio, whole }
 
@@ -11,7 +12,8 @@ type Flow = Int where 0 <= it < flow_count
 type SmallWeight = Int where 1 <= it <= 7
 type SmallSize = Int where 0 <= it <= 12
 type Age = Int where 0 <= it <= 8
-type Which = oldest | newest | every_one
+
+const open_withdrawals: List<Withdrawal> = [:oldest, :newest, :every_one]
 
 type Pair {
   queue: FairQueue<Int, Int>,
@@ -53,27 +55,21 @@ fn Pair.withdraw_recent(edit self, age: Int) {
   @compare()
 }
 
-fn Pair.withdraw(edit self, flow: Int, which: Which) {
+fn Pair.withdraw(edit self, flow: Int, how: Withdrawal) {
   waiting = @model.waiting(flow)
-  match which {
-    :oldest => {
-      expect @queue.withdraw_oldest(flow)?.item == @model.withdraw(waiting.first_items(1)).first()
-    }
-    :newest => {
-      expect @queue.withdraw_newest(flow)?.item == @model.withdraw(waiting.last_items(1)).first()
-    }
-    :every_one =>
-      expect @queue.withdraw_all(flow).map(left => left.item) == @model.withdraw(waiting)
+  expected = match how {
+    :oldest => @model.withdraw(waiting.first_items(1))
+    :newest => @model.withdraw(waiting.last_items(1))
+    :every_one => @model.withdraw(waiting)
+    :close => @model.close(flow)
   }
 
+  expect withdraw(edit @queue, flow, how) == expected
+  if how == :close { _ = @received.swap_remove(flow) }
   @compare()
 }
 
-fn Pair.close(edit self, flow: Int) {
-  expect @queue.close(flow).map(left => left.item) == @model.close(flow)
-  _ = @received.swap_remove(flow)
-  @compare()
-}
+fn Pair.close(edit self, flow: Int) { @withdraw(flow, :close) }
 
 // Closes a flow, and gives its name to a tenant with this weight. That isn't a change of weight.
 fn Pair.replace_tenant(edit self, flow: Int, weight: Weight) {
@@ -121,8 +117,7 @@ fn Pair.compare(edit self) {
 // What's really dequeued stays within three items of what the ideal serves.
 fn Pair.check_share(edit self, flow: Int) {
   received = @received.get(flow) else return
-  ahead = received.minus(@model.served[flow])
-  expect not whole(3 * @largest).is_below(ahead) and not ahead.is_below(whole(-3 * @largest))
+  expect received.minus(@model.served[flow]).is_within(3 * @largest)
   if @queue.waiting_count(flow) == 0 { _ = @received.swap_remove(flow) }
 }
 
@@ -176,7 +171,12 @@ test "a long busy stretch, in which flows come and go" {
   pair.drain()
 }
 
-type Change = step(Step<SmallSize>) | withdraw_recent(Age) | withdraw(Flow, Which) | close(Flow)
+type Change =
+  | step(Step<SmallSize>)
+  | withdraw_recent(Age)
+  | withdraw(Flow, Withdrawal)
+  | close(Flow)
+
 type Changes = List<Change> where it.size <= 24
 type Backlog = List<(Flow, SmallSize)> where it.size <= 10
 
@@ -193,7 +193,7 @@ test "withdrawing and closing among small numbers" (
       :step(:dequeue) => pair.dequeue()
       :step(:set_weight(flow, weight)) => pair.set_weight(flow, weight)
       :withdraw_recent(age) => pair.withdraw_recent(age)
-      :withdraw(flow, which) => pair.withdraw(flow, which)
+      :withdraw(flow, how) => pair.withdraw(flow, how)
       :close(flow) => pair.close(flow)
     }
   }
@@ -217,7 +217,7 @@ test "a long busy stretch, in which items are withdrawn" {
     match rng.below(6) {
       0 | 1 => pair.dequeue()
       2 | 3 => pair.withdraw_recent(rng.below(12))
-      4 => pair.withdraw(rng.below(4), Which.all[rng.below(3)])
+      4 => pair.withdraw(rng.below(4), open_withdrawals[rng.below(3)])
       else => if weights_change { pair.set_weight(rng.below(4), 1 + rng.below(4)) }
     }
   }
@@ -256,7 +256,7 @@ test "a long busy stretch, in which tenants give up" {
     }
 
     match rng.below(5) {
-      0 | 1 => pair.withdraw(rng.below(8), Which.all[rng.below(3)])
+      0 | 1 => pair.withdraw(rng.below(8), open_withdrawals[rng.below(3)])
       2 => pair.withdraw_recent(rng.below(8))
       else => pair.dequeue()
     }

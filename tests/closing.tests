@@ -3,6 +3,7 @@
 import fairqueue { FairQueue, Precision, Released }
 import random
 import ./example { Example, with_a_gap, with_a_small_turn, with_weights }
+import ./helpers { is_within }
 
 test "closing a flow returns its items and clears its weight" {
   var example = with_weights([("a", 3), ("b", 2)], "a1:10 a2:20 b1:30")
@@ -117,7 +118,7 @@ test "closing heavy flows that are ahead leaves the others within one item" {
 
     for _ in 0..3 {
       _ = queue.dequeue()
-      expect queue.lead(0).add_int(10).sign() >= 0 and queue.lead(0).add_int(-10).sign() <= 0
+      expect is_within(queue.lead(0), 10)
     }
 
     for flow in 1..=20 { _ = queue.close(flow) }
@@ -160,7 +161,7 @@ test "a closed name is as good as a new one, and the others see only a withdrawa
     for name, twin_name in twin_names {
       lead = queue.lead(name)
       expect lead == twin.lead(twin_name) and queue.weight(name) == twin.weight(twin_name)
-      expect lead.add_int(sizes).sign() > 0 and lead.add_int(-sizes).sign() < 0
+      expect is_within(lead, sizes - 1)
     }
   }
 }

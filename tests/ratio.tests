@@ -39,3 +39,7 @@ pub fn Ratio.floor(self) -> Int {
 pub fn Ratio.is_below(self, other: Ratio) -> Bool {
   @top.mul(other.bottom).compare(other.top.mul(@bottom)) < 0
 }
+
+pub fn Ratio.is_within(self, limit: Int) -> Bool {
+  not whole(limit).is_below(self) and not @is_below(whole(-limit))
+}

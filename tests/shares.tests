@@ -5,6 +5,7 @@
 
 import fairqueue { FairQueue, Precision, Receipt }
 import random
+import ./helpers { is_within }
 
 // Flows 0 to 2 always have items waiting, and 0 is the witness. The visitor comes and goes.
 const residents = 3
@@ -80,8 +81,7 @@ fn Run.check_shares(self) {
   served_to_witness = @queue.lead(0).scale(-1, 1).add_int(@sent[0])
   for flow in 1..residents {
     served = served_to_witness.scale(@habits[flow].weight, @habits[0].weight)
-    behind = served.add_int(-@sent[flow])
-    expect behind.add_int(-3 * @largest).sign() <= 0 and behind.add_int(3 * @largest).sign() >= 0
+    expect is_within(served.add_int(-@sent[flow]), 3 * @largest)
   }
 }
 

@@ -1,6 +1,7 @@
 // A queue that checks what each tenant is promised after every call, without the model.
 
 import fairqueue { FairQueue, Fraction, Precision, Receipt, Released, Weight }
+import ./helpers { is_within }
 
 // Each item is its own position in its flow.
 pub data Tenant { enqueued: Int = 0, waiting: List<Int> = [], largest: Size = 0 }
@@ -112,8 +113,7 @@ fn Watched.check_leads(self) {
   for flow, tenant in @tenants {
     lead = @queue.lead(flow)
     if @has_fixed_weights {
-      expect lead.add_int(-tenant.largest).sign() <= 0
-      expect lead.add_int(largest).sign() >= 0
+      expect is_within(lead, if lead.sign() > 0 { tenant.largest } else { largest })
     }
 
     expect not tenant.waiting.is_empty() or lead.sign() >= 0
