@@ -13,8 +13,6 @@ type SmallWeight = Int where 1 <= it <= 7
 type SmallSize = Int where 0 <= it <= 12
 type Age = Int where 0 <= it <= 8
 
-const open_withdrawals: List<Withdrawal> = [:oldest, :newest, :every_one]
-
 type Pair {
   queue: FairQueue<Int, Int>,
   model: Model,
@@ -69,11 +67,9 @@ fn Pair.withdraw(edit self, flow: Int, how: Withdrawal) {
   @compare()
 }
 
-fn Pair.close(edit self, flow: Int) { @withdraw(flow, :close) }
-
 // Closes a flow, and gives its name to a tenant with this weight. That isn't a change of weight.
 fn Pair.replace_tenant(edit self, flow: Int, weight: Weight) {
-  @close(flow)
+  @withdraw(flow, :close)
   @queue.set_weight(flow, weight)
   @model.set_weight(flow, weight)
   @compare()
@@ -124,50 +120,27 @@ fn Pair.check_share(edit self, flow: Int) {
 type Step<Amount> = enqueue(Flow, Amount) | dequeue | set_weight(Flow, SmallWeight)
 type Steps<Amount> = List<Step<Amount>> where it.size <= 24
 
+fn Pair.apply<Amount: Plain>(edit self, step: Step<Amount>, size_of: fn(Amount) -> Size) {
+  match step {
+    :enqueue(flow, amount) => @enqueue(flow, size_of(amount))
+    :dequeue => @dequeue()
+    :set_weight(flow, weight) => @set_weight(flow, weight)
+  }
+}
+
 // These runs are too short for :bounded to round, so it has to match the model exactly too.
 test "small numbers, which often tie" (
   weights: [SmallWeight; flow_count],
   steps: Steps<SmallSize>,
 ) {
   var pair = Pair.new(weights.map(weight => Int(weight)), each(Precision.all))
-  for step in steps {
-    match step {
-      :enqueue(flow, size) => pair.enqueue(flow, size)
-      :dequeue => pair.dequeue()
-      :set_weight(flow, weight) => pair.set_weight(flow, weight)
-    }
-  }
-
+  for step in steps { pair.apply(step, size => size) }
   pair.drain()
 }
 
 test "weights and sizes of any magnitude" (weights: [Weight; flow_count], steps: Steps<Size>) {
   var pair = Pair.new(weights.map(weight => Int(weight)))
-  for step in steps {
-    match step {
-      :enqueue(flow, size) => pair.enqueue(flow, size)
-      :dequeue => pair.dequeue()
-      :set_weight(flow, weight) => pair.set_weight(flow, weight)
-    }
-  }
-
-  pair.drain()
-}
-
-// Generated steps tend to let the queue run dry, which resets it. This keeps it busy.
-test "a long busy stretch, in which flows come and go" {
-  var rng = random.new(each(1..=4))
-  weights_change = each(false, true)
-  var pair = Pair.new([1, 2, 3, 5, 7, 11])
-  for _ in 0..120 {
-    while pair.queue.count < 5 {
-      pair.enqueue(rng.below(6), if rng.below(8) == 0 { 40 } else { rng.below(10) })
-    }
-
-    if weights_change and rng.below(3) == 0 { pair.set_weight(rng.below(6), 1 + rng.below(20)) }
-    pair.dequeue()
-  }
-
+  for step in steps { pair.apply(step, size => size) }
   pair.drain()
 }
 
@@ -189,40 +162,108 @@ test "withdrawing and closing among small numbers" (
   for (flow, size) in backlog { pair.enqueue(flow, size) }
   for change in changes {
     match change {
-      :step(:enqueue(flow, size)) => pair.enqueue(flow, size)
-      :step(:dequeue) => pair.dequeue()
-      :step(:set_weight(flow, weight)) => pair.set_weight(flow, weight)
+      :step(step) => pair.apply(step, size => size)
       :withdraw_recent(age) => pair.withdraw_recent(age)
       :withdraw(flow, how) => pair.withdraw(flow, how)
-      :close(flow) => pair.close(flow)
+      :close(flow) => pair.withdraw(flow, :close)
     }
   }
 
   pair.drain()
 }
 
-// With sizes below 3, most items tie with another, and many start just as a send ends.
-test "a long busy stretch, in which items are withdrawn" {
-  set_time_limit(120s)
-  var rng = random.new(each(1..=3))
-  weights_change = each(false, true)
-  (weights, sizes) =
-    each(([1, 1, 1, 2], 3), ([1, 2, 3, 7], 12), ([1, 5, 1 << 40, 1 << 62], 1 << 56))
-  var pair = Pair.new(weights)
-  for _ in 0..120 {
-    while pair.queue.count < 8 {
-      pair.enqueue(rng.below(4), if rng.below(12) == 0 { 40 } else { rng.below(sizes) })
-    }
+// A call on a random flow. A number limits the random age or weight that it's given.
+type Move =
+  | dequeue
+  | withdraw
+  | withdraw_recent(Int)
+  | close
+  | replace_tenant(Int)
+  | set_weight(Int)
+  | rest
 
-    match rng.below(6) {
-      0 | 1 => pair.dequeue()
-      2 | 3 => pair.withdraw_recent(rng.below(12))
-      4 => pair.withdraw(rng.below(4), open_withdrawals[rng.below(3)])
-      else => if weights_change { pair.set_weight(rng.below(4), 1 + rng.below(4)) }
-    }
+// Generated steps tend to let the queue run dry, which resets it. In each round of a stretch, it's
+// filled up to `waiting` items, and then one of the moves is made.
+data Stretch { seed: Int, weights: List<Int>, rounds: Int, waiting: Int, moves: List<Move> }
+
+fn Stretch.run(self, next_size: fn(edit random.Rng) -> Size) {
+  var rng = random.new(@seed), pair = Pair.new(@weights)
+  for _ in 0..@rounds {
+    while pair.queue.count < @waiting { pair.enqueue(rng.below(pair.names), next_size(edit rng)) }
+    pair.make(@moves[rng.below(@moves.size)], edit rng)
   }
 
   pair.drain()
+}
+
+fn Pair.make(edit self, move: Move, edit rng: random.Rng) {
+  ways: [Withdrawal; 3] = [:oldest, :newest, :every_one]
+  match move {
+    :dequeue => @dequeue()
+    :withdraw => @withdraw(rng.below(@names), ways[rng.below(ways.size)])
+    :withdraw_recent(ages) => @withdraw_recent(rng.below(ages))
+    :close => @withdraw(rng.below(@names), :close)
+    :replace_tenant(limit) => @replace_tenant(rng.below(@names), 1 + rng.below(limit))
+    :set_weight(limit) => @set_weight(rng.below(@names), 1 + rng.below(limit))
+    :rest => {}
+  }
+}
+
+// Returns a size below a limit, or now and then 40.
+fn mixed_size(edit rng: random.Rng, limit: Int, one_in: Int = 12) -> Size {
+  if rng.below(one_in) == 0 { 40 } else { rng.below(limit) }
+}
+
+test "a long busy stretch, in which flows come and go" {
+  Stretch {
+    seed: each(1..=4),
+    weights: [1, 2, 3, 5, 7, 11],
+    rounds: 180,
+    waiting: 5,
+    moves: [:dequeue, :dequeue, :dequeue, each(Move.rest, :set_weight(20))],
+  }.run(rng => mixed_size(edit rng, 10, one_in: 8))
+}
+
+// With sizes below 3, most items tie with another, and many start just as a send ends.
+test "a long busy stretch, in which items are withdrawn" {
+  set_time_limit(120s)
+  reweigh = each(Move.rest, :set_weight(4))
+  (weights, sizes) =
+    each(([1, 1, 1, 2], 3), ([1, 2, 3, 7], 12), ([1, 5, 1 << 40, 1 << 62], 1 << 56))
+  Stretch {
+    seed: each(1..=3),
+    weights: copy weights[..],
+    rounds: 120,
+    waiting: 8,
+    moves: [:dequeue, :dequeue, :withdraw_recent(12), :withdraw_recent(12), :withdraw, reweigh],
+  }.run(rng => mixed_size(edit rng, sizes))
+}
+
+// Most flows have one item at a time, so gaps are dropped, and debts wait for turns of every size.
+test "a long busy stretch, in which tenants give up" {
+  set_time_limit(120s)
+  Stretch {
+    seed: each(1..=4),
+    weights: each([1, 1, 1, 1, 1, 1, 1, 1], [1, 1, 2, 3, 10, 10, 100, 1000]),
+    rounds: 150,
+    waiting: 7,
+    moves: [:withdraw, :withdraw, :withdraw_recent(8), :dequeue, :dequeue],
+  }.run(rng => rng.below(3 << (3 * rng.below(3))))
+}
+
+// Names are used again while the ideal is still serving one or more of their closed flows.
+test "a long busy stretch, in which flows are closed" {
+  set_time_limit(120s)
+  (weights, sizes) = each((2, 3), (7, 12))
+  reweigh = each(Move.rest, :set_weight(weights))
+  changes: List<Move> = [:close, :replace_tenant(weights), :withdraw_recent(12), reweigh]
+  Stretch {
+    seed: each(1..=3),
+    weights: [1, 1, 2, 3],
+    rounds: 120,
+    waiting: 6,
+    moves: changes + List.filled(4, Move.dequeue),
+  }.run(rng => mixed_size(edit rng, sizes))
 }
 
 // Few items wait, so the ideal often runs out of work for a flow that still has some.
@@ -239,51 +280,6 @@ test "a long busy stretch, in which items time out" {
 
     for age in 0..3 { pair.withdraw_recent(3 * timeout + age) }
     for _ in 0..rng.below(3) { pair.dequeue() }
-  }
-
-  pair.drain()
-}
-
-// Most flows have one item at a time, so gaps are dropped, and debts wait for turns of every size.
-test "a long busy stretch, in which tenants give up" {
-  set_time_limit(120s)
-  var rng = random.new(each(1..=4))
-  weights = each([1, 1, 1, 1, 1, 1, 1, 1], [1, 1, 2, 3, 10, 10, 100, 1000])
-  var pair = Pair.new(weights)
-  for _ in 0..150 {
-    while pair.queue.count < 7 {
-      pair.enqueue(rng.below(8), rng.below(3 << (3 * rng.below(3))))
-    }
-
-    match rng.below(5) {
-      0 | 1 => pair.withdraw(rng.below(8), open_withdrawals[rng.below(3)])
-      2 => pair.withdraw_recent(rng.below(8))
-      else => pair.dequeue()
-    }
-  }
-
-  pair.drain()
-}
-
-// Names are used again while the ideal is still serving one or more of their closed flows.
-test "a long busy stretch, in which flows are closed" {
-  set_time_limit(120s)
-  var rng = random.new(each(1..=3))
-  weights_change = each(false, true)
-  (weights, sizes) = each((2, 3), (7, 12))
-  var pair = Pair.new([1, 1, 2, 3])
-  for _ in 0..120 {
-    while pair.queue.count < 6 {
-      pair.enqueue(rng.below(4), if rng.below(12) == 0 { 40 } else { rng.below(sizes) })
-    }
-
-    match rng.below(8) {
-      0 => pair.close(rng.below(4))
-      1 => pair.replace_tenant(rng.below(4), 1 + rng.below(weights))
-      2 => pair.withdraw_recent(rng.below(12))
-      3 => if weights_change { pair.set_weight(rng.below(4), 1 + rng.below(weights)) }
-      else => pair.dequeue()
-    }
   }
 
   pair.drain()
