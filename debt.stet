@@ -97,13 +97,13 @@ internal fn Fluid.repay_debt(edit self) -> Bool {
     identical(self, old self) and (@next() is not none or not @has_debts())
   }
 
-  since = @debts.first_since() else return false
-  due = @sends.last_finish(since)
+  started_in = @debts.first_started_in() else return false
+  due = @turns.last_finish(started_in)
   if due is some(time) and not @can_wait_until(time.value) { return false }
 
-  @sends.add(due)
+  @turns.add(due)
   proof counting_stays_valid(old self, self, due)
-  proof due_debt_may_be_repaid(old self, self, since, due)
+  proof due_debt_may_be_repaid(old self, self, started_in, due)
   @make_up_work()
   @finish_due_jobs()
   proof keeps_gaps(old self, self)
@@ -113,22 +113,23 @@ internal fn Fluid.repay_debt(edit self) -> Bool {
 
 // Moves the time on by one part of the debt that's due first.
 fn Fluid.make_up_work(edit self) {
-  proved require @is_valid(), @debts.first_since() is some(since) and @may_repay(since)
+  proved require @is_valid(),
+    @debts.first_started_in() is some(started_in) and @may_repay(started_in)
   claim @is_linked() and @is_balanced(0) and @is_fair() and @is_numbered()
   claim every flow: Flow { @waiting(flow) == (old self).waiting(flow) }
   claim @continues(old self) and @waiting_total() == (old self).waiting_total()
   claim identical(@gaps, old @gaps) and @debts.parts() < (old @debts).parts()
 
   proof is_ready(self, 0)
-  spec since = @debts.first_since() else 0
+  spec started_in = @debts.first_started_in() else 0
   prove @debts.fits(@grain)
-  part = @debts.take_part(@sends)
+  part = @debts.take_part(@turns)
   if @now is some(now) { @now = now.after_work(part) }
   @overdue.end_instant()
   @grain = proof_only(@grain_for_now())
-  proof repaying_keeps_balance(old self, self, part, since)
-  proof repaying_stays_fair(old self, self, part, since)
-  proof repaying_continues(old self, self, part, since)
+  proof repaying_keeps_balance(old self, self, part, started_in)
+  proof repaying_stays_fair(old self, self, part, started_in)
+  proof repaying_continues(old self, self, part, started_in)
 }
 
 // Whether a time has come, or no job that has been started and is waiting finishes before it.

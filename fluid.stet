@@ -27,8 +27,8 @@ import ./fraction { Fraction }
 import ./ledger { Ledger }
 import ./line { Line }
 import ./overdue { Late, Overdue, jobs_of, size_of }
+import ./past_turns { PastTurns }
 import ./schedule { Current, Job, Schedule, all_but, are_oldest_first, precedes }
-import ./sends { Sends }
 import ./virtual_time { Instant, Scale, VirtualTime, work_in_tick }
 
 pub type Weight = Int where it >= 1
@@ -45,7 +45,7 @@ type BusyFlow {
   job: Job,
   finish: Frozen<VirtualTime>,
 
-  // The count of the fluid's `sends` when it started that job.
+  // How many turns had gone when the fluid started that job.
   started_in: Int,
   unstarted: Line<()>,
 }
@@ -71,9 +71,13 @@ pub type Fluid<Flow: Key + Copy + Owned> {
   // The work that was done on gaps which have been dropped, and that's still to be made up.
   debts: Ledger = Ledger(),
 
-  // These tell work from rounding. One counts the turns that took any work. The other adds up the
-  // weight that has come or gone at a rounded time, since no flow was last busy.
-  sends: Sends = Sends(),
+  // The turns that have gone, apart from jobs of size 0. Those since a job started have overtaken
+  // it, so they settle whether it's free to withdraw, how far its gap is trimmed and when its debt
+  // is due.
+  turns: PastTurns = PastTurns(),
+
+  // The weight that has come or gone at a rounded time, since no flow was last busy. It limits what
+  // could be rounding and not work.
   rounded_weight: i128 = 0,
 
   // A scale that's fine enough for every time so far.
@@ -157,7 +161,7 @@ internal fn Fluid.add(edit self, flow: Flow, weight: Weight, size: Size) {
 
   start = @join(weight)
   finish = Frozen.of(start.after(size))
-  @busy[flow] = BusyFlow { job, finish, started_in: @sends.count, unstarted: Line() }
+  @busy[flow] = BusyFlow { job, finish, started_in: @turns.count, unstarted: Line() }
   @unreleased.add(Current { flow, job, finish })
   @grain = proof_only(@grain_for(flow))
   proof changes_one_flow(old self, self, flow)
@@ -211,15 +215,15 @@ fn Fluid.release(edit self) {
   proved require @is_valid(), @next() is not none
   claim @has_released(old self) and @continues(old self)
 
-  @count_send()
+  @count_turn()
   size = @hand_over()
   @serve(size)
 }
 
 // Counts the next job's turn, if it takes any work.
-fn Fluid.count_send(edit self) {
+fn Fluid.count_turn(edit self) {
   proved require @is_valid(), @next() is not none
-  claim identical(self, Fluid { ..old self, sends: @sends })
+  claim identical(self, Fluid { ..old self, turns: @turns })
   claim @is_valid() and @next() == (old self).next()
   claim @next() is some(flow) and @has_counted(flow, @waiting(flow)[0].size)
   claim every flow: Flow { @waiting(flow) == (old self).waiting(flow) }
@@ -227,7 +231,7 @@ fn Fluid.count_send(edit self) {
 
   if @next_job() is some(job) and job.size > 0 {
     finish = if @overdue.first() is none { @unreleased.first()?.finish } else { none }
-    @sends.add(finish)
+    @turns.add(finish)
     proof counting_stays_valid(old self, self, finish)
     proof head_finishes_first(self)
   }
@@ -314,16 +318,16 @@ fn Fluid.join(edit self, weight: Weight) -> VirtualTime {
     ..old self,
     now: @now,
     rounded_weight: @rounded_weight,
-    sends: @sends,
+    turns: @turns,
   })
 
-  claim @sends.count == old @sends.count and (old @now is none or identical(@sends, old @sends))
+  claim @turns.count == old @turns.count and (old @now is none or identical(@turns, old @turns))
   claim result.weight == weight and @has_joined(old self, result)
 
   now = @now else {
     @now = VirtualTime.zero(weight)
     @rounded_weight = 0
-    @sends.forget()
+    @turns.forget()
     return VirtualTime.zero(weight)
   }
 
@@ -443,7 +447,7 @@ fn Fluid.finish_first_job(edit self) -> Bool {
     finish = Frozen.of(done.finish.after(job.size))
     state.job = job
     state.finish = finish
-    state.started_in = @sends.count
+    state.started_in = @turns.count
     @unreleased.add(Current { flow: done.flow, job, finish })
   } else {
     _ = @busy.swap_remove(done.flow)

@@ -2,11 +2,11 @@
 
 part proofs/ledger
 
-import ./sends { Sends }
+import ./past_turns { PastTurns }
 import ./virtual_time { Instant, Scale, VirtualTime }
 
 type Debt {
-  // The count of the fluid's `sends` when it started one of the gaps that this is for.
+  // How many turns had gone when the fluid started one of the gaps that this is for.
   started_in: Int,
 
   // A length of time, as it's seen by the weight that was served for that long.
@@ -40,8 +40,8 @@ internal fn Ledger.add(edit self, started_in: Int, work: VirtualTime, size: Size
   )
 }
 
-// Returns the count of sends from which the first debt to fall due has been waiting.
-internal fn Ledger.first_since(self) -> Int? {
+// Returns the `started_in` of the first debt to fall due.
+internal fn Ledger.first_started_in(self) -> Int? {
   claim (result is none) == @is_empty()
 
   @debts.peek()?.started_in
@@ -49,15 +49,16 @@ internal fn Ledger.first_since(self) -> Int? {
 
 // Takes one part off the debts that fall due first, and returns it. They're added up, since
 // repaying one can give work to many jobs that are then dropped, so they'd multiply if kept apart.
-internal fn Ledger.take_part(edit self, sends: Sends) -> VirtualTime {
+internal fn Ledger.take_part(edit self, turns: PastTurns) -> VirtualTime {
   proved require not @is_empty()
-  claim (old self).first_since() is some(since) and @has_paid(old self, result, sends, since)
+  claim (old self).first_started_in() is some(started_in)
+    and @has_paid(old self, result, turns, started_in)
 
-  debt = take_first_due(edit @debts, sends)
+  debt = take_first_due(edit @debts, turns)
   spec (others, total) = (self, debt)
   part = VirtualTime.from_work(debt.part_size)
   if debt.work.compare(part) <= 0 {
-    proof paying_all(old self, self, total, part, sends)
+    proof paying_all(old self, self, total, part, turns)
     return debt.work
   }
 
@@ -69,23 +70,23 @@ internal fn Ledger.take_part(edit self, sends: Sends) -> VirtualTime {
 
   spec left = rest
   @debts.push(rest, is_due_sooner)
-  proof paying_a_part(old self, others, self, total, left, part, sends)
+  proof paying_a_part(old self, others, self, total, left, part, turns)
   part
 }
 
 // Removes the debts that fall due first, and returns them as one, at a weight of 1.
-fn take_first_due(edit debts: Heap<Debt>, sends: Sends) -> Debt {
+fn take_first_due(edit debts: Heap<Debt>, turns: PastTurns) -> Debt {
   require debts.size > 0
-  claim has_merged(debts.items(), result, (old debts).items(), sends)
+  claim has_merged(debts.items(), result, (old debts).items(), turns)
   claim result.started_in == (old debts).items()[0].started_in
 
   first = debts.pop(is_due_sooner) else never
-  due = sends.last_finish(first.started_in)
+  due = turns.last_finish(first.started_in)
   var total = Debt { ..first, work: VirtualTime.from_work(0).after_work(first.work) }
-  proof merging_one((old debts).items(), debts.items(), first, total, sends)
-  while debts.peek() is some(next) and sends.last_finish(next.started_in) == due {
+  proof merging_one((old debts).items(), debts.items(), first, total, turns)
+  while debts.peek() is some(next) and turns.last_finish(next.started_in) == due {
     decreases debts.size
-    invariant has_merged(debts.items(), total, (old debts).items(), sends)
+    invariant has_merged(debts.items(), total, (old debts).items(), turns)
     invariant total.started_in == first.started_in and total.work.top() >= 0
 
     spec (others, sum) = (debts.items(), total)
@@ -97,7 +98,7 @@ fn take_first_due(edit debts: Heap<Debt>, sends: Sends) -> Debt {
       part_size: max(total.part_size, debt.part_size),
     }
 
-    proof merging_another((old debts).items(), others, debts.items(), sum, debt, total, sends)
+    proof merging_another((old debts).items(), others, debts.items(), sum, debt, total, turns)
   }
 
   total

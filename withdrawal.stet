@@ -41,7 +41,7 @@ fn Fluid.leave_trimmed_gap(edit self, flow: Flow, job: Job) -> Bool {
   edit state = @busy.get(flow) else never
   now = @now else never
   started_in = state.started_in
-  due = @sends.last_finish(started_in)
+  due = @turns.last_finish(started_in)
   end = if due is some(time) and time.compare(now) > 0 { time.value } else { now }
   spare = state.finish.whole_work_since(end, job.size)
   if spare == 0 { return false }
@@ -66,7 +66,7 @@ fn Fluid.leave_trimmed_gap(edit self, flow: Flow, job: Job) -> Bool {
   }
 
   prove every at: Instant {
-    if @fits(at.scale) and @sends.outlasts(started_in, at) { sooner.on(at.scale) > at.time }
+    if @fits(at.scale) and @turns.outlasts(started_in, at) { sooner.on(at.scale) > at.time }
   } by {
     if due is some(time) { virtual_time.later_has_more_steps(end, time.value, at.scale) }
     prove end.on(at.scale) > at.time
@@ -139,7 +139,7 @@ fn Fluid.release_part(edit self, size: Size) {
 
   proof next_is_first(self)
   flow = copy (@next_flow() else never)
-  @count_send()
+  @count_turn()
   spare = @hand_over() - size
   spec whole = self
   proof is_ready(self, size + spare)
@@ -244,11 +244,11 @@ fn Fluid.remove_weightless(edit self, flow: Flow, job: Job) -> Bool {
 fn Fluid.is_untouched(self, flow: Flow, job: Job) -> Bool {
   proved require @is_valid()
   claim if result {
-    @busy.get(flow) is some(state) and state.job == job and state.started_in == @sends.count
+    @busy.get(flow) is some(state) and state.job == job and state.started_in == @turns.count
   }
 
   state = @busy.get(flow) else return false
-  if state.job != job or state.started_in != @sends.count { return false }
+  if state.job != job or state.started_in != @turns.count { return false }
 
   proof is_ready(self, 0)
   prove @busy_weight(flow) > 0

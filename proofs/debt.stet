@@ -101,7 +101,7 @@ proof fn ending_is_covered<Flow: Key + Copy + Owned>(
     was.started_in,
     work,
     job.size,
-    after.sends,
+    after.turns,
     at.end(),
     before.rounds(),
   )
@@ -141,10 +141,10 @@ proof fn dropping_keeps_items<Flow: Key + Copy + Owned>(
 }
 
 // Whether each sum that a debt is in is one in which the sender isn't ahead.
-spec fn Fluid.may_repay(self, since: Int) -> Bool {
+spec fn Fluid.may_repay(self, started_in: Int) -> Bool {
   opaque
   every at: Outlook {
-    if @is_ahead(at) and @now is not none and @sends.outlasts(since, at.end()) {
+    if @is_ahead(at) and @now is not none and @turns.outlasts(started_in, at.end()) {
       @has_sent_all_by(at)
     }
   }
@@ -153,19 +153,19 @@ spec fn Fluid.may_repay(self, since: Int) -> Bool {
 proof fn due_debt_may_be_repaid<Flow: Key + Copy + Owned>(
   before: Fluid<Flow>,
   after: Fluid<Flow>,
-  since: Int,
+  started_in: Int,
   due: Frozen<VirtualTime>?,
 ) {
-  require before.is_valid(), identical(after, Fluid { ..before, sends: after.sends })
-  require after.sends.has_added(before.sends, due)
-  require identical(due, before.sends.last_finish(since))
+  require before.is_valid(), identical(after, Fluid { ..before, turns: after.turns })
+  require after.turns.has_added(before.turns, due)
+  require identical(due, before.turns.last_finish(started_in))
   require if due is some(time) { before.can_wait_until(time.value) }
-  claim after.may_repay(since)
+  claim after.may_repay(started_in)
 
   counting_stays_valid(before, after, due)
   head_finishes_first(after)
   prove every at: Outlook {
-    if after.is_ahead(at) and after.now is not none and after.sends.outlasts(since, at.end()) {
+    if after.is_ahead(at) and after.now is not none and after.turns.outlasts(started_in, at.end()) {
       after.has_sent_all_by(at)
     }
   } by {
@@ -186,9 +186,9 @@ proof fn repaying_keeps_balance<Flow: Key + Copy + Owned>(
   before: Fluid<Flow>,
   after: Fluid<Flow>,
   part: VirtualTime,
-  since: Int,
+  started_in: Int,
 ) {
-  require after.has_repaid(before, part, since), before.is_balanced(0)
+  require after.has_repaid(before, part, started_in), before.is_balanced(0)
   claim after.is_balanced(0)
 
   no_weight_no_lead(before)
@@ -208,13 +208,15 @@ proof fn repaying_stays_fair<Flow: Key + Copy + Owned>(
   before: Fluid<Flow>,
   after: Fluid<Flow>,
   part: VirtualTime,
-  since: Int,
+  started_in: Int,
 ) {
-  require after.has_repaid(before, part, since), before.is_valid(), before.may_repay(since)
+  require after.has_repaid(before, part, started_in),
+    before.is_valid(),
+    before.may_repay(started_in)
   claim after.is_fair()
 
   is_ready(before, 0)
-  prove before.debts.is_within(before.largest, before.sends.count)
+  prove before.debts.is_within(before.largest, before.turns.count)
   if after.now is none {
     no_weight_no_lead(before)
     idle_is_fair(after)
@@ -229,9 +231,9 @@ proof fn repaying_stays_fair<Flow: Key + Copy + Owned>(
     prove before.time_on(at.scale) <= after.time_on(at.scale)
     horizon_stays(before, after, before.time_on(at.scale), at.scale)
     prove before.is_fair_at(at) and after.lasting_sum(at) == before.lasting_sum(at)
-    if before.sends.outlasts(since, at.end()) {
+    if before.turns.outlasts(started_in, at.end()) {
       nothing_lasting_is_ahead(before, at)
-      ledger.cover_is_bounded(after.debts, after.sends, at.end(), before.rounds())
+      ledger.cover_is_bounded(after.debts, after.turns, at.end(), before.rounds())
       prove after.exposure(at) <= part.work_on(at.scale)
     } else {
       prove after.cover(at) == before.cover(at)
@@ -243,9 +245,9 @@ proof fn repaying_continues<Flow: Key + Copy + Owned>(
   before: Fluid<Flow>,
   after: Fluid<Flow>,
   part: VirtualTime,
-  since: Int,
+  started_in: Int,
 ) {
-  require after.has_repaid(before, part, since), before.is_balanced(0)
+  require after.has_repaid(before, part, started_in), before.is_balanced(0)
   claim after.continues(before) and after.waiting_total() == before.waiting_total()
 
   is_ready(before, 0)

@@ -35,7 +35,7 @@ spec fn Fluid.is_ahead(self, at: Outlook) -> Bool {
 spec fn Fluid.lasting_lead(self, flow: Flow, at: Outlook) -> Int {
   if @share(flow) is some(share)
       and share.finish.on(at.scale) > at.until
-      and (share.unsent is none or @sends.outlasts(share.started_in, at.end())) {
+      and (share.unsent is none or @turns.outlasts(share.started_in, at.end())) {
     @job_lead(flow, at.instant())
   } else {
     0
@@ -52,7 +52,7 @@ spec fn Fluid.rounds(self) -> Bool { @precision == :bounded }
 // The most steps from a time that a change may count from to the horizon.
 spec fn Fluid.tick(self, scale: Scale) -> Int { ledger.tick(scale, @rounds()) }
 
-spec fn Fluid.cover(self, at: Outlook) -> Int { @debts.cover(@sends, at.end(), @rounds()) }
+spec fn Fluid.cover(self, at: Outlook) -> Int { @debts.cover(@turns, at.end(), @rounds()) }
 
 // The whole sum, with the debts.
 spec fn Fluid.exposure(self, at: Outlook) -> Int { @lasting_sum(at) - @cover(at) }
@@ -61,7 +61,7 @@ spec fn Fluid.is_overdue(self, flow: Flow) -> Bool { jobs_of(@overdue.items(), f
 
 spec fn Fluid.is_fair(self) -> Bool {
   opaque
-  @debts.is_within(@largest, @sends.count)
+  @debts.is_within(@largest, @turns.count)
     and (every flow: Flow { @has_fair_jobs(flow) })
     and every at: Outlook {
       if @is_ahead(at) { @is_fair_at(at) }
@@ -72,14 +72,14 @@ spec fn Fluid.is_fair(self) -> Bool {
 spec fn Fluid.has_fair_jobs(self, flow: Flow) -> Bool {
   share = @share(flow) else return true
   share.unsent_size() <= @largest
-    and share.started_in <= @sends.count
+    and share.started_in <= @turns.count
     and every job in share.unstarted { job.size <= @largest and not @gaps.has(job) }
 }
 
 // Whether every current job and every debt has been overtaken by a turn that outlasts a time.
 spec fn Fluid.is_overtaken(self, at: Outlook) -> Bool {
-  @debts.is_overtaken(@sends, at.end()) and every flow: Flow {
-    if @share(flow) is some(share) { @sends.outlasts(share.started_in, at.end()) }
+  @debts.is_overtaken(@turns, at.end()) and every flow: Flow {
+    if @share(flow) is some(share) { @turns.outlasts(share.started_in, at.end()) }
   }
 }
 
@@ -88,7 +88,7 @@ spec fn Fluid.is_overtaken_by(self, finish: VirtualTime) -> Bool {
   every at: Outlook { at.until >= finish.on(at.scale) or @is_overtaken(at) }
 }
 
-// Whether the send of a flow's next job has been counted, if it could put the sender ahead.
+// Whether the turn of a flow's next job has been counted, if it could put the sender ahead.
 spec fn Fluid.has_counted(self, flow: Flow, size: Size) -> Bool {
   size == 0
     or @overdue.items().size > 0
@@ -165,7 +165,7 @@ proof fn lasting_moves<Flow: Key + Copy + Owned>(
   flow: Flow,
   at: Outlook,
 ) {
-  require after.keeps_others(before, flow), identical(after.sends, before.sends)
+  require after.keeps_others(before, flow), identical(after.turns, before.turns)
   claim after.lasting_sum(at) - after.lasting_lead(flow, at)
     == before.lasting_sum(at) - before.lasting_lead(flow, at)
 
@@ -179,7 +179,7 @@ proof fn lasting_moves<Flow: Key + Copy + Owned>(
 }
 
 proof fn idle_is_fair<Flow: Key + Copy + Owned>(fluid: Fluid<Flow>) {
-  require fluid.flows().size == 0, fluid.debts.is_within(fluid.largest, fluid.sends.count)
+  require fluid.flows().size == 0, fluid.debts.is_within(fluid.largest, fluid.turns.count)
   claim fluid.is_fair()
 }
 
@@ -310,7 +310,7 @@ proof fn sending_stays_fair<Flow: Key + Copy + Owned>(
         prove before.has_started(flow, at.instant()) and size > 0
         soonest_outlasts(before, was.finish, at)
         nothing_lasting_is_ahead(before, at)
-        ledger.cover_is_bounded(before.debts, before.sends, at.end(), before.rounds())
+        ledger.cover_is_bounded(before.debts, before.turns, at.end(), before.rounds())
       }
     }
   }
@@ -404,9 +404,9 @@ proof fn finishing_stays_fair<Flow: Key + Copy + Owned>(
   }
 }
 
-// Counting a send adds jobs to the sum, but the sender isn't ahead on any of them.
+// Counting a turn adds jobs to the sum, but the sender isn't ahead on any of them.
 proof fn pausing_stays_fair<Flow: Key + Copy + Owned>(before: Fluid<Flow>, after: Fluid<Flow>) {
-  require after.has_paused(before), before.is_fair(), after.sends.follows(before.sends)
+  require after.has_paused(before), before.is_fair(), after.turns.follows(before.turns)
   require after.largest == before.largest, after.has_fixed_weights == before.has_fixed_weights
   require every flow: Flow {
     after.has_fair_jobs(flow)
@@ -424,7 +424,7 @@ proof fn pausing_stays_fair<Flow: Key + Copy + Owned>(before: Fluid<Flow>, after
       prove every flow: Flow { after.has_started(flow, at.instant()) }
     }
 
-    ledger.cover_grows(after.debts, before.sends, after.sends, at.end(), before.rounds())
+    ledger.cover_grows(after.debts, before.turns, after.turns, at.end(), before.rounds())
     if before.has_fixed_weights { lasting_falls(before, after, at, at) }
   }
 }
@@ -472,8 +472,8 @@ proof fn counting_stays_valid<Flow: Key + Copy + Owned>(
   after: Fluid<Flow>,
   finish: Frozen<VirtualTime>?,
 ) {
-  require before.is_valid(), identical(after, Fluid { ..before, sends: after.sends })
-  require after.sends.has_added(before.sends, finish)
+  require before.is_valid(), identical(after, Fluid { ..before, turns: after.turns })
+  require after.turns.has_added(before.turns, finish)
   claim after.is_valid() and after.next() == before.next()
   claim if finish is some(end) { after.is_overtaken_by(end.value) }
   claim after.continues(before) and after.waiting_total() == before.waiting_total()
@@ -491,8 +491,8 @@ proof fn counting_stays_valid<Flow: Key + Copy + Owned>(
         ledger.a_turn_overtakes_all(
           after.debts,
           before.largest,
-          before.sends.count,
-          after.sends,
+          before.turns.count,
+          after.turns,
           at.end(),
         )
       }
@@ -583,7 +583,7 @@ proof fn lead_is_bounded<Flow: Key + Copy + Owned>(fluid: Fluid<Flow>, flow: Flo
     prove fluid.balances_at(present, 0)
     prove fluid.late_size(flow) * scale.unit() <= fluid.overdue_size() * scale.unit()
     prove fluid.late_size(flow) * scale.unit() <= fluid.lead_sum(present) - fluid.debts.total(scale)
-    ledger.cover_is_bounded(fluid.debts, fluid.sends, horizon.end(), fluid.rounds())
+    ledger.cover_is_bounded(fluid.debts, fluid.turns, horizon.end(), fluid.rounds())
     others_are_not_far_ahead(fluid, flow, present, horizon)
   } else {
     prove fluid.has_fair_jobs(flow)

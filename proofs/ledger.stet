@@ -22,8 +22,8 @@ pub spec fn tick(scale: Scale, rounds: Bool) -> Int {
 }
 
 // A debt's part of `cover`.
-spec fn Debt.cover(self, sends: Sends, until: Instant, rounds: Bool) -> Int {
-  if sends.outlasts(@started_in, until) {
+spec fn Debt.cover(self, turns: PastTurns, until: Instant, rounds: Bool) -> Int {
+  if turns.outlasts(@started_in, until) {
     @steps(until.scale) + @work.weight * tick(until.scale, rounds)
   } else {
     0
@@ -67,7 +67,7 @@ pub spec fn Ledger.fits(self, scale: Scale) -> Bool {
   every debt in @debts.items() { debt.fits(scale) }
 }
 
-// Whether no part is larger than `largest`, and no debt is from after a count of sends.
+// Whether no part is larger than `largest`, and no debt is from after a count of turns.
 pub spec fn Ledger.is_within(self, largest: Int, count: Int) -> Bool {
   opaque
 
@@ -77,18 +77,18 @@ pub spec fn Ledger.is_within(self, largest: Int, count: Int) -> Bool {
 }
 
 // Whether each debt has been overtaken by a turn that finishes after `until`.
-pub spec fn Ledger.is_overtaken(self, sends: Sends, until: Instant) -> Bool {
+pub spec fn Ledger.is_overtaken(self, turns: PastTurns, until: Instant) -> Bool {
   opaque
-  every debt in @debts.items() { sends.outlasts(debt.started_in, until) }
+  every debt in @debts.items() { turns.outlasts(debt.started_in, until) }
 }
 
 // Adds up the debts that have been, with a `tick` more for each unit of their weight.
-pub spec fn Ledger.cover(self, sends: Sends, until: Instant, rounds: Bool) -> Int {
+pub spec fn Ledger.cover(self, turns: PastTurns, until: Instant, rounds: Bool) -> Int {
   opaque
 
   claim result >= 0
 
-  @debts.items().sum(debt => debt.cover(sends, until, rounds))
+  @debts.items().sum(debt => debt.cover(turns, until, rounds))
 }
 
 pub spec fn Ledger.has_added(
@@ -142,26 +142,26 @@ pub proof fn adding_cover(
   started_in: Int,
   work: VirtualTime,
   size: Size,
-  sends: Sends,
+  turns: PastTurns,
   until: Instant,
   rounds: Bool,
 ) {
   require work.top() >= 0, after.has_added(before, started_in, work, size)
-  claim after.cover(sends, until, rounds) - before.cover(sends, until, rounds)
-    == if sends.outlasts(started_in, until) {
+  claim after.cover(turns, until, rounds) - before.cover(turns, until, rounds)
+    == if turns.outlasts(started_in, until) {
       work.work_on(until.scale) + work.weight * tick(until.scale, rounds)
     } else {
       0
     }
 }
 
-// Whether `part` has been taken off debts that fall due with one from the count `since`.
+// Whether `part` has been taken off debts that fall due with one from the count `started_in`.
 pub spec fn Ledger.has_paid(
   self,
   before: Ledger,
   part: VirtualTime,
-  sends: Sends,
-  since: Int,
+  turns: PastTurns,
+  started_in: Int,
 ) -> Bool {
   (every scale: Scale {
     if before.fits(scale) {
@@ -173,7 +173,7 @@ pub spec fn Ledger.has_paid(
     }
   })
     and @has_paid_little(before, part)
-    and @keeps_later_debts(before, sends, since)
+    and @keeps_later_debts(before, turns, started_in)
 }
 
 pub spec fn Ledger.has_paid_little(self, before: Ledger, part: VirtualTime) -> Bool {
@@ -188,20 +188,25 @@ pub spec fn Ledger.has_paid_little(self, before: Ledger, part: VirtualTime) -> B
   }
 }
 
-pub spec fn Ledger.keeps_later_debts(self, before: Ledger, sends: Sends, since: Int) -> Bool {
+pub spec fn Ledger.keeps_later_debts(
+  self,
+  before: Ledger,
+  turns: PastTurns,
+  started_in: Int,
+) -> Bool {
   every until: Instant {
-    if sends.outlasts(since, until) {
-      @is_overtaken(sends, until) or not before.is_overtaken(sends, until)
+    if turns.outlasts(started_in, until) {
+      @is_overtaken(turns, until) or not before.is_overtaken(turns, until)
     } else {
       every rounds: Bool {
-        @cover(sends, until, rounds) == before.cover(sends, until, rounds)
+        @cover(turns, until, rounds) == before.cover(turns, until, rounds)
       }
     }
   }
 }
 
 // Whether `total` stands for the debts that have gone from a list, which all fall due with it.
-spec fn has_merged(rest: [Debt], total: Debt, all: [Debt], sends: Sends) -> Bool {
+spec fn has_merged(rest: [Debt], total: Debt, all: [Debt], turns: PastTurns) -> Bool {
   opaque
   total.work.weight == 1
     and (every debt in rest {
@@ -211,7 +216,7 @@ spec fn has_merged(rest: [Debt], total: Debt, all: [Debt], sends: Sends) -> Bool
     and rest.sum(debt => debt.parts.count) + total.parts.count == all.sum(debt => debt.parts.count)
     and (every scale: Scale { keeps_work(rest, total, all, scale) })
     and every until: Instant {
-      every rounds: Bool { keeps_cover(rest, total, all, sends, until, rounds) }
+      every rounds: Bool { keeps_cover(rest, total, all, turns, until, rounds) }
     }
 }
 
@@ -226,13 +231,13 @@ spec fn keeps_cover(
   rest: [Debt],
   total: Debt,
   all: [Debt],
-  sends: Sends,
+  turns: PastTurns,
   until: Instant,
   rounds: Bool,
 ) -> Bool {
-  sends.outlasts(total.started_in, until)
-    or rest.sum(debt => debt.cover(sends, until, rounds))
-      == all.sum(debt => debt.cover(sends, until, rounds))
+  turns.outlasts(total.started_in, until)
+    or rest.sum(debt => debt.cover(turns, until, rounds))
+      == all.sum(debt => debt.cover(turns, until, rounds))
 }
 
 // Whether a list has one more debt than another, in any order.
@@ -240,7 +245,7 @@ spec fn has_one_more(more: [Debt], fewer: [Debt], debt: Debt) -> Bool {
   is_permutation(more, fewer + [debt])
 }
 
-proof fn one_more_debt(more: [Debt], fewer: [Debt], debt: Debt, sends: Sends) {
+proof fn one_more_debt(more: [Debt], fewer: [Debt], debt: Debt, turns: PastTurns) {
   require has_one_more(more, fewer, debt)
   claim every each in fewer {
     any same in more { identical(same, each) }
@@ -258,13 +263,13 @@ proof fn one_more_debt(more: [Debt], fewer: [Debt], debt: Debt, sends: Sends) {
 
   claim every until: Instant {
     every rounds: Bool {
-      more.sum(each => each.cover(sends, until, rounds))
-        == fewer.sum(each => each.cover(sends, until, rounds)) + debt.cover(sends, until, rounds)
+      more.sum(each => each.cover(turns, until, rounds))
+        == fewer.sum(each => each.cover(turns, until, rounds)) + debt.cover(turns, until, rounds)
     }
   }
 }
 
-proof fn merging_one(all: [Debt], rest: [Debt], first: Debt, total: Debt, sends: Sends) {
+proof fn merging_one(all: [Debt], rest: [Debt], first: Debt, total: Debt, turns: PastTurns) {
   require has_one_more(all, rest, first), identical(total, Debt { ..first, work: total.work })
   require total.work.weight == 1,
     every scale: Scale {
@@ -273,9 +278,9 @@ proof fn merging_one(all: [Debt], rest: [Debt], first: Debt, total: Debt, sends:
       }
     }
 
-  claim has_merged(rest, total, all, sends)
+  claim has_merged(rest, total, all, turns)
 
-  one_more_debt(all, rest, first, sends)
+  one_more_debt(all, rest, first, turns)
 }
 
 proof fn merging_another(
@@ -285,14 +290,14 @@ proof fn merging_another(
   sum: Debt,
   debt: Debt,
   total: Debt,
-  sends: Sends,
+  turns: PastTurns,
 ) {
-  require has_merged(others, sum, all, sends), has_one_more(others, rest, debt)
+  require has_merged(others, sum, all, turns), has_one_more(others, rest, debt)
   require total.started_in == sum.started_in, total.work.weight == 1
   require total.parts.count == sum.parts.count + debt.parts.count
   require total.part_size == max(sum.part_size, debt.part_size)
   require every until: Instant {
-    sends.outlasts(debt.started_in, until) == sends.outlasts(sum.started_in, until)
+    turns.outlasts(debt.started_in, until) == turns.outlasts(sum.started_in, until)
   }
 
   require every scale: Scale {
@@ -301,9 +306,9 @@ proof fn merging_another(
     }
   }
 
-  claim has_merged(rest, total, all, sends)
+  claim has_merged(rest, total, all, turns)
 
-  one_more_debt(others, rest, debt, sends)
+  one_more_debt(others, rest, debt, turns)
   prove any same in all { identical(same, debt) }
   prove every scale: Scale { keeps_work(rest, total, all, scale) } by {
     parts_add_up(sum.parts.count, sum.part_size, debt.parts.count, debt.part_size, scale.unit())
@@ -311,8 +316,8 @@ proof fn merging_another(
 
   prove every until: Instant {
     every rounds: Bool {
-      keeps_cover(others, sum, all, sends, until, rounds)
-        and keeps_cover(rest, total, all, sends, until, rounds)
+      keeps_cover(others, sum, all, turns, until, rounds)
+        and keeps_cover(rest, total, all, turns, until, rounds)
     }
   }
 }
@@ -323,9 +328,9 @@ proof fn parts_add_up(m: Int, a: Int, n: Int, b: Int, unit: Int) {
 }
 
 // What's known of a ledger once its first debts have been taken out as `total`.
-proof fn taking_out(before: Ledger, after: Ledger, total: Debt, sends: Sends) {
-  require has_merged(after.debts.items(), total, before.debts.items(), sends)
-  require before.first_since() == total.started_in
+proof fn taking_out(before: Ledger, after: Ledger, total: Debt, turns: PastTurns) {
+  require has_merged(after.debts.items(), total, before.debts.items(), turns)
+  require before.first_started_in() == total.started_in
   claim after.parts() + total.parts.count == before.parts() and total.work.weight == 1
   claim every scale: Scale {
     if before.fits(scale) {
@@ -345,11 +350,11 @@ proof fn taking_out(before: Ledger, after: Ledger, total: Debt, sends: Sends) {
     }
   }
 
-  claim after.keeps_later_debts(before, sends, total.started_in)
+  claim after.keeps_later_debts(before, turns, total.started_in)
 
   prove every until: Instant {
     every rounds: Bool {
-      keeps_cover(after.debts.items(), total, before.debts.items(), sends, until, rounds)
+      keeps_cover(after.debts.items(), total, before.debts.items(), turns, until, rounds)
     }
   }
 }
@@ -360,13 +365,19 @@ spec fn is_whole_part(part: VirtualTime, debt: Debt) -> Bool {
   }
 }
 
-proof fn paying_all(before: Ledger, after: Ledger, total: Debt, part: VirtualTime, sends: Sends) {
-  require has_merged(after.debts.items(), total, before.debts.items(), sends)
-  require before.first_since() == total.started_in
+proof fn paying_all(
+  before: Ledger,
+  after: Ledger,
+  total: Debt,
+  part: VirtualTime,
+  turns: PastTurns,
+) {
+  require has_merged(after.debts.items(), total, before.debts.items(), turns)
+  require before.first_started_in() == total.started_in
   require is_whole_part(part, total), not part.is_before(total.work)
-  claim after.has_paid(before, total.work, sends, total.started_in)
+  claim after.has_paid(before, total.work, turns, total.started_in)
 
-  taking_out(before, after, total, sends)
+  taking_out(before, after, total, turns)
   virtual_time.steps_keep_order(part, total.work)
   prove after.has_paid_little(before, total.work)
 }
@@ -378,10 +389,10 @@ proof fn paying_a_part(
   total: Debt,
   rest: Debt,
   part: VirtualTime,
-  sends: Sends,
+  turns: PastTurns,
 ) {
-  require has_merged(others.debts.items(), total, before.debts.items(), sends)
-  require before.first_since() == total.started_in
+  require has_merged(others.debts.items(), total, before.debts.items(), turns)
+  require before.first_started_in() == total.started_in
   require has_one_more(after.debts.items(), others.debts.items(), rest)
   require is_whole_part(part, total), part.is_before(total.work)
   require rest.started_in == total.started_in, rest.part_size == total.part_size
@@ -392,10 +403,10 @@ proof fn paying_a_part(
     }
   }
 
-  claim after.has_paid(before, part, sends, total.started_in)
+  claim after.has_paid(before, part, turns, total.started_in)
 
-  taking_out(before, others, total, sends)
-  one_more_debt(after.debts.items(), others.debts.items(), rest, sends)
+  taking_out(before, others, total, turns)
+  one_more_debt(after.debts.items(), others.debts.items(), rest, turns)
   prove after.parts() == others.parts() + rest.parts.count
   prove every scale: Scale {
     if before.fits(scale) {
@@ -411,29 +422,35 @@ proof fn paying_a_part(
   }
 
   prove after.has_paid_little(before, part)
-  prove after.keeps_later_debts(before, sends, total.started_in)
+  prove after.keeps_later_debts(before, turns, total.started_in)
 }
 
-pub proof fn cover_is_bounded(ledger: Ledger, sends: Sends, until: Instant, rounds: Bool) {
-  spec cover = ledger.cover(sends, until, rounds)
+pub proof fn cover_is_bounded(ledger: Ledger, turns: PastTurns, until: Instant, rounds: Bool) {
+  spec cover = ledger.cover(turns, until, rounds)
 
   claim cover <= ledger.total(until.scale) + ledger.weight() * tick(until.scale, rounds)
-  claim if ledger.is_overtaken(sends, until) { cover >= ledger.total(until.scale) }
+  claim if ledger.is_overtaken(turns, until) { cover >= ledger.total(until.scale) }
 
-  sum_within_parts(ledger.debts.items(), sends, until, rounds)
+  sum_within_parts(ledger.debts.items(), turns, until, rounds)
 }
 
-proof fn sum_within_parts(debts: [Debt], sends: Sends, until: Instant, rounds: Bool) {
-  claim debts.sum(debt => debt.cover(sends, until, rounds))
+proof fn sum_within_parts(debts: [Debt], turns: PastTurns, until: Instant, rounds: Bool) {
+  claim debts.sum(debt => debt.cover(turns, until, rounds))
     <= debts.sum(debt => debt.steps(until.scale))
       + debts.sum(debt => debt.work.weight) * tick(until.scale, rounds)
 
-  if debts.size > 0 { sum_within_parts(debts[1..], sends, until, rounds) }
+  if debts.size > 0 { sum_within_parts(debts[1..], turns, until, rounds) }
 }
 
-pub proof fn cover_grows(ledger: Ledger, was: Sends, sends: Sends, until: Instant, rounds: Bool) {
-  require sends.follows(was)
-  claim ledger.cover(was, until, rounds) <= ledger.cover(sends, until, rounds)
+pub proof fn cover_grows(
+  ledger: Ledger,
+  was: PastTurns,
+  turns: PastTurns,
+  until: Instant,
+  rounds: Bool,
+) {
+  require turns.follows(was)
+  claim ledger.cover(was, until, rounds) <= ledger.cover(turns, until, rounds)
 }
 
 pub proof fn limits_can_grow(ledger: Ledger, largest: Int, count: Int, larger: Int, later: Int) {
@@ -447,10 +464,10 @@ pub proof fn a_turn_overtakes_all(
   ledger: Ledger,
   largest: Int,
   count: Int,
-  sends: Sends,
+  turns: PastTurns,
   until: Instant,
 ) {
   require ledger.is_within(largest, count)
-  require every since: Int { since > count or sends.outlasts(since, until) }
-  claim ledger.is_overtaken(sends, until)
+  require every started_in: Int { started_in > count or turns.outlasts(started_in, until) }
+  claim ledger.is_overtaken(turns, until)
 }

@@ -54,7 +54,7 @@ spec fn Fluid.keeps_record(self, before: Fluid<Flow>, size: Size) -> Bool {
 }
 
 spec fn Fluid.keeps_books(self, before: Fluid<Flow>) -> Bool {
-  identical(@sends, before.sends) and @has_same_gaps(before)
+  identical(@turns, before.turns) and @has_same_gaps(before)
 }
 
 // Whether no job that the sender hasn't had finishes before this one.
@@ -97,12 +97,12 @@ spec fn Fluid.has_woken(
   share = @share(flow) else return false
   before.share(flow) is none
     and share.unsent == job
-    and share.started_in == @sends.count
+    and share.started_in == @turns.count
     and share.unstarted.size == 0
     and share.finish.weight == start.weight
     and @has_same_gaps(before)
-    and @sends.count == before.sends.count
-    and (before.is_idle() or identical(@sends, before.sends))
+    and @turns.count == before.turns.count
+    and (before.is_idle() or identical(@turns, before.turns))
     and @keeps_others(before, flow)
     and @largest == max(before.largest, job.size)
     and @has_fixed_weights == (before.has_fixed_weights or before.is_idle())
@@ -208,7 +208,7 @@ spec fn Fluid.has_finished(self, before: Fluid<Flow>, flow: Flow) -> Bool {
 spec fn Fluid.has_moved_on(self, before: Fluid<Flow>, was: Share, share: Share) -> Bool {
   job = share.unsent else return false
   was.unstarted == [job] + share.unstarted
-    and share.started_in == @sends.count
+    and share.started_in == @turns.count
     and share.finish.weight == was.finish.weight
     and identical(@now, before.now)
     and every scale: Scale {
@@ -283,7 +283,7 @@ spec fn Fluid.has_rewound(self, before: Fluid<Flow>, flow: Flow, job: Job) -> Bo
   was = before.share(flow) else return false
   share = @share(flow) else return false
   was.unsent == job
-    and was.started_in == @sends.count
+    and was.started_in == @turns.count
     and identical(share, Share { ..was, finish: share.finish, unsent: none })
     and share.finish.weight == was.finish.weight
     and identical(@now, before.now)
@@ -303,7 +303,7 @@ spec fn Fluid.has_stood_still(self, before: Fluid<Flow>, flow: Flow) -> Bool {
   identical(@now, before.now)
     and @keeps_others(before, flow)
     and @keeps_overdue(before)
-    and identical(@sends, before.sends)
+    and identical(@turns, before.turns)
     and @largest == before.largest
     and @has_fixed_weights == before.has_fixed_weights
     and @next_ticket == before.next_ticket
@@ -334,7 +334,7 @@ spec fn Fluid.has_trimmed(self, before: Fluid<Flow>, flow: Flow, job: Job, gap: 
     and identical(@debts, before.debts)
     and (every each: Job { @gaps.has(each) == (before.gaps.has(each) or each == gap) })
     and every at: Instant {
-      if @fits(at.scale) and @sends.outlasts(was.started_in, at) {
+      if @fits(at.scale) and @turns.outlasts(was.started_in, at) {
         share.finish.on(at.scale) > at.time
       }
     }
@@ -385,16 +385,16 @@ spec fn Fluid.has_ended(
 }
 
 // The time has moved on by a part of a debt, though no job has been finished yet.
-spec fn Fluid.has_repaid(self, before: Fluid<Flow>, part: VirtualTime, since: Int) -> Bool {
+spec fn Fluid.has_repaid(self, before: Fluid<Flow>, part: VirtualTime, started_in: Int) -> Bool {
   (every flow: Flow { identical(@share(flow), before.share(flow)) })
     and @flows() == before.flows()
     and @precision == before.precision
     and @keeps_overdue(before)
-    and identical(@sends, before.sends)
+    and identical(@turns, before.turns)
     and identical(@gaps, before.gaps)
     and @largest == before.largest
     and @has_fixed_weights == before.has_fixed_weights
-    and @debts.has_paid(before.debts, part, @sends, since)
+    and @debts.has_paid(before.debts, part, @turns, started_in)
     and @total_weight() == before.total_weight()
     and every scale: Scale {
       if @fits(scale) {

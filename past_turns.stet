@@ -1,4 +1,5 @@
-// Counts the turns that have gone, and knows which of those since any count finishes last.
+// Counts the turns that have gone, and knows which of those since any count finishes last. A turn
+// is an item that's sent, a gap that's passed or a part of a debt that's repaid.
 //
 // A job that waits falls behind by what those turns are ahead by. So that's how long the fluid has
 // to go on allowing for the job, if its item is withdrawn.
@@ -8,7 +9,7 @@ import ./virtual_time { Instant, Scale, VirtualTime }
 // A turn that finishes later than all that have gone since.
 type Peak { number: Int, finish: Frozen<VirtualTime> }
 
-pub type Sends { pub readonly count: Int = 0, peaks: List<Peak> = [] }
+pub type PastTurns { pub readonly count: Int = 0, peaks: List<Peak> = [] }
   claim every peak in @peaks { peak.number <= @count }
   claim every j in 0..@peaks.size {
     every i in 0..j { @peaks[i].number < @peaks[j].number }
@@ -22,7 +23,7 @@ spec fn are_falling(peaks: [Peak], scale: Scale) -> Bool {
 }
 
 // Whether a turn that has gone since the count was `since` finishes after an instant.
-pub spec fn Sends.outlasts(self, since: Int, at: Instant) -> Bool {
+pub spec fn PastTurns.outlasts(self, since: Int, at: Instant) -> Bool {
   opaque
 
   claim if result { since < @count }
@@ -31,14 +32,14 @@ pub spec fn Sends.outlasts(self, since: Int, at: Instant) -> Bool {
 }
 
 // Whether this has every turn that `before` had.
-pub spec fn Sends.follows(self, before: Sends) -> Bool {
+pub spec fn PastTurns.follows(self, before: PastTurns) -> Bool {
   @count >= before.count and every at: Instant {
     every since: Int { @outlasts(since, at) or not before.outlasts(since, at) }
   }
 }
 
 // Whether one more turn has gone.
-pub spec fn Sends.has_added(self, before: Sends, finish: Frozen<VirtualTime>?) -> Bool {
+pub spec fn PastTurns.has_added(self, before: PastTurns, finish: Frozen<VirtualTime>?) -> Bool {
   @count == before.count + 1 and every at: Instant {
     every since: Int {
       @outlasts(since, at)
@@ -48,10 +49,10 @@ pub spec fn Sends.has_added(self, before: Sends, finish: Frozen<VirtualTime>?) -
   }
 }
 
-internal fn Sends.new() -> Sends { Sends {} }
+internal fn PastTurns.new() -> PastTurns { PastTurns {} }
 
 // Counts a turn. It needs no finish if the fluid has already finished it.
-internal fn Sends.add(edit self, finish: Frozen<VirtualTime>?) {
+internal fn PastTurns.add(edit self, finish: Frozen<VirtualTime>?) {
   claim @has_added(old self, finish)
 
   @count += 1
@@ -86,7 +87,7 @@ spec fn has_dropped(peaks: [Peak], before: [Peak], end: VirtualTime) -> Bool {
 }
 
 // Returns the last finish among the turns that have gone since the count was `since`.
-internal fn Sends.last_finish(self, since: Int) -> Frozen<VirtualTime>? {
+internal fn PastTurns.last_finish(self, since: Int) -> Frozen<VirtualTime>? {
   claim every at: Instant {
     @outlasts(since, at) == (result is some(end) and end.on(at.scale) > at.time)
   }
@@ -96,7 +97,7 @@ internal fn Sends.last_finish(self, since: Int) -> Frozen<VirtualTime>? {
 }
 
 // Drops the finishes, which mean nothing once the time has started again.
-internal fn Sends.forget(edit self) {
+internal fn PastTurns.forget(edit self) {
   claim @count == old @count
 
   @peaks.clear()
