@@ -20,7 +20,7 @@ internal fn Fluid.drop_gap(edit self, flow: Flow) {
   claim every each: Flow { @live(each) == (old self).live(each) }
 
   job = @unreleased.job(flow) else never
-  @end_early(flow, job)
+  @drop_current_job(flow, job)
   @finish_due_jobs()
   spec ended = self
   _ = @gaps.swap_remove(job)
@@ -28,7 +28,7 @@ internal fn Fluid.drop_gap(edit self, flow: Flow) {
 }
 
 // Has a flow's current job finish at the present, as if the sender had been given that much of it.
-fn Fluid.end_early(edit self, flow: Flow, job: Job) {
+fn Fluid.drop_current_job(edit self, flow: Flow, job: Job) {
   proved require @is_valid(), @unreleased.job(flow) == job
   claim @is_linked() and @is_balanced(0) and @is_fair() and @is_numbered()
   claim @has_lost(old self, flow, job) and @keeps_weights(old self)
@@ -51,10 +51,10 @@ fn Fluid.end_early(edit self, flow: Flow, job: Job) {
   spec end = at
   finish = Frozen.of(if at.compare(start) > 0 { at } else { start })
   spec ended = finish.value
-  work = finish.since(start)
+  span = finish.since(start)
   state.finish = finish
   @released.add(Current { flow, job, finish })
-  @debts.add(state.started_in, work, job.size)
+  @debts.add(state.started_in, span, job.size)
   @grain = proof_only(@grain.refined_for(start))
   proof changes_one_flow(old self, self, flow)
   prove every scale: Scale {
@@ -73,13 +73,13 @@ fn Fluid.end_early(edit self, flow: Flow, job: Job) {
 
   prove every scale: Scale {
     if @fits(scale) {
-      work.fits(scale) and work.work_on(scale) == ended.work_on(scale) - start.work_on(scale)
+      span.fits(scale) and span.work_on(scale) == ended.work_on(scale) - start.work_on(scale)
     }
   }
 
-  proof ending_removes_one(old self, self, flow, job, end, work)
-  proof ending_keeps_balance(old self, self, flow, job, end, work)
-  proof ending_stays_fair(old self, self, flow, job, end, work)
+  proof dropping_removes_one(old self, self, flow, job, end, span)
+  proof dropping_keeps_balance(old self, self, flow, job, end, span)
+  proof dropping_stays_fair(old self, self, flow, job, end, span)
 }
 
 // Repays one part of a debt, or returns false if none is due. That counts as a turn, which finishes
@@ -90,7 +90,7 @@ internal fn Fluid.repay_debt(edit self) -> Bool {
     @is_settled()
       and @keeps_weights(old self)
       and @has_worked(old self, 0)
-      and @gap_count() < (old self).gap_count()
+      and @gap_and_debt_count() < (old self).gap_and_debt_count()
       and @gap_size() == (old self).gap_size()
       and every flow: Flow { @live(flow) == (old self).live(flow) }
   } else {

@@ -105,7 +105,7 @@ pub type FairQueue<Flow: Key + Copy + Owned, Item: Owned> {
     withdraw_all,
     close,
     dequeue,
-  ] { @gap_count() <= (old self).gap_count() }
+  ] { @gap_and_debt_count() <= (old self).gap_and_debt_count() }
 
   // A flow only comes to keep turns by withdrawing one item, and keeps none while it's empty.
   claim every pub method except [withdraw, withdraw_oldest, withdraw_newest] {
@@ -135,7 +135,7 @@ pub fn FairQueue.new(precision: Precision) -> FairQueue<Flow, Item> {
   }
 
   claim result.count == 0 and result.precision() == precision
-  claim result.largest() == 0 and result.has_fixed_weights() and result.gap_count() == 0
+  claim result.largest() == 0 and result.has_fixed_weights() and result.gap_and_debt_count() == 0
   claim every flow: Flow { not result.keeps_turns(flow) }
   claim every flow: Flow {
     every scale: Scale { result.backlog(flow, scale) == 0 }
@@ -156,13 +156,13 @@ fn FairQueue.tenancy(self, flow: Flow) -> Tenancy<Flow> { @tenancies.current(flo
 pub fn FairQueue.weight(self, flow: Flow) -> Weight { @weights.get(flow) else default_weight }
 
 // Sets a flow's weight from now on, even for items that are already waiting. Its lead is kept,
-// unless that makes a gap the next to go.
+// unless that makes a gap the next to go or a debt due.
 pub fn FairQueue.set_weight(edit self, flow: Flow, weight: Weight) {
   claim @weight(flow) == weight
   claim every other: Flow { other == flow or @weight(other) == (old self).weight(other) }
   claim every each: Flow { identical(@entries(each), (old self).entries(each)) }
   claim @count == old @count
-  claim if @gap_count() == (old self).gap_count() {
+  claim if @gap_and_debt_count() == (old self).gap_and_debt_count() {
     @keeps_leads(old self, (weight - (old self).weight(flow)).abs())
   }
 
@@ -386,7 +386,7 @@ pub fn FairQueue.dequeue(edit self) -> Released<Flow, Item>? {
   // takes, and any gaps that are passed or debts that are repaid after it. It shares that by
   // weight, apart from what it cuts off those gaps.
   claim if not (result is some(sent) and (old self).keeps_turns(sent.flow)) {
-    @gap_count() <= (old self).gap_count()
+    @gap_and_debt_count() <= (old self).gap_and_debt_count()
       and @has_worked(old self, (result?.size else 0) + (old self).gap_size() - @gap_size())
   }
 
@@ -484,7 +484,7 @@ pub fn FairQueue.lead(self, flow: Flow) -> Fraction {
 
   // An empty flow is never owed anything, and an empty queue leaves everyone even.
   claim if @entries(flow).size == 0 { result.top() >= 0 }
-  claim if @is_empty() { result.top() == 0 and @gap_count() == 0 }
+  claim if @is_empty() { result.top() == 0 and @gap_and_debt_count() == 0 }
 
   // With fixed weights, no flow is ahead or behind by more than the largest item's size.
   claim if @has_fixed_weights() {

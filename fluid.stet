@@ -98,14 +98,14 @@ pub type Fluid<Flow: Key + Copy + Owned> {
     leave_trimmed_gap,
     pass_gap,
     drop_gap,
-    end_early,
+    drop_current_job,
     repay_debt,
     make_up_work,
   ] { @has_same_gaps(old self) }
   claim every method except [add, set_weight] { @has_fixed_weights == old @has_fixed_weights }
 
 internal fn Fluid.new(precision: Precision) -> Fluid<Flow> {
-  claim result.is_settled() and result.precision == precision and result.gap_count() == 0
+  claim result.is_settled() and result.precision == precision and result.gap_and_debt_count() == 0
   claim result.largest == 0 and result.has_fixed_weights
   claim every flow: Flow {
     result.live(flow).size == 0 and result.busy_weight(flow) == 0

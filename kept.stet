@@ -20,7 +20,7 @@ type Credit = Int where -(1 << 56) <= it <= 1 << 56
 
 type Account {
   // A gap with an earlier ticket was lost when the flow last had nothing waiting.
-  since: Int,
+  first_ticket: Int,
 
   // What the flow has saved. It's negative once items have used a gap that's still to be passed.
   credit: Credit = 0,
@@ -53,8 +53,8 @@ internal fn KeptTurns.refund(edit self, flow: Flow) -> Size {
 }
 
 // Lets a flow keep its gaps from this ticket on, unless it keeps them already.
-internal fn KeptTurns.keep(edit self, flow: Flow, since: Int) {
-  _ = @accounts.get_or_insert(flow, Account { since })
+internal fn KeptTurns.keep(edit self, flow: Flow, first_ticket: Int) {
+  _ = @accounts.get_or_insert(flow, Account { first_ticket })
 }
 
 // Takes away the turns that an empty flow hasn't used.
@@ -109,14 +109,14 @@ internal fn KeptTurns.pass_gaps<Flow: Key + Copy + Owned, Item: Owned>(
   claim terminates
   claim @has_passed_gaps(ideal, old self, old ideal) and @matches(ideal, lines)
   claim @has_item_next(ideal, lines)
-  claim if ideal.gap_count() == (old ideal).gap_count() {
+  claim if ideal.gap_and_debt_count() == (old ideal).gap_and_debt_count() {
     identical(self, old self) and identical(ideal, old ideal)
   }
 
   loop {
-    decreases ideal.gap_count()
+    decreases ideal.gap_and_debt_count()
     invariant @has_passed_gaps(ideal, old self, old ideal) and @matches(ideal, lines)
-    invariant if ideal.gap_count() == (old ideal).gap_count() {
+    invariant if ideal.gap_and_debt_count() == (old ideal).gap_and_debt_count() {
       identical(self, old self) and identical(ideal, old ideal)
     }
 
@@ -134,11 +134,13 @@ internal fn KeptTurns.pass_gaps<Flow: Key + Copy + Owned, Item: Owned>(
 
     // Rounding the work up would put the flow ahead, and could keep it busy long after it had left.
     worth = min(gap.size, max(ideal.work_on_next(), @used.get(gap.ticket) else 0))
-    if @accounts.get(flow) is some(account) and gap.ticket >= account.since {
+    if @accounts.get(flow) is some(account) and gap.ticket >= account.first_ticket {
       first = lines.get(flow)?.first_job() else never
       room = account.credit + worth
       if first.size <= if room > 0 { account.credit + gap.size } else { room } { return }
-      @save(edit ideal, flow, first, room)  // This comes first, since passing may start that job.
+
+      // This comes first, first_ticket passing may start that job.
+      @save(edit ideal, flow, first, room)
     }
 
     spec (saver, saved) = (self, ideal)

@@ -3,5 +3,5 @@
 pub fn count_debts(ledger: Ledger) -> Int { ledger.debts.size }
 
 pub fn longest_denominator(ledger: Ledger) -> Int {
-  ledger.debts.unordered().map(debt => debt.work.denominator_bits()).max() else 0
+  ledger.debts.unordered().map(debt => debt.span.denominator_bits()).max() else 0
 }

@@ -9,14 +9,14 @@ type Debt {
   // How many turns had gone when the fluid started one of the gaps that this is for.
   started_in: Int,
 
-  // A length of time, as it's seen by the weight that was served for that long.
-  work: VirtualTime,
+  // How long the gaps were served, as it's seen by their weight. Its work is what's owed.
+  span: VirtualTime,
 
   // It's repaid in at most this many parts, and none is larger than one of those gaps was.
   parts: ProofOnly<Parts>,
   part_size: Size,
 }
-  claim @work.top() >= 0
+  claim @span.top() >= 0
 
 pub type Ledger { debts: Heap<Debt> }
 
@@ -29,13 +29,13 @@ internal fn Ledger.new() -> Ledger {
   Ledger { debts: Heap() }
 }
 
-// Notes the work that was done on a gap of this size.
-internal fn Ledger.add(edit self, started_in: Int, work: VirtualTime, size: Size) {
-  proved require work.top() >= 0
-  claim @has_added(old self, started_in, work, size)
+// Notes the work that was done on a gap of this size, over a span of time.
+internal fn Ledger.add(edit self, started_in: Int, span: VirtualTime, size: Size) {
+  proved require span.top() >= 0
+  claim @has_added(old self, started_in, span, size)
 
   @debts.push(
-    Debt { started_in, work, parts: proof_only(Parts { count: 1 }), part_size: size },
+    Debt { started_in, span, parts: proof_only(Parts { count: 1 }), part_size: size },
     is_due_sooner,
   )
 }
@@ -57,14 +57,14 @@ internal fn Ledger.take_part(edit self, turns: PastTurns) -> VirtualTime {
   debt = take_first_due(edit @debts, turns)
   spec (others, total) = (self, debt)
   part = VirtualTime.from_work(debt.part_size)
-  if debt.work.compare(part) <= 0 {
+  if debt.span.compare(part) <= 0 {
     proof paying_all(old self, self, total, part, turns)
-    return debt.work
+    return debt.span
   }
 
   rest = Debt {
     ..debt,
-    work: debt.work.since(part),
+    span: debt.span.since(part),
     parts: proof_only(Parts { count: max(1, debt.parts.count - 1) }),
   }
 
@@ -82,18 +82,18 @@ fn take_first_due(edit debts: Heap<Debt>, turns: PastTurns) -> Debt {
 
   first = debts.pop(is_due_sooner) else never
   due = turns.last_finish(first.started_in)
-  var total = Debt { ..first, work: VirtualTime.from_work(0).after_work(first.work) }
+  var total = Debt { ..first, span: VirtualTime.from_work(0).after_work(first.span) }
   proof merging_one((old debts).items(), debts.items(), first, total, turns)
   while debts.peek() is some(next) and turns.last_finish(next.started_in) == due {
     decreases debts.size
     invariant has_merged(debts.items(), total, (old debts).items(), turns)
-    invariant total.started_in == first.started_in and total.work.top() >= 0
+    invariant total.started_in == first.started_in and total.span.top() >= 0
 
     spec (others, sum) = (debts.items(), total)
     debt = debts.pop(is_due_sooner) else never
     total = Debt {
       started_in: first.started_in,
-      work: total.work.after_work(debt.work),
+      span: total.span.after_work(debt.span),
       parts: proof_only(Parts { count: total.parts.count + debt.parts.count }),
       part_size: max(total.part_size, debt.part_size),
     }

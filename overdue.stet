@@ -17,7 +17,7 @@ pub type Overdue<Flow: Key + Copy + Owned> {
   instant: Int,
 
   // The instant of each job of size 0, by its ticket.
-  weightless: Map<Int, Int>,
+  zero_sized: Map<Int, Int>,
 }
   claim @jobs.is_valid()
   claim every entry in @jobs.entries() {
@@ -25,7 +25,7 @@ pub type Overdue<Flow: Key + Copy + Owned> {
   }
 
   claim has_distinct_tickets(@jobs.entries())
-  claim every ticket, instant in @weightless {
+  claim every ticket, instant in @zero_sized {
     any entry in @jobs.entries() { entry.key == (instant, ticket) and entry.value.job.size == 0 }
   }
 
@@ -77,7 +77,7 @@ pub spec fn has_lost<Flow: Key + Copy + Owned>(
 pub fn Overdue.new() -> Overdue<Flow> {
   claim result.items().size == 0
 
-  Overdue { jobs: SortedMap.new(), instant: 0, weightless: Map() }
+  Overdue { jobs: SortedMap.new(), instant: 0, zero_sized: Map() }
 }
 
 pub fn Overdue.first(self) -> read Late<Flow>? {
@@ -103,7 +103,7 @@ internal fn Overdue.add(edit self, flow: Flow, job: Job) {
   _ = @jobs.put((@instant, job.ticket), Late { flow, job })
   spec added = Entry { key: (@instant, job.ticket), value: Late { flow, job } }
   proof putting_adds_one((old @jobs).entries(), @jobs.entries(), added)
-  if job.size == 0 { @weightless[job.ticket] = @instant }
+  if job.size == 0 { @zero_sized[job.ticket] = @instant }
 }
 
 pub fn Overdue.pop_first(edit self) -> Late<Flow>? {
@@ -111,16 +111,16 @@ pub fn Overdue.pop_first(edit self) -> Late<Flow>? {
   claim identical(@items(), (old self).items()[if result is none { 0 } else { 1 }..])
 
   Entry { value: late, .. } = try @jobs.pop_first()
-  if late.job.size == 0 { _ = @weightless.swap_remove(late.job.ticket) }
+  if late.job.size == 0 { _ = @zero_sized.swap_remove(late.job.ticket) }
   late
 }
 
 // Removes a job if it's here and its size is 0, and returns whether it did.
-pub fn Overdue.remove_weightless(edit self, ticket: Int) -> Bool {
+pub fn Overdue.remove_zero_sized(edit self, ticket: Int) -> Bool {
   spec before = (old self).items()
   claim if result { has_lost(@items(), before, ticket) } else { identical(self, old self) }
 
-  instant = @weightless.swap_remove(ticket) else return false
+  instant = @zero_sized.swap_remove(ticket) else return false
   proof @jobs.is_ascending_when_valid()
   _ = @jobs.remove((instant, ticket))
   proof removing_takes_one((old @jobs).entries(), @jobs.entries(), (instant, ticket))

@@ -11,7 +11,7 @@ test "jobs go in the order that they finished, and the oldest first within an in
   overdue.add('c', Job { ticket: 4, size: 5 })
   overdue.add('b', Job { ticket: 2, size: 0 })
   expect overdue.first()?.flow == 'a'
-  expect drain(edit overdue) == "abc" and overdue.weightless.is_empty()
+  expect drain(edit overdue) == "abc" and overdue.zero_sized.is_empty()
 }
 
 test "only a job of size 0 can leave out of turn" {
@@ -21,7 +21,7 @@ test "only a job of size 0 can leave out of turn" {
     overdue.end_instant()
   }
 
-  expect overdue.remove_weightless(2) and not overdue.remove_weightless(2)
-  expect not overdue.remove_weightless(1) and not overdue.remove_weightless(9)
+  expect overdue.remove_zero_sized(2) and not overdue.remove_zero_sized(2)
+  expect not overdue.remove_zero_sized(1) and not overdue.remove_zero_sized(9)
   expect drain(edit overdue) == "abd"
 }

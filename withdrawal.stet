@@ -13,7 +13,7 @@ internal fn Fluid.withdraw(edit self, flow: Flow, job: Job) -> Bool {
   claim @live(flow) == all_but((old self).live(flow), job.ticket)
   claim @keeps_other_items(old self, flow)
 
-  if @remove_unstarted(flow, job) or @remove_untouched(flow, job) or @remove_weightless(flow, job) {
+  if @remove_unstarted(flow, job) or @remove_untouched(flow, job) or @remove_zero_sized(flow, job) {
     proof removing_keeps_gaps(old self, self, flow, job)
     return false
   }
@@ -120,7 +120,8 @@ internal fn Fluid.pass_gap(edit self, worth: Size) {
   proved require @is_settled(), @next_gap() is not none
   spec size = (old self).next_gap()?.size else 0
   claim @is_settled() and @keeps_weights(old self) and @has_worked(old self, size)
-  claim @gap_count() < (old self).gap_count() and @gap_size() == (old self).gap_size() - size
+  claim @gap_and_debt_count() < (old self).gap_and_debt_count()
+    and @gap_size() == (old self).gap_size() - size
   claim every flow: Flow { @live(flow) == (old self).live(flow) }
 
   job = @next_job() else never
@@ -230,12 +231,12 @@ fn Fluid.remove_untouched(edit self, flow: Flow, job: Job) -> Bool {
 }
 
 // Removes an overdue job if its size is 0.
-fn Fluid.remove_weightless(edit self, flow: Flow, job: Job) -> Bool {
+fn Fluid.remove_zero_sized(edit self, flow: Flow, job: Job) -> Bool {
   proved require @is_valid(), @waiting(flow).has(job)
   claim if result { @has_removed(old self, flow, job) } else { identical(self, old self) }
 
-  if job.size > 0 or not @overdue.remove_weightless(job.ticket) { return false }
-  proof dropping_removes_one(old self, self, flow, job)
+  if job.size > 0 or not @overdue.remove_zero_sized(job.ticket) { return false }
+  proof withdrawing_zero_sized_removes_one(old self, self, flow, job)
   true
 }
 

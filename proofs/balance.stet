@@ -1,4 +1,6 @@
-// Why the fluid has always done just as much work as the sender has been given.
+// Why the fluid has done as much work as the turns that have gone, plus what it still owes for
+// dropped gaps. So what the sender is ahead by in some flows, it's behind by in the others and in
+// the debts.
 
 part of fluid
 

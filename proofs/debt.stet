@@ -2,15 +2,15 @@
 
 part of fluid
 
-proof fn ending_removes_one<Flow: Key + Copy + Owned>(
+proof fn dropping_removes_one<Flow: Key + Copy + Owned>(
   before: Fluid<Flow>,
   after: Fluid<Flow>,
   flow: Flow,
   job: Job,
   at: VirtualTime,
-  work: VirtualTime,
+  span: VirtualTime,
 ) {
-  require before.is_numbered(), after.has_ended(before, flow, job, at, work)
+  require before.is_numbered(), after.has_dropped(before, flow, job, at, span)
   claim after.has_lost(before, flow, job) and after.is_numbered() and after.keeps_weights(before)
   claim before.waiting(flow).has(job)
 
@@ -21,46 +21,46 @@ proof fn ending_removes_one<Flow: Key + Copy + Owned>(
   losing_stays_numbered(before, after, flow, job)
 }
 
-proof fn ending_keeps_balance<Flow: Key + Copy + Owned>(
+proof fn dropping_keeps_balance<Flow: Key + Copy + Owned>(
   before: Fluid<Flow>,
   after: Fluid<Flow>,
   flow: Flow,
   job: Job,
   end: VirtualTime,
-  work: VirtualTime,
+  span: VirtualTime,
 ) {
-  require after.has_ended(before, flow, job, end, work), before.is_valid()
+  require after.has_dropped(before, flow, job, end, span), before.is_valid()
   claim after.is_balanced(0)
 
   was = before.share(flow) else return
   weights_move(before, after, flow)
-  ledger.adding_a_debt(before.debts, after.debts, was.started_in, work, job.size)
+  ledger.adding_a_debt(before.debts, after.debts, was.started_in, span, job.size)
   prove every at: Instant {
     if after.fits(at.scale) { after.balances_at(at, 0) }
   } by {
     prove before.balances_at(at, 0)
     jobs_are_unfinished(before, at.scale)
     horizon_stays(before, after, end.on(at.scale), at.scale)
-    prove work.work_on(at.scale) <= job.size * at.scale.unit()
+    prove span.work_on(at.scale) <= job.size * at.scale.unit()
     leads_move(before, after, flow, at)
   }
 }
 
 // At the horizon, the debt makes up for the job in each sum. Later, the sums are only smaller.
-proof fn ending_stays_fair<Flow: Key + Copy + Owned>(
+proof fn dropping_stays_fair<Flow: Key + Copy + Owned>(
   before: Fluid<Flow>,
   after: Fluid<Flow>,
   flow: Flow,
   job: Job,
   end: VirtualTime,
-  work: VirtualTime,
+  span: VirtualTime,
 ) {
-  require after.has_ended(before, flow, job, end, work), before.is_valid()
+  require after.has_dropped(before, flow, job, end, span), before.is_valid()
   claim after.is_fair()
 
   was = before.share(flow) else return
   is_ready(before, 0)
-  ledger.adding_a_debt(before.debts, after.debts, was.started_in, work, job.size)
+  ledger.adding_a_debt(before.debts, after.debts, was.started_in, span, job.size)
   prove before.has_fair_jobs(flow) and before.busy_weight(flow) > 0
   prove every each: Flow { after.has_fair_jobs(each) } by { prove before.has_fair_jobs(each) }
   prove every at: Outlook {
@@ -68,21 +68,21 @@ proof fn ending_stays_fair<Flow: Key + Copy + Owned>(
   } by {
     spec first = Outlook { ..at, time: before.horizon(at.scale) }
     prove before.is_ahead(first) and before.is_fair_at(first)
-    ending_is_covered(before, after, flow, job, end, work, first)
+    dropping_is_covered(before, after, flow, job, end, span, first)
     fair_stays_fair(after, first, at)
   }
 }
 
-proof fn ending_is_covered<Flow: Key + Copy + Owned>(
+proof fn dropping_is_covered<Flow: Key + Copy + Owned>(
   before: Fluid<Flow>,
   after: Fluid<Flow>,
   flow: Flow,
   job: Job,
   end: VirtualTime,
-  work: VirtualTime,
+  span: VirtualTime,
   at: Outlook,
 ) {
-  require after.has_ended(before, flow, job, end, work), before.is_fair_at(at)
+  require after.has_dropped(before, flow, job, end, span), before.is_fair_at(at)
   require after.fits(at.scale), before.now is not none, before.now_fits(at.scale)
   require at.time == before.horizon(at.scale), at.until >= at.time
   claim after.is_fair_at(at)
@@ -93,13 +93,13 @@ proof fn ending_is_covered<Flow: Key + Copy + Owned>(
   horizon_is_near(before, at.scale)
   prove 0 <= at.time - end.on(at.scale) <= tick and before.largest * at.scale.unit() >= 0
   prove after.job_lead(flow, at.instant())
-    == before.job_lead(flow, at.instant()) + work.work_on(at.scale)
-  prove after.job_lead(flow, at.instant()) == work.weight * (share.finish.on(at.scale) - at.time)
+    == before.job_lead(flow, at.instant()) + span.work_on(at.scale)
+  prove after.job_lead(flow, at.instant()) == span.weight * (share.finish.on(at.scale) - at.time)
   ledger.adding_cover(
     before.debts,
     after.debts,
     was.started_in,
-    work,
+    span,
     job.size,
     after.turns,
     at.end(),
@@ -108,7 +108,7 @@ proof fn ending_is_covered<Flow: Key + Copy + Owned>(
   lasting_moves(before, after, flow, at)
   if before.has_fixed_weights or before.precision == :exact {
     prove before.has_started(flow, at.instant())
-    prove -work.weight * tick <= after.job_lead(flow, at.instant()) <= 0
+    prove -span.weight * tick <= after.job_lead(flow, at.instant()) <= 0
     prove share.finish.on(at.scale) <= at.time and after.lasting_lead(flow, at) == 0
     prove after.cover(at) >= before.cover(at) and after.exposure(at) <= before.exposure(at)
     prove every each: Flow { after.has_started(each, at.instant()) }

@@ -57,7 +57,7 @@ proof fn slots_are_in_order<Flow: Key + Copy + Owned, Item: Owned>(
 proof fn is_idle_when_empty<Flow: Key + Copy + Owned, Item: Owned>(queue: FairQueue<Flow, Item>) {
   claim if queue.lines.is_empty() {
     queue.ideal.is_idle()
-      and queue.gap_count() == 0
+      and queue.gap_and_debt_count() == 0
       and every tenancy: Tenancy<Flow> { queue.ideal.busy_weight(tenancy) == 0 }
   }
 
@@ -74,7 +74,7 @@ proof fn is_even_when_empty<Flow: Key + Copy + Owned, Item: Owned>(
     if queue.fits(scale) { lead.equals(queue.lead_on(flow, scale), scale.unit()) }
   }
 
-  claim lead.top() == 0 and queue.gap_count() == 0
+  claim lead.top() == 0 and queue.gap_and_debt_count() == 0
 
   is_idle_when_empty(queue)
   prove queue.lead_on(flow, queue.ideal.coarsest_scale()) == 0

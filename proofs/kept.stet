@@ -39,7 +39,7 @@ pub spec fn KeptTurns.matches<Flow: Key + Copy + Owned, Item: Owned>(
 pub spec fn KeptTurns.is_usable(self, ideal: Fluid<Flow>, flow: Flow, first: Job) -> Bool {
   gap = ideal.next_gap() else return true
   @accounts.get(flow) is some(account)
-    and gap.ticket >= account.since
+    and gap.ticket >= account.first_ticket
     and first.size <= account.credit + gap.size
 }
 
@@ -116,7 +116,7 @@ pub spec fn KeptTurns.has_passed_gaps(
 ) -> Bool {
   ideal.is_settled()
     and ideal.is_later(was_ideal)
-    and ideal.gap_count() <= was_ideal.gap_count()
+    and ideal.gap_and_debt_count() <= was_ideal.gap_and_debt_count()
     and @has_same_flows(was)
     and @has_worked(ideal, was, was_ideal, was_ideal.gap_size() - ideal.gap_size())
 }

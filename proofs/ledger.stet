@@ -7,13 +7,13 @@ spec data Parts { count: Int } where count >= 1
 spec fn Debt.steps(self, scale: Scale) -> Int {
   opaque
 
-  claim result >= 0 and result == @work.work_on(scale)
+  claim result >= 0 and result == @span.work_on(scale)
 
-  @work.work_on(scale)
+  @span.work_on(scale)
 }
 
 spec fn Debt.fits(self, scale: Scale) -> Bool {
-  @work.fits(scale) and @steps(scale) <= @parts.count * @part_size * scale.unit()
+  @span.fits(scale) and @steps(scale) <= @parts.count * @part_size * scale.unit()
 }
 
 // The most steps by which rounding can have made a debt's time too short.
@@ -24,7 +24,7 @@ pub spec fn tick(scale: Scale, rounds: Bool) -> Int {
 // A debt's part of `cover`.
 spec fn Debt.cover(self, turns: PastTurns, until: Instant, rounds: Bool) -> Int {
   if turns.outlasts(@started_in, until) {
-    @steps(until.scale) + @work.weight * tick(until.scale, rounds)
+    @steps(until.scale) + @span.weight * tick(until.scale, rounds)
   } else {
     0
   }
@@ -55,7 +55,7 @@ pub spec fn Ledger.weight(self) -> Int {
 
   claim result >= 0
 
-  @debts.items().sum(debt => debt.work.weight)
+  @debts.items().sum(debt => debt.span.weight)
 }
 
 // Whether the debts can be counted on a scale, and their parts cover them.
@@ -95,14 +95,14 @@ pub spec fn Ledger.has_added(
   self,
   before: Ledger,
   started_in: Int,
-  work: VirtualTime,
+  span: VirtualTime,
   size: Size,
 ) -> Bool {
   opaque
   is_permutation(
     @debts.items(),
     before.debts.items()
-      + [Debt { started_in, work, parts: proof_only(Parts { count: 1 }), part_size: size }],
+      + [Debt { started_in, span, parts: proof_only(Parts { count: 1 }), part_size: size }],
   )
 }
 
@@ -110,10 +110,10 @@ pub proof fn adding_a_debt(
   before: Ledger,
   after: Ledger,
   started_in: Int,
-  work: VirtualTime,
+  span: VirtualTime,
   size: Size,
 ) {
-  require work.top() >= 0, after.has_added(before, started_in, work, size)
+  require span.top() >= 0, after.has_added(before, started_in, span, size)
   claim after.parts() == before.parts() + 1
   claim every largest: Int {
     every count: Int {
@@ -124,11 +124,11 @@ pub proof fn adding_a_debt(
   }
 
   claim every scale: Scale {
-    after.total(scale) == before.total(scale) + work.work_on(scale)
-      and work.work_on(scale) >= 0
+    after.total(scale) == before.total(scale) + span.work_on(scale)
+      and span.work_on(scale) >= 0
       and if before.fits(scale)
-          and work.fits(scale)
-          and work.work_on(scale) <= size * scale.unit() {
+          and span.fits(scale)
+          and span.work_on(scale) <= size * scale.unit() {
             after.fits(scale)
           } else {
             true
@@ -140,16 +140,16 @@ pub proof fn adding_cover(
   before: Ledger,
   after: Ledger,
   started_in: Int,
-  work: VirtualTime,
+  span: VirtualTime,
   size: Size,
   turns: PastTurns,
   until: Instant,
   rounds: Bool,
 ) {
-  require work.top() >= 0, after.has_added(before, started_in, work, size)
+  require span.top() >= 0, after.has_added(before, started_in, span, size)
   claim after.cover(turns, until, rounds) - before.cover(turns, until, rounds)
     == if turns.outlasts(started_in, until) {
-      work.work_on(until.scale) + work.weight * tick(until.scale, rounds)
+      span.work_on(until.scale) + span.weight * tick(until.scale, rounds)
     } else {
       0
     }
@@ -208,7 +208,7 @@ pub spec fn Ledger.keeps_later_debts(
 // Whether `total` stands for the debts that have gone from a list, which all fall due with it.
 spec fn has_merged(rest: [Debt], total: Debt, all: [Debt], turns: PastTurns) -> Bool {
   opaque
-  total.work.weight == 1
+  total.span.weight == 1
     and (every debt in rest {
       any was in all { identical(was, debt) }
     })
@@ -270,11 +270,11 @@ proof fn one_more_debt(more: [Debt], fewer: [Debt], debt: Debt, turns: PastTurns
 }
 
 proof fn merging_one(all: [Debt], rest: [Debt], first: Debt, total: Debt, turns: PastTurns) {
-  require has_one_more(all, rest, first), identical(total, Debt { ..first, work: total.work })
-  require total.work.weight == 1,
+  require has_one_more(all, rest, first), identical(total, Debt { ..first, span: total.span })
+  require total.span.weight == 1,
     every scale: Scale {
-      if first.work.fits(scale) {
-        total.work.fits(scale) and total.steps(scale) == first.steps(scale)
+      if first.span.fits(scale) {
+        total.span.fits(scale) and total.steps(scale) == first.steps(scale)
       }
     }
 
@@ -293,7 +293,7 @@ proof fn merging_another(
   turns: PastTurns,
 ) {
   require has_merged(others, sum, all, turns), has_one_more(others, rest, debt)
-  require total.started_in == sum.started_in, total.work.weight == 1
+  require total.started_in == sum.started_in, total.span.weight == 1
   require total.parts.count == sum.parts.count + debt.parts.count
   require total.part_size == max(sum.part_size, debt.part_size)
   require every until: Instant {
@@ -301,8 +301,8 @@ proof fn merging_another(
   }
 
   require every scale: Scale {
-    if sum.work.fits(scale) and debt.work.fits(scale) {
-      total.work.fits(scale) and total.steps(scale) == sum.steps(scale) + debt.steps(scale)
+    if sum.span.fits(scale) and debt.span.fits(scale) {
+      total.span.fits(scale) and total.steps(scale) == sum.steps(scale) + debt.steps(scale)
     }
   }
 
@@ -331,7 +331,7 @@ proof fn parts_add_up(m: Int, a: Int, n: Int, b: Int, unit: Int) {
 proof fn taking_out(before: Ledger, after: Ledger, total: Debt, turns: PastTurns) {
   require has_merged(after.debts.items(), total, before.debts.items(), turns)
   require before.first_started_in() == total.started_in
-  claim after.parts() + total.parts.count == before.parts() and total.work.weight == 1
+  claim after.parts() + total.parts.count == before.parts() and total.span.weight == 1
   claim every scale: Scale {
     if before.fits(scale) {
       after.fits(scale)
@@ -374,12 +374,12 @@ proof fn paying_all(
 ) {
   require has_merged(after.debts.items(), total, before.debts.items(), turns)
   require before.first_started_in() == total.started_in
-  require is_whole_part(part, total), not part.is_before(total.work)
-  claim after.has_paid(before, total.work, turns, total.started_in)
+  require is_whole_part(part, total), not part.is_before(total.span)
+  claim after.has_paid(before, total.span, turns, total.started_in)
 
   taking_out(before, after, total, turns)
-  virtual_time.steps_keep_order(part, total.work)
-  prove after.has_paid_little(before, total.work)
+  virtual_time.steps_keep_order(part, total.span)
+  prove after.has_paid_little(before, total.span)
 }
 
 proof fn paying_a_part(
@@ -394,12 +394,12 @@ proof fn paying_a_part(
   require has_merged(others.debts.items(), total, before.debts.items(), turns)
   require before.first_started_in() == total.started_in
   require has_one_more(after.debts.items(), others.debts.items(), rest)
-  require is_whole_part(part, total), part.is_before(total.work)
+  require is_whole_part(part, total), part.is_before(total.span)
   require rest.started_in == total.started_in, rest.part_size == total.part_size
-  require rest.parts.count == max(1, total.parts.count - 1), rest.work.weight == 1
+  require rest.parts.count == max(1, total.parts.count - 1), rest.span.weight == 1
   require every scale: Scale {
-    if total.work.fits(scale) {
-      rest.work.fits(scale) and rest.work.on(scale) == total.work.on(scale) - part.on(scale)
+    if total.span.fits(scale) {
+      rest.span.fits(scale) and rest.span.on(scale) == total.span.on(scale) - part.on(scale)
     }
   }
 
@@ -415,7 +415,7 @@ proof fn paying_a_part(
         and after.total(scale) == before.total(scale) - part.work_on(scale)
     }
   } by {
-    virtual_time.order_in_steps(part, total.work, scale)
+    virtual_time.order_in_steps(part, total.span, scale)
     prove total.fits(scale) and total.steps(scale) > total.part_size * scale.unit()
     prove total.parts.count >= 2
     prove rest.fits(scale)
@@ -437,7 +437,7 @@ pub proof fn cover_is_bounded(ledger: Ledger, turns: PastTurns, until: Instant, 
 proof fn sum_within_parts(debts: [Debt], turns: PastTurns, until: Instant, rounds: Bool) {
   claim debts.sum(debt => debt.cover(turns, until, rounds))
     <= debts.sum(debt => debt.steps(until.scale))
-      + debts.sum(debt => debt.work.weight) * tick(until.scale, rounds)
+      + debts.sum(debt => debt.span.weight) * tick(until.scale, rounds)
 
   if debts.size > 0 { sum_within_parts(debts[1..], turns, until, rounds) }
 }

@@ -351,34 +351,34 @@ spec fn Fluid.has_cut(self, before: Fluid<Flow>, flow: Flow, amount: Size) -> Bo
     and @has_same_gaps(before)
 }
 
-// A flow's current job has gone. It finishes at the time `at`, or where it started if that's later,
-// and the work in between is a debt.
-spec fn Fluid.has_ended(
+// A flow's current job has been dropped. It finishes at the time `at`, or where it started if
+// that's later, and the work in the `span` between the two is a debt.
+spec fn Fluid.has_dropped(
   self,
   before: Fluid<Flow>,
   flow: Flow,
   job: Job,
   at: VirtualTime,
-  work: VirtualTime,
+  span: VirtualTime,
 ) -> Bool {
   was = before.share(flow) else return false
   share = @share(flow) else return false
   was.unsent == job
     and identical(share, Share { ..was, finish: share.finish, unsent: none })
     and share.finish.weight == was.finish.weight
-    and work.weight == was.finish.weight
-    and work.top() >= 0
+    and span.weight == was.finish.weight
+    and span.top() >= 0
     and @has_stood_still(before, flow)
     and identical(@gaps, before.gaps)
-    and @debts.has_added(before.debts, was.started_in, work, job.size)
+    and @debts.has_added(before.debts, was.started_in, span, job.size)
     and every scale: Scale {
       if @fits(scale) {
         @step_fits(before, flow, scale)
-          and work.fits(scale)
+          and span.fits(scale)
           and before.may_change_at(at.on(scale), scale)
           and share.finish.on(scale) >= at.on(scale)
-          and (share.finish.on(scale) == at.on(scale) or work.on(scale) == 0)
-          and share.finish.work_on(scale) - work.work_on(scale)
+          and (share.finish.on(scale) == at.on(scale) or span.on(scale) == 0)
+          and share.finish.work_on(scale) - span.work_on(scale)
             == was.finish.work_on(scale) - job.size * scale.unit()
       }
     }

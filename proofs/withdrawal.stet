@@ -67,7 +67,7 @@ proof fn rewinding_removes_one<Flow: Key + Copy + Owned>(
   losing_stays_numbered(before, after, flow, job)
 }
 
-proof fn dropping_removes_one<Flow: Key + Copy + Owned>(
+proof fn withdrawing_zero_sized_removes_one<Flow: Key + Copy + Owned>(
   before: Fluid<Flow>,
   after: Fluid<Flow>,
   flow: Flow,
@@ -281,7 +281,7 @@ pub proof fn next_is_a_first_turn<Flow: Key + Copy + Owned>(fluid: Fluid<Flow>) 
       and (fluid.next_gap() else fluid.live(flow).first()) == job
   } else if not fluid.has_debts() {
     fluid.is_idle()
-      and fluid.gap_count() == 0
+      and fluid.gap_and_debt_count() == 0
       and every flow: Flow { fluid.live(flow).size == 0 and fluid.busy_weight(flow) == 0 }
   }
 

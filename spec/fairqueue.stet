@@ -69,10 +69,10 @@ pub spec fn FairQueue.has_issued_last(self, before: FairQueue<Flow, Item>, flow:
     and identical(@slots(flow)[..@slots(flow).size - 1], before.slots(flow))
 }
 
-// These two are about the gaps that haven't been passed, in all flows. The count includes those
-// that have been dropped, until their debts are repaid.
-pub spec fn FairQueue.gap_count(self) -> Int { @ideal.gap_count() }
+// Counts the gaps in all flows, and the most repayments that the debts can take.
+pub spec fn FairQueue.gap_and_debt_count(self) -> Int { @ideal.gap_and_debt_count() }
 
+// Adds up the sizes of the gaps in all flows. A debt has no size, so this leaves them out.
 pub spec fn FairQueue.gap_size(self) -> Int { @ideal.gap_size() }
 
 // Whether a flow has left a gap while it had other items waiting, and has had some ever since.

@@ -54,13 +54,14 @@ pub spec fn Fluid.live(self, flow: Flow) -> [Job] {
 
 spec fn outside(jobs: [Job], gaps: Set<Job>) -> List<Job> { jobs.filter(job => not gaps.has(job)) }
 
-// This includes those that have been dropped, until their work has been made up.
-pub spec fn Fluid.gap_count(self) -> Int { @gaps.size + @debts.parts() }
+// Counts the gaps, and the most repayments that the debts can take.
+pub spec fn Fluid.gap_and_debt_count(self) -> Int { @gaps.size + @debts.parts() }
 
 pub spec fn Fluid.gaps_in(self, flow: Flow) -> Int { @waiting(flow).size - @live(flow).size }
 
 pub spec fn Fluid.has_debts(self) -> Bool { not @debts.is_empty() }
 
+// Adds up the gaps' sizes. A debt has no size, so this leaves them out.
 pub spec fn Fluid.gap_size(self) -> Int { @gaps.keys().sum(gap => gap.size) }
 
 pub spec fn Fluid.has_same_gaps(self, before: Fluid<Flow>) -> Bool {

@@ -6,7 +6,7 @@ import random
 const items = 500_000
 
 // An item may be free, or cost its flow a gap because a large send has let the ideal finish it.
-type Load = untouched | weightless | mixed_sizes | finished
+type Load = untouched | zero_sized | mixed_sizes | finished
 type Order = shuffled | oldest_first
 
 fn run(load: Load, order: Order, flows: Int) -> Duration {
@@ -15,7 +15,7 @@ fn run(load: Load, order: Order, flows: Int) -> Duration {
   for n in 0..items {
     size = match load {
       :untouched | :finished => 1 + rng.below(1500)
-      :weightless => 0
+      :zero_sized => 0
       :mixed_sizes => rng.below(2)
     }
 
