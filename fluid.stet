@@ -6,22 +6,25 @@
 // withdrawal.stet says what becomes of the job when its item is withdrawn, and debt.stet what
 // becomes of a gap that no item will use.
 //
-// The terms in the claims are defined in spec/fluid.stet. proofs/steps.stet says what each step of
-// the code does, and each of the other proofs shows that those steps keep one rule.
+// The terms in the claims are defined in spec/fluid.stet. The proofs are filed by rule, and not by
+// step: proofs/steps.stet says what each step of the code does, and each file after it shows one
+// rule, for every step. So `trimming_stays_fair` is in proofs/fairness.stet. A lemma that gathers
+// several rules is filed under the one that it adds to the others.
 
 part withdrawal
 part debt
 part spec/fluid
+part proofs/sums  // Arithmetic that the others share.
 part proofs/steps
-part proofs/jobs
-part proofs/tickets
-part proofs/balance
-part proofs/service
-part proofs/arrivals
-part proofs/fairness
-part proofs/choice
-part proofs/withdrawal
-part proofs/debt
+part proofs/jobs      // A step adds or removes just the job that it should.
+part proofs/tickets   // A ticket names one job.
+part proofs/gaps      // Gaps don't disturb the items' jobs.
+part proofs/balance   // No work is made or lost.
+part proofs/service   // Work is shared by weight.
+part proofs/arrivals  // A new job or weight moves no lead.
+part proofs/fairness  // The sender is never far ahead.
+part proofs/leads     // So every lead is bounded.
+part proofs/choice    // The right job goes next.
 
 import ./fraction { Fraction }
 import ./ledger { Ledger }

@@ -98,12 +98,6 @@ proof fn waking_finishes_nothing<Flow: Key + Copy + Owned>(
   }
 }
 
-proof fn mean_is_no_more(weight: Int, high: Int, other_weight: Int, low: Int, mean: Int) {
-  require weight >= 0, other_weight > 0, low <= high
-  require (weight + other_weight) * mean == weight * high + other_weight * low
-  claim mean <= high
-}
-
 proof fn waking_only_adds<Flow: Key + Copy + Owned>(
   before: Fluid<Flow>,
   after: Fluid<Flow>,
@@ -298,58 +292,4 @@ proof fn drifts_cancel<Flow: Key + Copy + Owned>(
     each => after.backlog_on(each, scale),
     each => before.backlog_on(each, scale),
   )
-}
-
-proof fn sum_of_difference<K: Key + Copy + Owned>(
-  keys: [K],
-  key: K,
-  extra: Int,
-  rest: fn(K) -> Int,
-  f: fn(K) -> Int,
-  g: fn(K) -> Int,
-) {
-  require every k in keys {
-    rest(k) == f(k) - g(k) - if k == key { extra } else { 0 }
-  }
-
-  require keys.count_of(key) == 1
-  claim keys.sum(rest) == keys.sum(f) - keys.sum(g) - extra
-
-  // Apart from that key, each term is just the difference.
-  sum_of_rest(keys, key, rest)
-  sum_of_rest(keys, key, f)
-  sum_of_rest(keys, key, g)
-  sum_of_parts(keys.filter(k => k != key), 1, f, rest, g)
-}
-
-// More keys don't change a sum, if their terms are 0.
-proof fn sum_of_more<K: Key + Copy + Owned>(few: [K], many: [K], f: fn(K) -> Int) {
-  require every k: K { few.count_of(k) <= 1 and many.count_of(k) <= 1 }
-  require every k: K {
-    if few.has(k) { many.has(k) } else { f(k) == 0 }
-  }
-
-  claim few.sum(f) == many.sum(f)
-
-  prove is_permutation(few, many.filter(k => few.has(k)))
-}
-
-// If terms add up to 0, and all but one are on the same side of it, then that one is the largest.
-proof fn one_against_the_rest<K: Key + Copy + Owned>(
-  keys: [K],
-  key: K,
-  sign: Int,
-  f: fn(K) -> Int,
-) {
-  require keys.count_of(key) == 1, keys.sum(f) == 0, sign == 1 or sign == -1
-  require every k in keys { k == key or sign * f(k) <= 0 }
-  claim every k in keys { f(k).abs() <= sign * f(key) }
-
-  spec rest = keys.filter(k => k != key)
-  sum_of_rest(keys, key, f)
-  if sign == 1 {
-    prove rest.sum(f) <= 0 and every k in rest { rest.sum(f) <= f(k) }
-  } else {
-    prove rest.sum(f) >= 0 and every k in rest { rest.sum(f) >= f(k) }
-  }
 }

@@ -47,45 +47,6 @@ spec fn Fluid.balances_at(self, at: Instant, unserved: Int) -> Bool {
 
 spec fn Fluid.present(self, scale: Scale) -> Instant { Instant { scale, time: @time_on(scale) } }
 
-// If two lists have the same keys and terms apart from one key's, their sums differ by its terms.
-proof fn sum_but_one<K: Key + Copy + Owned>(
-  a: [K],
-  b: [K],
-  key: K,
-  f: fn(K) -> Int,
-  g: fn(K) -> Int,
-) {
-  require every k: K { a.count_of(k) <= 1 and b.count_of(k) <= 1 }
-  require every k: K { k == key or (a.has(k) == b.has(k) and f(k) == g(k)) }
-  require a.has(key) or f(key) == 0, b.has(key) or g(key) == 0
-  claim a.sum(f) - f(key) == b.sum(g) - g(key)
-
-  spec (a_rest, b_rest) = (a.filter(k => k != key), b.filter(k => k != key))
-  sum_of_rest(a, key, f)
-  sum_of_rest(b, key, g)
-  prove is_permutation(a_rest, b_rest)
-  permutation_sum(a_rest, b_rest, f)
-  sum_same(b_rest, f, g)
-}
-
-proof fn sum_of_rest<K: Key + Copy + Owned>(keys: [K], key: K, f: fn(K) -> Int) {
-  require keys.count_of(key) <= 1
-  claim keys.sum(f) == keys.filter(k => k != key).sum(f) + if keys.has(key) { f(key) } else { 0 }
-
-  // The filter leaves out that key, or else nothing.
-  filter_sum(keys, k => k != key, f)
-  left_out(keys, key)
-  prove keys.filter(k => not (k != key)).sum(f) == if keys.has(key) { f(key) } else { 0 }
-}
-
-proof fn left_out<K: Key + Copy + Owned>(keys: [K], key: K) {
-  spec same = keys.filter(k => not (k != key))
-
-  require keys.count_of(key) <= 1
-
-  claim if keys.has(key) { same.size == 1 and same[0] == key } else { same.size == 0 }
-}
-
 proof fn weights_move<Flow: Key + Copy + Owned>(
   before: Fluid<Flow>,
   after: Fluid<Flow>,
@@ -187,11 +148,6 @@ proof fn is_idle_when_empty<Flow: Key + Copy + Owned>(fluid: Fluid<Flow>) {
   }
 
   sum_bounds_below(fluid.flows(), flow => fluid.job_lead(flow, at))
-}
-
-proof fn sum_bounds_below<K: Key + Copy + Owned>(keys: [K], f: fn(K) -> Int) {
-  require every k in keys { f(k) >= 1 }
-  claim keys.sum(f) >= keys.size
 }
 
 proof fn jobs_are_unfinished<Flow: Key + Copy + Owned>(fluid: Fluid<Flow>, scale: Scale) {
@@ -357,5 +313,89 @@ proof fn rewinding_keeps_balance<Flow: Key + Copy + Owned>(
   } by {
     prove before.balances_at(at, 0)
     leads_move(before, after, flow, at)
+  }
+}
+
+proof fn trimming_keeps_balance<Flow: Key + Copy + Owned>(
+  before: Fluid<Flow>,
+  after: Fluid<Flow>,
+  flow: Flow,
+  job: Job,
+  gap: Job,
+) {
+  require after.has_trimmed(before, flow, job, gap), before.is_balanced(0)
+  claim after.is_balanced(0)
+
+  weights_move(before, after, flow)
+  prove every at: Instant {
+    if after.fits(at.scale) { after.balances_at(at, 0) }
+  } by {
+    prove before.balances_at(at, 0)
+    leads_move(before, after, flow, at)
+  }
+}
+
+proof fn cutting_keeps_balance<Flow: Key + Copy + Owned>(
+  before: Fluid<Flow>,
+  after: Fluid<Flow>,
+  flow: Flow,
+  size: Size,
+  spare: Size,
+) {
+  require after.has_cut(before, flow, spare), before.is_balanced(size + spare)
+  claim after.is_balanced(size)
+
+  weights_move(before, after, flow)
+  prove every at: Instant {
+    if after.fits(at.scale) { after.balances_at(at, size) }
+  } by {
+    prove before.balances_at(at, size + spare)
+    leads_move(before, after, flow, at)
+  }
+}
+
+proof fn dropping_keeps_balance<Flow: Key + Copy + Owned>(
+  before: Fluid<Flow>,
+  after: Fluid<Flow>,
+  flow: Flow,
+  job: Job,
+  end: VirtualTime,
+  span: VirtualTime,
+) {
+  require after.has_dropped(before, flow, job, end, span), before.is_valid()
+  claim after.is_balanced(0)
+
+  was = before.share(flow) else return
+  weights_move(before, after, flow)
+  ledger.adding_a_debt(before.debts, after.debts, was.started_in, span, job.size)
+  prove every at: Instant {
+    if after.fits(at.scale) { after.balances_at(at, 0) }
+  } by {
+    prove before.balances_at(at, 0)
+    jobs_are_unfinished(before, at.scale)
+    horizon_stays(before, after, end.on(at.scale), at.scale)
+    prove span.work_on(at.scale) <= job.size * at.scale.unit()
+    leads_move(before, after, flow, at)
+  }
+}
+
+proof fn repaying_keeps_balance<Flow: Key + Copy + Owned>(
+  before: Fluid<Flow>,
+  after: Fluid<Flow>,
+  part: VirtualTime,
+  started_in: Int,
+) {
+  require after.has_repaid(before, part, started_in), before.is_balanced(0)
+  claim after.is_balanced(0)
+
+  no_weight_no_lead(before)
+  prove after.weight_sum() == before.weight_sum()
+  prove every at: Instant {
+    if after.fits(at.scale) { after.balances_at(at, 0) }
+  } by {
+    prove before.balances_at(at, 0)
+    prove after.lead_sum(at) == before.lead_sum(at)
+    prove after.overdue_size() * at.scale.unit() >= 0
+    prove after.now is not none or after.lead_sum(at) == 0
   }
 }

@@ -92,3 +92,38 @@ proof fn left_of_current_job<Flow: Key + Copy + Owned>(
     prove fluid.lead_on(flow, scale) == left - share.unsent_size() * scale.unit()
   }
 }
+
+proof fn next_is_first<Flow: Key + Copy + Owned>(fluid: Fluid<Flow>) {
+  require fluid.is_linked()
+  claim if fluid.next() is some(flow) {
+    fluid.next_job() is some(job) and fluid.waiting(flow).first() == job
+  } else {
+    fluid.next_job() is none
+  }
+
+  head_finishes_first(fluid)
+}
+
+// The next job is an item's or a gap, and if there's none then nothing is left but debts.
+pub proof fn next_is_a_first_turn<Flow: Key + Copy + Owned>(fluid: Fluid<Flow>) {
+  require fluid.is_settled()
+  claim fluid.next() is not none or fluid.next_gap() is none
+  claim if fluid.next() is some(flow) {
+    fluid.waiting(flow).first() is some(job)
+      and not fluid.is_unstarted(flow, job)
+      and (fluid.next_gap() else fluid.live(flow).first()) == job
+  } else if not fluid.has_debts() {
+    fluid.is_idle()
+      and fluid.gap_and_debt_count() == 0
+      and every flow: Flow { fluid.live(flow).size == 0 and fluid.busy_weight(flow) == 0 }
+  }
+
+  next_is_first(fluid)
+  has_something_started(fluid)
+  if fluid.next() is some(flow) {
+    prove fluid.waiting(flow) == [fluid.waiting(flow)[0]] + fluid.waiting(flow)[1..]
+  } else if not fluid.has_debts() {
+    is_idle_when_empty(fluid)
+    is_ready(fluid, 0)
+  }
+}

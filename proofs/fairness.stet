@@ -1,4 +1,5 @@
-// Why no flow gets ahead of or behind the fluid by more than the largest job.
+// Why the sender is never ahead by more than the largest job, on one flow or on all that outlast a
+// time. leads.stet gets the bound on a lead from that.
 //
 // A flow is only ahead on its current job, so that half is easy. For the other, take any time
 // that's still to come, and add up what the sender is ahead by on the current jobs that outlast it.
@@ -244,12 +245,6 @@ proof fn waking_stays_fair<Flow: Key + Copy + Owned>(
       lasting_moves(before, after, flow, at)
     }
   }
-}
-
-proof fn mean_is_no_less(weight: Int, high: Int, other_weight: Int, low: Int, mean: Int) {
-  require weight >= 0, other_weight > 0, low <= high
-  require (weight + other_weight) * mean == weight * high + other_weight * low
-  claim low <= mean
 }
 
 proof fn reweighting_stays_fair<Flow: Key + Copy + Owned>(
@@ -526,104 +521,196 @@ proof fn rewinding_stays_fair<Flow: Key + Copy + Owned>(
   }
 }
 
-// A flow's lead is its lead on its current job, less its overdue jobs.
-proof fn lead_has_two_parts<Flow: Key + Copy + Owned>(
-  fluid: Fluid<Flow>,
+// The gap is as far behind as the job was, and it's in each sum that the job was in.
+proof fn trimming_stays_fair<Flow: Key + Copy + Owned>(
+  before: Fluid<Flow>,
+  after: Fluid<Flow>,
   flow: Flow,
-  scale: Scale,
+  job: Job,
+  gap: Job,
 ) {
-  require fluid.is_valid(), fluid.fits(scale)
-  claim fluid.lead_on(flow, scale)
-    == fluid.job_lead(flow, fluid.present(scale)) - fluid.late_size(flow) * scale.unit()
+  require after.has_trimmed(before, flow, job, gap), before.is_valid()
+  claim after.is_fair()
 
-  backlogs_add_up(fluid, scale)
-  prove fluid.waiting(flow).sum(job => job.size) == fluid.late_size(flow) + fluid.queued_size(flow)
-}
+  ticket_names_one(before, flow, job)
+  prove every each: Flow { after.has_fair_jobs(each) }
 
-spec fn Fluid.late_size(self, flow: Flow) -> Int {
-  claim 0 <= result <= @overdue_size() and (result == 0 or @is_overdue(flow))
-
-  jobs_of(@overdue.items(), flow).sum(job => job.size)
-}
-
-spec fn Fluid.horizon_at(self, scale: Scale) -> Outlook {
-  Outlook { scale, time: @horizon(scale), until: @horizon(scale) }
-}
-
-// Between the present and the horizon, the fluid does no more work than the slack.
-proof fn slack_reaches_horizon<Flow: Key + Copy + Owned>(fluid: Fluid<Flow>, scale: Scale) {
-  spec gap = fluid.horizon(scale) - fluid.time_on(scale)
-
-  require fluid.is_valid(), fluid.fits(scale)
-
-  claim gap >= 0 and fluid.is_fair_at(fluid.horizon_at(scale))
-  claim fluid.weight_sum() * gap + fluid.debts.weight() * fluid.tick(scale)
-    <= fluid.slack() * scale.steps_in_tick
-  claim fluid.debts.weight() * fluid.tick(scale) >= 0
-  claim every flow: Flow {
-    0 <= fluid.busy_weight(flow) * gap <= fluid.weight_sum() * gap
-  }
-
-  is_ready(fluid, 0)
-  horizon_is_near(fluid, scale)
-}
-
-proof fn lead_is_bounded<Flow: Key + Copy + Owned>(fluid: Fluid<Flow>, flow: Flow, scale: Scale) {
-  require fluid.is_valid(), fluid.fits(scale), fluid.has_fixed_weights
-  claim fluid.lead_on(flow, scale).abs()
-    <= fluid.largest * scale.unit() + fluid.slack() * scale.steps_in_tick
-
-  spec (present, horizon) = (fluid.present(scale), fluid.horizon_at(scale))
-  spec (gap, limit) = (horizon.time - present.time, fluid.largest * scale.unit())
-  lead_has_two_parts(fluid, flow, scale)
-  slack_reaches_horizon(fluid, scale)
-  jobs_are_unfinished(fluid, scale)
-  prove fluid.has_started(flow, horizon.instant()) and limit >= 0
-  if fluid.is_overdue(flow) {
-    prove fluid.balances_at(present, 0)
-    prove fluid.late_size(flow) * scale.unit() <= fluid.overdue_size() * scale.unit()
-    prove fluid.late_size(flow) * scale.unit() <= fluid.lead_sum(present) - fluid.debts.total(scale)
-    ledger.cover_is_bounded(fluid.debts, fluid.turns, horizon.end(), fluid.rounds())
-    others_are_not_far_ahead(fluid, flow, present, horizon)
-  } else {
-    prove fluid.has_fair_jobs(flow)
-    prove fluid.job_lead(flow, present) >= -limit
+  prove every at: Outlook {
+    if after.is_ahead(at) { after.is_fair_at(at) }
+  } by {
+    prove before.is_fair_at(at)
+    prove after.job_lead(flow, at.instant()) == before.job_lead(flow, at.instant())
+    prove after.lasting_lead(flow, at) == before.lasting_lead(flow, at)
+    lasting_moves(before, after, flow, at)
   }
 }
 
-proof fn others_are_not_far_ahead<Flow: Key + Copy + Owned>(
-  fluid: Fluid<Flow>,
+// The sender is only less far ahead.
+proof fn cutting_stays_fair<Flow: Key + Copy + Owned>(
+  before: Fluid<Flow>,
+  after: Fluid<Flow>,
   flow: Flow,
-  early: Instant,
-  late: Outlook,
+  spare: Size,
 ) {
-  spec gap = late.time - early.time
+  require after.has_cut(before, flow, spare), before.is_fair()
+  claim after.is_fair()
 
-  require early.scale == late.scale, gap >= 0, late.until == late.time
-  require every each: Flow { fluid.has_started(each, late.instant()) }
+  prove every each: Flow { after.has_fair_jobs(each) } by { prove before.has_fair_jobs(each) }
+  prove every at: Outlook {
+    if after.is_ahead(at) { after.is_fair_at(at) }
+  } by {
+    prove before.is_fair_at(at) and spare * at.scale.unit() >= 0
+    prove after.job_lead(flow, at.instant()) <= before.job_lead(flow, at.instant())
+    prove after.lasting_lead(flow, at) <= before.lasting_lead(flow, at)
+    lasting_moves(before, after, flow, at)
+  }
+}
 
-  claim fluid.lead_sum(early) - fluid.job_lead(flow, early)
-    <= fluid.lasting_sum(late) - fluid.lasting_lead(flow, late) + fluid.weight_sum() * gap
+// At the horizon, the debt makes up for the job in each sum. Later, the sums are only smaller.
+proof fn dropping_stays_fair<Flow: Key + Copy + Owned>(
+  before: Fluid<Flow>,
+  after: Fluid<Flow>,
+  flow: Flow,
+  job: Job,
+  end: VirtualTime,
+  span: VirtualTime,
+) {
+  require after.has_dropped(before, flow, job, end, span), before.is_valid()
+  claim after.is_fair()
 
-  sum_of_rest(fluid.flows(), flow, each => fluid.job_lead(each, early))
-  sum_of_rest(fluid.flows(), flow, each => fluid.lasting_lead(each, late))
-  sum_of_rest(fluid.flows(), flow, each => fluid.busy_weight(each))
-  sum_within_parts(
-    fluid.flows().filter(k => k != flow),
-    gap,
-    each => fluid.job_lead(each, early),
-    each => fluid.lasting_lead(each, late),
-    each => fluid.busy_weight(each),
+  was = before.share(flow) else return
+  is_ready(before, 0)
+  ledger.adding_a_debt(before.debts, after.debts, was.started_in, span, job.size)
+  prove before.has_fair_jobs(flow) and before.busy_weight(flow) > 0
+  prove every each: Flow { after.has_fair_jobs(each) } by { prove before.has_fair_jobs(each) }
+  prove every at: Outlook {
+    if after.is_ahead(at) { after.is_fair_at(at) }
+  } by {
+    spec first = Outlook { ..at, time: before.horizon(at.scale) }
+    prove before.is_ahead(first) and before.is_fair_at(first)
+    dropping_is_covered(before, after, flow, job, end, span, first)
+    fair_stays_fair(after, first, at)
+  }
+}
+
+proof fn dropping_is_covered<Flow: Key + Copy + Owned>(
+  before: Fluid<Flow>,
+  after: Fluid<Flow>,
+  flow: Flow,
+  job: Job,
+  end: VirtualTime,
+  span: VirtualTime,
+  at: Outlook,
+) {
+  require after.has_dropped(before, flow, job, end, span), before.is_fair_at(at)
+  require after.fits(at.scale), before.now is not none, before.now_fits(at.scale)
+  require at.time == before.horizon(at.scale), at.until >= at.time
+  claim after.is_fair_at(at)
+
+  was = before.share(flow) else return
+  share = after.share(flow) else return
+  spec tick = before.tick(at.scale)
+  horizon_is_near(before, at.scale)
+  prove 0 <= at.time - end.on(at.scale) <= tick and before.largest * at.scale.unit() >= 0
+  prove after.job_lead(flow, at.instant())
+    == before.job_lead(flow, at.instant()) + span.work_on(at.scale)
+  prove after.job_lead(flow, at.instant()) == span.weight * (share.finish.on(at.scale) - at.time)
+  ledger.adding_cover(
+    before.debts,
+    after.debts,
+    was.started_in,
+    span,
+    job.size,
+    after.turns,
+    at.end(),
+    before.rounds(),
   )
+  lasting_moves(before, after, flow, at)
+  if before.has_fixed_weights or before.precision == :exact {
+    prove before.has_started(flow, at.instant())
+    prove -span.weight * tick <= after.job_lead(flow, at.instant()) <= 0
+    prove share.finish.on(at.scale) <= at.time and after.lasting_lead(flow, at) == 0
+    prove after.cover(at) >= before.cover(at) and after.exposure(at) <= before.exposure(at)
+    prove every each: Flow { after.has_started(each, at.instant()) }
+  }
 }
 
-proof fn sum_within_parts<K: Key + Copy + Owned>(
-  keys: [K],
-  factor: Int,
-  whole: fn(K) -> Int,
-  f: fn(K) -> Int,
-  g: fn(K) -> Int,
+// Whether each sum that a debt is in is one in which the sender isn't ahead.
+spec fn Fluid.may_repay(self, started_in: Int) -> Bool {
+  opaque
+  every at: Outlook {
+    if @is_ahead(at) and @now is not none and @turns.outlasts(started_in, at.end()) {
+      @has_sent_all_by(at)
+    }
+  }
+}
+
+proof fn due_debt_may_be_repaid<Flow: Key + Copy + Owned>(
+  before: Fluid<Flow>,
+  after: Fluid<Flow>,
+  started_in: Int,
+  due: Frozen<VirtualTime>?,
 ) {
-  require every k in keys { whole(k) <= f(k) + g(k) * factor }
-  claim keys.sum(whole) <= keys.sum(f) + keys.sum(g) * factor
+  require before.is_valid(), identical(after, Fluid { ..before, turns: after.turns })
+  require after.turns.has_added(before.turns, due)
+  require identical(due, before.turns.last_finish(started_in))
+  require if due is some(time) { before.can_wait_until(time.value) }
+  claim after.may_repay(started_in)
+
+  counting_stays_valid(before, after, due)
+  head_finishes_first(after)
+  prove every at: Outlook {
+    if after.is_ahead(at) and after.now is not none and after.turns.outlasts(started_in, at.end()) {
+      after.has_sent_all_by(at)
+    }
+  } by {
+    horizon_is_near(after, at.scale)
+    if due is some(time) and after.now is some(now) {
+      virtual_time.later_has_more_steps(now, time.value, at.scale)
+      prove after.overdue.items().size == 0
+      if after.unreleased.head() is some(next) {
+        virtual_time.later_has_more_steps(next.finish.value, time.value, at.scale)
+        prove after.links(next.flow)
+        soonest_outlasts(after, next.finish.value, at)
+      }
+    }
+  }
+}
+
+// This is like a send. Each sum that it changes was at most 0, and is now at most the part's size.
+proof fn repaying_stays_fair<Flow: Key + Copy + Owned>(
+  before: Fluid<Flow>,
+  after: Fluid<Flow>,
+  part: VirtualTime,
+  started_in: Int,
+) {
+  require after.has_repaid(before, part, started_in),
+    before.is_valid(),
+    before.may_repay(started_in)
+  claim after.is_fair()
+
+  is_ready(before, 0)
+  prove before.debts.is_within(before.largest, before.turns.count)
+  if after.now is none {
+    no_weight_no_lead(before)
+    idle_is_fair(after)
+    return
+  }
+
+  prove every each: Flow { after.has_fair_jobs(each) } by { prove before.has_fair_jobs(each) }
+  prove every at: Outlook {
+    if after.is_ahead(at) { after.is_fair_at(at) }
+  } by {
+    prove before.fits(at.scale) and before.debts.fits(at.scale)
+    prove before.time_on(at.scale) <= after.time_on(at.scale)
+    horizon_stays(before, after, before.time_on(at.scale), at.scale)
+    prove before.is_fair_at(at) and after.lasting_sum(at) == before.lasting_sum(at)
+    if before.turns.outlasts(started_in, at.end()) {
+      nothing_lasting_is_ahead(before, at)
+      ledger.cover_is_bounded(after.debts, after.turns, at.end(), before.rounds())
+      prove after.exposure(at) <= part.work_on(at.scale)
+    } else {
+      prove after.cover(at) == before.cover(at)
+    }
+  }
 }

@@ -1,4 +1,5 @@
-// Why the fluid serves its busy flows by weight, however many jobs finish on the way.
+// Why the fluid serves its busy flows by weight, however many jobs finish on the way, and why a cut
+// takes work from just one flow.
 
 part of fluid
 
@@ -190,17 +191,6 @@ proof fn backlogs_add_up<Flow: Key + Copy + Owned>(fluid: Fluid<Flow>, scale: Sc
   )
 }
 
-proof fn sum_of_parts<K: Key + Copy + Owned>(
-  keys: [K],
-  factor: Int,
-  whole: fn(K) -> Int,
-  f: fn(K) -> Int,
-  g: fn(K) -> Int,
-) {
-  require every k in keys { whole(k) == f(k) + g(k) * factor }
-  claim keys.sum(whole) == keys.sum(f) + keys.sum(g) * factor
-}
-
 proof fn adding_unstarted<Flow: Key + Copy + Owned>(
   fluid: Fluid<Flow>,
   flow: Flow,
@@ -298,4 +288,72 @@ pub proof fn busy_flows_have_work<Flow: Key + Copy + Owned>(
   claim (fluid.busy_weight(flow) > 0) == (fluid.backlog_on(flow, scale) > 0)
 
   backlogs_add_up(fluid, scale)
+}
+
+proof fn cutting_continues<Flow: Key + Copy + Owned>(
+  before: Fluid<Flow>,
+  whole: Fluid<Flow>,
+  cut: Fluid<Flow>,
+  after: Fluid<Flow>,
+  flow: Flow,
+  spare: Size,
+) {
+  require whole.continues(before), cut.has_cut(whole, flow, spare), after.continues(cut)
+  claim after.continues_but(before, flow) and cut.waiting_total() == whole.waiting_total()
+
+  totals_move(whole, cut, flow)
+
+  continuing_after_a_cut(before, whole, cut, flow)
+}
+
+proof fn repaying_continues<Flow: Key + Copy + Owned>(
+  before: Fluid<Flow>,
+  after: Fluid<Flow>,
+  part: VirtualTime,
+  started_in: Int,
+) {
+  require after.has_repaid(before, part, started_in), before.is_balanced(0)
+  claim after.continues(before) and after.waiting_total() == before.waiting_total()
+
+  is_ready(before, 0)
+  prove every at: Instant {
+    if after.fits(at.scale) { after.continues_at(before, at) }
+  } by {
+    prove before.debts.fits(at.scale) and part.work_on(at.scale) >= 0
+  }
+}
+
+proof fn shortening_only_cuts<Flow: Key + Copy + Owned>(
+  before: Fluid<Flow>,
+  after: Fluid<Flow>,
+  flow: Flow,
+  job: Job,
+) {
+  spec cut = (before.share(flow)?.unstarted.first()?.size else 0) - job.size
+
+  require before.is_valid(), after.is_valid(), after.has_shortened(before, flow, job)
+  require after.has_replaced_first(before, flow, job)
+
+  claim after.has_only_cut(before, flow, cut)
+
+  prove every each: Flow { after.waiting(each).size == before.waiting(each).size }
+
+  totals_move(before, after, flow)
+
+  prove after.queued_size(flow) == before.queued_size(flow) - cut
+  prove every scale: Scale {
+    if after.fits(scale) {
+      after.total_backlog(scale) == before.total_backlog(scale) - cut * scale.unit()
+        and every each: Flow {
+          after.backlog_on(each, scale)
+            == before.backlog_on(each, scale) - if each == flow { cut * scale.unit() } else { 0 }
+        }
+    }
+  } by {
+    backlogs_add_up(before, scale)
+    backlogs_add_up(after, scale)
+    prove every each: Flow {
+      after.job_lead(each, after.present(scale)) == before.job_lead(each, before.present(scale))
+    }
+  }
 }

@@ -85,3 +85,54 @@ proof fn only_one_has(first: [Job], second: [Job], third: [Job], job: Job) {
     all_but(first, ticket) == first and all_but(second, ticket) == second
   }
 }
+
+proof fn losing_stays_numbered<Flow: Key + Copy + Owned>(
+  before: Fluid<Flow>,
+  after: Fluid<Flow>,
+  flow: Flow,
+  job: Job,
+) {
+  require before.is_numbered(), after.next_ticket == before.next_ticket
+  require after.has_lost(before, flow, job)
+  claim after.is_numbered()
+}
+
+proof fn resizing_stays_numbered<Flow: Key + Copy + Owned>(
+  before: Fluid<Flow>,
+  after: Fluid<Flow>,
+) {
+  require before.is_numbered(), after.next_ticket == before.next_ticket
+  require every flow: Flow {
+    jobs = after.waiting(flow)
+    jobs.size == before.waiting(flow).size
+      and every i in 0..jobs.size { jobs[i].ticket == before.waiting(flow)[i].ticket }
+  }
+
+  claim after.is_numbered()
+}
+
+pub proof fn live_jobs_are_numbered<Flow: Key + Copy + Owned>(fluid: Fluid<Flow>, flow: Flow) {
+  require fluid.is_valid()
+  claim are_oldest_first(fluid.live(flow))
+  claim every job in fluid.live(flow) { job.ticket < fluid.next_ticket }
+}
+
+pub proof fn newest_can_leave<Flow: Key + Copy + Owned>(fluid: Fluid<Flow>, flow: Flow) {
+  spec jobs = fluid.live(flow)
+
+  require fluid.is_valid(), jobs.size > 0
+
+  claim all_but(jobs, jobs[jobs.size - 1].ticket) == jobs[..jobs.size - 1]
+
+  live_jobs_are_numbered(fluid, flow)
+}
+
+pub proof fn first_can_leave<Flow: Key + Copy + Owned>(fluid: Fluid<Flow>, flow: Flow) {
+  spec jobs = fluid.live(flow)
+
+  require fluid.is_valid(), jobs.size > 0
+
+  claim all_but(jobs, jobs[0].ticket) == jobs[1..]
+
+  live_jobs_are_numbered(fluid, flow)
+}
