@@ -174,7 +174,7 @@ pub fn FairQueue.set_weight(edit self, flow: Flow, weight: Weight) {
   if weight == default_weight { _ = @weights.swap_remove(flow) } else { @weights[flow] = weight }
   @ideal.set_weight(tenancy, weight)
   proof fluid.keeps_gaps(old @ideal, @ideal)
-  @kept.pass_gaps(edit @ideal, @lines)
+  @kept.repay_and_pass_gaps(edit @ideal, @lines)
 }
 
 // Adds an item to the end of a flow. Its size is what it costs to send, in any unit.
@@ -258,7 +258,7 @@ pub fn FairQueue.withdraw(edit self, receipt: Receipt<Flow>) -> Released<Flow, I
 
   // Without this step, the proof needs a long search.
   proof only_one_flow_differs(old self, @kept, @ideal, @lines, tenancy)
-  @kept.pass_gaps(edit @ideal, @lines)
+  @kept.repay_and_pass_gaps(edit @ideal, @lines)
   @tenancies.sweep(@ideal, @lines)
   Released { flow, item: value, size: job.size }
 }
@@ -323,7 +323,7 @@ pub fn FairQueue.withdraw_all(edit self, flow: Flow) -> List<Released<Flow, Item
   }
 
   @kept.forfeit(edit @ideal, tenancy)
-  @kept.pass_gaps(edit @ideal, @lines)
+  @kept.repay_and_pass_gaps(edit @ideal, @lines)
   @tenancies.sweep(@ideal, @lines)
   items.reverse()
   items
@@ -407,7 +407,7 @@ pub fn FairQueue.dequeue(edit self) -> Released<Flow, Item>? {
   // Without this step, the proof needs a long search.
   proof only_one_flow_differs(old self, @kept, @ideal, @lines, tenancy)
   spec (turns, ideal) = (@kept, @ideal)
-  @kept.pass_gaps(edit @ideal, @lines)
+  @kept.repay_and_pass_gaps(edit @ideal, @lines)
   proof if not (old @kept).has(tenancy) {
     prove identical(turns, old @kept)
     kept.the_ideals_work(turns, turns, old @ideal, ideal, job.size)

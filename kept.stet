@@ -16,26 +16,30 @@ import ./line { Line, jobs_in }
 import ./schedule { Job, all_but }
 import ./virtual_time { Scale }
 
-type Credit = Int where -(1 << 56) <= it <= 1 << 56
-
 type Account {
   // A gap with an earlier ticket was lost when the flow last had nothing waiting.
   first_ticket: Int,
 
-  // What the flow has saved. It's negative once items have used a gap that's still to be passed.
-  credit: Credit = 0,
+  // What was left of the worth of the gaps that have been passed. Items spend this first.
+  saved: Size = 0,
 
   // How much of that has been taken off the job of the flow's first item.
   paid_ahead: Size = 0,
 }
+  claim @paid_ahead <= @saved
 
 pub type KeptTurns<Flow: Key + Copy + Owned> {
   // A flow has an account from when it keeps a turn until it has nothing waiting.
   accounts: Map<Flow, Account>,
 
-  // How much of each gap has been used, by its ticket. That has to be paid for, account or not.
-  used: Map<Int, Size>,
+  // What items have taken of each gap, beyond their flow's savings. It isn't in the account, since
+  // it has to be paid for even once the flow has lost that.
+  used: Map<Job, Size>,
 }
+  claim every gap, amount in @used { amount <= gap.size }
+
+// The turn of the gap that's next.
+type Turn { size: Size, worth: Size, used: Size } where used <= worth <= size
 
 internal fn KeptTurns.new() -> KeptTurns<Flow> { KeptTurns { accounts: Map(), used: Map() } }
 
@@ -46,7 +50,7 @@ internal fn KeptTurns.paid_ahead(self, flow: Flow) -> Size {
   @accounts.get(flow)?.paid_ahead else 0
 }
 
-// Returns what was paid ahead for a flow's first item, which is leaving. It stays in the credit.
+// Returns what was paid ahead for a flow's first item, which is leaving. It stays saved.
 internal fn KeptTurns.refund(edit self, flow: Flow) -> Size {
   edit account = @accounts.get(flow) else return 0
   replace(edit account.paid_ahead, 0)
@@ -66,7 +70,7 @@ internal fn KeptTurns.forfeit(edit self, edit ideal: Fluid<Flow>, flow: Flow) {
   claim every each: Flow { @has(each) == (each != flow and (old self).has(each)) }
 
   _ = @accounts.swap_remove(flow)
-  if ideal.current_gap(flow) is some(gap) and not @used.has(gap.ticket) { ideal.drop_gap(flow) }
+  if ideal.current_gap(flow) is some(gap) and not @used.has(gap) { ideal.drop_gap(flow) }
 }
 
 // Uses the next turn for its flow's first item.
@@ -86,21 +90,32 @@ internal fn KeptTurns.send(edit self, edit ideal: Fluid<Flow>, flow: Flow, first
   proof fluid.first_can_leave(ideal, flow)
   edit account = @accounts.get(flow) else return ideal.send()
   job = first.shortened_by(replace(edit account.paid_ahead, 0))
-  gap = ideal.next_gap()
-  if gap is not none {
+  if ideal.next_gap() is some(gap) {
+    // The item goes in a kept turn, so it gives up its own.
     _ = ideal.withdraw(flow, job)
-  } else if account.credit > 0 {
-    ideal.leave_gap(flow, job)  // The item may not need all of its turn, so the rest is kept.
+    rest = account.spend(first.size)
+    if rest > 0 { @used.get_or_insert(gap, 0) += rest }
+  } else if account.saved > 0 {
+    // With its savings, the item may not need all of its own turn, so that's kept too.
+    ideal.leave_gap(flow, job)
+    rest = account.spend(first.size)
+    if rest > 0 { @used[job] = rest }
   } else {
-    return ideal.send()
+    ideal.send()
   }
+}
 
-  account.credit -= first.size
-  if account.credit < 0 { @used[(gap else job).ticket] = -account.credit }
+// Pays for as much of an item as the savings cover, and returns the rest of its size.
+fn Account.spend(edit self, size: Size) -> Size {
+  proved require @paid_ahead == 0
+
+  covered = min(size, @saved)
+  @saved -= covered
+  size - covered
 }
 
 // Repays the debts that are due and passes gaps, until the next turn is one that an item goes in.
-internal fn KeptTurns.pass_gaps<Flow: Key + Copy + Owned, Item: Owned>(
+internal fn KeptTurns.repay_and_pass_gaps<Flow: Key + Copy + Owned, Item: Owned>(
   edit self,
   edit ideal: Fluid<Flow>,
   lines: Map<Flow, Line<Item>>,
@@ -121,42 +136,81 @@ internal fn KeptTurns.pass_gaps<Flow: Key + Copy + Owned, Item: Owned>(
     }
 
     spec (was, was_ideal) = (self, ideal)
-    spec passed = (old ideal).gap_size() - was_ideal.gap_size()
     if ideal.repay_debt() {
       proof the_ideals_work(self, self, was_ideal, ideal, 0)
-      proof working_adds_up(old self, old ideal, self, was_ideal, self, ideal, passed, 0)
-      continue
+    } else if not @pass_unusable_gap(edit ideal, lines) {
+      return
     }
 
-    proof fluid.next_is_a_first_turn(ideal)
-    gap = ideal.next_gap() else return
-    flow = copy (ideal.next_flow() else never)
-
-    // Rounding the work up would put the flow ahead, and could keep it busy long after it had left.
-    worth = min(gap.size, max(ideal.work_on_next(), @used.get(gap.ticket) else 0))
-    if @accounts.get(flow) is some(account) and gap.ticket >= account.first_ticket {
-      first = lines.get(flow)?.first_job() else never
-      room = account.credit + worth
-      if first.size <= if room > 0 { account.credit + gap.size } else { room } { return }
-
-      // This comes first, first_ticket passing may start that job.
-      @save(edit ideal, flow, first, room)
-    }
-
-    spec (saver, saved) = (self, ideal)
-    _ = @used.swap_remove(gap.ticket)
-    ideal.pass_gap(worth)
-    proof working_adds_up(old self, old ideal, was, was_ideal, saver, saved, passed, 0)
-    proof the_ideals_work(saver, self, saved, ideal, gap.size)
-    proof working_adds_up(old self, old ideal, saver, saved, self, ideal, passed, gap.size)
+    proof passing_adds_up(old self, old ideal, was, was_ideal, self, ideal)
   }
 }
 
+// Passes the next turn if it's a gap that no item can go in, and returns whether it did.
+fn KeptTurns.pass_unusable_gap<Flow: Key + Copy + Owned, Item: Owned>(
+  edit self,
+  edit ideal: Fluid<Flow>,
+  lines: Map<Flow, Line<Item>>,
+) -> Bool {
+  proved require ideal.is_settled(), @matches(ideal, lines)
+  claim if result {
+    @has_passed_gaps(ideal, old self, old ideal)
+      and @matches(ideal, lines)
+      and ideal.gap_and_debt_count() < (old ideal).gap_and_debt_count()
+  } else {
+    identical(self, old self)
+      and identical(ideal, old ideal)
+      and (ideal.next() is none or @has_item_next(ideal, lines))
+  }
+
+  proof fluid.next_is_a_first_turn(ideal)
+  gap = ideal.next_gap() else return false
+  flow = copy (ideal.next_flow() else never)
+  turn = @appraise(ideal, gap)
+  if @accounts.get(flow) is some(account) and gap.ticket >= account.first_ticket {
+    first = lines.get(flow)?.first_job() else never
+    if account.can_use(turn, first.size) { return false }
+
+    // This comes first, since passing may start that job.
+    @save(edit ideal, flow, first, account.worth_left(turn))
+  }
+
+  spec (saver, saved) = (self, ideal)
+  _ = @used.swap_remove(gap)
+  ideal.pass_gap(turn.worth)
+  proof the_ideals_work(saver, self, saved, ideal, gap.size)
+  proof working_adds_up(old self, old ideal, saver, saved, self, ideal, 0, gap.size)
+  true
+}
+
+// Values the gap that's next. It's worth the whole units of work that the ideal has done on it, or
+// what items have taken if that's more. Rounding the work up would put the flow ahead, and could
+// keep it busy long after it had left.
+fn KeptTurns.appraise(self, ideal: Fluid<Flow>, gap: Job) -> Turn {
+  proved require ideal.is_valid(), ideal.next_gap() == gap
+  claim result.size == gap.size and result.used == (@used.get(gap) else 0)
+
+  used = @used.get(gap) else 0
+  Turn { size: gap.size, worth: max(ideal.work_on_next(), used), used }
+}
+
+// Returns what a flow's items haven't yet spent of a turn's worth and of their savings.
+fn Account.worth_left(self, turn: Turn) -> Int { @saved + turn.worth - turn.used }
+
+// Whether an item of this size may go in a turn. It may take more than the worth that's left, so
+// that an item can have the place of an equal one that timed out. But it has to fit in the rest of
+// the gap, which is all that the bound on a lead allows for. Once the worth is spent, only an item
+// of size 0 goes, so a large gap buys no burst.
+fn Account.can_use(self, turn: Turn, size: Size) -> Bool {
+  space_left = @saved + turn.size - turn.used
+  size == 0 or (@worth_left(turn) > 0 and size <= space_left)
+}
+
 // Sets what a flow has saved, and takes that off its first item's job if it isn't too late.
-fn KeptTurns.save(edit self, edit ideal: Fluid<Flow>, flow: Flow, first: Job, credit: Credit) {
+fn KeptTurns.save(edit self, edit ideal: Fluid<Flow>, flow: Flow, first: Job, amount: Size) {
   proved require ideal.is_settled(),
-    @has(flow),
-    credit < first.size,
+    @accounts.get(flow) is some(account) and account.saved <= amount,
+    amount < first.size,
     @paid_ahead(flow) <= first.size
   proved require ideal.live(flow).first() == first.shortened_by(@paid_ahead(flow))
   claim ideal.is_settled() and ideal.is_later(old ideal) and ideal.has_same_gaps(old ideal)
@@ -167,10 +221,10 @@ fn KeptTurns.save(edit self, edit ideal: Fluid<Flow>, flow: Flow, first: Job, cr
   claim @has_worked(ideal, old self, old ideal, 0)
 
   edit account = @accounts.get(flow) else never
-  account.credit = credit
-  if credit > account.paid_ahead and ideal.shorten(flow, first.shortened_by(credit)) {
-    account.paid_ahead = credit
-    spec cut = credit - (old self).paid_ahead(flow)
+  account.saved = amount
+  if amount > account.paid_ahead and ideal.shorten(flow, first.shortened_by(amount)) {
+    account.paid_ahead = amount
+    spec cut = amount - (old self).paid_ahead(flow)
     proof paying_is_no_work(old self, old ideal, self, ideal, flow, cut)
   }
 }

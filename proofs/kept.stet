@@ -40,7 +40,7 @@ pub spec fn KeptTurns.is_usable(self, ideal: Fluid<Flow>, flow: Flow, first: Job
   gap = ideal.next_gap() else return true
   @accounts.get(flow) is some(account)
     and gap.ticket >= account.first_ticket
-    and first.size <= account.credit + gap.size
+    and first.size + (@used.get(gap) else 0) <= account.saved + gap.size
 }
 
 // Whether there's a waiting item to go in the next turn, or else no turn and no debt.
@@ -166,6 +166,22 @@ pub proof fn working_adds_up<Flow: Key + Copy + Owned>(
     prove b.has_shared_by_weight(b_ideal, a, a_ideal, scale)
     prove c.has_shared_by_weight(c_ideal, b, b_ideal, scale)
   }
+}
+
+proof fn passing_adds_up<Flow: Key + Copy + Owned>(
+  a: KeptTurns<Flow>,
+  a_ideal: Fluid<Flow>,
+  b: KeptTurns<Flow>,
+  b_ideal: Fluid<Flow>,
+  c: KeptTurns<Flow>,
+  c_ideal: Fluid<Flow>,
+) {
+  require b.has_passed_gaps(b_ideal, a, a_ideal), c.has_passed_gaps(c_ideal, b, b_ideal)
+  claim c.has_passed_gaps(c_ideal, a, a_ideal)
+
+  spec first = a_ideal.gap_size() - b_ideal.gap_size()
+  spec second = b_ideal.gap_size() - c_ideal.gap_size()
+  working_adds_up(a, a_ideal, b, b_ideal, c, c_ideal, first, second)
 }
 
 pub proof fn shortened_sum(turns: [Job], jobs: [Job], amount: Size) {
