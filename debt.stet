@@ -36,15 +36,10 @@ fn Fluid.drop_current_job(edit self, flow: Flow, job: Job) {
 
   proof is_ready(self, 0)
   prove @links(flow) and @busy_weight(flow) > 0
-  _ = @unreleased.remove(flow)
+  current = @unreleased.remove(flow) else never
+  weight = current.finish.weight
+  at = @change_time(Int(weight), current.finish).at_weight(weight)
   edit state = @busy.get(flow) else never
-  now = @now else never
-  bits = max(now.denominator_bits(), state.finish.denominator_bits())
-  at = change_time(now, bits, @precision).at_weight(state.finish.weight)
-  if is_too_long(bits, @precision) {
-    @rounded_weight += Int(state.finish.weight)
-    @overdue.end_instant()
-  }
 
   // Rounding can put that time before the job's start.
   start = state.finish.before(job.size)

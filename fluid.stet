@@ -255,21 +255,14 @@ internal fn Fluid.set_weight(edit self, flow: Flow, weight: Weight) {
   claim @has_fixed_weights == (old @has_fixed_weights and (was == 0 or was == weight))
 
   proof is_ready(self, 0)
-  edit state = @busy.get(flow) else return
-  change = i128(weight) - state.finish.weight
+  old_finish = @busy.get(flow)?.finish else return
+  change = i128(weight) - old_finish.weight
   if change == 0 { return }
 
+  at = @change_time(Int(change.abs()), old_finish)
   now = @now else never
-
-  // Two flows' fractions can cancel in `now`, so it may be short while this flow's finish is long.
-  bits = max(now.denominator_bits(), state.finish.denominator_bits())
-  at = change_time(now, bits, @precision)
-  if is_too_long(bits, @precision) {
-    @rounded_weight += Int(change.abs())
-    @overdue.end_instant()
-  }
-
   @now = now.reweighted(change, at)
+  edit state = @busy.get(flow) else never
   finish = Frozen.of(state.finish.reweighted(change, at))
   state.finish = finish
   reschedule(edit @unreleased, flow, finish)
@@ -327,38 +320,51 @@ fn Fluid.join(edit self, weight: Weight) -> VirtualTime {
   claim @turns.count == old @turns.count and (old @now is none or identical(@turns, old @turns))
   claim result.weight == weight and @has_joined(old self, result)
 
-  now = @now else {
+  if @now is none {
     @now = VirtualTime.zero(weight)
     @rounded_weight = 0
     @turns.forget()
     return VirtualTime.zero(weight)
   }
 
-  bits = now.denominator_bits()
-  start = change_time(now, bits, @precision)
-  if is_too_long(bits, @precision) { @rounded_weight += weight }
+  start = @change_time(weight, finish: none)
+  now = @now else never
   @now = now.reweighted(weight, start)
   start.at_weight(weight)
 }
 
-// Returns the time from which a change to the total weight counts. `bits` is the length of the
-// longest denominator among the times that it changes. Rounding up would leave a waking flow's
-// first job unstarted, and cost it a turn.
-fn change_time(now: VirtualTime, bits: Int, precision: Precision) -> VirtualTime {
-  claim if precision == :exact or bits <= 256 { identical(result, now) }
+// Returns the time from which some weight comes or goes. `finish` is that of the flow whose weight
+// it is, or none if that flow is waking. This is the only place where :bounded rounds. Rounding up
+// would leave a waking flow's first job unstarted, and cost it a turn.
+fn Fluid.change_time(edit self, weight: Weight, finish: Frozen<VirtualTime>?) -> VirtualTime {
+  proved require @now is not none
+  claim identical(self, Fluid { ..old self, rounded_weight: @rounded_weight, overdue: @overdue })
+  claim @keeps_overdue(old self) and (finish is not none or identical(@overdue, old @overdue))
+  claim if @precision == :exact or @longest_denominator(finish) <= 256 {
+    identical(some(result), @now)
+  }
+
   claim every scale: Scale {
-    if now.fits(scale) {
-      result.fits(scale)
-        and (result.on(scale) == now.on(scale)
-          or (precision == :bounded and result.on(scale) == now.tick_on(scale)))
+    if @now_fits(scale) {
+      result.fits(scale) and @may_change_at(result.on(scale), scale)
     }
   }
 
-  if is_too_long(bits, precision) { now.rounded_down() } else { now }
+  now = @now else never
+  if @precision == :exact or @longest_denominator(finish) <= max_exact_bits { return now }
+  @rounded_weight += weight
+
+  // A busy flow may be giving up weight early, which hands the others more work. That moves the
+  // time on, so any job that it finishes is later than those that are overdue. Waking never moves
+  // the time on, so it stays in the same instant, where ties go by age.
+  if finish is not none { @overdue.end_instant() }
+  now.rounded_down()
 }
 
-fn is_too_long(bits: Int, precision: Precision) -> Bool {
-  precision == :bounded and bits > max_exact_bits
+// Returns the most bits among the times that a change alters. Two flows' fractions can cancel in
+// `now`, so it may be short while a flow's finish is long.
+fn Fluid.longest_denominator(self, finish: Frozen<VirtualTime>?) -> Int {
+  max(@now?.denominator_bits() else 0, finish?.denominator_bits() else 0)
 }
 
 // Counts the next job as the sender's, and returns its size.
