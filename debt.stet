@@ -44,32 +44,22 @@ fn Fluid.drop_current_job(edit self, flow: Flow, job: Job) {
   // Rounding can put that time before the job's start.
   start = state.finish.before(job.size)
   spec end = at
-  finish = Frozen.of(if at.compare(start) > 0 { at } else { start })
-  spec ended = finish.value
-  span = finish.since(start)
-  state.finish = finish
-  @released.add(Current { flow, job, finish })
+  state.set_current(edit @released, flow, job, if at.compare(start) > 0 { at } else { start })
+  spec ended = state.finish.value
+  span = state.finish.since(start)
   @debts.add(state.started_in, span, job.size)
-  @grain = proof_only(@grain.refined_for(start))
-  proof changes_one_flow(old self, self, flow)
+  @grain = proof_only(@grain_for(flow).refined_for(start))
+  proof changes_current(old self, self, flow)
+
+  // The debt is the work from the job's start to its new finish.
   prove every scale: Scale {
     if @fits(scale) {
-      (old self).fits(scale)
-        and (old self).now_fits(scale)
-        and (old self).finish_fits(flow, scale)
-        and start.fits(scale)
-        and end.fits(scale)
-        and ended.fits(scale)
-        and ended.on(scale) == max(end.on(scale), start.on(scale))
+      ended.on(scale) == max(end.on(scale), start.on(scale))
+        and span.fits(scale)
+        and span.work_on(scale) == ended.work_on(scale) - start.work_on(scale)
     }
   } by {
     virtual_time.order_in_steps(start, end, scale)
-  }
-
-  prove every scale: Scale {
-    if @fits(scale) {
-      span.fits(scale) and span.work_on(scale) == ended.work_on(scale) - start.work_on(scale)
-    }
   }
 
   proof dropping_removes_one(old self, self, flow, job, end, span)

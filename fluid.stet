@@ -44,7 +44,8 @@ pub type Precision = exact | bounded
 const max_exact_bits = 256
 
 type BusyFlow {
-  // The flow's current job, and when the fluid will finish it.
+  // The flow's current job, and when the fluid will finish it. One of the schedules has the same
+  // two, so only `set_current` may change them.
   job: Job,
   finish: Frozen<VirtualTime>,
 
@@ -53,6 +54,21 @@ type BusyFlow {
   unstarted: Line<()>,
 }
   claim @finish.weight <= Int.max_value()
+
+// Gives a flow its current job and finish, here and in a schedule. The other mustn't have the flow.
+fn BusyFlow.set_current<Flow: Key + Copy + Owned>(
+  edit self,
+  edit schedule: Schedule<Flow>,
+  flow: Flow,
+  job: Job,
+  take finish: VirtualTime,
+) {
+  proved require finish.weight <= Int.max_value()
+
+  @job = job
+  @finish = Frozen.of(finish)
+  schedule.put(Current { flow, job, finish: @finish })
+}
 
 pub type Fluid<Flow: Key + Copy + Owned> {
   pub readonly precision: Precision,
@@ -163,9 +179,10 @@ internal fn Fluid.add(edit self, flow: Flow, weight: Weight, size: Size) {
   }
 
   start = @join(weight)
+  prove (old self).links(flow) and @unreleased.get(flow) is none
   finish = Frozen.of(start.after(size))
   @busy[flow] = BusyFlow { job, finish, started_in: @turns.count, unstarted: Line() }
-  @unreleased.add(Current { flow, job, finish })
+  @unreleased.put(Current { flow, job, finish })
   @grain = proof_only(@grain_for(flow))
   proof changes_one_flow(old self, self, flow)
   proof waking_keeps_jobs(old self, self, flow, job, start)
@@ -263,13 +280,11 @@ internal fn Fluid.set_weight(edit self, flow: Flow, weight: Weight) {
   now = @now else never
   @now = now.reweighted(change, at)
   edit state = @busy.get(flow) else never
-  finish = Frozen.of(state.finish.reweighted(change, at))
-  state.finish = finish
-  reschedule(edit @unreleased, flow, finish)
-  reschedule(edit @released, flow, finish)
+  edit schedule = if @unreleased.job(flow) is none { @released } else { @unreleased }
+  state.set_current(edit schedule, flow, state.job, old_finish.reweighted(change, at))
   @has_fixed_weights = proof_only(false)
   @grain = proof_only(@grain_for(flow))
-  proof changes_one_flow(old self, self, flow)
+  proof changes_current(old self, self, flow)
 
   proof keeps_numbering(old self, self)
   proof reweighting_keeps_balance(old self, self, flow, at)
@@ -390,7 +405,7 @@ fn Fluid.hand_over(edit self) -> Size {
   spec flow = current.flow
   proof head_finishes_first(old self)
   size = current.job.size
-  @released.add(current)
+  @released.put(current)
 
   proof sending_keeps_jobs(old self, self, flow, size)
 
@@ -453,11 +468,8 @@ fn Fluid.finish_first_job(edit self) -> Bool {
   spec (flow, ended) = (done.flow, done.finish.value)
   edit state = @busy.get(done.flow) else never
   if state.unstarted.pop_first()?.job is some(job) {
-    finish = Frozen.of(done.finish.after(job.size))
-    state.job = job
-    state.finish = finish
+    state.set_current(edit @unreleased, done.flow, job, done.finish.after(job.size))
     state.started_in = @turns.count
-    @unreleased.add(Current { flow: done.flow, job, finish })
   } else {
     _ = @busy.swap_remove(done.flow)
     now = @now else never
@@ -465,15 +477,8 @@ fn Fluid.finish_first_job(edit self) -> Bool {
   }
 
   @grain = proof_only(@grain_for(flow))
-  proof changes_one_flow(old self, self, flow)
-  prove (old self).links(flow)  // Without this step, the proof needs a long search.
+  proof changes_current(old self, self, flow)
   prove (old self).share(flow) is some(was) and identical(was.finish, ended)
-  prove every scale: Scale {
-    if @fits(scale) {
-      @step_fits(old self, flow, scale) and (old self).now_fits(scale) and ended.fits(scale)
-    }
-  }
-
   proof finishing_keeps_jobs(old self, self, flow)
   proof finishing_keeps_balance(old self, self, flow)
   proof finishing_stays_fair(old self, self, flow)
@@ -516,22 +521,4 @@ fn Fluid.pop_finished(edit self) -> Current<Flow>? {
   }
 
   done
-}
-
-// Gives a flow's current job a new finish, if it's in this schedule.
-fn reschedule<Flow: Key + Copy + Owned>(
-  edit schedule: Schedule<Flow>,
-  flow: Flow,
-  finish: Frozen<VirtualTime>,
-) {
-  claim identical(
-    schedule.get(flow),
-    if (old schedule).get(flow) is some(was) { some(Current { ..was, finish }) } else { none },
-  )
-  claim every other: Flow {
-    other == flow or identical(schedule.get(other), (old schedule).get(other))
-  }
-
-  job = schedule.remove(flow)?.job else return
-  schedule.add(Current { flow, job, finish })
 }

@@ -3,8 +3,8 @@
 // This is a binary heap. std's Heap only promises its order for a comparison that's proved always
 // to return, and that can't be proved of one that multiplies big integers.
 //
-// Removing a job doesn't search the heap. Its entry stays until it reaches the root, or until such
-// stale entries outnumber the others, so that takes an amortized O(log jobs) steps.
+// Removing or replacing a job doesn't search the heap. Its entry stays until it reaches the root,
+// or until such stale entries outnumber the others, so that takes an amortized O(log jobs) steps.
 
 part proofs/schedule
 
@@ -109,14 +109,21 @@ pub fn Schedule.first(self) -> read Current<Flow>? {
   @heap.first()
 }
 
-internal fn Schedule.add(edit self, take current: Current<Flow>) {
-  proved require @get(current.flow) is none
-  claim identical(@get((old current).flow), some(old current))
-  claim (old self).is_without(self, (old current).flow)
-  claim identical(@head(), some(old current)) or identical(@head(), (old self).head())
+// Adds a flow's job, in place of any that it has here.
+internal fn Schedule.put(edit self, take current: Current<Flow>) {
+  spec flow = (old current).flow
+  claim identical(@get(flow), some(old current))
+  claim every other: Flow {
+    other == flow or identical(@get(other), (old self).get(other))
+  }
 
-  @jobs[current.flow] = current
+  claim if (old self).get(flow) is none {
+    identical(@head(), some(old current)) or identical(@head(), (old self).head())
+  }
+
+  is_replaced = @jobs.put(current.flow, current) is not none
   push(edit @heap, current)
+  if is_replaced { tidy(edit @heap, @jobs) }
 }
 
 // Removes and returns the job that finishes first.

@@ -47,24 +47,14 @@ fn Fluid.leave_trimmed_gap(edit self, flow: Flow, job: Job) -> Bool {
   if spare == 0 { return false }
 
   gap = job.shortened_by(spare)
-  finish = Frozen.of(state.finish.before(spare))
-  spec (later, sooner) = (state.finish.value, finish.value)
-  state.job = gap
-  state.finish = finish
-  _ = @unreleased.remove(flow)
-  @unreleased.add(Current { flow, job: gap, finish })
+  spec later = state.finish.value
+  state.set_current(edit @unreleased, flow, gap, state.finish.before(spare))
+  spec sooner = state.finish.value
   @gaps.add(gap)
   @grain = proof_only(@grain_for(flow).refined_for(end))
-  proof changes_one_flow(old self, self, flow)
-  prove every scale: Scale {
-    if @fits(scale) {
-      @step_fits(old self, flow, scale)
-        and later.fits(scale)
-        and sooner.fits(scale)
-        and end.fits(scale)
-    }
-  }
+  proof changes_current(old self, self, flow)
 
+  // The gap outlasts each turn that has overtaken the job.
   prove every at: Instant {
     if @fits(at.scale) and @turns.outlasts(started_in, at) { sooner.on(at.scale) > at.time }
   } by {
@@ -146,17 +136,9 @@ fn Fluid.release_part(edit self, size: Size) {
   proof is_ready(self, size + spare)
   prove @links(flow)
   edit state = @busy.get(flow) else never
-  finish = Frozen.of(state.finish.before(spare))
-  state.finish = finish
-  reschedule(edit @released, flow, finish)
+  state.set_current(edit @released, flow, state.job, state.finish.before(spare))
   @grain = proof_only(@grain_for(flow))
-  proof changes_one_flow(whole, self, flow)
-  prove every scale: Scale {
-    if @fits(scale) {
-      @step_fits(whole, flow, scale) and whole.finish_fits(flow, scale)
-    }
-  }
-
+  proof changes_current(whole, self, flow)
   prove @is_linked() and @has_cut(whole, flow, spare)
   proof cutting_keeps_jobs(whole, self, flow, spare)
   proof cutting_keeps_balance(whole, self, flow, size, spare)
@@ -211,18 +193,9 @@ fn Fluid.remove_untouched(edit self, flow: Flow, job: Job) -> Bool {
   proof is_ready(self, 0)
   if not @is_untouched(flow, job) or @unreleased.remove(flow) is none { return false }
   edit state = @busy.get(flow) else never
-  finish = Frozen.of(state.finish.before(job.size))
-  state.finish = finish
-  @released.add(Current { flow, job, finish })
+  state.set_current(edit @released, flow, job, state.finish.before(job.size))
   @grain = proof_only(@grain_for(flow))
-  proof changes_one_flow(old self, self, flow)
-  prove (old self).links(flow)
-  prove every scale: Scale {
-    if @fits(scale) {
-      @step_fits(old self, flow, scale) and (old self).finish_fits(flow, scale)
-    }
-  }
-
+  proof changes_current(old self, self, flow)
   proof rewinding_removes_one(old self, self, flow, job)
   proof rewinding_keeps_balance(old self, self, flow, job)
   proof rewinding_stays_fair(old self, self, flow, job)

@@ -446,6 +446,38 @@ proof fn changes_one_flow<Flow: Key + Copy + Owned>(
   claim after.keeps_others(before, flow)
 }
 
+// What each step that changes a busy flow's current job or finish needs to know.
+proof fn changes_current<Flow: Key + Copy + Owned>(
+  before: Fluid<Flow>,
+  after: Fluid<Flow>,
+  flow: Flow,
+) {
+  require before.is_linked(), after.precision == before.precision
+  require every scale: Scale {
+    if before.fits(scale) { before.times_fit(scale) }
+  }
+
+  require every other: Flow {
+    other == flow
+      or (identical(after.busy.get(other), before.busy.get(other))
+        and identical(after.unreleased.get(other), before.unreleased.get(other)))
+  }
+
+  require every scale: Scale {
+    if after.fits(scale) { after.step_fits(before, flow, scale) }
+  }
+
+  claim after.keeps_others(before, flow) and before.links(flow)
+  claim every scale: Scale {
+    if after.fits(scale) {
+      after.step_fits(before, flow, scale)
+        and before.now_fits(scale)
+        and (before.busy.get(flow)?.finish.fits(scale) else true)
+        and (after.busy.get(flow)?.finish.fits(scale) else true)
+    }
+  }
+}
+
 // If the first job of each schedule isn't due, then none is.
 proof fn nothing_is_due<Flow: Key + Copy + Owned>(fluid: Fluid<Flow>, first: Current<Flow>) {
   require fluid.is_linked(),
