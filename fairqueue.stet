@@ -247,19 +247,10 @@ pub fn FairQueue.withdraw(edit self, receipt: Receipt<Flow>) -> Released<Flow, I
 
   proof fluid.live_jobs_are_numbered(@ideal, tenancy)
   proof kept.leaving_keeps_the_rest(@ideal.live(tenancy), jobs, @kept.paid_ahead(tenancy), job)
-  paid_ahead = if job == oldest { @kept.refund(tenancy) } else { 0 }
-  has_left_gap = @ideal.withdraw(tenancy, job.shortened_by(paid_ahead))
-  if line.count == 0 {
-    _ = @lines.swap_remove(tenancy)
-    @kept.forfeit(edit @ideal, tenancy)
-  } else if has_left_gap {
-    @kept.keep(tenancy, oldest.ticket)
-  }
-
-  // Without this step, the proof needs a long search.
+  @kept.withdraw(edit @ideal, tenancy, job, oldest)
+  is_empty = line.count == 0
   proof only_one_flow_differs(old self, @kept, @ideal, @lines, tenancy)
-  @kept.repay_and_pass_gaps(edit @ideal, @lines)
-  @tenancies.sweep(@ideal, @lines)
+  settle(edit @lines, edit @kept, edit @ideal, edit @tenancies, tenancy, is_empty)
   Released { flow, item: value, size: job.size }
 }
 
@@ -299,9 +290,10 @@ pub fn FairQueue.withdraw_all(edit self, flow: Flow) -> List<Released<Flow, Item
   claim if (old self).entries(flow).size == 0 { identical(self, old self) }
 
   tenancy = @tenancy(flow)
-  var line = @lines.swap_remove(tenancy) else return []
+  edit waiting = @lines.get(tenancy) else return []
+  var line = replace(edit waiting, Line())
+  oldest = line.first_job() else never
   @count -= line.count
-  paid_ahead = @kept.paid_ahead(tenancy)
 
   // Starting from the newest spares the ideal from starting each item just before it leaves.
   spec slots = line.slots()
@@ -310,21 +302,22 @@ pub fn FairQueue.withdraw_all(edit self, flow: Flow) -> List<Released<Flow, Item
     decreases line.count
     invariant @ideal.is_settled() and @ideal.is_later(old @ideal)
     invariant @ideal.keeps_other_items(old @ideal, tenancy)
-    invariant are_shortened(@ideal.live(tenancy), line.jobs(), paid_ahead)
+    invariant @kept.keeps_others(old @kept, tenancy)
+    invariant are_shortened(@ideal.live(tenancy), line.jobs(), @kept.paid_ahead(tenancy))
     invariant line.count + items.size == slots.size and identical(line.slots(), slots[..line.count])
     invariant every i in 0..items.size {
       is_released_from(items[i], flow, slots[slots.size - 1 - i])
     }
 
     proof fluid.newest_can_leave(@ideal, tenancy)
-    _ = @ideal.withdraw(tenancy, job.shortened_by(if line.count == 1 { paid_ahead } else { 0 }))
+    proof fluid.live_jobs_are_numbered(@ideal, tenancy)
+    @kept.withdraw(edit @ideal, tenancy, job, oldest)
     Slot { value, .. } = line.pop_last() else never
     items.push(Released { flow, item: value, size: job.size })
   }
 
-  @kept.forfeit(edit @ideal, tenancy)
-  @kept.repay_and_pass_gaps(edit @ideal, @lines)
-  @tenancies.sweep(@ideal, @lines)
+  proof only_one_flow_differs(old self, @kept, @ideal, @lines, tenancy)
+  settle(edit @lines, edit @kept, edit @ideal, edit @tenancies, tenancy, is_empty: true)
   items.reverse()
   items
 }
@@ -397,27 +390,42 @@ pub fn FairQueue.dequeue(edit self) -> Released<Flow, Item>? {
   edit line = @lines.get(tenancy) else never
   Slot { job, value } = line.pop_first() else never
   @count -= 1
-
   @kept.send(edit @ideal, tenancy, job)
-  if line.count == 0 {
-    _ = @lines.swap_remove(tenancy)
-    if @kept.has(tenancy) { @kept.forfeit(edit @ideal, tenancy) }
-  }
-
-  // Without this step, the proof needs a long search.
+  is_empty = line.count == 0
+  spec sent = @ideal
   proof only_one_flow_differs(old self, @kept, @ideal, @lines, tenancy)
-  spec (turns, ideal) = (@kept, @ideal)
-  @kept.repay_and_pass_gaps(edit @ideal, @lines)
-  proof if not (old @kept).has(tenancy) {
-    prove identical(turns, old @kept)
-    kept.the_ideals_work(turns, turns, old @ideal, ideal, job.size)
-    spec passed = ideal.gap_size() - @ideal.gap_size()
-    kept.working_adds_up(turns, old @ideal, turns, ideal, @kept, @ideal, job.size, passed)
-    carries_work_over(old self, self, job.size + passed)
+  settle(edit @lines, edit @kept, edit @ideal, edit @tenancies, tenancy, is_empty)
+  proof if not (old @kept).has(tenancy) { sending_shares_work(old self, sent, self, job.size) }
+  Released { flow: tenancy.flow, item: value, size: job.size }
+}
+
+// Ends each call that has taken items from a flow. It's given the queue's parts, since the queue's
+// own claims don't hold until it has finished.
+fn settle<Flow: Key + Copy + Owned, Item: Owned>(
+  edit lines: Map<Tenancy<Flow>, Line<Item>>,
+  edit turns: KeptTurns<Tenancy<Flow>>,
+  edit ideal: Fluid<Tenancy<Flow>>,
+  edit names: Tenancies<Flow>,
+  tenancy: Tenancy<Flow>,
+  is_empty: Bool,
+) {
+  proved require ideal.is_settled(), turns.matches_but(ideal, lines, tenancy)
+  proved require is_empty == (jobs_in(lines.get(tenancy)).size == 0)
+  claim has_only_lost(lines, old lines, tenancy, is_empty)
+  claim ideal.is_settled() and ideal.is_later(old ideal)
+  claim turns.matches(ideal, lines) and turns.has_item_next(ideal, lines)
+  claim every each: Tenancy<Flow> { not turns.has(each) or (old turns).has(each) }
+  claim (old turns).has(tenancy) or turns.has_passed_gaps(ideal, old turns, old ideal)
+  claim names.last_number == (old names).last_number
+  claim names.has_only_forgotten(old names, ideal, lines)
+
+  if is_empty {
+    _ = lines.swap_remove(tenancy)
+    turns.forfeit(edit ideal, tenancy)
   }
 
-  @tenancies.sweep(@ideal, @lines)
-  Released { flow: tenancy.flow, item: value, size: job.size }
+  turns.repay_and_pass_gaps(edit ideal, lines)
+  names.sweep(ideal, lines)
 }
 
 // Returns what `dequeue` would, but leaves it in the queue. A sender with a rate limit can use this

@@ -44,32 +44,52 @@ type Turn { size: Size, worth: Size, used: Size } where used <= worth <= size
 internal fn KeptTurns.new() -> KeptTurns<Flow> { KeptTurns { accounts: Map(), used: Map() } }
 
 // Whether a flow has kept a turn since it last had nothing waiting.
-internal fn KeptTurns.has(self, flow: Flow) -> Bool { @accounts.has(flow) }
+pub spec fn KeptTurns.has(self, flow: Flow) -> Bool { @accounts.has(flow) }
 
 internal fn KeptTurns.paid_ahead(self, flow: Flow) -> Size {
   @accounts.get(flow)?.paid_ahead else 0
 }
 
+// Withdraws the job of one of a flow's items, of which `oldest` was the first. If that leaves a
+// gap, the flow keeps its turns from the oldest on.
+internal fn KeptTurns.withdraw(
+  edit self,
+  edit ideal: Fluid<Flow>,
+  flow: Flow,
+  job: Job,
+  oldest: Job,
+) {
+  spec paid = if job == oldest { (old self).paid_ahead(flow) } else { 0 }
+
+  proved require ideal.is_settled(), paid <= job.size, ideal.live(flow).has(job.shortened_by(paid))
+
+  claim ideal.is_settled()
+    and ideal.is_later(old ideal)
+    and ideal.keeps_other_items(old ideal, flow)
+  claim ideal.live(flow) == all_but((old ideal).live(flow), job.ticket)
+  claim @keeps_others(old self, flow) and @paid_ahead(flow) == (old self).paid_ahead(flow) - paid
+
+  paid_ahead = if job == oldest { @refund(flow) } else { 0 }
+  if ideal.withdraw(flow, job.shortened_by(paid_ahead)) {
+    _ = @accounts.get_or_insert(flow, Account { first_ticket: oldest.ticket })
+  }
+}
+
 // Returns what was paid ahead for a flow's first item, which is leaving. It stays saved.
-internal fn KeptTurns.refund(edit self, flow: Flow) -> Size {
+fn KeptTurns.refund(edit self, flow: Flow) -> Size {
   edit account = @accounts.get(flow) else return 0
   replace(edit account.paid_ahead, 0)
 }
 
-// Lets a flow keep its gaps from this ticket on, unless it keeps them already.
-internal fn KeptTurns.keep(edit self, flow: Flow, first_ticket: Int) {
-  _ = @accounts.get_or_insert(flow, Account { first_ticket })
-}
-
-// Takes away the turns that an empty flow hasn't used.
+// Takes away the turns that an empty flow hasn't used. One with no account has kept none.
 internal fn KeptTurns.forfeit(edit self, edit ideal: Fluid<Flow>, flow: Flow) {
   proved require ideal.is_settled()
   claim ideal.is_settled() and ideal.is_later(old ideal)
   claim every each: Flow { ideal.live(each) == (old ideal).live(each) }
-  claim @keeps_others(old self, flow)
-  claim every each: Flow { @has(each) == (each != flow and (old self).has(each)) }
+  claim @keeps_others(old self, flow) and not @has(flow)
+  claim (old self).has(flow) or (identical(self, old self) and identical(ideal, old ideal))
 
-  _ = @accounts.swap_remove(flow)
+  if @accounts.swap_remove(flow) is none { return }
   if ideal.current_gap(flow) is some(gap) and not @used.has(gap) { ideal.drop_gap(flow) }
 }
 

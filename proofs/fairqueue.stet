@@ -28,6 +28,24 @@ spec fn is_released_from<Flow: Key + Copy + Owned, Item: Owned>(
   left.flow == flow and identical(left.item, slot.value) and left.size == slot.job.size
 }
 
+// Whether a tenancy's line has gone if it was empty, and nothing else has changed.
+spec fn has_only_lost<Flow: Key + Copy + Owned, Item: Owned>(
+  lines: Map<Tenancy<Flow>, Line<Item>>,
+  before: Map<Tenancy<Flow>, Line<Item>>,
+  tenancy: Tenancy<Flow>,
+  is_empty: Bool,
+) -> Bool {
+  lines.entry_list().sum(line => line.value.count)
+      == before.entry_list().sum(line => line.value.count)
+    and every each: Tenancy<Flow> {
+      if is_empty and each == tenancy {
+        not lines.has(each)
+      } else {
+        identical(lines.get(each), before.get(each))
+      }
+    }
+}
+
 proof fn tickets_are_issued<Flow: Key + Copy + Owned, Item: Owned>(
   queue: FairQueue<Flow, Item>,
   flow: Flow,
@@ -209,6 +227,27 @@ proof fn carries_work_over<Flow: Key + Copy + Owned, Item: Owned>(
   }
 }
 
+// `sent` is the ideal once an item has gone in its own turn, and before any gap has been passed.
+proof fn sending_shares_work<Flow: Key + Copy + Owned, Item: Owned>(
+  before: FairQueue<Flow, Item>,
+  sent: Fluid<Tenancy<Flow>>,
+  after: FairQueue<Flow, Item>,
+  size: Size,
+) {
+  spec passed = sent.gap_size() - after.gap_size()
+
+  require sent.has_worked(before.ideal, size), sent.keeps_weights(before.ideal)
+  require after.kept.has_passed_gaps(after.ideal, before.kept, sent)
+  require identical(after.weights, before.weights)
+
+  claim after.has_worked(before, size + passed)
+
+  spec turns = before.kept
+  kept.the_ideals_work(turns, turns, before.ideal, sent, size)
+  kept.working_adds_up(turns, before.ideal, turns, sent, after.kept, after.ideal, size, passed)
+  carries_work_over(before, after, size + passed)
+}
+
 proof fn only_one_flow_differs<Flow: Key + Copy + Owned, Item: Owned>(
   before: FairQueue<Flow, Item>,
   turns: KeptTurns<Tenancy<Flow>>,
@@ -220,13 +259,10 @@ proof fn only_one_flow_differs<Flow: Key + Copy + Owned, Item: Owned>(
 
   require ideal.keeps_other_items(before.ideal, tenancy), turns.keeps_others(before.kept, tenancy)
   require every other: Tenancy<Flow> {
-    other == tenancy
-      or (identical(lines.get(other), before.lines.get(other))
-        and turns.has(other) == before.kept.has(other))
+    other == tenancy or identical(lines.get(other), before.lines.get(other))
   }
 
   require are_shortened(ideal.live(tenancy), jobs, turns.paid_ahead(tenancy))
-  require jobs.size > 0 or not turns.has(tenancy)
 
-  claim turns.matches(ideal, lines)
+  claim turns.matches_but(ideal, lines, tenancy)
 }

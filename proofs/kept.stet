@@ -8,7 +8,8 @@ pub spec fn KeptTurns.has_same_flows(self, before: KeptTurns<Flow>) -> Bool {
 
 pub spec fn KeptTurns.keeps_others(self, before: KeptTurns<Flow>, flow: Flow) -> Bool {
   every other: Flow {
-    other == flow or @paid_ahead(other) == before.paid_ahead(other)
+    other == flow
+      or (@paid_ahead(other) == before.paid_ahead(other) and @has(other) == before.has(other))
   }
 }
 
@@ -32,6 +33,20 @@ pub spec fn KeptTurns.matches<Flow: Key + Copy + Owned, Item: Owned>(
   every flow: Flow {
     jobs = jobs_in(lines.get(flow))
     are_shortened(ideal.live(flow), jobs, @paid_ahead(flow)) and (jobs.size > 0 or not @has(flow))
+  }
+}
+
+// The same, except that one flow may have nothing waiting and not yet have lost its turns.
+pub spec fn KeptTurns.matches_but<Flow: Key + Copy + Owned, Item: Owned>(
+  self,
+  ideal: Fluid<Flow>,
+  lines: Map<Flow, Line<Item>>,
+  emptied: Flow,
+) -> Bool {
+  every flow: Flow {
+    jobs = jobs_in(lines.get(flow))
+    are_shortened(ideal.live(flow), jobs, @paid_ahead(flow))
+      and (jobs.size > 0 or not @has(flow) or flow == emptied)
   }
 }
 
