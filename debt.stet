@@ -14,12 +14,11 @@ internal fn Fluid.current_gap(self, flow: Flow) -> Job? {
 }
 
 // Stops serving a flow's current gap, and notes the work that's been done on it as a debt.
-internal fn Fluid.drop_gap(edit self, flow: Flow) {
-  proved require @is_settled(), @current_gap(flow) is not none
+internal fn Fluid.drop_gap(edit self, flow: Flow, job: Job) {
+  proved require @is_settled(), @current_gap(flow) == job
   claim @is_settled() and @keeps_weights(old self)
   claim every each: Flow { @live(each) == (old self).live(each) }
 
-  job = @unreleased.job(flow) else never
   @drop_current_job(flow, job)
   @finish_due_jobs()
   spec ended = self

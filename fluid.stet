@@ -59,7 +59,7 @@ type BusyFlow {
 fn BusyFlow.set_current<Flow: Key + Copy + Owned>(
   edit self,
   edit schedule: Schedule<Flow>,
-  flow: Flow,
+  take flow: Flow,
   job: Job,
   take finish: VirtualTime,
 ) {
@@ -468,8 +468,9 @@ fn Fluid.finish_first_job(edit self) -> Bool {
   spec (flow, ended) = (done.flow, done.finish.value)
   edit state = @busy.get(done.flow) else never
   if state.unstarted.pop_first()?.job is some(job) {
-    state.set_current(edit @unreleased, done.flow, job, done.finish.after(job.size))
+    finish = done.finish.after(job.size)
     state.started_in = @turns.count
+    state.set_current(edit @unreleased, done.flow, job, finish)
   } else {
     _ = @busy.swap_remove(done.flow)
     now = @now else never

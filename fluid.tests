@@ -130,7 +130,7 @@ test "no routine makes any of a bounded fluid's fractions grow" (routine: Routin
           fluid.add(4, amount, 1000)
           release_and_refill(edit fluid)
           expect fluid.withdraw(4, job)
-          fluid.drop_gap(4)
+          fluid.drop_gap(4, fluid.current_gap(4) else panic("it has just left one"))
         }
         :wait_for_visitor => while fluid.busy.has(2) { release_and_refill(edit fluid) }
       }

@@ -90,7 +90,7 @@ internal fn KeptTurns.forfeit(edit self, edit ideal: Fluid<Flow>, flow: Flow) {
   claim (old self).has(flow) or (identical(self, old self) and identical(ideal, old ideal))
 
   if @accounts.swap_remove(flow) is none { return }
-  if ideal.current_gap(flow) is some(gap) and not @used.has(gap) { ideal.drop_gap(flow) }
+  if ideal.current_gap(flow) is some(gap) and not @used.has(gap) { ideal.drop_gap(flow, gap) }
 }
 
 // Uses the next turn for its flow's first item.

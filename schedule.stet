@@ -121,9 +121,10 @@ internal fn Schedule.put(edit self, take current: Current<Flow>) {
     identical(@head(), some(old current)) or identical(@head(), (old self).head())
   }
 
-  is_replaced = @jobs.put(current.flow, current) is not none
+  flows = @jobs.size
+  @jobs[current.flow] = current
   push(edit @heap, current)
-  if is_replaced { tidy(edit @heap, @jobs) }
+  if @jobs.size == flows { tidy(edit @heap, @jobs) }  // The job that it replaced is now stale.
 }
 
 // Removes and returns the job that finishes first.

@@ -129,14 +129,15 @@ fn Fluid.release_part(edit self, size: Size) {
   claim @has_released(old self) and @continues_but(old self, (old self).next())
 
   proof next_is_first(self)
-  flow = copy (@next_flow() else never)
+  next = copy (@next_flow() else never)
+  spec flow = next
   @count_turn()
   spare = @hand_over() - size
   spec whole = self
   proof is_ready(self, size + spare)
   prove @links(flow)
-  edit state = @busy.get(flow) else never
-  state.set_current(edit @released, flow, state.job, state.finish.before(spare))
+  edit state = @busy.get(next) else never
+  state.set_current(edit @released, next, state.job, state.finish.before(spare))
   @grain = proof_only(@grain_for(flow))
   proof changes_current(whole, self, flow)
   prove @is_linked() and @has_cut(whole, flow, spare)
@@ -191,9 +192,10 @@ fn Fluid.remove_untouched(edit self, flow: Flow, job: Job) -> Bool {
   claim if result { @has_removed(old self, flow, job) } else { identical(self, old self) }
 
   proof is_ready(self, 0)
-  if not @is_untouched(flow, job) or @unreleased.remove(flow) is none { return false }
+  start = @start_if_untouched(flow, job) else return false
+  if @unreleased.remove(flow) is none { return false }
   edit state = @busy.get(flow) else never
-  state.set_current(edit @released, flow, job, state.finish.before(job.size))
+  state.set_current(edit @released, flow, job, start)
   @grain = proof_only(@grain_for(flow))
   proof changes_current(old self, self, flow)
   proof rewinding_removes_one(old self, self, flow, job)
@@ -213,16 +215,19 @@ fn Fluid.remove_zero_sized(edit self, flow: Flow, job: Job) -> Bool {
   true
 }
 
-// Whether a job is its flow's current one, and the fluid has done no work on it. What rounding
-// could account for isn't work, unless something has been sent since the job started.
-fn Fluid.is_untouched(self, flow: Flow, job: Job) -> Bool {
+// Returns a job's start, if it's its flow's current one and the fluid has done no work on it. What
+// rounding could account for isn't work, unless a turn has gone since the job started.
+fn Fluid.start_if_untouched(self, flow: Flow, job: Job) -> VirtualTime? {
   proved require @is_valid()
-  claim if result {
-    @busy.get(flow) is some(state) and state.job == job and state.started_in == @turns.count
+  claim if result is some(start) {
+    @busy.get(flow) is some(state)
+      and state.job == job
+      and state.started_in == @turns.count
+      and identical(start, state.finish.before(job.size))
   }
 
-  state = @busy.get(flow) else return false
-  if state.job != job or state.started_in != @turns.count { return false }
+  state = try @busy.get(flow)
+  if state.job != job or state.started_in != @turns.count { return none }
 
   proof is_ready(self, 0)
   prove @busy_weight(flow) > 0
@@ -230,8 +235,8 @@ fn Fluid.is_untouched(self, flow: Flow, job: Job) -> Bool {
 
   // This is quicker, and settles it for a job that has just woken its flow at a rounded time.
   start = state.finish.before(job.size)
-  if start.weight <= @rounded_weight and start.is_in_same_tick(now) { return true }
+  if start.weight <= @rounded_weight and start.is_in_same_tick(now) { return start }
 
   done = Fraction.from_int(job.size).sub(state.finish.work_since(now))
-  done.compare(work_in_tick(@rounded_weight)) <= 0
+  if done.compare(work_in_tick(@rounded_weight)) <= 0 { start } else { none }
 }
