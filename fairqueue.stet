@@ -411,10 +411,18 @@ fn settle<Flow: Key + Copy + Owned, Item: Owned>(
 ) {
   proved require ideal.is_settled(), turns.matches_but(ideal, lines, tenancy)
   proved require is_empty == (jobs_in(lines.get(tenancy)).size == 0)
+  proved require every each, line in lines {
+    (line.count > 0 or each == tenancy) and each == names.current(each.flow)
+  }
+
   claim has_only_lost(lines, old lines, tenancy, is_empty)
+  claim every each, line in lines { line.count > 0 and each == names.current(each.flow) }
   claim ideal.is_settled() and ideal.is_later(old ideal)
   claim turns.matches(ideal, lines) and turns.has_item_next(ideal, lines)
-  claim every each: Tenancy<Flow> { not turns.has(each) or (old turns).has(each) }
+  claim every flow: Flow {
+    not turns.has(names.current(flow)) or (old turns).has((old names).current(flow))
+  }
+
   claim (old turns).has(tenancy) or turns.has_passed_gaps(ideal, old turns, old ideal)
   claim names.last_number == (old names).last_number
   claim names.has_only_forgotten(old names, ideal, lines)

@@ -286,6 +286,8 @@ internal fn Fluid.set_weight(edit self, flow: Flow, weight: Weight) {
   @grain = proof_only(@grain_for(flow))
   proof changes_current(old self, self, flow)
 
+  prove @is_linked() and @has_reweighted(old self, flow, at)
+  proof reweighting_keeps_jobs(old self, self, flow, at)
   proof keeps_numbering(old self, self)
   proof reweighting_keeps_balance(old self, self, flow, at)
   proof reweighting_stays_fair(old self, self, flow, at)

@@ -39,6 +39,16 @@ proof fn waking_keeps_jobs<Flow: Key + Copy + Owned>(
   claim after.has_added(before, flow, job)
 }
 
+proof fn reweighting_keeps_jobs<Flow: Key + Copy + Owned>(
+  before: Fluid<Flow>,
+  after: Fluid<Flow>,
+  flow: Flow,
+  from: VirtualTime,
+) {
+  require after.has_reweighted(before, flow, from)
+  claim every each: Flow { after.waiting(each) == before.waiting(each) }
+}
+
 proof fn sending_keeps_jobs<Flow: Key + Copy + Owned>(
   before: Fluid<Flow>,
   after: Fluid<Flow>,
