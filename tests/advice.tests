@@ -1,4 +1,4 @@
-// Two ways for a caller to cost a flow its share, and what README.md says to do instead.
+// The traps that README.md warns a caller of, and what it says to do instead.
 
 import fairqueue { Precision }
 import ./helpers { Queue, top_up }
@@ -53,4 +53,34 @@ test "a flow that withdraws its only item before it retries can get nothing" {
 
 test "a flow that enqueues the retry first keeps its share" {
   expect sends_with_retries(:retry_first, each(1..=11)) == 100
+}
+
+test "a flow that always has an item of size 0 holds up the others" {
+  var queue = Queue.new(each(Precision.all))
+  queue.enqueue(1, 0, 1)
+  for _ in 0..10_000 {
+    queue.enqueue(0, 0, 0)
+    expect queue.dequeue()?.flow == 0
+  }
+}
+
+test "a flow that's closed after each send takes the others' share" {
+  var queue = Queue.new(each(Precision.all))
+  top_up(edit queue, 1, 1000)
+  for _ in 0..1000 {
+    queue.enqueue(0, 0, 10)
+    expect queue.dequeue()?.flow == 0
+    _ = queue.close(0)
+  }
+}
+
+test "newcomers with small items keep a very large one waiting" {
+  var queue = Queue.new(:bounded)
+  queue.set_weight(0, 1_000_000)
+  top_up(edit queue, 0, 1_000_000_000)
+  for flow in 1..=1000 {
+    queue.enqueue(flow, 0, 100)
+    expect queue.dequeue()?.flow == flow
+    _ = queue.close(flow)
+  }
 }
