@@ -286,9 +286,7 @@ internal fn Fluid.set_weight(edit self, flow: Flow, weight: Weight) {
   @grain = proof_only(@grain_for(flow))
   proof changes_current(old self, self, flow)
 
-  prove @is_linked() and @has_reweighted(old self, flow, at)
   proof reweighting_keeps_jobs(old self, self, flow, at)
-  proof keeps_numbering(old self, self)
   proof reweighting_keeps_balance(old self, self, flow, at)
   proof reweighting_stays_fair(old self, self, flow, at)
   spec reweighted = self
@@ -448,9 +446,13 @@ fn Fluid.finish_due_jobs(edit self) {
   while @finish_first_job() {
     decreases @jobs_left()
 
-    // Finishing a job keeps every rule but `is_caught_up`, and changes nothing that's waiting.
+    // Finishing a job keeps every rule but `is_caught_up`.
     invariant @is_linked() and @is_balanced(0) and @is_fair() and @is_numbered()
+
+    // It keeps the fluid on its course.
     invariant @continues(old self) and @waiting_total() == (old self).waiting_total()
+
+    // It changes nothing that's waiting.
     invariant every flow: Flow { @waiting(flow) == (old self).waiting(flow) }
   }
 }

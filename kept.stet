@@ -150,6 +150,8 @@ internal fn KeptTurns.repay_and_pass_gaps<Flow: Key + Copy + Owned, Item: Owned>
 
   loop {
     decreases ideal.gap_and_debt_count()
+
+    // The ideal has done the work of the gaps that have gone, and no item's job has gone with them.
     invariant @has_passed_gaps(ideal, old self, old ideal) and @matches(ideal, lines)
     invariant if ideal.gap_and_debt_count() == (old ideal).gap_and_debt_count() {
       identical(self, old self) and identical(ideal, old ideal)

@@ -37,7 +37,6 @@ fn Fluid.leave_trimmed_gap(edit self, flow: Flow, job: Job) -> Bool {
 
   if @unreleased.job(flow) != job { return false }
   proof is_ready(self, 0)
-  prove @links(flow) and @busy_weight(flow) > 0
   edit state = @busy.get(flow) else never
   now = @now else never
   started_in = state.started_in
@@ -47,7 +46,6 @@ fn Fluid.leave_trimmed_gap(edit self, flow: Flow, job: Job) -> Bool {
   if spare == 0 { return false }
 
   gap = job.shortened_by(spare)
-  spec later = state.finish.value
   state.set_current(edit @unreleased, flow, gap, state.finish.before(spare))
   spec sooner = state.finish.value
   @gaps.add(gap)
@@ -59,8 +57,6 @@ fn Fluid.leave_trimmed_gap(edit self, flow: Flow, job: Job) -> Bool {
     if @fits(at.scale) and @turns.outlasts(started_in, at) { sooner.on(at.scale) > at.time }
   } by {
     if due is some(time) { virtual_time.later_has_more_steps(end, time.value, at.scale) }
-    prove end.on(at.scale) > at.time
-    prove spare * at.scale.unit() <= later.weight * (later.on(at.scale) - end.on(at.scale))
   }
 
   proof trimming_replaces_one(old self, self, flow, job, gap)
@@ -135,7 +131,6 @@ fn Fluid.release_part(edit self, size: Size) {
   spare = @hand_over() - size
   spec whole = self
   proof is_ready(self, size + spare)
-  prove @links(flow)
   edit state = @busy.get(next) else never
   state.set_current(edit @released, next, state.job, state.finish.before(spare))
   @grain = proof_only(@grain_for(flow))
