@@ -57,12 +57,12 @@ pub fn Model.new(take weights: List<Int>) -> Model {
 pub fn Model.enqueue(edit self, flow: Int, id: Int, size: Int) {
   @items.push(Item { id, flow, size, cost: size, left: whole(size) })
   @pour(whole(0))
-  @pass_gaps()
+  @repay_and_pass_gaps()
 }
 
 pub fn Model.set_weight(edit self, flow: Int, weight: Int) {
   @weights[flow] = weight
-  @pass_gaps()
+  @repay_and_pass_gaps()
 }
 
 // Returns the ids of a flow's waiting items, oldest first.
@@ -77,7 +77,7 @@ pub fn Model.waiting_size(self, flow: Int) -> Int {
 // Withdraws at one instant those of the items that are waiting, and returns their ids.
 pub fn Model.withdraw(edit self, ids: [Int]) -> List<Int> {
   found = @take_out(ids)
-  @pass_gaps()
+  @repay_and_pass_gaps()
   found
 }
 
@@ -144,7 +144,7 @@ pub fn Model.dequeue(edit self) -> Int? {
     @release(turn, 0)
   }
 
-  @pass_gaps()
+  @repay_and_pass_gaps()
   sent.id
 }
 
@@ -159,7 +159,7 @@ fn Model.first_waiting(self, flow: Int) -> Int {
     else panic("an empty flow has no turns to use")
 }
 
-fn Model.pass_gaps(edit self) {
+fn Model.repay_and_pass_gaps(edit self) {
   for flow in 0..@weights.size {
     if not @waiting(flow).is_empty() { continue }
     @drop_gap(flow)
