@@ -6,7 +6,7 @@ Each tenant's items wait in order in its own *flow*. The queue tracks an imagina
 A flow's *lead* is how far it's ahead of the ideal, and is negative if it's behind. With fixed weights, no lead is further from 0 than the size of the *largest item*. That always means the largest that has been enqueued in any flow, even if it has since left.
 
 ## Using it
-Add the package to your program with `stet add DIR acme/fairqueue`, where DIR is this folder. That can take ten minutes the first time. Then put this in src/main.stet, and start it with `stet run`.
+Add the package to your program with `stet add DIR acme/fairqueue`, where DIR is this folder. That takes some minutes the first time. Then put this in src/main.stet, and start it with `stet run`.
 
 ```stet
 import acme/fairqueue { FairQueue }
